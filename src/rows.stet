@@ -1,0 +1,73 @@
+// Columns, and how values and rows are stored.
+//
+// Every stored value is bytes that sort as the value does. A row is each of its values in turn,
+// after its 16-bit size.
+import bytes { Bytes }
+
+pub type Kind = text | int
+pub data Column { name: Text, kind: Kind }
+
+pub Column is Bytes
+
+// A row's place in the table, which is what an index entry points to.
+pub type Slot = Size
+
+pub const slot_key_size = 8
+
+pub fn slot_key(slot: Slot) -> [u8; slot_key_size] { u64(slot).be_bytes() }
+
+// Both the table's keys and the indexes' keys end with a slot.
+pub fn slot_of(key: [u8]) -> Slot { Int(key.load_be64(key.size - slot_key_size)) }
+
+// Flipping this puts the negative numbers first.
+const sign_bit: u64 = 1 << 63
+
+pub fn int_value(number: Int) -> [u8; 8] { (u64.wrap(number) ^ sign_bit).be_bytes() }
+
+pub fn int_of(value: [u8]) -> Int { Int.wrap(value.load_be64(0) ^ sign_bit) }
+
+pub const value_overhead = 2
+
+pub fn add_value(edit row: List<u8>, value: [u8]) {
+  row.put_le16(u16(value.size))
+  row.extend(value)
+}
+
+pub fn value(row: [u8], column: Size) -> [u8] {
+  var at = 0
+  for _ in 0..column { at += value_overhead + row.load_le16(at) }
+  row[at + value_overhead..at + value_overhead + row.load_le16(at)]
+}
+
+const name_characters = ascii_set_where(c => c.is_letter() or c.is_digit() or c == '_')
+
+// Returns the size of the column name that the text begins with.
+pub fn name_size(text: Str) -> Int { text.skip(0, name_characters) }
+
+// Reads a column's declaration, such as "size:int".
+pub fn parse_column(declaration: Str) -> Column? {
+  (name, kind) = declaration.cut(':')
+  if name.is_empty() or name_size(name) < name.size { return none }
+  Column { name, kind: try Kind.from_name(try kind) }
+}
+
+test parse_column {
+  "size:int"   => Column { name: "size", kind: :int }
+  "a_1:text"   => Column { name: "a_1", kind: :text }
+  "size"       => none
+  "size:float" => none
+  ":int"       => none
+  "a<b:int"    => none
+}
+
+test "stored numbers read back, and sort as numbers do" (a: Int, b: Int) {
+  expect int_of(int_value(a)) == a
+  expect int_value(a).less(int_value(b)) == (a < b)
+}
+
+test "a row gives back its values" (first: List<u8>, second: List<u8>) {
+  var row = List<u8>()
+  add_value(edit row, first)
+  add_value(edit row, second)
+  expect value(row, 0) == first and value(row, 1) == second
+}

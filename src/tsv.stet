@@ -1,0 +1,95 @@
+// Rows as lines of tab-separated values. A file's name may hold any byte, so text needn't be UTF-8,
+// and a backslash, tab, line feed or carriage return in it is written as \\, \t, \n or \r.
+import ./rows { Column }
+
+pub type BadLine =
+  | wrong_count(expected: Int, found: Int)
+  | not_a_number(column: Text)
+  | bad_escape(column: Text)
+  | too_large(limit: Int)
+
+pub fn BadLine.message(self) -> Text {
+  match self {
+    :wrong_count(expected, found) => "expected {expected.with_noun("value", "values")}, not {found}"
+    :not_a_number(column) => "{column} isn't a 64-bit whole number"
+    :bad_escape(column) => "{column} has a backslash that isn't followed by \\, t, n or r"
+    :too_large(limit) => "the row takes more than {limit} bytes, which is half a page"
+  }
+}
+
+const escaped = ascii_set("\\\t\n\r")
+
+fn unescape(field: [u8]) -> List<u8>? {
+  var text = List<u8>(), rest = field
+  while rest.find('\\') is some(at) {
+    text.extend(rest[..at])
+    text.push(match try rest.get(at + 1) {
+      '\\' => '\\'
+      't' => '\t'
+      'n' => '\n'
+      'r' => '\r'
+      else => return none
+    })
+
+    rest = rest[at + 2..]
+  }
+
+  text.extend(rest)
+  text
+}
+
+fn escape(text: [u8], edit output: List<u8>) {
+  var rest = text
+  while rest.find_in(escaped) is some(at) {
+    output.extend(rest[..at])
+    output.extend(match rest[at] {
+      '\t' => `\t`
+      '\n' => `\n`
+      '\r' => `\r`
+      else => `\\`
+    })
+
+    rest = rest[at + 1..]
+  }
+
+  output.extend(rest)
+}
+
+fn parse_value(column: Column, field: [u8]) -> List<u8> {
+  match column.kind {
+    :text => unescape(field) else fail BadLine.bad_escape(column.name)
+    :int => {
+      number = field.to_int() else fail BadLine.not_a_number(column.name)
+      rows.int_value(number).list()
+    }
+  }
+}
+
+pub fn parse_row(columns: [Column], line: [u8], max_row_size: Int) -> List<u8> {
+  fields = line.split('\t').list()
+  if fields.size != columns.size { fail BadLine.wrong_count(columns.size, fields.size) }
+  var row = List<u8>()
+  for at, column in columns {
+    value = parse_value(column, fields[at])
+    if row.size + rows.value_overhead + value.size > max_row_size {
+      fail BadLine.too_large(max_row_size)
+    }
+
+    rows.add_value(edit row, value)
+  }
+
+  row
+}
+
+pub fn add_line(columns: [Column], row: [u8], edit output: List<u8>) {
+  for at, column in columns {
+    if at > 0 { output.push('\t') }
+    value = rows.value(row, at)
+    match column.kind {
+      :text => escape(value, edit output)
+      :int => output.extend("{rows.int_of(value)}")
+    }
+  }
+
+  output.push('\n')
+}
