@@ -1,0 +1,57 @@
+// What each command does.
+import io
+import ./inventory { Inventory, max_row_size }
+import ./pager { PageSize }
+import ./store
+import ./tsv { BadLine }
+
+pub data BadInput { line_number: Int, problem: BadLine }
+
+pub fn BadInput.message(self) -> Text {
+  "nothing was loaded: line {@line_number}: {@problem.message()}"
+}
+
+pub fn create(folder: Path, columns: [Text], page_size: PageSize) {
+  store.create(folder, page_size, Inventory.new(columns))
+}
+
+// A load holds this much of its input at a time.
+const batch_bytes = 16 << 20
+
+pub fn load(folder: Path, file: Path?) {
+  loaded = store.change(folder, (edit database) => {
+    limit = max_row_size(database.pager.page_size)
+    var batch = List<List<u8>>(), pending_bytes = 0, line_number = 0
+    io.reader_or_stdin(file).each_line(line => {
+      line_number += 1
+      row = tsv.parse_row(database.inventory.columns, line, limit) catch problem {
+        fail BadInput { line_number, problem }
+      }
+
+      pending_bytes += row.size
+      batch.push(row)
+      if pending_bytes >= batch_bytes {
+        database.add_rows(batch)
+        batch.clear()
+        pending_bytes = 0
+      }
+    })
+
+    database.add_rows(batch)
+    line_number
+  })
+
+  Console.print("loaded {loaded.with_noun("row", "rows")}")
+}
+
+pub fn find(folder: Path) {
+  store.view(folder, (edit database) => {
+    columns = copy database.inventory.columns
+    var line = List<u8>()
+    io.with_stdout(print => database.each_row(row => {
+      line.clear()
+      tsv.add_line(columns, row, edit line)
+      print(line)
+    }))
+  })
+}

@@ -1,0 +1,109 @@
+// Keeps a database in a folder, and makes each change to it all or nothing.
+//
+// The file `pages` has the trees, and `catalog` says where they are. A change writes only to unused
+// pages, syncs them, and commits by replacing the catalog. Changes take turns. A query reads the
+// state that was committed when it began, so it neither waits for a change nor holds one up.
+import bytes { Bytes }
+import crc
+import io
+import ./database { Database }
+import ./inventory { Inventory }
+import ./pager { PageSize, Pager }
+import ./space { Space }
+
+pub table StoreError | message: Str {
+  no_database        | "there's no database in that folder"
+  already_exists     | "there's already a database in that folder"
+  damaged_catalog    | "the catalog is damaged"
+}
+
+data Catalog { page_size: PageSize, space: Space, inventory: Inventory }
+
+Catalog is Bytes { is_saved = true }
+
+fn save_catalog(folder: Path, catalog: Catalog) {
+  var contents = bytes.encode(catalog)
+  checksum = crc.crc32c(0, contents)
+  contents.put_le32(checksum)
+  io.save("{folder}/catalog", contents)
+}
+
+fn decode_catalog(contents: [u8]) -> Catalog? {
+  checksum = try contents.le32(contents.size - 4)
+  encoded = contents[..contents.size - 4]
+  if checksum == crc.crc32c(0, encoded) { bytes.try_decode<Catalog>(encoded) } else { none }
+}
+
+fn read_catalog(folder: Path) -> Catalog {
+  decode_catalog(io.read("{folder}/catalog")) else fail StoreError.damaged_catalog
+}
+
+fn require_database(folder: Path) {
+  if not io.exists("{folder}/catalog") { fail StoreError.no_database }
+}
+
+fn open(take pages: io.File, take catalog: Catalog) -> Database {
+  Catalog { page_size, space, inventory } = take catalog
+  Database { pager: Pager.new(pages, page_size, space), inventory }
+}
+
+fn commit(folder: Path, take database: Database) {
+  Database { pager, inventory } = take database
+  var synced = pager
+  synced.sync()
+  save_catalog(folder, Catalog { page_size: synced.page_size, space: synced.space, inventory })
+}
+
+// Whoever is next holds `queue` while they wait. Without it, a delete would take the lock again
+// straight after each step, and a load could wait until the whole delete was over.
+fn wait_for_turn(folder: Path) -> io.Lock {
+  _place_in_queue = io.lock("{folder}/queue")
+  io.lock("{folder}/")
+}
+
+// Each query holds a shared lock on the pages. One that begins after this check reads the current
+// catalog, which has no use for a retired page.
+fn is_being_read(pages: io.File) -> Bool {
+  pages.lock(wait: 0s) catch io.Error { reason: :busy, .. } { return true }
+  pages.unlock()
+  false
+}
+
+pub fn create(folder: Path, page_size: PageSize, take inventory: Inventory) {
+  io.make_folders(folder)
+  _turn = wait_for_turn(folder)
+  if io.exists("{folder}/catalog") { fail StoreError.already_exists }
+  pages = io.open_to_write("{folder}/pages")
+  if pages.size() > 0 { fail StoreError.already_exists }
+  commit(folder, open(pages, Catalog { page_size, space: Space.new(), inventory }))
+}
+
+// Runs a query on the latest committed state.
+pub fn view<T: Owned, E>(folder: Path, query: fn(edit Database) -> T fails E) -> T {
+  require_database(folder)
+  pages = io.open("{folder}/pages")
+  pages.lock(shared: true)
+  var database = open(pages, read_catalog(folder))
+  query(edit database)
+}
+
+// Commits all that `apply` does, or nothing if it fails.
+pub fn change<T: Owned, E>(folder: Path, apply: fn(edit Database) -> T fails E) -> T {
+  require_database(folder)
+  _turn = wait_for_turn(folder)
+  var catalog = read_catalog(folder)
+
+  // The last change may have been killed before its catalog was durable. A power cut mustn't bring
+  // back the one before that, once this change has reused its pages.
+  io.sync(folder)
+
+  pages = io.open_to_write("{folder}/pages", create: false)
+  committed_size = catalog.space.size * catalog.page_size
+  if pages.size() > committed_size { pages.resize(committed_size) }
+  if not is_being_read(pages) { catalog.space.recycle() }
+
+  var database = open(pages, catalog)
+  outcome = apply(edit database)
+  commit(folder, database)
+  outcome
+}
