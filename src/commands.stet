@@ -1,5 +1,8 @@
 // What each command does.
 import io
+import system
+import ./database { Database }
+import ./filter { Filter }
 import ./inventory { Inventory, max_row_size }
 import ./pager { PageSize }
 import ./store
@@ -44,14 +47,29 @@ pub fn load(folder: Path, file: Path?) {
   Console.print("loaded {loaded.with_noun("row", "rows")}")
 }
 
-pub fn find(folder: Path) {
+fn parse_filter(database: Database, conditions: [Text]) -> Filter {
+  filter.parse(database.inventory.columns, conditions.map(text => system.raw_name_bytes(text)))
+}
+
+pub fn find(folder: Path, conditions: [Text]) {
   store.view(folder, (edit database) => {
+    wanted = parse_filter(database, conditions)
     columns = copy database.inventory.columns
     var line = List<u8>()
-    io.with_stdout(print => database.each_row(row => {
+    io.with_stdout(print => database.each_match(wanted, row => {
       line.clear()
       tsv.add_line(columns, row, edit line)
       print(line)
     }))
   })
+}
+
+pub fn count(folder: Path, conditions: [Text]) {
+  var matches = 0
+  store.view(folder, (edit database) => {
+    wanted = parse_filter(database, conditions)
+    database.each_match(wanted, _ => matches += 1)
+  })
+
+  Console.print("{matches}")
 }

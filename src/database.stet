@@ -1,4 +1,5 @@
 // What a query or a change can do with an open database.
+import ./filter { Filter }
 import ./inventory { Inventory }
 import ./pager { Pager }
 import ./rows
@@ -13,10 +14,10 @@ pub fn Database.add_rows(edit self, new_rows: [List<u8>]) {
   }
 }
 
-pub fn Database.each_row<E>(edit self, visit: fn([u8]) fails E) {
+pub fn Database.each_match<E>(edit self, filter: Filter, visit: fn([u8]) fails E) {
   var cursor = @inventory.rows.seek(edit @pager, [])
   while not cursor.is_done() {
-    visit(cursor.value())
+    if filter.matches(cursor.value()) { visit(cursor.value()) }
     cursor.advance(@inventory.rows, edit @pager)
     @pager.trim_cache()
   }

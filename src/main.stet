@@ -3,15 +3,18 @@ import cli
 import io
 import system
 import ./commands
+import ./filter { BadCondition }
 import ./inventory { BadColumn }
 import ./pager { DamagedPage }
 import ./store { StoreError }
 
 // Keeps an indexed table in a folder, and deletes huge numbers of its rows in small steps.
+// A condition is a column, one of = != < <= > >= or ^= (starts with), and a value: 'size>=100'.
 type Command =
   | create(database: cli.File, columns: Declarations, Create)  // columns are NAME:text or NAME:int
   | load(database: cli.File, file: cli.File?)                  // add tab-separated rows
-  | find(database: cli.File)                                   // print the rows
+  | find(database: cli.File, conditions: List<Text>)           // print the rows that match
+  | count(database: cli.File, conditions: List<Text>)          // count the rows that match
 
 type Declarations = List<Text> where it.size > 0
 
@@ -31,7 +34,8 @@ fn run(command: Command) {
     :create(database, columns, options) =>
       commands.create(database.path(), columns, options.page_size)
     :load(database, file) => commands.load(database.path(), file?.path())
-    :find(database) => commands.find(database.path())
+    :find(database, conditions) => commands.find(database.path(), conditions)
+    :count(database, conditions) => commands.count(database.path(), conditions)
   }
 }
 
@@ -47,6 +51,7 @@ fn main() -> u8 {
   run(command) catch failure {
     return match failure {
       commands.BadInput(e) => report(refused, e.message())
+      BadCondition(e) => report(refused, e.message())
       BadColumn(e) => report(refused, e.message())
       StoreError(:damaged_catalog) => report(storage_failed, StoreError.damaged_catalog.message)
       StoreError(e) => report(refused, e.message)

@@ -33,6 +33,15 @@ test "loaded rows are found" with scenarios {
   })
 }
 
+test "a query's rows meet all of its conditions" with scenarios {
+  with_database(sample, () => {
+    expect output("find db owner=ann 'size<30'") == "/a/one\tann\t10\n"
+    expect output("count db path^=/a/") == "2\n"
+    expect output("count db") == "3\n"
+    expect_failure("count db age=3", 1, "age=3: there's no such column")
+  })
+}
+
 test "a bad line stops the whole load" with scenarios {
   with_database(sample, () => {
     message = "nothing was loaded: line 2: size isn't a 64-bit whole number"

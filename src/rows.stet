@@ -42,7 +42,7 @@ pub fn value(row: [u8], column: Size) -> [u8] {
 const name_characters = ascii_set_where(c => c.is_letter() or c.is_digit() or c == '_')
 
 // Returns the size of the column name that the text begins with.
-pub fn name_size(text: Str) -> Int { text.skip(0, name_characters) }
+pub fn name_size(text: [u8]) -> Int { text.skip(0, name_characters) }
 
 // Reads a column's declaration, such as "size:int".
 pub fn parse_column(declaration: Str) -> Column? {

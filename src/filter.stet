@@ -1,0 +1,77 @@
+// The conditions that choose rows for a query or a delete.
+import bytes { Bytes }
+import ./rows { Column }
+
+// A symbol comes before any that it begins with, so the first one that matches is the right one.
+pub table Comparison | symbol: Str {
+  at_most            | "<="
+  at_least           | ">="
+  not_equal          | "!="
+  starts_with        | "^="
+  equal              | "="
+  less               | "<"
+  greater            | ">"
+}
+
+pub data Condition { column: Size, comparison: Comparison, value: List<u8> }
+
+// A row has to meet all of the conditions.
+pub data Filter { conditions: List<Condition> }
+
+pub Filter is Bytes
+
+fn Condition.holds_for(self, found: [u8]) -> Bool {
+  match @comparison {
+    :equal => found == @value
+    :not_equal => found != @value
+    :less => found.less(@value)
+    :at_most => not @value.less(found)
+    :greater => @value.less(found)
+    :at_least => not found.less(@value)
+    :starts_with => found.starts_with(@value)
+  }
+}
+
+pub fn Filter.matches(self, row: [u8]) -> Bool {
+  @conditions.all(condition => condition.holds_for(rows.value(row, condition.column)))
+}
+
+pub table Mistake  | message: Str {
+  malformed        | "expected a column, one of = != < <= > >= ^=, and a value"
+  unknown_column   | "there's no such column"
+  not_a_number     | "the value isn't a 64-bit whole number"
+  prefix_of_number | "^= is only for text"
+}
+
+pub data BadCondition { condition: Text, mistake: Mistake }
+
+pub fn BadCondition.message(self) -> Text { "{@condition}: {@mistake.message}" }
+
+// Reads a condition such as "size>=100". Everything after the symbol is the value, as it is.
+fn parse_condition(columns: [Column], text: [u8]) -> Condition {
+  name = text[..rows.name_size(text)]
+  rest = text[name.size..]
+  comparison = Comparison.all.first_where(candidate => rest.starts_with(candidate.symbol))
+    else fail Mistake.malformed
+  column =
+    columns.find_where(candidate => candidate.name.bytes == name) else fail Mistake.unknown_column
+  value = rest[comparison.symbol.size..]
+  if columns[column].kind is :text { return Condition { column, comparison, value } }
+
+  if comparison is :starts_with { fail Mistake.prefix_of_number }
+  number = value.to_int() else fail Mistake.not_a_number
+  Condition { column, comparison, value: rows.int_value(number).list() }
+}
+
+pub fn parse(columns: [Column], texts: [List<u8>]) -> Filter {
+  var conditions = List<Condition>()
+  for text in texts {
+    condition = parse_condition(columns, text) catch mistake {
+      fail BadCondition { condition: text.utf8_lossy(), mistake }
+    }
+
+    conditions.push(condition)
+  }
+
+  Filter { conditions }
+}
