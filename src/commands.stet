@@ -14,8 +14,8 @@ pub fn BadInput.message(self) -> Text {
   "nothing was loaded: line {@line_number}: {@problem.message()}"
 }
 
-pub fn create(folder: Path, columns: [Text], page_size: PageSize) {
-  store.create(folder, page_size, Inventory.new(columns))
+pub fn create(folder: Path, columns: [Text], indexed: [Text], page_size: PageSize) {
+  store.create(folder, page_size, Inventory.new(columns, indexed, page_size))
 }
 
 // A load holds this much of its input at a time.

@@ -1,27 +1,31 @@
-// The table of rows.
+// The table of rows, and its indexes.
 import bytes { Bytes }
+import ./index { Index }
 import ./node
+import ./pager { Pager }
 import ./rows { Column, Slot }
 import ./tree { Tree }
 
 pub data Inventory {
   columns: List<Column>,
+  indexes: List<Index>,
   rows: Tree = Tree.new(),  // from a slot to its row
   next_slot: Slot = 0,      // No row has ever had this slot, or a later one.
 }
 
 pub Inventory is Bytes
 
-pub type BadColumn = malformed(Text) | repeated(Text)
+pub type BadColumn = malformed(Text) | repeated(Text) | unknown(Text)
 
 pub fn BadColumn.message(self) -> Text {
   match self {
     :malformed(declaration) => "expected a column such as path:text or size:int, not {declaration}"
     :repeated(name) => "the column {name} is named twice"
+    :unknown(name) => "there's no column {name} to index"
   }
 }
 
-pub fn Inventory.new(declarations: [Text]) -> Inventory {
+pub fn Inventory.new(declarations: [Text], indexed: [Text], page_size: Size) -> Inventory {
   var columns = List<Column>()
   for declaration in declarations {
     column = rows.parse_column(declaration) else fail BadColumn.malformed(declaration)
@@ -29,7 +33,14 @@ pub fn Inventory.new(declarations: [Text]) -> Inventory {
     columns.push(column)
   }
 
-  Inventory { columns }
+  var indexes = List<Index>()
+  for name in indexed {
+    at = columns.find_where(column => column.name == name) else fail BadColumn.unknown(name)
+    if indexes.any(other => other.column == at) { fail BadColumn.repeated(name) }
+    indexes.push(Index.new(at, columns[at].kind, page_size))
+  }
+
+  Inventory { columns, indexes }
 }
 
 pub fn max_row_size(page_size: Int) -> Int { node.max_payload(page_size) - rows.slot_key_size }
@@ -37,4 +48,9 @@ pub fn max_row_size(page_size: Int) -> Int { node.max_payload(page_size) - rows.
 pub fn Inventory.new_slot(edit self) -> Slot {
   @next_slot += 1
   @next_slot - 1
+}
+
+// The slot has to hold a row.
+pub fn Inventory.row(self, edit pager: Pager, slot: Slot) -> List<u8> {
+  @rows.get(edit pager, rows.slot_key(slot)) else panic("a slot that's in use holds a row")
 }

@@ -19,6 +19,7 @@ type Command =
 type Declarations = List<Text> where it.size > 0
 
 data Create {
+  index: List<Text>,                // a column to index
   page_size: DiskPageSize = 16384,  // a row may take up to half a page
 }
 
@@ -27,12 +28,12 @@ type DiskPageSize = Int
   where 4096 <= it <= 32768 and it % 4096 == 0, "must be a multiple of 4096, up to 32768"
 
 Command is cli.Cli
-Create is cli.Cli { page_size as "--page-size BYTES" }
+Create is cli.Cli { index as "--index NAME", page_size as "--page-size BYTES" }
 
 fn run(command: Command) {
   match command {
     :create(database, columns, options) =>
-      commands.create(database.path(), columns, options.page_size)
+      commands.create(database.path(), columns, options.index, options.page_size)
     :load(database, file) => commands.load(database.path(), file?.path())
     :find(database, conditions) => commands.find(database.path(), conditions)
     :count(database, conditions) => commands.count(database.path(), conditions)

@@ -5,6 +5,8 @@ import server/scenarios {
 
 const sample = "/a/one\tann\t10\n/a/two\tbo\t-2\n/b/new\\nline\tann\t30\n"
 
+const options = "--index path --index owner --index size --page-size 4096"
+
 // Returns what a command prints, which has to succeed.
 fn output(arguments: Str, input: Str = "") -> Text {
   outcome = run_command(arguments, input: input)
@@ -20,7 +22,7 @@ fn expect_failure(arguments: Str, exit_code: Int, message: Str, input: Str = "")
 // Runs a scene in which the folder db has these rows.
 fn with_database(rows: Str, scene: fn()) {
   scenarios.run(main, autostart: false, files: [("more", "/c/three\tcy\t3\n")], () => {
-    _ = output("create db path:text owner:text size:int --page-size 4096")
+    _ = output("create db path:text owner:text size:int {options}")
     _ = output("load db", rows)
     scene()
   })
@@ -55,6 +57,7 @@ test "mistakes in creating or naming a database are refused" with scenarios {
     expect_failure("create db a:int", 1, "there's already a database in that folder")
     expect_failure("create new a:int a:text", 1, "the column a is named twice")
     expect_failure("create new a", 1, "expected a column such as path:text or size:int, not a")
+    expect_failure("create new a:int --index b", 1, "there's no column b to index")
     expect_failure("find new", 1, "there's no database in that folder")
     expect_failure("load new", 1, "there's no database in that folder")
     expect run_command("create new a:int --page-size 5000").exit_code == 2

@@ -40,6 +40,28 @@ pub fn Tree.get(self, edit pager: Pager, key: [u8]) -> List<u8>? {
   if node.has_at(leaf, index, key) { copy node.value(leaf, index) } else { none }
 }
 
+// Estimates the share of the entries that come before the key, as if each subtree of a branch were
+// the same size.
+fn Tree.share_before(self, edit pager: Pager, key: [u8]) -> F64 {
+  var page = @root, before = 0.0, share = 1.0
+  for level in reverse 1..=@height {
+    pager.fetch(page)
+    cells = pager.bytes(page)
+    index = if level > 1 { node.branch_for(cells, key) } else { node.position(cells, key) }
+    share /= F64(node.count(cells))
+    before += share * F64(index)
+    if level > 1 { page = node.child(cells, index) }
+  }
+
+  before
+}
+
+// Estimates the share of the entries from `low` up to `high`, or to the end. Costs `read_cost`.
+pub fn Tree.share_between(self, edit pager: Pager, low: [u8], high: [u8]?) -> F64 {
+  end = if high is some(key) { @share_before(edit pager, key) } else { 1.0 }
+  max(end - @share_before(edit pager, low), 0.0)
+}
+
 // A new page that its parent has yet to point to.
 type Sibling { first_key: List<u8>, page: Size }
 

@@ -71,3 +71,11 @@ test "a cursor skips leaves without reading them" {
   cursor.skip_to(tree, edit pager, key_of(399))
   expect cursor.is_done()
 }
+
+test "a range's share of the entries is estimated" {
+  var pager = small_pager(), tree = Tree.new()
+  for number in 0..432 { tree.put(edit pager, key_of(number), []) }
+  expect 0.2 < tree.share_between(edit pager, key_of(100), key_of(208)) < 0.3
+  expect tree.share_between(edit pager, key_of(9), key_of(5)) == 0.0
+  expect tree.share_between(edit pager, [], none) == 1.0
+}
