@@ -179,9 +179,11 @@ pub type Cursor {
   next_leaf_key: List<u8>? = none,
 }
 
+pub fn Cursor.at_end() -> Cursor { Cursor {} }
+
 // Returns a cursor at the first entry whose key is `key` or later.
 pub fn Tree.seek(self, edit pager: Pager, key: [u8]) -> Cursor {
-  if @height == 0 { return Cursor {} }
+  if @height == 0 { return Cursor.at_end() }
   var page = @root, next_leaf_key: List<u8>? = none
   for _ in 1..@height {
     pager.fetch(page)
@@ -195,7 +197,7 @@ pub fn Tree.seek(self, edit pager: Pager, key: [u8]) -> Cursor {
   leaf = pager.bytes(page)
   index = node.position(leaf, key)
   if index < node.count(leaf) { return Cursor { leaf, index, next_leaf_key } }
-  if next_leaf_key is some(next) { @seek(edit pager, next) } else { Cursor {} }
+  if next_leaf_key is some(next) { @seek(edit pager, next) } else { Cursor.at_end() }
 }
 
 pub fn Cursor.is_done(self) -> Bool { @leaf.is_empty() }
@@ -207,7 +209,7 @@ pub fn Cursor.value(self) -> [u8] { node.value(@leaf, @index) }
 pub fn Cursor.advance(edit self, tree: Tree, edit pager: Pager) {
   @index += 1
   if @index < node.count(@leaf) { return }
-  self = if @next_leaf_key is some(next) { tree.seek(edit pager, next) } else { Cursor {} }
+  self = if @next_leaf_key is some(next) { tree.seek(edit pager, next) } else { Cursor.at_end() }
 }
 
 // Moves on to the first entry whose key is `key` or later, without reading the leaves between.
@@ -215,4 +217,17 @@ pub fn Cursor.skip_to(edit self, tree: Tree, edit pager: Pager, key: [u8]) {
   if @is_done() or not @key().less(key) { return }
   @index = node.position(@leaf, key)
   if @index == node.count(@leaf) { self = tree.seek(edit pager, key) }
+}
+
+pub data Subtree { page: Size, height: Size }
+
+// Costs one page for a branch, and nothing for a leaf.
+pub fn Subtree.children(self, edit pager: Pager) -> List<Subtree> {
+  if @height <= 1 { return [] }
+  pager.fetch(@page)
+  branch = pager.bytes(@page)
+  List.filled_by(node.count(branch), at => Subtree {
+    page: node.child(branch, at),
+    height: @height - 1,
+  })
 }
