@@ -52,3 +52,10 @@ pub fn ids_where(edit database: Database, conditions: Str) -> List<Int> {
   database.each_match(wanted, row => ids.push(rows.int_of(rows.value(row, 0))))
   ids.sorted()
 }
+
+pub fn restart(edit database: Database) {
+  database.pager.sync()
+  var space = copy database.pager.space
+  space.recycle()
+  database.pager = Pager.new(io.open_to_write("pages"), 256, space)
+}

@@ -15,6 +15,11 @@ pub data Inventory {
 
 pub Inventory is Bytes
 
+// The table itself, or one of its indexes.
+pub type Target = rows | index(Size)
+
+pub Target is Bytes
+
 pub type BadColumn = malformed(Text) | repeated(Text) | unknown(Text)
 
 pub fn BadColumn.message(self) -> Text {
@@ -41,6 +46,13 @@ pub fn Inventory.new(declarations: [Text], indexed: [Text], page_size: Size) -> 
   }
 
   Inventory { columns, indexes }
+}
+
+pub fn Inventory.tree(self, target: Target) -> edit Tree {
+  match target {
+    :rows => @rows
+    :index(at) => @indexes[at].tree
+  }
 }
 
 pub fn max_row_size(page_size: Int) -> Int { node.max_payload(page_size) - rows.slot_key_size }
