@@ -47,12 +47,12 @@ test "each method leaves exactly the survivors' entries, and no stray pages" {
   var cleanup = Cleanup.new(target, each(Method.all), database.inventory)
   for step in 0..100 {
     expect step < 99
-    restart(edit database)
+    restart(edit database.pager)
     database.pager.limit_to(40)
     if cleanup.advance(edit database.inventory, doomed, edit database.pager) { break }
   }
 
-  restart(edit database)
+  restart(edit database.pager)
   expect entries(edit database, target) == expected
   expect used_pages(database.pager) == other_pages + pages_of(database.inventory.tree(target))
 }

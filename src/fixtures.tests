@@ -11,12 +11,12 @@ import ./tsv
 // Its pages are tiny, so that a few hundred entries make a deep tree.
 pub fn small_pager() -> Pager { Pager.new(io.open_to_write("pages"), 256, Space.new()) }
 
-// Commits, and returns a pager with an empty cache, as the next step would have.
-pub fn reopened(take pager: Pager) -> Pager {
+// Commits, and empties the cache, as the end of a step does.
+pub fn restart(edit pager: Pager) {
   pager.sync()
   var space = copy pager.space
   space.recycle()
-  Pager.new(io.open_to_write("pages"), 256, space)
+  pager = Pager.new(io.open_to_write("pages"), 256, space)
 }
 
 pub fn used_pages(pager: Pager) -> Int { pager.space.size - pager.space.unused_count() }
@@ -51,11 +51,4 @@ pub fn ids_where(edit database: Database, conditions: Str) -> List<Int> {
   wanted = filter_of(database, conditions)
   database.each_match(wanted, row => ids.push(rows.int_of(rows.value(row, 0))))
   ids.sorted()
-}
-
-pub fn restart(edit database: Database) {
-  database.pager.sync()
-  var space = copy database.pager.space
-  space.recycle()
-  database.pager = Pager.new(io.open_to_write("pages"), 256, space)
 }

@@ -1,5 +1,5 @@
 import system { FakeDisk }
-import ./fixtures { reopened, small_pager, used_pages }
+import ./fixtures { restart, small_pager, used_pages }
 
 with Fs, Disk, FileInfo, FileControl = FakeDisk.new()
 
@@ -41,13 +41,13 @@ test "slots move to another set over several steps" {
   var source = set_of(edit pager, List.filled_by(300, at => at * 50))
   var target = set_of(edit pager, [1, 20_001]), steps = 0
   loop {
-    pager = reopened(pager)
+    restart(edit pager)
     pager.limit_to(24)
     steps += 1
     if source.move_to(edit target, edit pager) { break }
   }
 
-  pager = reopened(pager)
+  restart(edit pager)
   expect steps > 1 and source.size == 0 and target.size == 302
   expect target.take_lowest(edit pager, 3) == [0, 1, 50]
 }

@@ -1,5 +1,5 @@
 import system { FakeDisk }
-import ./fixtures { reopened, small_pager, used_pages }
+import ./fixtures { restart, small_pager, used_pages }
 import ./rows
 
 with Fs, Disk, FileInfo, FileControl = FakeDisk.new()
@@ -16,21 +16,21 @@ fn filled_sorter(edit pager: Pager, count: Int) -> Sorter {
   sorter
 }
 
-// Applies all the keys, with each of the allowances in turn, and returns the pager.
+// Applies all the keys, with each of the allowances in turn.
 fn apply_in_steps(
-  take start: Pager,
+  edit pager: Pager,
   count: Int,
   change: Change,
   edit target: Tree,
   allowances: [Size],
-) -> Pager {
-  var pager = start
+) {
   var sorter = filled_sorter(edit pager, count), debris = Debris.new()
   for step in 0..1000 {
-    pager = reopened(pager)
+    restart(edit pager)
     pager.limit_to(allowances[step % allowances.size])
     if sorter.apply(change, edit target, edit debris, edit pager) and debris.clear(edit pager) {
-      return reopened(pager)
+      restart(edit pager)
+      return
     }
   }
 
@@ -39,16 +39,17 @@ fn apply_in_steps(
 
 test "keys arrive in order and leave nothing behind, even if the allowance changes" {
   allowances: List<Size> = each([32], [1000], [32, 32, 80])
-  var target = Tree.new()
-  var pager = apply_in_steps(small_pager(), 1020, :insert, edit target, allowances)
+  var pager = small_pager(), target = Tree.new()
+  apply_in_steps(edit pager, 1020, :insert, edit target, allowances)
   expect target.entries == 1020 and target.leaves == 60  // Only keys in order fill every page.
   expect used_pages(pager) == target.leaves + target.branches
 
-  pager = apply_in_steps(pager, 1020, :remove, edit target, allowances)
+  apply_in_steps(edit pager, 1020, :remove, edit target, allowances)
   expect target.entries == 0 and used_pages(pager) == 0
 }
 
 test "sorting nothing is free" {
-  var target = Tree.new()
-  expect used_pages(apply_in_steps(small_pager(), 0, :insert, edit target, [0])) == 0
+  var pager = small_pager(), target = Tree.new()
+  apply_in_steps(edit pager, 0, :insert, edit target, [0])
+  expect used_pages(pager) == 0
 }

@@ -1,6 +1,6 @@
 import random
 import system { FakeDisk }
-import ./fixtures { reopened, small_pager, used_pages }
+import ./fixtures { restart, small_pager, used_pages }
 
 with Fs, Disk, FileInfo, FileControl = FakeDisk.new()
 
@@ -27,7 +27,7 @@ test "a tree agrees with a set as it grows and empties, within its stated costs"
     number = rng.below(200)
 
     // With a cold cache the costs are at their worst, and the pager panics if one is too low.
-    if turn % 4 == 0 { pager = reopened(pager) }
+    if turn % 4 == 0 { restart(edit pager) }
     pager.limit_to(tree.read_cost())
     expect tree.get(edit pager, key_of(number))
       == if model.has(number) { value_of(number) } else { none }
@@ -62,7 +62,7 @@ test "keys that arrive in order fill their pages, even ahead of a later key" {
 test "a cursor skips leaves without reading them" {
   var pager = small_pager(), tree = Tree.new()
   for number in 0..400 by 2 { tree.put(edit pager, key_of(number), []) }
-  pager = reopened(pager)
+  restart(edit pager)
   var cursor = tree.seek(edit pager, [])
   cursor.skip_to(tree, edit pager, key_of(3))
   expect cursor.key() == key_of(4)
