@@ -30,8 +30,6 @@ fn entries(edit database: Database, target: Target) -> List<(List<u8>, List<u8>)
   found
 }
 
-fn pages_of(tree: Tree) -> Int { tree.leaves + tree.branches }
-
 test "each method leaves exactly the survivors' entries, and no stray pages" {
   pattern = each(Pattern.all)
   target: Target = each(Target.rows, Target.index(2))
@@ -42,7 +40,7 @@ test "each method leaves exactly the survivors' entries, and no stray pages" {
 
   expected =
     entries(edit database, target).filter(((key, _)) => not is_doomed(pattern, rows.slot_of(key)))
-  other_pages = used_pages(database.pager) - pages_of(database.inventory.tree(target))
+  other_pages = used_pages(database.pager) - database.inventory.tree(target).pages()
 
   var cleanup = Cleanup.new(target, each(Method.all), database.inventory)
   for step in 0..100 {
@@ -54,5 +52,5 @@ test "each method leaves exactly the survivors' entries, and no stray pages" {
 
   restart(edit database.pager)
   expect entries(edit database, target) == expected
-  expect used_pages(database.pager) == other_pages + pages_of(database.inventory.tree(target))
+  expect used_pages(database.pager) == other_pages + database.inventory.tree(target).pages()
 }

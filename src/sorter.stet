@@ -5,7 +5,7 @@
 import bytes { Bytes }
 import ./debris { Debris }
 import ./pager { Pager }
-import ./tree { Cursor, Tree }
+import ./tree { Cursor, Tree, tallest }
 
 // `next_key` is where the merge has got to, and is none once it has used the whole run.
 data Run { tree: Tree, next_key: List<u8>? }
@@ -51,8 +51,8 @@ pub fn Sorter.apply(
   edit pager: Pager,
 ) -> Bool {
   loop {
-    tallest = (@waiting + @merging).map(run => run.tree.height).max() else return true
-    limit = fan_in(pager.meter.allowance, tallest)
+    if @waiting.is_empty() and @merging.is_empty() { return true }
+    limit = fan_in(pager.meter.allowance, tallest(@trees()))
 
     // The allowance has shrunk since this merge began. What's merged and what's left are all runs.
     if @merging.size > limit {

@@ -19,6 +19,10 @@ pub Tree is Bytes
 
 pub fn Tree.new() -> Tree { Tree {} }
 
+pub fn Tree.pages(self) -> Size { @leaves + @branches }
+
+pub fn tallest(trees: [Tree]) -> Size { trees.map(tree => tree.height).max() else 0 }
+
 // The most pages that `get`, `seek` or a move of a cursor can cost. A seek may descend twice.
 pub fn Tree.read_cost(self) -> Int { 2 * @height }
 
