@@ -37,7 +37,7 @@ pub type Cleanup {
 pub Cleanup is Bytes
 
 pub fn Cleanup.new(target: Target, method: Method, inventory: Inventory) -> Cleanup {
-  Cleanup { target, method, end_slot: inventory.next_slot }
+  Cleanup { target, method, end_slot: inventory.slots.next_new }
 }
 
 // The trees that the cleanup is making for itself.

@@ -3,7 +3,6 @@ import ./cleanup { Cleanup }
 import ./database { Database }
 import ./fixtures { filter_of, restart, sample_database }
 import ./inventory { Target }
-import ./rows
 import ./slot_set { SlotSet }
 
 with Fs, Disk, FileInfo, FileControl = FakeDisk.new()

@@ -4,13 +4,15 @@ import ./index { Index }
 import ./node
 import ./pager { Pager }
 import ./rows { Column, Slot }
+import ./slots { Slots }
 import ./tree { Tree }
 
 pub data Inventory {
   columns: List<Column>,
   indexes: List<Index>,
   rows: Tree = Tree.new(),  // from a slot to its row
-  next_slot: Slot = 0,      // No row has ever had this slot, or a later one.
+  row_count: Size = 0,      // This leaves out the rows that a delete has hidden.
+  slots: Slots = Slots.new(),
 }
 
 pub Inventory is Bytes
@@ -55,12 +57,11 @@ pub fn Inventory.tree(self, target: Target) -> edit Tree {
   }
 }
 
-pub fn max_row_size(page_size: Int) -> Int { node.max_payload(page_size) - rows.slot_key_size }
-
-pub fn Inventory.new_slot(edit self) -> Slot {
-  @next_slot += 1
-  @next_slot - 1
+pub fn Inventory.trees(self) -> List<Tree> {
+  @indexes.map(index => index.tree) + [@rows, @slots.free.tree]
 }
+
+pub fn max_row_size(page_size: Int) -> Int { node.max_payload(page_size) - rows.slot_key_size }
 
 // The slot has to hold a row.
 pub fn Inventory.row(self, edit pager: Pager, slot: Slot) -> List<u8> {

@@ -7,6 +7,7 @@ import bytes { Bytes }
 import crc
 import io
 import ./database { Database }
+import ./deletion { Deletion }
 import ./inventory { Inventory }
 import ./pager { PageSize, Pager }
 import ./space { Space }
@@ -17,7 +18,7 @@ pub table StoreError | message: Str {
   damaged_catalog    | "the catalog is damaged"
 }
 
-data Catalog { page_size: PageSize, space: Space, inventory: Inventory }
+data Catalog { page_size: PageSize, space: Space, inventory: Inventory, deletion: Deletion? = none }
 
 Catalog is Bytes { is_saved = true }
 
@@ -43,15 +44,20 @@ fn require_database(folder: Path) {
 }
 
 fn open(take pages: io.File, take catalog: Catalog) -> Database {
-  Catalog { page_size, space, inventory } = take catalog
-  Database { pager: Pager.new(pages, page_size, space), inventory }
+  Catalog { page_size, space, inventory, deletion } = take catalog
+  Database { pager: Pager.new(pages, page_size, space), inventory, deletion }
 }
 
 fn commit(folder: Path, take database: Database) {
-  Database { pager, inventory } = take database
+  Database { pager, inventory, deletion } = take database
   var synced = pager
   synced.sync()
-  save_catalog(folder, Catalog { page_size: synced.page_size, space: synced.space, inventory })
+  save_catalog(folder, Catalog {
+    page_size: synced.page_size,
+    space: synced.space,
+    inventory,
+    deletion,
+  })
 }
 
 // Whoever is next holds `queue` while they wait. Without it, a delete would take the lock again

@@ -1,0 +1,161 @@
+import random
+import system { FakeDisk }
+import ./cleanup { Method }
+import ./costs { Costs }
+import ./database { Database, DeleteUnderWay }
+import ./fixtures { File, file, filter_of, ids_where, load, restart, sample_database, used_pages }
+
+with Fs, Disk, FileInfo, FileControl = FakeDisk.new()
+
+table Choice | conditions: Str {
+  nothing    | "id<0"
+  one        | "id=17"
+  same_size  | "size=919"
+  oldest     | "id<150"
+  one_owner  | "owner=user3"
+  not_large  | "size<900"
+  everything | "id>=0"
+}
+
+fn is_chosen(choice: Choice, it: File) -> Bool {
+  match choice {
+    :nothing => false
+    :one => it.id == 17
+    :same_size => it.size == 919
+    :oldest => it.id < 150
+    :one_owner => it.owner == "user3"
+    :not_large => it.size < 900
+    :everything => true
+  }
+}
+
+fn begin(edit database: Database, conditions: Str, allowance: Size) {
+  wanted = filter_of(database, conditions)
+  database.begin_delete(wanted, allowance)
+}
+
+fn current(database: Database) -> edit Deletion {
+  database.deletion else panic("a delete has begun")
+}
+
+// Takes a step with a cold cache, and compares what it asks of the disk with its allowance.
+fn take_step(edit database: Database) {
+  restart(edit database.pager)
+  calls_before = Disk.read_at.calls.size + Disk.write_at.calls.size
+  database.step()
+  charged = database.pager.meter.spent
+  restart(edit database.pager)
+  transfers = Disk.read_at.calls.size + Disk.write_at.calls.size - calls_before
+  expect transfers == charged and transfers <= current(database).allowance
+}
+
+fn finish(edit database: Database) {
+  for _ in 0..500 {
+    if database.is_deleting() { take_step(edit database) }
+  }
+
+  expect not database.is_deleting()
+}
+
+// Plans every tree with a method of the test's choosing, by making that one the cheapest.
+fn Deletion.force_plan(edit self, choose: fn() -> Method) {
+  while @schedule.phase is :planning {
+    @schedule.plan(match choose() {
+      :individual => Costs { individual: 1, sweep: 2, rebuild: 2 }
+      :sweep => Costs { individual: 2, sweep: 1, rebuild: 2 }
+      :rebuild => Costs { individual: 2, sweep: 2, rebuild: 1 }
+    })
+  }
+}
+
+type Deletes = List<Choice> where 1 <= it.size <= 3
+
+test "queries agree with a plain list at every step, while rows are loaded" (
+  deletes: Deletes,
+  seed: u8,
+) {
+  var rng = random.new(seed), next_id = 300
+  var database = sample_database(next_id), files = List.filled_by(next_id, file)
+  for choice in deletes {
+    begin(edit database, choice.conditions, 128)
+    first_spared_id = next_id
+    has_own_plan = rng.below(3) == 0
+    for steps in 0..=500 {
+      expect steps < 500
+      if not has_own_plan {
+        current(edit database).force_plan(() => Method.all[rng.below(3)])
+      }
+
+      allowance =
+        current(database).least_allowance(database.inventory) + 100 * Int(rng.below(4) == 0)
+      current(edit database).set_allowance(database.inventory, allowance)
+      take_step(edit database)
+      if current(database).schedule.hides_rows() {
+        files.retain(it => it.id >= first_spared_id or not is_chosen(choice, it))
+      }
+
+      is_over = not database.is_deleting()
+      added = List.filled_by(rng.below(if is_over { 100 } else { 6 }), at => file(next_id + at))
+      next_id += added.size
+      load(edit database, added)
+      files.append(added)
+
+      probe = file(rng.below(next_id))
+      expect database.inventory.row_count == files.size
+      expect ids_where(edit database, "") == files.map(it => it.id)
+      expect ids_where(edit database, "id={probe.id}")
+        == files.filter(it => it.id == probe.id).map(it => it.id)
+      expect ids_where(edit database, "size={probe.size}")
+        == files.filter(it => it.size == probe.size).map(it => it.id)
+      if is_over { break }
+    }
+
+    expect used_pages(database.pager) == database.inventory.trees().sum(tree => tree.pages())
+  }
+}
+
+fn indexed_slots(edit database: Database) -> List<Slot> {
+  var slots = List<Slot>()
+  for index in database.inventory.indexes {
+    var cursor = index.tree.seek(edit database.pager, [])
+    while not cursor.is_done() {
+      slots.push(rows.slot_of(cursor.key()))
+      cursor.advance(index.tree, edit database.pager)
+    }
+  }
+
+  slots
+}
+
+test "a slot is free only when no index points to it, and is then reused" {
+  var database = sample_database(300)
+  method = each(Method.all)
+  begin(edit database, "size<500", 64)
+  while database.is_deleting() {
+    current(edit database).force_plan(() => method)
+    take_step(edit database)
+    free = database.inventory.slots.free
+    for slot in indexed_slots(edit database) { expect not free.has(edit database.pager, slot) }
+  }
+
+  expect database.inventory.slots.free.size == 300 - database.inventory.row_count
+  load(edit database, List.filled_by(100, at => file(300 + at)))
+  expect database.inventory.slots.next_new == 300
+}
+
+test "a row that's loaded during a delete is spared, even if there are free slots" {
+  var database = sample_database(300)
+  begin(edit database, "id>=290", 64)
+  finish(edit database)
+  begin(edit database, each("id>=285", "id!=0"), 64)
+  load(edit database, [file(1000)])
+  finish(edit database)
+  expect ids_where(edit database, "id>=285") == [1000]
+}
+
+test "a second delete, or too small an allowance, is refused" {
+  var database = sample_database(20)
+  expect begin(edit database, "id=1", 63) fails TooFewPages { needed: 64 }
+  begin(edit database, "id=1", 64)
+  expect begin(edit database, "id=2", 64) fails DeleteUnderWay {}
+}
