@@ -14,7 +14,7 @@ import ./inventory { Inventory, Target }
 import ./pager { Pager }
 import ./rows { Slot }
 import ./slot_set { SlotSet }
-import ./sorter { Sorter }
+import ./sorter { Change, Sorter }
 import ./tree { Tree }
 
 pub type Method = individual | sweep | rebuild
@@ -32,12 +32,33 @@ pub type Cleanup {
   sorter: Sorter = Sorter.new(),
   replacement: Tree = Tree.new(),
   debris: Debris = Debris.new(),
+  work: Size,  // one for each row to read, and one for each sorted key to apply
+  work_done: Size = 0,
 }
 
 pub Cleanup is Bytes
 
-pub fn Cleanup.new(target: Target, method: Method, inventory: Inventory) -> Cleanup {
-  Cleanup { target, method, end_slot: inventory.slots.next_new }
+pub fn Cleanup.new(
+  target: Target,
+  method: Method,
+  inventory: Inventory,
+  doomed: SlotSet,
+) -> Cleanup {
+  row_count = if method is :rebuild {
+    inventory.tree(target).entries - doomed.size
+  } else {
+    doomed.size
+  }
+
+  sorts = target is :index(_) and method is not :individual
+  work = if sorts { 2 * row_count } else { row_count }
+  Cleanup { target, method, end_slot: inventory.slots.next_new, work }
+}
+
+// Returns the part of the cleanup's estimated cost that's still to come.
+pub fn Cleanup.pages_left(self, estimate: Size) -> Int {
+  if @work_done == @work { return 1 }  // Only the debris is left.
+  estimate.mul_div(@work - @work_done, @work, :ceiling) else panic("a share of a number fits")
 }
 
 // The trees that the cleanup is making for itself.
@@ -90,6 +111,7 @@ fn Cleanup.sweep_table(
     slot = slots.next_member(edit pager, @next_slot) else return true
     rows_tree.remove(edit pager, rows.slot_key(slot))
     @next_slot = slot + 1
+    @work_done += 1
     pager.trim_cache()
   }
 
@@ -129,6 +151,7 @@ fn Cleanup.read_rows(
 
     @use_row(edit inventory, edit pager, slot, cursor.value())
     @next_slot += 1
+    @work_done += 1
   }
 
   false
@@ -155,12 +178,16 @@ fn Cleanup.use_row(edit self, edit inventory: Inventory, edit pager: Pager, slot
 }
 
 fn Cleanup.apply_sorted_keys(edit self, edit tree: Tree, edit pager: Pager) -> Bool {
-  if @method is not :rebuild {
-    return @sorter.apply(:remove, edit tree, edit @debris, edit pager)
+  is_rebuild = @method is :rebuild
+  edit changed = if is_rebuild { @replacement } else { tree }
+  entries_before = changed.entries
+  change: Change = if is_rebuild { :insert } else { :remove }
+  is_complete = @sorter.apply(change, edit changed, edit @debris, edit pager)
+  @work_done += (changed.entries - entries_before).abs()
+  if is_complete and is_rebuild {
+    @debris.add(tree)
+    tree = replace(edit @replacement, Tree.new())
   }
 
-  if not @sorter.apply(:insert, edit @replacement, edit @debris, edit pager) { return false }
-  @debris.add(tree)
-  tree = replace(edit @replacement, Tree.new())
-  true
+  is_complete
 }

@@ -42,7 +42,7 @@ test "each method leaves exactly the survivors' entries, and no stray pages" {
     entries(edit database, target).filter(((key, _)) => not is_doomed(pattern, rows.slot_of(key)))
   other_pages = used_pages(database.pager) - database.inventory.tree(target).pages()
 
-  var cleanup = Cleanup.new(target, each(Method.all), database.inventory)
+  var cleanup = Cleanup.new(target, each(Method.all), database.inventory, doomed)
   for step in 0..100 {
     expect step < 99
     restart(edit database.pager)
@@ -51,6 +51,7 @@ test "each method leaves exactly the survivors' entries, and no stray pages" {
   }
 
   restart(edit database.pager)
+  expect cleanup.work_done == cleanup.work
   expect entries(edit database, target) == expected
   expect used_pages(database.pager) == other_pages + database.inventory.tree(target).pages()
 }

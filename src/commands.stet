@@ -5,6 +5,7 @@ import ./database { Database }
 import ./filter { Filter }
 import ./inventory { Inventory, max_row_size }
 import ./pager { PageSize }
+import ./report
 import ./store
 import ./tsv { BadLine }
 
@@ -44,7 +45,7 @@ pub fn load(folder: Path, file: Path?) {
     line_number
   })
 
-  Console.print("loaded {loaded.with_noun("row", "rows")}")
+  Console.print("loaded {report.counted(loaded, "row")}")
 }
 
 fn parse_filter(database: Database, conditions: [Text]) -> Filter {
@@ -72,4 +73,64 @@ pub fn count(folder: Path, conditions: [Text]) {
   })
 
   Console.print("{matches}")
+}
+
+pub fn status(folder: Path) {
+  io.write_stdout(store.view(folder, (edit database) => report.status(database)))
+}
+
+pub fn delete(folder: Path, conditions: [Text], allowance: Size, max_steps: Size?) {
+  number = store.change(folder, (edit database) => {
+    wanted = parse_filter(database, conditions)
+    database.begin_delete(wanted, allowance)
+    database.deletes_begun
+  })
+
+  run_steps(folder, number, max_steps)
+}
+
+pub fn resume(folder: Path, new_allowance: Size?, max_steps: Size?) {
+  number: Size? = store.change(folder, (edit database) => {
+    if not database.is_deleting() { return none }
+    if new_allowance is some(allowance) { database.set_allowance(allowance) }
+    database.deletes_begun
+  })
+
+  if number is some(delete) {
+    run_steps(folder, delete, max_steps)
+  } else {
+    Console.print("no delete is under way")
+  }
+}
+
+// Each step is a change of its own, so other commands get their turns in between.
+fn run_steps(folder: Path, delete_number: Size, max_steps: Size?) {
+  var steps = 0
+  while steps != max_steps {
+    (text, has_more) = store.change(folder, (edit database) => {
+      // Another command may have finished this delete, and even begun the next.
+      if database.deletes_begun != delete_number or not database.is_deleting() {
+        return ("another command finished the delete\n", false)
+      }
+
+      (take_step(edit database), database.is_deleting())
+    })
+
+    io.write_stdout(text)
+    if not has_more { return }
+    steps += 1
+  }
+
+  Console.print("paused: run resume to go on")
+}
+
+// Returns the step's report, which shows the plan once it's complete.
+fn take_step(edit database: Database) -> Text {
+  was_planning = database.deletion?.schedule.phase == :planning
+  database.step()
+  deletion = database.deletion else panic("a delete is under way")
+  has_new_plan = was_planning and deletion.schedule.phase is :cleaning
+  plan = if has_new_plan { report.plan(deletion, database.inventory) } else { "" }
+  cost = report.counted(database.pager.meter.spent, "page")
+  "{plan}step {deletion.steps} ({cost}): {report.progress(deletion, database.inventory)}\n"
 }

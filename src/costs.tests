@@ -46,7 +46,7 @@ fn Marked.estimate(edit self, target: Target) -> Costs {
 
 // Runs a cleanup, and returns how many pages it really took.
 fn Marked.measure(edit self, target: Target, method: Method) -> Int {
-  var cleanup = Cleanup.new(target, method, @database.inventory), pages = 0
+  var cleanup = Cleanup.new(target, method, @database.inventory, @doomed), pages = 0
   loop {
     restart(edit @database.pager)
     @database.pager.limit_to(allowance)

@@ -11,6 +11,7 @@ pub data Database {
   pager: Pager,
   inventory: Inventory,
   deletion: Deletion? = none,  // the latest one, which may have finished
+  deletes_begun: Size = 0,
 }
 
 pub data DeleteUnderWay {}
@@ -53,8 +54,16 @@ pub fn Database.each_match<E>(edit self, filter: Filter, visit: fn([u8]) fails E
 pub fn Database.begin_delete(edit self, take filter: Filter, allowance: Size) {
   if @is_deleting() { fail DeleteUnderWay {} }
   @deletion = Deletion.new(@inventory, edit @pager, filter, allowance)
+  @deletes_begun += 1
 }
 
+pub fn Database.set_allowance(edit self, allowance: Size) {
+  if edit @deletion is some(deletion) { deletion.set_allowance(@inventory, allowance) }
+}
+
+// Does nothing unless a delete is under way.
 pub fn Database.step(edit self) {
-  if edit @deletion is some(deletion) { deletion.step(edit @inventory, edit @pager) }
+  if edit @deletion is some(deletion) and not deletion.is_finished() {
+    deletion.step(edit @inventory, edit @pager)
+  }
 }

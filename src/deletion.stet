@@ -21,6 +21,8 @@ pub type Deletion {
   pub readonly doomed: SlotSet = SlotSet.new(),
   pub readonly schedule: Schedule,
   pub readonly cleanup: Cleanup? = none,  // the task that's under way
+  pub readonly steps: Size = 0,
+  pub readonly pages_spent: Size = 0,
 }
 
 pub Deletion is Bytes
@@ -54,6 +56,26 @@ pub fn Deletion.is_finished(self) -> Bool { @schedule.phase is :finished }
 // The slots whose rows a query mustn't see, though the table or an index may still have them.
 pub fn Deletion.hidden_slots(self) -> SlotSet {
   if @schedule.hides_rows() { @doomed } else { SlotSet.new() }
+}
+
+// Estimates how many more pages a task needs.
+pub fn Deletion.task_pages_left(self, at: Size) -> Int {
+  task = @schedule.tasks[at]
+  if task.is_done { return 0 }
+  estimate = task.costs.of(task.method)
+  if @cleanup is some(cleanup) and cleanup.target == target_of(at) {
+    cleanup.pages_left(estimate)
+  } else {
+    estimate
+  }
+}
+
+// Estimates how many more pages the delete needs, once it has a plan. Releasing the slots reads the
+// set of doomed rows, and writes about as much.
+pub fn Deletion.pages_left(self) -> Int {
+  var pages = 2 * @doomed.tree.pages()
+  for at in 0..@schedule.tasks.size { pages += @task_pages_left(at) }
+  pages
 }
 
 // The trees that the delete has made for itself.
@@ -94,6 +116,9 @@ pub fn Deletion.step(edit self, edit inventory: Inventory, edit pager: Pager) {
     }
     :finished => {}
   }
+
+  @steps += 1
+  @pages_spent += pager.meter.spent
 }
 
 fn Deletion.mark(edit self, edit inventory: Inventory, edit pager: Pager) {
@@ -145,8 +170,12 @@ fn Deletion.clean(edit self, edit inventory: Inventory, edit pager: Pager) {
   while @schedule.phase is :cleaning {
     at = @schedule.next_task() else panic("cleaning ends with its last task")
     target = target_of(at)
-    var cleanup = @cleanup.take() else Cleanup.new(target, @schedule.tasks[at].method, inventory)
-    if not cleanup.advance(edit inventory, @doomed, edit pager) {
+    method = @schedule.tasks[at].method
+    var cleanup = @cleanup.take() else Cleanup.new(target, method, inventory, @doomed)
+    spent_before = pager.meter.spent
+    is_complete = cleanup.advance(edit inventory, @doomed, edit pager)
+    @schedule.charge_task(at, pager.meter.spent - spent_before)
+    if not is_complete {
       @cleanup = cleanup
       return
     }

@@ -153,6 +153,19 @@ test "a row that's loaded during a delete is spared, even if there are free slot
   expect ids_where(edit database, "id>=285") == [1000]
 }
 
+test "the work that's reported as left only goes down, and ends at zero" {
+  var database = sample_database(1000)
+  begin(edit database, each("id=5", "id<200", "size<900"), 100)
+  while current(edit database).schedule.phase is :marking | :planning { take_step(edit database) }
+  while database.is_deleting() {
+    before = current(edit database).pages_left()
+    take_step(edit database)
+    expect before > 0 and current(edit database).pages_left() <= before
+  }
+
+  expect current(edit database).pages_left() == 0
+}
+
 test "a second delete, or too small an allowance, is refused" {
   var database = sample_database(20)
   expect begin(edit database, "id=1", 63) fails TooFewPages { needed: 64 }

@@ -1,5 +1,6 @@
 // The conditions that choose rows for a query or a delete.
 import bytes { Bytes }
+import printf
 import ./rows { Column }
 
 // A symbol comes before any that it begins with, so the first one that matches is the right one.
@@ -34,6 +35,21 @@ fn Condition.holds_for(self, found: [u8]) -> Bool {
 
 pub fn Filter.matches(self, row: [u8]) -> Bool {
   @conditions.all(condition => condition.holds_for(rows.value(row, condition.column)))
+}
+
+// The conditions as they were written, and safe to show on a terminal.
+pub fn Filter.text(self, columns: [Column]) -> Text {
+  texts = @conditions.map(condition => {
+    column = columns[condition.column]
+    value = match column.kind {
+      :text => printf.replace_control_chars(condition.value.utf8_lossy())
+      :int => "{rows.int_of(condition.value)}"
+    }
+
+    "{column.name}{condition.comparison.symbol}{value}"
+  })
+
+  texts.join(" ")
 }
 
 pub table Mistake  | message: Str {

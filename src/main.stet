@@ -3,6 +3,8 @@ import cli
 import io
 import system
 import ./commands
+import ./database { DeleteUnderWay }
+import ./deletion { TooFewPages }
 import ./filter { BadCondition }
 import ./inventory { BadColumn }
 import ./pager { DamagedPage }
@@ -12,15 +14,29 @@ import ./store { StoreError }
 // A condition is a column, one of = != < <= > >= or ^= (starts with), and a value: 'size>=100'.
 type Command =
   | create(database: cli.File, columns: Declarations, Create)  // columns are NAME:text or NAME:int
-  | load(database: cli.File, file: cli.File?)                  // add tab-separated rows
-  | find(database: cli.File, conditions: List<Text>)           // print the rows that match
-  | count(database: cli.File, conditions: List<Text>)          // count the rows that match
+  | load(database: cli.File, file: cli.File?)  // add tab-separated rows
+  | find(database: cli.File, conditions: List<Text>)  // print the rows that match
+  | count(database: cli.File, conditions: List<Text>)  // count the rows that match
+  | delete(database: cli.File, conditions: Conditions, Delete)  // delete the rows that match
+  | resume(database: cli.File, Resume)  // go on with a delete that was paused or killed
+  | status(database: cli.File)  // show the plan and the work remaining
 
 type Declarations = List<Text> where it.size > 0
+type Conditions = List<Text> where it.size > 0
 
 data Create {
   index: List<Text>,                // a column to index
   page_size: DiskPageSize = 16384,  // a row may take up to half a page
+}
+
+data Delete {
+  pages: Size = 1000,  // how many pages a step may read and write
+  steps: Size?,        // pause after this many steps
+}
+
+data Resume {
+  pages: Size?,  // change how many pages a step may read and write
+  steps: Size?,  // pause after this many steps
 }
 
 // A page is whole blocks of the disk, so that a torn write can't harm its neighbor.
@@ -29,6 +45,8 @@ type DiskPageSize = Int
 
 Command is cli.Cli
 Create is cli.Cli { index as "--index NAME", page_size as "--page-size BYTES" }
+Delete is cli.Cli { pages as "--pages N", steps as "--steps N" }
+Resume is cli.Cli { pages as "--pages N", steps as "--steps N" }
 
 fn run(command: Command) {
   match command {
@@ -37,6 +55,10 @@ fn run(command: Command) {
     :load(database, file) => commands.load(database.path(), file?.path())
     :find(database, conditions) => commands.find(database.path(), conditions)
     :count(database, conditions) => commands.count(database.path(), conditions)
+    :delete(database, conditions, options) =>
+      commands.delete(database.path(), conditions, options.pages, options.steps)
+    :resume(database, options) => commands.resume(database.path(), options.pages, options.steps)
+    :status(database) => commands.status(database.path())
   }
 }
 
@@ -54,6 +76,9 @@ fn main() -> u8 {
       commands.BadInput(e) => report(refused, e.message())
       BadCondition(e) => report(refused, e.message())
       BadColumn(e) => report(refused, e.message())
+      DeleteUnderWay(_) =>
+        report(refused, "a delete is under way, and resume has to finish it first")
+      TooFewPages(e) => report(refused, "a step needs at least --pages {e.needed}")
       StoreError(:damaged_catalog) => report(storage_failed, StoreError.damaged_catalog.message)
       StoreError(e) => report(refused, e.message)
       DamagedPage(e) => report(storage_failed, "page {e.page} is damaged")

@@ -44,6 +44,64 @@ test "a query's rows meet all of its conditions" with scenarios {
   })
 }
 
+test "a delete reports each step, and can be paused and resumed" with scenarios {
+  with_database(sample, () => {
+    expect output("delete db owner=ann --steps 0") == "paused: run resume to go on\n"
+    expect output("status db")
+      .ends_with("marking, with 0 of about 3 rows examined and 0 rows doomed so far\n")
+    expect output("find db") == sample
+
+    expect output("resume db --steps 1")
+      == "step 1 (2 pages): 2 rows gone, with 4 cleanups to plan\npaused: run resume to go on\n"
+    expect output("find db") == "/a/two\tbo\t-2\n"
+    expect output("resume db --pages 64") == """
+      pages        individual  sweep  rebuild  method      spent  left
+      table                 3      3        3  sweep           0     3
+      index path            4      6        5  individual      0     4
+      index owner           4      6        5  individual      0     4
+      index size            4      6        5  individual      0     4
+      step 2 (3 pages): cleaning index path (individual), about 17 pages to go
+      step 3 (9 pages): releasing slots, about 2 pages to go
+      step 4 (3 pages): finished: deleted 2 rows in 4 steps and 17 pages
+
+      """
+    expect output("status db") == """
+      columns: path:text owner:text size:int
+      indexes: path owner size
+      rows: 1
+      free slots: 2
+      pages: 9, of which 4 unused
+      delete: owner=ann, at 64 pages a step
+      finished: deleted 2 rows in 4 steps and 17 pages
+      pages        individual  sweep  rebuild  method      spent  left
+      table                 3      3        3  sweep           1  done
+      index path            4      6        5  individual      4  done
+      index owner           4      6        5  individual      2  done
+      index size            4      6        5  individual      2  done
+
+      """
+    expect output("resume db") == "no delete is under way\n"
+  })
+}
+
+test "a delete that can't be done changes nothing" with scenarios {
+  with_database(sample, () => {
+    expect run_command("delete db").exit_code == 2
+    expect_failure("delete db onwer=ann", 1, "onwer=ann: there's no such column")
+    expect_failure("delete db owner=ann --pages 9", 1, "a step needs at least --pages 64")
+    expect output("delete db owner=zoe").contains("finished: deleted 0 rows in 1 step")
+
+    _ = output("delete db owner=ann --steps 0")
+    expect_failure(
+      "delete db owner=bo",
+      1,
+      "a delete is under way, and resume has to finish it first",
+    )
+    expect_failure("resume db --pages 0", 1, "a step needs at least --pages 64")
+    expect output("find db") == sample
+  })
+}
+
 test "a bad line stops the whole load" with scenarios {
   with_database(sample, () => {
     message = "nothing was loaded: line 2: size isn't a 64-bit whole number"

@@ -14,6 +14,7 @@ pub type Phase =
 pub type Task {
   pub readonly costs: Costs,
   pub readonly method: Method,
+  pub readonly pages_spent: Size = 0,
   pub readonly is_done: Bool = false,
 }
   // Its method has the lowest estimated cost.
@@ -81,6 +82,8 @@ pub fn Schedule.next_task(self) -> Size? {
 
   @tasks.find_where(task => not task.is_done)
 }
+
+pub fn Schedule.charge_task(edit self, at: Size, pages: Size) { @tasks[at].pages_spent += pages }
 
 pub fn Schedule.finish_task(edit self, at: Size) {
   require @phase is :cleaning, at < @tasks.size

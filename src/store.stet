@@ -18,7 +18,13 @@ pub table StoreError | message: Str {
   damaged_catalog    | "the catalog is damaged"
 }
 
-data Catalog { page_size: PageSize, space: Space, inventory: Inventory, deletion: Deletion? = none }
+data Catalog {
+  page_size: PageSize,
+  space: Space,
+  inventory: Inventory,
+  deletion: Deletion? = none,
+  deletes_begun: Size = 0,
+}
 
 Catalog is Bytes { is_saved = true }
 
@@ -44,19 +50,18 @@ fn require_database(folder: Path) {
 }
 
 fn open(take pages: io.File, take catalog: Catalog) -> Database {
-  Catalog { page_size, space, inventory, deletion } = take catalog
-  Database { pager: Pager.new(pages, page_size, space), inventory, deletion }
+  Catalog { page_size, space, inventory, deletion, deletes_begun } = take catalog
+  Database { pager: Pager.new(pages, page_size, space), inventory, deletion, deletes_begun }
 }
 
-fn commit(folder: Path, take database: Database) {
-  Database { pager, inventory, deletion } = take database
-  var synced = pager
-  synced.sync()
+fn commit(folder: Path, edit database: Database) {
+  database.pager.sync()
   save_catalog(folder, Catalog {
-    page_size: synced.page_size,
-    space: synced.space,
-    inventory,
-    deletion,
+    page_size: database.pager.page_size,
+    space: database.pager.space,
+    inventory: database.inventory,
+    deletion: database.deletion,
+    deletes_begun: database.deletes_begun,
   })
 }
 
@@ -81,7 +86,8 @@ pub fn create(folder: Path, page_size: PageSize, take inventory: Inventory) {
   if io.exists("{folder}/catalog") { fail StoreError.already_exists }
   pages = io.open_to_write("{folder}/pages")
   if pages.size() > 0 { fail StoreError.already_exists }
-  commit(folder, open(pages, Catalog { page_size, space: Space.new(), inventory }))
+  var database = open(pages, Catalog { page_size, space: Space.new(), inventory })
+  commit(folder, edit database)
 }
 
 // Runs a query on the latest committed state.
@@ -110,6 +116,6 @@ pub fn change<T: Owned, E>(folder: Path, apply: fn(edit Database) -> T fails E) 
 
   var database = open(pages, catalog)
   outcome = apply(edit database)
-  commit(folder, database)
+  commit(folder, edit database)
   outcome
 }
