@@ -31,7 +31,7 @@ pub type Cleanup {
   end_slot: Slot,  // Rows from here on were loaded after the cleanup began.
   sorter: Sorter = Sorter.new(),
   replacement: Tree = Tree.new(),
-  debris: Debris = Debris.new(),
+  pub readonly debris: Debris = Debris.new(),
   work: Size,  // one for each row to read, and one for each sorted key to apply
   work_done: Size = 0,
 }

@@ -1,6 +1,7 @@
 // What each command does.
 import io
 import system
+import ./audit
 import ./database { Database }
 import ./filter { Filter }
 import ./inventory { Inventory, max_row_size }
@@ -77,6 +78,11 @@ pub fn count(folder: Path, conditions: [Text]) {
 
 pub fn status(folder: Path) {
   io.write_stdout(store.view(folder, (edit database) => report.status(database)))
+}
+
+pub fn check(folder: Path) {
+  store.view(folder, audit.check)
+  Console.print("ok")
 }
 
 pub fn delete(folder: Path, conditions: [Text], allowance: Size, max_steps: Size?) {

@@ -10,9 +10,7 @@ pub Debris is Bytes
 pub fn Debris.new() -> Debris { Debris {} }
 
 pub fn Debris.add(edit self, tree: Tree) {
-  if tree.height > 0 {
-    @subtrees.push(Subtree { page: tree.root, height: tree.height })
-  }
+  if tree.whole() is some(subtree) { @subtrees.push(subtree) }
 }
 
 // Releases pages while the pager has room, and returns true once they've all gone. Only the

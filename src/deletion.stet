@@ -10,7 +10,7 @@ import ./rows { Slot }
 import ./scan { Scan }
 import ./schedule { Schedule, target_of }
 import ./slot_set { SlotSet }
-import ./tree { Tree, tallest }
+import ./tree { Subtree, Tree, tallest }
 
 pub type Deletion {
   pub readonly filter: Filter,
@@ -80,6 +80,8 @@ pub fn Deletion.pages_left(self) -> Int {
 
 // The trees that the delete has made for itself.
 pub fn Deletion.trees(self) -> List<Tree> { (@cleanup?.trees() else []) + [@doomed.tree] }
+
+pub fn Deletion.debris(self) -> List<Subtree> { @cleanup?.debris.subtrees else [] }
 
 // Call this for each entry that a load adds.
 pub fn Deletion.note_entry(edit self, edit pager: Pager, target: Target, key: [u8], value: [u8]) {

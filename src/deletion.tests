@@ -1,5 +1,6 @@
 import random
 import system { FakeDisk }
+import ./audit
 import ./cleanup { Method }
 import ./costs { Costs }
 import ./database { Database, DeleteUnderWay }
@@ -100,6 +101,7 @@ test "queries agree with a plain list at every step, while rows are loaded" (
       load(edit database, added)
       files.append(added)
 
+      audit.check(edit database)
       probe = file(rng.below(next_id))
       expect database.inventory.row_count == files.size
       expect ids_where(edit database, "") == files.map(it => it.id)

@@ -2,6 +2,7 @@
 import cli
 import io
 import system
+import ./audit { Inconsistent }
 import ./commands
 import ./database { DeleteUnderWay }
 import ./deletion { TooFewPages }
@@ -20,6 +21,7 @@ type Command =
   | delete(database: cli.File, conditions: Conditions, Delete)  // delete the rows that match
   | resume(database: cli.File, Resume)  // go on with a delete that was paused or killed
   | status(database: cli.File)  // show the plan and the work remaining
+  | check(database: cli.File)  // test that the table and the indexes agree
 
 type Declarations = List<Text> where it.size > 0
 type Conditions = List<Text> where it.size > 0
@@ -59,6 +61,7 @@ fn run(command: Command) {
       commands.delete(database.path(), conditions, options.pages, options.steps)
     :resume(database, options) => commands.resume(database.path(), options.pages, options.steps)
     :status(database) => commands.status(database.path())
+    :check(database) => commands.check(database.path())
   }
 }
 
@@ -82,6 +85,7 @@ fn main() -> u8 {
       StoreError(:damaged_catalog) => report(storage_failed, StoreError.damaged_catalog.message)
       StoreError(e) => report(refused, e.message)
       DamagedPage(e) => report(storage_failed, "page {e.page} is damaged")
+      Inconsistent(e) => report(storage_failed, e.problem)
       io.Error(e) => report(storage_failed, "{e}")
     }
   }

@@ -130,7 +130,9 @@ fn flip_a_bit(path: Str, at: Int) {
 
 test "damage is reported" with scenarios {
   with_database(sample, () => {
+    expect output("check db") == "ok\n"
     flip_a_bit("db/pages", 4000)
+    expect_failure("check db", 3, "page 0 is damaged")
     expect_failure("find db", 3, "page 0 is damaged")
     flip_a_bit("db/catalog", 9)
     expect_failure("find db", 3, "the catalog is damaged")

@@ -225,6 +225,10 @@ pub fn Cursor.skip_to(edit self, tree: Tree, edit pager: Pager, key: [u8]) {
 
 pub data Subtree { page: Size, height: Size }
 
+pub fn Tree.whole(self) -> Subtree? {
+  if @height == 0 { none } else { Subtree { page: @root, height: @height } }
+}
+
 // Costs one page for a branch, and nothing for a leaf.
 pub fn Subtree.children(self, edit pager: Pager) -> List<Subtree> {
   if @height <= 1 { return [] }
