@@ -1,6 +1,8 @@
 // These tests run the real main on a simulated machine.
+import tasks
 import server/scenarios {
-  CommandResult, check_all_or_nothing, check_concurrent, read_file_bytes, run_command, write_file,
+  CommandResult, check_all_or_nothing, check_concurrent, power_loss, read_file_bytes, run_command,
+  write_file,
 }
 
 const sample = "/a/one\tann\t10\n/a/two\tbo\t-2\n/b/new\\nline\tann\t30\n"
@@ -152,4 +154,74 @@ test "two commands at once act as if one ran after the other" with scenarios {
   first = each(Concurrent.all)
   second = each(Concurrent.all)
   with_database(sample, () => check_concurrent(first.arguments, second.arguments, ["find db"]))
+}
+
+// With its long paths this is some 200 pages, so a delete at 64 pages a step takes many steps.
+fn large_sample(ids: [Int]) -> Text {
+  ids.map(id => "/{id * 37 % 300}/{"x".repeat(1500)}\tuser{id % 5}\t{id}\n").join("")
+}
+
+fn ids_below(count: Size) -> List<Int> { List.filled_by(count, id => id) }
+
+table Purge | conditions: Str | method: Str  | survivors: List<Int> {
+  few       | "'size>=298'"   | "individual" | ids_below(298)
+  many      | "'size>=220'"   | "sweep"      | ids_below(220)
+  most      | "owner!=user0"  | "rebuild"    | ids_below(300).filter(id => id % 5 == 0)
+}
+
+// Returns the sizes, which are the rows' ids, in order.
+fn ids_in(listing: Str) -> List<Int> {
+  listing.lines().filter_map(line => line.split('\t').last()?.to_int()).sorted()
+}
+
+// Asks the table and an index, which have to agree.
+fn visible_ids() -> List<Int> {
+  ids = ids_in(output("find db"))
+  expect ids_in(output("find db size=299")) == ids.filter(id => id == 299)
+  expect output("check db") == "ok\n"
+  ids
+}
+
+test "whatever fails during a delete, queries see all of its rows or none" (purge: Purge)
+    with scenarios {
+  set_time_limit(120s)
+  with_database(large_sample(ids_below(300)), () => {
+    delete = "delete db {purge.conditions} --pages 64"
+    outcome = simulate(() => run_command(delete))
+    ids = visible_ids()
+    expect ids == purge.survivors or ids == ids_below(300)
+    if outcome.stdout.contains("gone") { expect ids == purge.survivors }
+
+    if not output("status db").contains("delete:") { _ = output(delete) }
+    _ = output("resume db")
+    power_loss()
+    expect visible_ids() == purge.survivors
+  })
+}
+
+test "queries, loads and two runners can all go on during a delete" (purge: Purge) with scenarios {
+  set_time_limit(120s)
+  with_database(large_sample(ids_below(300)), () => {
+    _ = output("delete db {purge.conditions} --pages 64 --steps 0")
+    write_file("more", large_sample([300, 301]))
+    commands = ["resume db", "find db", "load db more", "resume db", "check db", "find db"]
+    outputs = simulate(only: [], () => tasks.map(commands, command => output(command)))
+    for listing in [outputs[1], outputs[5]] {
+      ids = ids_in(listing)
+      old_ids = ids.filter(id => id < 300)
+      expect old_ids == purge.survivors or old_ids == ids_below(300)
+      expect ids == old_ids or ids == old_ids + [300, 301]
+    }
+
+    expect visible_ids() == purge.survivors + [300, 301]
+  })
+}
+
+test "the samples use every method" with scenarios {
+  purge = each(Purge.all)
+  with_database(large_sample(ids_below(300)), () => {
+    report = output("delete db {purge.conditions} --pages 64")
+    expect report.lines()
+      .any(line => line.starts_with("index path") and line.contains(purge.method))
+  })
 }

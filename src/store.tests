@@ -1,0 +1,54 @@
+import system { FakeDisk }
+import ./audit
+import ./fixtures { file, filter_of, ids_where, load }
+
+with Fs, Disk, FileInfo, FileControl = FakeDisk.new()
+
+fn create_sample() {
+  inventory = Inventory.new(["id:int", "owner:text", "size:int"], ["size"], 256)
+  create("db", 256, inventory)
+}
+
+// Deletes every row, and loads 100 others.
+fn replace_rows(first_id: Int) {
+  change("db", (edit database) => {
+    everything = filter_of(database, "id>=0")
+    database.begin_delete(everything, 64)
+  })
+
+  while view("db", (edit database) => database.is_deleting()) {
+    change("db", (edit database) => database.step())
+  }
+
+  change(
+    "db",
+    (edit database) => load(edit database, List.filled_by(100, at => file(first_id + at))),
+  )
+}
+
+test "a slow query keeps its rows, and doesn't hold up a delete or a load" {
+  create_sample()
+  replace_rows(0)
+  view("db", (edit database) => {
+    replace_rows(100)
+    replace_rows(200)
+    expect ids_where(edit database, "") == List.filled_by(100, id => id)
+    audit.check(edit database)
+  })
+
+  expect view("db", (edit database) => ids_where(edit database, "id<=200")) == [200]
+}
+
+test "the file doesn't grow when rows are deleted and loaded over and over" {
+  create_sample()
+  replace_rows(0)
+  first_size = io.read("db/pages").size
+  for round in 1..10 { replace_rows(round * 100) }
+  expect io.read("db/pages").size <= first_size + 4 * 256
+}
+
+test "creating a database doesn't overwrite someone's file" {
+  Fs.files["db/pages"] = copy "a manuscript".bytes
+  expect create_sample() fails StoreError.already_exists
+  expect io.read_text("db/pages") == "a manuscript"
+}
