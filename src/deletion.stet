@@ -105,6 +105,8 @@ pub fn Deletion.set_allowance(edit self, inventory: Inventory, allowance: Size) 
 // Does as much of the current phase as the allowance permits. A step never goes on to the next
 // phase, so the rows' disappearance is committed before planning, and the plan before cleaning.
 pub fn Deletion.step(edit self, edit inventory: Inventory, edit pager: Pager) {
+  claim if succeeds { pager.meter.spent <= old @allowance }
+
   needed = @least_allowance(inventory)
   if @allowance < needed { fail TooFewPages { needed } }
 
@@ -124,6 +126,11 @@ pub fn Deletion.step(edit self, edit inventory: Inventory, edit pager: Pager) {
 }
 
 fn Deletion.mark(edit self, edit inventory: Inventory, edit pager: Pager) {
+  // Only a row that matches, and that was there when the delete began, is ever doomed.
+  claim before SlotSet.add(_, _, slot) {
+    slot < old @end_slot and last Filter.matches returned true
+  }
+
   row_cost = @scan.row_cost(inventory)
   is_complete = @scan.run(inventory, SlotSet.new(), edit pager, (edit pages, slot, row) => {
     if slot < @end_slot and @filter.matches(row) {

@@ -55,6 +55,9 @@ fn open(take pages: io.File, take catalog: Catalog) -> Database {
 }
 
 fn commit(folder: Path, edit database: Database) {
+  // A catalog is never saved until the pages that it names have been synced.
+  claim before io.save(_, _, _) { io.File.sync returned _ }
+
   database.pager.sync()
   save_catalog(folder, Catalog {
     page_size: database.pager.page_size,
