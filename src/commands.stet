@@ -20,8 +20,9 @@ pub fn create(folder: Path, columns: [Text], indexed: [Text], page_size: PageSiz
   store.create(folder, page_size, Inventory.new(columns, indexed, page_size))
 }
 
-// A load holds this much of its input at a time.
-const batch_bytes = 16 << 20
+// A load holds about this much of its input at a time, counting what each row takes in memory.
+const batch_bytes = 48 << 20
+const bytes_per_row = 128
 
 pub fn load(folder: Path, file: Path?) {
   loaded = store.change(folder, (edit database) => {
@@ -33,7 +34,7 @@ pub fn load(folder: Path, file: Path?) {
         fail BadInput { line_number, problem }
       }
 
-      pending_bytes += row.size
+      pending_bytes += row.size + bytes_per_row
       batch.push(row)
       if pending_bytes >= batch_bytes {
         database.add_rows(batch)
