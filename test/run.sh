@@ -2,7 +2,20 @@
 # Runs the built program, $PROGRAM, on real files.
 set -eu
 
+# A name that isn't UTF-8 can be loaded, printed and deleted.
 printf '/a/one\t10\n/a/tw\377o\t-2\n' > rows
-"$PROGRAM" create db path:text size:int
+"$PROGRAM" create db path:text size:int --index path
 "$PROGRAM" load db rows
 "$PROGRAM" find db | cmp - rows
+"$PROGRAM" delete db "$(printf 'path=/a/tw\377o')"
+[ "$("$PROGRAM" find db)" = "$(head -n 1 rows)" ]
+
+# The default page takes the longest path that Linux allows.
+awk 'BEGIN { while (length(path) < 4096) path = path "/dir"; print path "\t1" }' > long
+"$PROGRAM" load db long
+"$PROGRAM" find db "path=$(cut -f 1 long)" | cmp - long
+
+# One database can be both ends of a pipe.
+"$PROGRAM" find db | "$PROGRAM" load db
+[ "$("$PROGRAM" count db)" = 4 ]
+"$PROGRAM" check db
