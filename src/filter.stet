@@ -69,6 +69,10 @@ fn parse_condition(columns: [Column], text: [u8]) -> Condition {
   rest = text[name.size..]
   comparison = Comparison.all.first_where(candidate => rest.starts_with(candidate.symbol))
     else fail Mistake.malformed
+
+  // Read as "<" or "!=" and a value, another language's "not equal" could doom every row.
+  if rest.starts_with("<>") or rest.starts_with("!==") { fail Mistake.malformed }
+
   column =
     columns.find_where(candidate => candidate.name.bytes == name) else fail Mistake.unknown_column
   value = rest[comparison.symbol.size..]
