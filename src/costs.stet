@@ -3,6 +3,7 @@ import bytes { Bytes }
 import ./census { Census, Spread }
 import ./cleanup { Method }
 import ./node
+import ./pager { cache_capacity }
 import ./sorter
 import ./tree { Tree }
 
@@ -54,6 +55,9 @@ fn branches_above(tree: Tree, leaves: F64, share: F64) -> F64 {
   upper_levels + distinct_pages(leaves, max((F64(tree.branches) - upper_levels) * share, 1.0))
 }
 
+// How many pages can be used before the cache is emptied, because the step ends or it's full.
+fn Situation.window(self) -> Int { min(@allowance, cache_capacity(@page_size)) }
+
 fn Situation.survivors(self) -> Int { @rows.entries - @census.doomed }
 
 // How many of the table's leaves have a doomed row, or a survivor, if there are `count` of those.
@@ -92,11 +96,11 @@ pub fn Situation.table_costs(self) -> Costs {
 fn Situation.sort_cost(self, entry_bytes: F64, read_cost: F64) -> F64 {
   packed = @packed_pages(entry_bytes)
   run_pages = @packed_pages(entry_bytes / run_fullness)
-  fan_in = F64(sorter.fan_in(@allowance, 2))
+  fan_in = F64(sorter.fan_in(@window(), 2))
 
   // Each step of a merge reads a branch and a leaf of every run again.
-  var runs = ((read_cost + run_pages) / F64(@allowance)).ceil()
-  rereading = 2.0 * min(runs, fan_in) / F64(@allowance)
+  var runs = ((read_cost + run_pages) / F64(@window())).ceil()
+  rereading = 2.0 * min(runs, fan_in) / F64(@window())
   var cost = 2.0 * run_pages + 4.0 * (runs - 1.0) + rereading * (run_pages + packed)
   while runs > fan_in {
     merged_share = min((runs - fan_in) / (fan_in - 1.0) * fan_in / runs, 1.0)
@@ -118,12 +122,12 @@ fn removal_cost(index: Tree, entries: F64, share: F64) -> F64 {
 fn Situation.individual_cost(self, index: Tree, spread: Spread, share: F64, read_cost: F64) -> F64 {
   doomed = F64(@census.doomed)
 
-  // Find how many rows fit in a step.
+  // Find how many rows fit in a window.
   var low = 1, high = @census.doomed
   while low < high {
     middle = (low + high + 1) / 2
     step_cost = read_cost * F64(middle) / doomed + removal_cost(index, F64(middle), share)
-    if step_cost <= F64(@allowance) { low = middle } else { high = middle - 1 }
+    if step_cost <= F64(@window()) { low = middle } else { high = middle - 1 }
   }
 
   // An ascending sequence of keys never comes back to a page either.

@@ -83,3 +83,21 @@ test "each method wins where it should" {
   expect choice("size<900", :index(2)) == :rebuild and choice("size<900", :rows) == :rebuild
   expect choice("id>=0", :index(1)) == :rebuild and choice("id>=0", :rows) == :rebuild
 }
+
+test "a huge allowance doesn't make individual removals look cheaper than the cache can" {
+  var marked = mark("size<500")
+  tree = marked.database.inventory.indexes[2].tree
+  spread = marked.census.spreads[2]
+
+  // Told that its pages are this large, the estimate expects the cache to hold only 64 of them.
+  situation = Situation {
+    rows: marked.database.inventory.rows,
+    census: marked.census,
+    doomed_pages: 1,
+    page_size: 1 << 20,
+    allowance: 1_000_000_000,
+  }
+
+  expect situation.index_costs(tree, spread, 0.5, :sweep)
+    == Situation { ..situation, allowance: 64 }.index_costs(tree, spread, 0.5, :sweep)
+}

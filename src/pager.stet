@@ -102,7 +102,9 @@ fn Pager.write_dirty_pages(edit self) {
   }
 }
 
-pub fn Pager.is_cache_full(self) -> Bool { @cache.size * @page_size > max_cache_bytes }
+pub fn cache_capacity(page_size: Size) -> Size { max_cache_bytes / page_size }
+
+pub fn Pager.is_cache_full(self) -> Bool { @cache.size > cache_capacity(@page_size) }
 
 // Long work calls this between its tree operations, to keep its memory bounded.
 pub fn Pager.trim_cache(edit self) {
