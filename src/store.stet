@@ -72,6 +72,7 @@ fn commit(folder: Path, edit database: Database) {
 // straight after each step, and a load could wait until the whole delete was over. Both locks
 // are on folders, since a lock file would belong to one user.
 fn wait_for_turn(folder: Path) -> io.Lock {
+  io.make_folders("{folder}/queue", durable: false)
   _place_in_queue = io.lock("{folder}/queue/")
   io.lock("{folder}/")
 }
@@ -85,7 +86,7 @@ fn is_being_read(pages: io.File) -> Bool {
 }
 
 pub fn create(folder: Path, page_size: PageSize, take inventory: Inventory) {
-  io.make_folders("{folder}/queue")
+  io.make_folders(folder)
   _turn = wait_for_turn(folder)
   if io.exists("{folder}/catalog") { fail StoreError.already_exists }
   pages = io.open_to_write("{folder}/pages")

@@ -52,3 +52,10 @@ test "creating a database doesn't overwrite someone's file" {
   expect create_sample() fails StoreError.already_exists
   expect io.read_text("db/pages") == "a manuscript"
 }
+
+test "a copy that left out the empty queue folder still works" {
+  create_sample()
+  io.remove("db/queue")
+  replace_rows(0)
+  expect view("db", (edit database) => database.inventory.row_count) == 100
+}
