@@ -15,3 +15,22 @@
 4. A row's slot is never reused while any index still points to it.
 5. A step never uses more pages than its allowance, and each step gets some work done.
 6. A query gives the same rows whichever index answers it, at every point of a cleanup.
+
+## Other rules
+- Columns and indexes are fixed when a database is created, and each index is on one column.
+- A row may take up to half a page, which is 8,174 bytes by default. Each value takes two bytes more
+  than its text, or ten for a number.
+- Text compares byte by byte, and needn't be UTF-8. A condition's value has no escapes.
+- `<>` and `!==` are refused, since as `<` or `!=` and a value they would match nearly every row.
+- `find` promises no order.
+- A load adds all of its rows or none. It has no allowance, and steps wait until it's over.
+- A delete needs at least one condition. One runs at a time, and it can be paused but not canceled.
+- Until marking is complete, the doomed rows are still visible, even if the delete is paused.
+- An allowance has to be at least 64 pages, or 16 for each level of the tallest tree if that's more.
+  `resume --pages` changes it from then on, but not the methods that are already planned.
+- If estimates tie, a sweep comes first, and then individual removals.
+- While a delete is under way, new rows take new slots, and no free one is reused.
+- A query sees the database as it was when the query began. Pages that are replaced meanwhile are
+  reused only once a change begins with no query running, so until then the file grows.
+- Freed pages are reused, but the file shrinks only when its end is unused. They aren't erased.
+- A sweep needs disk space for its sorted keys, and a rebuild for those and the new tree.
