@@ -62,8 +62,8 @@ to them. To read the code, start with src/deletion.stet, src/cleanup.stet and sr
 - Slots are released only after the cleanups of the table and of every index are recorded as done.
   That a finished cleanup leaves no doomed entry is only tested.
 - The table's cleanup isn't picked to run while an index still needs the doomed rows' keys.
-- A delete never goes back to the phase in which its rows are visible. That queries then skip them
-  is only tested.
+- No change to a delete's schedule takes it back to the phase in which its rows are visible. That
+  queries skip them from then on is only tested.
 - A slot is marked as doomed only if it's below the delete's starting limit, and straight after the
   conditions have matched. What the conditions match, and that new rows get slots past that limit,
   are only tested.
