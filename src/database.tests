@@ -1,0 +1,42 @@
+import random
+import system { FakeDisk }
+import ./audit
+import ./fixtures { restart, small_pager }
+import ./plain
+
+with Fs, Disk, FileInfo, FileControl = FakeDisk.new()
+
+fn expect_same_answers(edit database: Database, model: [List<u8>], filter: Filter) {
+  var found = List<List<u8>>()
+  database.each_match(filter, row => found.push(row))
+  expect found.sorted() == model.filter(row => filter.matches(row)).sorted()
+}
+
+test "loads, deletes and queries of awkward rows agree with the plain version" (seed: u16) {
+  var rng = random.new(seed), model = List<List<u8>>()
+  names: List<Text> = ["path", "size", "owner"]
+  indexed = names.filter(_ => rng.below(4) > 0)
+  inventory = Inventory.new(["path:text", "size:int", "owner:text"], indexed, 256)
+  var database = Database { pager: small_pager(), inventory }
+  for _ in 0..3 {
+    count = 1 + rng.below(300)
+    added = plain.any_rows(edit rng, count)
+    database.add_rows(added)
+    model.extend(added)
+
+    doomed = plain.any_filter(edit rng, model)
+    database.begin_delete(doomed, 200)
+    while database.is_deleting() {
+      database.step()
+      restart(edit database.pager)
+      if database.deletion?.schedule.hides_rows() == true {
+        model.retain(row => not doomed.matches(row))
+      }
+
+      expect_same_answers(edit database, model, plain.any_filter(edit rng, added))
+    }
+
+    expect_same_answers(edit database, model, Filter { conditions: [] })
+    audit.check(edit database)
+  }
+}

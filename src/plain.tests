@@ -1,0 +1,87 @@
+// The plain version of the engine, which is a list of rows, and awkward input to compare them on.
+import random { Rng }
+import ./filter { Comparison, Condition, Filter }
+import ./rows { Column }
+import ./tsv
+
+pub const columns: List<Column> = [
+  Column { name: "path", kind: :text },
+  Column { name: "size", kind: :int },
+  Column { name: "owner", kind: :text },
+]
+
+// A page of 256 bytes takes a row of this size, and no generated row is larger.
+pub const max_row_size = 110
+
+pub fn parse(text: [u8]) -> List<List<u8>> {
+  text.lines().map(line => tsv.parse_row(columns, line, max_row_size))
+}
+
+pub fn print(all_rows: [List<u8>]) -> List<u8> {
+  var text = List<u8>()
+  for row in all_rows { tsv.add_line(columns, row, edit text) }
+  text
+}
+
+type TextStyle = constant | few | folders | odd_bytes | shared_start | mixed
+type NumberStyle = constant | few | rising | any_width | extremes | mixed
+
+fn any_text(edit rng: Rng, style: TextStyle, row: Int) -> List<u8> {
+  odd: [u8; 8] = [0, 0, '/', 'a', 0xff, '\\', '\r', '\n']
+  match style {
+    :constant => concat(["same"])
+    :few => concat(["user".repeat(rng.below(4) * rng.below(4))])
+    :folders => concat(["/srv/{row / 90 % 3}/", "sub/".repeat(row / 30 % 5), "f{rng.below(2000)}"])
+    :odd_bytes => List.filled_by(rng.below(10), _ => odd[rng.below(8)])
+    :shared_start => concat(["x".repeat(14 + 7 * rng.below(4)), "{rng.below(300)}"])
+    :mixed => {
+      other = TextStyle.all[rng.below(5)]
+      any_text(edit rng, other, row)
+    }
+  }
+}
+
+fn any_number(edit rng: Rng, style: NumberStyle, row: Int) -> Int {
+  match style {
+    :constant => 7
+    :few => rng.below(5) - 2
+    :rising => 3 * row
+    :any_width => rng.below(1 << 62) >> rng.below(62)
+    :extremes => [Int.min_value(), -1, Int.max_value() - 2][rng.below(3)] + rng.below(3)
+    :mixed => {
+      other = NumberStyle.all[rng.below(5)]
+      any_number(edit rng, other, row)
+    }
+  }
+}
+
+pub fn any_rows(edit rng: Rng, count: Size) -> List<List<u8>> {
+  path = TextStyle.all[rng.below(6)]
+  size = NumberStyle.all[rng.below(6)]
+  owner = TextStyle.all[rng.below(6)]
+  List.filled_by(count, at => {
+    var row = List<u8>()
+    rows.add_value(edit row, any_text(edit rng, path, at))
+    rows.add_value(edit row, rows.int_value(any_number(edit rng, size, at)))
+    rows.add_value(edit row, any_text(edit rng, owner, at))
+    row
+  })
+}
+
+// Returns one or two conditions, whose values are in the rows or are the starts of ones that are.
+pub fn any_filter(edit rng: Rng, all_rows: [List<u8>]) -> Filter {
+  conditions = List.filled_by(1 + rng.below(2), _ => {
+    column = rng.below(columns.size)
+    var value = copy rows.value(all_rows[rng.below(all_rows.size)], column)
+    var comparison = Comparison.all[rng.below(Comparison.all.size)]
+    if columns[column].kind is :int {
+      if comparison is :starts_with { comparison = :equal }
+    } else if rng.below(3) == 0 {
+      value.truncate(rng.below(20))
+    }
+
+    Condition { column, comparison, value }
+  })
+
+  Filter { conditions }
+}
