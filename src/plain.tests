@@ -1,8 +1,10 @@
 // The plain version of the engine, which is a list of rows, and awkward input to compare them on.
 import random { Rng }
+import ./batch { Batch, max_rows }
 import ./filter { Comparison, Condition, Filter }
 import ./rows { Column }
 import ./tsv
+import ./wide
 
 pub const columns: List<Column> = [
   Column { name: "path", kind: :text },
@@ -21,6 +23,13 @@ pub fn print(all_rows: [List<u8>]) -> List<u8> {
   var text = List<u8>()
   for row in all_rows { tsv.add_line(columns, row, edit text) }
   text
+}
+
+pub fn batch_of(text: [u8]) -> Batch {
+  var batch = Batch.new(columns, max_row_size, max_rows)
+  stop = batch.add_lines(concat([text, [u8(0); wide.slack]]), text.size)
+  expect stop == text.size
+  batch
 }
 
 type TextStyle = constant | few | folders | odd_bytes | shared_start | mixed

@@ -22,9 +22,13 @@ pub fn slot_of(key: [u8]) -> Slot { Int(key.load_be64(key.size - slot_key_size))
 // Flipping this puts the negative numbers first.
 const sign_bit: u64 = 1 << 63
 
-pub fn int_value(number: Int) -> [u8; 8] { (u64.wrap(number) ^ sign_bit).be_bytes() }
+pub fn sortable(number: Int) -> u64 { u64.wrap(number) ^ sign_bit }
 
-pub fn int_of(value: [u8]) -> Int { Int.wrap(value.load_be64(0) ^ sign_bit) }
+pub fn from_sortable(stored: u64) -> Int { Int.wrap(stored ^ sign_bit) }
+
+pub fn int_value(number: Int) -> [u8; 8] { sortable(number).be_bytes() }
+
+pub fn int_of(value: [u8]) -> Int { from_sortable(value.load_be64(0)) }
 
 pub const value_overhead = 2
 

@@ -19,7 +19,9 @@ pub fn BadLine.message(self) -> Text {
 
 const escaped = ascii_set("\\\t\n\r")
 
-fn unescape(field: [u8]) -> List<u8>? {
+pub fn has_escapes(text: [u8]) -> Bool { text.find_in(escaped) is not none }
+
+pub fn unescape(field: [u8]) -> List<u8>? {
   var text = List<u8>(), rest = field
   while rest.find('\\') is some(at) {
     text.extend(rest[..at])
