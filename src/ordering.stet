@@ -1,0 +1,138 @@
+// Sorts a batch's rows by one column.
+//
+// What's sorted is always *items*: numbers that have up to 48 bits of a value above a row's 16.
+import sorted/numbers { sort_u64s }
+import ./batch { Values }
+import ./texts { Texts }
+
+// Returns the rows in the order of their values.
+pub fn sorted_rows(values: Values) -> List<u16> {
+  match values {
+    :numbers(numbers) => sort_numbers(numbers)
+    :texts(texts) => if texts.has_tails { sort_texts(texts) } else { sort_by_stem(texts) }
+  }
+}
+
+const row_bits = 16
+
+inline fn item_of(key: u64, row: Int) -> u64 { (key << row_bits) | u64(row) }
+
+inline fn row_of(item: u64) -> u16 { u16.wrap(item) }
+
+// Returns the end of the items that have the same key as the one at `first`.
+inline fn tie_end(items: [u64], first: Int) -> Int {
+  var end = first + 1
+  while end < items.size and (items[end] >> row_bits) == (items[first] >> row_bits) { end += 1 }
+  end
+}
+
+simd fn sort_numbers(numbers: [u64]) -> List<u16> {
+  if numbers.is_sorted() { return List.filled_by(numbers.size, row => u16(row)) }
+  var low = numbers[0], high = numbers[0]
+  for number in numbers {
+    low = min(low, number)
+    high = max(high, number)
+  }
+
+  dropped_bits = max((high - low).bit_width() + row_bits - 64, 0)
+  var items =
+    List.filled_by(numbers.size, row => item_of((numbers[row] - low) >> dropped_bits, row))
+  sort_u64s(edit items)
+  var first = 0
+  while dropped_bits > 0 and first < items.size {
+    end = tie_end(items, first)
+    if end > first + 1 { items[first..end].sort_by(item => numbers[row_of(item)]) }
+    first = end
+  }
+
+  items.map(row_of)
+}
+
+// Sorts the stems, and then deals the rows out by counting.
+fn sort_by_stem(texts: Texts) -> List<u16> {
+  var stems = List.filled_by(texts.stems.count(), stem => stem)
+  stems.sort_by(stem => texts.stems.get(stem))
+  var places = List.filled(stems.size, 0), total = 0
+  for stem in texts.stem_of { places[stem] += 1 }
+  for stem in stems {
+    count = replace(edit places[stem], total)
+    total += count
+  }
+
+  var order = List.filled(total, u16(0))
+  for row, stem in texts.stem_of {
+    order[places[stem]] = u16(row)
+    places[stem] += 1
+  }
+
+  order
+}
+
+// Sorts by the first six bytes, and then each tie by the next six. Neighbors that share a stem are
+// a *group*, and until the sort gets to the stem's end, the first of them stands for them all.
+type TextSort {
+  items: List<u64> = [],  // a stack, with the tie that's being sorted on top
+  order: List<u16> = [],
+}
+
+const key_size = 6
+
+fn sort_texts(texts: Texts) -> List<u16> {
+  var sort = TextSort {}, row = 0
+  sort.order.reserve(texts.stem_of.size)
+  while row < texts.stem_of.size {
+    sort.items.push(u64(row))
+    row = group_end(texts, row)
+  }
+
+  sort.sort_top(texts, 0, 0)
+  sort.order
+}
+
+inline fn group_end(texts: Texts, first: Int) -> Int {
+  var end = first + 1
+  while end < texts.stem_of.size and texts.stem_of[end] == texts.stem_of[first] { end += 1 }
+  end
+}
+
+inline fn text_item(texts: Texts, row: Int, depth: Int) -> u64 {
+  item_of(texts.window(row, depth) >> row_bits, row)
+}
+
+// Moves the items from `bottom` up to `order`. Their values agree as far as `depth`.
+fn TextSort.sort_top(edit self, texts: Texts, bottom: Int, depth: Int) {
+  var longest = 0
+  for at in bottom..@items.size {
+    row: Int = row_of(@items[at])
+    @items[at] = text_item(texts, row, depth)
+    longest = max(longest, texts.size_of(row))
+    if depth <= texts.stem_size(row) < depth + key_size {
+      for other in row + 1..group_end(texts, row) { @items.push(text_item(texts, other, depth)) }
+    }
+  }
+
+  // Values that have all ended differ only in how many zeros they end with.
+  if longest < depth {
+    for edit item in @items[bottom..] {
+      item = item_of(u64(texts.size_of(row_of(item))), row_of(item))
+    }
+  }
+
+  sort_u64s(edit @items[bottom..])
+  top = @items.size
+  var first = bottom
+  while first < top {
+    end = if longest < depth { first + 1 } else { tie_end(@items, first) }
+    row = row_of(@items[first])
+    if end == first + 1 and texts.stem_size(row) < depth + key_size {
+      @order.push(row)
+    } else {
+      for at in first..end { @items.push(@items[at]) }
+      @sort_top(texts, top, if end == first + 1 { texts.stem_size(row) } else { depth + key_size })
+    }
+
+    first = end
+  }
+
+  @items.truncate(bottom)
+}

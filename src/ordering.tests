@@ -1,0 +1,15 @@
+import random
+import ./plain
+import ./rows
+
+test "each column's rows come in the order that a plain sort gives" (seed: u16) {
+  var rng = random.new(seed)
+  count = rng.below(900)
+  all_rows = plain.any_rows(edit rng, count)
+  for column, values in plain.batch_of(plain.print(all_rows)).values {
+    order = sorted_rows(values)
+    expect order.sorted() == List.filled_by(count, row => u16(row))
+    expect order.map(row => rows.value(all_rows[row], column))
+      == all_rows.map(row => rows.value(row, column)).sorted()
+  }
+}
