@@ -21,7 +21,7 @@ pub data Filter { conditions: List<Condition> }
 
 pub Filter is Bytes
 
-fn Condition.holds_for(self, found: [u8]) -> Bool {
+pub fn Condition.holds_for(self, found: [u8]) -> Bool {
   match @comparison {
     :equal => found == @value
     :not_equal => found != @value

@@ -1,0 +1,130 @@
+// Packs a batch's rows into blocks.
+part of block
+
+// A row's slot is its place in the batch.
+pub fn pack(batch: Batch, edit packer: Packer) {
+  most_stems = batch.values.map(values => if values is :texts(it) { it.stems.count() } else { 0 })
+  var code_of = List.filled(most_stems.max() else 0, no_code)
+  var first = 0, row_size = 1  // This is a guess, from the block before.
+  while first < batch.size {
+    packer.make_room(min(row_size, packer.page_size - leaf.header_size))
+    room = packer.room()
+    count = min((room / row_size).clamp(1, 64), batch.size - first)
+    if write(batch, first, count, edit code_of, edit packer.next_cell(), room) is some(size) {
+      keep(edit packer, size, first, wide.low_bits(count))
+      first += count
+      row_size = size.ceil_div(count)
+    } else if count > 1 {
+      row_size = room.ceil_div(count * 3 / 4)
+    } else {
+      packer.make_room(room + 1)
+    }
+  }
+}
+
+fn keep(edit packer: Packer, size: Int, first: Int, slots: u64) {
+  packer.next_cell().store_le16(2, u16(first))
+  packer.next_cell().store_le64(4, slots)
+  edit last = packer.last_leaf()
+  if last.entries == 0 { last.first_slot = first }
+  last.end_slot = first + slots.bit_width()
+  packer.keep_cell(size, slots.count_ones())
+}
+
+const no_code: u8 = 0xff
+
+// This and the two after it return where they ended, or none if that would be past `room`.
+simd fn write(
+  batch: Batch,
+  first: Int,
+  count: Int,
+  edit code_of: [u8],
+  edit block: [u8],
+  room: Int,
+) -> Int? {
+  var at = header_size
+  for values in batch.values {
+    at = try match values {
+      :numbers(numbers) => write_numbers(numbers[first..first + count], edit block, at, room)
+      :texts(texts) => write_texts(texts, first, count, edit code_of, edit block, at, room)
+    }
+  }
+
+  at
+}
+
+inline fn write_numbers(numbers: [u64], edit block: [u8], at: Int, room: Int) -> Int? {
+  var least = numbers[0], most = numbers[0]
+  for number in numbers {
+    least = min(least, number)
+    most = max(most, number)
+  }
+
+  width = (most - least).bit_width().ceil_div(8)
+  if at + 9 + numbers.size * width > room { return none }
+  block[at] = u8(width)
+  block.store_le64(at + 1, least)
+  var end = at + 9
+  for number in numbers {
+    block.store_le64(end, number - least)
+    end += width
+  }
+
+  end
+}
+
+// `code_of` is scratch space, which has `no_code` for every stem between calls.
+inline fn write_texts(
+  texts: Texts,
+  first: Int,
+  count: Int,
+  edit code_of: [u8],
+  edit block: [u8],
+  at: Int,
+  room: Int,
+) -> Int? {
+  var codes = [u8(0); 64], stems = [u16(0); 64], stem_count = 0, stem_bytes = 0
+  for row, stem in texts.stem_of[first..first + count] {
+    code = min(Int(code_of[stem]), stem_count)
+    code_of[stem] = u8(code)
+    codes[row] = u8(code)
+    stems[code] = stem
+    stem_count += Int(code == stem_count)
+  }
+
+  for stem in stems[..stem_count] {
+    code_of[stem] = no_code
+    stem_bytes += texts.stems.size_of(stem)
+  }
+
+  bounds = if texts.has_tails {
+    texts.tails.bounds[first..first + count + 1]
+  } else {
+    texts.tails.bounds[..]
+  }
+
+  tails = texts.tails.bytes[bounds[0]..bounds[bounds.size - 1]]
+  stems_start = at + 1 + 2 * stem_count
+  codes_end = stems_start + stem_bytes + Int(stem_count > 1) * count
+  end = if tails.is_empty() { codes_end } else { codes_end + 2 * count + tails.size }
+  if end > room { return none }
+
+  block[at] = u8(stem_count - 1) | if texts.needs_escapes { needs_escapes } else { 0 }
+  var next = stems_start
+  for code, stem in stems[..stem_count] {
+    size = texts.stems.size_of(stem)
+    wide.copy_bytes(texts.stems.bytes, texts.stems.bounds[stem], edit block, next, size)
+    next += size
+    block.store_le16(at + 1 + 2 * code, u16(next - stems_start))
+  }
+
+  block[next..next + 64].copy_from(codes)
+  if tails.is_empty() { return end }
+  block[at] |= has_tails
+  for row, bound in bounds[1..] {
+    block.store_le16(codes_end + 2 * row, u16(bound - bounds[0]))
+  }
+
+  block[end - tails.size..end].copy_from(tails)
+  end
+}

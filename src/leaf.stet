@@ -1,0 +1,71 @@
+// A leaf is a page of the table or of an index. It holds cells, which each begin with their size.
+//
+//     checksum | where the cells end | the cells
+import bytes { Bytes }
+import ./pager { checksum_size }
+import ./wide
+
+pub const header_size = checksum_size + 2
+
+// Where a leaf is, and what's in it. A table's leaf has slots from `first_slot` up to `end_slot`,
+// and an index's has keys from `low` through `high`. Removals may leave those bounds loose.
+pub data Leaf {
+  page: Size = 0,
+  entries: Size = 0,
+  first_slot: Size = 0,
+  end_slot: Size = 0,
+  low: List<u8> = [],
+  high: List<u8> = [],
+}
+
+pub Leaf is Bytes
+
+// A cell is passed with all that follows it, so it has slack if the page has.
+pub inline fn each_cell<E>(page: [u8], visit: fn([u8]) fails E) {
+  var at = header_size
+  while at < page.load_le16(checksum_size) {
+    visit(page[at..])
+    at += page.load_le16(at)
+  }
+}
+
+// Fills leaves in memory. They get their page numbers when they're written.
+pub data Packer {
+  page_size: Size,
+  pages: List<u8> = [],
+  leaves: List<Leaf> = [],
+  end: Size = 0,  // of the last cell
+}
+
+pub fn Packer.room(self) -> Int { @leaves.size * @page_size - @end }
+
+// Makes the next cell go in a new leaf.
+pub fn Packer.end_leaf(edit self) { @end += @room() }
+
+pub fn Packer.make_room(edit self, size: Int) {
+  require size <= @page_size - header_size
+
+  if size <= @room() { return }
+  @end += @room() + header_size
+  @leaves.push(Leaf {})
+  @pages.grow_to(@leaves.size * @page_size + wide.slack, 0)
+}
+
+// Where the next cell is to be written.
+pub fn Packer.next_cell(self) -> edit [u8] { @pages[@end..] }
+
+pub fn Packer.last_leaf(self) -> edit Leaf { @leaves[@leaves.size - 1] }
+
+// Keeps the cell that has just been written.
+pub fn Packer.keep_cell(edit self, size: Int, entries: Int) {
+  require size <= @room()
+
+  start = (@leaves.size - 1) * @page_size
+  @pages.store_le16(@end, u16(size))
+  @end += size
+  @pages.store_le16(start + checksum_size, u16(@end - start))
+  @last_leaf().entries += entries
+}
+
+// The page is followed by slack.
+pub fn Packer.page(self, at: Int) -> [u8] { @pages[at * @page_size..] }
