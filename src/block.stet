@@ -11,9 +11,10 @@ import ./filter { Condition, Filter }
 import ./leaf { Packer }
 import ./rows { Column, Kind }
 import ./texts { Texts }
+import ./tsv
 import ./wide { each_bit }
 
-part block_writing
+part block_writing, block_printing, block_pruning
 
 const header_size = 12
 

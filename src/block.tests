@@ -58,3 +58,44 @@ test "the widest row fits in a leaf" {
   pack(batch, edit packer)
   expect packer.leaves.sum(it => it.entries) == 2
 }
+
+fn printed(packer: Packer) -> List<u8> {
+  var reader = Reader.new(plain.columns), lines = Lines {}
+  each_block(packer, block => reader.print(block, u64.max_value(), edit lines))
+  lines.text()
+}
+
+test "blocks print as the plain version does, however often they're pruned" (seed: u16) {
+  var rng = random.new(seed), slots = List.filled_by(400, slot => slot)
+  all_rows = plain.any_rows(edit rng, slots.size)
+  var packer = packed(all_rows, any_page_size(edit rng))
+  for odds in [100, 4, 2, 1] {
+    expect printed(packer) == plain.print(slots.map(slot => all_rows[slot]))
+    var pruned = Packer { page_size: packer.page_size }
+    slots.clear()
+    each_block(packer, block => {
+      var doomed: u64 = 0
+      each_bit(present(block), bit => {
+        if rng.below(odds) == 0 {
+          doomed |= u64(1) << bit
+        } else {
+          slots.push(first_slot(block) + bit)
+        }
+      })
+
+      prune(plain.columns, block, doomed, edit pruned)
+    })
+
+    expect pruned.end <= packer.end
+    packer = pruned
+  }
+
+  expect packer.leaves.is_empty()
+}
+
+test "numbers of every length are printed" {
+  number = each(1, -1) * (10.pow(each(0..=18)) - each(0, 1))
+  var output = [u8(0); 32]
+  end = print_number(number, edit output, 0)
+  expect output[..end] == "{number}".bytes
+}

@@ -40,7 +40,7 @@ pub fn unescape(field: [u8]) -> List<u8>? {
   text
 }
 
-fn escape(text: [u8], edit output: List<u8>) {
+pub fn escape(text: [u8], edit output: List<u8>) {
   var rest = text
   while rest.find_in(escaped) is some(at) {
     output.extend(rest[..at])
