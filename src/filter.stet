@@ -37,6 +37,44 @@ pub fn Filter.matches(self, row: [u8]) -> Bool {
   @conditions.all(condition => condition.holds_for(rows.value(row, condition.column)))
 }
 
+// The values from `low` up to, but not including, `high`.
+pub data Range { low: List<u8> = [], high: List<u8>? = none }
+
+pub fn Range.ends_after(self, value: [u8]) -> Bool {
+  high = @high else return true
+  value.less(high)
+}
+
+// Returns exactly the values that meet the condition, if they're a range.
+fn Condition.range(self) -> Range? {
+  next = @value + [0]
+  match @comparison {
+    :not_equal => none
+    :equal => Range { low: @value, high: next }
+    :less => Range { high: @value }
+    :at_most => Range { high: next }
+    :greater => Range { low: next }
+    :at_least => Range { low: @value }
+    :starts_with => {
+      last = @value.find_last_where(byte => byte < 0xff) else return Range { low: @value }
+      Range { low: @value, high: concat([@value[..last], [@value[last] + 1]]) }
+    }
+  }
+}
+
+// The range that the conditions leave a column, or none if an index on it would be no help.
+pub fn Filter.range_of(self, column: Size) -> Range? {
+  ranges = @conditions.filter_map(it => if it.column == column { it.range() } else { none })
+  Range { low: try ranges.map(it => it.low).max(), high: ranges.filter_map(it => it.high).min() }
+}
+
+// The conditions that are left to test, for a row that's in the column's range.
+pub fn Filter.apart_from_range(self, column: Size) -> Filter {
+  Filter {
+    conditions: @conditions.filter(it => it.column != column or it.comparison is :not_equal),
+  }
+}
+
 // The conditions as they were written, and safe to show on a terminal.
 pub fn Filter.text(self, columns: [Column]) -> Text {
   texts = @conditions.map(condition => {

@@ -35,3 +35,37 @@ test "a bad condition says what's wrong" {
   expect parse_condition(columns, "size=") fails :not_a_number
   expect parse_condition(columns, "size^=1") fails :prefix_of_number
 }
+
+// Every text of up to three bytes from each end of the order and its middle.
+fn short_texts() -> List<List<u8>> {
+  var texts: List<List<u8>> = [[]]
+  for at in 0..21 {
+    for byte in [u8(0), 1, 'a', 0xff] { texts.push(texts[at] + [byte]) }
+  }
+
+  texts
+}
+
+fn is_in(range: Range, value: [u8]) -> Bool {
+  not value.less(range.low) and range.ends_after(value)
+}
+
+test "a condition's range has exactly the values that meet it" {
+  comparison = each(Comparison.all)
+  texts = short_texts()
+  for value in texts {
+    condition = Condition { column: 0, comparison, value }
+    range = condition.range() else continue
+    for found in texts { expect is_in(range, found) == condition.holds_for(found) }
+  }
+}
+
+test "conditions on one column narrow its range together" {
+  wanted = parse(columns, ["size>=-5", "size>=-1", "size<=9", "size<=2"].map(it => copy it.bytes))
+  range = try wanted.range_of(1)
+  for number in -8..12 {
+    expect is_in(range, rows.int_value(number)) == (-1 <= number <= 2)
+  }
+
+  expect wanted.range_of(0) is none
+}
