@@ -11,13 +11,13 @@ pub fn Meter.has_room(self, pages: Int) -> Bool { pages <= @allowance - @spent }
 
 // Work asks `has_room` for its worst case before it starts, so only a bug can overspend. The step
 // then ends without committing anything.
-pub fn Meter.spend_page(edit self) {
-  if not @has_room(1) { panic("a step went over its page allowance") }
-  @spent += 1
+pub fn Meter.spend(edit self, pages: Size) {
+  if not @has_room(pages) { panic("a step went over its page allowance") }
+  @spent += pages
 }
 
 test "room runs out" {
   var meter = Meter.new(2)
-  meter.spend_page()
+  meter.spend(1)
   expect meter.has_room(1) and not meter.has_room(2)
 }

@@ -35,12 +35,14 @@ pub fn Pager.limit_to(edit self, allowance: Size) { @meter = Meter.new(allowance
 pub fn Pager.has_room(self, pages: Int) -> Bool { @meter.has_room(pages) }
 
 // The page's number is part of it, so a page that's written in the wrong place is noticed.
-fn checksum(page: Size, bytes: [u8]) -> u32 { crc.crc32c(u32.wrap(page), bytes[checksum_size..]) }
+pub fn checksum(page: Size, bytes: [u8]) -> u32 {
+  crc.crc32c(u32.wrap(page), bytes[checksum_size..])
+}
 
 // Brings the page into the cache, for `bytes`. Costs at most one page.
 pub fn Pager.fetch(edit self, page: Size) {
   if @cache.has(page) { return }
-  @meter.spend_page()
+  @meter.spend(1)
   bytes = @file.read_exact(page * @page_size, @page_size) else fail DamagedPage { page }
   if bytes.load_le32(0) != checksum(page, bytes) { fail DamagedPage { page } }
   @cache[page] = CachedPage { bytes, is_dirty: false }
@@ -58,7 +60,7 @@ pub fn Pager.add(edit self, take bytes: List<u8>) -> Size {
   page = @space.allocate()
 
   // A page that this change has released may be waiting to be written already.
-  if @cache.get(page)?.is_dirty != true { @meter.spend_page() }
+  if @cache.get(page)?.is_dirty != true { @meter.spend(1) }
   @cache[page] = CachedPage { bytes, is_dirty: true }
   page
 }
@@ -69,7 +71,7 @@ pub fn Pager.make_writable(edit self, page: Size) -> Size {
   @fetch(page)
   if @space.is_fresh(page) {
     edit cached = @cache.get(page) else panic("the page was just fetched")
-    if not cached.is_dirty { @meter.spend_page() }
+    if not cached.is_dirty { @meter.spend(1) }
     cached.is_dirty = true
     return page
   }

@@ -2,6 +2,7 @@
 import random { Rng }
 import ./batch { Batch, max_rows }
 import ./filter { Comparison, Condition, Filter }
+import ./layout { Layout }
 import ./rows { Column }
 import ./tsv
 import ./wide
@@ -11,6 +12,8 @@ pub const columns: List<Column> = [
   Column { name: "size", kind: :int },
   Column { name: "owner", kind: :text },
 ]
+
+pub const small_layout = Layout { columns, indexed: [0, 1, 2], page_size: 256 }
 
 // A page of 256 bytes takes a row of this size, and no generated row is larger.
 pub const max_row_size = 110

@@ -17,14 +17,19 @@ pub Space is Bytes
 
 pub fn Space.new() -> Space { Space {} }
 
-// Returns the lowest page that can be written, so that the end of the file tends to empty.
-pub fn Space.allocate(edit self) -> Size {
-  page = @free.first_from(0) else @size
-  @size = max(@size, page + 1)
-  @free.remove(page)
-  @fresh.add(page)
-  page
+// Returns the lowest pages that can be written, so that the end of the file tends to empty.
+pub fn Space.allocate_many(edit self, count: Size) -> List<Size> {
+  var page = 0
+  List.filled_by(count, _ => {
+    page = @free.first_from(page) else @size
+    @size = max(@size, page + 1)
+    @free.remove(page)
+    @fresh.add(page)
+    page
+  })
 }
+
+pub fn Space.allocate(edit self) -> Size { @allocate_many(1)[0] }
 
 pub fn Space.release(edit self, page: Size) {
   if @fresh.remove(page) { @free.add(page) } else { @retired.add(page) }

@@ -1,0 +1,91 @@
+// The file of pages. Any number of cores can read it at once.
+import io
+import ./meter { Meter }
+import ./pager { DamagedPage, PageSize, checksum, checksum_size }
+import ./space { Space }
+import ./wide
+
+pub data PageFile { file: io.File, page_size: PageSize }
+
+// Visits the bounds of each part of the list whose pages are adjacent in the file.
+inline fn each_extent<E>(pages: [Size], visit: fn(Int, Int) fails E) {
+  var first = 0
+  for end in 1..=pages.size {
+    if end < pages.size and pages[end] == pages[end - 1] + 1 { continue }
+    visit(first, end)
+    first = end
+  }
+}
+
+// Reads the pages into the start of the buffer, and leaves slack after them.
+pub fn PageFile.read(self, pages: [Size], edit buffer: List<u8>) {
+  wide.make_room(edit buffer, pages.size * @page_size)
+  each_extent(pages, (first, end) => {
+    size =
+      @file.read_at(pages[first] * @page_size, edit buffer[first * @page_size..end * @page_size])
+    for at in first..end {
+      bytes = buffer[at * @page_size..(at + 1) * @page_size]
+      if at >= first + size / @page_size or bytes.load_le32(0) != checksum(pages[at], bytes) {
+        fail DamagedPage { page: pages[at] }
+      }
+    }
+  })
+}
+
+// Writes `count` pages from the start of the buffer to fresh pages, and returns their numbers.
+pub fn PageFile.write(self, edit space: Space, edit buffer: [u8], count: Size) -> List<Size> {
+  pages = space.allocate_many(count)
+  for at, page in pages {
+    edit bytes = buffer[at * @page_size..(at + 1) * @page_size]
+    sum = checksum(page, bytes)
+    bytes.store_le32(0, sum)
+  }
+
+  each_extent(pages, (first, end) => {
+    @file.write_at(pages[first] * @page_size, buffer[first * @page_size..end * @page_size])
+  })
+
+  pages
+}
+
+// Bytes that are kept in pages of their own. Each page has a 16-bit size after its checksum.
+pub data Blob { pages: List<Size> = [] }
+
+const blob_header_size = checksum_size + 2
+
+pub fn PageFile.blob_pages(self, size: Size) -> Size {
+  size.ceil_div(@page_size - blob_header_size)
+}
+
+pub fn PageFile.write_blob(self, edit space: Space, edit meter: Meter, bytes: [u8]) -> Blob {
+  count = @blob_pages(bytes.size)
+  meter.spend(count)
+  var buffer = List<u8>()
+  for part in bytes.chunks(@page_size - blob_header_size) {
+    buffer.grow_by(checksum_size, 0)
+    buffer.put_le16(u16(part.size))
+    buffer.extend(part)
+  }
+
+  buffer.grow_to(count * @page_size, 0)
+  Blob { pages: @write(edit space, edit buffer, count) }
+}
+
+pub fn PageFile.read_blob(self, edit meter: Meter, blob: Blob) -> List<u8> {
+  meter.spend(blob.pages.size)
+  var buffer = List<u8>(), size = 0
+  @read(blob.pages, edit buffer)
+  for at in 0..blob.pages.size {
+    part_size = buffer.load_le16(at * @page_size + checksum_size)
+    buffer.copy_items(at * @page_size + blob_header_size, size, part_size)
+    size += part_size
+  }
+
+  buffer.truncate(size)
+  buffer
+}
+
+pub fn Blob.release(edit self, edit space: Space) {
+  for page in @pages { space.release(page) }
+  @pages.clear()
+}
