@@ -1,0 +1,78 @@
+import random
+import system { FakeDisk }
+import ./plain { small_layout }
+
+with Fs, Disk, FileInfo, FileControl = FakeDisk.new()
+
+type Table { file: PageFile, space: Space = Space.new(), segments: List<Segment> = [] }
+
+fn Table.new() -> Table {
+  Table { file: PageFile { file: io.open_to_write("pages"), page_size: 256 } }
+}
+
+fn Table.load(edit self, text: [u8], is_stream: Bool, share_size: Size = 5000) -> Size {
+  Fs.files["lines"] = text
+  source = if is_stream {
+    input.of_reader(io.reader("lines"), share_size)
+  } else {
+    input.of_file(io.open("lines"), share_size)
+  }
+
+  load(source, small_layout, edit @segments, 0, @file, edit @space)
+}
+
+// It also checks that no page has been lost.
+fn Table.text(self) -> List<u8> {
+  var meter = Meter.unlimited(), reader = Reader.new(plain.columns), lines = Lines {}, pages = 0
+  for stored in @segments {
+    head = stored.read_head(@file, edit meter)
+    pages += head.leaf_pages().size + stored.head.pages.size
+    each_cell(
+      @file,
+      head.leaves(table_run),
+      cell => reader.print(cell, u64.max_value(), edit lines),
+    )
+  }
+
+  expect pages == @space.size - @space.unused_count()
+  lines.text()
+}
+
+test "every line is loaded, however the input is shared out" (seed: u16, is_stream: Bool) {
+  var rng = random.new(seed), loaded = Table.new(), all_text = List<u8>()
+  for most in [50, 1500] {
+    count = rng.below(most)
+    text = plain.print(plain.any_rows(edit rng, count))
+    expect loaded.load(text, is_stream, [30, 5000, 100_000][rng.below(3)]) == count
+    all_text.extend(text)
+    expect plain.parse(loaded.text()).sorted() == plain.parse(all_text).sorted()
+  }
+}
+
+test "a byte-order mark and line endings are dropped, and the last line needs none" {
+  var loaded = Table.new()
+  expect loaded.load("\u{feff}a\t1\tb\r\n\u{feff}c\t2\td\r", each(true, false), 5) == 2
+  expect loaded.text() == "a\t1\tb\n\u{feff}c\t2\td\\r\n".bytes
+}
+
+test "a line may be longer than a piece" {
+  var loaded = Table.new()
+  expect loaded.load("a\t{"0".repeat(150_000)}1\tb\nc\t2\td\n", each(true, false)) == 2
+  expect loaded.text() == "a\t1\tb\nc\t2\td\n".bytes
+}
+
+test "the first bad line is numbered from the start of the input" {
+  var loaded = Table.new()
+  _ = loaded.load("old\t1\tb\n", true)
+  text = "a\t1\tb\n".repeat(2500) + "bad\n" + "a\t1\tb\n".repeat(2500) + "a\tbad\tb\n"
+  expect loaded.load(text, each(true, false), each(5000, 100_000)) fails BadInput {
+    line_number: 2501,
+    problem: :wrong_count(3, 1),
+  }
+}
+
+test "small loads share a segment until it's a quarter full" {
+  var loaded = Table.new()
+  for _ in 0..4 { _ = loaded.load("a\t1\tb\n".repeat(100), true) }
+  expect loaded.segments.map(it => it.row_count) == [300, 100]
+}
