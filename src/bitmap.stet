@@ -8,6 +8,8 @@ pub fn Bitmap.empty(slot_count: Size) -> Bitmap {
   Bitmap { words: List.filled(slot_count / 64 + 2, u64(0)) }
 }
 
+pub fn Bitmap.emptied(self) -> Bitmap { Bitmap { words: List.filled(@words.size, u64(0)) } }
+
 // The slots from `first` up to `slot_count`.
 pub fn Bitmap.starting_at(first: Size, slot_count: Size) -> Bitmap {
   var bitmap = Bitmap.empty(slot_count)

@@ -1,8 +1,10 @@
 // The plain version of the engine, which is a list of rows, and awkward input to compare them on.
+import io
 import random { Rng }
 import ./batch { Batch, max_rows }
 import ./filter { Comparison, Condition, Filter }
 import ./layout { Layout }
+import ./query { Query }
 import ./rows { Column }
 import ./tsv
 import ./wide
@@ -33,6 +35,13 @@ pub fn batch_of(text: [u8]) -> Batch {
   stop = batch.add_lines(concat([text, [u8(0); wide.slack]]), text.size)
   expect stop == text.size
   batch
+}
+
+pub fn output_of(query: Query) -> List<u8> {
+  output = io.open_to_write("output")
+  output.resize(0)
+  query.print(text => output.add(text))
+  output.read_all()
 }
 
 type TextStyle = constant | few | folders | odd_bytes | shared_start | mixed

@@ -1,0 +1,50 @@
+import random
+import system { FakeDisk }
+import ./filter
+import ./input
+import ./loading
+import ./plain { small_layout }
+import ./space { Space }
+
+with Fs, Disk, FileInfo, FileControl = FakeDisk.new()
+
+fn open() -> PageFile { PageFile { file: io.open_to_write("pages"), page_size: 256 } }
+
+fn segments_of(text: [u8], layout: Layout) -> List<Segment> {
+  var segments = List<Segment>(), space = Space.new()
+  _ = loading.load(input.of_text(text), layout, edit segments, 0, open(), edit space)
+  segments
+}
+
+test "a query finds and counts the rows that match, whichever indexes there are" (seed: u16) {
+  var rng = random.new(seed)
+  layout = Layout { ..small_layout, indexed: small_layout.indexed.filter(_ => rng.below(3) > 0) }
+  all_rows = plain.any_rows(edit rng, 1100)
+  segments = segments_of(plain.print(all_rows), layout)
+  file = open()
+  for _ in 0..10 {
+    wanted = plain.any_filter(edit rng, all_rows)
+    query = Query { filter: wanted, layout, segments, hides_doomed: false, file }
+    expected = all_rows.filter(row => wanted.matches(row))
+    expect query.count() == expected.size and plain.output_of(query) == plain.print(expected)
+  }
+}
+
+// Returns the columns whose conditions are left to the table, and how many of its leaves are.
+fn left_by(conditions: Str) -> (List<Size>, Int) {
+  text =
+    List.filled_by(1000, at => "/{at.zero_pad(3)}\t{at * 7919 % 1000}\tuser{at % 7}\n").join("")
+  var meter = Meter.unlimited()
+  head = segments_of(text, small_layout)[0].read_head(open(), edit meter)
+  wanted = filter.parse(plain.columns, conditions.words().map(word => copy word.bytes))
+  (candidates, leaves) =
+    search.narrow(wanted, Bitmap.starting_at(0, 1000), head, small_layout, open(), edit meter)
+  (candidates.untested.conditions.map(it => it.column), leaves.size)
+}
+
+test "the narrowest index is used, unless reading the table is cheaper" {
+  expect left_by("path=/123") == ([], 1)
+  expect left_by("path</300 size=919").0 == [0]
+  expect left_by("owner=user3 size<50").0 == []
+  expect left_by("size!=3").0 == [1]
+}
