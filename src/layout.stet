@@ -9,6 +9,9 @@ pub data Layout {
   page_size: PageSize,
 }
 
+// An index's run comes after the table's.
+pub fn Layout.column_of(self, run: Size) -> Size { @indexed[run - 1] }
+
 // A block of one row takes less than twice what the row does, so it always fits in a leaf.
 pub fn Layout.max_row_size(self) -> Size { @page_size / 2 - 18 }
 

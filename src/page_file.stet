@@ -89,3 +89,11 @@ pub fn Blob.release(edit self, edit space: Space) {
   for page in @pages { space.release(page) }
   @pages.clear()
 }
+
+// What a change needs in order to read and write pages.
+pub data Pager { file: PageFile, space: Space, meter: Meter = Meter.unlimited() }
+
+// Starts counting again, from zero.
+pub fn Pager.limit_to(edit self, allowance: Size) { @meter = Meter.new(allowance) }
+
+pub fn Pager.has_room(self, pages: Int) -> Bool { @meter.has_room(pages) }

@@ -10,7 +10,7 @@ import ./bucket
 import ./layout { Layout }
 import ./leaf { Leaf, Packer }
 import ./meter { Meter }
-import ./page_file { Blob, PageFile }
+import ./page_file { Blob, PageFile, Pager }
 import ./space { Space }
 
 pub data Segment {
@@ -64,6 +64,12 @@ pub fn Segment.write_head(
 pub fn Segment.read_doomed(self, file: PageFile, edit meter: Meter) -> Bitmap {
   if @doomed_count == 0 { return Bitmap.empty(@slot_count) }
   Bitmap.from_bytes(file.read_blob(edit meter, @doomed))
+}
+
+pub fn Segment.write_doomed(edit self, doomed: Bitmap, edit pager: Pager) {
+  @doomed.release(edit pager.space)
+  @doomed = pager.file.write_blob(edit pager.space, edit pager.meter, doomed.bytes())
+  @doomed_count = doomed.count()
 }
 
 // This many pages at a time save on calls, and still fit in a core's cache.

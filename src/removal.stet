@@ -1,0 +1,115 @@
+// Cleans an index by individual removals: it looks up each doomed row's entry as it comes to the
+// row.
+import ./bitmap { Bitmap }
+import ./bucket
+import ./layout { Layout }
+import ./leaf { Leaf, Packer }
+import ./page_file { Pager }
+import ./search { leaves_with }
+import ./segment { Segment, table_run, write_leaves }
+import ./visit { Entry, Position, Visit, cost_to_begin, cost_to_end }
+
+// Works while the pager has room, and returns true once the index is clean.
+pub fn advance(
+  run: Size,
+  layout: Layout,
+  edit segments: [Segment],
+  edit position: Position,
+  edit pager: Pager,
+) -> Bool {
+  while position.find_work(segments) {
+    edit segment = segments[position.segment]
+    if not pager.has_room(cost_to_begin(segment) + cost_to_end(segment, 0)) { return false }
+    var removal = Removal { visit: Visit.begin(segment, run, edit pager) }
+    is_complete = removal.remove_rows(segment, layout, edit position.next, edit pager)
+    removal.end(is_complete, edit segment, edit pager)
+    if not is_complete { return false }
+    position = Position { segment: position.segment + 1 }
+  }
+
+  true
+}
+
+// A leaf that has been changed is a packer, which has one leaf or none.
+type Contents = unchanged(List<u8>) | changed(Packer)
+
+// It keeps the leaves that it has read, by their places in the run, so each is paid for once.
+type Removal { visit: Visit, read: Map<Int, Contents> = Map() }
+
+fn Removal.remove_rows(
+  edit self,
+  segment: Segment,
+  layout: Layout,
+  edit next_slot: Size,
+  edit pager: Pager,
+) -> Bool {
+  if segment.doomed_count == segment.row_count {
+    for dropped in @visit.leaves.take() { pager.space.release(dropped.page) }
+    return true
+  }
+
+  @visit.doomed.retain_all(Bitmap.starting_at(next_slot, segment.slot_count))
+  for table_leaf in leaves_with(@visit.head.leaves(table_run), @visit.doomed) {
+    if not pager.has_room(1 + @cost_to_save(segment, 0)) { return false }
+    for entry in @visit.doomed_entries([table_leaf], layout, edit pager) {
+      first = @visit.leaves.partition_point(it => it.high.less(entry.key))
+      end = @visit.leaves.partition_point(it => not entry.key.less(it.low))
+      if not pager.has_room(end - first + @cost_to_save(segment, 1)) { return false }
+      @remove(entry, first, end, edit pager)
+      next_slot = entry.slot + 1
+    }
+  }
+
+  true
+}
+
+fn Removal.cost_to_save(self, segment: Segment, more_changes: Int) -> Int {
+  changes = more_changes + @read.count((_, contents) => contents is :changed(_))
+  changes + cost_to_end(segment, changes)
+}
+
+// The entry is in one of the leaves from `first` up to `end`.
+fn Removal.remove(edit self, entry: Entry, first: Int, end: Int, edit pager: Pager) {
+  var slot = @visit.doomed.emptied()
+  slot.add(entry.slot)
+  for place in first..end {
+    edit summary = @visit.leaves[place]
+    if summary.entries == 0 { continue }
+    edit contents = @read.get_or_insert_by(place, () => read_leaf(summary, edit pager))
+    page = match contents {
+      :unchanged(bytes) => bytes[..]
+      :changed(packer) => packer.page(0)
+    }
+
+    var pruned = Packer { page_size: pager.file.page_size }
+    leaf.each_cell(page, cell => bucket.prune(cell, slot, edit pruned))
+    if pruned.leaves.sum(it => it.entries) < summary.entries {
+      summary.entries -= 1
+      contents = :changed(pruned)
+      return
+    }
+  }
+
+  panic("the entry to remove is in the index")
+}
+
+fn read_leaf(summary: Leaf, edit pager: Pager) -> Contents {
+  var bytes = List<u8>()
+  pager.meter.spend(1)
+  pager.file.read([summary.page], edit bytes)
+  :unchanged(bytes)
+}
+
+fn Removal.end(take self, is_complete: Bool, edit segment: Segment, edit pager: Pager) {
+  for place, old in @visit.leaves.take() {
+    if @read.swap_remove(place) is some(:changed(packer)) {
+      pager.meter.spend(packer.leaves.size)
+      pager.space.release(old.page)
+      @visit.leaves.append(write_leaves(packer, pager.file, edit pager.space))
+    } else {
+      @visit.leaves.push(old)
+    }
+  }
+
+  @visit.end(is_complete, edit segment, edit pager)
+}

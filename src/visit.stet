@@ -1,0 +1,64 @@
+// A cleanup's visit to one run of one segment. Every method begins and ends one in the same way.
+import ./bitmap { Bitmap }
+import ./block { Reader }
+import ./bucket
+import ./layout { Layout }
+import ./leaf { Leaf }
+import ./page_file { PageFile, Pager }
+import ./segment { Head, Segment, each_cell }
+
+// Where a cleanup has got to. `next` is a slot for individual removals, and otherwise a leaf.
+pub data Position { segment: Size = 0, next: Size = 0 }
+
+// Moves on to a segment that has doomed rows, and returns false if there are no more.
+pub fn Position.find_work(edit self, segments: [Segment]) -> Bool {
+  while @segment < segments.size and segments[@segment].doomed_count == 0 { @segment += 1 }
+  @segment < segments.size
+}
+
+pub data Visit { run: Size, head: Head, doomed: Bitmap, leaves: List<Leaf> }
+
+pub fn cost_to_begin(segment: Segment) -> Int {
+  segment.head.pages.size + segment.doomed.pages.size
+}
+
+// The most that the new head can cost. A leaf's part of it takes less than a quarter of a page.
+pub fn cost_to_end(segment: Segment, changed_leaves: Int) -> Int {
+  segment.head.pages.size + changed_leaves.ceil_div(4)
+}
+
+pub fn Visit.begin(segment: Segment, run: Size, edit pager: Pager) -> Visit {
+  head = segment.read_head(pager.file, edit pager.meter)
+  leaves = head.leaves(run)
+  Visit { run, head, doomed: segment.read_doomed(pager.file, edit pager.meter), leaves }
+}
+
+pub fn Visit.end(take self, is_complete: Bool, edit segment: Segment, edit pager: Pager) {
+  if is_complete and @leaves.sum(it => it.entries) != segment.row_count - segment.doomed_count {
+    panic("a run that has been cleaned has one entry for each row")
+  }
+
+  @head.set_leaves(@run, @leaves)
+  segment.write_head(@head, pager.file, edit pager.space, edit pager.meter)
+}
+
+pub data Entry { key: List<u8>, slot: Size }
+
+// Reads some of the table's leaves, and returns an index's entries for their doomed rows.
+pub fn Visit.doomed_entries(
+  self,
+  table_leaves: [Leaf],
+  layout: Layout,
+  edit pager: Pager,
+) -> List<Entry> {
+  pager.meter.spend(table_leaves.size)
+  var reader = Reader.new(layout.columns), entries = List<Entry>()
+  each_cell(pager.file, table_leaves, cell => {
+    wanted = @doomed.bits_from(block.first_slot(cell))
+    reader.each_value(cell, wanted, layout.column_of(@run), (slot, value) => {
+      entries.push(Entry { key: bucket.key_of(value, layout.page_size), slot })
+    })
+  })
+
+  entries
+}
