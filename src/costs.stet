@@ -4,6 +4,7 @@ import ./census { Census, Spread }
 import ./cleanup { Method }
 import ./node
 import ./pager { cache_capacity }
+import ./pass { distinct_pages }
 import ./sorter
 import ./tree { Tree }
 
@@ -41,11 +42,6 @@ const run_fullness = 0.69
 
 fn whole_pages(estimate: F64) -> Size {
   estimate.round().to_int(0, 1 << 56) else panic("an estimate is a number of pages")
-}
-
-// How many different pages are hit by visits that each go to any of them (Cardenas's formula).
-fn distinct_pages(visits: F64, pages: F64) -> F64 {
-  if pages <= 1.0 { min(pages, visits) } else { pages * (1.0 - (1.0 - 1.0 / pages).pow(visits)) }
 }
 
 // How many branches are above some of a tree's leaves, which are among a `share` of its entries.

@@ -42,6 +42,15 @@ pub fn Packer.room(self) -> Int { @leaves.size * @page_size - @end }
 // Makes the next cell go in a new leaf.
 pub fn Packer.end_leaf(edit self) { @end += @room() }
 
+pub fn Packer.drop_last_leaf(edit self) {
+  @leaves.pop()
+  @end = @leaves.size * @page_size
+}
+
+pub fn Packer.reserve(edit self, leaves: Size) {
+  @pages.reserve_exact(leaves * @page_size + wide.slack)
+}
+
 pub fn Packer.make_room(edit self, size: Int) {
   require size <= @page_size - header_size
 

@@ -16,12 +16,13 @@ import ./wide
 // This is a full segment, and part of another.
 const row_count = 1400
 
-type Pattern = nothing | one | scattered | stretch | nearly_all | everything
+pub type Pattern = nothing | one | three | scattered | stretch | nearly_all | everything
 
 fn is_doomed(pattern: Pattern, row: Int) -> Bool {
   match pattern {
     :nothing => false
     :one => row == row_count - 1
+    :three => row is 7 | 400 | 901
     :scattered => row % 3 == 0
     :stretch => 860 <= row < 1060
     :nearly_all => row % 100 != 64
@@ -31,7 +32,7 @@ fn is_doomed(pattern: Pattern, row: Int) -> Bool {
 
 pub data Marked { pager: Pager, segments: List<Segment> = [], position: Position = Position {} }
 
-fn Marked.new(pattern: Pattern) -> Marked {
+pub fn Marked.new(pattern: Pattern) -> Marked {
   file = PageFile { file: io.open_to_write("pages"), page_size: 256 }
   var pager = Pager { file, space: Space.new() }, segments = List<Segment>()
   text = List.filled_by(row_count, at => "/{at}\t{at * 7919 % 1000}\tuser{at % 2}\n").join("")

@@ -7,7 +7,9 @@ pub fn Meter.new(allowance: Size) -> Meter { Meter { allowance } }
 
 pub fn Meter.unlimited() -> Meter { Meter.new(1 << 56) }
 
-pub fn Meter.has_room(self, pages: Int) -> Bool { pages <= @allowance - @spent }
+pub fn Meter.room(self) -> Int { @allowance - @spent }
+
+pub fn Meter.has_room(self, pages: Int) -> Bool { pages <= @room() }
 
 // Work asks `has_room` for its worst case before it starts, so only a bug can overspend. The step
 // then ends without committing anything.

@@ -75,13 +75,17 @@ pub fn Segment.write_doomed(edit self, doomed: Bitmap, edit pager: Pager) {
 // This many pages at a time save on calls, and still fit in a core's cache.
 const pages_per_read = 8
 
-// The caller answers for the meter.
-pub inline fn each_cell<E>(file: PageFile, leaves: [Leaf], visit: fn([u8]) fails E) {
+// This and `each_cell` leave the meter to their caller.
+pub inline fn each_page<E>(file: PageFile, leaves: [Leaf], visit: fn(Leaf, [u8]) fails E) {
   var buffer = List<u8>()
   for group in leaves.chunks(pages_per_read) {
     file.read(group.map(it => it.page), edit buffer)
-    for at in 0..group.size { leaf.each_cell(buffer[at * file.page_size..], visit) }
+    for at, summary in group { visit(summary, buffer[at * file.page_size..]) }
   }
+}
+
+pub inline fn each_cell<E>(file: PageFile, leaves: [Leaf], visit: fn([u8]) fails E) {
+  each_page(file, leaves, (_, page) => leaf.each_cell(page, visit))
 }
 
 pub fn write_leaves(take packer: Packer, file: PageFile, edit space: Space) -> List<Leaf> {

@@ -1,0 +1,222 @@
+// Cleans the table or an index in one pass over its leaves, in order: a sweep or a rebuild.
+//
+// It works in rounds. Each decides what's to become of as many leaves as the allowance covers at
+// worst, and then the cores prune them side by side.
+import cores
+import ./bitmap { Bitmap }
+import ./block
+import ./bucket
+import ./filter { Filter, Range }
+import ./layout { Layout }
+import ./leaf { Leaf, Packer }
+import ./page_file { PageFile, Pager }
+import ./search { is_in_reach, leaves_with }
+import ./segment { Segment, each_page, table_run, write_leaves }
+import ./space { Space }
+import ./visit { Position, Visit, cost_to_begin, cost_to_end }
+
+pub data Pass { run: Size, is_rebuild: Bool, filter: read Filter, layout: read Layout }
+
+// Works while the pager has room, and returns true once the run is clean in every segment.
+pub fn Pass.advance(
+  self,
+  edit segments: [Segment],
+  edit position: Position,
+  edit pager: Pager,
+) -> Bool {
+  while position.find_work(segments) {
+    // The last of the allowance isn't worth a round.
+    if not pager.has_room(pager.meter.allowance / 8) { return false }
+    round = @plan_round(segments, edit position, edit pager)
+    if round.stops.is_empty() { return false }
+    @run_round(round, edit segments, edit position, edit pager)
+  }
+
+  true
+}
+
+// A leaf that's dropped has nothing but doomed entries, so it isn't even read.
+type Fate = keep | prune | drop
+
+// Returns each leaf's fate. It may spend up to `spare` pages to find them.
+fn Pass.fates(self, segment: Segment, visit: Visit, spare: Int, edit pager: Pager) -> List<Fate> {
+  if segment.doomed_count == segment.row_count { return visit.leaves.map(_ => Fate.drop) }
+  if @run == table_run {
+    return visit.leaves.map(it => {
+      doomed = visit.doomed.count_in(it.first_slot, it.end_slot)
+      if doomed == it.entries { Fate.drop } else { prune_if(doomed > 0 or @is_rebuild) }
+    })
+  }
+
+  if @is_rebuild { return visit.leaves.map(_ => Fate.prune) }
+  range = @filter.range_of(@layout.column_of(@run)) else Range {}
+  in_reach = visit.leaves.map(it => prune_if(is_in_reach(it, range, @layout.page_size)))
+  table_leaves = leaves_with(visit.head.leaves(table_run), visit.doomed)
+  is_worth_it =
+    is_worth_sorting(segment.doomed_count, table_leaves.size, in_reach.count(it => it is :prune))
+  if not is_worth_it or table_leaves.size > spare { return in_reach }
+
+  keys = visit.doomed_entries(table_leaves, @layout, edit pager).map(entry => entry.key).sorted()
+  var next = 0
+  visit.leaves.map(it => {
+    while next < keys.size and keys[next].less(it.low) { next += 1 }
+    prune_if(next < keys.size and not it.high.less(keys[next]))
+  })
+}
+
+fn prune_if(is_needed: Bool) -> Fate {
+  if is_needed { :prune } else { :keep }
+}
+
+// A sweep sorts the doomed rows' keys, and visits just the leaves that they lead to. But if finding
+// the keys would cost more than that saves, it visits every leaf that the conditions allow, which
+// comes to the doomed entries in the same order.
+pub fn is_worth_sorting(doomed: Int, table_leaves: Int, leaves_in_reach: Int) -> Bool {
+  F64(table_leaves) + distinct_pages(F64(doomed), F64(leaves_in_reach)) < F64(leaves_in_reach)
+}
+
+// How many different pages are hit by visits that each go to any of them (Cardenas's formula).
+pub fn distinct_pages(visits: F64, pages: F64) -> F64 {
+  if pages <= 1.0 { min(pages, visits) } else { pages * (1.0 - (1.0 - 1.0 / pages).pow(visits)) }
+}
+
+// A round's visit to a segment. The visit has the leaves that are clean so far.
+data Stop { segment: Size, visit: Visit, later_leaves: List<Leaf> }
+
+data Job { stop: Size, leaves: List<Leaf>, fates: List<Fate> }
+
+data Round { stops: List<Stop> = [], jobs: List<Job> = [] }
+
+// These bound the memory that a job and a round take.
+const pages_per_job = 32
+const pages_per_round = 2000
+
+fn Pass.plan_round(self, segments: [Segment], edit position: Position, edit pager: Pager) -> Round {
+  var round = Round {}, reserved = 0
+  while reserved < pages_per_round and position.find_work(segments) {
+    segment = segments[position.segment]
+    least = reserved + cost_to_prune(segment, 1)
+    if not pager.has_room(cost_to_begin(segment) + least) { break }
+    var visit = Visit.begin(segment, @run, edit pager)
+    fates = @fates(segment, visit, pager.meter.room() - least, edit pager)
+
+    var end = position.next, job_start = end, pruned = 0
+    while end < fates.size {
+      is_pruned = fates[end] is :prune
+      if is_pruned and not pager.has_room(reserved + cost_to_prune(segment, pruned + 1)) { break }
+      if is_pruned and pruned > 0 and pruned % pages_per_job == 0 {
+        round.add_job(visit.leaves[job_start..end], fates[job_start..end])
+        job_start = end
+      }
+
+      pruned += Int(is_pruned)
+      end += 1
+    }
+
+    round.add_job(visit.leaves[job_start..end], fates[job_start..end])
+    reserved += cost_to_prune(segment, pruned)
+    later_leaves = visit.leaves.split_off(end)
+    visit.leaves.truncate(position.next)
+    round.stops.push(Stop { segment: position.segment, visit, later_leaves })
+    if end < fates.size { break }
+    position = Position { segment: position.segment + 1 }
+  }
+
+  round
+}
+
+// Pruning never makes more leaves than it reads.
+fn cost_to_prune(segment: Segment, leaves: Int) -> Int { 2 * leaves + cost_to_end(segment, leaves) }
+
+fn Round.add_job(edit self, leaves: [Leaf], fates: [Fate]) {
+  @jobs.push(Job { stop: @stops.size, leaves, fates })
+}
+
+// What a job has made. In `leaves`, a none stands for the packer's next leaf.
+data Pruned { stop: Size, packer: Packer, leaves: List<Leaf?> = [], old_pages: List<Size> = [] }
+
+// The new leaves of each stop, and how many pages were written for them.
+data Written { space: Space, leaves: List<List<Leaf>>, pages: Size = 0 }
+
+fn Pass.run_round(
+  self,
+  take round: Round,
+  edit segments: [Segment],
+  edit position: Position,
+  edit pager: Pager,
+) {
+  pager.meter.spend(round.jobs.sum(job => job.fates.count(it => it is :prune)))
+  var written = cores.fold(
+    round.jobs,
+    :in_order,
+    Written { space: pager.space, leaves: round.stops.map(_ => List<Leaf>()) },
+    job => @prune(job, round.stops[job.stop].visit.doomed, pager.file),
+    (edit so_far, take pruned) => so_far.add(pruned, pager.file),
+  )
+
+  pager.space = take written.space
+  pager.meter.spend(written.pages)
+  for at, stop in take round.stops {
+    var visit = take stop.visit
+    visit.leaves.append(written.leaves[at].take())
+    is_complete = stop.later_leaves.is_empty()
+    if not is_complete { position.next = visit.leaves.size }
+    visit.leaves.append(take stop.later_leaves)
+    visit.end(is_complete, edit segments[stop.segment], edit pager)
+  }
+}
+
+fn Pass.prune(self, job: Job, doomed: Bitmap, file: PageFile) -> Pruned {
+  var packer = Packer { page_size: file.page_size }, to_read = List<Leaf>()
+  for at, old in job.leaves {
+    if job.fates[at] is :prune { to_read.push(old) }
+  }
+
+  // How many leaves each one that's read adds to the packer, or none if it can stay as it is.
+  var added = Deque<Int?>()
+  packer.reserve(to_read.size)
+  each_page(file, to_read, (old, page) => {
+    before = packer.leaves.size
+    leaf.each_cell(page, cell => if @run == table_run {
+      block.prune(@layout.columns, cell, doomed.bits_from(block.first_slot(cell)), edit packer)
+    } else {
+      bucket.prune(cell, doomed, edit packer)
+    })
+
+    count = packer.leaves.size - before
+    is_unchanged = not @is_rebuild and count > 0 and packer.last_leaf().entries == old.entries
+    if not @is_rebuild { packer.end_leaf() }
+    if is_unchanged { packer.drop_last_leaf() }
+    added.push_back(if is_unchanged { none } else { count })
+  })
+
+  var pruned = Pruned { stop: job.stop, packer }
+  for at, old in job.leaves {
+    replacements: Int? = match job.fates[at] {
+      :keep => none
+      :drop => 0
+      :prune => added.pop_front() else panic("each leaf to prune has been read")
+    }
+
+    if replacements is some(count) {
+      pruned.old_pages.push(old.page)
+      pruned.leaves.grow_by(count, none)
+    } else {
+      pruned.leaves.push(old)
+    }
+  }
+
+  pruned
+}
+
+fn Written.add(edit self, take pruned: Pruned, file: PageFile) {
+  @pages += pruned.packer.leaves.size
+  for page in pruned.old_pages { @space.release(page) }
+  var fresh = write_leaves(take pruned.packer, file, edit @space)
+  fresh.reverse()
+  for kept in take pruned.leaves {
+    @leaves[pruned.stop].push(
+      kept else fresh.pop() else panic("the packer has a leaf for each none")
+    )
+  }
+}
