@@ -1,0 +1,11 @@
+# These databases were made by running this with $PROGRAM as the last build that used B+trees.
+"$PROGRAM" create finished path:text size:int --index size --page-size 4096
+seq 0 129 | awk '{ print "/srv/file" $1 "\t" $1 }' | "$PROGRAM" load finished
+"$PROGRAM" delete finished 'size<10'
+for state in marking:0 cleaning:2; do
+  folder=${state%:*}
+  cp -R finished "$folder"
+  "$PROGRAM" delete "$folder" 'size>=50' --steps "${state#*:}"
+  printf '/srv/file500\t500\n' | "$PROGRAM" load "$folder"
+done
+rmdir ./*/queue
