@@ -1,109 +1,136 @@
 // Reads a whole database, and checks that its parts agree. It works at any point of a delete.
 import bitset { BitSet }
-import xxh
+import cores
+import ./bitmap { Bitmap }
+import ./block { Reader }
+import ./bucket { Bucket }
 import ./database { Database }
-import ./inventory { Target }
-import ./pager { Pager }
-import ./report { target_name }
-import ./rows
-import ./slot_set { SlotSet }
-import ./tree { Subtree, Tree }
+import ./leaf { Leaf }
+import ./meter { Meter }
+import ./report { run_name }
+import ./segment { Segment, each_cell, each_page, table_run }
 
 pub data Inconsistent { problem: Text }
 
-// Stands for a set of keys, in any order, so that an index can be compared with the table without
-// sorting either.
-data Fingerprint { count: Int = 0, sum: u64 = 0 }
-
-fn Fingerprint.add(edit self, key: [u8]) {
-  @count += 1
-  @sum +%= xxh.xxh64(key)
-}
-
-pub fn check(edit database: Database) {
-  check_pages(edit database)
-  slots = SlotUse {
-    hidden: members(database.hidden_slots(), edit database.pager),
-    free: members(database.inventory.slots.free, edit database.pager),
+pub fn check(database: Database) {
+  row_count = if database.old is some(old) {
+    old.count(database.pager.file, _ => true)
+  } else {
+    check_pages(database)
+    cores.map(database.inventory.segments, it => check_segment(database, it)).sum()
   }
-
-  indexes = copy database.inventory.indexes
-  var expected = indexes.map(_ => Fingerprint {}), row_count = 0
-  each_visible_entry(edit database, :rows, slots, (key, row) => {
-    row_count += 1
-    for at, index in indexes { expected[at].add(index.key(row, rows.slot_of(key))) }
-  })
 
   if row_count != database.inventory.row_count {
     fail Inconsistent { problem: "the table has {row_count} rows, and not the number recorded" }
   }
+}
 
-  for at in 0..indexes.size {
-    var found = Fingerprint {}
-    each_visible_entry(edit database, :index(at), slots, (key, _) => found.add(key))
-    if found != expected[at] {
-      name = target_name(database.inventory, :index(at))
-      fail Inconsistent { problem: "{name} doesn't match the table" }
+// Each page that's in use has to be in exactly one place.
+fn check_pages(database: Database) {
+  var reached = BitSet.new(), meter = Meter.unlimited()
+  space = database.pager.space
+  for segment in database.inventory.segments {
+    if segment.row_count == 0 { continue }
+    head = segment.read_head(database.pager.file, edit meter)
+    for page in head.leaf_pages() + segment.head.pages + segment.doomed.pages {
+      if not space.is_used(page) or not reached.add(page) {
+        fail Inconsistent { problem: "page {page} is in two places" }
+      }
     }
+  }
+
+  if reached.count() + space.unused_count() != space.size {
+    fail Inconsistent { problem: "some pages are neither free nor in use" }
   }
 }
 
-type SlotUse { hidden: BitSet, free: BitSet }
+data Slots { visible: Bitmap, hidden: Bitmap }
 
-fn members(set: SlotSet, edit pager: Pager) -> BitSet {
-  var slots = BitSet.new(), reader = set.reader(edit pager, 0), next = 0
-  while reader.next_member(edit pager, next) is some(slot) {
-    slots.add(slot)
-    next = slot + 1
+// Returns how many rows it has that aren't hidden.
+fn check_segment(database: Database, segment: Segment) -> Int {
+  if segment.row_count == 0 { return 0 }
+  var meter = Meter.unlimited()
+  head = segment.read_head(database.pager.file, edit meter)
+  doomed = segment.read_doomed(database.pager.file, edit meter)
+  var slots = Slots {
+    visible: table_slots(database, segment, head.leaves(table_run)),
+    hidden: if database.hides_doomed() { doomed } else { doomed.emptied() },
   }
+
+  slots.visible.remove_all(slots.hidden)
+  if slots.visible.count() + slots.hidden.count() != segment.row_count
+      or doomed.count() != segment.doomed_count {
+    fail Inconsistent { problem: "a segment doesn't have the number of rows recorded" }
+  }
+
+  for run in 1..=database.inventory.layout.indexed.size {
+    keys = keys_by_slot(database, segment, head.leaves(table_run), run)
+    check_index(database, run, head.leaves(run), keys, slots)
+  }
+
+  slots.visible.count()
+}
+
+fn table_slots(database: Database, segment: Segment, leaves: [Leaf]) -> Bitmap {
+  var slots = Bitmap.empty(segment.slot_count), end = 0
+  each_page(database.pager.file, leaves, (summary, page) => leaf.each_cell(page, cell => {
+    first = block.first_slot(cell)
+    is_in_order = max(end, summary.first_slot) <= first
+    end = first + block.present(cell).bit_width()
+    if not is_in_order or end > min(summary.end_slot, segment.slot_count) {
+      fail Inconsistent { problem: "table is out of order" }
+    }
+
+    slots.add_bits(first, block.present(cell))
+  }))
 
   slots
 }
 
-fn each_visible_entry(
-  edit database: Database,
-  target: Target,
-  slots: SlotUse,
-  visit: fn([u8], [u8]),
-) {
-  tree = database.inventory.tree(target)
-  name = target_name(database.inventory, target)
-  var cursor = tree.seek(edit database.pager, []), previous = List<u8>()
-  while not cursor.is_done() {
-    key = cursor.key()
-    slot = rows.slot_of(key)
-    if not previous.less(key) { fail Inconsistent { problem: "{name} is out of order" } }
-    if slots.free.has(slot) {
-      fail Inconsistent { problem: "{name} has slot {slot}, which is free" }
-    }
+fn keys_by_slot(
+  database: Database,
+  segment: Segment,
+  table_leaves: [Leaf],
+  run: Size,
+) -> List<List<u8>> {
+  layout = database.inventory.layout
+  var keys = List.filled(segment.slot_count, List<u8>()), reader = Reader.new(layout.columns)
+  each_cell(database.pager.file, table_leaves, cell => {
+    reader.each_value(cell, u64.max_value(), layout.column_of(run), (slot, value) => {
+      keys[slot] = bucket.key_of(value, layout.page_size)
+    })
+  })
 
-    if not slots.hidden.has(slot) { visit(key, cursor.value()) }
-    previous.clear()
-    previous.extend(key)
-    cursor.advance(tree, edit database.pager)
-    database.pager.trim_cache()
-  }
+  keys
 }
 
-// Each page that's in use has to be intact, and to be in exactly one tree.
-fn check_pages(edit database: Database) {
-  var pending = database.deletion?.debris() else [], reached = BitSet.new()
-  for tree in database.inventory.trees() + (database.deletion?.trees() else []) {
-    if tree.whole() is some(subtree) { pending.push(subtree) }
-  }
+// Each visible row has to have one entry, which is where a search for its key would look.
+fn check_index(database: Database, run: Size, leaves: [Leaf], keys: [List<u8>], slots: Slots) {
+  name = run_name(database.inventory.layout, run)
+  mismatch = Inconsistent { problem: "{name} doesn't match the table" }
+  var found = slots.visible.emptied(), previous: Size? = none
+  each_page(database.pager.file, leaves, (summary, page) => leaf.each_cell(page, cell => {
+    entries = Bucket.new(cell)
+    for at in 0..entries.count() {
+      slot = entries.slot(at)
+      if slot >= keys.size { fail mismatch }
+      if slots.hidden.has(slot) { continue }
+      if not slots.visible.has(slot) {
+        fail Inconsistent { problem: "{name} has slot {slot}, which is free" }
+      }
 
-  edit pager = database.pager
-  while pending.pop() is some(subtree) {
-    if not pager.space.is_used(subtree.page) or not reached.add(subtree.page) {
-      fail Inconsistent { problem: "page {subtree.page} is in two places" }
+      key = keys[slot]
+      if previous is some(earlier) and key.less(keys[earlier]) {
+        fail Inconsistent { problem: "{name} is out of order" }
+      }
+
+      (first, end) = entries.around(key, database.pager.file.page_size)
+      is_in_leaf = not key.less(summary.low) and not summary.high.less(key)
+      if found.has(slot) or not is_in_leaf or at < first or at >= end { fail mismatch }
+      found.add(slot)
+      previous = slot
     }
+  }))
 
-    pager.fetch(subtree.page)
-    pending.append(subtree.children(edit pager))
-    pager.trim_cache()
-  }
-
-  if reached.count() + pager.space.unused_count() != pager.space.size {
-    fail Inconsistent { problem: "some pages are neither free nor in a tree" }
-  }
+  if found != slots.visible { fail mismatch }
 }

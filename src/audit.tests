@@ -1,41 +1,74 @@
 import system { FakeDisk }
+import ./cleanup { Cleanup }
 import ./costs
+import ./filter { Filter }
 import ./fixtures { sample_database }
 import ./schedule { Schedule }
+import ./segment { Head }
+import ./slots { release }
 
 with Fs, Disk, FileInfo, FileControl = FakeDisk.new()
 
 fn problem_after<E>(harm: fn(edit Database) fails E) -> Text {
   var database = sample_database(50)
-  check(edit database)
+  check(database)
   harm(edit database)
-  check(edit database) catch Inconsistent(e) { return e.problem }
+  check(database) catch Inconsistent(e) { return e.problem }
   "nothing"
 }
 
-fn unindex_first_row(edit database: Database) {
-  row = database.inventory.row(edit database.pager, 0)
-  edit index = database.inventory.indexes[1]
-  key = index.key(row, 0)
-  index.tree.remove(edit database.pager, key)
+fn doom_slot_7(edit database: Database) {
+  var doomed = Bitmap.empty(50)
+  doomed.add(7)
+  database.inventory.segments[0].write_doomed(doomed, edit database.pager)
+}
+
+fn clean(edit database: Database, run: Size) {
+  var cleanup = Cleanup.new(run, :rebuild, database.inventory)
+  expect cleanup.advance(edit database.inventory, Filter { conditions: [] }, edit database.pager)
+}
+
+fn unindex_a_row(edit database: Database) {
+  doom_slot_7(edit database)
+  clean(edit database, 2)
 }
 
 // Frees a slot by the schedule of a table that has no indexes.
-fn free_slot_early(edit database: Database) {
-  var doomed = SlotSet.new(), schedule = Schedule.new(0)
-  doomed.add(edit database.pager, 7)
+fn free_slot_early(edit database: Database, cleans_table: Bool) {
+  var schedule = Schedule.new(0)
+  doom_slot_7(edit database)
   schedule.finish_marking(1)
   schedule.plan(costs.Costs { individual: 1, sweep: 1, rebuild: 1 })
+  if cleans_table { clean(edit database, table_run) }
   schedule.finish_task(0)
-  expect database.inventory.slots.release(edit doomed, schedule, edit database.pager)
+  release(edit database.inventory.segments, schedule, edit database.pager.space)
+}
+
+fn change_head(edit database: Database, change: fn(edit Head)) {
+  edit pager = database.pager
+  edit segment = database.inventory.segments[0]
+  var head = segment.read_head(pager.file, edit pager.meter)
+  change(edit head)
+  segment.write_head(head, pager.file, edit pager.space, edit pager.meter)
+}
+
+fn problem_with_head(change: fn(edit Head)) -> Text {
+  problem_after((edit it) => change_head(edit it, change))
 }
 
 test "each kind of inconsistency is found" {
-  expect problem_after(unindex_first_row) == "index owner doesn't match the table"
-  expect problem_after(free_slot_early) == "table has slot 7, which is free"
+  expect problem_after(unindex_a_row) == "index owner doesn't match the table"
+  expect problem_after((edit it) => free_slot_early(edit it, true))
+    == "index id has slot 7, which is free"
+  expect problem_after((edit it) => free_slot_early(edit it, false))
+    .starts_with("a segment doesn't have")
   expect problem_after((edit it) => it.inventory.row_count = 49)
     .starts_with("the table has 50 rows")
-  expect problem_after((edit it) => it.inventory.rows = Tree.new()).starts_with("some pages are")
-  expect problem_after((edit it) => it.inventory.rows = it.inventory.indexes[0].tree)
+  expect problem_after((edit it) => it.inventory.segments.clear()).starts_with("some pages are")
+  expect problem_with_head((edit it) => it.set_leaves(0, it.leaves(1)))
     .ends_with("is in two places")
+  expect problem_with_head((edit it) => it.set_leaves(0, it.leaves(0).reversed()))
+    == "table is out of order"
+  expect problem_with_head((edit it) => it.set_leaves(1, it.leaves(1).reversed()))
+    == "index id is out of order"
 }

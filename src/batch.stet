@@ -33,6 +33,10 @@ pub type Batch {
 
 pub data BadInput { line_number: Int, problem: BadLine }
 
+pub fn BadInput.message(self) -> Text {
+  "nothing was loaded: line {@line_number}: {@problem.message()}"
+}
+
 pub fn Batch.new(columns: [Column], max_row_size: Int, capacity: Size) -> Batch {
   require capacity <= max_rows
 

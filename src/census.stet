@@ -1,53 +1,116 @@
-// What a delete learns about its rows as it marks them, from which the costs are estimated.
-import bytes { Bytes }
-import ./index { Index }
-import ./node
-import ./rows { Slot }
+// Estimates how many pages each method would read and write, a segment at a time as it's marked.
+import ./bitmap { Bitmap }
+import ./costs { Costs }
+import ./filter { Filter, Range }
+import ./layout { Layout }
+import ./leaf { Leaf }
+import ./pass { distinct_pages, is_worth_sorting }
+import ./search { is_in_reach }
+import ./segment { Head, Segment, table_run }
+import ./visit { cost_to_begin, cost_to_end }
 
-// Where the doomed rows' keys are in one index.
-pub data Spread {
-  lowest: List<u8> = [],
-  highest: List<u8> = [],
-  latest: List<u8> = [],
-  ascents: Size = 0,  // In the table's order, the keys make this many ascending sequences.
-  entry_bytes: Size = 0,
+// The sums for the table, or for one index.
+pub data Tally {
+  individual: F64 = 0.0,
+  sweep: F64 = 0.0,
+  rebuild: F64 = 0.0,
+  revisits: F64 = 0.0,  // Divided by the allowance, it's what individual removals pay for again.
+  sweep_sorts: Bool = false,
 }
 
-pub type Census {
-  pub readonly doomed: Size = 0,
-  pub readonly stretches: Size = 0,  // groups of doomed rows that are adjacent in the table
-  pub readonly spreads: List<Spread>,
-  sees_every_row: Bool,  // If it doesn't, only consecutive slots are known to be adjacent.
-  follows_doomed_row: Bool = false,
-  latest_slot: Slot = 0,
-  is_in_table_order: Bool = true,
+pub data Census {
+  doomed: Size = 0,
+  overhead: Size = 0,  // what every method pays to visit the segments
+  tallies: List<Tally>,
 }
 
-pub Census is Bytes
-
-pub fn Census.new(indexes: [Index], sees_every_row: Bool) -> Census {
-  Census { spreads: indexes.map(_ => Spread {}), sees_every_row }
+pub fn Census.new(index_count: Size) -> Census {
+  Census { tallies: List.filled(index_count + 1, Tally {}) }
 }
 
-pub fn Census.note_survivor(edit self) { @follows_doomed_row = false }
+// Call this once all of a segment's doomed rows have been marked.
+pub fn Census.add_segment(
+  edit self,
+  segment: Segment,
+  head: Head,
+  doomed: Bitmap,
+  filter: Filter,
+  layout: Layout,
+) {
+  if segment.doomed_count == 0 { return }
+  @doomed += segment.doomed_count
+  @overhead += cost_to_begin(segment) + cost_to_end(segment, 0)
 
-pub fn Census.note_doomed(edit self, indexes: [Index], slot: Slot, row: [u8]) {
-  is_first = @doomed == 0
-  is_adjacent = @follows_doomed_row and (@sees_every_row or slot == @latest_slot + 1)
-  if not is_adjacent { @stretches += 1 }
-  if slot < @latest_slot { @is_in_table_order = false }
-  @follows_doomed_row = true
-  @latest_slot = slot
-  @doomed += 1
+  // Its leaves will be dropped without being read.
+  if segment.doomed_count == segment.row_count { return }
 
-  for at, index in indexes {
-    key = index.key(row, slot)
-    edit spread = @spreads[at]
-    if is_first or key.less(spread.lowest) { spread.lowest = key }
-    if spread.highest.less(key) { spread.highest = key }
-    if is_first or key.less(spread.latest) { spread.ascents += 1 }
-    if not @is_in_table_order { spread.ascents = @doomed }  // Assume the worst.
-    spread.entry_bytes += node.cell_overhead + key.size
-    spread.latest = key
+  table_leaves = @tallies[table_run].add_table(head.leaves(table_run), doomed, layout.page_size)
+  for run in 1..@tallies.size {
+    range = filter.range_of(layout.column_of(run)) else Range {}
+    @tallies[run].add_index(head.leaves(run), range, segment, table_leaves, layout.page_size)
   }
+}
+
+// A rebuild doesn't split cells, which leaves its pages about this full.
+const packed_fullness = 0.95
+
+fn packed_pages(bytes: F64, page_size: Size) -> F64 {
+  (bytes / (packed_fullness * F64(page_size))).ceil()
+}
+
+// Returns how many of the leaves have a doomed row.
+fn Tally.add_table(edit self, leaves: [Leaf], doomed: Bitmap, page_size: Size) -> Int {
+  var with_doomed = 0, with_survivors = 0, surviving_bytes = 0
+  for leaf in leaves {
+    count = doomed.count_in(leaf.first_slot, leaf.end_slot)
+    with_doomed += Int(count > 0)
+    with_survivors += Int(count < leaf.entries)
+    surviving_bytes += leaf.size * (leaf.entries - count) / leaf.entries
+  }
+
+  @sweep += 2.0 * F64(with_doomed + with_survivors - leaves.size)
+  @individual = @sweep
+  @add_rebuild(with_survivors, F64(surviving_bytes), page_size)
+  with_doomed
+}
+
+fn Tally.add_rebuild(edit self, leaves: Int, surviving_bytes: F64, page_size: Size) {
+  @rebuild += F64(leaves) + min(packed_pages(surviving_bytes, page_size), F64(leaves))
+}
+
+// It assumes that the doomed keys are scattered over the range that the conditions allow.
+fn Tally.add_index(
+  edit self,
+  leaves: [Leaf],
+  range: Range,
+  segment: Segment,
+  table_leaves: Int,
+  page_size: Size,
+) {
+  in_reach = leaves.count(it => is_in_reach(it, range, page_size))
+  changed = distinct_pages(F64(segment.doomed_count), F64(in_reach))
+  by_keys = F64(table_leaves) + 2.0 * changed
+  @individual += by_keys
+  @revisits += 2.0 * min(changed, F64(segment.doomed_count) - changed) * by_keys
+
+  sorts = is_worth_sorting(segment.doomed_count, table_leaves, in_reach)
+  @sweep += if sorts { by_keys } else { F64(in_reach) + changed }
+  @sweep_sorts = @sweep_sorts or sorts
+
+  surviving_share = 1.0 - F64(segment.doomed_count) / F64(segment.row_count)
+  @add_rebuild(leaves.size, F64(leaves.sum(it => it.size)) * surviving_share, page_size)
+}
+
+// A sort is in memory, but it's charged a page, so that a few keys aren't sorted for nothing.
+pub fn Census.costs(self, run: Size, allowance: Size) -> Costs {
+  tally = @tallies[run]
+  Costs {
+    individual: @overhead + whole_pages(tally.individual + tally.revisits / F64(allowance)),
+    sweep: @overhead + whole_pages(tally.sweep) + Int(tally.sweep_sorts),
+    rebuild: @overhead + whole_pages(tally.rebuild),
+  }
+}
+
+fn whole_pages(estimate: F64) -> Size {
+  estimate.round().to_int(0, 1 << 56) else panic("an estimate is a number of pages")
 }

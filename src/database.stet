@@ -1,59 +1,73 @@
 // What a query or a change can do with an open database.
-import ./deletion { Deletion }
+import io
+import ./deletion { BulkDelete }
 import ./filter { Filter }
-import ./inventory { Inventory, Target }
-import ./pager { Pager }
-import ./rows
-import ./scan { Scan }
-import ./slot_set { SlotSet }
+import ./input { Input }
+import ./inventory { Inventory }
+import ./loading
+import ./old_format { OldCatalog }
+import ./page_file { Pager }
+import ./query { Query }
+import ./slots
 
 pub data Database {
   pager: Pager,
   inventory: Inventory,
-  deletion: Deletion? = none,  // the latest one, which may have finished
+  deletion: BulkDelete? = none,  // the latest one, which may have finished
   deletes_begun: Size = 0,
+  old: OldCatalog? = none,  // Until it's converted, this has the rows, and there are no segments.
 }
 
 pub data DeleteUnderWay {}
 
 pub fn Database.is_deleting(self) -> Bool { @deletion?.is_finished() == false }
 
-pub fn Database.hidden_slots(self) -> SlotSet { @deletion?.hidden_slots() else SlotSet.new() }
+pub fn Database.hides_doomed(self) -> Bool { @deletion?.schedule.hides_rows() == true }
 
-pub fn Database.add_rows(edit self, new_rows: [List<u8>]) {
-  // A delete tells the rows that were loaded after it began by their slots, so those have to be
+pub fn Database.free_slots(self) -> Int {
+  @old?.inventory.slots.free.size else slots.free_count(@inventory.segments)
+}
+
+// Returns how many rows it added.
+pub fn Database.load(edit self, take source: Input) -> Size {
+  // A delete tells the rows that were loaded after it began by their segments, so those have to be
   // new.
-  slots = @inventory.slots.allocate(edit @pager, new_rows.size, may_reuse: not @is_deleting())
-  @inventory.row_count += new_rows.size
-  for at, row in new_rows { @add_entry(:rows, rows.slot_key(slots[at]), row) }
+  first_refillable = if @deletion is some(it) and not it.is_finished() { it.end_segment } else { 0 }
+  count = loading.load(
+    source,
+    @inventory.layout,
+    edit @inventory.segments,
+    first_refillable,
+    @pager.file,
+    edit @pager.space,
+  )
+  @inventory.row_count += count
+  count
+}
 
-  // Sorting a batch's keys lets it visit each page of an index once.
-  for number in 0..@inventory.indexes.size {
-    index = @inventory.indexes[number]
-    var keys = List.filled_by(slots.size, at => index.key(new_rows[at], slots[at]))
-    keys.sort_by(key => key[..])
-    for key in keys { @add_entry(:index(number), key, []) }
+fn Database.query(self, filter: Filter) -> Query {
+  Query {
+    filter,
+    layout: @inventory.layout,
+    segments: @inventory.segments,
+    hides_doomed: @hides_doomed(),
+    file: @pager.file,
   }
 }
 
-fn Database.add_entry(edit self, target: Target, key: [u8], value: [u8]) {
-  @inventory.tree(target).put(edit @pager, key, value)
-  if edit @deletion is some(deletion) { deletion.note_entry(edit @pager, target, key, value) }
-  @pager.trim_cache()
+pub fn Database.count(self, filter: Filter) -> Int {
+  if @old is some(old) { return old.count(@pager.file, row => filter.matches(row)) }
+  @query(filter).count()
 }
 
-pub fn Database.each_match<E>(edit self, filter: Filter, visit: fn([u8]) fails E) {
-  var scan = Scan.new(@inventory, edit @pager, filter)
-  hidden = @hidden_slots()
-  _ = scan.run(@inventory, hidden, edit @pager, (edit _, _, row) => {
-    if filter.matches(row) { visit(row) }
-    true
-  })
+pub fn Database.print(self, filter: Filter, write: concurrent fn([u8]) fails io.Error) {
+  if @old is some(old) { return old.print(@pager.file, filter, write) }
+  @query(filter).print(write)
 }
 
 pub fn Database.begin_delete(edit self, take filter: Filter, allowance: Size) {
   if @is_deleting() { fail DeleteUnderWay {} }
-  @deletion = Deletion.new(@inventory, edit @pager, filter, allowance)
+  @deletion = BulkDelete.new(@inventory, filter, allowance)
   @deletes_begun += 1
 }
 

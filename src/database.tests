@@ -1,14 +1,13 @@
 import random
 import system { FakeDisk }
 import ./audit
-import ./fixtures { restart, small_pager }
+import ./fixtures { lines_where, restart, small_pager }
 import ./plain
 
 with Fs, Disk, FileInfo, FileControl = FakeDisk.new()
 
-fn expect_same_answers(edit database: Database, model: [List<u8>], filter: Filter) {
-  var found = List<List<u8>>()
-  database.each_match(filter, row => found.push(row))
+fn expect_same_answers(database: Database, model: [List<u8>], filter: Filter) {
+  found = plain.parse(lines_where(database, filter))
   expect found.sorted() == model.filter(row => filter.matches(row)).sorted()
 }
 
@@ -19,13 +18,14 @@ test "loads, deletes and queries of awkward rows agree with the plain version" (
   inventory = Inventory.new(["path:text", "size:int", "owner:text"], indexed, 256)
   var database = Database { pager: small_pager(), inventory }
   for _ in 0..3 {
-    count = 1 + rng.below(300)
+    most = [30, 300, 1500][rng.below(3)]
+    count = 1 + rng.below(most)
     added = plain.any_rows(edit rng, count)
-    database.add_rows(added)
+    _ = database.load(input.of_text(plain.print(added)))
     model.extend(added)
 
     doomed = plain.any_filter(edit rng, model)
-    database.begin_delete(doomed, 200)
+    database.begin_delete(doomed, deletion.least_allowance(database.inventory))
     while database.is_deleting() {
       database.step()
       restart(edit database.pager)
@@ -33,10 +33,10 @@ test "loads, deletes and queries of awkward rows agree with the plain version" (
         model.retain(row => not doomed.matches(row))
       }
 
-      expect_same_answers(edit database, model, plain.any_filter(edit rng, added))
+      expect_same_answers(database, model, plain.any_filter(edit rng, added))
     }
 
-    expect_same_answers(edit database, model, Filter { conditions: [] })
-    audit.check(edit database)
+    expect_same_answers(database, model, Filter { conditions: [] })
+    audit.check(database)
   }
 }

@@ -1,121 +1,129 @@
 // A bulk delete, which runs as a series of steps. All of its state is saved after each one.
 import bytes { Bytes }
+import ./bitmap { Bitmap }
+import ./block { Reader }
 import ./census { Census }
 import ./cleanup { Cleanup }
-import ./costs { Situation }
 import ./filter { Filter }
-import ./inventory { Inventory, Target }
-import ./pager { Pager }
-import ./rows { Slot }
-import ./scan { Scan }
-import ./schedule { Schedule, target_of }
-import ./slot_set { SlotSet }
-import ./tree { Subtree, Tree, tallest }
+import ./inventory { Inventory }
+import ./layout { Layout }
+import ./old_format { OldDeletion }
+import ./page_file { Pager }
+import ./schedule { Schedule }
+import ./search
+import ./segment { Segment, each_cell }
+import ./slots
+import ./visit { Position, cost_to_begin }
 
-pub type Deletion {
+pub type BulkDelete {
   pub readonly filter: Filter,
   pub readonly allowance: Size,
-  end_slot: Slot,  // Rows from here on were loaded after the delete began, and aren't its to take.
-  pub readonly scan: Scan,
+
+  // Segments from here on were loaded after the delete began, and their rows aren't its to take.
+  pub readonly end_segment: Size,
+  marked: Position = Position {},
+  pub readonly expected_rows: Size,
+  pub readonly examined_rows: Size = 0,
   pub readonly census: Census,
-  pub readonly doomed: SlotSet = SlotSet.new(),
   pub readonly schedule: Schedule,
-  pub readonly cleanup: Cleanup? = none,  // the task that's under way
+  cleanup: Cleanup? = none,  // the task that's under way
   pub readonly steps: Size = 0,
   pub readonly pages_spent: Size = 0,
 }
 
-pub Deletion is Bytes
+pub BulkDelete is Bytes
 
 pub data TooFewPages { needed: Int }
 
-pub fn Deletion.new(
-  inventory: Inventory,
-  edit pager: Pager,
-  take filter: Filter,
-  allowance: Size,
-) -> Deletion {
-  scan = Scan.new(inventory, edit pager, filter)
-  census = Census.new(inventory.indexes, scan.index is none)
-  schedule = Schedule.new(inventory.indexes.size)
-  var deletion = Deletion {
+pub fn BulkDelete.new(inventory: Inventory, take filter: Filter, allowance: Size) -> BulkDelete {
+  var deletion = BulkDelete {
     filter,
     allowance,
-    end_slot: inventory.slots.next_new,
-    scan,
-    census,
-    schedule,
+    end_segment: inventory.segments.size,
+    expected_rows: inventory.row_count,
+    census: Census.new(inventory.layout.indexed.size),
+    schedule: Schedule.new(inventory.layout.indexed.size),
   }
 
   deletion.set_allowance(inventory, allowance)
   deletion
 }
 
-pub fn Deletion.is_finished(self) -> Bool { @schedule.phase is :finished }
-
-// The slots whose rows a query mustn't see, though the table or an index may still have them.
-pub fn Deletion.hidden_slots(self) -> SlotSet {
-  if @schedule.hides_rows() { @doomed } else { SlotSet.new() }
+// A delete that was still marking starts that again. Otherwise its rows are left behind when the
+// database is converted, so its remaining steps find nothing to clean.
+pub fn BulkDelete.from_old(saved: OldDeletion) -> BulkDelete {
+  var census = Census.new(saved.schedule.index_count)
+  if saved.schedule.hides_rows() { census.doomed = saved.census.doomed }
+  BulkDelete {
+    filter: saved.filter,
+    allowance: saved.allowance,
+    end_segment: 0,
+    expected_rows: saved.scan.expected_rows,
+    census,
+    schedule: saved.schedule,
+    steps: saved.steps,
+    pages_spent: saved.pages_spent,
+  }
 }
 
+// A conversion calls this once it has loaded the rows that were there when the delete began.
+pub fn BulkDelete.adopt_segments(edit self, inventory: Inventory) {
+  @end_segment = inventory.segments.size
+  @expected_rows = inventory.row_count
+}
+
+pub fn BulkDelete.is_finished(self) -> Bool { @schedule.phase is :finished }
+
 // Estimates how many more pages a task needs.
-pub fn Deletion.task_pages_left(self, at: Size) -> Int {
+pub fn BulkDelete.task_pages_left(self, at: Size) -> Int {
   task = @schedule.tasks[at]
   if task.is_done { return 0 }
   estimate = task.costs.of(task.method)
-  if @cleanup is some(cleanup) and cleanup.target == target_of(at) {
-    cleanup.pages_left(estimate)
+  if @cleanup is some(cleanup) and cleanup.run == at {
+    cleanup.pages_left(estimate, task.pages_spent)
   } else {
     estimate
   }
 }
 
-// Estimates how many more pages the delete needs, once it has a plan. Releasing the slots reads the
-// set of doomed rows, and writes about as much.
-pub fn Deletion.pages_left(self) -> Int {
-  var pages = 2 * @doomed.tree.pages()
+// Estimates how many more pages the delete needs, once it has a plan. It's zero only at the end.
+pub fn BulkDelete.pages_left(self) -> Int {
+  var pages = 0
   for at in 0..@schedule.tasks.size { pages += @task_pages_left(at) }
-  pages
+  max(pages, Int(not @is_finished()))
 }
 
-// The trees that the delete has made for itself.
-pub fn Deletion.trees(self) -> List<Tree> { (@cleanup?.trees() else []) + [@doomed.tree] }
-
-pub fn Deletion.debris(self) -> List<Subtree> { @cleanup?.debris.subtrees else [] }
-
-// Call this for each entry that a load adds.
-pub fn Deletion.note_entry(edit self, edit pager: Pager, target: Target, key: [u8], value: [u8]) {
-  if edit @cleanup is some(cleanup) { cleanup.note_entry(edit pager, target, key, value) }
-}
-
-// Finding its place and handling one row can cost a step 13 pages for each level of the trees, and
-// one more. Trees grow as a delete runs, so it always allows for four levels, as few ever have
-// more.
-pub fn Deletion.least_allowance(self, inventory: Inventory) -> Int {
-  16 * max(tallest(inventory.trees() + @trees()), 4)
+// A step has to read and write a segment's head, and may have to look through a whole run of leaves
+// to remove one entry.
+pub fn least_allowance(inventory: Inventory) -> Int {
+  largest_head = inventory.segments.map(it => it.head.pages.size).max() else 0
+  max(2 * largest_head + 32, 64)
 }
 
 // Tasks that have been planned keep their methods.
-pub fn Deletion.set_allowance(edit self, inventory: Inventory, allowance: Size) {
-  needed = @least_allowance(inventory)
+pub fn BulkDelete.set_allowance(edit self, inventory: Inventory, allowance: Size) {
+  needed = least_allowance(inventory)
   if allowance < needed { fail TooFewPages { needed } }
   @allowance = allowance
 }
 
 // Does as much of the current phase as the allowance permits. A step never goes on to the next
 // phase, so the rows' disappearance is committed before planning, and the plan before cleaning.
-pub fn Deletion.step(edit self, edit inventory: Inventory, edit pager: Pager) {
-  claim if succeeds { pager.meter.spent <= old @allowance }
+pub fn BulkDelete.step(edit self, edit inventory: Inventory, edit pager: Pager) {
+  tested claim if succeeds { pager.meter.spent <= old @allowance }
 
-  needed = @least_allowance(inventory)
+  needed = least_allowance(inventory)
   if @allowance < needed { fail TooFewPages { needed } }
 
   pager.limit_to(@allowance)
   match @schedule.phase {
     :marking => @mark(edit inventory, edit pager)
-    :planning => @plan(inventory, edit pager)
+    :planning => while @schedule.phase is :planning {
+      @schedule.plan(@census.costs(@schedule.tasks.size, @allowance))
+    }
     :cleaning => @clean(edit inventory, edit pager)
-    :releasing => if inventory.slots.release(edit @doomed, @schedule, edit pager) {
+    :releasing => {
+      slots.release(edit inventory.segments, @schedule, edit pager.space)
       @schedule.finish_releasing()
     }
     :finished => {}
@@ -125,72 +133,70 @@ pub fn Deletion.step(edit self, edit inventory: Inventory, edit pager: Pager) {
   @pages_spent += pager.meter.spent
 }
 
-fn Deletion.mark(edit self, edit inventory: Inventory, edit pager: Pager) {
-  // Only a row that matches, and that was there when the delete began, is ever doomed.
-  claim before SlotSet.add(_, _, slot) {
-    slot < old @end_slot and last Filter.matches returned true
+fn BulkDelete.mark(edit self, edit inventory: Inventory, edit pager: Pager) {
+  // Only a row that was there when the delete began is ever doomed.
+  tested claim inventory.segments.size == old inventory.segments.size
+  tested claim every at in old @end_segment..inventory.segments.size {
+    inventory.segments[at] == (old inventory).segments[at]
   }
 
-  row_cost = @scan.row_cost(inventory)
-  is_complete = @scan.run(inventory, SlotSet.new(), edit pager, (edit pages, slot, row) => {
-    if slot < @end_slot and @filter.matches(row) {
-      @doomed.add(edit pages, slot)
-      @census.note_doomed(inventory.indexes, slot, row)
-    } else {
-      @census.note_survivor()
-    }
-
-    pages.has_room(row_cost + @doomed.tree.write_cost())
-  })
-
-  if not is_complete { return }
+  while @marked.segment < @end_segment {
+    number = @marked.segment
+    if not @mark_segment(edit inventory.segments[number], inventory.layout, edit pager) { return }
+    @examined_rows += inventory.segments[number].row_count
+    @marked = Position { segment: number + 1 }
+  }
 
   // The rows all disappear when this step commits.
-  @schedule.finish_marking(@doomed.size)
-  inventory.row_count -= @doomed.size
+  @schedule.finish_marking(@census.doomed)
+  inventory.row_count -= @census.doomed
 }
 
-fn Deletion.plan(edit self, inventory: Inventory, edit pager: Pager) {
-  situation = Situation {
-    rows: inventory.rows,
-    census: @census,
-    doomed_pages: @doomed.tree.pages(),
-    page_size: pager.page_size,
-    allowance: @allowance,
+// Works while the pager has room, and returns true once the whole segment is marked.
+fn BulkDelete.mark_segment(
+  edit self,
+  edit segment: Segment,
+  layout: Layout,
+  edit pager: Pager,
+) -> Bool {
+  if segment.row_count == 0 { return true }
+  if not pager.has_room(cost_to_begin(segment) + search.spare_pages) { return false }
+  head = segment.read_head(pager.file, edit pager.meter)
+  var doomed = segment.read_doomed(pager.file, edit pager.meter)
+  unmarked = Bitmap.starting_at(@marked.next, segment.slot_count)
+  var (candidates, leaves) =
+    search.narrow(@filter, unmarked, head, layout, pager.file, edit pager.meter)
+  doomed.add_all(candidates.take_settled())
+  leaves.retain(it => candidates.count_in(it) > 0)
+
+  // One page is kept for the set of doomed rows.
+  later_leaves = leaves.split_off(min(leaves.size, pager.meter.room() - 1))
+  pager.meter.spend(leaves.size)
+  var reader = Reader.new(layout.columns)
+  each_cell(pager.file, leaves, cell => {
+    doomed.add_bits(block.first_slot(cell), candidates.matches_in(cell, @filter, edit reader))
+  })
+
+  if doomed.count() > segment.doomed_count { segment.write_doomed(doomed, edit pager) }
+  if later_leaves.first() is some(next) {
+    @marked.next = next.first_slot
+    return false
   }
 
-  while @schedule.phase is :planning {
-    costs = match target_of(@schedule.tasks.size) {
-      :rows => situation.table_costs()
-      :index(at) => {
-        tree = inventory.indexes[at].tree
-        if not pager.has_room(tree.read_cost()) { return }
-        spread = @census.spreads[at]
-        share = tree.share_between(edit pager, spread.lowest, spread.highest)
-        situation.index_costs(tree, spread, share, @schedule.tasks[0].method)
-      }
-    }
-
-    @schedule.plan(costs)
-  }
+  @census.add_segment(segment, head, doomed, @filter, layout)
+  true
 }
 
-fn Deletion.clean(edit self, edit inventory: Inventory, edit pager: Pager) {
+fn BulkDelete.clean(edit self, edit inventory: Inventory, edit pager: Pager) {
   while @schedule.phase is :cleaning {
     at = @schedule.next_task() else panic("cleaning ends with its last task")
-    target = target_of(at)
-    method = @schedule.tasks[at].method
-    var cleanup = @cleanup.take() else Cleanup.new(target, method, inventory, @doomed)
+    var cleanup = @cleanup.take() else Cleanup.new(at, @schedule.tasks[at].method, inventory)
     spent_before = pager.meter.spent
-    is_complete = cleanup.advance(edit inventory, @doomed, edit pager)
+    is_complete = cleanup.advance(edit inventory, @filter, edit pager)
     @schedule.charge_task(at, pager.meter.spent - spent_before)
     if not is_complete {
       @cleanup = cleanup
       return
-    }
-
-    if inventory.tree(target).entries != inventory.row_count {
-      panic("a tree that has been cleaned has one entry for each row")
     }
 
     @schedule.finish_task(at)

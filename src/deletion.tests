@@ -1,10 +1,12 @@
 import random
 import system { FakeDisk }
 import ./audit
+import ./bucket { Bucket }
 import ./cleanup { Method }
 import ./costs { Costs }
 import ./database { Database, DeleteUnderWay }
-import ./fixtures { File, file, filter_of, ids_where, load, restart, sample_database, used_pages }
+import ./fixtures { File, file, filter_of, ids_where, load, restart, sample_database }
+import ./meter { Meter }
 
 with Fs, Disk, FileInfo, FileControl = FakeDisk.new()
 
@@ -35,19 +37,25 @@ fn begin(edit database: Database, conditions: Str, allowance: Size) {
   database.begin_delete(wanted, allowance)
 }
 
-fn current(database: Database) -> edit Deletion {
+fn current(database: Database) -> edit BulkDelete {
   database.deletion else panic("a delete has begun")
 }
 
-// Takes a step with a cold cache, and compares what it asks of the disk with its allowance.
+// Counts what goes to and from the disk.
+fn bytes_moved() -> Int {
+  read = Disk.read_at.calls.sum(call => if call.result is :ok(size) { size } else { 0 })
+  waited = Disk.read_at_yielding.calls.sum(call => if call.result is :ok(size) { size } else { 0 })
+  read + waited + Disk.write_at.calls.sum(call => call.args.data.size)
+}
+
+// Takes a step, and compares what it asks of the disk with its allowance.
 fn take_step(edit database: Database) {
   restart(edit database.pager)
-  calls_before = Disk.read_at.calls.size + Disk.write_at.calls.size
+  bytes_before = bytes_moved()
   database.step()
   charged = database.pager.meter.spent
   restart(edit database.pager)
-  transfers = Disk.read_at.calls.size + Disk.write_at.calls.size - calls_before
-  expect transfers == charged and transfers <= current(database).allowance
+  expect bytes_moved() - bytes_before == 256 * charged and charged <= current(database).allowance
 }
 
 fn finish(edit database: Database) {
@@ -58,8 +66,8 @@ fn finish(edit database: Database) {
   expect not database.is_deleting()
 }
 
-// Plans every tree with a method of the test's choosing, by making that one the cheapest.
-fn Deletion.force_plan(edit self, choose: fn() -> Method) {
+// Plans every cleanup with a method of the test's choosing, by making that one the cheapest.
+fn BulkDelete.force_plan(edit self, choose: fn() -> Method) {
   while @schedule.phase is :planning {
     @schedule.plan(match choose() {
       :individual => Costs { individual: 1, sweep: 2, rebuild: 2 }
@@ -87,8 +95,7 @@ test "queries agree with a plain list at every step, while rows are loaded" (
         current(edit database).force_plan(() => Method.all[rng.below(3)])
       }
 
-      allowance =
-        current(database).least_allowance(database.inventory) + 100 * Int(rng.below(4) == 0)
+      allowance = least_allowance(database.inventory) + 100 * Int(rng.below(4) == 0)
       current(edit database).set_allowance(database.inventory, allowance)
       take_step(edit database)
       if current(database).schedule.hides_rows() {
@@ -101,32 +108,33 @@ test "queries agree with a plain list at every step, while rows are loaded" (
       load(edit database, added)
       files.append(added)
 
-      audit.check(edit database)
+      audit.check(database)
       probe = file(rng.below(next_id))
       expect database.inventory.row_count == files.size
-      expect ids_where(edit database, "") == files.map(it => it.id)
-      expect ids_where(edit database, "id={probe.id}")
+      expect ids_where(database, "") == files.map(it => it.id)
+      expect ids_where(database, "id={probe.id}")
         == files.filter(it => it.id == probe.id).map(it => it.id)
-      expect ids_where(edit database, "size={probe.size}")
+      expect ids_where(database, "size={probe.size}")
         == files.filter(it => it.size == probe.size).map(it => it.id)
       if is_over { break }
     }
 
-    expect used_pages(database.pager) == database.inventory.trees().sum(tree => tree.pages())
+    // The audit has found every page in use in a segment, so this leaves just the rows' own.
+    expect database.inventory.segments.all(it => it.doomed.pages.is_empty())
   }
 }
 
-fn indexed_slots(edit database: Database) -> List<Slot> {
-  var slots = List<Slot>()
-  for index in database.inventory.indexes {
-    var cursor = index.tree.seek(edit database.pager, [])
-    while not cursor.is_done() {
-      slots.push(rows.slot_of(cursor.key()))
-      cursor.advance(index.tree, edit database.pager)
-    }
+fn indexed_slots(database: Database) -> Set<Size> {
+  var found = Set<Size>(), meter = Meter.unlimited()
+  head = database.inventory.segments[0].read_head(database.pager.file, edit meter)
+  for run in 1..=3 {
+    each_cell(database.pager.file, head.leaves(run), cell => {
+      entries = Bucket.new(cell)
+      for at in 0..entries.count() { found.add(entries.slot(at)) }
+    })
   }
 
-  slots
+  found
 }
 
 test "a slot is free only when no index points to it, and is then reused" {
@@ -136,23 +144,25 @@ test "a slot is free only when no index points to it, and is then reused" {
   while database.is_deleting() {
     current(edit database).force_plan(() => method)
     take_step(edit database)
-    free = database.inventory.slots.free
-    for slot in indexed_slots(edit database) { expect not free.has(edit database.pager, slot) }
+    if database.free_slots() > 0 {
+      expect indexed_slots(database).all(slot => file(slot).size >= 500)
+    }
   }
 
-  expect database.inventory.slots.free.size == 300 - database.inventory.row_count
+  expect database.free_slots() == 300 - database.inventory.row_count
   load(edit database, List.filled_by(100, at => file(300 + at)))
-  expect database.inventory.slots.next_new == 300
+  expect database.inventory.segments.map(it => it.slot_count) == [300]
 }
 
 test "a row that's loaded during a delete is spared, even if there are free slots" {
-  var database = sample_database(300)
-  begin(edit database, "id>=290", 64)
+  count = each(300, 100)  // With the second, a load would otherwise refill the segment.
+  var database = sample_database(count)
+  begin(edit database, "id>={count - 10}", 64)
   finish(edit database)
-  begin(edit database, each("id>=285", "id!=0"), 64)
+  begin(edit database, each("id>={count - 15}", "id!=0"), 64)
   load(edit database, [file(1000)])
   finish(edit database)
-  expect ids_where(edit database, "id>=285") == [1000]
+  expect ids_where(database, "id>={count - 15}") == [1000]
 }
 
 test "the work that's reported as left only goes down, and ends at zero" {

@@ -2,21 +2,22 @@
 import io
 import ./database { Database }
 import ./filter { Filter }
+import ./input
 import ./inventory { Inventory }
-import ./pager { Pager }
-import ./rows
+import ./meter { Meter }
+import ./page_file { PageFile, Pager }
 import ./space { Space }
-import ./tsv
 
-// Its pages are tiny, so that a few hundred entries make a deep tree.
-pub fn small_pager() -> Pager { Pager.new(io.open_to_write("pages"), 256, Space.new()) }
+// Its pages are tiny, so that a few hundred rows fill many leaves, and a thousand a segment.
+pub fn small_pager() -> Pager {
+  Pager { file: PageFile { file: io.open_to_write("pages"), page_size: 256 }, space: Space.new() }
+}
 
-// Commits, and empties the cache, as the end of a step does.
+// Frees the pages that have been replaced, as happens between steps.
 pub fn restart(edit pager: Pager) {
-  pager.sync()
-  var space = copy pager.space
-  space.recycle()
-  pager = Pager.new(io.open_to_write("pages"), 256, space)
+  pager.space.seal()
+  pager.space.recycle()
+  pager.meter = Meter.unlimited()
 }
 
 pub fn used_pages(pager: Pager) -> Int { pager.space.size - pager.space.unused_count() }
@@ -29,8 +30,7 @@ pub fn file(id: Int) -> File { File { id, owner: "user{id % 7}", size: id * 7919
 pub fn File.line(self) -> Text { "{@id}\t{@owner}\t{@size}\n" }
 
 pub fn load(edit database: Database, files: [File]) {
-  columns = copy database.inventory.columns
-  database.add_rows(files.map(added => tsv.parse_row(columns, added.line().trim_end(), 100)))
+  _ = database.load(input.of_text(files.map(added => added.line()).join("").bytes))
 }
 
 // Returns a database with an index on each column, and the files with ids below `count`.
@@ -42,13 +42,21 @@ pub fn sample_database(count: Size) -> Database {
 }
 
 pub fn filter_of(database: Database, conditions: Str) -> Filter {
-  filter.parse(database.inventory.columns, conditions.words().map(word => copy word.bytes))
+  filter.parse(database.inventory.layout.columns, conditions.words().map(word => copy word.bytes))
+}
+
+// Returns the lines that a query prints, and checks that it counts as many.
+pub fn lines_where(database: Database, wanted: Filter) -> List<u8> {
+  output = io.open_to_write("output")
+  output.resize(0)
+  database.print(wanted, text => output.add(text))
+  lines = output.read_all()
+  expect database.count(wanted) == lines.lines().size
+  lines
 }
 
 // Returns the ids of the rows that a query finds, in order.
-pub fn ids_where(edit database: Database, conditions: Str) -> List<Int> {
-  var ids = List<Int>()
-  wanted = filter_of(database, conditions)
-  database.each_match(wanted, row => ids.push(rows.int_of(rows.value(row, 0))))
-  ids.sorted()
+pub fn ids_where(database: Database, conditions: Str) -> List<Int> {
+  lines = lines_where(database, filter_of(database, conditions))
+  lines.lines().map(line => line.cut('\t').0.to_int() else panic("an id is a number")).sorted()
 }

@@ -5,7 +5,7 @@ import ./wide
 // A share of a file is only read as it's parsed, so it's never all in memory.
 pub type Share = in_file(start: Size, end: Size) | in_memory(List<u8>)
 
-pub data Input { file: io.File? = none, shares: Shares }
+pub data Input { file: io.File? = none, shares: Shares, may_have_byte_order_mark: Bool = true }
 
 pub type Shares = listed(Deque<Share>) | streamed(Stream)
 
@@ -19,7 +19,7 @@ pub fn Shares.next(edit self) -> Share? {
 pub fn of_text(take text: List<u8>) -> Input {
   var shares = Deque<Share>()
   if not text.is_empty() { shares.push_back(:in_memory(text)) }
-  Input { shares: :listed(shares) }
+  Input { shares: :listed(shares), may_have_byte_order_mark: false }
 }
 
 pub fn of_reader(take reader: io.Reader, share_size: Size) -> Input {

@@ -1,6 +1,6 @@
 // What's fixed when a database is created, and the sizes that follow from it.
 import ./batch
-import ./pager { PageSize }
+import ./page_file { PageSize }
 import ./rows { Column }
 
 pub data Layout {

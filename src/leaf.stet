@@ -2,7 +2,7 @@
 //
 //     checksum | where the cells end | the cells
 import bytes { Bytes }
-import ./pager { checksum_size }
+import ./page_file { checksum_size }
 import ./wide
 
 pub const header_size = checksum_size + 2
@@ -12,6 +12,7 @@ pub const header_size = checksum_size + 2
 pub data Leaf {
   page: Size = 0,
   entries: Size = 0,
+  size: Size = 0,  // the bytes in use
   first_slot: Size = 0,
   end_slot: Size = 0,
   low: List<u8> = [],
@@ -74,6 +75,7 @@ pub fn Packer.keep_cell(edit self, size: Int, entries: Int) {
   @end += size
   @pages.store_le16(start + checksum_size, u16(@end - start))
   @last_leaf().entries += entries
+  @last_leaf().size = @end - start
 }
 
 // The page is followed by slack.

@@ -17,13 +17,13 @@ fn is_sparse(segment: Segment, layout: Layout) -> Bool {
     and 4 * segment.row_count * segment.line_size < layout.segment_text_size()
 }
 
-data Job { share: Share, is_first: Bool, refills: Size? }
+data Job { share: Share, may_have_mark: Bool, refills: Size? }
 
-type Jobs { shares: Shares, sparse: List<Size>, is_first: Bool = true }
+type Jobs { shares: Shares, sparse: List<Size>, may_have_mark: Bool }
 
 fn Jobs.next(edit self) -> Job? {
   share = try @shares.next()
-  Job { share, is_first: replace(edit @is_first, false), refills: @sparse.pop() }
+  Job { share, may_have_mark: replace(edit @may_have_mark, false), refills: @sparse.pop() }
 }
 
 // What a job has made. Its lines are counted from the start of its share.
@@ -51,12 +51,12 @@ pub fn load(
     if is_sparse(segments[number], layout) { sparse.push(number) }
   }
 
-  Input { file: input_file, shares } = take source
+  Input { file: input_file, shares, may_have_byte_order_mark } = take source
   (loaded, _) = cores.fold_stream(
-    Jobs { shares, sparse },
+    Jobs { shares, sparse, may_have_mark: may_have_byte_order_mark },
     Jobs.next,
     :in_order,
-    Loaded { space, segments },
+    Loaded { space: copy space, segments },
     job => job.run(input_file, layout, segments, file),
     (edit so_far, take made) => so_far.add(made, file),
   )
@@ -78,7 +78,7 @@ fn Job.run(
   var made = Made { refills: @refills }, drafter = Drafter { layout, batch: new_batch(layout) }
   if @refills is some(number) { made.old_pages = drafter.add_segment(segments[number], file) }
   old_rows = drafter.row_count()
-  var is_at_start = @is_first
+  var is_at_start = @may_have_mark
   @share.each_piece(input_file, (text, size) => {
     start = if is_at_start and text.starts_with(byte_order_mark) { byte_order_mark.size } else { 0 }
     is_at_start = false

@@ -3,12 +3,13 @@ import cli
 import io
 import system
 import ./audit { Inconsistent }
+import ./batch { BadInput }
 import ./commands
 import ./database { DeleteUnderWay }
 import ./deletion { TooFewPages }
 import ./filter { BadCondition }
 import ./inventory { BadColumn }
-import ./pager { DamagedPage }
+import ./page_file { DamagedPage }
 import ./store { StoreError }
 
 // Keeps an indexed table in a folder, and deletes huge numbers of its rows in small steps.
@@ -76,7 +77,7 @@ fn main() -> u8 {
   command = cli.read<Command>("purge") catch e { return cli.report(e) }
   run(command) catch failure {
     return match failure {
-      commands.BadInput(e) => report(refused, e.message())
+      BadInput(e) => report(refused, e.message())
       BadCondition(e) => report(refused, e.message())
       BadColumn(e) => report(refused, e.message())
       DeleteUnderWay(_) =>

@@ -54,17 +54,17 @@ test "a delete reports each step, and can be paused and resumed" with scenarios 
     expect output("find db") == sample
 
     expect output("resume db --steps 1")
-      == "step 1 (2 pages): 2 rows gone, with 4 cleanups to plan\npaused: run resume to go on\n"
+      == "step 1 (3 pages): 2 rows gone, with 4 cleanups to plan\npaused: run resume to go on\n"
     expect output("find db") == "/a/two\tbo\t-2\n"
     expect output("resume db --pages 64") == """
-      pages        individual  sweep  rebuild  method      spent  left
-      table                 3      3        3  sweep           0     3
-      index path            4      6        5  individual      0     4
-      index owner           4      6        5  individual      0     4
-      index size            4      6        5  individual      0     4
-      step 2 (3 pages): cleaning index path (individual), about 17 pages to go
-      step 3 (9 pages): releasing slots, about 2 pages to go
-      step 4 (3 pages): finished: deleted 2 rows in 4 steps and 17 pages
+      pages        individual  sweep  rebuild  method  spent  left
+      table                 5      5        5  sweep       0     5
+      index path            6      5        5  sweep       0     5
+      index owner           6      5        5  sweep       0     5
+      index size            6      5        5  sweep       0     5
+      step 2 (0 pages): cleaning index path (sweep), about 20 pages to go
+      step 3 (20 pages): releasing slots, about 1 page to go
+      step 4 (0 pages): finished: deleted 2 rows in 4 steps and 23 pages
 
       """
     expect output("status db") == """
@@ -72,14 +72,14 @@ test "a delete reports each step, and can be paused and resumed" with scenarios 
       indexes: path owner size
       rows: 1
       free slots: 2
-      pages: 9, of which 4 unused
+      pages: 11, of which 6 unused
       delete: owner=ann, at 64 pages a step
-      finished: deleted 2 rows in 4 steps and 17 pages
-      pages        individual  sweep  rebuild  method      spent  left
-      table                 3      3        3  sweep           1  done
-      index path            4      6        5  individual      4  done
-      index owner           4      6        5  individual      2  done
-      index size            4      6        5  individual      2  done
+      finished: deleted 2 rows in 4 steps and 23 pages
+      pages        individual  sweep  rebuild  method  spent  left
+      table                 5      5        5  sweep       5  done
+      index path            6      5        5  sweep       5  done
+      index owner           6      5        5  sweep       5  done
+      index size            6      5        5  sweep       5  done
 
       """
     expect output("resume db") == "no delete is under way\n"
@@ -156,17 +156,17 @@ test "two commands at once act as if one ran after the other" with scenarios {
   with_database(sample, () => check_concurrent(first.arguments, second.arguments, ["find db"]))
 }
 
-// With its long paths this is some 200 pages, so a delete at 64 pages a step takes many steps.
+// With its long paths this is over 100 pages, so a delete at 64 pages a step takes many steps.
 fn large_sample(ids: [Int]) -> Text {
-  ids.map(id => "/{id * 37 % 300}/{"x".repeat(1500)}\tuser{id % 5}\t{id}\n").join("")
+  ids.map(id => "/{id * 37 % 700}/{"x".repeat(600)}\tuser{id % 5}\t{id}\n").join("")
 }
 
 fn ids_below(count: Size) -> List<Int> { List.filled_by(count, id => id) }
 
 table Purge | conditions: Str | method: Str  | survivors: List<Int> {
-  few       | "'size>=298'"   | "individual" | ids_below(298)
-  many      | "'size>=220'"   | "sweep"      | ids_below(220)
-  most      | "owner!=user0"  | "rebuild"    | ids_below(300).filter(id => id % 5 == 0)
+  few       | "'size>=698'"   | "individual" | ids_below(698)
+  many      | "path^=/1"      | "sweep"      | ids_below(700).filter(id => not "{id * 37 % 700}".starts_with("1"))
+  most      | "owner!=user0"  | "rebuild"    | ids_below(700).filter(id => id % 5 == 0)
 }
 
 // Returns the sizes, which are the rows' ids, in order.
@@ -177,7 +177,7 @@ fn ids_in(listing: Str) -> List<Int> {
 // Asks the table and an index, which have to agree.
 fn visible_ids() -> List<Int> {
   ids = ids_in(output("find db"))
-  expect ids_in(output("find db size=299")) == ids.filter(id => id == 299)
+  expect ids_in(output("find db size=699")) == ids.filter(id => id == 699)
   expect output("check db") == "ok\n"
   ids
 }
@@ -185,11 +185,11 @@ fn visible_ids() -> List<Int> {
 test "whatever fails during a delete, queries see all of its rows or none" (purge: Purge)
     with scenarios {
   set_time_limit(120s)
-  with_database(large_sample(ids_below(300)), () => {
+  with_database(large_sample(ids_below(700)), () => {
     delete = "delete db {purge.conditions} --pages 64"
     outcome = simulate(() => run_command(delete))
     ids = visible_ids()
-    expect ids == purge.survivors or ids == ids_below(300)
+    expect ids == purge.survivors or ids == ids_below(700)
     if outcome.stdout.contains("gone") { expect ids == purge.survivors }
 
     if not output("status db").contains("delete:") { _ = output(delete) }
@@ -201,27 +201,66 @@ test "whatever fails during a delete, queries see all of its rows or none" (purg
 
 test "queries, loads and two runners can all go on during a delete" (purge: Purge) with scenarios {
   set_time_limit(120s)
-  with_database(large_sample(ids_below(300)), () => {
+  with_database(large_sample(ids_below(700)), () => {
     _ = output("delete db {purge.conditions} --pages 64 --steps 0")
-    write_file("more", large_sample([300, 301]))
+    write_file("more", large_sample([700, 701]))
     commands = ["resume db", "find db", "load db more", "resume db", "check db", "find db"]
     outputs = simulate(only: [], () => tasks.map(commands, command => output(command)))
     for listing in [outputs[1], outputs[5]] {
       ids = ids_in(listing)
-      old_ids = ids.filter(id => id < 300)
-      expect old_ids == purge.survivors or old_ids == ids_below(300)
-      expect ids == old_ids or ids == old_ids + [300, 301]
+      old_ids = ids.filter(id => id < 700)
+      expect old_ids == purge.survivors or old_ids == ids_below(700)
+      expect ids == old_ids or ids == old_ids + [700, 701]
     }
 
-    expect visible_ids() == purge.survivors + [300, 301]
+    expect visible_ids() == purge.survivors + [700, 701]
   })
 }
 
 test "the samples use every method" with scenarios {
   purge = each(Purge.all)
-  with_database(large_sample(ids_below(300)), () => {
+  with_database(large_sample(ids_below(700)), () => {
     report = output("delete db {purge.conditions} --pages 64")
     expect report.lines()
       .any(line => line.starts_with("index path") and line.contains(purge.method))
   })
+}
+
+const old_samples = embed "old_samples/"
+
+// Runs a scene in which the folder db has a database that the B+tree engine wrote.
+fn with_old_database(name: Str, scene: fn()) {
+  scenarios.run(main, autostart: false, files: [("more", "/new\t900\n")], () => {
+    for (path, contents) in old_samples {
+      if path.strip_prefix("{name}/") is some(file) { write_file("db/{file}", contents) }
+    }
+
+    scene()
+  })
+}
+
+fn ids_between(first: Int, end: Int) -> List<Int> { List.filled_by(end - first, at => first + at) }
+
+table OldSample | progress: Str               | before: List<Int>            | after: List<Int> {
+  finished      | "finished: deleted 10 rows" | ids_between(10, 130)         | ids_between(10, 130)
+  marking       | "marking, with 0 of"        | ids_between(10, 130) + [500] | ids_between(10, 50) + [500]
+  cleaning      | "cleaning index size"       | ids_between(10, 50) + [500]  | ids_between(10, 50) + [500]
+}
+
+test "an old database answers queries as it is, and its delete can be resumed" with scenarios {
+  old = each(OldSample.all)
+  with_old_database(old.name, () => {
+    catalog = read_file_bytes("db/catalog")
+    expect visible_ids() == old.before and output("count db 'size<20'") == "10\n"
+    expect output("status db").contains("rows: {old.before.size}\nfree slots: 10\n")
+    expect output("status db").contains(old.progress) and read_file_bytes("db/catalog") == catalog
+
+    _ = output("resume db")
+    _ = output("load db more")
+    expect visible_ids() == old.after + [900] and output("status db").contains("finished")
+  })
+}
+
+test "whatever fails while an old database is converted, it keeps its rows" with scenarios {
+  with_old_database("cleaning", () => check_all_or_nothing("load db more", reads: ["find db"]))
 }

@@ -1,15 +1,14 @@
 // A table with some doomed rows, for the tests of each method of cleaning.
-import io
 import ./bitmap { Bitmap }
 import ./block
 import ./bucket { Bucket }
+import ./fixtures { restart, small_pager, used_pages }
 import ./input
 import ./loading
 import ./meter { Meter }
-import ./page_file { PageFile, Pager }
+import ./page_file { Pager }
 import ./plain { small_layout }
 import ./segment { Segment, each_cell, table_run }
-import ./space { Space }
 import ./visit { Position }
 import ./wide
 
@@ -33,8 +32,7 @@ fn is_doomed(pattern: Pattern, row: Int) -> Bool {
 pub data Marked { pager: Pager, segments: List<Segment> = [], position: Position = Position {} }
 
 pub fn Marked.new(pattern: Pattern) -> Marked {
-  file = PageFile { file: io.open_to_write("pages"), page_size: 256 }
-  var pager = Pager { file, space: Space.new() }, segments = List<Segment>()
+  var pager = small_pager(), segments = List<Segment>()
   text = List.filled_by(row_count, at => "/{at}\t{at * 7919 % 1000}\tuser{at % 2}\n").join("")
   _ = loading.load(
     input.of_text(text.bytes),
@@ -73,7 +71,7 @@ fn Marked.entries(self, run: Size) -> List<Int> {
     })
   }
 
-  expect pages == @pager.space.size - @pager.space.unused_count()
+  expect pages == used_pages(@pager)
   found
 }
 
@@ -84,8 +82,7 @@ pub fn expect_survivors<E>(run: Size, advance: fn(edit Marked) -> Bool fails E) 
   expected = marked.entries(run).filter(row => not is_doomed(pattern, row))
   for step in 0..100 {
     expect step < 99
-    marked.pager.space.seal()
-    marked.pager.space.recycle()
+    restart(edit marked.pager)
     marked.pager.limit_to(50)
     if advance(edit marked) { break }
   }

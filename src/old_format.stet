@@ -3,12 +3,13 @@
 // Only its rows and the state of its delete are needed. Its indexes are made again from the rows.
 import bitset { BitSet }
 import bytes { Bytes }
+import io
 import ./filter { Filter }
-import ./page_file { PageFile }
-import ./pager { PageSize }
+import ./page_file { PageFile, PageSize }
 import ./rows { Column }
 import ./schedule { Schedule }
 import ./space { Space }
+import ./tsv
 import ./wide
 
 pub data OldCatalog {
@@ -64,35 +65,58 @@ pub OldCensus is Bytes {
   ]
 }
 
-// Visits each row that isn't hidden, with its slot, in order.
-pub fn OldCatalog.each_row<E>(self, file: PageFile, visit: fn(Size, [u8]) fails E) {
-  var hidden = BitSet.new()
-  if @deletion is some(deletion) and deletion.schedule.hides_rows() {
-    deletion.doomed.tree.each_entry(file, (first, bits) => {
-      wide.each_bit(bits.load_le64(0), bit => hidden.add(first + bit))
-    })
-  }
+// Reads a tree's entries in order, apart from those whose keys are hidden slots.
+pub type Cursor { pending: List<OldTree>, hidden: BitSet = BitSet.new(), page: List<u8> = [] }
 
-  @inventory.rows.each_entry(file, (slot, row) => if not hidden.has(slot) { visit(slot, row) })
-}
-
+// Returns false if there are no more leaves.
+//
 // A page is its checksum, its number of cells, two unused bytes and each cell's offset. A cell is
 // its key's size, its value's size, the key and the value, which in a branch is a child's page.
-fn OldTree.each_entry<E>(self, file: PageFile, visit: fn(Size, [u8]) fails E) {
-  var pending: List<OldTree> = [self], page = List<u8>()
-  while pending.pop() is some(tree) and tree.height > 0 {
-    file.read([tree.root], edit page)
-    waiting = pending.size
-    for cell in 0..Int(page.load_le16(4)) {
-      at: Int = page.load_le16(8 + 2 * cell)
-      value = page[at + 4 + page.load_le16(at)..][..page.load_le16(at + 2)]
-      if tree.height == 1 {
-        visit(Int(page.load_be64(at + 4)), value)
+pub fn Cursor.read_leaf<E>(edit self, file: PageFile, visit: fn(Size, [u8]) fails E) -> Bool {
+  while @pending.pop() is some(tree) and tree.height > 0 {
+    file.read([tree.root], edit @page)
+    waiting = @pending.size
+    for cell in 0..Int(@page.load_le16(4)) {
+      at: Int = @page.load_le16(8 + 2 * cell)
+      value = @page[at + 4 + @page.load_le16(at)..][..@page.load_le16(at + 2)]
+      if tree.height > 1 {
+        @pending.push(OldTree { root: Int(value.load_le64(0)), height: tree.height - 1 })
       } else {
-        pending.push(OldTree { root: Int(value.load_le64(0)), height: tree.height - 1 })
+        slot = Int(@page.load_be64(at + 4))
+        if not @hidden.has(slot) { visit(slot, value) }
       }
     }
 
-    pending[waiting..].reverse()
+    if tree.height == 1 { return true }
+    @pending[waiting..].reverse()
+  }
+
+  false
+}
+
+pub fn OldCatalog.rows(self, file: PageFile) -> Cursor {
+  var hidden = BitSet.new()
+  if @deletion is some(deletion) and deletion.schedule.hides_rows() {
+    var words = Cursor { pending: [deletion.doomed.tree] }
+    while words.read_leaf(file, (first, bits) => {
+      wide.each_bit(bits.load_le64(0), bit => hidden.add(first + bit))
+    }) {}
+  }
+
+  Cursor { pending: [@inventory.rows], hidden }
+}
+
+pub fn OldCatalog.count(self, file: PageFile, is_wanted: fn([u8]) -> Bool) -> Int {
+  var cursor = @rows(file), count = 0
+  while cursor.read_leaf(file, (_, row) => count += Int(is_wanted(row))) {}
+  count
+}
+
+pub fn OldCatalog.print(self, file: PageFile, filter: Filter, write: fn([u8]) fails io.Error) {
+  var cursor = @rows(file), text = List<u8>()
+  while cursor.read_leaf(file, (_, row) => {
+    if filter.matches(row) { tsv.add_line(@inventory.columns, row, edit text) }
+  }) {
+    if not text.is_empty() { write(text.take()) }
   }
 }

@@ -10,8 +10,8 @@ fn sizes_in(folder: Str) -> List<Int> {
   saved = io.read("./{folder}/catalog")
   catalog = bytes.try_decode<OldCatalog>(saved[..saved.size - 4]) else panic("it can't be read")
   file = PageFile { file: io.open("./{folder}/pages"), page_size: catalog.page_size }
-  var sizes = List<Int>()
-  catalog.each_row(file, (_, row) => sizes.push(rows.int_of(rows.value(row, 1))))
+  var cursor = catalog.rows(file), sizes = List<Int>()
+  while cursor.read_leaf(file, (_, row) => sizes.push(rows.int_of(rows.value(row, 1)))) {}
   sizes
 }
 

@@ -1,11 +1,22 @@
 // The file of pages. Any number of cores can read it at once.
+import crc
 import io
 import ./meter { Meter }
-import ./pager { DamagedPage, PageSize, checksum, checksum_size }
 import ./space { Space }
 import ./wide
 
+// Offsets in a page are 16 bits.
+pub type PageSize = Int where 256 <= it <= 32768
+
+// Each page begins with a checksum, and the rest is its user's.
+pub const checksum_size = 4
+
+pub data DamagedPage { page: Size }
+
 pub data PageFile { file: io.File, page_size: PageSize }
+
+// The page's number is part of it, so a page that's written in the wrong place is noticed.
+fn checksum(page: Size, bytes: [u8]) -> u32 { crc.crc32c(u32.wrap(page), bytes[checksum_size..]) }
 
 // Visits the bounds of each part of the list whose pages are adjacent in the file.
 inline fn each_extent<E>(pages: [Size], visit: fn(Int, Int) fails E) {
@@ -34,7 +45,7 @@ pub fn PageFile.read(self, pages: [Size], edit buffer: List<u8>) {
 
 // Writes `count` pages from the start of the buffer to fresh pages, and returns their numbers.
 pub fn PageFile.write(self, edit space: Space, edit buffer: [u8], count: Size) -> List<Size> {
-  pages = space.allocate_many(count)
+  pages = space.allocate(count)
   for at, page in pages {
     edit bytes = buffer[at * @page_size..(at + 1) * @page_size]
     sum = checksum(page, bytes)

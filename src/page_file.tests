@@ -6,7 +6,7 @@ fn open() -> PageFile { PageFile { file: io.open_to_write("pages"), page_size: 2
 
 test "a blob reads back from scattered pages, and each is charged for its write and its read" {
   var space = Space.new(), meter = Meter.unlimited()
-  _ = space.allocate_many(4)
+  _ = space.allocate(4)
   for page in [0, 2] { space.release(page) }
   (size, pages) = each((0, 0), (250, 1), (251, 2), (1000, 4))
   contents = List.filled_by(size, at => u8.wrap(at))

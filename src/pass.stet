@@ -149,7 +149,7 @@ fn Pass.run_round(
   var written = cores.fold(
     round.jobs,
     :in_order,
-    Written { space: pager.space, leaves: round.stops.map(_ => List<Leaf>()) },
+    Written { space: copy pager.space, leaves: round.stops.map(_ => List<Leaf>()) },
     job => @prune(job, round.stops[job.stop].visit.doomed, pager.file),
     (edit so_far, take pruned) => so_far.add(pruned, pager.file),
   )

@@ -1,6 +1,6 @@
-// Columns, and how values and rows are stored.
+// Columns, and the plain form of values and rows.
 //
-// Every stored value is bytes that sort as the value does. A row is each of its values in turn,
+// Every value is bytes that sort as the value does. A row is each of its values in turn,
 // after its 16-bit size.
 import bytes { Bytes }
 
@@ -8,16 +8,6 @@ pub type Kind = text | int
 pub data Column { name: Text, kind: Kind }
 
 pub Column is Bytes
-
-// A row's place in the table, which is what an index entry points to.
-pub type Slot = Size
-
-pub const slot_key_size = 8
-
-pub fn slot_key(slot: Slot) -> [u8; slot_key_size] { u64(slot).be_bytes() }
-
-// Both the table's keys and the indexes' keys end with a slot.
-pub fn slot_of(key: [u8]) -> Slot { Int(key.load_be64(key.size - slot_key_size)) }
 
 // Flipping this puts the negative numbers first.
 const sign_bit: u64 = 1 << 63

@@ -1,12 +1,11 @@
-// The order in which a delete does things, and the method that it has chosen for each tree.
+// The order in which a delete does things, and the method that it has chosen for each cleanup.
 import bytes { Bytes }
 import ./cleanup { Method }
 import ./costs { Costs }
-import ./inventory { Target }
 
 pub type Phase =
   | marking   // saving the set of doomed rows, which queries still see
-  | planning  // The rows have disappeared, and each tree is given a method.
+  | planning  // The rows have disappeared, and each cleanup is given a method.
   | cleaning
   | releasing  // making the doomed rows' slots free for new rows
   | finished
@@ -42,10 +41,6 @@ pub type Schedule {
 pub Schedule is Bytes
 
 pub fn Schedule.new(index_count: Size) -> Schedule { Schedule { index_count } }
-
-pub fn target_of(task: Size) -> Target {
-  if task == 0 { :rows } else { :index(task - 1) }
-}
 
 pub fn Schedule.hides_rows(self) -> Bool { @phase is not :marking }
 

@@ -24,6 +24,9 @@ pub fn is_in_reach(leaf: Leaf, range: Range, page_size: Size) -> Bool {
   bucket.may_overlap(leaf.low, leaf.high, range, page_size)
 }
 
+// The indexes leave this much of a step's allowance, so that it can get on with the table.
+pub const spare_pages = 8
+
 // Narrows down the slots, and returns them with the table's leaves that have any. It uses each
 // index that has fewer leaves to read than the table has, narrowest first, unless that would take
 // too much of the allowance.
@@ -39,7 +42,9 @@ pub fn narrow(
   var table_leaves = head.leaves(table_run), is_first = true
   for lookup in lookups(filter, head, layout) {
     cost = lookup.leaves.size
-    if cost >= table_leaves.size or meter.allowance < 4 * cost or not meter.has_room(2 * cost) {
+    if cost >= table_leaves.size
+        or meter.allowance < 4 * cost
+        or not meter.has_room(cost + spare_pages) {
       break
     }
 

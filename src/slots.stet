@@ -1,40 +1,19 @@
-// Gives out slots for new rows, and takes back those of deleted rows.
-import bytes { Bytes }
-import ./pager { Pager }
-import ./rows { Slot }
+// Takes back the slots of deleted rows, for loads to use.
 import ./schedule { Schedule }
-import ./slot_set { SlotSet }
+import ./segment { Segment }
+import ./space { Space }
 
-pub type Slots {
-  pub readonly next_new: Slot = 0,  // No row has ever had this slot, or a later one.
-  pub readonly free: SlotSet = SlotSet.new(),
-}
+pub fn free_count(segments: [Segment]) -> Int { segments.sum(it => it.slot_count - it.row_count) }
 
-pub Slots is Bytes
-
-pub fn Slots.new() -> Slots { Slots {} }
-
-pub fn Slots.allocate(edit self, edit pager: Pager, count: Size, may_reuse: Bool) -> List<Slot> {
-  var slots = if may_reuse { @free.take_lowest(edit pager, count) } else { [] }
-  while slots.size < count {
-    slots.push(@next_new)
-    @next_new += 1
-  }
-
-  slots
-}
-
-// This is the only way for a slot to become free. It works while the pager has room, and returns
-// true once `doomed` is empty.
-pub fn Slots.release(
-  edit self,
-  edit doomed: SlotSet,
-  schedule: Schedule,
-  edit pager: Pager,
-) -> Bool {
+// This is the only way for a slot to become free. It costs no pages.
+pub fn release(edit segments: [Segment], schedule: Schedule, edit space: Space) {
   // The table and every index have been cleaned, so nothing points to these slots.
   proved require schedule.tasks.size == schedule.index_count + 1
   proved require schedule.tasks.all(task => task.is_done)
 
-  doomed.move_to(edit @free, edit pager)
+  for edit segment in segments {
+    segment.row_count -= replace(edit segment.doomed_count, 0)
+    segment.doomed.release(edit space)
+    if segment.row_count == 0 { segment.head.release(edit space) }
+  }
 }

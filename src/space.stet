@@ -18,7 +18,7 @@ pub Space is Bytes
 pub fn Space.new() -> Space { Space {} }
 
 // Returns the lowest pages that can be written, so that the end of the file tends to empty.
-pub fn Space.allocate_many(edit self, count: Size) -> List<Size> {
+pub fn Space.allocate(edit self, count: Size) -> List<Size> {
   var page = 0
   List.filled_by(count, _ => {
     page = @free.first_from(page) else @size
@@ -28,8 +28,6 @@ pub fn Space.allocate_many(edit self, count: Size) -> List<Size> {
     page
   })
 }
-
-pub fn Space.allocate(edit self) -> Size { @allocate_many(1)[0] }
 
 pub fn Space.release(edit self, page: Size) {
   if @fresh.remove(page) { @free.add(page) } else { @retired.add(page) }
@@ -55,24 +53,24 @@ pub fn Space.recycle(edit self) {
 
 test "a committed page is reused only after it's recycled" {
   var space = Space.new()
-  expect space.allocate() == 0 and space.allocate() == 1
+  expect space.allocate(2) == [0, 1]
   space.seal()
   space.release(0)
-  expect space.allocate() == 2 and space.unused_count() == 1
+  expect space.allocate(1) == [2] and space.unused_count() == 1
   space.recycle()
-  expect space.allocate() == 0
+  expect space.allocate(1) == [0]
 }
 
 test "a fresh page is reused at once" {
   var space = Space.new()
-  page = space.allocate()
+  page = space.allocate(1)[0]
   space.release(page)
-  expect space.allocate() == 0
+  expect space.allocate(1) == [0]
 }
 
 test "recycling gives up the unused end of the file" {
   var space = Space.new()
-  for _ in 0..4 { _ = space.allocate() }
+  _ = space.allocate(4)
   space.seal()
   for page in [0, 2, 3] { space.release(page) }
   space.recycle()

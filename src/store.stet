@@ -1,15 +1,17 @@
 // Keeps a database in a folder, and makes each change to it all or nothing.
 //
-// The file `pages` has the trees, and `catalog` says where they are. A change writes only to unused
-// pages, syncs them, and commits by replacing the catalog. Changes take turns. A query reads the
-// state that was committed when it began, so it neither waits for a change nor holds one up.
+// The file `pages` has the segments, and `catalog` says where they are. A change writes only to
+// unused pages, syncs them, and commits by replacing the catalog. Changes take turns. A query reads
+// the state that was committed when it began, so it neither waits for a change nor holds one up.
 import bytes { Bytes }
 import crc
 import io
+import ./conversion
 import ./database { Database }
-import ./deletion { Deletion }
+import ./deletion { BulkDelete }
 import ./inventory { Inventory }
-import ./pager { PageSize, Pager }
+import ./old_format { OldCatalog }
+import ./page_file { PageFile, Pager }
 import ./space { Space }
 
 pub table StoreError | message: Str {
@@ -18,49 +20,48 @@ pub table StoreError | message: Str {
   damaged_catalog    | "the catalog is damaged"
 }
 
-data Catalog {
-  page_size: PageSize,
+data CatalogV2 {
   space: Space,
   inventory: Inventory,
-  deletion: Deletion? = none,
+  deletion: BulkDelete? = none,
   deletes_begun: Size = 0,
 }
 
-Catalog is Bytes { is_saved = true }
+CatalogV2 is Bytes { is_saved = true }
 
-fn save_catalog(folder: Path, catalog: Catalog) {
+fn save_catalog(folder: Path, catalog: CatalogV2) {
   var contents = bytes.encode(catalog)
   checksum = crc.crc32c(0, contents)
   contents.put_le32(checksum)
   io.save("{folder}/catalog", contents)
 }
 
-fn decode_catalog(contents: [u8]) -> Catalog? {
-  checksum = try contents.le32(contents.size - 4)
+fn read_database(folder: Path, take pages: io.File) -> Database {
+  contents = io.read("{folder}/catalog")
+  checksum = contents.le32(contents.size - 4) else fail StoreError.damaged_catalog
   encoded = contents[..contents.size - 4]
-  if checksum == crc.crc32c(0, encoded) { bytes.try_decode<Catalog>(encoded) } else { none }
-}
-
-fn read_catalog(folder: Path) -> Catalog {
-  decode_catalog(io.read("{folder}/catalog")) else fail StoreError.damaged_catalog
+  if checksum != crc.crc32c(0, encoded) { fail StoreError.damaged_catalog }
+  if bytes.try_decode<CatalogV2>(encoded) is some(catalog) { return open(pages, catalog) }
+  conversion.open(pages, bytes.try_decode<OldCatalog>(encoded) else fail StoreError.damaged_catalog)
 }
 
 fn require_database(folder: Path) {
   if not io.exists("{folder}/catalog") { fail StoreError.no_database }
 }
 
-fn open(take pages: io.File, take catalog: Catalog) -> Database {
-  Catalog { page_size, space, inventory, deletion, deletes_begun } = take catalog
-  Database { pager: Pager.new(pages, page_size, space), inventory, deletion, deletes_begun }
+fn open(take pages: io.File, take catalog: CatalogV2) -> Database {
+  CatalogV2 { space, inventory, deletion, deletes_begun } = take catalog
+  file = PageFile { file: pages, page_size: inventory.layout.page_size }
+  Database { pager: Pager { file, space }, inventory, deletion, deletes_begun }
 }
 
 fn commit(folder: Path, edit database: Database) {
   // A catalog is never saved until the pages that it names have been synced.
   claim before io.save(_, _, _) { io.File.sync returned _ }
 
-  database.pager.sync()
-  save_catalog(folder, Catalog {
-    page_size: database.pager.page_size,
+  database.pager.file.file.sync()
+  database.pager.space.seal()
+  save_catalog(folder, CatalogV2 {
     space: database.pager.space,
     inventory: database.inventory,
     deletion: database.deletion,
@@ -85,41 +86,40 @@ fn is_being_read(pages: io.File) -> Bool {
   false
 }
 
-pub fn create(folder: Path, page_size: PageSize, take inventory: Inventory) {
+pub fn create(folder: Path, take inventory: Inventory) {
   io.make_folders(folder)
   _turn = wait_for_turn(folder)
   if io.exists("{folder}/catalog") { fail StoreError.already_exists }
   pages = io.open_to_write("{folder}/pages")
   if pages.size() > 0 { fail StoreError.already_exists }
-  var database = open(pages, Catalog { page_size, space: Space.new(), inventory })
+  var database = open(pages, CatalogV2 { space: Space.new(), inventory })
   commit(folder, edit database)
 }
 
 // Runs a query on the latest committed state.
-pub fn view<T: Owned, E>(folder: Path, query: fn(edit Database) -> T fails E) -> T {
+pub fn view<T: Owned, E>(folder: Path, query: fn(Database) -> T fails E) -> T {
   require_database(folder)
   pages = io.open("{folder}/pages")
   pages.lock(shared: true)
-  var database = open(pages, read_catalog(folder))
-  query(edit database)
+  query(read_database(folder, pages))
 }
 
 // Commits all that `apply` does, or nothing if it fails.
 pub fn change<T: Owned, E>(folder: Path, apply: fn(edit Database) -> T fails E) -> T {
   require_database(folder)
   _turn = wait_for_turn(folder)
-  var catalog = read_catalog(folder)
+  var database = read_database(folder, io.open_to_write("{folder}/pages", create: false))
 
   // The last change may have been killed before its catalog was durable. A power cut mustn't bring
   // back the one before that, once this change has reused its pages.
   io.sync(folder)
 
-  pages = io.open_to_write("{folder}/pages", create: false)
-  committed_size = catalog.space.size * catalog.page_size
+  pages = database.pager.file.file
+  committed_size = database.pager.space.size * database.pager.file.page_size
   if pages.size() > committed_size { pages.resize(committed_size) }
-  if not is_being_read(pages) { catalog.space.recycle() }
+  if not is_being_read(pages) { database.pager.space.recycle() }
 
-  var database = open(pages, catalog)
+  conversion.convert(edit database)
   outcome = apply(edit database)
   commit(folder, edit database)
   outcome

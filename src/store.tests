@@ -6,7 +6,7 @@ with Fs, Disk, FileInfo, FileControl = FakeDisk.new()
 
 fn create_sample() {
   inventory = Inventory.new(["id:int", "owner:text", "size:int"], ["size"], 256)
-  create("db", 256, inventory)
+  create("db", inventory)
 }
 
 // Deletes every row, and loads 100 others.
@@ -16,7 +16,7 @@ fn replace_rows(first_id: Int) {
     database.begin_delete(everything, 64)
   })
 
-  while view("db", (edit database) => database.is_deleting()) {
+  while view("db", database => database.is_deleting()) {
     change("db", (edit database) => database.step())
   }
 
@@ -29,14 +29,14 @@ fn replace_rows(first_id: Int) {
 test "a slow query keeps its rows, and doesn't hold up a delete or a load" {
   create_sample()
   replace_rows(0)
-  view("db", (edit database) => {
+  view("db", database => {
     replace_rows(100)
     replace_rows(200)
-    expect ids_where(edit database, "") == List.filled_by(100, id => id)
-    audit.check(edit database)
+    expect ids_where(database, "") == List.filled_by(100, id => id)
+    audit.check(database)
   })
 
-  expect view("db", (edit database) => ids_where(edit database, "id<=200")) == [200]
+  expect view("db", database => ids_where(database, "id<=200")) == [200]
 }
 
 test "the file doesn't grow when rows are deleted and loaded over and over" {
@@ -57,5 +57,5 @@ test "a copy that left out the empty queue folder still works" {
   create_sample()
   io.remove("db/queue")
   replace_rows(0)
-  expect view("db", (edit database) => database.inventory.row_count) == 100
+  expect view("db", database => database.inventory.row_count) == 100
 }
