@@ -6,6 +6,7 @@
 import bytes { Bytes }
 import crc
 import io
+import tasks
 import ./conversion
 import ./database { Database }
 import ./deletion { BulkDelete }
@@ -104,6 +105,26 @@ pub fn view<T: Owned, E>(folder: Path, query: fn(Database) -> T fails E) -> T {
   query(read_database(folder, pages))
 }
 
+// Has the disk write pages while `work` makes more, which leaves less for the commit's own sync.
+fn syncing_meanwhile<T: Owned, E>(folder: Path, work: fn() -> T fails E | io.Error) -> T {
+  pages = io.open_to_write("{folder}/pages", create: false)
+  start = Clock.monotonic()
+  (outcome, _) = tasks.all(
+    () => {
+      outcome = work()
+      tasks.cancel_siblings()
+      outcome
+    },
+
+    // The pauses grow, so that a load from a slow pipe doesn't keep the disk busy.
+    () => while tasks.sleep(50us + (Clock.monotonic() - start) / 50) is :woke {
+      tasks.uncanceled(forever, () => pages.sync())
+    },
+  )
+
+  outcome
+}
+
 // Commits all that `apply` does, or nothing if it fails.
 pub fn change<T: Owned, E>(folder: Path, apply: fn(edit Database) -> T fails E) -> T {
   require_database(folder)
@@ -120,7 +141,7 @@ pub fn change<T: Owned, E>(folder: Path, apply: fn(edit Database) -> T fails E) 
   if not is_being_read(pages) { database.pager.space.recycle() }
 
   conversion.convert(edit database)
-  outcome = apply(edit database)
+  outcome = syncing_meanwhile(folder, () => apply(edit database))
   commit(folder, edit database)
   outcome
 }
