@@ -6,6 +6,7 @@
 //
 // Stems and tails are *strings*: where each one ends, in 16 bits, and then their bytes. Within a
 // block, a set of rows is a mask with the same bits as the block's own.
+import masks
 import ./batch { Batch }
 import ./filter { Condition, Filter }
 import ./leaf { Packer }

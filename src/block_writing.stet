@@ -3,14 +3,12 @@ part of block
 
 // A row's slot is its place in the batch.
 pub fn pack(batch: Batch, edit packer: Packer) {
-  most_stems = batch.values.map(values => if values is :texts(it) { it.stems.count() } else { 0 })
-  var code_of = List.filled(most_stems.max() else 0, no_code)
   var first = 0, row_size = 1  // This is a guess, from the block before.
   while first < batch.size {
     packer.make_room(min(row_size, packer.page_size - leaf.header_size))
     room = packer.room()
     count = min((room / row_size).clamp(1, 64), batch.size - first)
-    if write(batch, first, count, edit code_of, edit packer.next_cell(), room) is some(size) {
+    if write(batch, first, count, edit packer.next_cell(), room) is some(size) {
       keep(edit packer, size, first, wide.low_bits(count))
       first += count
       row_size = size.ceil_div(count)
@@ -31,22 +29,13 @@ fn keep(edit packer: Packer, size: Int, first: Int, slots: u64) {
   packer.keep_cell(size, slots.count_ones())
 }
 
-const no_code: u8 = 0xff
-
 // This and the two after it return where they ended, or none if that would be past `room`.
-simd fn write(
-  batch: Batch,
-  first: Int,
-  count: Int,
-  edit code_of: [u8],
-  edit block: [u8],
-  room: Int,
-) -> Int? {
+simd fn write(batch: Batch, first: Int, count: Int, edit block: [u8], room: Int) -> Int? {
   var at = header_size
   for values in batch.values {
     at = try match values {
       :numbers(numbers) => write_numbers(numbers[first..first + count], edit block, at, room)
-      :texts(texts) => write_texts(texts, first, count, edit code_of, edit block, at, room)
+      :texts(texts) => write_texts(texts, first, count, edit block, at, room)
     }
   }
 
@@ -73,27 +62,30 @@ inline fn write_numbers(numbers: [u64], edit block: [u8], at: Int, room: Int) ->
   end
 }
 
-// `code_of` is scratch space, which has `no_code` for every stem between calls.
 inline fn write_texts(
   texts: Texts,
   first: Int,
   count: Int,
-  edit code_of: [u8],
   edit block: [u8],
   at: Int,
   room: Int,
 ) -> Int? {
-  var codes = [u8(0); 64], stems = [u16(0); 64], stem_count = 0, stem_bytes = 0
-  for row, stem in texts.stem_of[first..first + count] {
-    code = min(Int(code_of[stem]), stem_count)
-    code_of[stem] = u8(code)
-    codes[row] = u8(code)
-    stems[code] = stem
-    stem_count += Int(code == stem_count)
-  }
+  var stem_of = [u16(0); 64]
+  stem_of[..count].copy_from(texts.stem_of[first..first + count])
 
-  for stem in stems[..stem_count] {
-    code_of[stem] = no_code
+  // Each pass gives a code to all the rows that have one stem.
+  var wide_codes = [u16(0); 64], stems = [u16(0); 64], stem_count = 0, stem_bytes = 0
+  var uncoded = wide.low_bits(count)
+  while uncoded != 0 {
+    stem = stem_of[uncoded.trailing_zeros()]
+    code = u16(stem_count)
+    for k in 0..64 {
+      wide_codes[k] = if stem_of[k] == stem { code } else { wide_codes[k] }
+    }
+
+    uncoded &= masks.bitmask_x64(k => stem_of[k] != stem)
+    stems[code] = stem
+    stem_count += 1
     stem_bytes += texts.stems.size_of(stem)
   }
 
@@ -118,7 +110,8 @@ inline fn write_texts(
     block.store_le16(at + 1 + 2 * code, u16(next - stems_start))
   }
 
-  block[next..next + 64].copy_from(codes)
+  edit codes = block[next..next + 64]
+  for k in 0..64 { codes[k] = u8(wide_codes[k]) }
   if tails.is_empty() { return end }
   block[at] |= has_tails
   for row, bound in bounds[1..] {

@@ -4,6 +4,7 @@
 // value is cut after its last slash, so that the files of a folder share one.
 import crc
 import masks
+import ./fields { Fields, GroupCount, group_size }
 import ./wide
 
 // Strings that are stored end to end. Each runs from its bound up to the next.
@@ -15,7 +16,7 @@ pub fn Strings.count(self) -> Int { @bounds.size - 1 }
 
 pub fn Strings.get(self, at: Int) -> [u8] { @bytes[@bounds[at]..@bounds[at + 1]] }
 
-pub inline fn Strings.size_of(self, at: Int) -> Int { Int(@bounds[at + 1]) - @bounds[at] }
+pub inline fn Strings.size_of(self, at: Int) -> Size { Int(@bounds[at + 1]) - @bounds[at] }
 
 // The eight bytes of a string from `depth` on, little-endian and padded with zeros.
 inline fn Strings.word(self, at: Int, depth: Int) -> u64 {
@@ -30,10 +31,34 @@ inline fn Strings.add(edit self, text: [u8], start: Int, end: Int) {
   @bounds.push(u32(used + end - start))
 }
 
-// Tells short values apart by itself. For a longer one, `second` is a checksum.
-data Signature { first: u64, second: u64, size: Int }
+// A value of under 16 bytes is its own signature, with its size in the last byte.
+data Signature { first: u64, second: u64 }
+
+// For each size, the bits of a signature that the value fills.
+const signature_masks: List<Signature> = List.filled_by(16, size => Signature {
+  first: wide.low_bytes(size),
+  second: wide.low_bytes(size - 8),
+})
+
+inline fn short_signature(text: [u8], start: Size, end: Size) -> Signature? {
+  mask = try signature_masks.get(end - start)
+  value = text[start..start + 16]
+  Signature {
+    first: value.load_le64(0) & mask.first,
+    second: (value.load_le64(8) & mask.second) | (u64(end - start) << 56),
+  }
+}
+
+fn long_signature(value: [u8]) -> Signature {
+  Signature { first: crc.crc32c(0, value), second: u64.max_value() }
+}
 
 const table_bits = 12
+const table_size = 1 << table_bits
+
+inline fn Signature.place(self) -> Int {
+  Int(((@first ^ @second.rotate_left(29)) *% 0x9e37_79b9_7f4a_7c15) >> (64 - table_bits))
+}
 
 pub type Texts {
   pub readonly stems: Strings = Strings.new(),
@@ -47,74 +72,101 @@ pub type Texts {
 
 pub fn Texts.new() -> Texts { Texts {} }
 
-// Adds a row, whose value is text[start..end]. The text has to have slack.
-pub inline fn Texts.add(edit self, text: [u8], start: Int, end: Int) {
-  if @has_tails { @add_cut(text, start, end) } else { @add_whole(text, start, end) }
-}
-
-inline fn Texts.add_whole(edit self, text: [u8], start: Int, end: Int) {
-  size = end - start
-  first = wide.word(text, start, end)
-  second: u64 = if size <= 16 {
-    wide.word(text, start + 8, end)
-  } else {
-    crc.crc32c(0, text[start..end])
-  }
-
-  var place = Int(((first ^ second.rotate_left(29)) *% 0x9e37_79b9_7f4a_7c15) >> (64 - table_bits))
-  while @table[place] != 0 {
-    stem = @table[place] - 1
-    known = @signatures[stem]
-    if known.first == first
-        and known.second == second
-        and known.size == size
-        and (size <= 16 or @stems.get(stem) == text[start..end]) {
-      @stem_of.push(stem)
-      return
+// Adds a row for each field. The text has to have slack.
+pub fn Texts.add(edit self, text: [u8], fields: Fields) {
+  var row = 0
+  while row < fields.count {
+    row = if @has_tails { @add_in_folder(text, fields, row) } else { @add_known(text, fields, row) }
+    if row == fields.count { return }
+    if @has_tails {
+      @add_cut(text, fields.starts[row], fields.ends[row])
+    } else {
+      @add_whole(text, fields.starts[row], fields.ends[row])
     }
 
-    place = (place + 1) % (1 << table_bits)
+    row += 1
   }
-
-  @add_new_whole(text, start, Signature { first, second, size }, place)
 }
 
-fn Texts.add_new_whole(edit self, text: [u8], start: Int, signature: Signature, place: Int) {
-  @stem_of.push(u16(@stems.count()))
-  @stems.add(text, start, start + signature.size)
-  @signatures.push(signature)
-  @table[place] = u16(@stems.count())
+// This and `add_in_folder` are the fast paths. Each returns the first row that it can't add.
+simd fn Texts.add_known(edit self, text: [u8], fields: Fields, first: GroupCount) -> GroupCount {
+  table = @table[..table_size]
+  var stems = [u16(0); group_size], row = first
+  while row < fields.count {
+    signature = short_signature(text, fields.starts[row], fields.ends[row]) else break
+    entry = table[signature.place()]
+    if entry == 0 or @signatures[entry - 1] != signature { break }
+    stems[row] = entry - 1
+    row += 1
+  }
+
+  @stem_of.extend(stems[first..row])
+  row
+}
+
+fn Texts.add_whole(edit self, text: [u8], start: Size, end: Size) {
+  value = text[start..end]
+  signature = short_signature(text, start, end) else long_signature(value)
+  var place = signature.place()
+  while @table[place] != 0 and @stems.get(@table[place] - 1) != value {
+    place = (place + 1) % table_size
+  }
+
+  if @table[place] == 0 {
+    @stems.add(text, start, end)
+    @signatures.push(signature)
+    @table[place] = u16(@stems.count())
+  }
+
+  @stem_of.push(@table[place] - 1)
 
   // Give up once the table is half full, or it's clear that most values are new.
-  if @stems.count() >= min(@table.size / 2, 128 + @stem_of.size / 2) {
+  if @stems.count() >= min(table_size / 2, 128 + @stem_of.size / 2) {
     @has_tails = true
     @tails.bounds.grow_by(@stem_of.size, 0)
   }
 }
 
-inline fn Texts.add_cut(edit self, text: [u8], start: Int, end: Int) {
-  cut = after_last_slash(text, start, end)
-  if not @is_latest_stem(text, start, cut) { @stems.add(text, start, cut) }
+// Adds values of under 64 bytes, for as long as they have the latest stem.
+simd fn Texts.add_in_folder(
+  edit self,
+  text: [u8],
+  fields: Fields,
+  first: GroupCount,
+) -> GroupCount {
+  latest = @stems.count() - 1
+  stem_size = @stems.size_of(latest)
+  if stem_size >= 64 { return first }
+  stem = @stems.bytes[@stems.bounds[latest]..][..64]
+  in_stem = wide.low_bits(stem_size)
+
+  var used: Size = @tails.bounds[@tails.bounds.size - 1], bounds = [u32(0); group_size], row = first
+  wide.make_room(edit @tails.bytes, used + 64 * fields.count)
+  edit tails = @tails.bytes[..]
+  while row < fields.count {
+    start = fields.starts[row]
+    size = fields.ends[row] - start
+    if size < stem_size or size >= 64 { break }
+    value = text[start..start + 64]
+    differences = masks.bitmask_x64(k => value[k] != stem[k]) & in_stem
+    slashes = masks.bitmask_x64(k => value[k] == '/') & ~in_stem
+    if (differences | slashes).trailing_zeros() < size { break }
+    tails[used..used + 64].copy_from(text[start + stem_size..start + stem_size + 64])
+    used += size - stem_size
+    bounds[row] = u32(used)
+    row += 1
+  }
+
+  @tails.bounds.extend(bounds[first..row])
+  @stem_of.grow_by(row - first, u16(latest))
+  row
+}
+
+fn Texts.add_cut(edit self, text: [u8], start: Size, end: Size) {
+  cut = if text[start..end].find_last('/') is some(at) { start + at + 1 } else { start }
+  if @stems.get(@stems.count() - 1) != text[start..cut] { @stems.add(text, start, cut) }
   @stem_of.push(u16(@stems.count() - 1))
   @tails.add(text, cut, end)
-}
-
-inline fn after_last_slash(text: [u8], start: Int, end: Int) -> Int {
-  from = max(start, end - 32)
-  last = text[from..from + 32]
-  slashes = u64(masks.bitmask_x32(k => last[k] == '/')) & wide.low_bits(end - from)
-  if slashes != 0 { return from + slashes.bit_width() }
-  if text[start..from].find_last('/') is some(at) { start + at + 1 } else { start }
-}
-
-inline fn Texts.is_latest_stem(self, text: [u8], start: Int, end: Int) -> Bool {
-  latest = @stems.count() - 1
-  if @stems.size_of(latest) != end - start { return false }
-  if end - start > 64 { return @stems.get(latest) == text[start..end] }
-  from: Int = @stems.bounds[latest]
-  known = @stems.bytes[from..from + 64]
-  found = text[start..start + 64]
-  masks.bitmask_x64(k => known[k] != found[k]).trailing_zeros() >= end - start
 }
 
 pub inline fn Texts.stem_size(self, row: Int) -> Int { @stems.size_of(@stem_of[row]) }

@@ -5,7 +5,7 @@ pub const slack = 64
 
 // Makes sure that the buffer has `size` bytes, and slack after them.
 pub inline fn make_room(edit buffer: List<u8>, size: Int) {
-  if buffer.size < size + slack { buffer.grow_to(size + size / 8 + slack, 0) }
+  if buffer.size < size + slack { buffer.grow_to(size + 1024 + slack, 0) }
 }
 
 pub inline fn copy_bytes(source: [u8], from: Int, edit target: [u8], to: Int, size: Int) {
