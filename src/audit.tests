@@ -49,7 +49,7 @@ fn change_head(edit database: Database, change: fn(edit Head)) {
   edit segment = database.inventory.segments[0]
   var head = segment.read_head(pager.file, edit pager.meter)
   change(edit head)
-  segment.write_head(head, pager.file, edit pager.space, edit pager.meter)
+  segment.write_head(head, edit pager)
 }
 
 fn problem_with_head(change: fn(edit Head)) -> Text {

@@ -48,6 +48,17 @@ pub fn Batch.new(columns: [Column], max_row_size: Int, capacity: Size) -> Batch 
   Batch { columns, max_row_size, capacity, values }
 }
 
+// It keeps its memory for the next rows.
+pub fn Batch.clear(edit self) {
+  @size = 0
+  for edit values in @values {
+    match edit values {
+      :numbers(numbers) => numbers.clear()
+      :texts(texts) => texts.clear()
+    }
+  }
+}
+
 pub fn Batch.is_full(self) -> Bool { @size == @capacity }
 
 // Adds as many as fit of the lines in text[..end], and returns where it stopped. Each has to end

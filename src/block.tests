@@ -3,7 +3,7 @@ import ./plain
 
 fn packed(all_rows: [List<u8>], page_size: Size) -> Packer {
   var packer = Packer { page_size }
-  pack(plain.batch_of(plain.print(all_rows)), edit packer)
+  expect pack(plain.batch_of(plain.print(all_rows)), 0, 1000, edit packer) == all_rows.size
   packer
 }
 
@@ -55,8 +55,7 @@ test "the widest row fits in a leaf" {
   text = (List<Text>.filled(width, value).join("\t") + "\n").repeat(2)
   _ = batch.add_lines(concat([text, [u8(0); wide.slack]]), text.size)
   var packer = Packer { page_size: 256 }
-  pack(batch, edit packer)
-  expect packer.leaves.sum(it => it.entries) == 2
+  expect pack(batch, 0, 2, edit packer) == 2
 }
 
 fn printed(packer: Packer) -> List<u8> {

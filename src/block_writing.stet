@@ -1,11 +1,16 @@
 // Packs a batch's rows into blocks.
 part of block
 
+// Packs rows from `start` on until there are `max_leaves`, and returns the first row that's left.
 // A row's slot is its place in the batch.
-pub fn pack(batch: Batch, edit packer: Packer) {
-  var first = 0, row_size = 1  // This is a guess, from the block before.
+pub fn pack(batch: Batch, start: Size, max_leaves: Size, edit packer: Packer) -> Size {
+  var first = start, row_size = 1  // This is a guess, from the block before.
   while first < batch.size {
-    packer.make_room(min(row_size, packer.page_size - leaf.header_size))
+    if packer.room() < row_size {
+      if packer.leaves.size == max_leaves { break }
+      packer.make_room(packer.page_size - leaf.header_size)
+    }
+
     room = packer.room()
     count = min((room / row_size).clamp(1, 64), batch.size - first)
     if write(batch, first, count, edit packer.next_cell(), room) is some(size) {
@@ -15,9 +20,12 @@ pub fn pack(batch: Batch, edit packer: Packer) {
     } else if count > 1 {
       row_size = room.ceil_div(count * 3 / 4)
     } else {
-      packer.make_room(room + 1)
+      if packer.last_leaf().entries == 0 { panic("a row fits in a leaf") }
+      packer.end_leaf()
     }
   }
+
+  first
 }
 
 fn keep(edit packer: Packer, size: Int, first: Int, slots: u64) {

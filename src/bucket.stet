@@ -10,7 +10,6 @@ import ./batch { Values }
 import ./bitmap { Bitmap }
 import ./filter { Range }
 import ./leaf { Packer }
-import ./ordering
 import ./wide
 
 const header_size = 8
@@ -99,9 +98,8 @@ pub simd fn Bucket.search(
   for at in max(first, end_certain)..end { doubtful.add(@slot(at)) }
 }
 
-// Makes an index of a batch's column.
-pub fn pack(values: Values, edit packer: Packer) {
-  order = ordering.sorted_rows(values)
+// Makes an index of a batch's column, given its rows in order.
+pub fn pack(values: Values, order: [u16], edit packer: Packer) {
   page_size = packer.page_size
   var first = 0, low = List<u8>(), high = List<u8>(), probe = List<u8>()
   while first < order.size {

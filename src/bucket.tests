@@ -1,12 +1,15 @@
 import random
 import ./filter { Condition, Filter }
 import ./leaf
+import ./ordering { Sorter }
 import ./plain
 import ./rows
 
 fn index_of(text: [u8], column: Int, page_size: Size) -> Packer {
-  var packer = Packer { page_size }
-  pack(plain.batch_of(text).values[column], edit packer)
+  var packer = Packer { page_size }, sorter = Sorter.new()
+  batch = plain.batch_of(text)
+  sorter.sort(batch.values[column])
+  pack(batch.values[column], sorter.order, edit packer)
   packer
 }
 

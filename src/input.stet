@@ -140,13 +140,10 @@ fn each_piece<E>(
   }
 }
 
-pub fn each_piece_of<E>(text: [u8], visit: fn([u8], Size) fails E) {
-  each_piece(0, text.size, (at, edit part) => part.copy_from(text[at..at + part.size]), visit)
-}
-
 pub fn Share.each_piece<E>(self, file: io.File?, visit: fn([u8], Size) fails E | io.Error) {
   match self {
-    :in_memory(text) => each_piece_of(text, visit)
+    :in_memory(text) =>
+      each_piece(0, text.size, (at, edit part) => part.copy_from(text[at..at + part.size]), visit)
     :in_file(start, end) => {
       opened = file else panic("a share of a file comes with the file")
       each_piece(start, end, (at, edit part) => read_fully(opened, at, edit part), visit)

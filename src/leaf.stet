@@ -2,7 +2,7 @@
 //
 //     checksum | where the cells end | the cells
 import bytes { Bytes }
-import ./page_file { checksum_size }
+import ./page_file { PageFile, checksum_size }
 import ./wide
 
 pub const header_size = checksum_size + 2
@@ -80,3 +80,16 @@ pub fn Packer.keep_cell(edit self, size: Int, entries: Int) {
 
 // The page is followed by slack.
 pub fn Packer.page(self, at: Int) -> [u8] { @pages[at * @page_size..] }
+
+// Writes the leaves and returns them, which leaves the packer empty.
+pub fn Packer.write(edit self, file: PageFile, allocate: fn(Size) -> List<Size>) -> List<Leaf> {
+  numbers = allocate(@leaves.size)
+  for at, edit leaf in @leaves {
+    leaf.page = numbers[at]
+    @pages[at * @page_size + leaf.size..(at + 1) * @page_size].fill(0)
+  }
+
+  file.write(numbers, edit @pages)
+  @end = 0
+  @leaves.take()
+}

@@ -1,14 +1,15 @@
-// Loads lines into segments. Each core makes whole segments in memory, and they're written in turn.
+// Loads lines into segments. Each core parses, sorts and writes whole segments.
 import cores
 import io
 import ./batch { BadInput, Batch }
 import ./block { Lines, Reader }
-import ./input { Input, Share, Shares, each_piece_of }
+import ./input { Input, Share, Shares }
 import ./layout { Layout }
+import ./leaf { Packer }
 import ./meter { Meter }
 import ./page_file { PageFile }
-import ./segment { Draft, Segment, each_cell, table_run }
-import ./space { Space }
+import ./segment { Builder, Segment, each_cell, table_run }
+import ./space { SharedSpace, Space }
 
 // A load uses a segment's free slots by making it again, with its rows and some new ones. That's
 // only worth the work if it's less than a quarter full.
@@ -29,13 +30,32 @@ fn Jobs.next(edit self) -> Job? {
 // What a job has made. Its lines are counted from the start of its share.
 data Made {
   refills: Size?,
-  old_pages: List<Size> = [],
-  drafts: List<Draft> = [],
+  segments: List<Segment> = [],
   line_count: Size = 0,
   bad_line: BadInput? = none,
 }
 
-data Loaded { space: Space, segments: List<Segment>, line_count: Size = 0 }
+data Loaded { segments: List<Segment>, line_count: Size = 0 }
+
+// Call this for each job in order.
+fn Loaded.add(edit self, take made: Made) {
+  if made.bad_line is some(bad) {
+    fail BadInput { ..bad, line_number: @line_count + bad.line_number }
+  }
+
+  @line_count += made.line_count
+  for added in take made.segments {
+    if made.refills.take() is some(number) {
+      slot_count = max(added.slot_count, @segments[number].slot_count)
+      @segments[number] = Segment { ..added, slot_count }
+    } else {
+      @segments.push(added)
+    }
+  }
+}
+
+// What all the cores read.
+data Load { layout: read Layout, segments: [Segment], file: read PageFile, input_file: io.File? }
 
 // Returns how many rows it added. The segments before `first_refillable` are left as they are.
 pub fn load(
@@ -52,114 +72,144 @@ pub fn load(
   }
 
   Input { file: input_file, shares, may_have_byte_order_mark } = take source
+  jobs = Jobs { shares, sparse, may_have_mark: may_have_byte_order_mark }
+  with SharedSpace = copy space {
+    work = Load { layout, segments, file, input_file }
+    loaded = if jobs.shares is :streamed(_) {
+      work.run_streamed(jobs)
+    } else {
+      work.run_listed(jobs)
+    }
+
+    space = SharedSpace.current()
+    segments = loaded.segments
+    loaded.line_count
+  }
+}
+
+fn Load.run_streamed(self, take jobs: Jobs) -> Loaded {
   (loaded, _) = cores.fold_stream(
-    Jobs { shares, sparse, may_have_mark: may_have_byte_order_mark },
+    jobs,
     Jobs.next,
     :in_order,
-    Loaded { space: copy space, segments },
-    job => job.run(input_file, layout, segments, file),
-    (edit so_far, take made) => so_far.add(made, file),
+    Loaded { segments: @segments },
+    job => {
+      var worker = Worker.new(@layout)
+      worker.run(job, self)
+    },
+    Loaded.add,
   )
 
-  space = loaded.space
-  segments = loaded.segments
-  loaded.line_count
+  loaded
+}
+
+// Hands out the jobs' numbers.
+type Tickets { next: Size = 0, end: Size }
+
+locked port TicketOffice = Tickets { take_next, close }
+
+fn Tickets.take_next(edit self) -> Size? {
+  if @next >= @end { return none }
+  @next += 1
+  @next - 1
+}
+
+fn Tickets.close(edit self) { @end = 0 }
+
+// When the jobs are all known, each core can keep one worker, and so its memory, for all of its
+// own.
+fn Load.run_listed(self, take jobs: Jobs) -> Loaded {
+  var listed = List<Job>(), loaded = Loaded { segments: @segments }
+  while jobs.next() is some(job) { listed.push(job) }
+  results = with TicketOffice = Tickets { end: listed.size } {
+    cores.map(listed.first_items(cores.count()), _ => {
+      var worker = Worker.new(@layout), numbered = List<(Size, Made)>()
+      while TicketOffice.take_next() is some(number) {
+        made = worker.run(listed[number], self)
+        if made.bad_line is not none { TicketOffice.close() }
+        numbered.push((number, made))
+      }
+
+      numbered
+    })
+  }
+
+  for (_, made) in results.flatten().sorted_by(it => it.0) { loaded.add(made) }
+  loaded
+}
+
+// Makes a segment each time that its batch is full, and at the end of each job.
+type Worker {
+  batch: Batch,
+  text_size: Size = 0,  // of the batch's lines
+  builder: Builder,
+  segments: List<Segment> = [],
+}
+
+fn Worker.new(layout: Layout) -> Worker {
+  Worker {
+    batch: Batch.new(layout.columns, layout.max_row_size(), layout.segment_slots()),
+    builder: Builder { packer: Packer { page_size: layout.page_size } },
+  }
 }
 
 const byte_order_mark: [u8; 3] = [0xef, 0xbb, 0xbf]
 
-fn Job.run(
-  self,
-  input_file: io.File?,
-  layout: Layout,
-  segments: [Segment],
-  file: PageFile,
-) -> Made {
-  var made = Made { refills: @refills }, drafter = Drafter { layout, batch: new_batch(layout) }
-  if @refills is some(number) { made.old_pages = drafter.add_segment(segments[number], file) }
-  old_rows = drafter.row_count()
-  var is_at_start = @may_have_mark
-  @share.each_piece(input_file, (text, size) => {
-    start = if is_at_start and text.starts_with(byte_order_mark) { byte_order_mark.size } else { 0 }
-    is_at_start = false
-    drafter.add_lines(text[start..], size - start)
-  }) catch BadInput(bad) {
-    made.bad_line = BadInput {
-      ..bad,
-      line_number: drafter.drafted_rows + bad.line_number - old_rows,
-    }
-
-    return made
-  }
-
-  made.line_count = drafter.row_count() - old_rows
-  if drafter.batch.size > 0 { drafter.draft() }
-  made.drafts = take drafter.drafts
-  made
-}
-
-fn Loaded.add(edit self, take made: Made, file: PageFile) {
-  if made.bad_line is some(bad) {
-    fail BadInput { ..bad, line_number: @line_count + bad.line_number }
-  }
-
-  @line_count += made.line_count
-  for page in made.old_pages { @space.release(page) }
-  for draft in take made.drafts {
-    var written = draft.write(file, edit @space)
-    if made.refills.take() is some(number) {
-      written.slot_count = max(written.slot_count, @segments[number].slot_count)
-      @segments[number] = written
+// After a bad line, the worker mustn't be used again.
+fn Worker.run(edit self, job: Job, work: Load) -> Made {
+  if job.refills is some(number) { @add_segment(work.segments[number], work) }
+  old_rows = @batch.size
+  var may_have_mark = job.may_have_mark
+  job.share.each_piece(work.input_file, (text, size) => {
+    start = if may_have_mark and text.starts_with(byte_order_mark) {
+      byte_order_mark.size
     } else {
-      @segments.push(written)
+      0
     }
+
+    may_have_mark = false
+    @add_lines(text[start..], size - start, work)
+  }) catch BadInput(bad) {
+    line_number = @segments.sum(it => it.row_count) + bad.line_number - old_rows
+    return Made { refills: job.refills, bad_line: BadInput { ..bad, line_number } }
   }
+
+  if @batch.size > 0 { @build(work) }
+  line_count = @segments.sum(it => it.row_count) - old_rows
+  Made { refills: job.refills, segments: @segments.take(), line_count }
 }
 
-// Makes a draft each time that its batch is full.
-type Drafter {
-  layout: Layout,
-  batch: Batch,
-  text_size: Size = 0,  // of the batch's lines
-  drafts: List<Draft> = [],
-  drafted_rows: Size = 0,
-}
-
-fn new_batch(layout: Layout) -> Batch {
-  Batch.new(layout.columns, layout.max_row_size(), layout.segment_slots())
-}
-
-fn Drafter.row_count(self) -> Size { @drafted_rows + @batch.size }
-
-fn Drafter.add_lines(edit self, text: [u8], size: Size) {
+fn Worker.add_lines(edit self, text: [u8], size: Size, work: Load) {
   var at = 0
   while at < size {
     used = @batch.add_lines(text[at..], size - at)
     at += used
     @text_size += used
-    if @batch.is_full() { @draft() }
+    if @batch.is_full() { @build(work) }
   }
 }
 
-fn Drafter.draft(edit self) {
-  @drafts.push(Draft.new(@layout, @batch, @text_size))
-  @drafted_rows += @batch.size
-  @batch = new_batch(@layout)
+fn Worker.build(edit self, work: Load) {
+  built =
+    @builder.build(@batch, @text_size, work.layout, work.file, count => SharedSpace.allocate(count))
+  @segments.push(built)
+  @batch.clear()
   @text_size = 0
 }
 
-// Adds a segment's rows, and returns its pages.
-fn Drafter.add_segment(edit self, segment: Segment, file: PageFile) -> List<Size> {
+// Adds a sparse segment's rows, and releases its pages.
+fn Worker.add_segment(edit self, segment: Segment, work: Load) {
   // An index may still point to a slot that hasn't been released.
   require segment.doomed_count == 0
 
-  if segment.row_count == 0 { return [] }
-  var meter = Meter.unlimited(), reader = Reader.new(@layout.columns), lines = Lines {}
-  head = segment.read_head(file, edit meter)
-  each_cell(file, head.leaves(table_run), cell => reader.print(cell, u64.max_value(), edit lines))
-  each_piece_of(lines.text(), (text, size) => @add_lines(text, size)) catch _ {
-    panic("a printed row reads back")
-  }
+  if segment.row_count == 0 { return }
+  var meter = Meter.unlimited(), reader = Reader.new(work.layout.columns), lines = Lines {}
+  head = segment.read_head(work.file, edit meter)
+  each_cell(work.file, head.leaves(table_run), cell => {
+    lines.size = 0
+    reader.print(cell, u64.max_value(), edit lines)
+    @add_lines(lines.bytes, lines.size, work)
+  })
 
-  head.leaf_pages() + segment.head.pages
+  SharedSpace.release_all(head.leaf_pages() + segment.head.pages)
 }

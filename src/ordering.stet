@@ -5,11 +5,17 @@ import sorted/numbers { sort_u64s }
 import ./batch { Values }
 import ./texts { Texts }
 
-// Returns the rows in the order of their values.
-pub fn sorted_rows(values: Values) -> List<u16> {
+pub type Sorter { items: List<u64> = [], pub readonly order: List<u16> = [] }
+
+pub fn Sorter.new() -> Sorter { Sorter {} }
+
+// Sets `order` to the rows, in the order of their values.
+pub fn Sorter.sort(edit self, values: Values) {
+  @items.clear()
+  @order.clear()
   match values {
-    :numbers(numbers) => sort_numbers(numbers)
-    :texts(texts) => if texts.has_tails { sort_texts(texts) } else { sort_by_stem(texts) }
+    :numbers(numbers) => @sort_numbers(numbers)
+    :texts(texts) => if texts.has_tails { @sort_texts(texts) } else { @sort_by_stem(texts) }
   }
 }
 
@@ -26,8 +32,14 @@ inline fn tie_end(items: [u64], first: Int) -> Int {
   end
 }
 
-simd fn sort_numbers(numbers: [u64]) -> List<u16> {
-  if numbers.is_sorted() { return List.filled_by(numbers.size, row => u16(row)) }
+simd fn Sorter.sort_numbers(edit self, numbers: [u64]) {
+  require numbers.size <= batch.max_rows
+
+  if numbers.is_sorted() {
+    for row in 0..numbers.size { @order.push(u16(row)) }
+    return
+  }
+
   var low = numbers[0], high = numbers[0]
   for number in numbers {
     low = min(low, number)
@@ -35,8 +47,8 @@ simd fn sort_numbers(numbers: [u64]) -> List<u16> {
   }
 
   dropped_bits = max((high - low).bit_width() + row_bits - 64, 0)
-  var items =
-    List.filled_by(numbers.size, row => item_of((numbers[row] - low) >> dropped_bits, row))
+  edit items = @items
+  for row, number in numbers { items.push(item_of((number - low) >> dropped_bits, row)) }
   sort_u64s(edit items)
   var first = 0
   while dropped_bits > 0 and first < items.size {
@@ -45,11 +57,11 @@ simd fn sort_numbers(numbers: [u64]) -> List<u16> {
     first = end
   }
 
-  items.map(row_of)
+  for item in items { @order.push(row_of(item)) }
 }
 
 // Sorts the stems, and then deals the rows out by counting.
-fn sort_by_stem(texts: Texts) -> List<u16> {
+fn Sorter.sort_by_stem(edit self, texts: Texts) {
   var stems = List.filled_by(texts.stems.count(), stem => stem)
   stems.sort_by(stem => texts.stems.get(stem))
   var places = List.filled(stems.size, 0), total = 0
@@ -59,34 +71,27 @@ fn sort_by_stem(texts: Texts) -> List<u16> {
     total += count
   }
 
-  var order = List.filled(total, u16(0))
+  @order.grow_to(total, 0)
+  edit order = @order[..]
   for row, stem in texts.stem_of {
     order[places[stem]] = u16(row)
     places[stem] += 1
   }
-
-  order
-}
-
-// Sorts by the first six bytes, and then each tie by the next six. Neighbors that share a stem are
-// a *group*, and until the sort gets to the stem's end, the first of them stands for them all.
-type TextSort {
-  items: List<u64> = [],  // a stack, with the tie that's being sorted on top
-  order: List<u16> = [],
 }
 
 const key_size = 6
 
-fn sort_texts(texts: Texts) -> List<u16> {
-  var sort = TextSort {}, row = 0
-  sort.order.reserve(texts.stem_of.size)
+// Sorts by the first six bytes, and then each tie by the next six. The items are a stack, with the
+// tie that's being sorted on top. Neighbors that share a stem are a *group*, and until the sort
+// gets to the stem's end, the first of them stands for them all.
+fn Sorter.sort_texts(edit self, texts: Texts) {
+  var row = 0
   while row < texts.stem_of.size {
-    sort.items.push(u64(row))
+    @items.push(u64(row))
     row = group_end(texts, row)
   }
 
-  sort.sort_top(texts, 0, 0)
-  sort.order
+  @sort_top(texts, 0, 0)
 }
 
 inline fn group_end(texts: Texts, first: Int) -> Int {
@@ -100,7 +105,7 @@ inline fn text_item(texts: Texts, row: Int, depth: Int) -> u64 {
 }
 
 // Moves the items from `bottom` up to `order`. Their values agree as far as `depth`.
-fn TextSort.sort_top(edit self, texts: Texts, bottom: Int, depth: Int) {
+fn Sorter.sort_top(edit self, texts: Texts, bottom: Int, depth: Int) {
   var longest = 0
   for at in bottom..@items.size {
     row: Int = row_of(@items[at])

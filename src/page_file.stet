@@ -43,9 +43,8 @@ pub fn PageFile.read(self, pages: [Size], edit buffer: List<u8>) {
   })
 }
 
-// Writes `count` pages from the start of the buffer to fresh pages, and returns their numbers.
-pub fn PageFile.write(self, edit space: Space, edit buffer: [u8], count: Size) -> List<Size> {
-  pages = space.allocate(count)
+// Writes the start of the buffer to the pages, which have to be fresh.
+pub fn PageFile.write(self, pages: [Size], edit buffer: [u8]) {
   for at, page in pages {
     edit bytes = buffer[at * @page_size..(at + 1) * @page_size]
     sum = checksum(page, bytes)
@@ -55,8 +54,6 @@ pub fn PageFile.write(self, edit space: Space, edit buffer: [u8], count: Size) -
   each_extent(pages, (first, end) => {
     @file.write_at(pages[first] * @page_size, buffer[first * @page_size..end * @page_size])
   })
-
-  pages
 }
 
 // Bytes that are kept in pages of their own. Each page has a 16-bit size after its checksum.
@@ -64,12 +61,13 @@ pub data Blob { pages: List<Size> = [] }
 
 const blob_header_size = checksum_size + 2
 
-pub fn PageFile.blob_pages(self, size: Size) -> Size {
-  size.ceil_div(@page_size - blob_header_size)
-}
-
-pub fn PageFile.write_blob(self, edit space: Space, edit meter: Meter, bytes: [u8]) -> Blob {
-  count = @blob_pages(bytes.size)
+pub fn PageFile.write_blob(
+  self,
+  edit meter: Meter,
+  bytes: [u8],
+  allocate: fn(Size) -> List<Size>,
+) -> Blob {
+  count = bytes.size.ceil_div(@page_size - blob_header_size)
   meter.spend(count)
   var buffer = List<u8>()
   for part in bytes.chunks(@page_size - blob_header_size) {
@@ -79,7 +77,9 @@ pub fn PageFile.write_blob(self, edit space: Space, edit meter: Meter, bytes: [u
   }
 
   buffer.grow_to(count * @page_size, 0)
-  Blob { pages: @write(edit space, edit buffer, count) }
+  pages = allocate(count)
+  @write(pages, edit buffer)
+  Blob { pages }
 }
 
 pub fn PageFile.read_blob(self, edit meter: Meter, blob: Blob) -> List<u8> {
@@ -96,10 +96,7 @@ pub fn PageFile.read_blob(self, edit meter: Meter, blob: Blob) -> List<u8> {
   buffer
 }
 
-pub fn Blob.release(edit self, edit space: Space) {
-  for page in @pages { space.release(page) }
-  @pages.clear()
-}
+pub fn Blob.release(edit self, edit space: Space) { space.release_all(@pages.take()) }
 
 // What a change needs in order to read and write pages.
 pub data Pager { file: PageFile, space: Space, meter: Meter = Meter.unlimited() }
@@ -108,3 +105,8 @@ pub data Pager { file: PageFile, space: Space, meter: Meter = Meter.unlimited() 
 pub fn Pager.limit_to(edit self, allowance: Size) { @meter = Meter.new(allowance) }
 
 pub fn Pager.has_room(self, pages: Int) -> Bool { @meter.has_room(pages) }
+
+pub fn Pager.replace_blob(edit self, edit blob: Blob, bytes: [u8]) {
+  blob.release(edit @space)
+  blob = @file.write_blob(edit @meter, bytes, count => @space.allocate(count))
+}

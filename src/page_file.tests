@@ -10,23 +10,23 @@ test "a blob reads back from scattered pages, and each is charged for its write 
   for page in [0, 2] { space.release(page) }
   (size, pages) = each((0, 0), (250, 1), (251, 2), (1000, 4))
   contents = List.filled_by(size, at => u8.wrap(at))
-  blob = open().write_blob(edit space, edit meter, contents)
+  blob = open().write_blob(edit meter, contents, count => space.allocate(count))
   expect open().read_blob(edit meter, blob) == contents and meter.spent == 2 * pages
 }
 
 test "replacing a committed page leaves the old one for its readers" {
   var space = Space.new(), meter = Meter.unlimited()
-  committed = open().write_blob(edit space, edit meter, "seven")
+  committed = open().write_blob(edit meter, "seven", count => space.allocate(count))
   space.seal()
   space.release(committed.pages[0])
-  replacement = open().write_blob(edit space, edit meter, "eight")
+  replacement = open().write_blob(edit meter, "eight", count => space.allocate(count))
   expect open().read_blob(edit meter, committed) == "seven".bytes
   expect open().read_blob(edit meter, replacement) == "eight".bytes
 }
 
 test "a damaged or missing page is refused" {
-  var space = Space.new(), buffer = List.filled(256, u8(7))
-  expect open().write(edit space, edit buffer, 1) == [0]
+  var buffer = List.filled(256, u8(7))
+  open().write([0], edit buffer)
   expect open().read([0, 1], edit buffer) fails DamagedPage { page: 1 }
   io.open_to_write("pages").write_at(each(0, 4, 255), [1])
   expect open().read([0], edit buffer) fails DamagedPage { page: 0 }

@@ -11,8 +11,8 @@ import ./layout { Layout }
 import ./leaf { Leaf, Packer }
 import ./page_file { PageFile, Pager }
 import ./search { is_in_reach, leaves_with }
-import ./segment { Segment, each_page, table_run, write_leaves }
-import ./space { Space }
+import ./segment { Segment, each_page, table_run }
+import ./space { SharedSpace }
 import ./visit { Position, Visit, cost_to_begin, cost_to_end }
 
 pub data Pass { run: Size, is_rebuild: Bool, filter: read Filter, layout: read Layout }
@@ -132,11 +132,8 @@ fn Round.add_job(edit self, leaves: [Leaf], fates: [Fate]) {
   @jobs.push(Job { stop: @stops.size, leaves, fates })
 }
 
-// What a job has made. In `leaves`, a none stands for the packer's next leaf.
-data Pruned { stop: Size, packer: Packer, leaves: List<Leaf?> = [], old_pages: List<Size> = [] }
-
-// The new leaves of each stop, and how many pages were written for them.
-data Written { space: Space, leaves: List<List<Leaf>>, pages: Size = 0 }
+// What has become of a job's leaves, and how many of them are new.
+data Pruned { leaves: List<Leaf>, written: Size }
 
 fn Pass.run_round(
   self,
@@ -146,19 +143,20 @@ fn Pass.run_round(
   edit pager: Pager,
 ) {
   pager.meter.spend(round.jobs.sum(job => job.fates.count(it => it is :prune)))
-  var written = cores.fold(
-    round.jobs,
-    :in_order,
-    Written { space: copy pager.space, leaves: round.stops.map(_ => List<Leaf>()) },
-    job => @prune(job, round.stops[job.stop].visit.doomed, pager.file),
-    (edit so_far, take pruned) => so_far.add(pruned, pager.file),
-  )
+  results = with SharedSpace = copy pager.space {
+    pruned =
+      cores.map(round.jobs, job => @prune(job, round.stops[job.stop].visit.doomed, pager.file))
+    pager.space = SharedSpace.current()
+    pruned
+  }
 
-  pager.space = take written.space
-  pager.meter.spend(written.pages)
-  for at, stop in take round.stops {
+  for at, pruned in take results {
+    pager.meter.spend(pruned.written)
+    round.stops[round.jobs[at].stop].visit.leaves.append(take pruned.leaves)
+  }
+
+  for stop in take round.stops {
     var visit = take stop.visit
-    visit.leaves.append(written.leaves[at].take())
     is_complete = stop.later_leaves.is_empty()
     if not is_complete { position.next = visit.leaves.size }
     visit.leaves.append(take stop.later_leaves)
@@ -190,7 +188,8 @@ fn Pass.prune(self, job: Job, doomed: Bitmap, file: PageFile) -> Pruned {
     added.push_back(if is_unchanged { none } else { count })
   })
 
-  var pruned = Pruned { stop: job.stop, packer }
+  fresh = packer.write(file, count => SharedSpace.allocate(count))
+  var leaves = List<Leaf>(), old_pages = List<Size>(), next = 0
   for at, old in job.leaves {
     replacements: Int? = match job.fates[at] {
       :keep => none
@@ -199,24 +198,14 @@ fn Pass.prune(self, job: Job, doomed: Bitmap, file: PageFile) -> Pruned {
     }
 
     if replacements is some(count) {
-      pruned.old_pages.push(old.page)
-      pruned.leaves.grow_by(count, none)
+      old_pages.push(old.page)
+      leaves.extend(fresh[next..next + count])
+      next += count
     } else {
-      pruned.leaves.push(old)
+      leaves.push(old)
     }
   }
 
-  pruned
-}
-
-fn Written.add(edit self, take pruned: Pruned, file: PageFile) {
-  @pages += pruned.packer.leaves.size
-  for page in pruned.old_pages { @space.release(page) }
-  var fresh = write_leaves(take pruned.packer, file, edit @space)
-  fresh.reverse()
-  for kept in take pruned.leaves {
-    @leaves[pruned.stop].push(
-      kept else fresh.pop() else panic("the packer has a leaf for each none")
-    )
-  }
+  SharedSpace.release_all(old_pages)
+  Pruned { leaves, written: fresh.size }
 }

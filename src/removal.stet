@@ -6,7 +6,7 @@ import ./layout { Layout }
 import ./leaf { Leaf, Packer }
 import ./page_file { Pager }
 import ./search { leaves_with }
-import ./segment { Segment, table_run, write_leaves }
+import ./segment { Segment, table_run }
 import ./visit { Entry, Position, Visit, cost_to_begin, cost_to_end }
 
 // Works while the pager has room, and returns true once the index is clean.
@@ -102,10 +102,10 @@ fn read_leaf(summary: Leaf, edit pager: Pager) -> Contents {
 
 fn Removal.end(take self, is_complete: Bool, edit segment: Segment, edit pager: Pager) {
   for place, old in @visit.leaves.take() {
-    if @read.swap_remove(place) is some(:changed(packer)) {
+    if edit @read.get(place) is some(:changed(packer)) {
       pager.meter.spend(packer.leaves.size)
       pager.space.release(old.page)
-      @visit.leaves.append(write_leaves(packer, pager.file, edit pager.space))
+      @visit.leaves.append(packer.write(pager.file, count => pager.space.allocate(count)))
     } else {
       @visit.leaves.push(old)
     }

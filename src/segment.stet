@@ -10,8 +10,8 @@ import ./bucket
 import ./layout { Layout }
 import ./leaf { Leaf, Packer }
 import ./meter { Meter }
+import ./ordering { Sorter }
 import ./page_file { Blob, PageFile, Pager }
-import ./space { Space }
 
 pub data Segment {
   slot_count: Size = 0,  // No row has ever had this slot, or a later one.
@@ -50,15 +50,8 @@ pub fn Segment.read_head(self, file: PageFile, edit meter: Meter) -> Head {
   bytes.try_decode<Head>(encoded) else panic("a head that's intact can be read")
 }
 
-pub fn Segment.write_head(
-  edit self,
-  head: Head,
-  file: PageFile,
-  edit space: Space,
-  edit meter: Meter,
-) {
-  @head.release(edit space)
-  @head = file.write_blob(edit space, edit meter, bytes.encode(head))
+pub fn Segment.write_head(edit self, head: Head, edit pager: Pager) {
+  pager.replace_blob(edit @head, bytes.encode(head))
 }
 
 pub fn Segment.read_doomed(self, file: PageFile, edit meter: Meter) -> Bitmap {
@@ -67,8 +60,7 @@ pub fn Segment.read_doomed(self, file: PageFile, edit meter: Meter) -> Bitmap {
 }
 
 pub fn Segment.write_doomed(edit self, doomed: Bitmap, edit pager: Pager) {
-  @doomed.release(edit pager.space)
-  @doomed = pager.file.write_blob(edit pager.space, edit pager.meter, doomed.bytes())
+  pager.replace_blob(edit @doomed, doomed.bytes())
   @doomed_count = doomed.count()
 }
 
@@ -88,32 +80,37 @@ pub inline fn each_cell<E>(file: PageFile, leaves: [Leaf], visit: fn([u8]) fails
   each_page(file, leaves, (_, page) => leaf.each_cell(page, visit))
 }
 
-pub fn write_leaves(take packer: Packer, file: PageFile, edit space: Space) -> List<Leaf> {
-  pages = file.write(edit space, edit packer.pages, packer.leaves.size)
-  for at, edit written in packer.leaves { written.page = pages[at] }
-  packer.leaves
-}
+// A table's leaves are written this many at a time, while they're still in the cache.
+const leaves_per_write = 16
 
-// A segment that has been made in memory.
-pub type Draft { row_count: Size, line_size: Size, runs: List<Packer> }
+// Makes segments, one after another, in the same memory.
+pub data Builder { packer: Packer, sorter: Sorter = Sorter.new() }
 
-pub fn Draft.new(layout: Layout, batch: Batch, text_size: Size) -> Draft {
-  var runs = List.filled(layout.indexed.size + 1, Packer { page_size: layout.page_size })
-  block.pack(batch, edit runs[table_run])
-  for index, column in layout.indexed {
-    bucket.pack(batch.values[column], edit runs[index_run(index)])
+pub fn Builder.build(
+  edit self,
+  batch: Batch,
+  text_size: Size,
+  layout: Layout,
+  file: PageFile,
+  allocate: fn(Size) -> List<Size>,
+) -> Segment {
+  var table_leaves = List<Leaf>(), next_row = 0, meter = Meter.unlimited()
+  while next_row < batch.size {
+    next_row = block.pack(batch, next_row, leaves_per_write, edit @packer)
+    table_leaves.append(@packer.write(file, allocate))
   }
 
-  Draft { row_count: batch.size, line_size: text_size / batch.size, runs }
-}
-
-pub fn Draft.write(take self, file: PageFile, edit space: Space) -> Segment {
-  var head = Head { runs: [] }, meter = Meter.unlimited()
-  var segment = Segment { slot_count: @row_count, row_count: @row_count, line_size: @line_size }
-  for run in take @runs {
-    head.runs.push(bytes.encode(write_leaves(run, file, edit space)))
+  var head = Head { runs: [bytes.encode(table_leaves)] }
+  for column in layout.indexed {
+    @sorter.sort(batch.values[column])
+    bucket.pack(batch.values[column], @sorter.order, edit @packer)
+    head.runs.push(bytes.encode(@packer.write(file, allocate)))
   }
 
-  segment.write_head(head, file, edit space, edit meter)
-  segment
+  Segment {
+    slot_count: batch.size,
+    row_count: batch.size,
+    line_size: text_size / batch.size,
+    head: file.write_blob(edit meter, bytes.encode(head), allocate),
+  }
 }

@@ -2,6 +2,7 @@ import io
 import random
 import system { FakeDisk }
 import ./plain
+import ./space { Space }
 
 with Fs, Disk, FileInfo, FileControl = FakeDisk.new()
 
@@ -9,7 +10,14 @@ test "a segment's head leads to its rows, and to an entry for each in every inde
   var rng = random.new(seed), space = Space.new(), meter = Meter.unlimited()
   file = PageFile { file: io.open_to_write("pages"), page_size: 256 }
   text = plain.print(plain.any_rows(edit rng, 300))
-  segment = Draft.new(plain.small_layout, plain.batch_of(text), text.size).write(file, edit space)
+  var builder = Builder { packer: Packer { page_size: 256 } }
+  segment = builder.build(
+    plain.batch_of(text),
+    text.size,
+    plain.small_layout,
+    file,
+    count => space.allocate(count),
+  )
   head = segment.read_head(file, edit meter)
   for run in 0..4 { expect head.leaves(run).sum(it => it.entries) == 300 }
   expect head.leaf_pages().size + segment.head.pages.size == space.size

@@ -17,6 +17,11 @@ pub Space is Bytes
 
 pub fn Space.new() -> Space { Space {} }
 
+// Lets several cores change one space, which `current` gives back when they've finished.
+pub locked port SharedSpace = Space { allocate, release_all, current }
+
+pub fn Space.current(self) -> Space { self }
+
 // Returns the lowest pages that can be written, so that the end of the file tends to empty.
 pub fn Space.allocate(edit self, count: Size) -> List<Size> {
   var page = 0
@@ -33,7 +38,9 @@ pub fn Space.release(edit self, page: Size) {
   if @fresh.remove(page) { @free.add(page) } else { @retired.add(page) }
 }
 
-pub fn Space.is_fresh(self, page: Size) -> Bool { @fresh.has(page) }
+pub fn Space.release_all(edit self, pages: [Size]) {
+  for page in pages { @release(page) }
+}
 
 pub fn Space.is_used(self, page: Size) -> Bool {
   page < @size and not @free.has(page) and not @retired.has(page)

@@ -72,6 +72,16 @@ pub type Texts {
 
 pub fn Texts.new() -> Texts { Texts {} }
 
+pub fn Texts.clear(edit self) {
+  @stems.bounds.truncate(1)
+  @stem_of.clear()
+  @has_tails = false
+  @tails.bounds.truncate(1)
+  @needs_escapes = false
+  @signatures.clear()
+  @table.fill(0)
+}
+
 // Adds a row for each field. The text has to have slack.
 pub fn Texts.add(edit self, text: [u8], fields: Fields) {
   var row = 0

@@ -39,7 +39,7 @@ pub fn Visit.end(take self, is_complete: Bool, edit segment: Segment, edit pager
   }
 
   @head.set_leaves(@run, @leaves)
-  segment.write_head(@head, pager.file, edit pager.space, edit pager.meter)
+  segment.write_head(@head, edit pager)
 }
 
 pub data Entry { key: List<u8>, slot: Size }
