@@ -108,11 +108,12 @@ fn keys_by_slot(
 fn check_index(database: Database, run: Size, leaves: [Leaf], keys: [List<u8>], slots: Slots) {
   name = run_name(database.inventory.layout, run)
   mismatch = Inconsistent { problem: "{name} doesn't match the table" }
-  var found = slots.visible.emptied(), previous: Size? = none
+  var found = slots.visible.emptied(), previous = List<u8>()
   each_page(database.pager.file, leaves, (summary, page) => leaf.each_cell(page, cell => {
     entries = Bucket.new(cell)
-    for at in 0..entries.count() {
-      slot = entries.slot(at)
+    if entries.low.less(previous) { fail Inconsistent { problem: "{name} is out of order" } }
+    previous = entries.high
+    for at, slot in entries.all_slots() {
       if slot >= keys.size { fail mismatch }
       if slots.hidden.has(slot) { continue }
       if not slots.visible.has(slot) {
@@ -120,15 +121,10 @@ fn check_index(database: Database, run: Size, leaves: [Leaf], keys: [List<u8>], 
       }
 
       key = keys[slot]
-      if previous is some(earlier) and key.less(keys[earlier]) {
-        fail Inconsistent { problem: "{name} is out of order" }
-      }
-
       (first, end) = entries.around(key, database.pager.file.page_size)
       is_in_leaf = not key.less(summary.low) and not summary.high.less(key)
       if found.has(slot) or not is_in_leaf or at < first or at >= end { fail mismatch }
       found.add(slot)
-      previous = slot
     }
   }))
 

@@ -1,18 +1,30 @@
-// A cell of an index, which has the slots of some rows in the order of their values.
+// A cell of an index, which has the slots of the rows whose keys are in some range.
 //
-//     size | count | low key's size | high key's size | low key | high key | slots | codes
+//     size | how many slots are listed | low key's size | high key's size | low key | high key | body
 //
-// A *key* is the start of a value. A bucket stores only its lowest and its highest, and each entry
-// has a one-byte *code* for how far along it is between them. That settles a comparison unless the
-// codes are equal, and then the row has to be read. If there's only one key, it's stored once, and
-// there are no codes.
+// A *key* is the start of a value. A bucket stores only its lowest and its highest, or just one if
+// they're the same. Its body is usually a list of slots in their keys' order, and then for each a
+// one-byte *code* for how far along its key is. That settles a comparison unless the codes are
+// equal, and then the row has to be read. A bucket with one key needs no codes.
+//
+// If the slots are close together, the body is instead a *mask* for each word of 64 that has any,
+// after the word's number. Such rows are in few of the table's leaves, so they do without codes
+// too.
 import ./batch { Values }
 import ./bitmap { Bitmap }
 import ./filter { Range }
 import ./leaf { Packer }
+import ./ordering { Sorter }
 import ./wide
 
+part bucket_writing
+
 const header_size = 8
+const mask_size = 10
+
+// With this many slots to a word, a bucket has masks whatever its keys. Every folder that the
+// sorter leaves unsorted has as many.
+const slots_per_mask = ordering.least_folder / 2
 
 // Short keys keep an index small, however long the values are.
 fn max_key_size(page_size: Size) -> Size { page_size / 16 }
@@ -42,24 +54,52 @@ fn Scale.new(low: [u8], high: [u8], page_size: Size) -> Scale {
 
 inline fn Scale.code(self, bytes: u64) -> u8 { u8(((bytes & @key_mask) - @least) >> @shift) }
 
-pub type Bucket { pub readonly low: [u8], pub readonly high: [u8], slots: [u8], codes: [u8] }
+pub type Bucket {
+  pub readonly low: [u8],
+  pub readonly high: [u8],
+  slots: [u8],
+  codes: [u8],
+  masks: [u8],
+}
 
 pub inline fn Bucket.new(cell: [u8]) -> Bucket {
   high_at = header_size + Int(cell.load_le16(4))
   slots_at = high_at + cell.load_le16(6)
   codes_at = slots_at + 2 * Int(cell.load_le16(2))
+  size: Int = cell.load_le16(0)
+  masks_at = if codes_at == slots_at { slots_at } else { size }
   low = cell[header_size..high_at]
   Bucket {
     low,
     high: if slots_at == high_at { low } else { cell[high_at..slots_at] },
     slots: cell[slots_at..codes_at],
-    codes: cell[codes_at..cell.load_le16(0)],
+    codes: cell[codes_at..masks_at],
+    masks: cell[masks_at..size],
   }
 }
 
-pub fn Bucket.count(self) -> Int { @slots.size / 2 }
+inline fn Bucket.listed_slot(self, at: Int) -> u16 { @slots.load_le16(2 * at) }
 
-pub fn Bucket.slot(self, at: Int) -> Size { @slots.load_le16(2 * at) }
+inline fn Bucket.each_mask(self, visit: fn(u16, u64)) {
+  for at in 0..@masks.size by mask_size { visit(@masks.load_le16(at), @masks.load_le64(at + 2)) }
+}
+
+inline fn store_mask(edit body: [u8], at: Int, word: u16, bits: u64) {
+  body.store_le16(mask_size * at, word)
+  body.store_le64(mask_size * at + 2, bits)
+}
+
+pub fn Bucket.all_slots(self) -> List<Size> {
+  var found: List<Size> = List.filled_by(@slots.size / 2, at => Int(@listed_slot(at)))
+  @each_mask((word, bits) => wide.each_bit(bits, bit => found.push(64 * Int(word) + bit)))
+  found
+}
+
+inline fn Bucket.count(self) -> Int {
+  var count = @slots.size / 2
+  @each_mask((_, bits) => count += bits.count_ones())
+  count
+}
 
 // Returns where the entries that may have this value begin and end. Those before are less, and
 // those after are greater.
@@ -93,82 +133,16 @@ pub simd fn Bucket.search(
     (@count(), @count())
   }
 
-  for at in first..min(first_certain, end) { doubtful.add(@slot(at)) }
-  for at in first_certain..end_certain { certain.add(@slot(at)) }
-  for at in max(first, end_certain)..end { doubtful.add(@slot(at)) }
-}
-
-// Makes an index of a batch's column, given its rows in order.
-pub fn pack(values: Values, order: [u16], edit packer: Packer) {
-  page_size = packer.page_size
-  var first = 0, low = List<u8>(), high = List<u8>(), probe = List<u8>()
-  while first < order.size {
-    var end = min(first + max(page_size / 128, 8), order.size)
-    read_key(values, order[first], page_size, edit low)
-    read_key(values, order[end - 1], page_size, edit high)
-
-    // A key that doesn't end in this bucket gets its own, where nothing about it is in doubt.
-    if end < order.size and has_key(values, order[end], high, page_size, edit probe) {
-      if low == high {
-        more = order[end..min(first + page_size / 16, order.size)]
-        end += more.partition_point(row => has_key(values, row, high, page_size, edit probe))
-      } else {
-        end = first + order[first..end].partition_point(
-          row => not has_key(values, row, high, page_size, edit probe)
-        )
-        read_key(values, order[end - 1], page_size, edit high)
-      }
-    }
-
-    write(values, order[first..end], low, high, edit packer)
-    first = end
-  }
-}
-
-fn read_key(values: Values, row: Int, page_size: Size, edit key: List<u8>) {
-  key.clear()
-  values.append_value(row, edit key)
-  key.truncate(max_key_size(page_size))
-}
-
-fn has_key(values: Values, row: Int, key: [u8], page_size: Size, edit scratch: List<u8>) -> Bool {
-  read_key(values, row, page_size, edit scratch)
-  scratch == key
-}
-
-simd fn write(values: Values, slots: [u16], low: [u8], high: [u8], edit packer: Packer) {
-  has_codes = low != high
-  high_at = header_size + low.size
-  slots_at = high_at + Int(has_codes) * high.size
-  codes_at = slots_at + 2 * slots.size
-  size = codes_at + Int(has_codes) * slots.size
-  scale = Scale.new(low, high, packer.page_size)
-  packer.make_room(size)
-  edit cell = packer.next_cell()
-  cell.store_le16(2, u16(slots.size))
-  cell.store_le16(4, u16(low.size))
-  cell.store_le16(6, u16(slots_at - high_at))
-  cell[header_size..high_at].copy_from(low)
-  for at, slot in slots { cell.store_le16(slots_at + 2 * at, slot) }
-  if has_codes {
-    cell[high_at..slots_at].copy_from(high)
-    write_codes(values, slots, scale, edit cell[codes_at..size])
+  if first >= end { return }
+  if not @masks.is_empty() {
+    edit found = if first_certain < end_certain { certain } else { doubtful }
+    @each_mask((word, bits) => found.add_bits(64 * Int(word), bits))
+    return
   }
 
-  keep(edit packer, size, slots.size, low, high)
-}
-
-inline fn write_codes(values: Values, slots: [u16], scale: Scale, edit codes: [u8]) {
-  require codes.size == slots.size
-
-  match values {
-    :numbers(numbers) => for at, slot in slots {
-      codes[at] = scale.code(numbers[slot] <<% (8 * scale.depth))
-    }
-    :texts(texts) => for at, slot in slots {
-      codes[at] = scale.code(texts.window(slot, scale.depth))
-    }
-  }
+  for at in first..min(first_certain, end) { doubtful.add(@listed_slot(at)) }
+  for at in first_certain..end_certain { certain.add(@listed_slot(at)) }
+  for at in max(first, end_certain)..end { doubtful.add(@listed_slot(at)) }
 }
 
 fn keep(edit packer: Packer, size: Int, count: Int, low: [u8], high: [u8]) {
@@ -182,27 +156,49 @@ fn keep(edit packer: Packer, size: Int, count: Int, low: [u8], high: [u8]) {
 // Copies a bucket without the doomed slots.
 pub simd fn prune(cell: [u8], doomed: Bitmap, edit packer: Packer) {
   bucket = Bucket.new(cell)
-  var first = 0
-  while first < bucket.count() and doomed.has(bucket.slot(first)) { first += 1 }
-  if first == bucket.count() { return }
-
   size: Int = cell.load_le16(0)
-  codes_at = size - bucket.codes.size
-  slots_at = codes_at - bucket.slots.size
+  body_at = size - bucket.slots.size - bucket.codes.size - bucket.masks.size
   packer.make_room(size)
   edit target = packer.next_cell()
-  target[..slots_at].copy_from(cell[..slots_at])
-
-  // Each entry is copied, and the next overwrites it if it's doomed. That needs no branch.
-  var count = 0
-  for at in first..bucket.count() {
-    target.store_le16(slots_at + 2 * count, u16(bucket.slot(at)))
-    if not bucket.codes.is_empty() { target[codes_at + count] = bucket.codes[at] }
-    count += Int(not doomed.has(bucket.slot(at)))
+  target[..body_at].copy_from(cell[..body_at])
+  (count, body_size) = if bucket.masks.is_empty() {
+    bucket.copy_listed(doomed, edit target[body_at..size])
+  } else {
+    bucket.copy_masks(doomed, edit target[body_at..size])
   }
 
-  code_count = min(count, bucket.codes.size)
-  target.copy_items(codes_at, slots_at + 2 * count, code_count)
-  target.store_le16(2, u16(count))
-  keep(edit packer, slots_at + 2 * count + code_count, count, bucket.low, bucket.high)
+  if bucket.masks.is_empty() { target.store_le16(2, u16(count)) }
+  if count > 0 {
+    keep(edit packer, body_at + body_size, count, bucket.low, bucket.high)
+  } else if packer.last_leaf().entries == 0 {
+    packer.drop_last_leaf()
+  }
+}
+
+// These two return how many slots survive, and the size of the body.
+inline fn Bucket.copy_masks(self, doomed: Bitmap, edit body: [u8]) -> (Int, Int) {
+  var count = 0, words = 0
+  @each_mask((word, bits) => {
+    survivors = bits & ~doomed.bits_from(64 * Int(word))
+    store_mask(edit body, words, word, survivors)
+    words += Int(survivors != 0)
+    count += survivors.count_ones()
+  })
+
+  (count, mask_size * words)
+}
+
+inline fn Bucket.copy_listed(self, doomed: Bitmap, edit body: [u8]) -> (Int, Int) {
+  // Each entry is copied, and the next overwrites it if it's doomed. That needs no branch.
+  var count = 0
+  for at in 0..@slots.size / 2 {
+    slot = @listed_slot(at)
+    body.store_le16(2 * count, slot)
+    if at < @codes.size { body[@slots.size + count] = @codes[at] }
+    count += Int(not doomed.has(slot))
+  }
+
+  code_count = min(count, @codes.size)
+  body.copy_items(@slots.size, 2 * count, code_count)
+  (count, 2 * count + code_count)
 }

@@ -9,7 +9,7 @@ fn index_of(text: [u8], column: Int, page_size: Size) -> Packer {
   var packer = Packer { page_size }, sorter = Sorter.new()
   batch = plain.batch_of(text)
   sorter.sort(batch.values[column])
-  pack(batch.values[column], sorter.order, edit packer)
+  pack(batch.values[column], sorter, edit packer)
   packer
 }
 

@@ -128,10 +128,11 @@ fn indexed_slots(database: Database) -> Set<Size> {
   var found = Set<Size>(), meter = Meter.unlimited()
   head = database.inventory.segments[0].read_head(database.pager.file, edit meter)
   for run in 1..=3 {
-    each_cell(database.pager.file, head.leaves(run), cell => {
-      entries = Bucket.new(cell)
-      for at in 0..entries.count() { found.add(entries.slot(at)) }
-    })
+    each_cell(
+      database.pager.file,
+      head.leaves(run),
+      cell => found.extend(Bucket.new(cell).all_slots()),
+    )
   }
 
   found

@@ -66,8 +66,7 @@ fn Marked.entries(self, run: Size) -> List<Int> {
         bit => found.push(1024 * number + block.first_slot(cell) + bit),
       )
     } else {
-      bucket = Bucket.new(cell)
-      for at in 0..bucket.count() { found.push(1024 * number + bucket.slot(at)) }
+      for slot in Bucket.new(cell).all_slots() { found.push(1024 * number + slot) }
     })
   }
 

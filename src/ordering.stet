@@ -5,14 +5,26 @@ import sorted/numbers { sort_u64s }
 import ./batch { Values }
 import ./texts { Texts }
 
-pub type Sorter { items: List<u64> = [], pub readonly order: List<u16> = [] }
+pub type Sorter {
+  items: List<u64> = [],
+  pub readonly order: List<u16> = [],
+  pub readonly folders: List<Folder> = [],
+}
+
+// A part of the order that has consecutive rows, with the least first and the greatest last. The
+// rest aren't sorted, since a search can just read them all.
+pub data Folder { first: Size, end: Size }
+
+pub const least_folder = 20
+const largest_folder = 256
 
 pub fn Sorter.new() -> Sorter { Sorter {} }
 
-// Sets `order` to the rows, in the order of their values.
+// Sets `order` to the rows, in the order of their values except inside `folders`.
 pub fn Sorter.sort(edit self, values: Values) {
   @items.clear()
   @order.clear()
+  @folders.clear()
   match values {
     :numbers(numbers) => @sort_numbers(numbers)
     :texts(texts) => if texts.has_tails { @sort_texts(texts) } else { @sort_by_stem(texts) }
@@ -131,7 +143,7 @@ fn Sorter.sort_top(edit self, texts: Texts, bottom: Int, depth: Int) {
     row = row_of(@items[first])
     if end == first + 1 and texts.stem_size(row) < depth + key_size {
       @order.push(row)
-    } else {
+    } else if end > first + 1 or not @add_folder(texts, row) {
       for at in first..end { @items.push(@items[at]) }
       @sort_top(texts, top, if end == first + 1 { texts.stem_size(row) } else { depth + key_size })
     }
@@ -140,4 +152,20 @@ fn Sorter.sort_top(edit self, texts: Texts, bottom: Int, depth: Int) {
   }
 
   @items.truncate(bottom)
+}
+
+// Takes a group that no other value comes inside, if it's the size of a folder.
+simd fn Sorter.add_folder(edit self, texts: Texts, first: u16) -> Bool {
+  end = group_end(texts, first)
+  if end - first < least_folder or end - first > largest_folder { return false }
+  (least, greatest) = texts.tails.extremes(first, end)
+  start = @order.size
+  @order.push(u16(least))
+  for row in Int(first)..end {
+    if row != least and row != greatest { @order.push(u16(row)) }
+  }
+
+  if greatest != least { @order.push(u16(greatest)) }
+  @folders.push(Folder { first: start, end: @order.size })
+  true
 }

@@ -44,7 +44,7 @@ pub fn output_of(query: Query) -> List<u8> {
   output.read_all()
 }
 
-type TextStyle = constant | few | folders | odd_bytes | shared_start | mixed
+type TextStyle = constant | few | folders | crawl | odd_bytes | shared_start | mixed
 type NumberStyle = constant | few | rising | any_width | extremes | mixed
 
 fn any_text(edit rng: Rng, style: TextStyle, row: Int) -> List<u8> {
@@ -53,10 +53,15 @@ fn any_text(edit rng: Rng, style: TextStyle, row: Int) -> List<u8> {
     :constant => concat(["same"])
     :few => concat(["user".repeat(rng.below(4) * rng.below(4))])
     :folders => concat(["/srv/{row / 90 % 3}/", "sub/".repeat(row / 30 % 5), "f{rng.below(2000)}"])
+    :crawl => concat([
+      "/{row.isqrt() * 37 % 100}/folder/",
+      "long name".repeat(rng.below(2)),
+      "{rng.below(99)}",
+    ])
     :odd_bytes => List.filled_by(rng.below(10), _ => odd[rng.below(8)])
     :shared_start => concat(["x".repeat(14 + 7 * rng.below(4)), "{rng.below(300)}"])
     :mixed => {
-      other = TextStyle.all[rng.below(5)]
+      other = TextStyle.all[rng.below(6)]
       any_text(edit rng, other, row)
     }
   }
@@ -77,9 +82,9 @@ fn any_number(edit rng: Rng, style: NumberStyle, row: Int) -> Int {
 }
 
 pub fn any_rows(edit rng: Rng, count: Size) -> List<List<u8>> {
-  path = TextStyle.all[rng.below(6)]
+  path = TextStyle.all[rng.below(7)]
   size = NumberStyle.all[rng.below(6)]
-  owner = TextStyle.all[rng.below(6)]
+  owner = TextStyle.all[rng.below(7)]
   List.filled_by(count, at => {
     var row = List<u8>()
     rows.add_value(edit row, any_text(edit rng, path, at))

@@ -103,7 +103,7 @@ pub fn Builder.build(
   var head = Head { runs: [bytes.encode(table_leaves)] }
   for column in layout.indexed {
     @sorter.sort(batch.values[column])
-    bucket.pack(batch.values[column], @sorter.order, edit @packer)
+    bucket.pack(batch.values[column], @sorter, edit @packer)
     head.runs.push(bytes.encode(@packer.write(file, allocate)))
   }
 

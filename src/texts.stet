@@ -24,6 +24,20 @@ inline fn Strings.word(self, at: Int, depth: Int) -> u64 {
   wide.word(@bytes, min(depth + @bounds[at], end), end)
 }
 
+// Returns which of the strings from `first` up to `end` is the least, and which the greatest.
+pub inline fn Strings.extremes(self, first: Size, end: Size) -> (Size, Size) {
+  var least = first, low = @word(first, 0).swap_bytes(), greatest = first, high = low
+  for at in first + 1..end {
+    start = wide.word(@bytes, @bounds[at], @bounds[at + 1]).swap_bytes()
+    if start <= low and (start < low or @get(at).less(@get(least))) { (least, low) = (at, start) }
+    if start >= high and (start > high or @get(greatest).less(@get(at))) {
+      (greatest, high) = (at, start)
+    }
+  }
+
+  (least, greatest)
+}
+
 inline fn Strings.add(edit self, text: [u8], start: Int, end: Int) {
   used: Int = @bounds[@bounds.size - 1]
   wide.make_room(edit @bytes, used + end - start)
