@@ -37,7 +37,9 @@ pub fn may_overlap(low: [u8], high: [u8], range: Range, page_size: Size) -> Bool
 }
 
 // A code comes from the eight bytes that follow what all of the bucket's keys begin with.
-data Scale { depth: Int, key_mask: u64, least: u64, shift: Int }
+data Scale { depth: Int, key_mask: u64, least: u64, shift: Shift }
+
+type Shift = Int where 0 <= it < 64
 
 fn window(value: [u8], depth: Int) -> u64 { value[depth..].load_le64_padded().swap_bytes() }
 

@@ -102,6 +102,22 @@ simd fn Writer.write(edit self, slots: [u16], edit packer: Packer) {
 // Sets the slots' bits, but gives up and returns false if they're in too many words.
 inline fn Writer.fill_words(edit self, slots: [u16], max_words: Int) -> Bool {
   @used_words.clear()
+  var least = slots[0], most = slots[0]
+  for slot in slots {
+    least = min(least, slot)
+    most = max(most, slot)
+  }
+
+  if Int(most) - least + 1 == slots.size {
+    for word in Int(least / 64)..=most / 64 {
+      @used_words.push(u16(word))
+      @words[word] =
+        wide.low_bits(Int(most) + 1 - 64 * word) & ~wide.low_bits(max(Int(least) - 64 * word, 0))
+    }
+
+    return @used_words.size <= max_words
+  }
+
   for slot in slots {
     bits = @words[slot / 64]
     if bits == 0 {
@@ -119,8 +135,9 @@ inline fn write_codes(values: Values, slots: [u16], scale: Scale, edit codes: [u
   require codes.size == slots.size
 
   match values {
-    :numbers(numbers) => for at, slot in slots {
-      codes[at] = scale.code(numbers[slot] <<% (8 * scale.depth))
+    :numbers(numbers) => {
+      shared_bits: Shift = 8 * scale.depth
+      for at, slot in slots { codes[at] = scale.code(numbers[slot] <<% shared_bits) }
     }
     :texts(texts) => for at, slot in slots {
       codes[at] = scale.code(texts.window(slot, scale.depth))

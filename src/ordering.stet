@@ -1,6 +1,7 @@
 // Sorts a batch's rows by one column.
 //
 // What's sorted is always *items*: numbers that have up to 48 bits of a value above a row's 16.
+import masks
 import sorted/numbers { sort_u64s }
 import ./batch { Values }
 import ./texts { Texts }
@@ -60,6 +61,7 @@ simd fn Sorter.sort_numbers(edit self, numbers: [u64]) {
 
   dropped_bits = max((high - low).bit_width() + row_bits - 64, 0)
   edit items = @items
+  items.reserve_exact(numbers.size)
   for row, number in numbers { items.push(item_of((number - low) >> dropped_bits, row)) }
   sort_u64s(edit items)
   var first = 0
@@ -91,7 +93,7 @@ fn Sorter.sort_by_stem(edit self, texts: Texts) {
   }
 }
 
-const key_size = 6
+const max_key_size = 6
 
 // Sorts by the first six bytes, and then each tie by the next six. The items are a stack, with the
 // tie that's being sorted on top. Neighbors that share a stem are a *group*, and until the sort
@@ -107,24 +109,40 @@ fn Sorter.sort_texts(edit self, texts: Texts) {
 }
 
 inline fn group_end(texts: Texts, first: Int) -> Int {
+  stem = texts.stem_of[first]
   var end = first + 1
-  while end < texts.stem_of.size and texts.stem_of[end] == texts.stem_of[first] { end += 1 }
+  while texts.stem_of.slice(end, end + 32) is some(next) {
+    others = masks.bitmask_x32(k => next[k] != stem)
+    if others != 0 { return end + others.trailing_zeros() }
+    end += 32
+  }
+
+  while end < texts.stem_of.size and texts.stem_of[end] == stem { end += 1 }
   end
 }
 
-inline fn text_item(texts: Texts, row: Int, depth: Int) -> u64 {
-  item_of(texts.window(row, depth) >> row_bits, row)
+inline fn text_item(texts: Texts, row: Int, depth: Int, key_size: Int) -> u64 {
+  item_of(texts.window(row, depth) >> (64 - 8 * key_size), row)
 }
 
 // Moves the items from `bottom` up to `order`. Their values agree as far as `depth`.
 fn Sorter.sort_top(edit self, texts: Texts, bottom: Int, depth: Int) {
-  var longest = 0
+  // Stopping at the end of a group's stem keeps it together, unless another value begins with that.
+  var key_size = max_key_size, longest = 0
+  for item in @items[bottom..] {
+    row: Int = row_of(item)
+    left = texts.stem_size(row) - depth
+    if 0 < left < key_size and texts.stem_of.get(row + 1) == texts.stem_of[row] { key_size = left }
+  }
+
   for at in bottom..@items.size {
     row: Int = row_of(@items[at])
-    @items[at] = text_item(texts, row, depth)
+    @items[at] = text_item(texts, row, depth, key_size)
     longest = max(longest, texts.size_of(row))
     if depth <= texts.stem_size(row) < depth + key_size {
-      for other in row + 1..group_end(texts, row) { @items.push(text_item(texts, other, depth)) }
+      for other in row + 1..group_end(texts, row) {
+        @items.push(text_item(texts, other, depth, key_size))
+      }
     }
   }
 
@@ -160,12 +178,10 @@ simd fn Sorter.add_folder(edit self, texts: Texts, first: u16) -> Bool {
   if end - first < least_folder or end - first > largest_folder { return false }
   (least, greatest) = texts.tails.extremes(first, end)
   start = @order.size
-  @order.push(u16(least))
-  for row in Int(first)..end {
-    if row != least and row != greatest { @order.push(u16(row)) }
-  }
-
-  if greatest != least { @order.push(u16(greatest)) }
+  for row in Int(first)..end { @order.push(u16(row)) }
+  edit rows = @order[start..]
+  rows.swap(0, least - first)
+  rows.swap(rows.size - 1, (if greatest == first { least } else { greatest }) - first)
   @folders.push(Folder { first: start, end: @order.size })
   true
 }

@@ -48,11 +48,11 @@ fn Query.count_in(self, segment: Segment) -> Int {
   count
 }
 
-// Lines wait in memory for their turn to be written, so a job has only about this many.
-const rows_per_job = 2000
+// Lines wait in memory for their turn to be written, so a job has only about this much.
+const bytes_per_job = 160_000
 const leaves_per_job = 48
 
-data Job { candidates: Candidates, leaves: List<Leaf> }
+data Job { candidates: Candidates, leaves: List<Leaf>, line_size: Size }
 
 type Jobs { next_segment: Size = 0, rest: Job? = none }
 
@@ -62,18 +62,23 @@ fn Jobs.next(edit self, query: Query) -> Job? {
     @next_segment += 1
     if query.visible_rows(segment) == 0 { continue }
     (candidates, leaves) = query.narrow(segment)
-    @rest = Job { candidates, leaves }
+    @rest = Job { candidates, leaves, line_size: segment.line_size }
   }
 
   edit rest = try @rest
   var count = 0, row_count = 0
-  while count < min(rest.leaves.size, leaves_per_job) and row_count < rows_per_job {
+  while count < min(rest.leaves.size, leaves_per_job)
+      and row_count * rest.line_size < bytes_per_job {
     row_count += rest.candidates.count_in(rest.leaves[count])
     count += 1
   }
 
   later = rest.leaves.split_off(count)
-  Job { candidates: rest.candidates, leaves: replace(edit rest.leaves, later) }
+  Job {
+    candidates: rest.candidates,
+    leaves: replace(edit rest.leaves, later),
+    line_size: rest.line_size,
+  }
 }
 
 // Passes the lines to `write` a part at a time, in the table's order.
@@ -90,6 +95,7 @@ pub fn Query.print(self, write: concurrent fn([u8]) fails io.Error) {
 
 fn Query.lines_of(self, job: Job) -> Lines {
   var reader = Reader.new(@layout.columns), lines = Lines {}
+  lines.bytes.reserve_exact(3 * bytes_per_job / 2)
   each_cell(@file, job.leaves, cell => {
     matches = job.candidates.matches_in(cell, @filter, edit reader)
     reader.print(cell, matches, edit lines)
