@@ -95,8 +95,22 @@ fn Batch.add_good_lines(edit self, text: [u8], end: Size) -> Int? {
     }
   }
 
+  if @size < sample_rows <= @size + count { @reserve() }
   @size += count
   @starts[count * width]
+}
+
+// A batch that gets this far makes room for all its rows, since lists that grow leave their old
+// memory behind.
+const sample_rows = 2000
+
+fn Batch.reserve(edit self) {
+  for edit values in @values {
+    match edit values {
+      :numbers(numbers) => numbers.reserve_exact(@capacity - numbers.size)
+      :texts(texts) => texts.reserve(@capacity)
+    }
+  }
 }
 
 // Whether each of the first lines has a field for each column, and isn't too large.

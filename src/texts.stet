@@ -96,6 +96,15 @@ pub fn Texts.clear(edit self) {
   @table.fill(0)
 }
 
+// Makes room for this many rows in all, with tails of up to 32 bytes.
+pub fn Texts.reserve(edit self, rows: Size) {
+  more = rows - @stem_of.size
+  @stem_of.reserve_exact(more)
+  if not @has_tails { return }
+  @tails.bounds.reserve_exact(more)
+  @tails.bytes.reserve_exact(max(32 * rows - @tails.bytes.size, 0))
+}
+
 // Adds a row for each field. The text has to have slack.
 pub fn Texts.add(edit self, text: [u8], fields: Fields) {
   var row = 0
