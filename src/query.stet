@@ -48,56 +48,56 @@ fn Query.count_in(self, segment: Segment) -> Int {
   count
 }
 
-// Lines wait in memory for their turn to be written, so a job has only about this much.
+// These bound a query's memory, since lines wait there for their turn to be written.
+const segments_per_round = 128
 const bytes_per_job = 160_000
 const leaves_per_job = 48
 
-data Job { candidates: Candidates, leaves: List<Leaf>, line_size: Size }
+data Found { candidates: Candidates, jobs: List<List<Leaf>> }
 
-type Jobs { next_segment: Size = 0, rest: Job? = none }
-
-fn Jobs.next(edit self, query: Query) -> Job? {
-  while @rest?.leaves.is_empty() != false {
-    segment = try query.segments.get(@next_segment)
-    @next_segment += 1
-    if query.visible_rows(segment) == 0 { continue }
-    (candidates, leaves) = query.narrow(segment)
-    @rest = Job { candidates, leaves, line_size: segment.line_size }
+// Divides up the leaves that may have a match.
+fn Query.find_in(self, segment: Segment) -> Found? {
+  if @visible_rows(segment) == 0 { return none }
+  (candidates, leaves) = @narrow(segment)
+  var jobs = List<List<Leaf>>(), job = List<Leaf>(), bytes = 0
+  for leaf in leaves {
+    job.push(leaf)
+    bytes += candidates.count_in(leaf) * segment.line_size
+    if job.size == leaves_per_job or bytes >= bytes_per_job {
+      jobs.push(job.take())
+      bytes = 0
+    }
   }
 
-  edit rest = try @rest
-  var count = 0, row_count = 0
-  while count < min(rest.leaves.size, leaves_per_job)
-      and row_count * rest.line_size < bytes_per_job {
-    row_count += rest.candidates.count_in(rest.leaves[count])
-    count += 1
-  }
-
-  later = rest.leaves.split_off(count)
-  Job {
-    candidates: rest.candidates,
-    leaves: replace(edit rest.leaves, later),
-    line_size: rest.line_size,
-  }
+  if not job.is_empty() { jobs.push(job) }
+  if jobs.is_empty() { none } else { Found { candidates, jobs } }
 }
 
 // Passes the lines to `write` a part at a time, in the table's order.
 pub fn Query.print(self, write: concurrent fn([u8]) fails io.Error) {
-  _ = cores.fold_stream(
-    Jobs {},
-    (edit jobs) => jobs.next(self),
-    :in_order,
-    0,
-    job => @lines_of(job),
-    (edit _, take lines) => if lines.size > 0 { write(lines.text()) },
-  )
+  for round in @segments.chunks(segments_per_round) {
+    var found = List<Found>(), jobs = List<(Size, Size)>()
+    for outcome in take cores.map(round, segment => @find_in(segment)) {
+      some(it) = take outcome else continue
+      for job in 0..it.jobs.size { jobs.push((found.size, job)) }
+      found.push(it)
+    }
+
+    _ = cores.fold(
+      jobs,
+      :in_order,
+      0,
+      ((at, job)) => @lines_of(found[at].candidates, found[at].jobs[job]),
+      (edit _, take lines) => if lines.size > 0 { write(lines.text()) },
+    )
+  }
 }
 
-fn Query.lines_of(self, job: Job) -> Lines {
+fn Query.lines_of(self, candidates: Candidates, leaves: [Leaf]) -> Lines {
   var reader = Reader.new(@layout.columns), lines = Lines {}
   lines.bytes.reserve_exact(3 * bytes_per_job / 2)
-  each_cell(@file, job.leaves, cell => {
-    matches = job.candidates.matches_in(cell, @filter, edit reader)
+  each_cell(@file, leaves, cell => {
+    matches = candidates.matches_in(cell, @filter, edit reader)
     reader.print(cell, matches, edit lines)
   })
 
