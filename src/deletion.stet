@@ -110,7 +110,7 @@ pub fn BulkDelete.set_allowance(edit self, inventory: Inventory, allowance: Size
 // Does as much of the current phase as the allowance permits. A step never goes on to the next
 // phase, so the rows' disappearance is committed before planning, and the plan before cleaning.
 pub fn BulkDelete.step(edit self, edit inventory: Inventory, edit pager: Pager) {
-  tested claim if succeeds { pager.meter.spent <= old @allowance }
+  claim if succeeds { pager.meter.spent <= old @allowance }
 
   needed = least_allowance(inventory)
   if @allowance < needed { fail TooFewPages { needed } }
@@ -135,8 +135,8 @@ pub fn BulkDelete.step(edit self, edit inventory: Inventory, edit pager: Pager) 
 
 fn BulkDelete.mark(edit self, edit inventory: Inventory, edit pager: Pager) {
   // Only a row that was there when the delete began is ever doomed.
-  tested claim inventory.segments.size == old inventory.segments.size
-  tested claim every at in old @end_segment..inventory.segments.size {
+  claim inventory.segments.size == old inventory.segments.size
+  claim every at in old @end_segment..inventory.segments.size {
     inventory.segments[at] == (old inventory).segments[at]
   }
 

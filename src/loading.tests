@@ -76,3 +76,11 @@ test "small loads share a segment until it's a quarter full" {
   for _ in 0..4 { _ = loaded.load("a\t1\tb\n".repeat(100), true) }
   expect loaded.segments.map(it => it.row_count) == [300, 100]
 }
+
+test "workers that load at the same time never share a page" {
+  var loaded = Table.new()
+  text = List.filled_by(200, at => "/{at}\t{at}\tuser{at % 3}\n").join("")
+  is_stream = each(true, false)
+  expect simulate(only: [], () => loaded.load(text, is_stream, 400)) == 200
+  expect loaded.text() == text.bytes
+}

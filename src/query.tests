@@ -48,3 +48,17 @@ test "the narrowest index is used, unless reading the table is cheaper" {
   expect left_by("owner=user3 size<50").0 == []
   expect left_by("size!=3").0 == [1]
 }
+
+test "a find prints more segments than a round has, in order" {
+  var segments = List<Segment>(), space = Space.new(), text = List<u8>()
+  file = open()
+  for number in 0..=segments_per_round {
+    line = concat(["a\t{number}\tb\n"])
+    _ = loading.load(input.of_text(line), small_layout, edit segments, number, file, edit space)
+    text.extend(line)
+  }
+
+  everything = Filter { conditions: [] }
+  query = Query { filter: everything, layout: small_layout, segments, hides_doomed: false, file }
+  expect segments.size > segments_per_round and plain.output_of(query) == text
+}
