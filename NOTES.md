@@ -6,6 +6,9 @@
 - **Does a delete take rows that are loaded while it runs?** Here it never does, even if they match.
 - **Does the table choose among all three methods?** Its doomed rows are already in its own order, so
   removing them one at a time *is* a sweep. Its real choice is between that and a rebuild.
+- **Must a sorted sweep always do its own sort?** Here it sorts a segment's doomed keys only when that
+  saves pages. Otherwise it goes through the index, which is in sorted order, dropping doomed entries.
+- **Must a rebuild start from the table?** Here an index is rebuilt from its own surviving entries.
 
 ## Rules that must always hold
 1. A query sees all of a delete's rows or none of them, even after a kill or a power cut. Once they
@@ -26,11 +29,18 @@
 - A load adds all of its rows or none. It has no allowance, and steps wait until it's over.
 - A delete needs at least one condition. One runs at a time, and it can be paused but not canceled.
 - Until marking is complete, the doomed rows are still visible, even if the delete is paused.
-- An allowance has to be at least 64 pages, or 16 for each level of the tallest tree if that's more.
-  `resume --pages` changes it from then on, but not the methods that are already planned.
-- If estimates tie, a sweep comes first, and then individual removals.
-- While a delete is under way, new rows take new slots, and no free one is reused.
+- An allowance has to be at least 64 pages. If a segment's list of its pages ever takes over 16, it
+  needs two more for each.
+- `resume --pages` changes it from then on, but not the methods that are already planned.
+- If estimates tie, a sweep comes first, and then individual removals. A sweep that sorts any keys has
+  one page added to its estimate, though it sorts them in memory.
+- While a delete is under way, new rows take new slots, and no free one is reused. At other times,
+  a load reuses a segment's free slots only if the segment is less than a quarter full.
 - A query sees the database as it was when the query began. Pages that are replaced meanwhile are
   reused only once a change begins with no query running, so until then the file grows.
 - Freed pages are reused, but the file shrinks only when its end is unused. They aren't erased.
-- A sweep needs disk space for its sorted keys, and a rebuild for those and the new tree.
+- An index keeps the start of some values as bounds, which may outlast the rows that they came from.
+- A cleanup needs disk space for the pages of about one step.
+- Converting an old database needs space for the new pages beside the old, and doesn't shrink its file.
+  A delete that was marking starts that again, and one that had hidden its rows has nothing left to
+  clean. Until then `check` reads only its table, and `status` counts a begun cleanup as all to do.

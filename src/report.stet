@@ -41,7 +41,7 @@ pub fn progress(deletion: BulkDelete, inventory: Inventory) -> Text {
   }
 }
 
-// A table of each tree's estimates, its method, and the pages that it has spent and has left.
+// A table of each cleanup's estimates, its method, and the pages that it has spent and has left.
 pub fn plan(deletion: BulkDelete, inventory: Inventory) -> Text {
   if deletion.schedule.tasks.is_empty() { return "" }
   var lines: List<List<Text>> = [
