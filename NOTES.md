@@ -29,8 +29,8 @@
 - A load adds all of its rows or none. It has no allowance, and steps wait until it's over.
 - A delete needs at least one condition. One runs at a time, and it can be paused but not canceled.
 - Until marking is complete, the doomed rows are still visible, even if the delete is paused.
-- An allowance has to be at least 64 pages. If a segment's list of its pages ever takes over 16, it
-  needs two more for each.
+- An allowance has to be at least 64 pages. It has to be more if a segment's list of its pages takes
+  over 12 itself, which needs around a thousand indexes.
 - `resume --pages` changes it from then on, but not the methods that are already planned.
 - If estimates tie, a sweep comes first, and then individual removals. A sweep that sorts any keys has
   one page added to its estimate, though it sorts them in memory.

@@ -11,7 +11,7 @@ fn expect_same_answers(database: Database, model: [List<u8>], filter: Filter) {
   expect found.sorted() == model.filter(row => filter.matches(row)).sorted()
 }
 
-test "loads, deletes and queries of awkward rows agree with the plain version" (seed: u16) {
+fn compare_with_plain_version(seed: u16) {
   var rng = random.new(seed), model = List<List<u8>>()
   names: List<Text> = ["path", "size", "owner"]
   indexed = names.filter(_ => rng.below(4) > 0)
@@ -39,4 +39,12 @@ test "loads, deletes and queries of awkward rows agree with the plain version" (
     expect_same_answers(database, model, Filter { conditions: [] })
     audit.check(database)
   }
+}
+
+test "loads, deletes and queries of awkward rows agree with the plain version" (seed: u16) {
+  compare_with_plain_version(seed)
+}
+
+test "the least allowance still does when a head grows during the delete" {
+  compare_with_plain_version(276)
 }

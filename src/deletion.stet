@@ -95,9 +95,15 @@ pub fn BulkDelete.pages_left(self) -> Int {
 
 // A step has to read and write a segment's head, and may have to look through a whole run of leaves
 // to remove one entry.
+fn pages_for_a_step(head_pages: Size) -> Int { max(2 * head_pages + 32, 64) }
+
+fn largest_head(inventory: Inventory) -> Size {
+  inventory.segments.map(it => it.head.pages.size).max() else 0
+}
+
+// A head can grow as it's cleaned, with longer page numbers and keys, so this allows for that.
 pub fn least_allowance(inventory: Inventory) -> Int {
-  largest_head = inventory.segments.map(it => it.head.pages.size).max() else 0
-  max(2 * largest_head + 32, 64)
+  pages_for_a_step((5 * largest_head(inventory)).ceil_div(4))
 }
 
 // Tasks that have been planned keep their methods.
@@ -112,7 +118,7 @@ pub fn BulkDelete.set_allowance(edit self, inventory: Inventory, allowance: Size
 pub fn BulkDelete.step(edit self, edit inventory: Inventory, edit pager: Pager) {
   claim if succeeds { pager.meter.spent <= old @allowance }
 
-  needed = least_allowance(inventory)
+  needed = pages_for_a_step(largest_head(inventory))
   if @allowance < needed { fail TooFewPages { needed } }
 
   pager.limit_to(@allowance)
