@@ -1,7 +1,9 @@
 // The conditions that choose rows for a query or a delete.
 import bytes { Bytes }
 import printf
-import ./rows { Column }
+import ./rows { Column, Row }
+
+part proofs/filter
 
 // A symbol comes before any that it begins with, so the first one that matches is the right one.
 pub table Comparison | symbol: Str {
@@ -21,7 +23,26 @@ pub data Filter { conditions: List<Condition> }
 
 pub Filter is Bytes
 
+// What a condition means. Values are ordered byte by byte, as in a dictionary.
+pub spec fn Condition.is_met_by(self, found: [u8]) -> Bool {
+  match @comparison {
+    :equal => found == @value
+    :not_equal => found.less(@value) or @value.less(found)
+    :less => found.less(@value)
+    :at_most => found.less(@value) or found == @value
+    :greater => @value.less(found)
+    :at_least => @value.less(found) or found == @value
+    :starts_with => @value.size <= found.size and found[..@value.size] == @value
+  }
+}
+
+pub spec fn Filter.is_met_by(self, row: Row) -> Bool {
+  every condition in @conditions { condition.is_met_by(row.value(condition.column)) }
+}
+
 pub fn Condition.holds_for(self, found: [u8]) -> Bool {
+  claim result == @is_met_by(found)
+
   match @comparison {
     :equal => found == @value
     :not_equal => found != @value
@@ -37,8 +58,19 @@ pub fn Filter.matches(self, row: [u8]) -> Bool {
   @conditions.all(condition => condition.holds_for(rows.value(row, condition.column)))
 }
 
+// Whether a value meets those of a column's conditions that an index can help with.
+pub spec fn Filter.allows(self, column: Size, found: [u8]) -> Bool {
+  every it in @conditions {
+    it.column != column or it.comparison is :not_equal or it.is_met_by(found)
+  }
+}
+
 // The values from `low` up to, but not including, `high`.
 pub data Range { low: List<u8> = [], high: List<u8>? = none }
+
+pub spec fn Range.has(self, value: [u8]) -> Bool {
+  not value.less(@low) and if @high is some(high) { value.less(high) } else { true }
+}
 
 pub fn Range.ends_after(self, value: [u8]) -> Bool {
   high = @high else return true
@@ -47,6 +79,15 @@ pub fn Range.ends_after(self, value: [u8]) -> Bool {
 
 // Returns exactly the values that meet the condition, if they're a range.
 fn Condition.range(self) -> Range? {
+  claim (result is none) == (@comparison is :not_equal)
+  claim if result is some(range) {
+    every found: List<u8> { range.has(found) == @is_met_by(found) }
+  }
+
+  prove every found: List<u8> { found.less(@value + [0]) == not @value.less(found) } by {
+    next_value(@value, found)
+  }
+
   next = @value + [0]
   match @comparison {
     :not_equal => none
@@ -56,7 +97,21 @@ fn Condition.range(self) -> Range? {
     :greater => Range { low: next }
     :at_least => Range { low: @value }
     :starts_with => {
-      last = @value.find_last_where(byte => byte < 0xff) else return Range { low: @value }
+      last = @value.find_last_where(byte => byte < 0xff) else {
+        prove every found: List<u8> { @is_met_by(found) == not found.less(@value) } by {
+          last_prefix(@value, found)
+        }
+
+        return Range { low: @value }
+      }
+
+      prove every found: List<u8> {
+        @is_met_by(found)
+          == (not found.less(@value) and found.less(@value[..last] + [@value[last] + 1]))
+      } by {
+        next_prefix(@value, last, found)
+      }
+
       Range { low: @value, high: concat([@value[..last], [@value[last] + 1]]) }
     }
   }
@@ -64,12 +119,20 @@ fn Condition.range(self) -> Range? {
 
 // The range that the conditions leave a column, or none if an index on it would be no help.
 pub fn Filter.range_of(self, column: Size) -> Range? {
+  claim if result is some(range) {
+    every found: List<u8> { range.has(found) == @allows(column, found) }
+  }
+
   ranges = @conditions.filter_map(it => if it.column == column { it.range() } else { none })
   Range { low: try ranges.map(it => it.low).max(), high: ranges.filter_map(it => it.high).min() }
 }
 
 // The conditions that are left to test, for a row that's in the column's range.
 pub fn Filter.apart_from_range(self, column: Size) -> Filter {
+  claim every row: Row {
+    @is_met_by(row) == (result.is_met_by(row) and @allows(column, row.value(column)))
+  }
+
   Filter {
     conditions: @conditions.filter(it => it.column != column or it.comparison is :not_equal),
   }
@@ -101,8 +164,22 @@ pub data BadCondition { condition: Text, mistake: Mistake }
 
 pub fn BadCondition.message(self) -> Text { "{@condition}: {@mistake.message}" }
 
+// The text is the column's name, the comparison's symbol, and then the value.
+spec fn is_spelled(condition: Condition, columns: [Column], text: [u8]) -> Bool {
+  column = columns.get(condition.column) else return false
+  start = column.name.bytes + condition.comparison.symbol.bytes
+  if not start.is_prefix_of(text) { return false }
+  value = text[start.size..]
+  match column.kind {
+    :text => condition.value == value
+    :int => parsed_int(value) is some(number) and rows.is_stored_as(number, condition.value)
+  }
+}
+
 // Reads a condition such as "size>=100". Everything after the symbol is the value, as it is.
 fn parse_condition(columns: [Column], text: [u8]) -> Condition {
+  claim if succeeds { is_spelled(result, columns, text) }
+
   name = text[..rows.name_size(text)]
   rest = text[name.size..]
   comparison = Comparison.all.first_where(candidate => rest.starts_with(candidate.symbol))
@@ -122,8 +199,16 @@ fn parse_condition(columns: [Column], text: [u8]) -> Condition {
 }
 
 pub fn parse(columns: [Column], texts: [List<u8>]) -> Filter {
+  claim if succeeds {
+    result.conditions.size == texts.size
+      and every at, text in texts { is_spelled(result.conditions[at], columns, text) }
+  }
+
   var conditions = List<Condition>()
-  for text in texts {
+  for done, text in texts {
+    invariant conditions.size == done
+      and every at in 0..done { is_spelled(conditions[at], columns, texts[at]) }
+
     condition = parse_condition(columns, text) catch mistake {
       fail BadCondition { condition: text.utf8_lossy(), mistake }
     }

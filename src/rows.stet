@@ -9,6 +9,13 @@ pub data Column { name: Text, kind: Kind }
 
 pub Column is Bytes
 
+// A row, as claims speak of it.
+pub data Row { values: List<List<u8>> }
+
+pub spec fn Row.value(self, column: Int) -> [u8] {
+  if 0 <= column < @values.size { @values[column] } else { [] }
+}
+
 // Flipping this puts the negative numbers first.
 const sign_bit: u64 = 1 << 63
 
@@ -16,7 +23,23 @@ pub fn sortable(number: Int) -> u64 { u64.wrap(number) ^ sign_bit }
 
 pub fn from_sortable(stored: u64) -> Int { Int.wrap(stored ^ sign_bit) }
 
-pub fn int_value(number: Int) -> [u8; 8] { sortable(number).be_bytes() }
+pub spec fn is_stored_as(number: Int, value: [u8]) -> Bool {
+  value.size == 8 and big_endian(value) == number + (1 << 63)
+}
+
+pub fn int_value(number: Int) -> [u8; 8] {
+  claim is_stored_as(number, result)
+
+  sortable(number).be_bytes()
+}
+
+// A condition on a number compares it as a number.
+pub proof fn numbers_keep_their_order(a: Int, stored_a: [u8], b: Int, stored_b: [u8]) {
+  require is_stored_as(a, stored_a), is_stored_as(b, stored_b)
+  claim stored_a.less(stored_b) == (a < b) and (stored_a == stored_b) == (a == b)
+
+  big_endian_order(stored_a, stored_b)
+}
 
 pub fn int_of(value: [u8]) -> Int { from_sortable(value.load_be64(0)) }
 
