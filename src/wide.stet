@@ -18,6 +18,8 @@ pub inline fn copy_bytes(source: [u8], from: Int, edit target: [u8], to: Int, si
 
 // A mask of the lowest `count` bits, or of all of them if that's 64 or more.
 pub inline fn low_bits(count: Int) -> u64 {
+  claim every bit in 0..64 { has_bit(result, bit) == (bit < count) }
+
   if count >= 64 { u64.max_value() } else { (u64(1) << count) - 1 }
 }
 
