@@ -111,7 +111,10 @@ fn check_index(database: Database, run: Size, leaves: [Leaf], keys: [List<u8>], 
   var found = slots.visible.emptied(), previous = List<u8>()
   each_page(database.pager.file, leaves, (summary, page) => leaf.each_cell(page, cell => {
     entries = Bucket.new(cell)
-    if entries.low.less(previous) { fail Inconsistent { problem: "{name} is out of order" } }
+    if entries.low.less(previous) or not entries.is_sorted() {
+      fail Inconsistent { problem: "{name} is out of order" }
+    }
+
     previous = entries.high
     for at, slot in entries.all_slots() {
       if slot >= keys.size { fail mismatch }
@@ -121,9 +124,9 @@ fn check_index(database: Database, run: Size, leaves: [Leaf], keys: [List<u8>], 
       }
 
       key = keys[slot]
-      (first, end) = entries.around(key, database.pager.file.page_size)
+      is_in_place = entries.is_in_place(at, key, database.pager.file.page_size)
       is_in_leaf = not key.less(summary.low) and not summary.high.less(key)
-      if found.has(slot) or not is_in_leaf or at < first or at >= end { fail mismatch }
+      if found.has(slot) or not is_in_leaf or not is_in_place { fail mismatch }
       found.add(slot)
     }
   }))

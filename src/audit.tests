@@ -72,3 +72,20 @@ test "each kind of inconsistency is found" {
   expect problem_with_head((edit it) => it.set_leaves(1, it.leaves(1).reversed()))
     == "index id is out of order"
 }
+
+// Gives an entry in the first bucket of the index on ids another code, and a checksum to match.
+fn problem_with_code(from_end: Int, code: u8) -> Text {
+  problem_after((edit it) => {
+    pager = it.pager
+    var meter = Meter.unlimited(), page = List<u8>()
+    first = it.inventory.segments[0].read_head(pager.file, edit meter).leaves(1)[0].page
+    pager.file.read([first], edit page)
+    page[leaf.header_size + page.load_le16(leaf.header_size) - from_end] = code
+    pager.file.write([first], edit page)
+  })
+}
+
+test "a code that would mislead a search is found" {
+  expect problem_with_code(1, 255) == "index id doesn't match the table"
+  expect problem_with_code(2, 255) == "index id is out of order"
+}

@@ -17,7 +17,7 @@ import ./leaf { Packer }
 import ./ordering { Sorter }
 import ./wide
 
-part bucket_writing
+part bucket_writing, bucket_searching, proofs/bucket
 
 const header_size = 8
 const mask_size = 10
@@ -29,10 +29,28 @@ const slots_per_mask = ordering.least_folder / 2
 // Short keys keep an index small, however long the values are.
 fn max_key_size(page_size: Size) -> Size { page_size / 16 }
 
-pub fn key_of(value: [u8], page_size: Size) -> [u8] { value.first_items(max_key_size(page_size)) }
+pub spec fn key_for(value: [u8], page_size: Size) -> [u8] {
+  value[..min(value.size, page_size / 16)]
+}
+
+pub spec fn is_between(key: [u8], low: [u8], high: [u8]) -> Bool {
+  not key.less(low) and not high.less(key)
+}
+
+pub fn key_of(value: [u8], page_size: Size) -> [u8] {
+  claim result == key_for(value, page_size)
+
+  value.first_items(max_key_size(page_size))
+}
 
 // Whether the keys from `low` through `high` could belong to a value in the range.
 pub fn may_overlap(low: [u8], high: [u8], range: Range, page_size: Size) -> Bool {
+  claim every value: List<u8> {
+    if range.has(value) and is_between(key_for(value, page_size), low, high) { result }
+  } by {
+    keys_keep_order(range.low, value, page_size)
+  }
+
   not high.less(key_of(range.low, page_size)) and range.ends_after(low)
 }
 
@@ -56,12 +74,80 @@ fn Scale.new(low: [u8], high: [u8], page_size: Size) -> Scale {
 
 inline fn Scale.code(self, bytes: u64) -> u8 { u8(((bytes & @key_mask) - @least) >> @shift) }
 
+spec fn exact_code(key: [u8], low: [u8], high: [u8], page_size: Size) -> Int {
+  opaque
+  depth = low.common_prefix(high).size
+  if key.size < depth or window(high, depth) < window(low, depth) { return 0 }
+  scale = Scale.new(low, high, page_size)
+  (Int(window(key, depth) & scale.key_mask) - scale.least) >> scale.shift
+}
+
+// The code for a key that's from `low` through `high`.
+fn code_of(key: [u8], low: [u8], high: [u8], page_size: Size) -> u8 {
+  claim result == exact_code(key, low, high, page_size)
+
+  scale = Scale.new(low, high, page_size)
+  scale.code(window(key, scale.depth))
+}
+
 pub type Bucket {
   pub readonly low: [u8],
   pub readonly high: [u8],
   slots: [u8],
   codes: [u8],
   masks: [u8],
+}
+  claim @masks.is_empty() or (@slots.is_empty() and @codes.is_empty())
+
+spec fn Bucket.slot_at(self, at: Int) -> Int {
+  if 0 <= at < @slots.size / 2 { Int(@slots.load_le16(2 * at)) } else { -1 }
+}
+
+spec fn Bucket.is_in_mask(self, at: Int, slot: Int) -> Bool {
+  0 <= at < @mask_count() and has_bit(@mask(at).1, slot - 64 * Int(@mask(at).0))
+}
+
+pub spec fn Bucket.has(self, slot: Int) -> Bool {
+  (any at in 0..@slots.size / 2 { @slot_at(at) == slot })
+    or any at in 0..@mask_count() { @is_in_mask(at, slot) }
+}
+
+// Whether the slot's entry, if it has one here, is where a row with this value belongs.
+pub spec fn Bucket.agrees(self, slot: Int, value: [u8], page_size: Size) -> Bool {
+  (every at in 0..@slots.size / 2 { @slot_at(at) != slot or @is_filed(at, value, page_size) })
+    and every at in 0..@mask_count() { not @is_in_mask(at, slot) or @is_filed(0, value, page_size) }
+}
+
+// Whether a row with this value belongs at this place among the entries.
+spec fn Bucket.is_filed(self, at: Int, value: [u8], page_size: Size) -> Bool {
+  opaque
+  key = key_for(value, page_size)
+  @has_sorted_codes()
+    and is_between(key, @low, @high)
+    and (@codes.is_empty()
+      or (0 <= at < @codes.size and @codes[at] == exact_code(key, @low, @high, page_size)))
+}
+
+spec fn Bucket.has_sorted_codes(self) -> Bool {
+  @codes.is_empty()
+    or (@codes.size == @slots.size / 2 and every j in 0..@codes.size {
+      every i in 0..j { @codes[i] <= @codes[j] }
+    })
+}
+
+// These two are how `purge check` tests that each entry is filed properly.
+pub fn Bucket.is_sorted(self) -> Bool {
+  claim result == @has_sorted_codes()
+
+  @codes.is_empty() or (@codes.size == @slots.size / 2 and @codes.is_sorted())
+}
+
+pub fn Bucket.is_in_place(self, at: Size, value: [u8], page_size: Size) -> Bool {
+  claim if @has_sorted_codes() { result == @is_filed(at, value, page_size) }
+
+  key = key_of(value, page_size)
+  if key.less(@low) or @high.less(key) { return false }
+  @codes.is_empty() or @codes.get(at) == code_of(key, @low, @high, page_size)
 }
 
 pub inline fn Bucket.new(cell: [u8]) -> Bucket {
@@ -82,8 +168,15 @@ pub inline fn Bucket.new(cell: [u8]) -> Bucket {
 
 inline fn Bucket.listed_slot(self, at: Int) -> u16 { @slots.load_le16(2 * at) }
 
+inline fn Bucket.mask_count(self) -> Int { @masks.size / mask_size }
+
+// A word's number, and its bits.
+inline fn Bucket.mask(self, at: Int) -> (u16, u64) {
+  (@masks.load_le16(mask_size * at), @masks.load_le64(mask_size * at + 2))
+}
+
 inline fn Bucket.each_mask(self, visit: fn(u16, u64)) {
-  for at in 0..@masks.size by mask_size { visit(@masks.load_le16(at), @masks.load_le64(at + 2)) }
+  for at in 0..@mask_count() { visit(@mask(at).0, @mask(at).1) }
 }
 
 inline fn store_mask(edit body: [u8], at: Int, word: u16, bits: u64) {
@@ -95,56 +188,6 @@ pub fn Bucket.all_slots(self) -> List<Size> {
   var found: List<Size> = List.filled_by(@slots.size / 2, at => Int(@listed_slot(at)))
   @each_mask((word, bits) => wide.each_bit(bits, bit => found.push(64 * Int(word) + bit)))
   found
-}
-
-inline fn Bucket.count(self) -> Int {
-  var count = @slots.size / 2
-  @each_mask((_, bits) => count += bits.count_ones())
-  count
-}
-
-// Returns where the entries that may have this value begin and end. Those before are less, and
-// those after are greater.
-pub fn Bucket.around(self, value: [u8], page_size: Size) -> (Int, Int) {
-  key = key_of(value, page_size)
-  if key.less(@low) { return (0, 0) }
-  if @high.less(key) { return (@count(), @count()) }
-  if @codes.is_empty() { return (0, @count()) }
-  scale = Scale.new(@low, @high, page_size)
-  code = scale.code(window(key, scale.depth))
-  (@codes.partition_point(it => it < code), @codes.partition_point(it => it <= code))
-}
-
-// Like `around`, but those after may also be equal, which leaves fewer in doubt.
-fn Bucket.split(self, bound: [u8], page_size: Size) -> (Int, Int) {
-  if @low.less(bound) { @around(bound, page_size) } else { (0, 0) }
-}
-
-// Adds the slots whose values are in the range to `certain`, and those that may be to `doubtful`.
-pub simd fn Bucket.search(
-  self,
-  range: Range,
-  page_size: Size,
-  edit certain: Bitmap,
-  edit doubtful: Bitmap,
-) {
-  (first, first_certain) = @split(range.low, page_size)
-  (end_certain, end) = if range.high is some(high) {
-    @split(high, page_size)
-  } else {
-    (@count(), @count())
-  }
-
-  if first >= end { return }
-  if not @masks.is_empty() {
-    edit found = if first_certain < end_certain { certain } else { doubtful }
-    @each_mask((word, bits) => found.add_bits(64 * Int(word), bits))
-    return
-  }
-
-  for at in first..min(first_certain, end) { doubtful.add(@listed_slot(at)) }
-  for at in first_certain..end_certain { certain.add(@listed_slot(at)) }
-  for at in max(first, end_certain)..end { doubtful.add(@listed_slot(at)) }
 }
 
 fn keep(edit packer: Packer, size: Int, count: Int, low: [u8], high: [u8]) {
