@@ -10,7 +10,7 @@ import masks
 import ./batch { Batch }
 import ./filter { Condition, Filter }
 import ./leaf { Packer }
-import ./rows { Column, Kind }
+import ./rows { Column, Kind, Place }
 import ./texts { Texts }
 import ./tsv
 import ./wide { each_bit }
@@ -26,6 +26,15 @@ const needs_escapes: u8 = 0x80
 pub fn first_slot(block: [u8]) -> Int { block.load_le16(2) }
 
 pub fn present(block: [u8]) -> u64 { block.load_le64(4) }
+
+// A slot's bit in a block's masks. It's not from 0 to 63 if the slot is outside the block.
+pub spec fn bit_for(block: [u8], slot: Int) -> Int {
+  if block.size < 4 { -1 } else { slot - first_slot(block) }
+}
+
+pub spec fn has_slot(block: [u8], slot: Int) -> Bool {
+  block.size >= header_size and has_bit(present(block), bit_for(block, slot))
+}
 
 // How many of a block's rows come before the one with this bit.
 inline fn rank(all: u64, bit: Int) -> Int { (all & wide.low_bits(bit)).count_ones() }
@@ -105,6 +114,40 @@ inline fn Reader.locate_columns(edit self, block: [u8]) {
   }
 }
 
+inline fn Reader.begin(edit self, block: [u8]) {
+  @locate_columns(block)
+  wide.make_room(edit @value, block.load_le16(0))
+}
+
+// Decodes one value of the block that has been begun into `value`, and returns its size.
+inline fn Reader.read_value(edit self, block: [u8], column: Int, bit: Int) -> Int {
+  row = rank(present(block), bit)
+  var size = 0
+  match @columns[column] {
+    :numbers(numbers) => {
+      @value.store_be64(0, numbers.get(block, row))
+      size = 8
+    }
+    :texts(texts) => texts.each_part(block, row, span => {
+      wide.copy_bytes(block, span.start, edit @value, size, span.size)
+      size += span.size
+    })
+  }
+
+  size
+}
+
+// Each value that has been decoded for the place's slot was its row's.
+pub spec fn values_agree(place: Place) -> Bool {
+  every Reader.read_value(reader, block, column, bit) returned size {
+    if place.row is some(row) and bit == bit_for(block, place.slot) {
+      0 <= size <= reader.value.size and reader.value[..size] == row.value(column)
+    } else {
+      true
+    }
+  }
+}
+
 // Visits the wanted rows' slots, with their values in one column.
 pub inline fn Reader.each_value<E>(
   edit self,
@@ -113,35 +156,81 @@ pub inline fn Reader.each_value<E>(
   column: Int,
   visit: fn(Int, [u8]) fails E,
 ) {
-  all = present(block)
-  if (wanted & all) == 0 { return }
-  @locate_columns(block)
-  wide.make_room(edit @value, block.load_le16(0))
-  each_bit(wanted & all, bit => {
-    var size = 0
-    match @columns[column] {
-      :numbers(numbers) => {
-        @value.store_be64(0, numbers.get(block, rank(all, bit)))
-        size = 8
-      }
-      :texts(texts) => texts.each_part(block, rank(all, bit), span => {
-        wide.copy_bytes(block, span.start, edit @value, size, span.size)
-        size += span.size
-      })
-    }
-
+  if (wanted & present(block)) == 0 { return }
+  @begin(block)
+  each_bit(wanted & present(block), bit => {
+    size = @read_value(block, column, bit)
     visit(first_slot(block) + bit, @value[..size])
   })
 }
 
 // Returns those of the wanted rows that match.
 pub simd fn Reader.matching(edit self, block: [u8], wanted: u64, filter: Filter) -> u64 {
+  claim every bit in 0..64 {
+    not has_bit(result, bit) or (has_bit(wanted, bit) and has_bit(present(block), bit))
+  }
+
+  claim every place: Place {
+    bit = bit_for(block, place.slot)
+    if values_agree(place)
+        and place.row is some(row)
+        and has_bit(wanted, bit)
+        and has_slot(block, place.slot) {
+      has_bit(result, bit) == filter.is_met_by(row)
+    }
+  }
+
   var matches = wanted & present(block)
-  for condition in filter.conditions {
-    candidates = replace(edit matches, 0)
-    @each_value(block, candidates, condition.column, (slot, value) => {
-      matches |= u64(condition.holds_for(value)) << (slot - first_slot(block))
-    })
+  if matches == 0 { return 0 }
+  @begin(block)
+  for done, condition in filter.conditions {
+    invariant every bit in 0..64 {
+      not has_bit(matches, bit) or (has_bit(wanted, bit) and has_bit(present(block), bit))
+    }
+
+    invariant every place: Place {
+      bit = bit_for(block, place.slot)
+      if values_agree(place)
+          and place.row is some(row)
+          and has_bit(wanted, bit)
+          and has_slot(block, place.slot) {
+        has_bit(matches, bit)
+          == every it in filter.conditions[..done] { it.is_met_by(row.value(it.column)) }
+      }
+    }
+
+    matches = @meeting(block, matches, condition)
+  }
+
+  matches
+}
+
+inline fn Reader.meeting(edit self, block: [u8], wanted: u64, condition: Condition) -> u64 {
+  claim every bit in 0..64 { not has_bit(result, bit) or has_bit(wanted, bit) }
+  claim every place: Place {
+    bit = bit_for(block, place.slot)
+    if values_agree(place) and place.row is some(row) and has_bit(wanted, bit) {
+      has_bit(result, bit) == condition.is_met_by(row.value(condition.column))
+    }
+  }
+
+  var left = wanted, matches: u64 = 0
+  while left != 0 {
+    invariant (left & matches) == 0 and ((left | matches) & ~wanted) == 0
+    invariant every place: Place {
+      bit = bit_for(block, place.slot)
+      if values_agree(place)
+          and place.row is some(row)
+          and has_bit(wanted, bit)
+          and not has_bit(left, bit) {
+        has_bit(matches, bit) == condition.is_met_by(row.value(condition.column))
+      }
+    }
+
+    bit = left.trailing_zeros()
+    size = @read_value(block, condition.column, bit)
+    matches |= u64(condition.holds_for(@value[..size])) << bit
+    left &= left - 1
   }
 
   matches

@@ -16,6 +16,10 @@ pub spec fn Row.value(self, column: Int) -> [u8] {
   if 0 <= column < @values.size { @values[column] } else { [] }
 }
 
+// One of a segment's slots, and the row that's in it, if there is one. A claim about a search says
+// that it gets any such place right, as long as all that it read agrees about what's there.
+pub data Place { slot: Size, row: Row? }
+
 // Flipping this puts the negative numbers first.
 const sign_bit: u64 = 1 << 63
 
