@@ -4,8 +4,8 @@ import ./costs { Costs }
 import ./filter { Filter, Range }
 import ./layout { Layout }
 import ./leaf { Leaf }
+import ./lookup { is_in_reach }
 import ./pass { distinct_pages, is_worth_sorting }
-import ./search { is_in_reach }
 import ./segment { Head, Segment, table_run }
 import ./visit { cost_to_begin, cost_to_end }
 

@@ -21,13 +21,47 @@ pub data Leaf {
 
 pub Leaf is Bytes
 
+pub spec fn Leaf.covers(self, slot: Int) -> Bool { @first_slot <= slot < @end_slot }
+
+pub spec fn cell_starts(page: [u8]) -> [Int] { starts_from(page, header_size) }
+
+spec fn starts_from(page: [u8], at: Int) -> [Int] {
+  decreases max(page.size - at, 0)
+  claim every start in result { 0 <= start <= page.size }
+
+  if at < header_size or at + 2 > page.size or at >= page.load_le16(checksum_size) { return [] }
+  size = page.load_le16(at)
+  if size == 0 { [at] } else { [at] + starts_from(page, at + size) }
+}
+
+// Goes through the places in a page where its cells start.
+pub type Cells { page: [u8], at: Int = header_size }
+  claim @at >= header_size
+
+pub inline fn cells(page: [u8]) -> Cells { Cells { page } }
+
+pub spec fn Cells.remaining(self) -> [Int] { starts_from(@page, @at) }
+
+pub Cells is Iterator {
+  inline fn next(edit self) -> Int? {
+    claim if result is some(start) {
+      (old self).remaining() == [start] + @remaining()
+    } else {
+      (old self).remaining() == []
+    }
+
+    if @at >= @page.load_le16(checksum_size) { return none }
+    start = @at
+    size = @page.load_le16(start)
+    if size == 0 { panic("a cell's size includes itself") }
+    @at += size
+    start
+  }
+}
+
 // A cell is passed with all that follows it, so it has slack if the page has.
 pub inline fn each_cell<E>(page: [u8], visit: fn([u8]) fails E) {
-  var at = header_size
-  while at < page.load_le16(checksum_size) {
-    visit(page[at..])
-    at += page.load_le16(at)
-  }
+  for start in cells(page) { visit(page[start..]) }
 }
 
 // Fills leaves in memory. They get their page numbers when they're written.

@@ -9,8 +9,9 @@ import ./bucket
 import ./filter { Filter, Range }
 import ./layout { Layout }
 import ./leaf { Leaf, Packer }
+import ./lookup { is_in_reach }
 import ./page_file { PageFile, Pager }
-import ./search { is_in_reach, leaves_with }
+import ./search { leaves_with }
 import ./segment { Segment, each_page, table_run }
 import ./space { SharedSpace }
 import ./visit { Position, Visit, cost_to_begin, cost_to_end }

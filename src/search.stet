@@ -1,13 +1,13 @@
 // Finds the rows of a segment that match a filter.
 import ./bitmap { Bitmap }
 import ./block { Reader }
-import ./bucket { Bucket }
-import ./filter { Filter, Range }
+import ./filter { Filter }
 import ./layout { Layout }
 import ./leaf { Leaf }
+import ./lookup { Answer, for_filter }
 import ./meter { Meter }
 import ./page_file { PageFile }
-import ./segment { Head, each_cell, index_run, table_run }
+import ./segment { Head, table_run }
 
 // What the indexes say about a segment's slots. Those that are in neither set don't match.
 pub data Candidates {
@@ -18,10 +18,6 @@ pub data Candidates {
 
 pub fn leaves_with(leaves: [Leaf], slots: Bitmap) -> List<Leaf> {
   leaves.filter(it => slots.count_in(it.first_slot, it.end_slot) > 0)
-}
-
-pub fn is_in_reach(leaf: Leaf, range: Range, page_size: Size) -> Bool {
-  bucket.may_overlap(leaf.low, leaf.high, range, page_size)
 }
 
 // The indexes leave this much of a step's allowance, so that it can get on with the table.
@@ -40,7 +36,7 @@ pub fn narrow(
 ) -> (Candidates, List<Leaf>) {
   var candidates = Candidates { in_range: slots.emptied(), untested: filter, doubtful: slots }
   var table_leaves = head.leaves(table_run), is_first = true
-  for lookup in lookups(filter, head, layout) {
+  for lookup in for_filter(filter, head, layout) {
     cost = lookup.leaves.size
     if cost >= table_leaves.size
         or meter.allowance < 4 * cost
@@ -49,11 +45,7 @@ pub fn narrow(
     }
 
     meter.spend(cost)
-    var certain = slots.emptied(), possible = slots.emptied()
-    each_cell(file, lookup.leaves, cell => {
-      Bucket.new(cell).search(lookup.range, layout.page_size, edit certain, edit possible)
-    })
-
+    var Answer { certain, possible } = lookup.search(slots, file)
     possible.add_all(certain)
     slots.retain_all(possible)
     certain.retain_all(if is_first { slots } else { candidates.in_range })
@@ -69,20 +61,6 @@ pub fn narrow(
   }
 
   (candidates, if is_first { leaves_with(table_leaves, slots) } else { table_leaves })
-}
-
-data Lookup { column: Size, range: Range, leaves: List<Leaf> }
-
-fn lookups(filter: Filter, head: Head, layout: Layout) -> List<Lookup> {
-  var found = List<Lookup>()
-  for index, column in layout.indexed {
-    range = filter.range_of(column) else continue
-    leaves =
-      head.leaves(index_run(index)).into_filtered(it => is_in_reach(it, range, layout.page_size))
-    found.push(Lookup { column, range, leaves })
-  }
-
-  found.sorted_by(lookup => lookup.leaves.size)
 }
 
 // Removes and returns the slots that are known to match without reading their rows.

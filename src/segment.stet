@@ -32,7 +32,15 @@ pub type Head { runs: List<List<u8>> }
 
 Head is Bytes { is_saved = true }
 
+pub spec fn Head.run(self, run: Int) -> [Leaf] {
+  opaque
+  encoded = @runs.get(run) else return []
+  bytes.try_decode<List<Leaf>>(encoded) else []
+}
+
 pub fn Head.leaves(self, run: Size) -> List<Leaf> {
+  claim result == @run(run)
+
   bytes.try_decode<List<Leaf>>(@runs[run]) else panic("a head that's intact can be read")
 }
 
@@ -67,12 +75,21 @@ pub fn Segment.write_doomed(edit self, doomed: Bitmap, edit pager: Pager) {
 // This many pages at a time save on calls, and still fit in a core's cache.
 const pages_per_read = 8
 
-// This and `each_cell` leave the meter to their caller.
+// Returns where a leaf's page is in the buffer. Call it for each leaf in turn, with the same
+// buffer. This and the two after it leave the meter to their caller.
+pub fn read_ahead(file: PageFile, leaves: [Leaf], at: Size, edit buffer: List<u8>) -> Size {
+  if at % pages_per_read == 0 {
+    file.read(leaves[at..].first_items(pages_per_read).map(it => it.page), edit buffer)
+  }
+
+  at % pages_per_read * file.page_size
+}
+
 pub inline fn each_page<E>(file: PageFile, leaves: [Leaf], visit: fn(Leaf, [u8]) fails E) {
   var buffer = List<u8>()
-  for group in leaves.chunks(pages_per_read) {
-    file.read(group.map(it => it.page), edit buffer)
-    for at, summary in group { visit(summary, buffer[at * file.page_size..]) }
+  for at, summary in leaves {
+    start = read_ahead(file, leaves, at, edit buffer)
+    visit(summary, buffer[start..])
   }
 }
 
