@@ -1,7 +1,6 @@
 // A bulk delete, which runs as a series of steps. All of its state is saved after each one.
 import bytes { Bytes }
 import ./bitmap { Bitmap }
-import ./block { Reader }
 import ./census { Census }
 import ./cleanup { Cleanup }
 import ./filter { Filter }
@@ -11,7 +10,7 @@ import ./old_format { OldDeletion }
 import ./page_file { Pager }
 import ./schedule { Schedule }
 import ./search
-import ./segment { Segment, each_cell }
+import ./segment { Segment }
 import ./slots
 import ./visit { Position, cost_to_begin }
 
@@ -170,22 +169,13 @@ fn BulkDelete.mark_segment(
   head = segment.read_head(pager.file, edit pager.meter)
   var doomed = segment.read_doomed(pager.file, edit pager.meter)
   unmarked = Bitmap.starting_at(@marked.next, segment.slot_count)
-  var (candidates, leaves) =
-    search.narrow(@filter, unmarked, head, layout, pager.file, edit pager.meter)
-  doomed.add_all(candidates.take_settled())
-  leaves.retain(it => candidates.count_in(it) > 0)
 
-  // One page is kept for the set of doomed rows.
-  later_leaves = leaves.split_off(min(leaves.size, pager.meter.room() - 1))
-  pager.meter.spend(leaves.size)
-  var reader = Reader.new(layout.columns)
-  each_cell(pager.file, leaves, cell => {
-    doomed.add_bits(block.first_slot(cell), candidates.matches_in(cell, @filter, edit reader))
-  })
-
+  // The page that this leaves is for the set of doomed rows.
+  found = search.matches(@filter, unmarked, head, layout, pager.file, edit pager.meter)
+  doomed.add_all(found.slots)
   if doomed.count() > segment.doomed_count { segment.write_doomed(doomed, edit pager) }
-  if later_leaves.first() is some(next) {
-    @marked.next = next.first_slot
+  if found.next is some(next) {
+    @marked.next = next
     return false
   }
 

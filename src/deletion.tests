@@ -7,6 +7,7 @@ import ./costs { Costs }
 import ./database { Database, DeleteUnderWay }
 import ./fixtures { File, file, filter_of, ids_where, load, restart, sample_database }
 import ./meter { Meter }
+import ./segment { each_cell }
 
 with Fs, Disk, FileInfo, FileControl = FakeDisk.new()
 

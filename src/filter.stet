@@ -1,7 +1,7 @@
 // The conditions that choose rows for a query or a delete.
 import bytes { Bytes }
 import printf
-import ./rows { Column, Row }
+import ./rows { Column, Place, Row }
 
 part proofs/filter
 
@@ -38,6 +38,10 @@ pub spec fn Condition.is_met_by(self, found: [u8]) -> Bool {
 
 pub spec fn Filter.is_met_by(self, row: Row) -> Bool {
   every condition in @conditions { condition.is_met_by(row.value(condition.column)) }
+}
+
+pub spec fn Filter.chooses(self, place: Place) -> Bool {
+  place.row is some(row) and @is_met_by(row)
 }
 
 pub fn Condition.holds_for(self, found: [u8]) -> Bool {
@@ -129,6 +133,7 @@ pub fn Filter.range_of(self, column: Size) -> Range? {
 
 // The conditions that are left to test, for a row that's in the column's range.
 pub fn Filter.apart_from_range(self, column: Size) -> Filter {
+  claim every it in result.conditions { @conditions.has(it) }
   claim every row: Row {
     @is_met_by(row) == (result.is_met_by(row) and @allows(column, row.value(column)))
   }

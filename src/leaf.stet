@@ -23,6 +23,13 @@ pub Leaf is Bytes
 
 pub spec fn Leaf.covers(self, slot: Int) -> Bool { @first_slot <= slot < @end_slot }
 
+// A table's leaves are in the order of their slots, and don't overlap.
+pub spec fn are_in_order(leaves: [Leaf]) -> Bool {
+  every later in 0..leaves.size {
+    every at in 0..later { leaves[at].end_slot <= leaves[later].first_slot }
+  }
+}
+
 pub spec fn cell_starts(page: [u8]) -> [Int] { starts_from(page, header_size) }
 
 spec fn starts_from(page: [u8], at: Int) -> [Int] {

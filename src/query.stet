@@ -24,11 +24,10 @@ fn Query.visible_rows(self, segment: Segment) -> Size {
 }
 
 // An index that's yet to be cleaned may point to a hidden row that has left the table.
-fn Query.narrow(self, segment: Segment) -> (Candidates, List<Leaf>) {
+fn Query.visible_slots(self, segment: Segment) -> Bitmap {
   var meter = Meter.unlimited(), slots = Bitmap.starting_at(0, segment.slot_count)
   if @hides_doomed { slots.remove_all(segment.read_doomed(@file, edit meter)) }
-  head = segment.read_head(@file, edit meter)
-  search.narrow(@filter, slots, head, @layout, @file, edit meter)
+  slots
 }
 
 pub fn Query.count(self) -> Int {
@@ -38,14 +37,11 @@ pub fn Query.count(self) -> Int {
 
 fn Query.count_in(self, segment: Segment) -> Int {
   if @visible_rows(segment) == 0 { return 0 }
-  var (candidates, leaves) = @narrow(segment)
-  var count = candidates.take_settled().count(), reader = Reader.new(@layout.columns)
-  leaves.retain(it => candidates.count_in(it) > 0)
-  each_cell(@file, leaves, cell => {
-    count += candidates.matches_in(cell, @filter, edit reader).count_ones()
-  })
-
-  count
+  var meter = Meter.unlimited()
+  head = segment.read_head(@file, edit meter)
+  found = search.matches(@filter, @visible_slots(segment), head, @layout, @file, edit meter)
+  if found.next is not none { panic("a query has no allowance") }
+  found.slots.count()
 }
 
 // These bound a query's memory, since lines wait there for their turn to be written.
@@ -58,7 +54,10 @@ data Found { candidates: Candidates, jobs: List<List<Leaf>> }
 // Divides up the leaves that may have a match.
 fn Query.find_in(self, segment: Segment) -> Found? {
   if @visible_rows(segment) == 0 { return none }
-  (candidates, leaves) = @narrow(segment)
+  var meter = Meter.unlimited()
+  head = segment.read_head(@file, edit meter)
+  (candidates, leaves) =
+    search.narrow(@filter, @visible_slots(segment), head, @layout, @file, edit meter)
   var jobs = List<List<Leaf>>(), job = List<Leaf>(), bytes = 0
   for leaf in leaves {
     job.push(leaf)
