@@ -5,14 +5,16 @@ import ./census { Census }
 import ./cleanup { Cleanup }
 import ./filter { Filter }
 import ./inventory { Inventory }
-import ./layout { Layout }
 import ./old_format { OldDeletion }
 import ./page_file { Pager }
+import ./rows { Place }
 import ./schedule { Schedule }
-import ./search
+import ./search { Matches, is_stored }
 import ./segment { Segment }
 import ./slots
 import ./visit { Position, cost_to_begin }
+
+part marking
 
 pub type BulkDelete {
   pub readonly filter: Filter,
@@ -29,12 +31,22 @@ pub type BulkDelete {
   pub readonly steps: Size = 0,
   pub readonly pages_spent: Size = 0,
 }
+  // Its conditions never change, and only a conversion moves its limit.
+  claim every method { @filter == old @filter }
+  claim every method except [adopt_segments] { @end_segment == old @end_segment }
 
 pub BulkDelete is Bytes
 
 pub data TooFewPages { needed: Int }
 
 pub fn BulkDelete.new(inventory: Inventory, take filter: Filter, allowance: Size) -> BulkDelete {
+  claim if succeeds {
+    result.filter == filter
+      and result.end_segment == inventory.segments.size
+      and result.marked == Position {}
+      and not result.schedule.hides_rows()
+  }
+
   var deletion = BulkDelete {
     filter,
     allowance,
@@ -117,6 +129,15 @@ pub fn BulkDelete.set_allowance(edit self, inventory: Inventory, allowance: Size
 pub fn BulkDelete.step(edit self, edit inventory: Inventory, edit pager: Pager) {
   claim if succeeds { pager.meter.spent <= old @allowance }
 
+  // The rows disappear only when marking is complete, and none is doomed after that.
+  claim if succeeds and not (old @schedule).hides_rows() {
+    @schedule.hides_rows() == (@marked.segment >= @end_segment)
+  }
+
+  claim if (old @schedule).hides_rows() {
+    @schedule.hides_rows() and Segment.write_doomed never called
+  }
+
   needed = pages_for_a_step(largest_head(inventory))
   if @allowance < needed { fail TooFewPages { needed } }
 
@@ -136,51 +157,6 @@ pub fn BulkDelete.step(edit self, edit inventory: Inventory, edit pager: Pager) 
 
   @steps += 1
   @pages_spent += pager.meter.spent
-}
-
-fn BulkDelete.mark(edit self, edit inventory: Inventory, edit pager: Pager) {
-  // Only a row that was there when the delete began is ever doomed.
-  claim inventory.segments.size == old inventory.segments.size
-  claim every at in old @end_segment..inventory.segments.size {
-    inventory.segments[at] == (old inventory).segments[at]
-  }
-
-  while @marked.segment < @end_segment {
-    number = @marked.segment
-    if not @mark_segment(edit inventory.segments[number], inventory.layout, edit pager) { return }
-    @examined_rows += inventory.segments[number].row_count
-    @marked = Position { segment: number + 1 }
-  }
-
-  // The rows all disappear when this step commits.
-  @schedule.finish_marking(@census.doomed)
-  inventory.row_count -= @census.doomed
-}
-
-// Works while the pager has room, and returns true once the whole segment is marked.
-fn BulkDelete.mark_segment(
-  edit self,
-  edit segment: Segment,
-  layout: Layout,
-  edit pager: Pager,
-) -> Bool {
-  if segment.row_count == 0 { return true }
-  if not pager.has_room(cost_to_begin(segment) + search.spare_pages) { return false }
-  head = segment.read_head(pager.file, edit pager.meter)
-  var doomed = segment.read_doomed(pager.file, edit pager.meter)
-  unmarked = Bitmap.starting_at(@marked.next, segment.slot_count)
-
-  // The page that this leaves is for the set of doomed rows.
-  found = search.matches(@filter, unmarked, head, layout, pager.file, edit pager.meter)
-  doomed.add_all(found.slots)
-  if doomed.count() > segment.doomed_count { segment.write_doomed(doomed, edit pager) }
-  if found.next is some(next) {
-    @marked.next = next
-    return false
-  }
-
-  @census.add_segment(segment, head, doomed, @filter, layout)
-  true
 }
 
 fn BulkDelete.clean(edit self, edit inventory: Inventory, edit pager: Pager) {

@@ -68,6 +68,8 @@ pub fn Segment.read_doomed(self, file: PageFile, edit meter: Meter) -> Bitmap {
 }
 
 pub fn Segment.write_doomed(edit self, doomed: Bitmap, edit pager: Pager) {
+  claim if succeeds { @doomed_count == doomed.size() }
+
   pager.replace_blob(edit @doomed, doomed.bytes())
   @doomed_count = doomed.count()
 }

@@ -1,0 +1,107 @@
+// The first phase of a delete, which saves the set of doomed rows a segment at a time.
+part of deletion
+
+fn BulkDelete.mark(edit self, edit inventory: Inventory, edit pager: Pager) {
+  proved require @schedule.phase is :marking
+
+  // Only a row that was there when the delete began is ever doomed.
+  claim inventory.segments.size == old inventory.segments.size
+  claim every at in old @end_segment..inventory.segments.size {
+    inventory.segments[at] == (old inventory).segments[at]
+  }
+
+  // It goes on from where the last step stopped, and begins each later segment at its first slot.
+  claim before BulkDelete.mark_segment(it) { it.marked == old @marked or it.marked.next == 0 }
+  claim @marked.segment >= old @marked.segment
+  claim if succeeds {
+    every number in old @marked.segment..@marked.segment { is_fully_marked(number) }
+  }
+
+  // The rows disappear once every segment is marked, and no sooner.
+  claim if succeeds { @schedule.hides_rows() == (@marked.segment >= @end_segment) }
+
+  while @marked.segment < @end_segment {
+    invariant @marked == old @marked or @marked.next == 0
+    invariant every number in old @marked.segment..@marked.segment { is_fully_marked(number) }
+
+    number = @marked.segment
+    if not @mark_segment(edit inventory, edit pager) { return }
+    @examined_rows += inventory.segments[number].row_count
+    @marked = Position { segment: number + 1 }
+  }
+
+  // The rows all disappear when this step commits.
+  @schedule.finish_marking(@census.doomed)
+  inventory.row_count -= @census.doomed
+}
+
+spec fn is_fully_marked(number: Int) -> Bool {
+  any BulkDelete.mark_segment(it) returned true { it.marked.segment == number }
+}
+
+// Works while the pager has room, and returns true once the whole of the current segment is marked.
+fn BulkDelete.mark_segment(edit self, edit inventory: Inventory, edit pager: Pager) -> Bool {
+  spec number = old @marked.segment
+  claim @marked.segment == number and @schedule == old @schedule
+  claim inventory.segments.size == old inventory.segments.size
+  claim every at, it in inventory.segments { at == number or it == (old inventory).segments[at] }
+  claim before Segment.read_head(it) { (old inventory).segments.get(number) == it }
+  claim before Segment.read_doomed(it) { (old inventory).segments.get(number) == it }
+
+  // A slot is doomed only if its row meets the conditions, and one that's doomed stays so.
+  claim before Segment.write_doomed(_, saved) {
+    last Segment.read_head returned head
+      and last Segment.read_doomed returned was
+      and every place: Place {
+        if was.contains(place.slot) {
+          saved.contains(place.slot)
+        } else if saved.contains(place.slot) and is_stored(place, head, old inventory.layout) {
+          (old @filter).chooses(place)
+        } else {
+          true
+        }
+      }
+  }
+
+  // Every row that meets them is doomed, in the slots that it has got past.
+  claim if succeeds and (old inventory).segments[number].row_count > 0 {
+    every place: Place {
+      is_passed = old @marked.next <= place.slot < (old inventory).segments[number].slot_count
+        and (result or place.slot < @marked.next)
+      not is_passed
+        or not @filter.chooses(place)
+        or (last Segment.read_head returned head
+          and (is_saved(place.slot) or not is_stored(place, head, inventory.layout)))
+    }
+  }
+
+  layout = inventory.layout
+  edit segment = inventory.segments[@marked.segment]
+  if segment.row_count == 0 { return true }
+  if not pager.has_room(cost_to_begin(segment) + search.spare_pages) { return false }
+  head = segment.read_head(pager.file, edit pager.meter)
+  saved = segment.read_doomed(pager.file, edit pager.meter)
+  unmarked = Bitmap.starting_at(@marked.next, segment.slot_count)
+
+  // The page that this leaves is for the set of doomed rows.
+  Matches { slots: matched, next } =
+    search.matches(@filter, unmarked, head, layout, pager.file, edit pager.meter)
+  var doomed = copy saved
+  doomed.add_all(matched)
+  if doomed != saved { segment.write_doomed(doomed, edit pager) }
+  if next is some(slot) {
+    @marked.next = slot
+    return false
+  }
+
+  @census.add_segment(segment, head, doomed, @filter, layout)
+  true
+}
+
+// Whether the slot is in the set that has been written, or if none has, in the one that was read.
+spec fn is_saved(slot: Int) -> Bool {
+  (last Segment.write_doomed(_, saved) returned _ and saved.contains(slot))
+    or (Segment.write_doomed never called
+      and last Segment.read_doomed returned was
+      and was.contains(slot))
+}
