@@ -9,6 +9,13 @@ pub fn Lines.text(self) -> [u8] { @bytes[..@size] }
 const max_number_size = 20
 
 pub simd fn Reader.print(edit self, block: [u8], wanted: u64, edit lines: Lines) {
+  // It prints no row but those that are wanted.
+  claim before print_row(_, _, row) {
+    any bit in 0..64 {
+      has_bit(wanted, bit) and has_bit(present(block), bit) and row == rank(present(block), bit)
+    }
+  }
+
   all = present(block)
   if (wanted & all) == 0 { return }
   @locate_columns(block)

@@ -46,6 +46,10 @@ pub fn Database.load(edit self, take source: Input) -> Size {
 }
 
 fn Database.query(self, filter: Filter) -> Query {
+  // A query skips the doomed rows from the moment that marking is complete, and not before.
+  claim result.hides_doomed == (@deletion is some(it) and it.schedule.phase is not :marking)
+  claim result.segments == @inventory.segments and result.filter == filter
+
   Query {
     filter,
     layout: @inventory.layout,
