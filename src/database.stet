@@ -30,6 +30,20 @@ pub fn Database.free_slots(self) -> Int {
 
 // Returns how many rows it added.
 pub fn Database.load(edit self, take source: Input) -> Size {
+  // No slot is reused before it's released.
+  claim @inventory.segments.size >= old @inventory.segments.size
+  claim every number, it in old @inventory.segments {
+    it.doomed_count == 0 or @inventory.segments[number] == it
+  }
+
+  // Rows that are loaded during a delete land past its limit, so they aren't its to take.
+  claim identical(@deletion, old @deletion)
+  claim if @deletion is some(running) and running.schedule.phase is not :finished {
+    every number, it in old @inventory.segments {
+      number >= running.end_segment or @inventory.segments[number] == it
+    }
+  }
+
   // A delete tells the rows that were loaded after it began by their segments, so those have to be
   // new.
   first_refillable = if @deletion is some(it) and not it.is_finished() { it.end_segment } else { 0 }
@@ -70,6 +84,14 @@ pub fn Database.print(self, filter: Filter, write: concurrent fn([u8]) fails io.
 }
 
 pub fn Database.begin_delete(edit self, take filter: Filter, allowance: Size) {
+  // Its limit is the end of the segments that there are now, and it never replaces a running
+  // delete.
+  claim if succeeds {
+    @deletion is some(it) and it.filter == filter and it.end_segment == @inventory.segments.size
+  }
+
+  claim if (old self).is_deleting() { fails DeleteUnderWay and identical(@deletion, old @deletion) }
+
   if @is_deleting() { fail DeleteUnderWay {} }
   @deletion = BulkDelete.new(@inventory, filter, allowance)
   @deletes_begun += 1

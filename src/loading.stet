@@ -18,24 +18,44 @@ fn is_sparse(segment: Segment, layout: Layout) -> Bool {
     and 4 * segment.row_count * segment.line_size < layout.segment_text_size()
 }
 
-data Job { share: Share, may_have_mark: Bool, refills: Size? }
+// Returns the numbers of the segments to refill. The first job takes the first, and so on.
+fn to_refill(segments: [Segment], first_refillable: Size, layout: Layout) -> List<Size> {
+  claim every number in result { may_refill(segments, first_refillable, number) }
 
-type Jobs { shares: Shares, sparse: List<Size>, may_have_mark: Bool }
+  var numbers = List<Size>()
+  for number in first_refillable..segments.size {
+    if segments[number].doomed_count == 0 and is_sparse(segments[number], layout) {
+      numbers.push(number)
+    }
+  }
+
+  numbers
+}
+
+spec fn may_refill(segments: [Segment], first_refillable: Size, number: Int) -> Bool {
+  first_refillable <= number < segments.size and segments[number].doomed_count == 0
+}
+
+// A segment whose rows a job may give new slots.
+type Refill { segment: Segment }
+  // An index may still point to a slot that hasn't been released.
+  claim @segment.doomed_count == 0
+
+data Job { share: Share, may_have_mark: Bool, refill: Refill? }
+
+// The next job's refill is the last.
+type Jobs { shares: Shares, refills: List<Refill>, may_have_mark: Bool }
 
 fn Jobs.next(edit self) -> Job? {
   share = try @shares.next()
-  Job { share, may_have_mark: replace(edit @may_have_mark, false), refills: @sparse.pop() }
+  Job { share, may_have_mark: replace(edit @may_have_mark, false), refill: @refills.pop() }
 }
 
 // What a job has made. Its lines are counted from the start of its share.
-data Made {
-  refills: Size?,
-  segments: List<Segment> = [],
-  line_count: Size = 0,
-  bad_line: BadInput? = none,
-}
+data Made { segments: List<Segment> = [], line_count: Size = 0, bad_line: BadInput? = none }
 
-data Loaded { segments: List<Segment>, line_count: Size = 0 }
+// It has the segments that each job made.
+data Loaded { by_job: List<List<Segment>> = [], line_count: Size = 0 }
 
 // Call this for each job in order.
 fn Loaded.add(edit self, take made: Made) {
@@ -44,20 +64,38 @@ fn Loaded.add(edit self, take made: Made) {
   }
 
   @line_count += made.line_count
-  for added in take made.segments {
-    if made.refills.take() is some(number) {
-      slot_count = max(added.slot_count, @segments[number].slot_count)
-      @segments[number] = Segment { ..added, slot_count }
+  @by_job.push(take made.segments)
+}
+
+// A job's first segment replaces the one that it refilled, and the rest go at the end.
+fn place(by_job: [List<Segment>], refilled: [Size], edit segments: List<Segment>) {
+  claim keeps_all_but(refilled, old segments, segments)
+
+  for job, made in by_job {
+    invariant keeps_all_but(refilled, old segments, segments)
+
+    if refilled.get(job) is some(number) and made.first() is some(first) {
+      segments[number] = Segment {
+        ..first,
+        slot_count: max(first.slot_count, segments[number].slot_count),
+      }
+
+      segments.extend(made[1..])
     } else {
-      @segments.push(added)
+      segments.extend(made)
     }
   }
 }
 
-// What all the cores read.
-data Load { layout: read Layout, segments: [Segment], file: read PageFile, input_file: io.File? }
+spec fn keeps_all_but(refilled: [Size], before: [Segment], now: [Segment]) -> Bool {
+  now.size >= before.size
+    and every number, it in before { refilled.has(number) or now[number] == it }
+}
 
-// Returns how many rows it added. The segments before `first_refillable` are left as they are.
+// What all the cores read.
+data Load { layout: read Layout, file: read PageFile, input_file: io.File? }
+
+// Returns how many rows it added.
 pub fn load(
   take source: Input,
   layout: Layout,
@@ -66,15 +104,18 @@ pub fn load(
   file: PageFile,
   edit space: Space,
 ) -> Size {
-  var sparse = List<Size>()
-  for number in reverse first_refillable..segments.size {
-    if is_sparse(segments[number], layout) { sparse.push(number) }
+  // It leaves alone each segment before `first_refillable`, and each that has unreleased slots.
+  claim segments.size >= old segments.size
+  claim every number, it in old segments {
+    segments[number] == it or may_refill(old segments, first_refillable, number)
   }
 
+  sparse = to_refill(segments, first_refillable, layout)
+  refills = sparse.reversed().map(number => Refill { segment: segments[number] })
   Input { file: input_file, shares, may_have_byte_order_mark } = take source
-  jobs = Jobs { shares, sparse, may_have_mark: may_have_byte_order_mark }
+  jobs = Jobs { shares, refills, may_have_mark: may_have_byte_order_mark }
   with SharedSpace = copy space {
-    work = Load { layout, segments, file, input_file }
+    work = Load { layout, file, input_file }
     loaded = if jobs.shares is :streamed(_) {
       work.run_streamed(jobs)
     } else {
@@ -82,23 +123,16 @@ pub fn load(
     }
 
     space = SharedSpace.current()
-    segments = loaded.segments
+    place(loaded.by_job, sparse, edit segments)
     loaded.line_count
   }
 }
 
 fn Load.run_streamed(self, take jobs: Jobs) -> Loaded {
-  (loaded, _) = cores.fold_stream(
-    jobs,
-    Jobs.next,
-    :in_order,
-    Loaded { segments: @segments },
-    job => {
-      var worker = Worker.new(@layout)
-      worker.run(job, self)
-    },
-    Loaded.add,
-  )
+  (loaded, _) = cores.fold_stream(jobs, Jobs.next, :in_order, Loaded {}, job => {
+    var worker = Worker.new(@layout)
+    worker.run(job, self)
+  }, Loaded.add)
 
   loaded
 }
@@ -119,7 +153,7 @@ fn Tickets.close(edit self) { @end = 0 }
 // When the jobs are all known, each core can keep one worker, and so its memory, for all of its
 // own.
 fn Load.run_listed(self, take jobs: Jobs) -> Loaded {
-  var listed = List<Job>(), loaded = Loaded { segments: @segments }
+  var listed = List<Job>(), loaded = Loaded {}
   while jobs.next() is some(job) { listed.push(job) }
   results = with TicketOffice = Tickets { end: listed.size } {
     cores.map(listed.first_items(cores.count()), _ => {
@@ -157,7 +191,7 @@ const byte_order_mark: [u8; 3] = [0xef, 0xbb, 0xbf]
 
 // After a bad line, the worker mustn't be used again.
 fn Worker.run(edit self, job: Job, work: Load) -> Made {
-  if job.refills is some(number) { @add_segment(work.segments[number], work) }
+  if job.refill is some(refill) { @add_segment(refill.segment, work) }
   old_rows = @batch.size
   var may_have_mark = job.may_have_mark
   job.share.each_piece(work.input_file, (text, size) => {
@@ -171,12 +205,12 @@ fn Worker.run(edit self, job: Job, work: Load) -> Made {
     @add_lines(text[start..], size - start, work)
   }) catch BadInput(bad) {
     line_number = @segments.sum(it => it.row_count) + bad.line_number - old_rows
-    return Made { refills: job.refills, bad_line: BadInput { ..bad, line_number } }
+    return Made { bad_line: BadInput { ..bad, line_number } }
   }
 
   if @batch.size > 0 { @build(work) }
   line_count = @segments.sum(it => it.row_count) - old_rows
-  Made { refills: job.refills, segments: @segments.take(), line_count }
+  Made { segments: @segments.take(), line_count }
 }
 
 fn Worker.add_lines(edit self, text: [u8], size: Size, work: Load) {
@@ -199,8 +233,7 @@ fn Worker.build(edit self, work: Load) {
 
 // Adds a sparse segment's rows, and releases its pages.
 fn Worker.add_segment(edit self, segment: Segment, work: Load) {
-  // An index may still point to a slot that hasn't been released.
-  require segment.doomed_count == 0
+  proved require segment.doomed_count == 0
 
   if segment.row_count == 0 { return }
   var meter = Meter.unlimited(), reader = Reader.new(work.layout.columns), lines = Lines {}

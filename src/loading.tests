@@ -84,3 +84,22 @@ test "workers that load at the same time never share a page" {
   expect simulate(only: [], () => loaded.load(text, is_stream, 400)) == 200
   expect loaded.text() == text.bytes
 }
+
+test "each job refills its own sparse segment, and none that has unreleased slots" {
+  var loaded = Table.new(), all_text = ""
+  for number in 0..5 {
+    line = "old\t{number}\tb\n"
+    source = input.of_text(line.bytes)
+    _ = load(source, small_layout, edit loaded.segments, number, loaded.file, edit loaded.space)
+    all_text += line
+  }
+
+  loaded.segments[1].doomed_count = 1
+  unreleased = loaded.segments[1]
+
+  // A stream's share is never less than what one read brings, so these lines are long.
+  text = List.filled_by(each(3, 9), at => "new\t{at.zero_pad(100_000)}\tb\n").join("")
+  _ = loaded.load(text, each(true, false), 50)
+  expect loaded.segments[1] == unreleased and loaded.segments[2].row_count > 1
+  expect plain.parse(loaded.text()).sorted() == plain.parse(all_text + text).sorted()
+}
