@@ -137,6 +137,15 @@ pub simd fn Bucket.search(
   @add_listed(max(first, end_certain), end, edit doubtful)
 }
 
+pub fn Bucket.add_slots(self, edit found: Bitmap) {
+  claim every slot: Size {
+    found.contains(slot) == ((old found).contains(slot) or @has(slot))
+  }
+
+  @add_listed(0, @slots.size / 2, edit found)
+  @add_masked(edit found)
+}
+
 inline fn Bucket.add_listed(self, first: Int, end: Int, edit found: Bitmap) {
   claim every slot: Size {
     found.contains(slot)

@@ -1,7 +1,7 @@
 // Cleans an index by individual removals: it looks up each doomed row's entry as it comes to the
 // row.
 import ./bitmap { Bitmap }
-import ./bucket
+import ./bucket { Bucket }
 import ./layout { Layout }
 import ./leaf { Leaf, Packer }
 import ./page_file { Pager }
@@ -20,7 +20,7 @@ pub fn advance(
   while position.find_work(segments) {
     edit segment = segments[position.segment]
     if not pager.has_room(cost_to_begin(segment) + cost_to_end(segment, 0)) { return false }
-    var removal = Removal { visit: Visit.begin(segment, run, edit pager) }
+    var removal = Removal.new(Visit.begin(segment, run, edit pager))
     is_complete = removal.remove_rows(segment, layout, edit position.next, edit pager)
     removal.end(is_complete, edit segment, edit pager)
     if not is_complete { return false }
@@ -30,11 +30,13 @@ pub fn advance(
   true
 }
 
-// A leaf that has been changed is a packer, which has one leaf or none.
-type Contents = unchanged(List<u8>) | changed(Packer)
+type OpenLeaf { page: List<u8>, slots: Bitmap, is_changed: Bool = false }
 
-// It keeps the leaves that it has read, by their places in the run, so each is paid for once.
-type Removal { visit: Visit, read: Map<Int, Contents> = Map() }
+// It keeps the leaves that it has read, by their places in the run, so each is paid for once. The
+// gaps that it leaves in one are closed up when that's written.
+type Removal { visit: Visit, removed: Bitmap, read: Map<Int, OpenLeaf> = Map() }
+
+fn Removal.new(take visit: Visit) -> Removal { Removal { removed: visit.doomed.emptied(), visit } }
 
 fn Removal.remove_rows(
   edit self,
@@ -64,28 +66,20 @@ fn Removal.remove_rows(
 }
 
 fn Removal.cost_to_save(self, segment: Segment, more_changes: Int) -> Int {
-  changes = more_changes + @read.count((_, contents) => contents is :changed(_))
+  changes = more_changes + @read.count((_, open) => open.is_changed)
   changes + cost_to_end(segment, changes)
 }
 
 // The entry is in one of the leaves from `first` up to `end`.
 fn Removal.remove(edit self, entry: Entry, first: Int, end: Int, edit pager: Pager) {
-  var slot = @visit.doomed.emptied()
-  slot.add(entry.slot)
   for place in first..end {
-    edit summary = @visit.leaves[place]
-    if summary.entries == 0 { continue }
-    edit contents = @read.get_or_insert_by(place, () => read_leaf(summary, edit pager))
-    page = match contents {
-      :unchanged(bytes) => bytes[..]
-      :changed(packer) => packer.page(0)
-    }
-
-    var pruned = Packer { page_size: pager.file.page_size }
-    leaf.each_cell(page, cell => bucket.prune(cell, slot, edit pruned))
-    if pruned.leaves.sum(it => it.entries) < summary.entries {
-      summary.entries -= 1
-      contents = :changed(pruned)
+    edit open = @read.get_or_insert_by(
+      place,
+      () => read_leaf(@visit.leaves[place], @removed.emptied(), edit pager),
+    )
+    if open.slots.has(entry.slot) {
+      open.is_changed = true
+      @removed.add(entry.slot)
       return
     }
   }
@@ -93,16 +87,19 @@ fn Removal.remove(edit self, entry: Entry, first: Int, end: Int, edit pager: Pag
   panic("the entry to remove is in the index")
 }
 
-fn read_leaf(summary: Leaf, edit pager: Pager) -> Contents {
-  var bytes = List<u8>()
+fn read_leaf(summary: Leaf, take slots: Bitmap, edit pager: Pager) -> OpenLeaf {
+  var page = List<u8>()
   pager.meter.spend(1)
-  pager.file.read([summary.page], edit bytes)
-  :unchanged(bytes)
+  pager.file.read([summary.page], edit page)
+  leaf.each_cell(page, cell => Bucket.new(cell).add_slots(edit slots))
+  OpenLeaf { page, slots }
 }
 
 fn Removal.end(take self, is_complete: Bool, edit segment: Segment, edit pager: Pager) {
   for place, old in @visit.leaves.take() {
-    if edit @read.get(place) is some(:changed(packer)) {
+    if @read.get(place) is some(open) and open.is_changed {
+      var packer = Packer { page_size: pager.file.page_size }
+      leaf.each_cell(open.page, cell => bucket.prune(cell, @removed, edit packer))
       pager.meter.spend(packer.leaves.size)
       pager.space.release(old.page)
       @visit.leaves.append(packer.write(pager.file, count => pager.space.allocate(count)))
