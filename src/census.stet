@@ -5,7 +5,9 @@ import ./filter { Filter, Range }
 import ./layout { Layout }
 import ./leaf { Leaf }
 import ./lookup { is_in_reach }
+import ./page_file { Pager }
 import ./pass { distinct_pages, is_worth_sorting }
+import ./sample { Sample }
 import ./segment { Head, Segment, table_run }
 import ./visit { cost_to_begin, cost_to_end }
 
@@ -28,7 +30,8 @@ pub fn Census.new(index_count: Size) -> Census {
   Census { tallies: List.filled(index_count + 1, Tally {}) }
 }
 
-// Call this once all of a segment's doomed rows have been marked.
+// Call this once all of a segment's doomed rows have been marked. It may read a few pages,
+// if the pager has room.
 pub fn Census.add_segment(
   edit self,
   segment: Segment,
@@ -36,6 +39,7 @@ pub fn Census.add_segment(
   doomed: Bitmap,
   filter: Filter,
   layout: Layout,
+  edit pager: Pager,
 ) {
   if segment.doomed_count == 0 { return }
   @doomed += segment.doomed_count
@@ -45,11 +49,35 @@ pub fn Census.add_segment(
   if segment.doomed_count == segment.row_count { return }
 
   table_leaves = @tallies[table_run].add_table(head.leaves(table_run), doomed, layout.page_size)
+  var sample: Sample? = none
   for run in 1..@tallies.size {
     range = filter.range_of(layout.column_of(run)) else Range {}
-    @tallies[run].add_index(head.leaves(run), range, segment, table_leaves, layout.page_size)
+    leaves = head.leaves(run)
+    in_reach = leaves.count(it => is_in_reach(it, range, layout.page_size))
+    var changed = distinct_pages(F64(segment.doomed_count), F64(in_reach))
+    if is_worth_sampling(changed, table_leaves.size) {
+      if sample is none { sample = Sample.take(table_leaves, doomed, edit pager) }
+      if sample is some(it) { changed = it.leaves_hit(run, leaves, in_reach, layout) }
+    }
+
+    @tallies[run].add_index(
+      leaves,
+      Spread { table_leaves: table_leaves.size, in_reach, changed },
+      segment,
+      layout.page_size,
+    )
   }
 }
+
+// Keys that are scattered over the range that the conditions allow would change this many leaves.
+// If they're all in one, that overstates the cost, which matters unless the table's part is larger.
+fn is_worth_sampling(scattered_leaves: F64, table_leaves: Int) -> Bool {
+  2.0 * (scattered_leaves - 1.0) > F64(table_leaves)
+}
+
+// How many leaves a segment's doomed rows are in: of the table, and of an index at most and most
+// likely.
+data Spread { table_leaves: Int, in_reach: Int, changed: F64 }
 
 // A rebuild doesn't split cells, which leaves its pages about this full.
 const packed_fullness = 0.95
@@ -58,17 +86,17 @@ fn packed_pages(bytes: F64, page_size: Size) -> F64 {
   (bytes / (packed_fullness * F64(page_size))).ceil()
 }
 
-// Returns how many of the leaves have a doomed row.
-fn Tally.add_table(edit self, leaves: [Leaf], doomed: Bitmap, page_size: Size) -> Int {
-  var with_doomed = 0, with_survivors = 0, surviving_bytes = 0
+// Returns the leaves that have a doomed row.
+fn Tally.add_table(edit self, leaves: [Leaf], doomed: Bitmap, page_size: Size) -> List<Leaf> {
+  var with_doomed = List<Leaf>(), with_survivors = 0, surviving_bytes = 0
   for leaf in leaves {
     count = doomed.count_in(leaf.first_slot, leaf.end_slot)
-    with_doomed += Int(count > 0)
+    if count > 0 { with_doomed.push(leaf) }
     with_survivors += Int(count < leaf.entries)
     surviving_bytes += leaf.size * (leaf.entries - count) / leaf.entries
   }
 
-  @sweep += 2.0 * F64(with_doomed + with_survivors - leaves.size)
+  @sweep += 2.0 * F64(with_doomed.size + with_survivors - leaves.size)
   @individual = @sweep
   @add_rebuild(with_survivors, F64(surviving_bytes), page_size)
   with_doomed
@@ -78,20 +106,11 @@ fn Tally.add_rebuild(edit self, leaves: Int, surviving_bytes: F64, page_size: Si
   @rebuild += F64(leaves) + min(packed_pages(surviving_bytes, page_size), F64(leaves))
 }
 
-// It assumes that the doomed keys are scattered over the range that the conditions allow.
-fn Tally.add_index(
-  edit self,
-  leaves: [Leaf],
-  range: Range,
-  segment: Segment,
-  table_leaves: Int,
-  page_size: Size,
-) {
-  in_reach = leaves.count(it => is_in_reach(it, range, page_size))
-  changed = distinct_pages(F64(segment.doomed_count), F64(in_reach))
+fn Tally.add_index(edit self, leaves: [Leaf], spread: Spread, segment: Segment, page_size: Size) {
+  Spread { table_leaves, in_reach, changed } = spread
   by_keys = F64(table_leaves) + 2.0 * changed
   @individual += by_keys
-  @revisits += 2.0 * min(changed, F64(segment.doomed_count) - changed) * by_keys
+  @revisits += 2.0 * min(changed, max(F64(segment.doomed_count) - changed, 0.0)) * by_keys
 
   sorts = is_worth_sorting(segment.doomed_count, table_leaves, in_reach)
   @sweep += if sorts { by_keys } else { F64(in_reach) + changed }

@@ -1,16 +1,18 @@
+import random { Rng }
 import system { FakeDisk }
 import ./census { Census }
 import ./cleanup { Cleanup }
 import ./database { Database }
-import ./fixtures { filter_of, restart, sample_database }
+import ./fixtures { File, file, filter_of, load, restart, sample_database }
 import ./segment { index_run, table_run }
 
 with Fs, Disk, FileInfo, FileControl = FakeDisk.new()
 
 const allowance = 200
 
-fn mark(conditions: Str) -> Database {
-  var database = sample_database(3000)
+fn mark(conditions: Str) -> Database { mark_in(sample_database(3000), conditions) }
+
+fn mark_in(take database: Database, conditions: Str) -> Database {
   database.begin_delete(filter_of(database, conditions), allowance)
   while not database.hides_doomed() { database.step() }
   database
@@ -41,6 +43,42 @@ test "each estimate is within a factor of two of the real cost" {
   expect estimate <= 2 * actual and actual <= 2 * estimate
 }
 
+// The files come in folders, which each have one owner, and sizes that are close together.
+fn foldered_database(edit rng: Rng) -> Database {
+  var database = sample_database(0), files = List<File>()
+  most_files = [4, 20, 80][rng.below(3)]
+  while files.size < 2000 {
+    (owner, least_size) = (rng.below(40), rng.below(100_000))
+    for _ in 0..=rng.below(most_files) {
+      files.push(File { id: files.size, owner: "user{owner}", size: least_size + rng.below(3000) })
+    }
+  }
+
+  load(edit database, files)
+  database
+}
+
+test "estimates are as close when the doomed keys come in clumps" (seed: u16) {
+  var rng = random.new(seed)
+  (owner, id, size) = (rng.below(40), rng.below(2000), rng.below(100_000))
+  conditions = [
+    "owner=user{owner}",
+    "owner=user{owner} size<{size}",
+    "id>={id} id<{id + 9}",
+    "id<{id}",
+    "size<{size}",
+    "size>={size} size<{size + 2000}",
+    "owner!=user{owner}",
+  ][rng.below(7)]
+  method = Method.all[rng.below(3)]
+  run = rng.below(4)
+  var database = mark_in(foldered_database(edit rng), conditions)
+  estimate = census_of(database).costs(run, allowance).of(method)
+  actual = measure(edit database, conditions, run, method)
+  trace((conditions, method, run, estimate, actual, census_of(database).overhead))
+  expect estimate <= 2 * actual and actual <= 2 * estimate
+}
+
 fn choice(conditions: Str, run: Size) -> Method {
   census_of(mark(conditions)).costs(run, allowance).cheapest()
 }
@@ -60,4 +98,22 @@ test "a segment whose rows are all doomed costs no method a leaf" {
 test "a huge allowance doesn't make individual removals look cheaper than a sweep" {
   costs = census_of(mark("size<500")).costs(index_run(2), 1_000_000_000)
   expect costs.individual > costs.sweep
+}
+
+// Scattered keys would have changed nearly every leaf of the index.
+test "one folder's files are known to be in one leaf of an index" {
+  var database = sample_database(0)
+  load(edit database, List.filled_by(1000, id => File {
+    ..file(id),
+    size: file(id / 8).size * 10 + id % 8,
+  }))
+
+  conditions = "id>=400 id<408"
+  database = mark_in(database, conditions)
+  costs = census_of(database).costs(index_run(2), allowance)
+  method = each(Method.individual, :sweep)
+  expect costs.cheapest() == :individual
+  page_for_sorting = Int(method is :sweep)
+  expect costs.of(method)
+    == measure(edit database, conditions, index_run(2), method) + page_for_sorting
 }

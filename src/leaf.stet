@@ -21,6 +21,14 @@ pub data Leaf {
 
 pub Leaf is Bytes
 
+// Returns where the leaves of an index that may have the key begin and end.
+pub fn leaves_for(key: [u8], leaves: [Leaf]) -> (Int, Int) {
+  (
+    leaves.partition_point(it => it.high.less(key)),
+    leaves.partition_point(it => not key.less(it.low)),
+  )
+}
+
 pub spec fn Leaf.covers(self, slot: Int) -> Bool { @first_slot <= slot < @end_slot }
 
 // A table's leaves are in the order of their slots, and don't overlap.

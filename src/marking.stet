@@ -94,7 +94,7 @@ fn BulkDelete.mark_segment(edit self, edit inventory: Inventory, edit pager: Pag
     return false
   }
 
-  @census.add_segment(segment, head, doomed, @filter, layout)
+  @census.add_segment(segment, head, doomed, @filter, layout, edit pager)
   true
 }
 

@@ -54,8 +54,7 @@ fn Removal.remove_rows(
   for table_leaf in leaves_with(@visit.head.leaves(table_run), @visit.doomed) {
     if not pager.has_room(1 + @cost_to_save(segment, 0)) { return false }
     for entry in @visit.doomed_entries([table_leaf], layout, edit pager) {
-      first = @visit.leaves.partition_point(it => it.high.less(entry.key))
-      end = @visit.leaves.partition_point(it => not entry.key.less(it.low))
+      (first, end) = leaf.leaves_for(entry.key, @visit.leaves)
       if not pager.has_room(end - first + @cost_to_save(segment, 1)) { return false }
       @remove(entry, first, end, edit pager)
       next_slot = entry.slot + 1
