@@ -51,7 +51,8 @@ pub fn Census.add_segment(
   table_leaves = @tallies[table_run].add_table(head.leaves(table_run), doomed, layout.page_size)
   var sample: Sample? = none
   for run in 1..@tallies.size {
-    range = filter.range_of(layout.column_of(run)) else Range {}
+    column = layout.column_of(run)
+    range = filter.range_of(column) else Range {}
     leaves = head.leaves(run)
     in_reach = leaves.count(it => is_in_reach(it, range, layout.page_size))
     var changed = distinct_pages(F64(segment.doomed_count), F64(in_reach))
@@ -60,12 +61,9 @@ pub fn Census.add_segment(
       if sample is some(it) { changed = it.leaves_hit(run, leaves, in_reach, layout) }
     }
 
-    @tallies[run].add_index(
-      leaves,
-      Spread { table_leaves: table_leaves.size, in_reach, changed },
-      segment,
-      layout.page_size,
-    )
+    written = max(changed - F64(emptied_leaves(leaves, range, filter, column)), 0.0)
+    spread = Spread { table_leaves: table_leaves.size, in_reach, changed, written }
+    @tallies[run].add_index(leaves, spread, segment, layout.page_size)
   }
 }
 
@@ -75,9 +73,19 @@ fn is_worth_sampling(scattered_leaves: F64, table_leaves: Int) -> Bool {
   2.0 * (scattered_leaves - 1.0) > F64(table_leaves)
 }
 
-// How many leaves a segment's doomed rows are in: of the table, and of an index at most and most
-// likely.
-data Spread { table_leaves: Int, in_reach: Int, changed: F64 }
+// If the range is all that the filter asks for, nothing survives in a leaf that's inside it.
+fn emptied_leaves(leaves: [Leaf], range: Range, filter: Filter, column: Size) -> Int {
+  if not filter.apart_from_range(column).conditions.is_empty() { return 0 }
+  leaves.count(it => not it.low.less(range.low) and range.ends_after(it.high))
+}
+
+// How many leaves one segment's doomed rows are in. All but the first are an index's.
+data Spread {
+  table_leaves: Int,
+  in_reach: Int,  // that the conditions allow
+  changed: F64,   // that are likely to have a doomed entry
+  written: F64,   // that have a survivor too
+}
 
 // A rebuild doesn't split cells, which leaves its pages about this full.
 const packed_fullness = 0.95
@@ -107,13 +115,13 @@ fn Tally.add_rebuild(edit self, leaves: Int, surviving_bytes: F64, page_size: Si
 }
 
 fn Tally.add_index(edit self, leaves: [Leaf], spread: Spread, segment: Segment, page_size: Size) {
-  Spread { table_leaves, in_reach, changed } = spread
-  by_keys = F64(table_leaves) + 2.0 * changed
+  Spread { table_leaves, in_reach, changed, written } = spread
+  by_keys = F64(table_leaves) + changed + written
   @individual += by_keys
   @revisits += 2.0 * min(changed, max(F64(segment.doomed_count) - changed, 0.0)) * by_keys
 
   sorts = is_worth_sorting(segment.doomed_count, table_leaves, in_reach)
-  @sweep += if sorts { by_keys } else { F64(in_reach) + changed }
+  @sweep += if sorts { by_keys } else { F64(in_reach) + written }
   @sweep_sorts = @sweep_sorts or sorts
 
   surviving_share = 1.0 - F64(segment.doomed_count) / F64(segment.row_count)

@@ -87,7 +87,15 @@ test "each method wins where it should" {
   expect choice("id=7", index_run(2)) == :individual and choice("id=7", table_run) == :sweep
   expect choice("size<200", index_run(2)) == :sweep  // Its keys are in a few of the leaves.
   expect choice("id<200", index_run(0)) == :sweep
-  expect choice("size<900", index_run(2)) == :rebuild and choice("size<900", table_run) == :rebuild
+  expect choice("size<900", index_run(0)) == :rebuild and choice("size<900", table_run) == :rebuild
+}
+
+test "a sweep that empties most of its leaves is chosen over a rebuild, and does cost less" {
+  var swept = mark("size<900")
+  sweep = measure(edit swept, "size<900", index_run(2), :sweep)
+  var rebuilt = mark("size<900")
+  rebuild = measure(edit rebuilt, "size<900", index_run(2), :rebuild)
+  expect choice("size<900", index_run(2)) == :sweep and sweep < rebuild
 }
 
 test "a segment whose rows are all doomed costs no method a leaf" {

@@ -47,4 +47,5 @@ expect_close_estimates 'size<100'
 expect_close_estimates 'path^=/srv/12'
 expect_close_estimates 'inode<1000000'
 expect_close_estimates kind=kind4
+expect_close_estimates 'modified<250000000'
 "$PROGRAM" check db
