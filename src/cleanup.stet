@@ -11,8 +11,8 @@ import ./inventory { Inventory }
 import ./page_file { Pager }
 import ./pass { Pass }
 import ./removal
-import ./segment { Segment, table_run }
-import ./visit { Position }
+import ./segment { Segment, have_same_rows, table_run }
+import ./visit { Position, has_cleaned }
 
 pub type Method = individual | sweep | rebuild
 
@@ -47,6 +47,12 @@ pub fn Cleanup.advance(
   filter: Filter,
   edit pager: Pager,
 ) -> Bool {
+  claim @run == old @run and @method == old @method
+  claim have_same_rows(old inventory.segments, inventory.segments)
+  claim if succeeds {
+    has_cleaned(inventory.segments, old @position, @position, @run, result)
+  }
+
   // The table's doomed rows are in its own order, so removing them one at a time is a sweep.
   is_complete = if @method is :individual and @run != table_run {
     removal.advance(@run, inventory.layout, edit inventory.segments, edit @position, edit pager)

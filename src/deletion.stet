@@ -10,7 +10,7 @@ import ./page_file { Pager }
 import ./rows { Place }
 import ./schedule { Schedule }
 import ./search { Matches, is_stored }
-import ./segment { Segment }
+import ./segment { Segment, have_same_rows }
 import ./slots
 import ./visit { Position, cost_to_begin }
 
@@ -160,17 +160,46 @@ pub fn BulkDelete.step(edit self, edit inventory: Inventory, edit pager: Pager) 
 }
 
 fn BulkDelete.clean(edit self, edit inventory: Inventory, edit pager: Pager) {
+  // A cleanup goes on from where the last step left it, or else starts at the first segment, by the
+  // method that was planned.
+  claim before Cleanup.advance(it) {
+    it == old @cleanup
+      or (it.position == Position {} and (old @schedule).tasks.get(it.run)?.method == it.method)
+  }
+
+  claim if succeeds and @cleanup is some(saved) and old @schedule.phase is :cleaning {
+    last Cleanup.advance(it) returned false and it == saved
+  }
+
+  // It's recorded as done only when it has been through every segment.
+  claim before Schedule.finish_task(_, at) {
+    last Cleanup.advance(it) returned true and it.run == at
+  }
+
+  // The same rows stay hidden.
+  claim have_same_rows(old inventory.segments, inventory.segments)
+    and inventory.row_count == old inventory.row_count
+
   while @schedule.phase is :cleaning {
-    at = @schedule.next_task() else panic("cleaning ends with its last task")
-    var cleanup = @cleanup.take() else Cleanup.new(at, @schedule.tasks[at].method, inventory)
+    invariant have_same_rows(old inventory.segments, inventory.segments)
+    invariant @schedule.tasks.size == old @schedule.tasks.size
+      and every at, task in @schedule.tasks { task.method == (old @schedule).tasks[at].method }
+    invariant @cleanup is none or (@cleanup == old @cleanup and Cleanup.advance never called)
+
+    var cleanup = @cleanup.take() else @next_cleanup(inventory)
     spent_before = pager.meter.spent
     is_complete = cleanup.advance(edit inventory, @filter, edit pager)
-    @schedule.charge_task(at, pager.meter.spent - spent_before)
+    @schedule.charge_task(cleanup.run, pager.meter.spent - spent_before)
     if not is_complete {
       @cleanup = cleanup
       return
     }
 
-    @schedule.finish_task(at)
+    @schedule.finish_task(cleanup.run)
   }
+}
+
+fn BulkDelete.next_cleanup(self, inventory: Inventory) -> Cleanup {
+  at = @schedule.next_task() else panic("cleaning ends with its last task")
+  Cleanup.new(at, @schedule.tasks[at].method, inventory)
 }

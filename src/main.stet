@@ -14,9 +14,11 @@ import ./schedule
 import ./segment
 import ./store { StoreError }
 
-// Rows are doomed and hidden only by the functions whose claims say when they may be.
+// Rows are doomed and hidden, and cleanups recorded as done, only by the functions whose claims say
+// when they may be.
 claim never uses segment.Segment.write_doomed except [deletion.BulkDelete.mark_segment]
 claim never uses schedule.Schedule.finish_marking except [deletion.BulkDelete.mark]
+claim never uses schedule.Schedule.finish_task except [deletion.BulkDelete.clean]
 
 // Keeps an indexed table in a folder, and deletes huge numbers of its rows in small steps.
 // A condition is a column, one of = != < <= > >= or ^= (starts with), and a value: 'size>=100'.

@@ -12,9 +12,9 @@ import ./leaf { Leaf, Packer }
 import ./lookup { is_in_reach }
 import ./page_file { PageFile, Pager }
 import ./search { leaves_with }
-import ./segment { Segment, each_page, table_run }
+import ./segment { Segment, each_page, have_same_rows, table_run }
 import ./space { SharedSpace }
-import ./visit { Position, Visit, cost_to_begin, cost_to_end }
+import ./visit { Position, Visit, cost_to_begin, cost_to_end, has_cleaned, is_cleaned }
 
 pub data Pass { run: Size, is_rebuild: Bool, filter: read Filter, layout: read Layout }
 
@@ -25,7 +25,13 @@ pub fn Pass.advance(
   edit position: Position,
   edit pager: Pager,
 ) -> Bool {
+  claim have_same_rows(old segments, segments)
+  claim if succeeds { has_cleaned(segments, old position, position, @run, result) }
+
   while position.find_work(segments) {
+    invariant have_same_rows(old segments, segments)
+    invariant has_cleaned(segments, old position, position, @run, false)
+
     // The last of the allowance isn't worth a round.
     if not pager.has_room(pager.meter.allowance / 8) { return false }
     round = @plan_round(segments, edit position, edit pager)
@@ -82,23 +88,49 @@ pub fn distinct_pages(visits: F64, pages: F64) -> F64 {
 }
 
 // A round's visit to a segment. The visit has the leaves that are clean so far.
-data Stop { segment: Size, visit: Visit, later_leaves: List<Leaf> }
+data Stop { visit: Visit, later_leaves: List<Leaf> }
 
 data Job { stop: Size, leaves: List<Leaf>, fates: List<Fate> }
 
 data Round { stops: List<Stop> = [], jobs: List<Job> = [] }
+
+spec fn Stop.is_like(self, other: Stop) -> Bool {
+  @visit.segment == other.visit.segment
+    and @visit.run == other.visit.run
+    and @later_leaves == other.later_leaves
+}
+
+spec fn Stop.completes(self, number: Int, run: Size) -> Bool {
+  @visit.segment == number and @visit.run == run and @later_leaves.is_empty()
+}
+
+spec fn Round.will_clean(
+  self,
+  segments: [Segment],
+  from: Position,
+  to: Position,
+  run: Size,
+) -> Bool {
+  from.segment <= to.segment and every number in from.segment..to.segment {
+    segments.get(number)?.doomed_count == 0 or any stop in @stops { stop.completes(number, run) }
+  }
+}
 
 // These bound the memory that a job and a round take.
 const pages_per_job = 32
 const pages_per_round = 2000
 
 fn Pass.plan_round(self, segments: [Segment], edit position: Position, edit pager: Pager) -> Round {
+  claim if succeeds { result.will_clean(segments, old position, position, @run) }
+
   var round = Round {}, reserved = 0
   while reserved < pages_per_round and position.find_work(segments) {
+    invariant round.will_clean(segments, old position, position, @run)
+
     segment = segments[position.segment]
     least = reserved + cost_to_prune(segment, 1)
     if not pager.has_room(cost_to_begin(segment) + least) { break }
-    var visit = Visit.begin(segment, @run, edit pager)
+    var visit = Visit.begin(segments, position.segment, @run, edit pager)
     fates = @fates(segment, visit, pager.meter.room() - least, edit pager)
 
     var end = position.next, job_start = end, pruned = 0
@@ -118,7 +150,7 @@ fn Pass.plan_round(self, segments: [Segment], edit position: Position, edit page
     reserved += cost_to_prune(segment, pruned)
     later_leaves = visit.leaves.split_off(end)
     visit.leaves.truncate(position.next)
-    round.stops.push(Stop { segment: position.segment, visit, later_leaves })
+    round.stops.push(Stop { visit, later_leaves })
     if end < fates.size { break }
     position = Position { segment: position.segment + 1 }
   }
@@ -143,6 +175,14 @@ fn Pass.run_round(
   edit position: Position,
   edit pager: Pager,
 ) {
+  claim have_same_rows(old segments, segments) and position.segment == old position.segment
+  claim if succeeds {
+    every stop in round.stops {
+      not stop.later_leaves.is_empty() or is_cleaned(stop.visit.segment, stop.visit.run)
+    }
+  }
+
+  spec planned = round.stops
   pager.meter.spend(round.jobs.sum(job => job.fates.count(it => it is :prune)))
   results = with SharedSpace = copy pager.space {
     pruned =
@@ -152,16 +192,24 @@ fn Pass.run_round(
   }
 
   for at, pruned in take results {
+    invariant round.stops.size == planned.size
+      and every number, stop in round.stops { stop.is_like(planned[number]) }
+
     pager.meter.spend(pruned.written)
     round.stops[round.jobs[at].stop].visit.leaves.append(take pruned.leaves)
   }
 
-  for stop in take round.stops {
+  for done, stop in take round.stops {
+    invariant have_same_rows(old segments, segments)
+    invariant every it in planned[..done] {
+      not it.later_leaves.is_empty() or is_cleaned(it.visit.segment, it.visit.run)
+    }
+
     var visit = take stop.visit
     is_complete = stop.later_leaves.is_empty()
     if not is_complete { position.next = visit.leaves.size }
     visit.leaves.append(take stop.later_leaves)
-    visit.end(is_complete, edit segments[stop.segment], edit pager)
+    visit.end(is_complete, edit segments, edit pager)
   }
 }
 

@@ -6,8 +6,8 @@ import ./layout { Layout }
 import ./leaf { Leaf, Packer }
 import ./page_file { Pager }
 import ./search { leaves_with }
-import ./segment { Segment, table_run }
-import ./visit { Entry, Position, Visit, cost_to_begin, cost_to_end }
+import ./segment { Segment, have_same_rows, table_run }
+import ./visit { Entry, Position, Visit, cost_to_begin, cost_to_end, has_cleaned, is_cleaned }
 
 // Works while the pager has room, and returns true once the index is clean.
 pub fn advance(
@@ -17,12 +17,18 @@ pub fn advance(
   edit position: Position,
   edit pager: Pager,
 ) -> Bool {
+  claim have_same_rows(old segments, segments)
+  claim if succeeds { has_cleaned(segments, old position, position, run, result) }
+
   while position.find_work(segments) {
-    edit segment = segments[position.segment]
+    invariant have_same_rows(old segments, segments)
+    invariant has_cleaned(segments, old position, position, run, false)
+
+    segment = segments[position.segment]
     if not pager.has_room(cost_to_begin(segment) + cost_to_end(segment, 0)) { return false }
-    var removal = Removal.new(Visit.begin(segment, run, edit pager))
+    var removal = Removal.new(Visit.begin(segments, position.segment, run, edit pager))
     is_complete = removal.remove_rows(segment, layout, edit position.next, edit pager)
-    removal.end(is_complete, edit segment, edit pager)
+    removal.end(is_complete, edit segments, edit pager)
     if not is_complete { return false }
     position = Position { segment: position.segment + 1 }
   }
@@ -45,6 +51,8 @@ fn Removal.remove_rows(
   edit next_slot: Size,
   edit pager: Pager,
 ) -> Bool {
+  claim @visit.segment == old @visit.segment and @visit.run == old @visit.run
+
   if segment.doomed_count == segment.row_count {
     for dropped in @visit.leaves.take() { pager.space.release(dropped.page) }
     return true
@@ -94,7 +102,10 @@ fn read_leaf(summary: Leaf, take slots: Bitmap, edit pager: Pager) -> OpenLeaf {
   OpenLeaf { page, slots }
 }
 
-fn Removal.end(take self, is_complete: Bool, edit segment: Segment, edit pager: Pager) {
+fn Removal.end(take self, is_complete: Bool, edit segments: [Segment], edit pager: Pager) {
+  claim have_same_rows(old segments, segments)
+  claim if succeeds and is_complete { is_cleaned(@visit.segment, @visit.run) }
+
   for place, old in @visit.leaves.take() {
     if @read.get(place) is some(open) and open.is_changed {
       var packer = Packer { page_size: pager.file.page_size }
@@ -107,5 +118,5 @@ fn Removal.end(take self, is_complete: Bool, edit segment: Segment, edit pager: 
     }
   }
 
-  @visit.end(is_complete, edit segment, edit pager)
+  @visit.end(is_complete, edit segments, edit pager)
 }

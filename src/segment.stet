@@ -22,6 +22,12 @@ pub data Segment {
   doomed_count: Size = 0,
 }
 
+// Whether nothing has changed but where the segments' leaves are.
+pub spec fn have_same_rows(before: [Segment], now: [Segment]) -> Bool {
+  now.size == before.size
+    and every number, it in before { now[number] == Segment { ..it, head: now[number].head } }
+}
+
 // The table's run is the first, and then there's one for each index.
 pub const table_run = 0
 

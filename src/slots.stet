@@ -11,6 +11,13 @@ pub fn release(edit segments: [Segment], schedule: Schedule, edit space: Space) 
   proved require schedule.tasks.size == schedule.index_count + 1
   proved require schedule.tasks.all(task => task.is_done)
 
+  // A segment loses just its doomed rows, so the number that a query sees stays the same.
+  claim segments.size == old segments.size
+  claim every number, it in old segments {
+    segments[number].doomed_count == 0
+      and segments[number].row_count == it.row_count - it.doomed_count
+  }
+
   for edit segment in segments {
     segment.row_count -= replace(edit segment.doomed_count, 0)
     segment.doomed.release(edit space)

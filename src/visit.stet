@@ -5,18 +5,47 @@ import ./bucket
 import ./layout { Layout }
 import ./leaf { Leaf }
 import ./page_file { PageFile, Pager }
-import ./segment { Head, Segment, each_cell }
+import ./segment { Head, Segment, each_cell, have_same_rows }
 
 // Where a cleanup has got to. `next` is a slot for individual removals, and otherwise a leaf.
 pub data Position { segment: Size = 0, next: Size = 0 }
 
 // Moves on to a segment that has doomed rows, and returns false if there are no more.
 pub fn Position.find_work(edit self, segments: [Segment]) -> Bool {
+  claim result == (@segment < segments.size) and @segment >= old @segment and @next == old @next
+  claim every number in old @segment..@segment {
+    number < segments.size and segments[number].doomed_count == 0
+  }
+
+  claim if result { segments[@segment].doomed_count > 0 }
+
   while @segment < segments.size and segments[@segment].doomed_count == 0 { @segment += 1 }
   @segment < segments.size
 }
 
-pub data Visit { run: Size, head: Head, doomed: Bitmap, leaves: List<Leaf> }
+// A cleanup gets past a segment that has doomed rows only by completing a visit to it, and is
+// complete only once it's past them all.
+pub spec fn has_cleaned(
+  segments: [Segment],
+  from: Position,
+  to: Position,
+  run: Size,
+  is_complete: Bool,
+) -> Bool {
+  from.segment <= to.segment
+    and (to.segment >= segments.size or not is_complete)
+    and every number in from.segment..to.segment {
+      segments.get(number)?.doomed_count == 0 or is_cleaned(number, run)
+    }
+}
+
+pub spec fn is_cleaned(number: Int, run: Size) -> Bool {
+  any Visit.end(visit, is_complete) returned _ {
+    is_complete and visit.segment == number and visit.run == run
+  }
+}
+
+pub data Visit { segment: Size, run: Size, head: Head, doomed: Bitmap, leaves: List<Leaf> }
 
 pub fn cost_to_begin(segment: Segment) -> Int {
   segment.head.pages.size + segment.doomed.pages.size
@@ -27,13 +56,26 @@ pub fn cost_to_end(segment: Segment, changed_leaves: Int) -> Int {
   segment.head.pages.size + changed_leaves.ceil_div(4)
 }
 
-pub fn Visit.begin(segment: Segment, run: Size, edit pager: Pager) -> Visit {
+pub fn Visit.begin(segments: [Segment], number: Size, run: Size, edit pager: Pager) -> Visit {
+  claim if succeeds { result.segment == number and result.run == run }
+
+  segment = segments[number]
   head = segment.read_head(pager.file, edit pager.meter)
   leaves = head.leaves(run)
-  Visit { run, head, doomed: segment.read_doomed(pager.file, edit pager.meter), leaves }
+  doomed = segment.read_doomed(pager.file, edit pager.meter)
+  Visit { segment: number, run, head, doomed, leaves }
 }
 
-pub fn Visit.end(take self, is_complete: Bool, edit segment: Segment, edit pager: Pager) {
+pub fn Visit.end(take self, is_complete: Bool, edit segments: [Segment], edit pager: Pager) {
+  // Cleaning never changes which rows are hidden.
+  claim have_same_rows(old segments, segments)
+
+  // This holds because it's checked on every call.
+  claim if succeeds and is_complete {
+    @leaves.sum(it => it.entries) == segments[@segment].row_count - segments[@segment].doomed_count
+  }
+
+  edit segment = segments[@segment]
   if is_complete and @leaves.sum(it => it.entries) != segment.row_count - segment.doomed_count {
     panic("a run that has been cleaned has one entry for each row")
   }
