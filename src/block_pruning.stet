@@ -2,6 +2,13 @@
 part of block
 
 pub simd fn prune(columns: [Column], block: [u8], doomed: u64, edit packer: Packer) {
+  // The copy has every row that isn't doomed, and no other.
+  claim before keep(_, _, first, slots) {
+    first == first_slot(block) and slots == present(block) & ~doomed
+  }
+
+  claim if succeeds { keep.calls.size == Int((present(block) & ~doomed) != 0) }
+
   all = present(block)
   survivors = all & ~doomed
   if survivors == 0 { return }

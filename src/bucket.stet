@@ -17,7 +17,7 @@ import ./leaf { Packer }
 import ./ordering { Sorter }
 import ./wide
 
-part bucket_writing, bucket_searching, proofs/bucket
+part bucket_writing, bucket_searching, bucket_pruning, proofs/bucket
 
 const header_size = 8
 const mask_size = 10
@@ -196,54 +196,4 @@ fn keep(edit packer: Packer, size: Int, count: Int, low: [u8], high: [u8]) {
   last.high.clear()
   last.high.extend(high)
   packer.keep_cell(size, count)
-}
-
-// Copies a bucket without the doomed slots.
-pub simd fn prune(cell: [u8], doomed: Bitmap, edit packer: Packer) {
-  bucket = Bucket.new(cell)
-  size: Int = cell.load_le16(0)
-  body_at = size - bucket.slots.size - bucket.codes.size - bucket.masks.size
-  packer.make_room(size)
-  edit target = packer.next_cell()
-  target[..body_at].copy_from(cell[..body_at])
-  (count, body_size) = if bucket.masks.is_empty() {
-    bucket.copy_listed(doomed, edit target[body_at..size])
-  } else {
-    bucket.copy_masks(doomed, edit target[body_at..size])
-  }
-
-  if bucket.masks.is_empty() { target.store_le16(2, u16(count)) }
-  if count > 0 {
-    keep(edit packer, body_at + body_size, count, bucket.low, bucket.high)
-  } else if packer.last_leaf().entries == 0 {
-    packer.drop_last_leaf()
-  }
-}
-
-// These two return how many slots survive, and the size of the body.
-inline fn Bucket.copy_masks(self, doomed: Bitmap, edit body: [u8]) -> (Int, Int) {
-  var count = 0, words = 0
-  @each_mask((word, bits) => {
-    survivors = bits & ~doomed.bits_from(64 * Int(word))
-    store_mask(edit body, words, word, survivors)
-    words += Int(survivors != 0)
-    count += survivors.count_ones()
-  })
-
-  (count, mask_size * words)
-}
-
-inline fn Bucket.copy_listed(self, doomed: Bitmap, edit body: [u8]) -> (Int, Int) {
-  // Each entry is copied, and the next overwrites it if it's doomed. That needs no branch.
-  var count = 0
-  for at in 0..@slots.size / 2 {
-    slot = @listed_slot(at)
-    body.store_le16(2 * count, slot)
-    if at < @codes.size { body[@slots.size + count] = @codes[at] }
-    count += Int(not doomed.has(slot))
-  }
-
-  code_count = min(count, @codes.size)
-  body.copy_items(@slots.size, 2 * count, code_count)
-  (count, 2 * count + code_count)
 }
