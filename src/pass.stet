@@ -5,16 +5,19 @@
 import cores
 import ./bitmap { Bitmap }
 import ./block
-import ./bucket
+import ./bucket { is_between }
 import ./filter { Filter, Range }
 import ./layout { Layout }
 import ./leaf { Leaf, Packer }
-import ./lookup { is_in_reach }
+import ./lookup { is_home, is_in_reach }
 import ./page_file { PageFile, Pager }
+import ./rows { Row }
 import ./search { leaves_with }
 import ./segment { Segment, each_page, have_same_rows, table_run }
 import ./space { SharedSpace }
 import ./visit { Position, Visit, cost_to_begin, cost_to_end, has_cleaned, is_cleaned }
+
+part pass_fates
 
 pub data Pass { run: Size, is_rebuild: Bool, filter: read Filter, layout: read Layout }
 
@@ -40,51 +43,6 @@ pub fn Pass.advance(
   }
 
   true
-}
-
-// A leaf that's dropped has nothing but doomed entries, so it isn't even read.
-type Fate = keep | prune | drop
-
-// Returns each leaf's fate. It may spend up to `spare` pages to find them.
-fn Pass.fates(self, segment: Segment, visit: Visit, spare: Int, edit pager: Pager) -> List<Fate> {
-  if segment.doomed_count == segment.row_count { return visit.leaves.map(_ => Fate.drop) }
-  if @run == table_run {
-    return visit.leaves.map(it => {
-      doomed = visit.doomed.count_in(it.first_slot, it.end_slot)
-      if doomed == it.entries { Fate.drop } else { prune_if(doomed > 0 or @is_rebuild) }
-    })
-  }
-
-  if @is_rebuild { return visit.leaves.map(_ => Fate.prune) }
-  range = @filter.range_of(@layout.column_of(@run)) else Range {}
-  in_reach = visit.leaves.map(it => prune_if(is_in_reach(it, range, @layout.page_size)))
-  table_leaves = leaves_with(visit.head.leaves(table_run), visit.doomed)
-  is_worth_it =
-    is_worth_sorting(segment.doomed_count, table_leaves.size, in_reach.count(it => it is :prune))
-  if not is_worth_it or table_leaves.size > spare { return in_reach }
-
-  keys = visit.doomed_entries(table_leaves, @layout, edit pager).map(entry => entry.key).sorted()
-  var next = 0
-  visit.leaves.map(it => {
-    while next < keys.size and keys[next].less(it.low) { next += 1 }
-    prune_if(next < keys.size and not it.high.less(keys[next]))
-  })
-}
-
-fn prune_if(is_needed: Bool) -> Fate {
-  if is_needed { :prune } else { :keep }
-}
-
-// A sweep sorts the doomed rows' keys, and visits just the leaves that they lead to. But if finding
-// the keys would cost more than that saves, it visits every leaf that the conditions allow, which
-// comes to the doomed entries in the same order.
-pub fn is_worth_sorting(doomed: Int, table_leaves: Int, leaves_in_reach: Int) -> Bool {
-  F64(table_leaves) + distinct_pages(F64(doomed), F64(leaves_in_reach)) < F64(leaves_in_reach)
-}
-
-// How many different pages are hit by visits that each go to any of them (Cardenas's formula).
-pub fn distinct_pages(visits: F64, pages: F64) -> F64 {
-  if pages <= 1.0 { min(pages, visits) } else { pages * (1.0 - (1.0 - 1.0 / pages).pow(visits)) }
 }
 
 // A round's visit to a segment. The visit has the leaves that are clean so far.
