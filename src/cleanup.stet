@@ -12,7 +12,7 @@ import ./page_file { Pager }
 import ./pass { Pass }
 import ./removal
 import ./segment { Segment, have_same_rows, table_run }
-import ./visit { Position, has_cleaned }
+import ./visit { Position, has_cleaned, has_whole_step }
 
 pub type Method = individual | sweep | rebuild
 
@@ -40,6 +40,8 @@ pub fn Cleanup.pages_left(self, estimate: Size, spent: Size) -> Int {
   (estimate - spent).clamp(least, (estimate * @segments_left).ceil_div(@segment_count))
 }
 
+pub spec fn has_made_headway() -> Bool { pass.has_made_headway() or removal.has_made_headway() }
+
 // Works while the pager has room, and returns true once the cleanup is complete.
 pub fn Cleanup.advance(
   edit self,
@@ -53,12 +55,16 @@ pub fn Cleanup.advance(
     has_cleaned(inventory.segments, old @position, @position, @run, result)
   }
 
+  claim if succeeds and has_whole_step(old pager, old inventory.segments) {
+    result or has_made_headway()
+  }
+
   // The table's doomed rows are in its own order, so removing them one at a time is a sweep.
   is_complete = if @method is :individual and @run != table_run {
     removal.advance(@run, inventory.layout, edit inventory.segments, edit @position, edit pager)
   } else {
-    pass = Pass { run: @run, is_rebuild: @method is :rebuild, filter, layout: inventory.layout }
-    pass.advance(edit inventory.segments, edit @position, edit pager)
+    one_pass = Pass { run: @run, is_rebuild: @method is :rebuild, filter, layout: inventory.layout }
+    one_pass.advance(edit inventory.segments, edit @position, edit pager)
   }
 
   @segments_left = with_doomed(inventory.segments[@position.segment..])

@@ -2,17 +2,18 @@
 import bytes { Bytes }
 import ./bitmap { Bitmap }
 import ./census { Census }
-import ./cleanup { Cleanup }
+import ./cleanup { Cleanup, has_made_headway }
 import ./filter { Filter }
 import ./inventory { Inventory }
+import ./leaf { are_in_order }
 import ./old_format { OldDeletion }
 import ./page_file { Pager }
 import ./rows { Place }
 import ./schedule { Schedule }
 import ./search { Matches, is_stored }
-import ./segment { Segment, have_same_rows }
+import ./segment { Segment, have_same_rows, table_run }
 import ./slots
-import ./visit { Position, cost_to_begin }
+import ./visit { Position, cost_to_begin, cost_to_end, has_whole_step, pages_for_leaves }
 
 part marking
 
@@ -106,15 +107,17 @@ pub fn BulkDelete.pages_left(self) -> Int {
 
 // A step has to read and write a segment's head, and may have to look through a whole run of leaves
 // to remove one entry.
-fn pages_for_a_step(head_pages: Size) -> Int { max(2 * head_pages + 32, 64) }
+fn pages_for_a_step(visit_pages: Int) -> Int { max(visit_pages + pages_for_leaves, 64) }
 
-fn largest_head(inventory: Inventory) -> Size {
-  inventory.segments.map(it => it.head.pages.size).max() else 0
+fn dearest_visit(inventory: Inventory) -> Int {
+  inventory.segments.map(it => cost_to_begin(it) + cost_to_end(it, 0)).max() else 0
 }
 
-// A head can grow as it's cleaned, with longer page numbers and keys, so this allows for that.
+// A head can grow as it's cleaned, with longer page numbers and keys, so this allows for that, and
+// for the page of doomed slots.
 pub fn least_allowance(inventory: Inventory) -> Int {
-  pages_for_a_step((5 * largest_head(inventory)).ceil_div(4))
+  largest_head = inventory.segments.map(it => it.head.pages.size).max() else 0
+  pages_for_a_step(2 * (5 * largest_head).ceil_div(4) + 1)
 }
 
 // Tasks that have been planned keep their methods.
@@ -138,7 +141,21 @@ pub fn BulkDelete.step(edit self, edit inventory: Inventory, edit pager: Pager) 
     @schedule.hides_rows() and Segment.write_doomed never called
   }
 
-  needed = pages_for_a_step(largest_head(inventory))
+  // Each step gets some work done, and is refused only if its allowance is too small for that.
+  claim if succeeds and old @schedule.phase is not :finished and are_tables_in_order() {
+    @schedule.phase != old @schedule.phase
+      or @marked.is_past(old @marked)
+      or Schedule.finish_task called
+      or has_made_headway()
+  }
+
+  claim if fails TooFewPages {
+    @allowance < 64 or any it in inventory.segments {
+      @allowance < 2 * it.head.pages.size + it.doomed.pages.size + 31
+    }
+  }
+
+  needed = pages_for_a_step(dearest_visit(inventory))
   if @allowance < needed { fail TooFewPages { needed } }
 
   pager.limit_to(@allowance)
@@ -180,7 +197,15 @@ fn BulkDelete.clean(edit self, edit inventory: Inventory, edit pager: Pager) {
   claim have_same_rows(old inventory.segments, inventory.segments)
     and inventory.row_count == old inventory.row_count
 
+  claim if succeeds
+      and old @schedule.phase is :cleaning
+      and has_whole_step(old pager, old inventory.segments) {
+    Schedule.finish_task called or has_made_headway()
+  }
+
   while @schedule.phase is :cleaning {
+    invariant Schedule.finish_task called
+      or (identical(pager, old pager) and inventory == old inventory and @schedule == old @schedule)
     invariant have_same_rows(old inventory.segments, inventory.segments)
     invariant @schedule.tasks.size == old @schedule.tasks.size
       and every at, task in @schedule.tasks { task.method == (old @schedule).tasks[at].method }

@@ -49,14 +49,33 @@ fn bytes_moved() -> Int {
   read + waited + Disk.write_at.calls.sum(call => call.args.data.size)
 }
 
-// Takes a step, and compares what it asks of the disk with its allowance.
+// How far the delete has got, going only by what's saved. Earlier numbers count for more.
+fn progress(database: Database) -> List<Int> {
+  it = current(database)
+  var numbers = [Int(it.schedule.phase), it.marked.segment, it.marked.next].list()
+  numbers.push(it.schedule.tasks.count(task => task.is_done))
+  Cleanup { run, method, position, .. } = it.cleanup else return numbers
+  segment = database.inventory.segments[position.segment]
+  if (method is :individual and run != table_run) or segment.doomed_count == 0 {
+    return numbers + [position.segment, position.next]
+  }
+
+  // A pass may empty every leaf that it comes to, so this goes by how many are still ahead of it.
+  var meter = Meter.unlimited()
+  leaves = segment.read_head(database.pager.file, edit meter).leaves(run)
+  numbers + [position.segment, position.next - leaves.size]
+}
+
+// Takes a step, compares what it asks of the disk with its allowance, and sees that it got further.
 fn take_step(edit database: Database) {
   restart(edit database.pager)
+  before = progress(database)
   bytes_before = bytes_moved()
   database.step()
   charged = database.pager.meter.spent
   restart(edit database.pager)
   expect bytes_moved() - bytes_before == 256 * charged and charged <= current(database).allowance
+  expect progress(database) > before
 }
 
 fn finish(edit database: Database) {
@@ -123,6 +142,20 @@ test "queries agree with a plain list at every step, while rows are loaded" (
     // The audit has found every page in use in a segment, so this leaves just the rows' own.
     expect database.inventory.segments.all(it => it.doomed.pages.is_empty())
   }
+}
+
+test "even the least allowance gets work done in each step, partway through a segment too" {
+  var database = sample_database(1500)
+  (choice, method) = (each(Choice.one_owner, :oldest, :not_large), each(Method.all))
+  begin(edit database, "{choice.conditions} id!=-1", least_allowance(database.inventory))
+  while database.is_deleting() {
+    current(edit database).force_plan(() => method)
+    take_step(edit database)
+  }
+
+  audit.check(database)
+  survivors = List.filled_by(1500, file).filter(it => not is_chosen(choice, it))
+  expect ids_where(database, "") == survivors.map(it => it.id)
 }
 
 fn indexed_slots(database: Database) -> Set<Size> {

@@ -20,7 +20,15 @@ fn BulkDelete.mark(edit self, edit inventory: Inventory, edit pager: Pager) {
   // The rows disappear once every segment is marked, and no sooner.
   claim if succeeds { @schedule.hides_rows() == (@marked.segment >= @end_segment) }
 
+  claim if succeeds
+      and has_whole_step(old pager, old inventory.segments)
+      and are_tables_in_order() {
+    @schedule.hides_rows() or @marked.is_past(old @marked)
+  }
+
   while @marked.segment < @end_segment {
+    invariant @marked.segment > old @marked.segment
+      or (@marked == old @marked and identical(pager, old pager) and inventory == old inventory)
     invariant @marked == old @marked or @marked.next == 0
     invariant every number in old @marked.segment..@marked.segment { is_fully_marked(number) }
 
@@ -33,6 +41,10 @@ fn BulkDelete.mark(edit self, edit inventory: Inventory, edit pager: Pager) {
   // The rows all disappear when this step commits.
   @schedule.finish_marking(@census.doomed)
   inventory.row_count -= @census.doomed
+}
+
+spec fn are_tables_in_order() -> Bool {
+  every Segment.read_head returned head { are_in_order(head.run(table_run)) }
 }
 
 spec fn is_fully_marked(number: Int) -> Bool {
@@ -73,6 +85,12 @@ fn BulkDelete.mark_segment(edit self, edit inventory: Inventory, edit pager: Pag
         or (last Segment.read_head returned head
           and (is_saved(place.slot) or not is_stored(place, head, inventory.layout)))
     }
+  }
+
+  claim if succeeds
+      and has_whole_step(old pager, old inventory.segments)
+      and are_tables_in_order() {
+    result or @marked.next > old @marked.next
   }
 
   layout = inventory.layout

@@ -15,7 +15,9 @@ import ./rows { Row }
 import ./search { leaves_with }
 import ./segment { Segment, each_page, have_same_rows, table_run }
 import ./space { SharedSpace }
-import ./visit { Position, Visit, cost_to_begin, cost_to_end, has_cleaned, is_cleaned }
+import ./visit {
+  Position, Visit, cost_to_begin, cost_to_end, has_cleaned, has_whole_step, is_cleaned,
+}
 
 part pass_fates
 
@@ -30,10 +32,14 @@ pub fn Pass.advance(
 ) -> Bool {
   claim have_same_rows(old segments, segments)
   claim if succeeds { has_cleaned(segments, old position, position, @run, result) }
+  claim if succeeds and has_whole_step(old pager, old segments) { result or has_made_headway() }
 
   while position.find_work(segments) {
     invariant have_same_rows(old segments, segments)
     invariant has_cleaned(segments, old position, position, @run, false)
+    invariant if has_whole_step(old pager, old segments) {
+      has_whole_step(pager, segments) or has_made_headway()
+    }
 
     // The last of the allowance isn't worth a round.
     if not pager.has_room(pager.meter.allowance / 8) { return false }
@@ -45,12 +51,26 @@ pub fn Pass.advance(
   true
 }
 
+// Whether it has finished with a segment, or dealt with at least one more of a segment's leaves.
+pub spec fn has_made_headway() -> Bool {
+  Visit.end(is_complete: true) returned _
+    or any Pass.run_round(_, round) returned _ { round.has_a_leaf() }
+}
+
 // A round's visit to a segment. The visit has the leaves that are clean so far.
 data Stop { visit: Visit, later_leaves: List<Leaf> }
 
 data Job { stop: Size, leaves: List<Leaf>, fates: List<Fate> }
 
 data Round { stops: List<Stop> = [], jobs: List<Job> = [] }
+
+spec fn Round.has_a_leaf(self) -> Bool {
+  any job in @jobs { job.leaves.size > 0 }
+}
+
+spec fn Round.makes_headway(self) -> Bool {
+  @stops.size > 0 and (@stops[0].later_leaves.is_empty() or @has_a_leaf())
+}
 
 spec fn Stop.is_like(self, other: Stop) -> Bool {
   @visit.segment == other.visit.segment
@@ -81,9 +101,21 @@ const pages_per_round = 2000
 fn Pass.plan_round(self, segments: [Segment], edit position: Position, edit pager: Pager) -> Round {
   claim if succeeds { result.will_clean(segments, old position, position, @run) }
 
+  spec can_begin = has_whole_step(old pager, segments)
+    and segments.get(old position.segment) is some(it)
+    and it.doomed_count > 0
+  claim if succeeds and can_begin { result.makes_headway() }
+
   var round = Round {}, reserved = 0
   while reserved < pages_per_round and position.find_work(segments) {
     invariant round.will_clean(segments, old position, position, @run)
+    invariant if can_begin {
+      round.makes_headway()
+        or (round.stops.is_empty()
+          and reserved == 0
+          and position == old position
+          and has_whole_step(pager, segments))
+    }
 
     segment = segments[position.segment]
     least = reserved + cost_to_prune(segment, 1)
@@ -92,7 +124,12 @@ fn Pass.plan_round(self, segments: [Segment], edit position: Position, edit page
     fates = @fates(segment, visit, pager.meter.room() - least, edit pager)
 
     var end = position.next, job_start = end, pruned = 0
+    spec earlier = round
     while end < fates.size {
+      invariant position.next <= job_start <= end and 0 <= pruned <= end - position.next
+      invariant identical(round.stops, earlier.stops)
+      invariant round.has_a_leaf() or (job_start == position.next and not earlier.has_a_leaf())
+
       is_pruned = fates[end] is :prune
       if is_pruned and not pager.has_room(reserved + cost_to_prune(segment, pruned + 1)) { break }
       if is_pruned and pruned > 0 and pruned % pages_per_job == 0 {

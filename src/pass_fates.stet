@@ -7,6 +7,9 @@ type Fate = keep | prune | drop
 // Returns each leaf's fate. It may spend up to `spare` pages to find them.
 fn Pass.fates(self, segment: Segment, visit: Visit, spare: Int, edit pager: Pager) -> List<Fate> {
   claim if succeeds { result.size == visit.leaves.size }
+  claim if succeeds {
+    pager.meter.room() >= (old pager).meter.room() - max(spare, 0)
+  }
 
   // A leaf is dropped only if it has no survivor, and kept only if it can have no doomed entry.
   claim if succeeds {

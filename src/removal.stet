@@ -7,7 +7,9 @@ import ./leaf { Leaf, Packer }
 import ./page_file { Pager }
 import ./search { leaves_with }
 import ./segment { Segment, have_same_rows, table_run }
-import ./visit { Entry, Position, Visit, cost_to_begin, cost_to_end, has_cleaned, is_cleaned }
+import ./visit {
+  Entry, Position, Visit, cost_to_begin, cost_to_end, has_cleaned, has_whole_step, is_cleaned,
+}
 
 // Works while the pager has room, and returns true once the index is clean.
 pub fn advance(
@@ -20,20 +22,36 @@ pub fn advance(
   claim have_same_rows(old segments, segments)
   claim if succeeds { has_cleaned(segments, old position, position, run, result) }
 
+  // This holds because it's checked on every call.
+  claim if succeeds and has_whole_step(old pager, old segments) { result or has_made_headway() }
+
   while position.find_work(segments) {
     invariant have_same_rows(old segments, segments)
     invariant has_cleaned(segments, old position, position, run, false)
+    invariant if has_whole_step(old pager, old segments) {
+      has_whole_step(pager, segments) or has_made_headway()
+    }
 
     segment = segments[position.segment]
     if not pager.has_room(cost_to_begin(segment) + cost_to_end(segment, 0)) { return false }
+    (is_first_of_step, first_slot) = (pager.meter.spent == 0, position.next)
     var removal = Removal.new(Visit.begin(segments, position.segment, run, edit pager))
     is_complete = removal.remove_rows(segment, layout, edit position.next, edit pager)
+    if is_first_of_step and not is_complete and position.next == first_slot {
+      panic("a step has room to remove at least one entry")
+    }
+
     removal.end(is_complete, edit segments, edit pager)
     if not is_complete { return false }
     position = Position { segment: position.segment + 1 }
   }
 
   true
+}
+
+// Whether it has finished with a segment, or removed at least one entry.
+pub spec fn has_made_headway() -> Bool {
+  Visit.end(is_complete: true) returned _ or Removal.remove returned _
 }
 
 type OpenLeaf { page: List<u8>, slots: Bitmap, is_changed: Bool = false }
@@ -52,6 +70,7 @@ fn Removal.remove_rows(
   edit pager: Pager,
 ) -> Bool {
   claim @visit.segment == old @visit.segment and @visit.run == old @visit.run
+  claim next_slot == old next_slot or Removal.remove returned _
 
   if segment.doomed_count == segment.row_count {
     for dropped in @visit.leaves.take() { pager.space.release(dropped.page) }

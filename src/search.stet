@@ -102,6 +102,7 @@ pub fn narrow(
     every slot: Size { slots.contains(slot) or not result.0.has(slot) }
   }
 
+  claim if succeeds { meter.room() >= min((old meter).room(), spare_pages) }
   claim if succeeds { result.0.are_all_in(result.1, head.run(table_run)) }
   claim if succeeds {
     every place: Place {
@@ -123,6 +124,7 @@ pub fn narrow(
         and (slots.contains(slot) or not in_range.contains(slot))
     }
 
+    invariant meter.room() >= min((old meter).room(), spare_pages)
     invariant lists_all(table_leaves, head.run(table_run), slots)
     invariant if is_first { untested == filter }
     invariant every it in untested.conditions { filter.conditions.has(it) }
@@ -203,9 +205,26 @@ pub fn matches(
     }
   }
 
+  // With a few pages to spare, it gets past at least one slot.
+  claim if succeeds
+      and (old meter).room() >= spare_pages
+      and are_in_order(head.run(table_run))
+      and result.next is some(next) {
+    any slot in 0..next { slots.contains(slot) }
+  }
+
+  spec wanted = slots
   var (candidates, leaves) = narrow(filter, slots, head, layout, file, edit meter)
   var found = candidates.take_settled()
   leaves.retain(it => candidates.count_in(it) > 0)
+  prove if leaves.size > 0 {
+    any slot in 0..leaves[0].end_slot { wanted.contains(slot) }
+  }
+
+  prove if are_in_order(head.run(table_run)) {
+    every at in 1..leaves.size { leaves[0].end_slot <= leaves[at].first_slot }
+  }
+
   later_leaves = leaves.split_off(min(leaves.size, meter.room() - 1))
   meter.spend(leaves.size)
   candidates.add_all_matches(leaves, filter, layout, file, edit found)

@@ -60,6 +60,8 @@ pub fn Head.leaf_pages(self) -> List<Size> {
 
 // A segment has a head if it has any rows.
 pub fn Segment.read_head(self, file: PageFile, edit meter: Meter) -> Head {
+  claim if succeeds { meter.room() == (old meter).room() - @head.pages.size }
+
   encoded = file.read_blob(edit meter, @head)
   bytes.try_decode<Head>(encoded) else panic("a head that's intact can be read")
 }
@@ -69,6 +71,8 @@ pub fn Segment.write_head(edit self, head: Head, edit pager: Pager) {
 }
 
 pub fn Segment.read_doomed(self, file: PageFile, edit meter: Meter) -> Bitmap {
+  claim if succeeds { meter.room() >= (old meter).room() - @doomed.pages.size }
+
   if @doomed_count == 0 { return Bitmap.empty(@slot_count) }
   Bitmap.from_bytes(file.read_blob(edit meter, @doomed))
 }

@@ -10,6 +10,10 @@ import ./segment { Head, Segment, each_cell, have_same_rows }
 // Where a cleanup has got to. `next` is a slot for individual removals, and otherwise a leaf.
 pub data Position { segment: Size = 0, next: Size = 0 }
 
+pub spec fn Position.is_past(self, other: Position) -> Bool {
+  @segment > other.segment or (@segment == other.segment and @next > other.next)
+}
+
 // Moves on to a segment that has doomed rows, and returns false if there are no more.
 pub fn Position.find_work(edit self, segments: [Segment]) -> Bool {
   claim result == (@segment < segments.size) and @segment >= old @segment and @next == old @next
@@ -56,8 +60,21 @@ pub fn cost_to_end(segment: Segment, changed_leaves: Int) -> Int {
   segment.head.pages.size + changed_leaves.ceil_div(4)
 }
 
+// What the least step leaves for leaves, once a visit has been paid for.
+pub const pages_for_leaves = 31
+
+// Whether nothing has been spent yet, and the allowance covers some work in any of the segments.
+pub spec fn has_whole_step(pager: Pager, segments: [Segment]) -> Bool {
+  pager.meter.spent == 0 and every it in segments {
+    2 * it.head.pages.size + it.doomed.pages.size + pages_for_leaves <= pager.meter.allowance
+  }
+}
+
 pub fn Visit.begin(segments: [Segment], number: Size, run: Size, edit pager: Pager) -> Visit {
   claim if succeeds { result.segment == number and result.run == run }
+  claim if succeeds {
+    pager.meter.room() >= (old pager).meter.room() - cost_to_begin(segments[number])
+  }
 
   segment = segments[number]
   head = segment.read_head(pager.file, edit pager.meter)
