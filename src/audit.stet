@@ -72,6 +72,7 @@ fn check_segment(database: Database, segment: Segment) -> Int {
 }
 
 fn table_slots(database: Database, segment: Segment, leaves: [Leaf]) -> Bitmap {
+  if not leaf.have_rising_slots(leaves) { fail Inconsistent { problem: "table is out of order" } }
   var slots = Bitmap.empty(segment.slot_count), end = 0
   each_page(database.pager.file, leaves, (summary, page) => leaf.each_cell(page, cell => {
     first = block.first_slot(cell)
@@ -108,13 +109,15 @@ fn keys_by_slot(
 fn check_index(database: Database, run: Size, leaves: [Leaf], keys: [List<u8>], slots: Slots) {
   name = run_name(database.inventory.layout, run)
   mismatch = Inconsistent { problem: "{name} doesn't match the table" }
+  disorder = Inconsistent { problem: "{name} is out of order" }
+  for at in 1..leaves.size {
+    if leaves[at].low.less(leaves[at - 1].high) { fail disorder }
+  }
+
   var found = slots.visible.emptied(), previous = List<u8>()
   each_page(database.pager.file, leaves, (summary, page) => leaf.each_cell(page, cell => {
     entries = Bucket.new(cell)
-    if entries.low.less(previous) or not entries.is_sorted() {
-      fail Inconsistent { problem: "{name} is out of order" }
-    }
-
+    if entries.low.less(previous) or not entries.is_sorted() { fail disorder }
     previous = entries.high
     for at, slot in entries.all_slots() {
       if slot >= keys.size { fail mismatch }

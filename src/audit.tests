@@ -1,4 +1,7 @@
+import runtime
+import sim
 import system { FakeDisk }
+import tasks
 import ./cleanup { Cleanup }
 import ./costs
 import ./filter { Filter }
@@ -88,4 +91,33 @@ fn problem_with_code(from_end: Int, code: u8) -> Text {
 test "a code that would mislead a search is found" {
   expect problem_with_code(1, 255) == "index id doesn't match the table"
   expect problem_with_code(2, 255) == "index id is out of order"
+}
+
+fn problem_with_leaves(run: Size, change: fn(edit List<Leaf>)) -> Text {
+  problem_with_head((edit head) => {
+    var leaves = head.leaves(run)
+    change(edit leaves)
+    head.set_leaves(run, leaves)
+  })
+}
+
+test "bounds that overlap are found, though every entry is inside its own leaf's" {
+  expect problem_with_leaves(table_run, (edit it) => it[0].end_slot += 1) == "table is out of order"
+  expect problem_with_leaves(1, (edit it) => it[1].low = []) == "index id is out of order"
+}
+
+test "a cleanup that would leave the wrong number of entries stops before it's saved" {
+  (run, miscount) = (each(0..4), each(2, 49))
+  sim.allow_panics(1)
+  tasks.isolated(() => {
+    var database = sample_database(50)
+    doom_slot_7(edit database)
+    database.inventory.segments[0].doomed_count = miscount
+    clean(edit database, run)
+  }) catch tasks.StopReport(_) {
+    expect runtime.last_stop()?.message == "a run that has been cleaned has one entry for each row"
+    return
+  }
+
+  expect false
 }

@@ -41,6 +41,8 @@ pub fn Census.add_segment(
   layout: Layout,
   edit pager: Pager,
 ) {
+  claim if succeeds { @doomed == old @doomed + segment.doomed_count }
+
   if segment.doomed_count == 0 { return }
   @doomed += segment.doomed_count
   @overhead += cost_to_begin(segment) + cost_to_end(segment, 0)

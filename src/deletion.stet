@@ -141,6 +141,11 @@ pub fn BulkDelete.step(edit self, edit inventory: Inventory, edit pager: Pager) 
     @schedule.hides_rows() and Segment.write_doomed never called
   }
 
+  // From then until their slots are released, exactly the same rows are hidden.
+  claim if old @schedule.phase is :planning | :cleaning | :finished {
+    have_same_rows(old inventory.segments, inventory.segments)
+  }
+
   // Each step gets some work done, and is refused only if its allowance is too small for that.
   claim if succeeds and old @schedule.phase is not :finished and are_tables_in_order() {
     @schedule.phase != old @schedule.phase

@@ -38,6 +38,21 @@ pub spec fn are_in_order(leaves: [Leaf]) -> Bool {
   }
 }
 
+pub fn have_rising_slots(leaves: [Leaf]) -> Bool {
+  claim if result { are_in_order(leaves) }
+
+  var end = 0
+  for done, it in leaves {
+    invariant are_in_order(leaves[..done])
+      and every earlier in leaves[..done] { earlier.end_slot <= end }
+
+    if it.first_slot < end or it.end_slot < it.first_slot { return false }
+    end = it.end_slot
+  }
+
+  true
+}
+
 pub spec fn cell_starts(page: [u8]) -> [Int] { starts_from(page, header_size) }
 
 spec fn starts_from(page: [u8], at: Int) -> [Int] {

@@ -93,6 +93,12 @@ fn BulkDelete.mark_segment(edit self, edit inventory: Inventory, edit pager: Pag
     result or @marked.next > old @marked.next
   }
 
+  // The total decides whether there's anything to clean.
+  claim if succeeds and inventory.segments[number].row_count > 0 {
+    @census.doomed
+      == old @census.doomed + if result { inventory.segments[number].doomed_count } else { 0 }
+  }
+
   layout = inventory.layout
   edit segment = inventory.segments[@marked.segment]
   if segment.row_count == 0 { return true }
