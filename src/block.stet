@@ -184,10 +184,6 @@ pub simd fn Reader.matching(edit self, block: [u8], wanted: u64, filter: Filter)
   if matches == 0 { return 0 }
   @begin(block)
   for done, condition in filter.conditions {
-    invariant every bit in 0..64 {
-      not has_bit(matches, bit) or (has_bit(wanted, bit) and has_bit(present(block), bit))
-    }
-
     invariant every place: Place {
       bit = bit_for(block, place.slot)
       if values_agree(place)

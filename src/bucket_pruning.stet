@@ -91,11 +91,6 @@ inline fn Bucket.copy_listed(self, doomed: Bitmap, edit body: [u8]) -> (Int, Int
   // Each entry is copied, and the next overwrites it if it's doomed. That needs no branch.
   var count = 0
   for at in 0..@slots.size / 2 {
-    invariant 0 <= count <= at and 2 * count <= body.size
-    invariant every it: Size {
-      is_listed(body, count, it) == (is_listed(@slots, at, it) and not doomed.contains(it))
-    }
-
     slot = @listed_slot(at)
     body.store_le16(2 * count, slot)
     if at < @codes.size { body[@slots.size + count] = @codes[at] }

@@ -38,6 +38,7 @@ fn Bucket.around(self, value: [u8], page_size: Size) -> (Int, Int) {
     key = key_for(value, page_size)
     other_key = key_for(other, page_size)
     if is_between(key, @low, @high) and is_between(other_key, @low, @high) {
+      // Whichever key is the lower, its code is no higher.
       if key.less(other_key) {
         codes_keep_order(key, other_key, @low, @high, page_size)
       } else {
@@ -110,18 +111,11 @@ pub simd fn Bucket.search(
     (@count(), @count())
   }
 
+  // Values in range are from `first` up to `end`, and no other is in the certain part of that.
   prove every at in 0..@count() {
     every value: List<u8> {
       if @is_filed(at, value, page_size) {
         if range.has(value) { first <= at < end } else { not first_certain <= at < end_certain }
-      }
-    }
-  }
-
-  prove every slot: Size {
-    every value: List<u8> {
-      if not @masks.is_empty() and @has(slot) and @agrees(slot, value, page_size) {
-        @count() > 0 and @is_filed(0, value, page_size)
       }
     }
   }
@@ -152,14 +146,7 @@ inline fn Bucket.add_listed(self, first: Int, end: Int, edit found: Bitmap) {
       == ((old found).contains(slot) or any at in first..end { @slot_at(at) == slot })
   }
 
-  for next in first..end {
-    invariant every slot: Size {
-      found.contains(slot)
-        == ((old found).contains(slot) or any at in first..next { @slot_at(at) == slot })
-    }
-
-    found.add(@listed_slot(next))
-  }
+  for next in first..end { found.add(@listed_slot(next)) }
 }
 
 inline fn Bucket.add_masked(self, edit found: Bitmap) {
@@ -169,11 +156,6 @@ inline fn Bucket.add_masked(self, edit found: Bitmap) {
   }
 
   for next in 0..@mask_count() {
-    invariant every slot: Size {
-      found.contains(slot)
-        == ((old found).contains(slot) or any at in 0..next { @is_in_mask(at, slot) })
-    }
-
     (word, bits) = @mask(next)
     found.add_bits(64 * Int(word), bits)
   }

@@ -211,9 +211,6 @@ fn BulkDelete.clean(edit self, edit inventory: Inventory, edit pager: Pager) {
   while @schedule.phase is :cleaning {
     invariant Schedule.finish_task called
       or (identical(pager, old pager) and inventory == old inventory and @schedule == old @schedule)
-    invariant have_same_rows(old inventory.segments, inventory.segments)
-    invariant @schedule.tasks.size == old @schedule.tasks.size
-      and every at, task in @schedule.tasks { task.method == (old @schedule).tasks[at].method }
     invariant @cleanup is none or (@cleanup == old @cleanup and Cleanup.advance never called)
 
     var cleanup = @cleanup.take() else @next_cleanup(inventory)

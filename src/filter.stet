@@ -210,10 +210,7 @@ pub fn parse(columns: [Column], texts: [List<u8>]) -> Filter {
   }
 
   var conditions = List<Condition>()
-  for done, text in texts {
-    invariant conditions.size == done
-      and every at in 0..done { is_spelled(conditions[at], columns, texts[at]) }
-
+  for text in texts {
     condition = parse_condition(columns, text) catch mistake {
       fail BadCondition { condition: text.utf8_lossy(), mistake }
     }

@@ -42,10 +42,7 @@ pub fn have_rising_slots(leaves: [Leaf]) -> Bool {
   claim if result { are_in_order(leaves) }
 
   var end = 0
-  for done, it in leaves {
-    invariant are_in_order(leaves[..done])
-      and every earlier in leaves[..done] { earlier.end_slot <= end }
-
+  for it in leaves {
     if it.first_slot < end or it.end_slot < it.first_slot { return false }
     end = it.end_slot
   }

@@ -72,8 +72,6 @@ fn place(by_job: [List<Segment>], refilled: [Size], edit segments: List<Segment>
   claim keeps_all_but(refilled, old segments, segments)
 
   for job, made in by_job {
-    invariant keeps_all_but(refilled, old segments, segments)
-
     if refilled.get(job) is some(number) and made.first() is some(first) {
       segments[number] = Segment {
         ..first,

@@ -37,10 +37,6 @@ pub fn for_filter(filter: Filter, head: Head, layout: Layout) -> List<Lookup> {
 
   var found = List<Lookup>()
   for index, column in layout.indexed {
-    invariant every lookup in found {
-      lookup.is_for(filter) and lookup.reaches_all_in(head, layout)
-    }
-
     range = filter.range_of(column) else continue
     leaves =
       head.leaves(index_run(index)).into_filtered(it => is_in_reach(it, range, layout.page_size))
@@ -108,18 +104,6 @@ pub fn Lookup.search(self, slots: Bitmap, file: PageFile) -> Answer {
   var answer = Answer { certain: slots.emptied(), possible: slots.emptied() }
   var buffer = List<u8>()
   for at, summary in @leaves {
-    invariant every place: Place {
-      if entries_agree(place) and answer.certain.contains(place.slot) { @wants(place) }
-    }
-
-    invariant every place: Place {
-      every done in 0..at {
-        if entries_agree(place) and has_entry(@leaves[done], place.slot) and @wants(place) {
-          answer.has(place.slot)
-        }
-      }
-    }
-
     start = read_ahead(file, @leaves, at, edit buffer)
     @search_leaf(summary, buffer[start..], edit answer)
   }
@@ -144,13 +128,6 @@ fn Lookup.search_leaf(self, _summary: Leaf, page: [u8], edit answer: Answer) {
   }
 
   for start in leaf.cells(page) {
-    invariant every slot: Size { answer.has(slot) or not (old answer).has(slot) }
-    invariant every place: Place {
-      if entries_agree(place) and answer.certain.contains(place.slot) {
-        @wants(place) or (old answer).certain.contains(place.slot)
-      }
-    }
-
     invariant every place: Place {
       every it in cell_starts(page) {
         if entries_agree(place) and is_in_cell(page, it, place.slot) and @wants(place) {

@@ -29,8 +29,6 @@ fn BulkDelete.mark(edit self, edit inventory: Inventory, edit pager: Pager) {
   while @marked.segment < @end_segment {
     invariant @marked.segment > old @marked.segment
       or (@marked == old @marked and identical(pager, old pager) and inventory == old inventory)
-    invariant @marked == old @marked or @marked.next == 0
-    invariant every number in old @marked.segment..@marked.segment { is_fully_marked(number) }
 
     number = @marked.segment
     if not @mark_segment(edit inventory, edit pager) { return }

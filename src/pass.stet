@@ -35,7 +35,6 @@ pub fn Pass.advance(
   claim if succeeds and has_whole_step(old pager, old segments) { result or has_made_headway() }
 
   while position.find_work(segments) {
-    invariant have_same_rows(old segments, segments)
     invariant has_cleaned(segments, old position, position, @run, false)
     invariant if has_whole_step(old pager, old segments) {
       has_whole_step(pager, segments) or has_made_headway()
@@ -72,12 +71,6 @@ spec fn Round.makes_headway(self) -> Bool {
   @stops.size > 0 and (@stops[0].later_leaves.is_empty() or @has_a_leaf())
 }
 
-spec fn Stop.is_like(self, other: Stop) -> Bool {
-  @visit.segment == other.visit.segment
-    and @visit.run == other.visit.run
-    and @later_leaves == other.later_leaves
-}
-
 spec fn Stop.completes(self, number: Int, run: Size) -> Bool {
   @visit.segment == number and @visit.run == run and @later_leaves.is_empty()
 }
@@ -108,7 +101,6 @@ fn Pass.plan_round(self, segments: [Segment], edit position: Position, edit page
 
   var round = Round {}, reserved = 0
   while reserved < pages_per_round and position.find_work(segments) {
-    invariant round.will_clean(segments, old position, position, @run)
     invariant if can_begin {
       round.makes_headway()
         or (round.stops.is_empty()
@@ -124,11 +116,8 @@ fn Pass.plan_round(self, segments: [Segment], edit position: Position, edit page
     fates = @fates(segment, visit, pager.meter.room() - least, edit pager)
 
     var end = position.next, job_start = end, pruned = 0
-    spec earlier = round
     while end < fates.size {
       invariant position.next <= job_start <= end and 0 <= pruned <= end - position.next
-      invariant identical(round.stops, earlier.stops)
-      invariant round.has_a_leaf() or (job_start == position.next and not earlier.has_a_leaf())
 
       is_pruned = fates[end] is :prune
       if is_pruned and not pager.has_room(reserved + cost_to_prune(segment, pruned + 1)) { break }
@@ -177,7 +166,6 @@ fn Pass.run_round(
     }
   }
 
-  spec planned = round.stops
   pager.meter.spend(round.jobs.sum(job => job.fates.count(it => it is :prune)))
   results = with SharedSpace = copy pager.space {
     pruned =
@@ -187,18 +175,12 @@ fn Pass.run_round(
   }
 
   for at, pruned in take results {
-    invariant round.stops.size == planned.size
-      and every number, stop in round.stops { stop.is_like(planned[number]) }
-
     pager.meter.spend(pruned.written)
     round.stops[round.jobs[at].stop].visit.leaves.append(take pruned.leaves)
   }
 
-  for done, stop in take round.stops {
+  for stop in take round.stops {
     invariant have_same_rows(old segments, segments)
-    invariant every it in planned[..done] {
-      not it.later_leaves.is_empty() or is_cleaned(it.visit.segment, it.visit.run)
-    }
 
     var visit = take stop.visit
     is_complete = stop.later_leaves.is_empty()

@@ -83,20 +83,12 @@ fn fates_by_keys(leaves: [Leaf], keys: [List<u8>]) -> List<Fate> {
 
   var fates = List<Fate>(), next = 0
   for done, it in leaves {
-    invariant fates.size == done and not fates.has(:drop) and 0 <= next <= keys.size
     invariant if have_rising_keys(leaves) {
       misses_no_key(fates, leaves, keys)
         and every key in keys[..next] { done > 0 and key.less(leaves[done - 1].low) }
     }
 
-    while next < keys.size and keys[next].less(it.low) {
-      invariant 0 <= next <= keys.size
-      invariant if have_rising_keys(leaves) {
-        every key in keys[..next] { key.less(it.low) }
-      }
-
-      next += 1
-    }
+    while next < keys.size and keys[next].less(it.low) { next += 1 }
 
     fates.push(prune_if(next < keys.size and not it.high.less(keys[next])))
   }

@@ -250,15 +250,6 @@ fn Candidates.add_all_matches(
 
   var reader = Reader.new(layout.columns), buffer = List<u8>()
   for at, summary in leaves {
-    invariant @adds_only_matches(old found, found, filter)
-    invariant every place: Place {
-      every done in 0..at {
-        if @should_find(place, filter) and leaves[done].covers(place.slot) {
-          found.contains(place.slot)
-        }
-      }
-    }
-
     start = read_ahead(file, leaves, at, edit buffer)
     @add_matches(summary, buffer[start..], filter, edit reader, edit found)
   }

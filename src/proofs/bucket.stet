@@ -16,7 +16,6 @@ proof fn keys_keep_order(a: [u8], b: [u8], page_size: Size) {
   claim b.less(a) or not key_for(b, page_size).less(key_for(a, page_size))
   claim not b.less(key_for(b, page_size))
 
-  starts_keep_order(b, b, page_size / 16)
   if not b.less(a) { starts_keep_order(a, b, page_size / 16) }
 }
 
@@ -46,6 +45,8 @@ proof fn windows_keep_order(a: [u8], b: [u8], depth: Int) {
   (x, y) = (a[depth..], b[depth..])
   same = x.common_prefix(y).size
   less_past(y, x, same)
+
+  // Either x ends first, and is padded with zeros, or its next byte is lower.
   prove same == x.size or (same < y.size and x[same] < y[same])
   first_difference_decides(x.load_le64_padded(), y.load_le64_padded(), min(same, 8))
 }
@@ -60,21 +61,19 @@ proof fn mask_keeps_order(a: u64, b: u64, size: Int) {
 
   spec mask = wide.low_bytes(size).swap_bytes()
   claim (a & mask) <= (b & mask)
-
-  cases min(max(size, 0), 8)
 }
 
 proof fn codes_keep_order(a: [u8], b: [u8], low: [u8], high: [u8], page_size: Size) {
   require is_between(a, low, high), is_between(b, low, high), not b.less(a)
   claim exact_code(a, low, high, page_size) <= exact_code(b, low, high, page_size)
 
+  // Both keys begin with all that the bounds share, so what comes after that decides their order.
   depth = low.common_prefix(high).size
   shares_start(a, low, high, depth)
   shares_start(b, low, high, depth)
   less_past(b, a, depth)
   windows_keep_order(a, b, depth)
   mask_keeps_order(window(a, depth), window(b, depth), page_size / 16 - depth)
-  less_past(high, low, depth)
   windows_keep_order(low, high, depth)
   scale = Scale.new(low, high, page_size)
   shift_keeps_order(
@@ -82,6 +81,4 @@ proof fn codes_keep_order(a: [u8], b: [u8], low: [u8], high: [u8], page_size: Si
     Int(window(b, depth) & scale.key_mask) - scale.least,
     scale.shift,
   )
-  unfold exact_code(a, low, high, page_size)
-  unfold exact_code(b, low, high, page_size)
 }
