@@ -12,7 +12,7 @@ fn any_page_size(edit rng: Rng) -> Size { [256, 4096, 32768][rng.below(3)] }
 fn each_block(packer: Packer, visit: fn([u8])) {
   for at, summary in packer.leaves {
     var entries = 0
-    leaf.each_cell(packer.page(at), block => {
+    leaf.each_cell(plain.page_of(packer, at), block => {
       expect summary.first_slot <= first_slot(block)
       expect first_slot(block) + present(block).bit_width() <= summary.end_slot
       entries += present(block).count_ones()

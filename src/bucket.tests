@@ -18,7 +18,7 @@ fn search_all(index: Packer, range: Range) -> (Bitmap, Bitmap) {
   var certain = Bitmap.empty(1000), doubtful = Bitmap.empty(1000)
   for at, summary in index.leaves {
     if not may_overlap(summary.low, summary.high, range, index.page_size) { continue }
-    leaf.each_cell(index.page(at), cell => {
+    leaf.each_cell(plain.page_of(index, at), cell => {
       Bucket.new(cell).search(range, index.page_size, edit certain, edit doubtful)
     })
   }
@@ -46,7 +46,7 @@ test "a search misses no match, and is certain of nothing else, even after pruni
     for _ in 0..400 { doomed.add(rng.below(400)) }
     var pruned = Packer { page_size: index.page_size }
     for at in 0..index.leaves.size {
-      leaf.each_cell(index.page(at), cell => prune(cell, doomed, edit pruned))
+      leaf.each_cell(plain.page_of(index, at), cell => prune(cell, doomed, edit pruned))
     }
 
     expect pruned.leaves.sum(it => it.entries) == 400 - doomed.count()

@@ -139,9 +139,6 @@ pub fn Packer.keep_cell(edit self, size: Int, entries: Int) {
   @last_leaf().size = @end - start
 }
 
-// The page is followed by slack.
-pub fn Packer.page(self, at: Int) -> [u8] { @pages[at * @page_size..] }
-
 // Writes the leaves and returns them, which leaves the packer empty.
 pub fn Packer.write(edit self, file: PageFile, allocate: fn(Size) -> List<Size>) -> List<Leaf> {
   numbers = allocate(@leaves.size)

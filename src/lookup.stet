@@ -77,6 +77,7 @@ pub spec fn has_entry(home: Leaf, slot: Int) -> Bool {
   }
 }
 
+// The slots whose values are in the range, and those whose values may be.
 pub data Answer { certain: Bitmap, possible: Bitmap }
 
 pub spec fn Answer.has(self, slot: Int) -> Bool {
@@ -111,6 +112,7 @@ pub fn Lookup.search(self, slots: Bitmap, file: PageFile) -> Answer {
   answer
 }
 
+// The leaf is passed so that `has_entry` can say what its page should have.
 fn Lookup.search_leaf(self, _summary: Leaf, page: [u8], edit answer: Answer) {
   claim every slot: Size { answer.has(slot) or not (old answer).has(slot) }
   claim every place: Place {
@@ -140,6 +142,7 @@ fn Lookup.search_leaf(self, _summary: Leaf, page: [u8], edit answer: Answer) {
   }
 }
 
+// Every bucket has to be searched through here, for `entries_agree` to see it.
 inline fn Lookup.search_bucket(self, bucket: Bucket, edit answer: Answer) {
   bucket.search(@range, @page_size, edit answer.certain, edit answer.possible)
 }

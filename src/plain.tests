@@ -4,6 +4,7 @@ import random { Rng }
 import ./batch { Batch, max_rows }
 import ./filter { Comparison, Condition, Filter }
 import ./layout { Layout }
+import ./leaf { Packer }
 import ./query { Query }
 import ./rows { Column }
 import ./tsv
@@ -36,6 +37,9 @@ pub fn batch_of(text: [u8]) -> Batch {
   expect stop == text.size
   batch
 }
+
+// The page is followed by slack.
+pub fn page_of(packer: Packer, at: Int) -> [u8] { packer.pages[at * packer.page_size..] }
 
 pub fn output_of(query: Query) -> List<u8> {
   output = io.open_to_write("output")

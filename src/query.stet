@@ -24,7 +24,6 @@ fn Query.visible_rows(self, segment: Segment) -> Size {
   segment.row_count - if @hides_doomed { segment.doomed_count } else { 0 }
 }
 
-// An index that's yet to be cleaned may point to a hidden row that has left the table.
 // Once a delete's rows have disappeared, a query has to read the segment's set of them, and shows
 // only the slots that aren't in it. Until then it shows every slot.
 spec fn Query.shows(self, segment: Segment, slot: Int) -> Bool {
@@ -35,6 +34,7 @@ spec fn Query.shows(self, segment: Segment, slot: Int) -> Bool {
       })
 }
 
+// An index that's yet to be cleaned may point to a hidden row that has left the table.
 fn Query.visible_slots(self, segment: Segment) -> Bitmap {
   claim if succeeds {
     every slot: Size { result.contains(slot) == @shows(segment, slot) }
