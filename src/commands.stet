@@ -77,6 +77,9 @@ pub fn resume(folder: Path, new_allowance: Size?, max_steps: Size?) {
 
 // Each step is a change of its own, so other commands get their turns in between.
 fn run_steps(folder: Path, delete_number: Size, max_steps: Size?) {
+  // It never takes a step of a later delete, which someone else may have paused.
+  claim before Database.step(database) { database.deletes_begun == delete_number }
+
   var steps = 0
   while steps != max_steps {
     (text, has_more) = store.change(folder, (edit database) => {

@@ -125,3 +125,10 @@ test "one folder's files are known to be in one leaf of an index" {
   expect costs.of(method)
     == measure(edit database, conditions, index_run(2), method) + page_for_sorting
 }
+
+test "a sample of a few scattered rows allows for the ones that it didn't read" {
+  var database = mark("size<10")
+  estimate = census_of(database).costs(index_run(0), allowance).individual
+  actual = measure(edit database, "size<10", index_run(0), :individual)
+  expect 10 * (estimate - actual).abs() <= actual
+}
