@@ -2,6 +2,14 @@
 part of bucket
 
 pub simd fn prune(cell: [u8], doomed: Bitmap, edit packer: Packer) {
+  // The copy is kept unless it's empty.
+  claim if succeeds {
+    last copy_survivors(source, set) returned copied
+      and source == cell
+      and set == doomed
+      and keep.calls.size == Int(copied.0 > 0)
+  }
+
   bucket = Bucket.new(cell)
   size: Int = cell.load_le16(0)
   packer.make_room(size)
