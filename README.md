@@ -62,15 +62,15 @@ delete took 24 steps, 0.07 seconds and 10 MB of memory.
     index owner         10,004     588      504  rebuild     504  done
     index kind          10,571   1,092      840  rebuild     914  done
     index size          11,935   2,282    1,718  rebuild   1,760  done
-    index modified      10,094     668      753  sweep       544  done
+    index modified       9,969     544      753  sweep       544  done
     index inode         10,004     588      504  rebuild     504  done
 
-Individual removals win when only a few rows are doomed. The estimates assume that an index's doomed
-keys are scattered over the range that the conditions allow, so they run high when the keys come in
-a few clumps.
+Individual removals win when only a few rows are doomed, or when their keys are in a few clumps, as
+the ages of one folder's files are. To tell clumps from scattered keys, marking reads up to three of
+a segment's pages that have doomed rows, wherever that could change an estimate by much.
 
-To read the code, start with src/segment.stet, src/deletion.stet, src/cleanup.stet and
-src/store.stet.
+To read the code, start with src/segment.stet, src/deletion.stet, src/search.stet, src/cleanup.stet
+and src/store.stet.
 
 ## Speed
 
@@ -89,29 +89,79 @@ A load takes about 4.5 MB for each core, and twice that from a pipe.
 
 ## What's proved, and what isn't
 
-**Proved**
-- The method in each plan has the lowest of its three estimates. The estimates are only tested.
-- Slots are released only after the cleanups of the table and of every index are recorded as done.
-  That a finished cleanup leaves no doomed entry is only tested.
-- The table's cleanup isn't picked to run while an index still needs the doomed rows' keys.
-- No change to a delete's schedule takes it back to the phase in which its rows are visible. That
-  queries skip them from then on is only tested.
-- Marking leaves alone every segment past the delete's starting limit. That it marks just the rows
-  that match, and that new rows go in segments past that limit, are only tested.
-- A commit syncs before it saves the catalog.
+The rules are numbered as in NOTES.md.
 
-**Checked as it runs**
-- A step that would go over its allowance stops without committing. Tests compare its count with the
-  disk's real reads and writes.
-- A segment's table or index that has been cleaned has exactly as many entries as it has rows.
-- A load never refills a segment whose doomed slots are yet to be released.
-- Each page, and the catalog, matches its checksum.
+A proof can't see what's in the file. So a statement with a dagger (†) is proved for a segment whose
+pages are in order and agree with each other: each row is in the table, and has an entry filed under
+its value in each index. `purge check` tests that. That loads and cleanups write such pages, and
+that pages and values read back as they were written, is only tested. Each proof is also about one
+step or one query, so it's only tested that the next begins with the state that was committed. None
+covers a database in the old format, or its conversion.
 
-**Tested**
-- Queries see all of a delete's rows or none after simulated kills, power cuts and disk failures,
-  beside other commands, and after real kills on two million rows.
-- After every step of random deletes, with each method and with loads in between, queries agree with
-  a plain list, the indexes agree with the table, nothing points to a free slot and no page is lost.
-- Parsing, sorting, searching and printing agree with plain versions on generated, awkward rows.
-- Old databases open and convert, even partway through a delete, or if the conversion is killed.
-- Each estimate is within a factor of two of the real cost, for a set of sample deletes.
+**1. A query sees all of a delete's rows or none**
+- *Proved:* The rows disappear when marking has finished every segment up to the delete's limit, and
+  no sooner. By then each row that meets the conditions is in its segment's saved set of doomed
+  slots.†
+- *Proved:* From then on no slot is doomed, the delete never goes back to marking, and planning and
+  cleaning replace no segment's set.
+- *Proved:* From then on a count or a find that searches a segment takes no slot that's in its set,
+  whatever the table and the indexes still hold. A count with no conditions subtracts the sets'
+  recorded sizes.
+- *Proved:* A commit syncs before it saves the catalog.
+- *Tested:* Queries see all or none after simulated kills, power cuts and disk failures, beside
+  other commands, and after real kills on two million rows.
+
+**2. A delete takes only what it was asked to, and no row is lost**
+- *Proved:* A slot is doomed only if its row meets the conditions, even when the indexes settle that
+  and the row isn't read.†
+- *Proved:* A condition is read as a column, a comparison and the value that was written. It
+  compares text byte by byte, and numbers as numbers. The range that an index is asked for has just
+  the values that meet the conditions. Which symbol is taken where two fit, such as `<` and `<=`, is
+  tested.
+- *Proved:* A delete's limit is the end of the segments that there were when it began. Marking
+  changes no segment past that limit, and until the delete is finished a load changes none before
+  it.
+- *Proved:* Pruning a bucket or a block picks every slot that isn't doomed for its copy. A sweep or
+  a rebuild decides to drop a leaf unread only if it, or its segment, has as many doomed slots as
+  it's recorded to have rows.
+- *Tested:* Loads keep every line, and pruning keeps the survivors' values. Parsing, sorting and
+  printing agree with plain versions on generated, awkward rows. Old databases open and convert,
+  even partway through a delete, or if the conversion is killed.
+
+**3. Each cleanup gets the method with the lowest estimate**
+- *Proved:* The method in each plan has the lowest of its three estimates, and each cleanup is begun
+  with its planned method.
+- *Tested:* Every method's estimate is within a factor of two of its real cost, on a few thousand
+  rows that are scattered or in generated folders. On five million rows in folders, the chosen
+  methods' estimates are within a quarter, for eight deletes. Other data could be further off.
+
+**4. A slot isn't reused while an index points to it**
+- *Proved:* Slots are released only after the cleanups of the table and of every index are done, and
+  one is done only once it has finished a visit to every segment that has doomed rows. The table's
+  isn't picked while an index still needs the doomed rows' keys.
+- *Proved:* Pruning a bucket or a block picks no doomed slot. A sweep or a rebuild decides to skip a
+  leaf only if it covers no doomed slot, or if its bounds rule out every row that meets the
+  conditions, or every doomed key that was read.†
+- *Proved:* A load leaves alone each segment that has unreleased slots.
+- *Checked as it runs:* A finished visit leaves exactly as many entries as the segment has
+  survivors.
+- *Tested:* Those decisions are carried out, and the copies put together as leaves, so no doomed
+  entry is left. After every step of random deletes, with each method and with loads in between,
+  nothing points to a free slot and no page is lost.
+
+**5. A step stays within its allowance, and gets some work done**
+- *Checked as it runs:* A step that would go over its allowance stops without committing. Tests
+  compare its count with the disk's real reads and writes.
+- *Proved:* A step that succeeds marks further,† finishes a phase, a cleanup or a segment, takes on
+  another leaf or removes an entry. For individual removals, that's because it's checked on every
+  call. A step is refused for its allowance only if that's under 64 pages, or leaves under 31 after
+  a visit to some segment.
+- *Tested:* What's saved is further on after every step, with each method and the least allowance.
+
+**6. A query gives the same rows whichever index answers it**
+- *Proved:* In each segment that it searches, a count counts just the visible rows that match, and a
+  find has them all among its candidates, whichever indexes are used.†
+- *Tested:* The segments' answers are added up or printed in full. After every step of random
+  deletes, queries agree with a plain list, and the indexes with the table.
+
+Each page, and the catalog, is also checked against its checksum as it's read.

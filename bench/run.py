@@ -1,4 +1,4 @@
-"""Times a build on the load in TICKET.md: run.py PROGRAM SCRATCH_FOLDER [-v].
+"""Times a build on five million rows: run.py PROGRAM SCRATCH_FOLDER [-v].
 
 It ends with a digest of the queries' answers, which has to be the same for every build.
 """
