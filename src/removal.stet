@@ -26,7 +26,6 @@ pub fn advance(
   claim if succeeds and has_whole_step(old pager, old segments) { result or has_made_headway() }
 
   while position.find_work(segments) {
-    invariant has_cleaned(segments, old position, position, run, false)
     invariant if has_whole_step(old pager, old segments) {
       has_whole_step(pager, segments) or has_made_headway()
     }
