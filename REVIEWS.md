@@ -1,0 +1,55 @@
+# Reviews
+
+## 2027-01-08: independent review
+
+### What was tried
+- Some 700 random histories through the built program, against a list in Python: page sizes from
+  4,096 to 32,768, awkward text and numbers, long shared prefixes, allowances from 64 to 2^56, and
+  loads and queries between steps. Another 460 began with the last B+tree build, and were converted
+  at a random step. None gave a wrong answer. The estimates were compared in 250 of them, and no
+  cleanup cost over twice its estimate or under half.
+- Files that are cut short, missing, linked, copied or replaced while in use. Full and closed
+  streams, the program piped into itself, and 380 MB with no line feed.
+- `stet test --for 3m`, which found bug 3 too.
+
+### Bugs, worst first
+1. **A database that takes another's name during a change is destroyed.** Start
+   `(sleep 1; printf '/x\t1\n') | purge load db`, and meanwhile `mv db old; mv new db`, as in
+   restoring a backup. Repointing a link does the same. The row should go in one database, and both
+   should stay whole. It printed `loaded 1 row`, and the row was in neither. The 200,000 rows of
+   `new` were lost: `count` said 1,001, and `find` and `check` panicked.
+2. **A catalog with pages from another moment isn't noticed.** Run `cp db/catalog db/pages copy/`
+   during a delete. The copy should either answer rightly or exit with 3, as README.md says of
+   damage. In four tries of eight, `count` panicked, and `check` did in three. After
+   `cp -al db copy`, deleting db's 1,000 rows and loading 1,000 others, `find copy` printed the
+   others and `check copy` said `ok`.
+3. **Rows that a query saw disappear can come back.** In a simulation, the step that hides the rows
+   replaces the catalog but doesn't get to sync the folder. `find` shows that the rows are gone, and
+   then the power is cut. They should stay gone, by rule 1 of NOTES.md. The next `find` printed them.
+4. **A delete can panic at the same step on every resume.** With `--page-size 4096 --index path`,
+   load 3,800 paths that share their first 256 bytes, in folders of 20 that each have a row too, and
+   12,000 short paths. Delete the short ones, load 4,700 more long ones, and delete one of the last
+   with `--pages 64`. That allowance is accepted, so by rule 5 each step should get some work done.
+   It panicked with "a step has room to remove at least one entry".
+5. **An empty file with a byte-order mark isn't empty.** `printf '\357\273\277' | purge load db`
+   should load no rows. With one text column it added a blank row, and with more it refused "line 1".
+
+### For the owner to decide
+Each of these was tried, and works as it was built to.
+- **Should a delete be cancelable while it's marking?** After a mistyped `delete --steps 0`, no other
+  delete can run until that one has been carried out, though none of its rows has disappeared yet.
+- **Should an empty or doubled value be refused?** `path^=` and `path!=`, as from an unset shell
+  variable, match every row. `path==/a` looks for `=/a`, and `path=>/a` for `>/a`, and find nothing.
+- **Should conditions take escapes?** `find` prints a backslash as `\\`, so a name that's copied from
+  it doesn't match its own row, and `delete 'path!=NAME'` would take the one row it was meant to keep.
+- **Should deleted values be erased?** A deleted name can still be found in `pages` with grep.
+- **Should a load wait for its input before it takes its turn?** One that's reading an idle pipe holds
+  up every step, and `{ purge find db …; purge delete db …; } | purge load db` waits forever.
+- **Should the last line need a line feed?** If a pipe's writer dies in the last value of a line, the
+  part that arrived is loaded as the value.
+- **Should a byte-order mark be dropped?** If the first row that `find` prints begins with U+FEFF,
+  piping it to `load` loses that character.
+- **Do the estimates need to cover very long shared prefixes?** Where thousands of values share their
+  first sixteenth of a page, removing one entry was estimated at 14 pages and took 48.
+- **Should `check` read an old database's indexes?** It reads only the table. No query uses them, and
+  conversion makes new ones, so this seems harmless.
