@@ -19,3 +19,16 @@ awk 'BEGIN { while (length(path) < 4096) path = path "/dir"; print path "\t1" }'
 "$PROGRAM" find db | "$PROGRAM" load db
 [ "$("$PROGRAM" count db)" = 4 ]
 "$PROGRAM" check db
+
+# A database that takes another's name during a load is left alone. The pipe holds less than these
+# rows, so the load has begun by the time of the moves.
+"$PROGRAM" create restored path:text size:int
+"$PROGRAM" load restored rows
+{
+  awk 'BEGIN { for (i = 0; i < 200000; i++) print "/more/" i "\t" i }'
+  mv db replaced
+  mv restored db
+} | "$PROGRAM" load db
+"$PROGRAM" find db | cmp - rows
+[ "$("$PROGRAM" count replaced)" = 200004 ]
+"$PROGRAM" check replaced
