@@ -1,8 +1,10 @@
 // These tests run the real main on a simulated machine.
+import io
+import sim
 import tasks
 import server/scenarios {
-  CommandResult, check_all_or_nothing, check_concurrent, power_loss, read_file_bytes, run_command,
-  write_file,
+  CommandResult, check_all_or_nothing, check_concurrent, host, main_host, power_loss,
+  read_file_bytes, run_command, write_file,
 }
 
 const sample = "/a/one\tann\t10\n/a/two\tbo\t-2\n/b/new\\nline\tann\t30\n"
@@ -263,4 +265,40 @@ test "an old database answers queries as it is, and its delete can be resumed" w
 
 test "whatever fails while an old database is converted, it keeps its rows" with scenarios {
   with_old_database("cleaning", () => check_all_or_nothing("load db more", reads: ["find db"]))
+}
+
+const other_sample = "/z/one\tann\t1\n/z/two\tdi\t2\n"
+
+// Returns what the command prints, and what's then in the database, if nothing gets in its way.
+fn undisturbed(command: Str, rows: Str) -> (Text, Text) {
+  spare = host(if rows == sample { "first" } else { "other" })
+  _ = spare.run_command("create db path:text owner:text size:int {options}")
+  _ = spare.run_command("load db", rows)
+  (spare.run_command(command, sample).stdout, spare.run_command("find db").stdout)
+}
+
+test "a command keeps to one database, whenever another is moved into its place" with scenarios {
+  command = each("load db", "delete db owner=ann --steps 1", "find db")
+  operation = each(1..=150)
+  with_database(sample, () => {
+    _ = output("create other path:text owner:text size:int {options}")
+    _ = output("load other", other_sample)
+    (printed, moved) = sim.pause_at_file_operation(
+      operation,
+      1m,
+      () => output(command, sample),
+      _ => {
+        main_host().run_function(() => {
+          io.rename("db", "first")
+          io.rename("other", "db")
+        })
+      },
+    )
+
+    if operation == 150 { expect moved is none }  // So no operation was left out.
+    if moved is none { return }
+    (first, second) = (output("find first"), output("find db"))
+    expect ((printed, first) == undisturbed(command, sample) and second == other_sample)
+      or ((printed, second) == undisturbed(command, other_sample) and first == sample)
+  })
 }
