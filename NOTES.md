@@ -38,6 +38,8 @@
   a load reuses a segment's free slots only if the segment is less than a quarter full.
 - A query sees the database as it was when the query began. Pages that are replaced meanwhile are
   reused only once a change begins with no query running, so until then the file grows.
+- A command keeps to the folder that it began with, even if that's moved or a link to it is changed.
+  The folder can be reached through a link, but the files in it can't be links.
 - Freed pages are reused, but the file shrinks only when its end is unused. They aren't erased.
 - An index keeps the start of some values as bounds, which may outlast the rows that they came from.
 - A cleanup needs disk space for the pages of about one step.

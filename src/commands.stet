@@ -10,12 +10,12 @@ import ./page_file { PageSize }
 import ./report
 import ./store
 
-pub fn create(folder: Path, columns: [Text], indexed: [Text], page_size: PageSize) {
-  store.create(folder, Inventory.new(columns, indexed, page_size))
+pub fn create(path: Path, columns: [Text], indexed: [Text], page_size: PageSize) {
+  store.create(path, Inventory.new(columns, indexed, page_size))
 }
 
-pub fn load(folder: Path, file: Path?) {
-  loaded = store.change(folder, (edit database) => {
+pub fn load(path: Path, file: Path?) {
+  loaded = store.change(store.folder_to_change(path), (edit database) => {
     source = input.open(file, database.inventory.layout.segment_text_size())
     database.load(source)
   })
@@ -30,8 +30,8 @@ fn parse_filter(database: Database, conditions: [Text]) -> Filter {
   )
 }
 
-pub fn find(folder: Path, conditions: [Text]) {
-  store.view(folder, database => {
+pub fn find(path: Path, conditions: [Text]) {
+  store.view(path, database => {
     database.print(
       parse_filter(database, conditions),
       lines => io.with_stdout(print => print(lines)),
@@ -39,19 +39,20 @@ pub fn find(folder: Path, conditions: [Text]) {
   })
 }
 
-pub fn count(folder: Path, conditions: [Text]) {
-  matches = store.view(folder, database => database.count(parse_filter(database, conditions)))
+pub fn count(path: Path, conditions: [Text]) {
+  matches = store.view(path, database => database.count(parse_filter(database, conditions)))
   Console.print("{matches}")
 }
 
-pub fn status(folder: Path) { io.write_stdout(store.view(folder, report.status)) }
+pub fn status(path: Path) { io.write_stdout(store.view(path, report.status)) }
 
-pub fn check(folder: Path) {
-  store.view(folder, audit.check)
+pub fn check(path: Path) {
+  store.view(path, audit.check)
   Console.print("ok")
 }
 
-pub fn delete(folder: Path, conditions: [Text], allowance: Size, max_steps: Size?) {
+pub fn delete(path: Path, conditions: [Text], allowance: Size, max_steps: Size?) {
+  folder = store.folder_to_change(path)
   number = store.change(folder, (edit database) => {
     wanted = parse_filter(database, conditions)
     database.begin_delete(wanted, allowance)
@@ -61,7 +62,8 @@ pub fn delete(folder: Path, conditions: [Text], allowance: Size, max_steps: Size
   run_steps(folder, number, max_steps)
 }
 
-pub fn resume(folder: Path, new_allowance: Size?, max_steps: Size?) {
+pub fn resume(path: Path, new_allowance: Size?, max_steps: Size?) {
+  folder = store.folder_to_change(path)
   number: Size? = store.change(folder, (edit database) => {
     if not database.is_deleting() { return none }
     if new_allowance is some(allowance) { database.set_allowance(allowance) }
@@ -76,7 +78,7 @@ pub fn resume(folder: Path, new_allowance: Size?, max_steps: Size?) {
 }
 
 // Each step is a change of its own, so other commands get their turns in between.
-fn run_steps(folder: Path, delete_number: Size, max_steps: Size?) {
+fn run_steps(folder: io.Folder, delete_number: Size, max_steps: Size?) {
   // It never takes a step of a later delete, which someone else may have paused.
   claim before Database.step(database) { database.deletes_begun == delete_number }
 

@@ -3,6 +3,8 @@
 // The file `pages` has the segments, and `catalog` says where they are. A change writes only to
 // unused pages, syncs them, and commits by replacing the catalog. Changes take turns. A query reads
 // the state that was committed when it began, so it neither waits for a change nor holds one up.
+//
+// A command opens the folder once, and keeps to it even if something else then takes its name.
 import bytes { Bytes }
 import crc
 import io
@@ -30,15 +32,15 @@ data CatalogV2 {
 
 CatalogV2 is Bytes { is_saved = true }
 
-fn save_catalog(folder: Path, catalog: CatalogV2) {
+fn save_catalog(folder: io.Folder, catalog: CatalogV2) {
   var contents = bytes.encode(catalog)
   checksum = crc.crc32c(0, contents)
   contents.put_le32(checksum)
-  io.save("{folder}/catalog", contents)
+  folder.save("catalog", contents)
 }
 
-fn read_database(folder: Path, take pages: io.File) -> Database {
-  contents = io.read("{folder}/catalog")
+fn read_database(folder: io.Folder, take pages: io.File) -> Database {
+  contents = folder.read("catalog")
   checksum = contents.le32(contents.size - 4) else fail StoreError.damaged_catalog
   encoded = contents[..contents.size - 4]
   if checksum != crc.crc32c(0, encoded) { fail StoreError.damaged_catalog }
@@ -46,8 +48,14 @@ fn read_database(folder: Path, take pages: io.File) -> Database {
   conversion.open(pages, bytes.try_decode<OldCatalog>(encoded) else fail StoreError.damaged_catalog)
 }
 
-fn require_database(folder: Path) {
-  if not io.exists("{folder}/catalog") { fail StoreError.no_database }
+// Opens a database's folder, for any number of changes.
+pub fn folder_to_change(path: Path) -> io.Folder {
+  require_database(path)
+  io.Folder.open_to_edit(path)
+}
+
+fn require_database(path: Path) {
+  if not io.exists("{path}/catalog") { fail StoreError.no_database }
 }
 
 fn open(take pages: io.File, take catalog: CatalogV2) -> Database {
@@ -56,9 +64,9 @@ fn open(take pages: io.File, take catalog: CatalogV2) -> Database {
   Database { pager: Pager { file, space }, inventory, deletion, deletes_begun }
 }
 
-fn commit(folder: Path, edit database: Database) {
+fn commit(folder: io.Folder, edit database: Database) {
   // A catalog is never saved until the pages that it names have been synced.
-  claim before io.save(_, _, _) { io.File.sync returned _ }
+  claim before io.Folder.save(_) { io.File.sync returned _ }
 
   database.pager.file.file.sync()
   database.pager.space.seal()
@@ -73,10 +81,10 @@ fn commit(folder: Path, edit database: Database) {
 // Whoever is next holds `queue` while they wait. Without it, a delete would take the lock again
 // straight after each step, and a load could wait until the whole delete was over. Both locks
 // are on folders, since a lock file would belong to one user.
-fn wait_for_turn(folder: Path) -> io.Lock {
-  io.make_folders("{folder}/queue", durable: false)
-  _place_in_queue = io.lock("{folder}/queue/")
-  io.lock("{folder}/")
+fn wait_for_turn(folder: io.Folder) -> io.Lock {
+  folder.make_folders("queue", durable: false)
+  _place_in_queue = folder.subfolder("queue").lock()
+  folder.lock()
 }
 
 // Each query holds a shared lock on the pages. One that begins after this check reads the current
@@ -87,27 +95,28 @@ fn is_being_read(pages: io.File) -> Bool {
   false
 }
 
-pub fn create(folder: Path, take inventory: Inventory) {
-  io.make_folders(folder)
+pub fn create(path: Path, take inventory: Inventory) {
+  folder = io.Folder.open_or_create(path)
   _turn = wait_for_turn(folder)
-  if io.exists("{folder}/catalog") { fail StoreError.already_exists }
-  pages = io.open_to_write("{folder}/pages")
+  if folder.exists("catalog") { fail StoreError.already_exists }
+  pages = folder.open_to_write("pages")
   if pages.size() > 0 { fail StoreError.already_exists }
   var database = open(pages, CatalogV2 { space: Space.new(), inventory })
   commit(folder, edit database)
 }
 
 // Runs a query on the latest committed state.
-pub fn view<T: Owned, E>(folder: Path, query: fn(Database) -> T fails E) -> T {
-  require_database(folder)
-  pages = io.open("{folder}/pages")
+pub fn view<T: Owned, E>(path: Path, query: fn(Database) -> T fails E) -> T {
+  require_database(path)
+  folder = io.Folder.open_to_read(path)
+  pages = folder.open("pages")
   pages.lock(shared: true)
   query(read_database(folder, pages))
 }
 
 // Has the disk write pages while `work` makes more, which leaves less for the commit's own sync.
-fn syncing_meanwhile<T: Owned, E>(folder: Path, work: fn() -> T fails E | io.Error) -> T {
-  pages = io.open_to_write("{folder}/pages", create: false)
+fn syncing_meanwhile<T: Owned, E>(folder: io.Folder, work: fn() -> T fails E | io.Error) -> T {
+  pages = folder.open_to_write("pages", create: false)
   start = Clock.monotonic()
   (outcome, _) = tasks.all(
     () => {
@@ -126,14 +135,13 @@ fn syncing_meanwhile<T: Owned, E>(folder: Path, work: fn() -> T fails E | io.Err
 }
 
 // Commits all that `apply` does, or nothing if it fails.
-pub fn change<T: Owned, E>(folder: Path, apply: fn(edit Database) -> T fails E) -> T {
-  require_database(folder)
+pub fn change<T: Owned, E>(folder: io.Folder, apply: fn(edit Database) -> T fails E) -> T {
   _turn = wait_for_turn(folder)
-  var database = read_database(folder, io.open_to_write("{folder}/pages", create: false))
+  var database = read_database(folder, folder.open_to_write("pages", create: false))
 
   // The last change may have been killed before its catalog was durable. A power cut mustn't bring
   // back the one before that, once this change has reused its pages.
-  io.sync(folder)
+  folder.sync()
 
   pages = database.pager.file.file
   committed_size = database.pager.space.size * database.pager.file.page_size

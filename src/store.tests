@@ -11,17 +11,18 @@ fn create_sample() {
 
 // Deletes every row, and loads 100 others.
 fn replace_rows(first_id: Int) {
-  change("db", (edit database) => {
+  folder = folder_to_change("db")
+  change(folder, (edit database) => {
     everything = filter_of(database, "id>=0")
     database.begin_delete(everything, 64)
   })
 
   while view("db", database => database.is_deleting()) {
-    change("db", (edit database) => database.step())
+    change(folder, (edit database) => database.step())
   }
 
   change(
-    "db",
+    folder,
     (edit database) => load(edit database, List.filled_by(100, at => file(first_id + at))),
   )
 }
