@@ -60,3 +60,25 @@ test "a copy that left out the empty queue folder still works" {
   replace_rows(0)
   expect view("db", database => database.inventory.row_count) == 100
 }
+
+test "rows that a query has seen disappear stay gone, even if their step was killed as it committed" {
+  create_sample()
+  replace_rows(0)
+  folder = folder_to_change("db")
+  change(folder, (edit database) => {
+    doomed = filter_of(database, "id>0")
+    database.begin_delete(doomed, 1000)
+  })
+
+  before = io.read("db/catalog")
+  change(folder, (edit database) => database.step())
+
+  // Play the end of that step again, as far as the rename, but without syncing the folder.
+  io.rename("db/catalog", "db/next")
+  io.save("db/catalog", before)
+  io.rename("db/next", "db/catalog", durable: false)
+
+  expect view("db", database => ids_where(database, "")) == [0]
+  Disk.restart(each(0..10))
+  expect view("db", database => ids_where(database, "")) == [0]
+}
