@@ -201,6 +201,17 @@ test "whatever fails during a delete, queries see all of its rows or none" (purg
   })
 }
 
+test "whatever fails in a change, a power cut doesn't undo what a query has seen" with scenarios {
+  command = each("load db more", "resume db --steps 1")
+  with_database(sample, () => {
+    _ = output("delete db owner=ann --steps 0")
+    _ = simulate(() => run_command(command))
+    seen = output("find db")
+    power_loss()
+    expect output("find db") == seen
+  })
+}
+
 test "queries, loads and two runners can all go on during a delete" (purge: Purge) with scenarios {
   set_time_limit(120s)
   with_database(large_sample(ids_below(700)), () => {

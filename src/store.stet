@@ -40,6 +40,11 @@ fn save_catalog(folder: io.Folder, catalog: CatalogV2) {
 }
 
 fn read_database(folder: io.Folder, take pages: io.File) -> Database {
+  // No query or change begins with a catalog that a power cut could take back.
+  claim if succeeds {
+    after io.Folder.read(_) returned _ { io.Folder.sync(_, "") returned _ }
+  }
+
   contents = folder.read("catalog")
   checksum = contents.le32(contents.size - 4) else fail StoreError.damaged_catalog
   encoded = contents[..contents.size - 4]
