@@ -46,6 +46,12 @@ fn read_database(folder: io.Folder, take pages: io.File) -> Database {
   }
 
   contents = folder.read("catalog")
+
+  // The change that saved it may not have synced the folder yet, or may have been killed first. The
+  // catalog before it mustn't come back once a query has answered, or a change has reused its
+  // pages.
+  folder.sync()
+
   checksum = contents.le32(contents.size - 4) else fail StoreError.damaged_catalog
   encoded = contents[..contents.size - 4]
   if checksum != crc.crc32c(0, encoded) { fail StoreError.damaged_catalog }
@@ -143,11 +149,6 @@ fn syncing_meanwhile<T: Owned, E>(folder: io.Folder, work: fn() -> T fails E | i
 pub fn change<T: Owned, E>(folder: io.Folder, apply: fn(edit Database) -> T fails E) -> T {
   _turn = wait_for_turn(folder)
   var database = read_database(folder, folder.open_to_write("pages", create: false))
-
-  // The last change may have been killed before its catalog was durable. A power cut mustn't bring
-  // back the one before that, once this change has reused its pages.
-  folder.sync()
-
   pages = database.pager.file.file
   committed_size = database.pager.space.size * database.pager.file.page_size
   if pages.size() > committed_size { pages.resize(committed_size) }

@@ -82,3 +82,10 @@ test "rows that a query has seen disappear stay gone, even if their step was kil
   Disk.restart(each(0..10))
   expect view("db", database => ids_where(database, "")) == [0]
 }
+
+test "a query works on a disk that can't sync a folder, such as a read-only image" {
+  create_sample()
+  replace_rows(0)
+  Fs.can_sync_folders = false
+  expect view("db", database => ids_where(database, "id=7")) == [7]
+}
