@@ -143,6 +143,17 @@ test "damage is reported" with scenarios {
   })
 }
 
+test "a copy whose pages are from later than its catalog is reported as damaged" with scenarios {
+  with_database(sample, () => {
+    catalog = read_file_bytes("db/catalog") else panic("the file was just made")
+    _ = output("delete db 'path^=/'")
+    _ = output("load db", "/x\tdi\t1\n/y\tdi\t2\n/z\tdi\t3\n")
+    write_file("db/catalog", catalog)
+    expect_failure("find db", 3, "page 4 is damaged")
+    expect_failure("check db", 3, "page 4 is damaged")
+  })
+}
+
 test "whatever fails, a load adds all of its rows or none" with scenarios {
   with_database(sample, () => check_all_or_nothing("load db more", reads: ["find db"]))
 }
