@@ -1,6 +1,8 @@
+import random
 import system { FakeDisk }
 import ./audit
 import ./fixtures { file, filter_of, ids_where, load }
+import ./page_file { DamagedPage }
 
 with Fs, Disk, FileInfo, FileControl = FakeDisk.new()
 
@@ -88,4 +90,63 @@ test "a query works on a disk that can't sync a folder, such as a read-only imag
   replace_rows(0)
   Fs.can_sync_folders = false
   expect view("db", database => ids_where(database, "id=7")) == [7]
+}
+
+// The two files, and the rows that a query saw, at one moment.
+data Snapshot { catalog: List<u8>, pages: List<u8>, ids: List<Int> }
+
+fn snapshot() -> Snapshot {
+  ids = view("db", database => ids_where(database, ""))
+  Snapshot { catalog: io.read("db/catalog"), pages: io.read("db/pages"), ids }
+}
+
+// Returns one from after each change, in two rounds of a load and a delete.
+fn random_history(edit rng: random.Rng) -> List<Snapshot> {
+  create_sample()
+  folder = folder_to_change("db")
+  var history = List<Snapshot>()
+  for round in 0..2 {
+    added = List.filled_by([5, 300][rng.below(2)], at => file(1000 * round + at))
+    conditions = "size<{[10, 500, 1000][rng.below(3)]}"
+    change(folder, (edit database) => load(edit database, added))
+    history.push(snapshot())
+    change(folder, (edit database) => {
+      doomed = filter_of(database, conditions)
+      database.begin_delete(doomed, 64)
+    })
+
+    while view("db", database => database.is_deleting()) {
+      change(folder, (edit database) => database.step())
+      history.push(snapshot())
+    }
+  }
+
+  history
+}
+
+fn expect_rows(database: Database, ids: [Int]) {
+  expect ids_where(database, "size<100") == ids.filter(id => file(id).size < 100)
+  expect ids_where(database, "") == ids
+  audit.check(database)
+}
+
+test "with pages from any other moments, a catalog gives its own rows or reports damage" (
+  seed: u16,
+) {
+  var rng = random.new(seed)
+  history = random_history(edit rng)
+  for own in history {
+    var pages = copy own.pages
+    other = history[rng.below(history.size)].pages
+    one_in = [1, 10][rng.below(2)]
+    for at in 0..min(pages.size, other.size) by 256 {
+      if rng.below(one_in) == 0 { pages[at..at + 256].copy_from(other[at..at + 256]) }
+    }
+
+    io.save("db/catalog", own.catalog)
+    io.save("db/pages", pages)
+    view("db", database => {
+      expect_rows(database, own.ids) catch DamagedPage(_) { expect pages != own.pages }
+    })
+  }
 }
