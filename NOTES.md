@@ -43,6 +43,7 @@
 - Freed pages are reused, but the file shrinks only when its end is unused. They aren't erased.
 - An index keeps the start of some values as bounds, which may outlast the rows that they came from.
 - A cleanup needs disk space for the pages of about one step.
+- Once this version has changed a database, an earlier one may refuse it as damaged.
 - Converting an old database needs space for the new pages beside the old, and doesn't shrink its file.
   A delete that was marking starts that again, and one that had hidden its rows has nothing left to
   clean. Until then `check` reads only its table, and `status` counts a begun cleanup as all to do.

@@ -24,6 +24,9 @@ is a column, one of `=` `!=` `<` `<=` `>` `>=` `^=` (starts with), and a value. 
 all of them. The exit code is 1 for a request that's refused, 2 for a wrong command line, and 3 if a
 file can't be used or is damaged.
 
+To copy a database that's in use, hold off its changes with `flock files cp -r files backup`. A copy
+whose two files are from different moments is reported as damaged wherever they disagree.
+
 ## How it's stored
 
 The table is cut into *segments* of some 60,000 rows, and each has its own part of every index, so
@@ -164,4 +167,5 @@ covers a database in the old format, or its conversion.
 - *Tested:* The segments' answers are added up or printed in full. After every step of random
   deletes, queries agree with a plain list, and the indexes with the table.
 
-Each page, and the catalog, is also checked against its checksum as it's read.
+Each page, and the catalog, is also checked against its checksum as it's read. Whatever points to a
+page keeps that checksum too, unless an earlier version wrote the page.

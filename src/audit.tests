@@ -79,12 +79,14 @@ test "each kind of inconsistency is found" {
 // Gives an entry in the first bucket of the index on ids another code, and a checksum to match.
 fn problem_with_code(from_end: Int, code: u8) -> Text {
   problem_after((edit it) => {
-    pager = it.pager
     var meter = Meter.unlimited(), page = List<u8>()
-    first = it.inventory.segments[0].read_head(pager.file, edit meter).leaves(1)[0].page
-    pager.file.read([first], edit page)
+    var head = it.inventory.segments[0].read_head(it.pager.file, edit meter)
+    var leaves = head.leaves(1)
+    it.pager.file.read([leaves[0].link()], edit page)
     page[leaf.header_size + page.load_le16(leaf.header_size) - from_end] = code
-    pager.file.write([first], edit page)
+    leaves[0].checksum = it.pager.file.write([leaves[0].page], edit page)[0]
+    head.set_leaves(1, leaves)
+    it.inventory.segments[0].write_head(head, edit it.pager)
   })
 }
 

@@ -2,7 +2,7 @@
 //
 //     checksum | where the cells end | the cells
 import bytes { Bytes }
-import ./page_file { PageFile, checksum_size }
+import ./page_file { Link, PageFile, checksum_size }
 import ./wide
 
 pub const header_size = checksum_size + 2
@@ -17,9 +17,12 @@ pub data Leaf {
   end_slot: Size = 0,
   low: List<u8> = [],
   high: List<u8> = [],
+  checksum: u32? = none,
 }
 
 pub Leaf is Bytes
+
+pub fn Leaf.link(self) -> Link { Link { page: @page, checksum: @checksum } }
 
 // Returns where the leaves of an index that may have the key begin and end.
 pub fn leaves_for(key: [u8], leaves: [Leaf]) -> (Int, Int) {
@@ -147,7 +150,7 @@ pub fn Packer.write(edit self, file: PageFile, allocate: fn(Size) -> List<Size>)
     @pages[at * @page_size + leaf.size..(at + 1) * @page_size].fill(0)
   }
 
-  file.write(numbers, edit @pages)
+  for at, checksum in file.write(numbers, edit @pages) { @leaves[at].checksum = checksum }
   @end = 0
   @leaves.take()
 }

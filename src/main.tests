@@ -252,7 +252,7 @@ test "the samples use every method" with scenarios {
 
 const old_samples = embed "old_samples/"
 
-// Runs a scene in which the folder db has a database that the B+tree engine wrote.
+// Runs a scene in which the folder db has a database that an earlier version wrote.
 fn with_old_database(name: Str, scene: fn()) {
   scenarios.run(main, autostart: false, files: [("more", "/new\t900\n")], () => {
     for (path, contents) in old_samples {
@@ -269,6 +269,7 @@ table OldSample | progress: Str               | before: List<Int>            | a
   finished      | "finished: deleted 10 rows" | ids_between(10, 130)         | ids_between(10, 130)
   marking       | "marking, with 0 of"        | ids_between(10, 130) + [500] | ids_between(10, 50) + [500]
   cleaning      | "cleaning index size"       | ids_between(10, 50) + [500]  | ids_between(10, 50) + [500]
+  segments      | "cleaning index size"       | ids_between(10, 50) + [500]  | ids_between(10, 50) + [500]
 }
 
 test "an old database answers queries as it is, and its delete can be resumed" with scenarios {

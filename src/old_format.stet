@@ -5,7 +5,7 @@ import bitset { BitSet }
 import bytes { Bytes }
 import io
 import ./filter { Filter }
-import ./page_file { PageFile, PageSize }
+import ./page_file { Link, PageFile, PageSize }
 import ./rows { Column }
 import ./schedule { Schedule }
 import ./space { Space }
@@ -74,7 +74,7 @@ pub type Cursor { pending: List<OldTree>, hidden: BitSet = BitSet.new(), page: L
 // its key's size, its value's size, the key and the value, which in a branch is a child's page.
 pub fn Cursor.read_leaf<E>(edit self, file: PageFile, visit: fn(Size, [u8]) fails E) -> Bool {
   while @pending.pop() is some(tree) and tree.height > 0 {
-    file.read([tree.root], edit @page)
+    file.read([Link { page: tree.root, checksum: none }], edit @page)
     waiting = @pending.size
     for cell in 0..Int(@page.load_le16(4)) {
       at: Int = @page.load_le16(8 + 2 * cell)

@@ -18,6 +18,16 @@ pub data PageFile { file: io.File, page_size: PageSize }
 // The page's number is part of it, so a page that's written in the wrong place is noticed.
 fn checksum(page: Size, bytes: [u8]) -> u32 { crc.crc32c(u32.wrap(page), bytes[checksum_size..]) }
 
+// Whatever points to a page keeps its checksum too. Pages are reused, so a sound one may still be
+// the wrong one, as in a copy whose files are from different moments. Earlier versions didn't keep
+// it.
+pub data Link { page: Size, checksum: u32? }
+
+fn Link.leads_to(self, bytes: [u8]) -> Bool {
+  sum = checksum(@page, bytes)
+  bytes.load_le32(0) == sum and (@checksum else sum) == sum
+}
+
 // Visits the bounds of each part of the list whose pages are adjacent in the file.
 inline fn each_extent<E>(pages: [Size], visit: fn(Int, Int) fails E) {
   var first = 0
@@ -29,35 +39,44 @@ inline fn each_extent<E>(pages: [Size], visit: fn(Int, Int) fails E) {
 }
 
 // Reads the pages into the start of the buffer, and leaves slack after them.
-pub fn PageFile.read(self, pages: [Size], edit buffer: List<u8>) {
+pub fn PageFile.read(self, links: [Link], edit buffer: List<u8>) {
+  pages = links.map(link => link.page)
   wide.make_room(edit buffer, pages.size * @page_size)
   each_extent(pages, (first, end) => {
     size =
       @file.read_at(pages[first] * @page_size, edit buffer[first * @page_size..end * @page_size])
     for at in first..end {
       bytes = buffer[at * @page_size..(at + 1) * @page_size]
-      if at >= first + size / @page_size or bytes.load_le32(0) != checksum(pages[at], bytes) {
+      if at >= first + size / @page_size or not links[at].leads_to(bytes) {
         fail DamagedPage { page: pages[at] }
       }
     }
   })
 }
 
-// Writes the start of the buffer to the pages, which have to be fresh.
-pub fn PageFile.write(self, pages: [Size], edit buffer: [u8]) {
+// Writes the start of the buffer to the pages, which have to be fresh. Returns their checksums.
+pub fn PageFile.write(self, pages: [Size], edit buffer: [u8]) -> List<u32> {
+  var checksums = List<u32>()
   for at, page in pages {
     edit bytes = buffer[at * @page_size..(at + 1) * @page_size]
     sum = checksum(page, bytes)
     bytes.store_le32(0, sum)
+    checksums.push(sum)
   }
 
   each_extent(pages, (first, end) => {
     @file.write_at(pages[first] * @page_size, buffer[first * @page_size..end * @page_size])
   })
+
+  checksums
 }
 
 // Bytes that are kept in pages of their own. Each page has a 16-bit size after its checksum.
-pub data Blob { pages: List<Size> = [] }
+pub data Blob { pages: List<Size> = [], checksums: List<u32> = [] }
+
+fn Blob.links(self) -> List<Link> {
+  List.filled_by(@pages.size, at => Link { page: @pages[at], checksum: @checksums.get(at) })
+}
 
 const blob_header_size = checksum_size + 2
 
@@ -78,14 +97,14 @@ pub fn PageFile.write_blob(
 
   buffer.grow_to(count * @page_size, 0)
   pages = allocate(count)
-  @write(pages, edit buffer)
-  Blob { pages }
+  checksums = @write(pages, edit buffer)
+  Blob { pages, checksums }
 }
 
 pub fn PageFile.read_blob(self, edit meter: Meter, blob: Blob) -> List<u8> {
   meter.spend(blob.pages.size)
   var buffer = List<u8>(), size = 0
-  @read(blob.pages, edit buffer)
+  @read(blob.links(), edit buffer)
   for at in 0..blob.pages.size {
     part_size = buffer.load_le16(at * @page_size + checksum_size)
     buffer.copy_items(at * @page_size + blob_header_size, size, part_size)
@@ -96,7 +115,10 @@ pub fn PageFile.read_blob(self, edit meter: Meter, blob: Blob) -> List<u8> {
   buffer
 }
 
-pub fn Blob.release(edit self, edit space: Space) { space.release_all(@pages.take()) }
+pub fn Blob.release(edit self, edit space: Space) {
+  space.release_all(@pages.take())
+  @checksums.clear()
+}
 
 // What a change needs in order to read and write pages.
 pub data Pager { file: PageFile, space: Space, meter: Meter = Meter.unlimited() }

@@ -26,8 +26,9 @@ test "replacing a committed page leaves the old one for its readers" {
 
 test "a damaged or missing page is refused" {
   var buffer = List.filled(256, u8(7))
-  open().write([0], edit buffer)
-  expect open().read([0, 1], edit buffer) fails DamagedPage { page: 1 }
+  checksums = open().write([0], edit buffer)
+  link = Link { page: 0, checksum: each(checksums.first(), none) }
+  expect open().read([link, Link { ..link, page: 1 }], edit buffer) fails DamagedPage { page: 1 }
   io.open_to_write("pages").write_at(each(0, 4, 255), [1])
-  expect open().read([0], edit buffer) fails DamagedPage { page: 0 }
+  expect open().read([link], edit buffer) fails DamagedPage { page: 0 }
 }

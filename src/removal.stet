@@ -114,7 +114,7 @@ fn Removal.remove(edit self, entry: Entry, first: Int, end: Int, edit pager: Pag
 fn read_leaf(summary: Leaf, take slots: Bitmap, edit pager: Pager) -> OpenLeaf {
   var page = List<u8>()
   pager.meter.spend(1)
-  pager.file.read([summary.page], edit page)
+  pager.file.read([summary.link()], edit page)
   leaf.each_cell(page, cell => Bucket.new(cell).add_slots(edit slots))
   OpenLeaf { page, slots }
 }

@@ -30,7 +30,7 @@ pub fn Sample.take(table_leaves: [Leaf], doomed: Bitmap, edit pager: Pager) -> S
   }
 
   pager.meter.spend(count)
-  pager.file.read(chosen.map(it => it.page), edit sample.pages)
+  pager.file.read(chosen.map(it => it.link()), edit sample.pages)
   sample
 }
 

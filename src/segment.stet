@@ -91,7 +91,7 @@ const pages_per_read = 8
 // buffer. This and the two after it leave the meter to their caller.
 pub fn read_ahead(file: PageFile, leaves: [Leaf], at: Size, edit buffer: List<u8>) -> Size {
   if at % pages_per_read == 0 {
-    file.read(leaves[at..].first_items(pages_per_read).map(it => it.page), edit buffer)
+    file.read(leaves[at..].first_items(pages_per_read).map(it => it.link()), edit buffer)
   }
 
   at % pages_per_read * file.page_size

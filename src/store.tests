@@ -125,8 +125,10 @@ fn random_history(edit rng: random.Rng) -> List<Snapshot> {
 }
 
 fn expect_rows(database: Database, ids: [Int]) {
-  expect ids_where(database, "size<100") == ids.filter(id => file(id).size < 100)
-  expect ids_where(database, "") == ids
+  small = ids_where(database, "size<100")
+  expect small == ids.filter(id => file(id).size < 100)
+  all = ids_where(database, "")
+  expect all == ids
   audit.check(database)
 }
 

@@ -1,4 +1,5 @@
 # These databases were made by running this with $PROGRAM as the last build that used B+trees.
+# The folder segments is what cleaning came to with the last build whose links had no checksums.
 "$PROGRAM" create finished path:text size:int --index size --page-size 4096
 seq 0 129 | awk '{ print "/srv/file" $1 "\t" $1 }' | "$PROGRAM" load finished
 "$PROGRAM" delete finished 'size<10'
