@@ -32,3 +32,22 @@ awk 'BEGIN { while (length(path) < 4096) path = path "/dir"; print path "\t1" }'
 "$PROGRAM" find db | cmp - rows
 [ "$("$PROGRAM" count replaced)" = 200004 ]
 "$PROGRAM" check replaced
+
+# Paths that share their whole key can fill more of an index's leaves than one step can read.
+deep_paths() {
+  awk -v first="$1" -v end="$2" 'BEGIN {
+    while (length(top) < 256) top = top "/dir"
+    for (i = first; i < end; i++) printf "%s/%03d%s\t%d\n", top, i / 21, i % 21 ? "/" i % 21 : "", i
+  }'
+}
+"$PROGRAM" create deep path:text id:int --index path --page-size 4096
+{
+  deep_paths 0 3800
+  awk 'BEGIN { for (i = 0; i < 12000; i++) print "/tmp/" i "\t-1" }'
+} | "$PROGRAM" load deep
+"$PROGRAM" delete deep 'path^=/tmp/'
+deep_paths 3800 8500 | "$PROGRAM" load deep
+"$PROGRAM" delete deep id=8400 --pages 64 > steps
+grep -q 'index path (individual)' steps
+[ "$("$PROGRAM" count deep)" = 8499 ]
+"$PROGRAM" check deep
