@@ -1,3 +1,4 @@
+import io
 import random
 import system { FakeDisk }
 import ./audit
@@ -6,8 +7,11 @@ import ./cleanup { Method }
 import ./costs { Costs }
 import ./database { Database, DeleteUnderWay }
 import ./fixtures { File, file, filter_of, ids_where, load, restart, sample_database }
+import ./input
 import ./meter { Meter }
+import ./page_file { PageFile }
 import ./segment { each_cell }
+import ./space { Space }
 
 with Fs, Disk, FileInfo, FileControl = FakeDisk.new()
 
@@ -74,7 +78,8 @@ fn take_step(edit database: Database) {
   database.step()
   charged = database.pager.meter.spent
   restart(edit database.pager)
-  expect bytes_moved() - bytes_before == 256 * charged and charged <= current(database).allowance
+  expect bytes_moved() - bytes_before == database.pager.file.page_size * charged
+  expect charged <= current(database).allowance
   expect progress(database) > before
 }
 
@@ -156,6 +161,40 @@ test "even the least allowance gets work done in each step, partway through a se
   audit.check(database)
   survivors = List.filled_by(1500, file).filter(it => not is_chosen(choice, it))
   expect ids_where(database, "") == survivors.map(it => it.id)
+}
+
+// Returns rows in folders, each of which has a row too, and whose paths all have the same start.
+fn rows_in_folders(count: Size, shared_size: Size, folder_size: Size) -> Text {
+  top = "/".repeat(shared_size)
+  lines = List.filled_by(count, id => {
+    name = if id % folder_size == 0 { "" } else { "/{id}" }
+    "{id}\t{top}{(id / folder_size).zero_pad(4)}{name}\n"
+  })
+
+  lines.join("")
+}
+
+test "the least allowance is enough, however many leaves have the same key" {
+  (shared_size, folder_size, method) = (each(0, 128), each(1, 21, 300), each(Method.all))
+  file = PageFile { file: io.open_to_write("pages"), page_size: 2048 }
+  var database = Database {
+    pager: Pager { file, space: Space.new() },
+    inventory: Inventory.new(["id:int", "path:text"], ["path"], 2048),
+  }
+
+  _ = database.load(input.of_text(rows_in_folders(8000, shared_size, folder_size).bytes))
+
+  // Between them, these empty the first leaf, and have entries in the last and in the middle.
+  for (conditions, count) in [("id<300", 7700), ("id>=7990", 7690), ("id=4000", 7689)] {
+    begin(edit database, conditions, least_allowance(database.inventory))
+    while database.is_deleting() {
+      current(edit database).force_plan(() => method)
+      take_step(edit database)
+    }
+
+    audit.check(database)
+    expect database.inventory.row_count == count
+  }
 }
 
 fn indexed_slots(database: Database) -> Set<Size> {
