@@ -155,8 +155,8 @@ covers a database in the old format, or its conversion.
 **5. A step stays within its allowance, and gets some work done**
 - *Checked as it runs:* A step that would go over its allowance stops without committing. Tests
   compare its count with the disk's real reads and writes.
-- *Proved:* A step that succeeds marks further,† finishes a phase, a cleanup or a segment, takes on
-  another leaf or removes an entry. For individual removals, that's because it's checked on every
+- *Proved:* A step that succeeds marks further,† finishes a phase, a cleanup or a segment, or takes
+  on another leaf. For individual removals, that's because it's checked on every
   call. A step is refused for its allowance only if that's under 64 pages, or leaves under 31 after
   a visit to some segment.
 - *Tested:* What's saved is further on after every step, with each method and the least allowance.

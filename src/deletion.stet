@@ -105,8 +105,7 @@ pub fn BulkDelete.pages_left(self) -> Int {
   max(pages, Int(not @is_finished()))
 }
 
-// A step has to read and write a segment's head, and may have to look through a whole run of leaves
-// to remove one entry.
+// A step has to read and write a segment's head, and have some pages left for its leaves.
 fn pages_for_a_step(visit_pages: Int) -> Int { max(visit_pages + pages_for_leaves, 64) }
 
 fn dearest_visit(inventory: Inventory) -> Int {

@@ -61,7 +61,7 @@ fn progress(database: Database) -> List<Int> {
   Cleanup { run, method, position, .. } = it.cleanup else return numbers
   segment = database.inventory.segments[position.segment]
   if (method is :individual and run != table_run) or segment.doomed_count == 0 {
-    return numbers + [position.segment, position.next]
+    return numbers + [position.segment, position.next, position.searched_leaves]
   }
 
   // A pass may empty every leaf that it comes to, so this goes by how many are still ahead of it.

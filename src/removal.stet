@@ -32,11 +32,11 @@ pub fn advance(
 
     segment = segments[position.segment]
     if not pager.has_room(cost_to_begin(segment) + cost_to_end(segment, 0)) { return false }
-    (is_first_of_step, first_slot) = (pager.meter.spent == 0, position.next)
+    (is_first_of_step, start) = (pager.meter.spent == 0, position)
     var removal = Removal.new(Visit.begin(segments, position.segment, run, edit pager))
-    is_complete = removal.remove_rows(segment, layout, edit position.next, edit pager)
-    if is_first_of_step and not is_complete and position.next == first_slot {
-      panic("a step has room to remove at least one entry")
+    is_complete = removal.remove_rows(segment, layout, edit position, edit pager)
+    if is_first_of_step and not is_complete and position == start {
+      panic("a step has room to search at least one leaf")
     }
 
     removal.end(is_complete, edit segments, edit pager)
@@ -47,9 +47,9 @@ pub fn advance(
   true
 }
 
-// Whether it has finished with a segment, or removed at least one entry.
+// Whether it has finished with a segment, or searched at least one more leaf for an entry.
 pub spec fn has_made_headway() -> Bool {
-  Visit.end(is_complete: true) returned _ or Removal.remove returned _
+  Visit.end(is_complete: true) returned _ or Removal.remove_from returned _
 }
 
 type OpenLeaf { page: List<u8>, slots: Bitmap, is_changed: Bool = false }
@@ -64,51 +64,78 @@ fn Removal.remove_rows(
   edit self,
   segment: Segment,
   layout: Layout,
-  edit next_slot: Size,
+  edit position: Position,
   edit pager: Pager,
 ) -> Bool {
   claim @visit.segment == old @visit.segment and @visit.run == old @visit.run
-  claim next_slot == old next_slot or Removal.remove returned _
+  claim position.segment == old position.segment
+  claim position == old position or Removal.remove_from returned _
 
   if segment.doomed_count == segment.row_count {
     for dropped in @visit.leaves.take() { pager.space.release(dropped.page) }
     return true
   }
 
-  @visit.doomed.retain_all(Bitmap.starting_at(next_slot, segment.slot_count))
+  @visit.doomed.retain_all(Bitmap.starting_at(position.next, segment.slot_count))
   for table_leaf in leaves_with(@visit.head.leaves(table_run), @visit.doomed) {
     if not pager.has_room(1 + @cost_to_save(segment, 0)) { return false }
     for entry in @visit.doomed_entries([table_leaf], layout, edit pager) {
-      (first, end) = leaf.leaves_for(entry.key, @visit.leaves)
-      if not pager.has_room(end - first + @cost_to_save(segment, 1)) { return false }
-      @remove(entry, first, end, edit pager)
-      next_slot = entry.slot + 1
+      if not @remove(entry, segment, edit position, edit pager) { return false }
     }
   }
 
   true
 }
 
+fn Removal.changed_leaves(self) -> Size { @read.count((_, open) => open.is_changed) }
+
 fn Removal.cost_to_save(self, segment: Segment, more_changes: Int) -> Int {
-  changes = more_changes + @read.count((_, open) => open.is_changed)
+  changes = more_changes + @changed_leaves()
   changes + cost_to_end(segment, changes)
 }
 
-// The entry is in one of the leaves from `first` up to `end`.
-fn Removal.remove(edit self, entry: Entry, first: Int, end: Int, edit pager: Pager) {
-  for place in first..end {
-    edit open = @read.get_or_insert_by(
-      place,
-      () => read_leaf(@visit.leaves[place], @removed.emptied(), edit pager),
-    )
-    if open.slots.has(entry.slot) {
-      open.is_changed = true
-      @removed.add(entry.slot)
-      return
+// Returns false if the step has no room to finish. Any number of leaves may have the entry's key,
+// so the search can take several steps.
+fn Removal.remove(
+  edit self,
+  entry: Entry,
+  segment: Segment,
+  edit position: Position,
+  edit pager: Pager,
+) -> Bool {
+  claim @visit == old @visit and position.segment == old position.segment
+  claim position == old position or Removal.remove_from returned _
+
+  (first, end) = leaf.leaves_for(entry.key, @visit.leaves)
+
+  // A changed leaf may be dropped, which would make a search lose its place.
+  if @changed_leaves() > 0 and not pager.has_room(end - first + @cost_to_save(segment, 1)) {
+    return false
+  }
+
+  for place in max(first, position.searched_leaves)..end {
+    if not pager.has_room(1 + @cost_to_save(segment, 1)) { return false }
+    if @remove_from(place, entry.slot, edit pager) {
+      position = Position { ..position, next: entry.slot + 1, searched_leaves: 0 }
+      return true
     }
+
+    position.searched_leaves = place + 1
   }
 
   panic("the entry to remove is in the index")
+}
+
+// Returns false if the leaf has no entry for the slot.
+fn Removal.remove_from(edit self, place: Int, slot: Size, edit pager: Pager) -> Bool {
+  edit open = @read.get_or_insert_by(
+    place,
+    () => read_leaf(@visit.leaves[place], @removed.emptied(), edit pager),
+  )
+  if not open.slots.has(slot) { return false }
+  open.is_changed = true
+  @removed.add(slot)
+  true
 }
 
 fn read_leaf(summary: Leaf, take slots: Bitmap, edit pager: Pager) -> OpenLeaf {

@@ -8,7 +8,11 @@ import ./page_file { PageFile, Pager }
 import ./segment { Head, Segment, each_cell, have_same_rows }
 
 // Where a cleanup has got to. `next` is a slot for individual removals, and otherwise a leaf.
-pub data Position { segment: Size = 0, next: Size = 0 }
+pub data Position {
+  segment: Size = 0,
+  next: Size = 0,
+  searched_leaves: Size = 0,  // The next individual removal's entry isn't in the first this many.
+}
 
 pub spec fn Position.is_past(self, other: Position) -> Bool {
   @segment > other.segment or (@segment == other.segment and @next > other.next)
