@@ -55,6 +55,11 @@ test "a byte-order mark and line endings are dropped, and the last line needs no
   expect loaded.text() == "a\t1\tb\n\u{feff}c\t2\td\\r\n".bytes
 }
 
+test "a byte-order mark alone is an empty input" {
+  var loaded = Table.new()
+  expect loaded.load("\u{feff}", each(true, false)) == 0 and loaded.segments.is_empty()
+}
+
 test "a line may be longer than a piece" {
   var loaded = Table.new()
   expect loaded.load("a\t{"0".repeat(150_000)}1\tb\nc\t2\td\n", each(true, false)) == 2
