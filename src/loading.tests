@@ -60,6 +60,20 @@ test "a byte-order mark alone is an empty input" {
   expect loaded.load("\u{feff}", each(true, false)) == 0 and loaded.segments.is_empty()
 }
 
+// Returns how many rows a load adds to a table that has one, and all its rows, or else the refusal.
+fn outcome_of(text: Str, is_stream: Bool) -> Text {
+  var loaded = Table.new()
+  _ = loaded.load("old\t1\tb\n", true)
+  count = loaded.load(text, is_stream, 5) catch BadInput(bad) { return bad.message() }
+  "{count} {loaded.text().utf8_lossy()}"
+}
+
+test "wherever the input ends, a byte-order mark before it makes no difference" {
+  text = each("a\t1\tb\r\n\t2\t\n", "\n", "\r\n")
+  (start, is_stream) = (text[..each(0..=text.size)], each(true, false))
+  expect outcome_of("\u{feff}{start}", is_stream) == outcome_of(start, is_stream)
+}
+
 test "a line may be longer than a piece" {
   var loaded = Table.new()
   expect loaded.load("a\t{"0".repeat(150_000)}1\tb\nc\t2\td\n", each(true, false)) == 2
