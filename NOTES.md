@@ -26,6 +26,8 @@
 - Text compares byte by byte, and needn't be UTF-8. A condition's value has no escapes.
 - `<>` and `!==` are refused, since as `<` or `!=` and a value they would match nearly every row.
 - `find` promises no order.
+- A load drops a byte-order mark at the start of its input. A line ends with LF or CR LF, and the last
+  needs neither.
 - A load adds all of its rows or none. It has no allowance, and steps wait until it's over.
 - A delete needs at least one condition. One runs at a time, and it can be paused but not canceled.
 - Until marking is complete, the doomed rows are still visible, even if the delete is paused.

@@ -111,11 +111,14 @@ fn Stream.next_share(edit self) -> Share? {
   if @unshared.is_empty() { none } else { :in_memory(@unshared.take()) }
 }
 
+const byte_order_mark: [u8; 3] = [0xef, 0xbb, 0xbf]
+
 // Visits the bytes from `start` up to `end` a few lines at a time. Each text comes with its size,
 // ends with a line feed and is followed by slack.
 fn each_piece<E>(
   start: Size,
   end: Size,
+  may_have_mark: Bool,
   read: fn(Size, edit [u8]) fails E,
   visit: fn([u8], Size) fails E,
 ) {
@@ -124,6 +127,11 @@ fn each_piece<E>(
     var size = min(wanted, end - at)
     wide.make_room(edit buffer, size + 2)
     read(at, edit buffer[..size])
+    if may_have_mark and at == start and buffer[..size].starts_with(byte_order_mark) {
+      at += byte_order_mark.size
+      continue
+    }
+
     if buffer[..size].find_last('\n') is some(last) {
       size = last + 1
     } else if at + size == end {
@@ -140,13 +148,29 @@ fn each_piece<E>(
   }
 }
 
-pub fn Share.each_piece<E>(self, file: io.File?, visit: fn([u8], Size) fails E | io.Error) {
+pub fn Share.each_piece<E>(
+  self,
+  file: io.File?,
+  may_have_mark: Bool,
+  visit: fn([u8], Size) fails E | io.Error,
+) {
   match self {
-    :in_memory(text) =>
-      each_piece(0, text.size, (at, edit part) => part.copy_from(text[at..at + part.size]), visit)
+    :in_memory(text) => each_piece(
+      0,
+      text.size,
+      may_have_mark,
+      (at, edit part) => part.copy_from(text[at..at + part.size]),
+      visit,
+    )
     :in_file(start, end) => {
       opened = file else panic("a share of a file comes with the file")
-      each_piece(start, end, (at, edit part) => read_fully(opened, at, edit part), visit)
+      each_piece(
+        start,
+        end,
+        may_have_mark,
+        (at, edit part) => read_fully(opened, at, edit part),
+        visit,
+      )
     }
   }
 }

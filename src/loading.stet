@@ -185,22 +185,12 @@ fn Worker.new(layout: Layout) -> Worker {
   }
 }
 
-const byte_order_mark: [u8; 3] = [0xef, 0xbb, 0xbf]
-
 // After a bad line, the worker mustn't be used again.
 fn Worker.run(edit self, job: Job, work: Load) -> Made {
   if job.refill is some(refill) { @add_segment(refill.segment, work) }
   old_rows = @batch.size
-  var may_have_mark = job.may_have_mark
-  job.share.each_piece(work.input_file, (text, size) => {
-    start = if may_have_mark and text.starts_with(byte_order_mark) {
-      byte_order_mark.size
-    } else {
-      0
-    }
-
-    may_have_mark = false
-    @add_lines(text[start..], size - start, work)
+  job.share.each_piece(work.input_file, job.may_have_mark, (text, size) => {
+    @add_lines(text, size, work)
   }) catch BadInput(bad) {
     line_number = @segments.sum(it => it.row_count) + bad.line_number - old_rows
     return Made { bad_line: BadInput { ..bad, line_number } }
