@@ -92,80 +92,86 @@ A load takes about 4.5 MB for each core, and twice that from a pipe.
 
 ## What's proved, and what isn't
 
-The rules are numbered as in NOTES.md.
+The rules are numbered as in NOTES.md. A row's *slot* is its place in its segment, which is what an
+index's entry points to. A *leaf* is a page of the table or of an index.
 
-A proof can't see what's in the file. So a statement with a dagger (†) is proved for a segment whose
-pages are in order and agree with each other: each row is in the table, and has an entry filed under
-its value in each index. `purge check` tests that. That loads and cleanups write such pages, and
-that pages and values read back as they were written, is only tested. Each proof is also about one
-step or one query, so it's only tested that the next begins with the state that was committed. None
-covers a database in the old format, or its conversion.
+The proofs all stop at the same places:
+- A proof can't see what's in the file. So a statement with a dagger (†) assumes that a segment's
+  pages are in order and agree with each other: each row is in the table, and has an entry under its
+  value in each index. `purge check` tests that. That loads and cleanups write such pages, and that
+  pages and values read back as they were written, is only tested.
+- Each proof is about one step or one query. It's only tested that the next begins with the state
+  that was committed.
+- None covers a database from before segments, or its conversion.
 
 **1. A query sees all of a delete's rows or none**
-- *Proved:* The rows disappear when marking has finished every segment up to the delete's limit, and
-  no sooner. By then each row that meets the conditions is in its segment's saved set of doomed
-  slots.†
-- *Proved:* From then on no slot is doomed, the delete never goes back to marking, and planning and
-  cleaning replace no segment's set.
-- *Proved:* From then on a count or a find that searches a segment takes no slot that's in its set,
-  whatever the table and the indexes still hold. A count with no conditions subtracts the sets'
-  recorded sizes.
-- *Proved:* A commit syncs before it saves the catalog.
+- *Proved:* The rows disappear once every segment that was there when the delete began has been
+  marked, and no sooner. By then each row that meets the conditions is in its segment's saved set of
+  doomed slots.†
+- *Proved:* From then on no more rows are marked, and planning and cleaning leave those sets alone.
+- *Proved:* From then on a count or a find skips every slot in those sets, whatever the table and
+  the indexes still hold. A count with no conditions subtracts the sets' recorded sizes.
+- *Proved:* A commit syncs before it saves the catalog, and whoever reads the catalog syncs its
+  folder before using it. That those syncs are enough is tested.
 - *Tested:* Queries see all or none after simulated kills, power cuts and disk failures, beside
-  other commands, and after real kills on two million rows.
+  other commands, and after real kills on two million rows. A power cut doesn't undo what a query
+  has seen.
 
 **2. A delete takes only what it was asked to, and no row is lost**
-- *Proved:* A slot is doomed only if its row meets the conditions, even when the indexes settle that
-  and the row isn't read.†
+- *Proved:* A row is doomed only if it meets the conditions, even when the indexes settle that and
+  the row isn't read.†
 - *Proved:* A condition is read as a column, a comparison and the value that was written. It
-  compares text byte by byte, and numbers as numbers. The range that an index is asked for has just
-  the values that meet the conditions. Which symbol is taken where two fit, such as `<` and `<=`, is
-  tested.
-- *Proved:* A delete's limit is the end of the segments that there were when it began. Marking
-  changes no segment past that limit, and until the delete is finished a load changes none before
-  it.
-- *Proved:* Pruning a bucket or a block picks every slot that isn't doomed for its copy. A sweep or
-  a rebuild decides to drop a leaf unread only if it, or its segment, has as many doomed slots as
-  it's recorded to have rows.
-- *Tested:* Loads keep every line, and pruning keeps the survivors' values. Parsing, sorting and
-  printing agree with plain versions on generated, awkward rows. Old databases open and convert,
-  even partway through a delete, or if the conversion is killed.
+  compares text byte by byte, and numbers as numbers. Which symbol is taken where two fit, such as
+  `<` and `<=`, is tested.
+- *Proved:* A delete marks only the segments that were there when it began, and until it's finished
+  a load changes none of those.
+- *Proved:* When a sweep or a rebuild copies a leaf, it picks every slot that isn't doomed. It
+  decides to drop a leaf unread only if that leaf, or its segment, has as many doomed slots as it's
+  recorded to have rows.
+- *Tested:* The copies keep the survivors' values, and individual removals take only doomed entries.
+  Loads keep every line, and the rows of a segment that they refill. Parsing, sorting and printing
+  agree with plain versions on generated, awkward rows. Old databases open and convert, even partway
+  through a delete, or if the conversion is killed. A command leaves alone a database that's moved
+  into the place of its own.
 
 **3. Each cleanup gets the method with the lowest estimate**
 - *Proved:* The method in each plan has the lowest of its three estimates, and each cleanup is begun
-  with its planned method.
+  with its planned method. Nothing is proved about the estimates themselves.
 - *Tested:* Every method's estimate is within a factor of two of its real cost, on a few thousand
   rows that are scattered or in generated folders. On five million rows in folders, the chosen
-  methods' estimates are within a quarter, for eight deletes. Other data could be further off.
+  methods' estimates are within a quarter, for eight deletes. Other data can be further off, such as
+  thousands of paths that share their first kilobyte.
 
 **4. A slot isn't reused while an index points to it**
-- *Proved:* Slots are released only after the cleanups of the table and of every index are done, and
-  one is done only once it has finished a visit to every segment that has doomed rows. The table's
-  isn't picked while an index still needs the doomed rows' keys.
-- *Proved:* Pruning a bucket or a block picks no doomed slot. A sweep or a rebuild decides to skip a
-  leaf only if it covers no doomed slot, or if its bounds rule out every row that meets the
-  conditions, or every doomed key that was read.†
+- *Proved:* Slots are released only after the table and every index have been cleaned, in every
+  segment that has doomed rows. The table isn't picked for cleaning while an index still needs the
+  doomed rows' keys.
+- *Proved:* When a sweep or a rebuild copies a leaf, it picks no doomed slot. It decides to skip a
+  leaf only if that covers no doomed slot, or if its lowest and highest keys rule out every row that
+  meets the conditions, or every doomed key that was read.†
 - *Proved:* A load leaves alone each segment that has unreleased slots.
-- *Checked as it runs:* A finished visit leaves exactly as many entries as the segment has
-  survivors.
-- *Tested:* Those decisions are carried out, and the copies put together as leaves, so no doomed
+- *Checked as it runs:* Once a segment's table or index is cleaned, it has exactly as many entries
+  as the segment has survivors.
+- *Tested:* Those decisions are carried out, and individual removals find every entry, so no doomed
   entry is left. After every step of random deletes, with each method and with loads in between,
   nothing points to a free slot and no page is lost.
 
 **5. A step stays within its allowance, and gets some work done**
-- *Checked as it runs:* A step that would go over its allowance stops without committing. Tests
-  compare its count with the disk's real reads and writes.
-- *Proved:* A step that succeeds marks further,† finishes a phase, a cleanup or a segment, or takes
-  on another leaf. For individual removals, that's because it's checked on every
-  call. A step is refused for its allowance only if that's under 64 pages, or leaves under 31 after
-  a visit to some segment.
-- *Tested:* What's saved is further on after every step, with each method and the least allowance.
+- *Checked as it runs:* A step whose count of pages would go over its allowance stops without
+  committing. A step of individual removals has to search at least one leaf, or finish a segment.
+- *Proved:* Any other step that succeeds marks further,† takes on another leaf, or finishes a
+  segment, a cleanup or a phase.
+- *Proved:* A step is refused for its allowance only if that's under 64 pages, or if some segment's
+  bookkeeping would leave it under 31.
+- *Tested:* A step's count is what the disk really reads and writes. What's saved is further on
+  after every step, with each method and the least allowance, even where many leaves have the same
+  key.
 
 **6. A query gives the same rows whichever index answers it**
 - *Proved:* In each segment that it searches, a count counts just the visible rows that match, and a
-  find has them all among its candidates, whichever indexes are used.†
-- *Tested:* The segments' answers are added up or printed in full. After every step of random
-  deletes, queries agree with a plain list, and the indexes with the table.
+  find picks them all out to be read, whichever indexes are used.†
+- *Tested:* The segments' counts are added up, and a find prints just the rows that match. After
+  every step of random deletes, queries agree with a plain list, and the indexes with the table.
 
 Each page, and the catalog, is also checked against its checksum as it's read. Whatever points to a
 page keeps that checksum too, unless an earlier version wrote the page.
