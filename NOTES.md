@@ -9,6 +9,8 @@
 - **Must a sorted sweep always do its own sort?** Here it sorts a segment's doomed keys only when that
   saves pages. Otherwise it goes through the index, which is in sorted order, dropping doomed entries.
 - **Must a rebuild start from the table?** Here an index is rebuilt from its own surviving entries.
+- REVIEWS.md has more for the owner to decide, such as whether a delete can be canceled while it's
+  marking, and whether an empty value in a condition should be refused.
 
 ## Rules that must always hold
 1. A query sees all of a delete's rows or none of them, even after a kill or a power cut. Once they
@@ -32,7 +34,7 @@
 - A delete needs at least one condition. One runs at a time, and it can be paused but not canceled.
 - Until marking is complete, the doomed rows are still visible, even if the delete is paused.
 - An allowance has to be at least 64 pages. It has to be more if a segment's list of its pages takes
-  over 12 itself, which needs around a thousand indexes.
+  over 12 itself, which needs around a thousand indexes, or very long values in them.
 - `resume --pages` changes it from then on, but not the methods that are already planned.
 - If estimates tie, a sweep comes first, and then individual removals. A sweep that sorts any keys has
   one page added to its estimate, though it sorts them in memory.

@@ -13,6 +13,8 @@
 - `stet test --for 3m`, which found bug 3 too.
 
 ### Bugs, worst first
+All five have since been fixed.
+
 1. **A database that takes another's name during a change is destroyed.** Start
    `(sleep 1; printf '/x\t1\n') | purge load db`, and meanwhile `mv db old; mv new db`, as in
    restoring a backup. Repointing a link does the same. The row should go in one database, and both
