@@ -1,16 +1,9 @@
 # Notes
 
 ## Open questions about the spec
-- **What does the allowance count?** Here, each page that a step reads from the file or writes to it
-  counts once. The small catalog file, which each step reads and replaces, isn't counted.
-- **Does a delete take rows that are loaded while it runs?** Here it never does, even if they match.
-- **Does the table choose among all three methods?** Its doomed rows are already in its own order, so
-  removing them one at a time *is* a sweep. Its real choice is between that and a rebuild.
-- **Must a sorted sweep always do its own sort?** Here it sorts a segment's doomed keys only when that
-  saves pages. Otherwise it goes through the index, which is in sorted order, dropping doomed entries.
-- **Must a rebuild start from the table?** Here an index is rebuilt from its own surviving entries.
-- REVIEWS.md has more for the owner to decide, such as whether a delete can be canceled while it's
-  marking, and whether an empty value in a condition should be refused.
+- **How should a value that begins with `=` or `>` follow `<`, `>` or `!=`?** Rule 7 gives way to the
+  symbols there, as built. `path<=a` is `<=` and `a`, never `<` and `=a`, and the same goes for `>=`.
+  `<>` and `!==` are refused, since as `<` or `!=` and a value they would match nearly every row.
 
 ## Rules that must always hold
 1. A query sees all of a delete's rows or none of them, even after a kill or a power cut. Once they
@@ -20,22 +13,37 @@
 4. A row's slot is never reused while any index still points to it.
 5. A step never uses more pages than its allowance, and each step gets some work done.
 6. A query gives the same rows whichever index answers it, at every point of a cleanup.
+7. A value that `find` prints means that same value in a condition.
+8. A canceled delete takes no row, then or during any later delete.
+9. A load adds all of its rows or none, even if it's killed.
+10. A load that's waiting for input holds up no other command.
 
 ## Other rules
 - Columns and indexes are fixed when a database is created, and each index is on one column.
 - A row may take up to half a page, which is 8,174 bytes by default. Each value takes two bytes more
   than its text, or ten for a number.
-- Text compares byte by byte, and needn't be UTF-8. A condition's value has no escapes.
-- `<>` and `!==` are refused, since as `<` or `!=` and a value they would match nearly every row.
+- Text compares byte by byte, and needn't be UTF-8.
+- A backslash in a condition has to begin one of the four escapes, and `status` shows conditions with
+  them. A delete that an earlier version began keeps its meaning.
+- `delete` refuses an empty text value, with any comparison, unless it's given `--allow-empty`.
 - `find` promises no order.
-- A load drops a byte-order mark at the start of its input. A line ends with LF or CR LF, and the last
-  needs neither.
-- A load adds all of its rows or none. It has no allowance, and steps wait until it's over.
-- A delete needs at least one condition. One runs at a time, and it can be paused but not canceled.
-- Until marking is complete, the doomed rows are still visible, even if the delete is paused.
+- A load drops a byte-order mark at the start of its input. Every line has to end with LF or CR LF,
+  even the last. An input that's empty, or only the mark, loads no rows.
+- A load's rows arrive together, after its input ends. It has no allowance, so from then on steps wait
+  until it's over. Its memory doesn't grow with its input, and killed loads don't pile up disk space.
+- A delete never takes rows that arrive after it began, even if they match.
+- A delete needs at least one condition, and one runs at a time.
+- Until marking is complete, the doomed rows are still visible, even if the delete is paused, and
+  `cancel` can end it. A `delete` or `resume` that was running it then exits with 1 and says so,
+  however many deletes have begun since. A `cancel` that's killed leaves it canceled or as it was.
+- `cancel` exits with 1 once the rows have disappeared, or if no delete is under way.
+- The allowance counts each page that a step reads from the file or writes to it, but not the catalog.
 - An allowance has to be at least 64 pages. It has to be more if a segment's list of its pages takes
   over 12 itself, which needs around a thousand indexes, or very long values in them.
 - `resume --pages` changes it from then on, but not the methods that are already planned.
+- The table's doomed rows are in its own order, so removing them one at a time is a sweep.
+- A sweep sorts a segment's doomed keys only when that saves pages. An index is rebuilt from its own
+  surviving entries, and not from the table.
 - If estimates tie, a sweep comes first, and then individual removals. A sweep that sorts any keys has
   one page added to its estimate, though it sorts them in memory.
 - While a delete is under way, new rows take new slots, and no free one is reused. At other times,
