@@ -48,6 +48,16 @@ test "a query's rows meet all of its conditions" with scenarios {
   })
 }
 
+test "a name that's copied from find spares its row" with scenarios {
+  name = `C:\\new\\a`
+  with_database(sample + "{name}\tcy\t1\n", () => {
+    expect output("find db owner=cy") == "{name}\tcy\t1\n"
+    _ = output("delete db 'path!={name}'")
+    expect output("find db") == "{name}\tcy\t1\n"
+    expect output("status db").contains("delete: path!={name}, at")
+  })
+}
+
 test "a delete reports each step, and can be paused and resumed" with scenarios {
   with_database(sample, () => {
     expect output("delete db owner=ann --steps 0") == "paused: run resume to go on\n"
