@@ -2,6 +2,7 @@
 import bytes { Bytes }
 import printf
 import ./rows { Column, Place, Row }
+import ./tsv
 
 part proofs/filter
 
@@ -169,14 +170,14 @@ pub data BadCondition { condition: Text, mistake: Mistake }
 
 pub fn BadCondition.message(self) -> Text { "{@condition}: {@mistake.message}" }
 
-// The text is the column's name, the comparison's symbol, and then the value.
+// The text is the column's name, the comparison's symbol, and then the value as a row has it.
 spec fn is_spelled(condition: Condition, columns: [Column], text: [u8]) -> Bool {
   column = columns.get(condition.column) else return false
   start = column.name.bytes + condition.comparison.symbol.bytes
   if not start.is_prefix_of(text) { return false }
   value = text[start.size..]
   match column.kind {
-    :text => condition.value == value
+    :text => tsv.is_well_escaped(value) and condition.value == tsv.meaning(value)
     :int => parsed_int(value) is some(number) and rows.is_stored_as(number, condition.value)
   }
 }

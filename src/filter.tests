@@ -1,5 +1,3 @@
-import ./tsv
-
 const columns: List<Column> = [
   Column { name: "path", kind: :text },
   Column { name: "size", kind: :int },

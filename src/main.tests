@@ -1,11 +1,14 @@
 // These tests run the real main on a simulated machine.
 import io
+import shlex
 import sim
+import system
 import tasks
 import server/scenarios {
   CommandResult, check_all_or_nothing, check_concurrent, host, main_host, power_loss,
-  read_file_bytes, run_command, write_file,
+  read_file_bytes, run_command, start_command, write_file,
 }
+import ./tsv
 
 const sample = "/a/one\tann\t10\n/a/two\tbo\t-2\n/b/new\\nline\tann\t30\n"
 
@@ -55,6 +58,39 @@ test "a name that's copied from find spares its row" with scenarios {
     _ = output("delete db 'path!={name}'")
     expect output("find db") == "{name}\tcy\t1\n"
     expect output("status db").contains("delete: path!={name}, at")
+  })
+}
+
+type NamePart = backslash | tab | line_feed | carriage_return | letter_n | byte(u8) | char(Char)
+type Name = List<NamePart> where it.size <= 8
+
+// No command line can hold a zero byte, so there's none in the result.
+fn bytes_of(name: Name) -> List<u8> {
+  parts = name.map(it => match it {
+    :backslash => concat([`\`])
+    :tab => concat(["\t"])
+    :line_feed => concat(["\n"])
+    :carriage_return => concat(["\r"])
+    :letter_n => concat(["n"])
+    :byte(byte) => [byte].list()
+    :char(char) => concat(["{char}"])
+  })
+
+  parts.flatten().filter(byte => byte != 0)
+}
+
+test "whatever find prints for a value, a condition reads as that value" (name: Name)
+    with scenarios {
+  var line = List<u8>()
+  tsv.escape(bytes_of(name), edit line)
+  line.extend("\tcy\t1\n")
+  with_database(sample, () => {
+    expect run_command("load db", line).exit_code == 0
+    find = start_command("find db owner=cy")
+    expect find.wait_for_exit(1m) == 0
+    printed = system.decode_file_name(find.stdout_bytes().cut('\t').0)
+    expect output(shlex.join(["count", "db", "owner=cy", "path={printed}"])) == "1\n"
+    expect output(shlex.join(["count", "db", "owner=cy", "path^={printed}"])) == "1\n"
   })
 }
 

@@ -21,6 +21,34 @@ const escaped = ascii_set("\\\t\n\r")
 
 pub fn has_escapes(text: [u8]) -> Bool { text.find_in(escaped) is not none }
 
+// The byte that a backslash and this letter stand for.
+spec fn escaped_by(letter: u8) -> u8? {
+  match letter {
+    '\\' => '\\'
+    't' => '\t'
+    'n' => '\n'
+    'r' => '\r'
+    else => none
+  }
+}
+
+// Whether each backslash begins one of the four escapes.
+pub spec fn is_well_escaped(field: [u8]) -> Bool {
+  if field.size == 0 { return true }
+  if field[0] != '\\' { return is_well_escaped(field[1..]) }
+  field.size > 1 and escaped_by(field[1]) is not none and is_well_escaped(field[2..])
+}
+
+// The text that a well-escaped field stands for, in a row or in a condition.
+pub spec fn meaning(field: [u8]) -> [u8] {
+  if field.size == 0 { return [] }
+  if field[0] == '\\' and field.size > 1 and escaped_by(field[1]) is some(byte) {
+    return [byte] + meaning(field[2..])
+  }
+
+  [field[0]] + meaning(field[1..])
+}
+
 pub fn unescape(field: [u8]) -> List<u8>? {
   var text = List<u8>(), rest = field
   while rest.find('\\') is some(at) {
