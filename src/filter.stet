@@ -149,7 +149,11 @@ pub fn Filter.text(self, columns: [Column]) -> Text {
   texts = @conditions.map(condition => {
     column = columns[condition.column]
     value = match column.kind {
-      :text => printf.replace_control_chars(condition.value.utf8_lossy())
+      :text => {
+        var escaped = List<u8>()
+        tsv.escape(condition.value, edit escaped)
+        printf.replace_control_chars(escaped.utf8_lossy())
+      }
       :int => "{rows.int_of(condition.value)}"
     }
 
@@ -163,6 +167,7 @@ pub table Mistake  | message: Str {
   malformed        | "expected a column, one of = != < <= > >= ^=, and a value"
   unknown_column   | "there's no such column"
   not_a_number     | "the value isn't a 64-bit whole number"
+  bad_escape       | "the value has a backslash that isn't followed by \\, t, n or r"
   prefix_of_number | "^= is only for text"
 }
 
@@ -182,7 +187,7 @@ spec fn is_spelled(condition: Condition, columns: [Column], text: [u8]) -> Bool 
   }
 }
 
-// Reads a condition such as "size>=100". Everything after the symbol is the value, as it is.
+// Reads a condition such as "size>=100". Everything after the symbol is the value.
 fn parse_condition(columns: [Column], text: [u8]) -> Condition {
   claim if succeeds { is_spelled(result, columns, text) }
 
@@ -197,7 +202,9 @@ fn parse_condition(columns: [Column], text: [u8]) -> Condition {
   column =
     columns.find_where(candidate => candidate.name.bytes == name) else fail Mistake.unknown_column
   value = rest[comparison.symbol.size..]
-  if columns[column].kind is :text { return Condition { column, comparison, value } }
+  if columns[column].kind is :text {
+    return Condition { column, comparison, value: tsv.unescape(value) else fail Mistake.bad_escape }
+  }
 
   if comparison is :starts_with { fail Mistake.prefix_of_number }
   number = value.to_int() else fail Mistake.not_a_number

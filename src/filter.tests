@@ -31,6 +31,7 @@ test "a bad condition says what's wrong" {
   expect parse_condition(columns, each("path<>/keep", "path!==/keep")) fails :malformed
   expect parse_condition(columns, "age=1") fails :unknown_column
   expect parse_condition(columns, "size=") fails :not_a_number
+  expect parse_condition(columns, each(`path=C:\dir`, `path!=a\`, `path^=\\\`)) fails :bad_escape
   expect parse_condition(columns, "size^=1") fails :prefix_of_number
 }
 

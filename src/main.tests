@@ -48,6 +48,8 @@ test "a query's rows meet all of its conditions" with scenarios {
     expect output("count db path^=/a/") == "2\n"
     expect output("count db") == "3\n"
     expect_failure("count db age=3", 1, "age=3: there's no such column")
+    message = `path=C:\a: the value has a backslash that isn't followed by \, t, n or r`
+    expect_failure("{each("find", "count", "delete")} db 'path=C:\\a'", 1, message)
   })
 }
 
@@ -329,6 +331,14 @@ test "an old database answers queries as it is, and its delete can be resumed" w
     _ = output("resume db")
     _ = output("load db more")
     expect visible_ids() == old.after + [900] and output("status db").contains("finished")
+  })
+}
+
+test "a delete from before conditions had escapes keeps its meaning" with scenarios {
+  with_old_database("backslash", () => {
+    expect output("status db").contains(`delete: path^=C:\\new path!=C:\\dir path!=, at`)
+    _ = output("resume db")
+    expect output("find db") == "C:\\new\t2\n"
   })
 }
 

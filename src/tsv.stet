@@ -2,6 +2,8 @@
 // and a backslash, tab, line feed or carriage return in it is written as \\, \t, \n or \r.
 import ./rows { Column }
 
+part proofs/tsv
+
 pub type BadLine =
   | wrong_count(expected: Int, found: Int)
   | not_a_number(column: Text)
@@ -49,9 +51,35 @@ pub spec fn meaning(field: [u8]) -> [u8] {
   [field[0]] + meaning(field[1..])
 }
 
+// How a text is printed.
+pub spec fn spelling(text: [u8]) -> [u8] {
+  if text.size == 0 { return [] }
+  match text[0] {
+    '\\' => ['\\', '\\'] + spelling(text[1..])
+    '\t' => ['\\', 't'] + spelling(text[1..])
+    '\n' => ['\\', 'n'] + spelling(text[1..])
+    '\r' => ['\\', 'r'] + spelling(text[1..])
+    else => [text[0]] + spelling(text[1..])
+  }
+}
+
+// Whatever is printed for a text stands for that same text.
+pub proof fn reads_back(text: [u8]) {
+  claim is_well_escaped(spelling(text)) and meaning(spelling(text)) == text
+
+  if text.size > 0 { reads_back(text[1..]) }
+}
+
 pub fn unescape(field: [u8]) -> List<u8>? {
+  claim (result is not none) == is_well_escaped(field)
+  claim if result is some(text) { text == meaning(field) }
+
   var text = List<u8>(), rest = field
   while rest.find('\\') is some(at) {
+    invariant is_well_escaped(field) == is_well_escaped(rest)
+    invariant meaning(field) == text + meaning(rest)
+
+    proof plain_start(rest, at)
     text.extend(rest[..at])
     text.push(match try rest.get(at + 1) {
       '\\' => '\\'
@@ -64,13 +92,19 @@ pub fn unescape(field: [u8]) -> List<u8>? {
     rest = rest[at + 2..]
   }
 
+  proof plain_start(rest, rest.size)
   text.extend(rest)
   text
 }
 
 pub fn escape(text: [u8], edit output: List<u8>) {
+  claim output == old output + spelling(text)
+
   var rest = text
   while rest.find_in(escaped) is some(at) {
+    invariant output + spelling(rest) == old output + spelling(text)
+
+    proof plain_spelling(rest, at)
     output.extend(rest[..at])
     output.extend(match rest[at] {
       '\t' => `\t`
@@ -82,6 +116,7 @@ pub fn escape(text: [u8], edit output: List<u8>) {
     rest = rest[at + 1..]
   }
 
+  proof plain_spelling(rest, rest.size)
   output.extend(rest)
 }
 

@@ -9,4 +9,9 @@ for state in marking:0 cleaning:2; do
   "$PROGRAM" delete "$folder" 'size>=50' --steps "${state#*:}"
   printf '/srv/file500\t500\n' | "$PROGRAM" load "$folder"
 done
+
+# This one was made with the last build whose conditions had no escapes.
+"$PROGRAM" create backslash path:text size:int --page-size 4096
+printf '%s\t%d\n' 'C:\\new' 1 'C:\new' 2 | "$PROGRAM" load backslash
+"$PROGRAM" delete backslash 'path^=C:\new' 'path!=C:\dir' 'path!=' --steps 0
 rmdir ./*/queue
