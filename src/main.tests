@@ -154,6 +154,14 @@ test "a delete that can't be done changes nothing" with scenarios {
   })
 }
 
+test "an unset shell variable doesn't empty the table" with scenarios {
+  with_database(sample, () => {
+    message = "path^=: the value is empty, so pass --allow-empty if that's what you mean"
+    expect_failure("delete db path^=", 1, message)
+    expect output("find db") == sample
+  })
+}
+
 test "a bad line stops the whole load" with scenarios {
   with_database(sample, () => {
     message = "nothing was loaded: line 2: size isn't a 64-bit whole number"
