@@ -51,7 +51,18 @@ pub fn check(path: Path) {
   Console.print("ok")
 }
 
-pub fn delete(path: Path, conditions: [Text], allowance: Size, max_steps: Size?) {
+pub fn delete(
+  path: Path,
+  conditions: [Text],
+  allows_empty: Bool,
+  allowance: Size,
+  max_steps: Size?,
+) {
+  // An empty value may be an unset shell variable, so no delete begins with one unless it's meant.
+  claim before Database.begin_delete(_, chosen) {
+    allows_empty or every it in chosen.conditions { it.value.size > 0 }
+  }
+
   folder = store.folder_to_change(path)
   number = store.change(folder, (edit database) => {
     wanted = parse_filter(database, conditions)

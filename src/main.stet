@@ -14,6 +14,9 @@ import ./schedule
 import ./segment
 import ./store { StoreError }
 
+// A delete begins only by the command that checks its conditions.
+claim never uses database.Database.begin_delete except [commands.delete]
+
 // Rows are doomed and hidden, and cleanups recorded as done, only by the functions whose claims say
 // when they may be.
 claim never uses segment.Segment.write_doomed except [deletion.BulkDelete.mark_segment]
@@ -44,6 +47,7 @@ data Create {
 data Delete {
   pages: Size = 1000,  // how many pages a step may read and write
   steps: Size?,        // pause after this many steps
+  allow_empty: Bool,   // accept a condition whose value is empty
 }
 
 data Resume {
@@ -67,8 +71,13 @@ fn run(command: Command) {
     :load(database, file) => commands.load(database.path(), file?.path())
     :find(database, conditions) => commands.find(database.path(), conditions)
     :count(database, conditions) => commands.count(database.path(), conditions)
-    :delete(database, conditions, options) =>
-      commands.delete(database.path(), conditions, options.pages, options.steps)
+    :delete(database, conditions, options) => commands.delete(
+      database.path(),
+      conditions,
+      options.allow_empty,
+      options.pages,
+      options.steps,
+    )
     :resume(database, options) => commands.resume(database.path(), options.pages, options.steps)
     :status(database) => commands.status(database.path())
     :check(database) => commands.check(database.path())
