@@ -66,6 +66,10 @@ pub fn delete(
   folder = store.folder_to_change(path)
   number = store.change(folder, (edit database) => {
     wanted = parse_filter(database, conditions)
+    if not allows_empty {
+      wanted.refuse_empty_values(database.inventory.layout.columns)
+    }
+
     database.begin_delete(wanted, allowance)
     database.deletes_begun
   })

@@ -144,23 +144,23 @@ pub fn Filter.apart_from_range(self, column: Size) -> Filter {
   }
 }
 
-// The conditions as they were written, and safe to show on a terminal.
-pub fn Filter.text(self, columns: [Column]) -> Text {
-  texts = @conditions.map(condition => {
-    column = columns[condition.column]
-    value = match column.kind {
-      :text => {
-        var escaped = List<u8>()
-        tsv.escape(condition.value, edit escaped)
-        printf.replace_control_chars(escaped.utf8_lossy())
-      }
-      :int => "{rows.int_of(condition.value)}"
+// The condition as it would be written, and safe to show on a terminal.
+fn Condition.text(self, columns: [Column]) -> Text {
+  column = columns[@column]
+  value = match column.kind {
+    :text => {
+      var escaped = List<u8>()
+      tsv.escape(@value, edit escaped)
+      printf.replace_control_chars(escaped.utf8_lossy())
     }
+    :int => "{rows.int_of(@value)}"
+  }
 
-    "{column.name}{condition.comparison.symbol}{value}"
-  })
+  "{column.name}{@comparison.symbol}{value}"
+}
 
-  texts.join(" ")
+pub fn Filter.text(self, columns: [Column]) -> Text {
+  @conditions.map(it => it.text(columns)).join(" ")
 }
 
 pub table Mistake  | message: Str {
@@ -169,6 +169,7 @@ pub table Mistake  | message: Str {
   not_a_number     | "the value isn't a 64-bit whole number"
   bad_escape       | "the value has a backslash that isn't followed by \\, t, n or r"
   prefix_of_number | "^= is only for text"
+  empty_value      | "the value is empty, so pass --allow-empty if that's what you mean"
 }
 
 pub data BadCondition { condition: Text, mistake: Mistake }
@@ -227,4 +228,13 @@ pub fn parse(columns: [Column], texts: [List<u8>]) -> Filter {
   }
 
   Filter { conditions }
+}
+
+// A number is never empty, as it's stored.
+pub fn Filter.refuse_empty_values(self, columns: [Column]) {
+  claim succeeds == every it in @conditions { it.value.size > 0 }
+
+  if @conditions.first_where(it => it.value.is_empty()) is some(empty) {
+    fail BadCondition { condition: empty.text(columns), mistake: :empty_value }
+  }
 }

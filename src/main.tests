@@ -162,6 +162,24 @@ test "an unset shell variable doesn't empty the table" with scenarios {
   })
 }
 
+test "with any comparison, an empty value needs --allow-empty, but only in a delete"
+    with scenarios {
+  (symbol, matches) = each(("=", 0), ("!=", 2), ("<", 0), ("<=", 0), (">", 2), (">=", 2), ("^=", 2))
+  conditions = "owner=ann 'path{symbol}' size!=0"
+  with_database(sample, () => {
+    status = output("status db")
+    message = "path{symbol}: the value is empty, so pass --allow-empty if that's what you mean"
+    expect_failure("delete db {conditions}", 1, message)
+    expect output("status db") == status
+    expect output("count db {conditions}") == "{matches}\n"
+    expect output("find db {conditions}").lines().size == matches
+
+    _ = output("delete db {conditions} --allow-empty --steps 0")
+    _ = output("resume db")
+    expect output("count db") == "{3 - matches}\n"
+  })
+}
+
 test "a bad line stops the whole load" with scenarios {
   with_database(sample, () => {
     message = "nothing was loaded: line 2: size isn't a 64-bit whole number"
