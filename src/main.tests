@@ -188,6 +188,16 @@ test "a bad line stops the whole load" with scenarios {
   })
 }
 
+test "a line that's cut off stops the whole load, from a file or a pipe" with scenarios {
+  text = "/a\tdi\t1700000000\n/b\tdi\t17"
+  with_database(sample, () => {
+    write_file("cut", text)
+    message = "nothing was loaded: line 2: it has no line feed, so it may have been cut off"
+    expect_failure(each("load db", "load db cut"), 1, message, input: text)
+    expect output("find db") == sample
+  })
+}
+
 test "mistakes in creating or naming a database are refused" with scenarios {
   with_database(sample, () => {
     expect_failure("create db a:int", 1, "there's already a database in that folder")
