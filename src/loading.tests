@@ -74,6 +74,29 @@ test "wherever the input ends, a byte-order mark before it makes no difference" 
   expect outcome_of("\u{feff}{start}", is_stream) == outcome_of(start, is_stream)
 }
 
+test "wherever an input is cut, a load takes whole lines, or else numbers the one that's cut" (
+  seed: u16,
+  is_stream: Bool,
+) {
+  var rng = random.new(seed), loaded = Table.new()
+  count = 1 + rng.below([3, 1500][seed % 2])
+  text = plain.print(plain.any_rows(edit rng, count)).replace("\n", ["\n", "\r\n"][rng.below(2)])
+
+  // Most cuts are near the end of a line, where what's left of it may still look like a row.
+  most_lost = min([4, 4, text.size][rng.below(3)], text.size)
+  (kept, share_size) = (text[..text.size - rng.below(most_lost)], [30, 5000][rng.below(2)])
+  whole_lines = kept.count(byte => byte == '\n')
+  _ = loaded.load("old\t1\tb\n", true)
+  if kept.ends_with("\n") {
+    expect loaded.load(kept, is_stream, share_size) == whole_lines
+  } else {
+    expect loaded.load(kept, is_stream, share_size) fails BadInput {
+      line_number: whole_lines + 1,
+      ..,
+    }
+  }
+}
+
 test "a line may be longer than a piece" {
   var loaded = Table.new()
   expect loaded.load("a\t{"0".repeat(150_000)}1\tb\nc\t2\td\n", each(true, false)) == 2
