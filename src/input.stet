@@ -61,7 +61,8 @@ fn shares_of(file: io.File, max_size: Size) -> Deque<Share> {
   count = if least_count < 4 { least_count } else { least_count.round_up(4) }
   var shares = Deque<Share>(), start = 0
   for number in 1..=count {
-    end = line_end(file, max(size.ceil_div(count) * number, start), size)
+    from = max(size.ceil_div(count) * number, start)
+    end = line_end(from, size, (at, edit part) => read_fully(file, at, edit part)) else size
     if end > start { shares.push_back(:in_file(start, end)) }
     start = end
   }
@@ -69,15 +70,16 @@ fn shares_of(file: io.File, max_size: Size) -> Deque<Share> {
   shares
 }
 
-fn line_end(file: io.File, from: Size, size: Size) -> Size {
+// Returns the place after the first line feed from `from` up to `end`, if there is one.
+fn line_end<E>(from: Size, end: Size, read: fn(Size, edit [u8]) fails E) -> Size? {
   var buffer = [u8(0); 1024]
-  for at in from..size by 1024 {
-    edit part = buffer[..min(1024, size - at)]
-    read_fully(file, at, edit part)
+  for at in from..end by 1024 {
+    edit part = buffer[..min(1024, end - at)]
+    read(at, edit part)
     if part.find('\n') is some(found) { return at + found + 1 }
   }
 
-  size
+  none
 }
 
 // It fails if the file has shrunk.
@@ -114,38 +116,31 @@ fn Stream.next_share(edit self) -> Share? {
 const byte_order_mark: [u8; 3] = [0xef, 0xbb, 0xbf]
 
 // Visits the bytes from `start` up to `end` a few lines at a time. Each text comes with its size,
-// ends with a line feed and is followed by slack.
+// ends with a line feed and is followed by slack. Returns false if the last line has no line feed,
+// and so was left out.
 fn each_piece<E>(
   start: Size,
   end: Size,
   may_have_mark: Bool,
   read: fn(Size, edit [u8]) fails E,
   visit: fn([u8], Size) fails E,
-) {
+) -> Bool {
   var buffer = List<u8>(), at = start, wanted = piece_size
   while at < end {
-    var size = min(wanted, end - at)
-    wide.make_room(edit buffer, size + 2)
+    size = min(wanted, end - at)
+    wide.make_room(edit buffer, size)
     read(at, edit buffer[..size])
     if may_have_mark and at == start and buffer[..size].starts_with(byte_order_mark) {
       at += byte_order_mark.size
-      continue
-    }
-
-    if buffer[..size].find_last('\n') is some(last) {
-      size = last + 1
-    } else if at + size == end {
-      // With a line feed alone, a carriage return that ends the last value would be lost.
-      buffer[size..size + 2].copy_from("\r\n")
-      size += 2
+    } else if buffer[..size].find_last('\n') is some(last) {
+      visit(buffer, last + 1)
+      at += last + 1
     } else {
-      wanted *= 2
-      continue
+      wanted = (line_end(at + size, end, read) else return false) - at
     }
-
-    visit(buffer, size)
-    at += size
   }
+
+  true
 }
 
 pub fn Share.each_piece<E>(
@@ -153,7 +148,7 @@ pub fn Share.each_piece<E>(
   file: io.File?,
   may_have_mark: Bool,
   visit: fn([u8], Size) fails E | io.Error,
-) {
+) -> Bool {
   match self {
     :in_memory(text) => each_piece(
       0,

@@ -189,9 +189,7 @@ fn Worker.new(layout: Layout) -> Worker {
 fn Worker.run(edit self, job: Job, work: Load) -> Made {
   if job.refill is some(refill) { @add_segment(refill.segment, work) }
   old_rows = @batch.size
-  job.share.each_piece(work.input_file, job.may_have_mark, (text, size) => {
-    @add_lines(text, size, work)
-  }) catch BadInput(bad) {
+  @add_share(job, work) catch BadInput(bad) {
     line_number = @segments.sum(it => it.row_count) + bad.line_number - old_rows
     return Made { bad_line: BadInput { ..bad, line_number } }
   }
@@ -199,6 +197,17 @@ fn Worker.run(edit self, job: Job, work: Load) -> Made {
   if @batch.size > 0 { @build(work) }
   line_count = @segments.sum(it => it.row_count) - old_rows
   Made { segments: @segments.take(), line_count }
+}
+
+// A bad line is numbered within the batch.
+fn Worker.add_share(edit self, job: Job, work: Load) {
+  is_whole = job.share.each_piece(work.input_file, job.may_have_mark, (text, size) => {
+    @add_lines(text, size, work)
+  })
+
+  if not is_whole {
+    fail BadInput { line_number: @batch.size + 1, problem: :cut_off }
+  }
 }
 
 fn Worker.add_lines(edit self, text: [u8], size: Size, work: Load) {

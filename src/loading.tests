@@ -49,9 +49,9 @@ test "every line is loaded, however the input is shared out" (seed: u16, is_stre
   }
 }
 
-test "a byte-order mark and line endings are dropped, and the last line needs none" {
+test "a byte-order mark and line endings are dropped" {
   var loaded = Table.new()
-  expect loaded.load("\u{feff}a\t1\tb\r\n\u{feff}c\t2\td\r", each(true, false), 5) == 2
+  expect loaded.load("\u{feff}a\t1\tb\r\n\u{feff}c\t2\td\r\r\n", each(true, false), 5) == 2
   expect loaded.text() == "a\t1\tb\n\u{feff}c\t2\td\\r\n".bytes
 }
 

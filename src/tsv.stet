@@ -9,6 +9,7 @@ pub type BadLine =
   | not_a_number(column: Text)
   | bad_escape(column: Text)
   | too_large(limit: Int)
+  | cut_off
 
 pub fn BadLine.message(self) -> Text {
   match self {
@@ -16,6 +17,7 @@ pub fn BadLine.message(self) -> Text {
     :not_a_number(column) => "{column} isn't a 64-bit whole number"
     :bad_escape(column) => "{column} has a backslash that isn't followed by \\, t, n or r"
     :too_large(limit) => "the row takes more than {limit} bytes, which is half a page"
+    :cut_off => "it has no line feed, so it may have been cut off"
   }
 }
 
