@@ -1,6 +1,6 @@
 // What a query or a change can do with an open database.
 import io
-import ./deletion { BulkDelete }
+import ./deletion { BulkDelete, are_unmarked }
 import ./filter { Filter }
 import ./input { Input }
 import ./inventory { Inventory }
@@ -13,14 +13,19 @@ import ./slots
 pub data Database {
   pager: Pager,
   inventory: Inventory,
-  deletion: BulkDelete? = none,  // the latest one, which may have finished
+  deletion: BulkDelete? = none,  // the latest one, which may be over
   deletes_begun: Size = 0,
   old: OldCatalog? = none,  // Until it's converted, this has the rows, and there are no segments.
 }
 
 pub data DeleteUnderWay {}
 
-pub fn Database.is_deleting(self) -> Bool { @deletion?.is_finished() == false }
+pub table CancelError | message: Str {
+  no_delete           | "no delete is under way"
+  too_late            | "it's too late to cancel: the rows have disappeared, and resume finishes the cleanup"
+}
+
+pub fn Database.is_deleting(self) -> Bool { @deletion?.is_over() == false }
 
 pub fn Database.hides_doomed(self) -> Bool { @deletion?.schedule.hides_rows() == true }
 
@@ -38,7 +43,7 @@ pub fn Database.load(edit self, take source: Input) -> Size {
 
   // Rows that are loaded during a delete land past its limit, so they aren't its to take.
   claim identical(@deletion, old @deletion)
-  claim if @deletion is some(running) and running.schedule.phase is not :finished {
+  claim if @deletion is some(running) and running.schedule.phase is not :finished | :canceled {
     every number, it in old @inventory.segments {
       number >= running.end_segment or @inventory.segments[number] == it
     }
@@ -46,7 +51,7 @@ pub fn Database.load(edit self, take source: Input) -> Size {
 
   // A delete tells the rows that were loaded after it began by their segments, so those have to be
   // new.
-  first_refillable = if @deletion is some(it) and not it.is_finished() { it.end_segment } else { 0 }
+  first_refillable = if @deletion is some(it) and not it.is_over() { it.end_segment } else { 0 }
   count = loading.load(
     source,
     @inventory.layout,
@@ -61,7 +66,8 @@ pub fn Database.load(edit self, take source: Input) -> Size {
 
 fn Database.query(self, filter: Filter) -> Query {
   // A query skips the doomed rows from the moment that marking is complete, and not before.
-  claim result.hides_doomed == (@deletion is some(it) and it.schedule.phase is not :marking)
+  claim result.hides_doomed
+    == (@deletion is some(it) and it.schedule.phase is not :marking | :canceled)
   claim result.segments == @inventory.segments and result.filter == filter
 
   Query {
@@ -97,13 +103,34 @@ pub fn Database.begin_delete(edit self, take filter: Filter, allowance: Size) {
   @deletes_begun += 1
 }
 
+pub fn Database.cancel_delete(edit self) {
+  // It succeeds just while a delete is marking, so rows that have disappeared never come back.
+  claim succeeds == ((old @deletion)?.schedule.phase == :marking)
+  claim if fails {
+    @inventory == old @inventory and identical(@deletion, old @deletion)
+  }
+
+  // Every row stays, and none is left doomed for a later delete to take.
+  claim if succeeds {
+    are_unmarked(old @inventory.segments, @inventory.segments)
+      and @inventory.row_count == old @inventory.row_count
+      and not @hides_doomed()
+      and not @is_deleting()
+  }
+
+  edit deletion = @deletion else fail CancelError.no_delete
+  if deletion.is_over() { fail CancelError.no_delete }
+  if deletion.schedule.hides_rows() { fail CancelError.too_late }
+  deletion.cancel(edit @inventory.segments, edit @pager.space)
+}
+
 pub fn Database.set_allowance(edit self, allowance: Size) {
   if edit @deletion is some(deletion) { deletion.set_allowance(@inventory, allowance) }
 }
 
 // Does nothing unless a delete is under way.
 pub fn Database.step(edit self) {
-  if edit @deletion is some(deletion) and not deletion.is_finished() {
+  if edit @deletion is some(deletion) and not deletion.is_over() {
     deletion.step(edit @inventory, edit @pager)
   }
 }

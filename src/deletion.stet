@@ -7,12 +7,13 @@ import ./filter { Filter }
 import ./inventory { Inventory }
 import ./leaf { are_in_order }
 import ./old_format { OldDeletion }
-import ./page_file { Pager }
+import ./page_file { Blob, Pager }
 import ./rows { Place }
 import ./schedule { Schedule }
 import ./search { Matches, is_stored }
 import ./segment { Segment, have_same_rows, table_run }
 import ./slots
+import ./space { Space }
 import ./visit { Position, cost_to_begin, cost_to_end, has_whole_step, pages_for_leaves }
 
 part marking
@@ -84,7 +85,7 @@ pub fn BulkDelete.adopt_segments(edit self, inventory: Inventory) {
   @expected_rows = inventory.row_count
 }
 
-pub fn BulkDelete.is_finished(self) -> Bool { @schedule.phase is :finished }
+pub fn BulkDelete.is_over(self) -> Bool { @schedule.phase is :finished | :canceled }
 
 // Estimates how many more pages a task needs.
 pub fn BulkDelete.task_pages_left(self, at: Size) -> Int {
@@ -102,7 +103,7 @@ pub fn BulkDelete.task_pages_left(self, at: Size) -> Int {
 pub fn BulkDelete.pages_left(self) -> Int {
   var pages = 0
   for at in 0..@schedule.tasks.size { pages += @task_pages_left(at) }
-  max(pages, Int(not @is_finished()))
+  max(pages, Int(not @is_over()))
 }
 
 // A step has to read and write a segment's head, and have some pages left for its leaves.
@@ -132,12 +133,17 @@ pub fn BulkDelete.step(edit self, edit inventory: Inventory, edit pager: Pager) 
   claim if succeeds { pager.meter.spent <= old @allowance }
 
   // The rows disappear only when marking is complete, and none is doomed after that.
-  claim if succeeds and not (old @schedule).hides_rows() {
+  claim if succeeds and old @schedule.phase is :marking {
     @schedule.hides_rows() == (@marked.segment >= @end_segment)
   }
 
   claim if (old @schedule).hides_rows() {
     @schedule.hides_rows() and Segment.write_doomed never called
+  }
+
+  // One that has been canceled does nothing more.
+  claim if old @schedule.phase is :canceled {
+    @schedule == old @schedule and inventory == old inventory
   }
 
   // From then until their slots are released, exactly the same rows are hidden.
@@ -146,7 +152,7 @@ pub fn BulkDelete.step(edit self, edit inventory: Inventory, edit pager: Pager) 
   }
 
   // Each step gets some work done, and is refused only if its allowance is too small for that.
-  claim if succeeds and old @schedule.phase is not :finished and are_tables_in_order() {
+  claim if succeeds and old @schedule.phase is not :finished | :canceled and are_tables_in_order() {
     @schedule.phase != old @schedule.phase
       or @marked.is_past(old @marked)
       or Schedule.finish_task called
@@ -173,7 +179,7 @@ pub fn BulkDelete.step(edit self, edit inventory: Inventory, edit pager: Pager) 
       slots.release(edit inventory.segments, @schedule, edit pager.space)
       @schedule.finish_releasing()
     }
-    :finished => {}
+    :finished | :canceled => {}
   }
 
   @steps += 1

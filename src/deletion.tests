@@ -5,7 +5,7 @@ import ./audit
 import ./bucket { Bucket }
 import ./cleanup { Method }
 import ./costs { Costs }
-import ./database { Database, DeleteUnderWay }
+import ./database { CancelError, Database, DeleteUnderWay }
 import ./fixtures { File, file, filter_of, ids_where, load, restart, sample_database }
 import ./input
 import ./meter { Meter }
@@ -257,4 +257,50 @@ test "a second delete, or too small an allowance, is refused" {
   expect begin(edit database, "id=1", 63) fails TooFewPages { needed: 64 }
   begin(edit database, "id=1", 64)
   expect begin(edit database, "id=2", 64) fails DeleteUnderWay {}
+}
+
+// Reading every row, at the least allowance, takes a few steps for each segment.
+fn mark_slowly(edit database: Database, choice: Choice, steps: Size) {
+  begin(edit database, "{choice.conditions} id!=-1", least_allowance(database.inventory))
+  for _ in 0..steps {
+    if database.is_deleting() { take_step(edit database) }
+  }
+}
+
+test "a delete that's canceled partway through a segment leaves nothing for the next to take" {
+  var database = sample_database(3000)
+  mark_slowly(edit database, :everything, 1)
+  expect current(database).marked.segment > 0 and current(database).marked.next > 0
+  database.cancel_delete()
+  audit.check(database)
+
+  begin(edit database, "id=0", 100)
+  finish(edit database)
+  expect ids_where(database, "") == List.filled_by(2999, at => at + 1)
+}
+
+test "wherever deletes are canceled, only those whose rows had disappeared take any" (
+  deletes: Deletes,
+  seed: u8,
+) {
+  var rng = random.new(seed), next_id = 2100
+  var database = sample_database(next_id), files = List.filled_by(next_id, file)
+  for choice in deletes {
+    mark_slowly(edit database, choice, rng.below(4))
+    if not database.is_deleting() {
+      expect database.cancel_delete() fails CancelError.no_delete
+    } else if database.hides_doomed() {
+      expect database.cancel_delete() fails CancelError.too_late
+      files.retain(it => not is_chosen(choice, it))
+    } else {
+      database.cancel_delete()
+    }
+
+    finish(edit database)
+    load(edit database, [file(next_id)])
+    files.push(file(next_id))
+    next_id += 1
+    audit.check(database)
+    expect ids_where(database, "") == files.map(it => it.id)
+  }
 }

@@ -12,14 +12,16 @@ import ./inventory { BadColumn }
 import ./page_file { DamagedPage }
 import ./schedule
 import ./segment
+import ./slots
 import ./store { StoreError }
 
 // A delete begins only by the command that checks its conditions.
 claim never uses database.Database.begin_delete except [commands.delete]
 
-// Rows are doomed and hidden, and cleanups recorded as done, only by the functions whose claims say
-// when they may be.
+// Rows are doomed, hidden and let off, and cleanups recorded as done, only by the functions whose
+// claims say when they may be.
 claim never uses segment.Segment.write_doomed except [deletion.BulkDelete.mark_segment]
+claim never uses segment.Segment.forget_doomed except [deletion.BulkDelete.cancel, slots.release]
 claim never uses schedule.Schedule.finish_marking except [deletion.BulkDelete.mark]
 claim never uses schedule.Schedule.finish_task except [deletion.BulkDelete.clean]
 

@@ -127,3 +127,21 @@ spec fn is_saved(slot: Int) -> Bool {
       and last Segment.read_doomed returned was
       and was.contains(slot))
 }
+
+// Drops the sets that have been saved so far, which a later delete would otherwise take for its
+// own.
+pub fn BulkDelete.cancel(edit self, edit segments: [Segment], edit space: Space) {
+  proved require @schedule.phase is :marking
+
+  claim @schedule.phase is :canceled and are_unmarked(old segments, segments)
+
+  @schedule.cancel()
+  for edit segment in segments { segment.forget_doomed(edit space) }
+}
+
+// Whether no slot is doomed any longer, and nothing else has changed.
+pub spec fn are_unmarked(before: [Segment], now: [Segment]) -> Bool {
+  now.size == before.size and every number, it in before {
+    now[number] == Segment { ..it, doomed: Blob {}, doomed_count: 0 }
+  }
+}

@@ -14,6 +14,8 @@ pub fn run_name(layout: Layout, run: Size) -> Text {
   if run == table_run { "table" } else { "index {layout.columns[layout.column_of(run)].name}" }
 }
 
+pub const canceled = "canceled: no rows were deleted"
+
 // Says what the delete is doing, and how much work remains.
 pub fn progress(deletion: BulkDelete, inventory: Inventory) -> Text {
   schedule = deletion.schedule
@@ -38,6 +40,7 @@ pub fn progress(deletion: BulkDelete, inventory: Inventory) -> Text {
       cost = "{counted(deletion.steps, "step")} and {counted(deletion.pages_spent, "page")}"
       "finished: deleted {doomed} in {cost}"
     }
+    :canceled => canceled
   }
 }
 

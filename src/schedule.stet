@@ -9,6 +9,7 @@ pub type Phase =
   | cleaning
   | releasing  // making the doomed rows' slots free for new rows
   | finished
+  | canceled  // It was ended while it was marking, so its rows never disappeared.
 
 pub type Task {
   pub readonly costs: Costs,
@@ -38,11 +39,22 @@ pub type Schedule {
     if (old self).hides_rows() { @hides_rows() }
   }
 
+  // A delete that has been canceled never goes on.
+  claim every method {
+    if old @phase is :canceled { @phase is :canceled }
+  }
+
 pub Schedule is Bytes
 
 pub fn Schedule.new(index_count: Size) -> Schedule { Schedule { index_count } }
 
-pub fn Schedule.hides_rows(self) -> Bool { @phase is not :marking }
+pub fn Schedule.hides_rows(self) -> Bool { @phase is not :marking | :canceled }
+
+pub fn Schedule.cancel(edit self) {
+  require @phase is :marking
+
+  @phase = :canceled
+}
 
 pub fn Schedule.finish_marking(edit self, doomed_count: Size) {
   require @phase is :marking

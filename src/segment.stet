@@ -12,6 +12,7 @@ import ./leaf { Leaf, Packer }
 import ./meter { Meter }
 import ./ordering { Sorter }
 import ./page_file { Blob, PageFile, Pager }
+import ./space { Space }
 
 pub data Segment {
   slot_count: Size = 0,  // No row has ever had this slot, or a later one.
@@ -72,6 +73,9 @@ pub fn Segment.write_head(edit self, head: Head, edit pager: Pager) {
 
 pub fn Segment.read_doomed(self, file: PageFile, edit meter: Meter) -> Bitmap {
   claim if succeeds { meter.room() >= (old meter).room() - @doomed.pages.size }
+  claim if succeeds and @doomed_count == 0 {
+    every slot: Size { not result.contains(slot) }
+  }
 
   if @doomed_count == 0 { return Bitmap.empty(@slot_count) }
   Bitmap.from_bytes(file.read_blob(edit meter, @doomed))
@@ -82,6 +86,11 @@ pub fn Segment.write_doomed(edit self, doomed: Bitmap, edit pager: Pager) {
 
   pager.replace_blob(edit @doomed, doomed.bytes())
   @doomed_count = doomed.count()
+}
+
+pub fn Segment.forget_doomed(edit self, edit space: Space) {
+  @doomed.release(edit space)
+  @doomed_count = 0
 }
 
 // This many pages at a time save on calls, and still fit in a core's cache.

@@ -19,8 +19,8 @@ pub fn release(edit segments: [Segment], schedule: Schedule, edit space: Space) 
   }
 
   for edit segment in segments {
-    segment.row_count -= replace(edit segment.doomed_count, 0)
-    segment.doomed.release(edit space)
+    segment.row_count -= segment.doomed_count
+    segment.forget_doomed(edit space)
     if segment.row_count == 0 { segment.head.release(edit space) }
   }
 }
