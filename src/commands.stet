@@ -92,6 +92,13 @@ pub fn resume(path: Path, new_allowance: Size?, max_steps: Size?) {
   }
 }
 
+pub fn cancel(path: Path) {
+  store.change(store.folder_to_change(path), (edit database) => database.cancel_delete())
+  Console.print(report.canceled)
+}
+
+pub data DeleteCanceled {}
+
 // Each step is a change of its own, so other commands get their turns in between.
 fn run_steps(folder: io.Folder, delete_number: Size, max_steps: Size?) {
   // It never takes a step of a later delete, which someone else may have paused.
@@ -100,6 +107,8 @@ fn run_steps(folder: io.Folder, delete_number: Size, max_steps: Size?) {
   var steps = 0
   while steps != max_steps {
     (text, has_more) = store.change(folder, (edit database) => {
+      if database.canceled_deletes.has(delete_number) { fail DeleteCanceled {} }
+
       // Another command may have finished this delete, and even begun the next.
       if database.deletes_begun != delete_number or not database.is_deleting() {
         return ("another command finished the delete\n", false)

@@ -14,7 +14,8 @@ pub data Database {
   pager: Pager,
   inventory: Inventory,
   deletion: BulkDelete? = none,  // the latest one, which may be over
-  deletes_begun: Size = 0,
+  deletes_begun: Size = 0,  // This is the latest one's number.
+  canceled_deletes: List<Size> = [],  // by number, for any command that was running one
   old: OldCatalog? = none,  // Until it's converted, this has the rows, and there are no segments.
 }
 
@@ -118,10 +119,13 @@ pub fn Database.cancel_delete(edit self) {
       and not @is_deleting()
   }
 
+  claim @canceled_deletes == old @canceled_deletes + if succeeds { [@deletes_begun] } else { [] }
+
   edit deletion = @deletion else fail CancelError.no_delete
   if deletion.is_over() { fail CancelError.no_delete }
   if deletion.schedule.hides_rows() { fail CancelError.too_late }
   deletion.cancel(edit @inventory.segments, edit @pager.space)
+  @canceled_deletes.push(@deletes_begun)
 }
 
 pub fn Database.set_allowance(edit self, allowance: Size) {

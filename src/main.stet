@@ -4,8 +4,8 @@ import io
 import system
 import ./audit { Inconsistent }
 import ./batch { BadInput }
-import ./commands
-import ./database { DeleteUnderWay }
+import ./commands { DeleteCanceled }
+import ./database { CancelError, DeleteUnderWay }
 import ./deletion { TooFewPages }
 import ./filter { BadCondition }
 import ./inventory { BadColumn }
@@ -35,6 +35,7 @@ type Command =
   | count(database: cli.File, conditions: List<Text>)  // count the rows that match
   | delete(database: cli.File, conditions: Conditions, Delete)  // delete the rows that match
   | resume(database: cli.File, Resume)  // go on with a delete that was paused or killed
+  | cancel(database: cli.File)  // end a delete whose rows haven't disappeared yet
   | status(database: cli.File)  // show the plan and the work remaining
   | check(database: cli.File)  // test that the table and the indexes agree
 
@@ -81,6 +82,7 @@ fn run(command: Command) {
       options.steps,
     )
     :resume(database, options) => commands.resume(database.path(), options.pages, options.steps)
+    :cancel(database) => commands.cancel(database.path())
     :status(database) => commands.status(database.path())
     :check(database) => commands.check(database.path())
   }
@@ -102,6 +104,8 @@ fn main() -> u8 {
       BadColumn(e) => report(refused, e.message())
       DeleteUnderWay(_) =>
         report(refused, "a delete is under way, and resume has to finish it first")
+      DeleteCanceled(_) => report(refused, "the delete was canceled, and took no rows")
+      CancelError(e) => report(refused, e.message)
       TooFewPages(e) => report(refused, "a step needs at least --pages {e.needed}")
       StoreError(:damaged_catalog) => report(storage_failed, StoreError.damaged_catalog.message)
       StoreError(e) => report(refused, e.message)

@@ -28,6 +28,7 @@ data CatalogV2 {
   inventory: Inventory,
   deletion: BulkDelete? = none,
   deletes_begun: Size = 0,
+  canceled_deletes: List<Size> = [],
 }
 
 CatalogV2 is Bytes { is_saved = true }
@@ -70,9 +71,9 @@ fn require_database(path: Path) {
 }
 
 fn open(take pages: io.File, take catalog: CatalogV2) -> Database {
-  CatalogV2 { space, inventory, deletion, deletes_begun } = take catalog
+  CatalogV2 { space, inventory, deletion, deletes_begun, canceled_deletes } = take catalog
   file = PageFile { file: pages, page_size: inventory.layout.page_size }
-  Database { pager: Pager { file, space }, inventory, deletion, deletes_begun }
+  Database { pager: Pager { file, space }, inventory, deletion, deletes_begun, canceled_deletes }
 }
 
 fn commit(folder: io.Folder, edit database: Database) {
@@ -86,6 +87,7 @@ fn commit(folder: io.Folder, edit database: Database) {
     inventory: database.inventory,
     deletion: database.deletion,
     deletes_begun: database.deletes_begun,
+    canceled_deletes: database.canceled_deletes,
   })
 }
 
