@@ -273,6 +273,16 @@ test "whatever fails, a load adds all of its rows or none" with scenarios {
   with_database(sample, () => check_all_or_nothing("load db more", reads: ["find db"]))
 }
 
+test "a delete can run while the same pipe feeds a load" with scenarios {
+  with_database(sample, () => {
+    load = start_command("load db")
+    load.type_text(output("find db owner=ann"))
+    expect start_command("delete db owner=ann").wait_for_exit(5s) == 0
+    load.close_input()
+    expect load.wait_for_exit(5s) == 0 and output("count db owner=ann") == "2\n"
+  })
+}
+
 table Concurrent | arguments: Str {
   load           | "load db more"
   find           | "find db"
