@@ -283,6 +283,46 @@ test "a delete can run while the same pipe feeds a load" with scenarios {
   })
 }
 
+test "wherever a load waits for input, other commands act as if it hadn't begun" with scenarios {
+  text = "/d\tann\t4\n/e\tbo\t5\n"
+  arrived = each(0, 4, 9, text.size)
+  with_database(sample, () => {
+    _ = output("create twin path:text owner:text size:int {options}")
+    _ = output("load twin", sample)
+    load = start_command("load db")
+    load.type_text(text[..arrived])
+    _ = tasks.sleep(1s)
+
+    // The status would also show any pages that the load had kept from being reused.
+    commands = [
+      "delete DB owner=ann --steps 0",
+      "cancel DB",
+      "delete DB owner=bo",
+      "load DB more",
+      "load DB",
+      "find DB",
+      "count DB",
+      "check DB",
+      "delete DB owner=ann --steps 0",
+      "resume DB --steps 0",
+      "status DB",
+    ]
+    for command in commands {
+      other = start_command(command.replace("DB", "db"))
+      other.type_text(sample)
+      other.close_input()
+      expect other.wait_for_exit(5s) == 0
+      expect other.stdout() == output(command.replace("DB", "twin"), sample)
+    }
+
+    load.type_text(text[arrived..])
+    load.close_input()
+    expect load.wait_for_exit(5s) == 0 and load.stdout() == "loaded 2 rows\n"
+    _ = output("resume db")
+    expect output("find db owner=ann") == "/d\tann\t4\n"
+  })
+}
+
 table Concurrent | arguments: Str {
   load           | "load db more"
   find           | "find db"
