@@ -4,10 +4,11 @@ import system
 import ./audit
 import ./database { Database }
 import ./filter { Filter }
-import ./input
+import ./input { Input }
 import ./inventory { Inventory }
 import ./page_file { PageSize }
 import ./report
+import ./spool
 import ./store
 
 pub fn create(path: Path, columns: [Text], indexed: [Text], page_size: PageSize) {
@@ -15,11 +16,14 @@ pub fn create(path: Path, columns: [Text], indexed: [Text], page_size: PageSize)
 }
 
 pub fn load(path: Path, file: Path?) {
-  loaded = store.change(store.folder_to_change(path), (edit database) => {
-    source = input.open(file, database.inventory.layout.segment_text_size())
-    database.load(source)
-  })
-
+  folder = store.folder_to_change(path)
+  layout = store.layout_of(folder)
+  var source: Input? =
+    spool.wait_for_end(input.open(file, layout.segment_text_size()), folder, layout)
+  loaded = store.change(
+    folder,
+    (edit database) => database.load(source.take() else panic("a change is applied once")),
+  )
   Console.print("loaded {report.counted(loaded, "row")}")
 }
 

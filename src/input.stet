@@ -88,7 +88,7 @@ fn read_fully(file: io.File, at: Size, edit buffer: [u8]) {
 }
 
 pub type Stream {
-  reader: io.Reader,
+  pub reader: io.Reader,
   share_size: Size,
   unshared: List<u8> = [],
   has_ended: Bool = false,
@@ -145,7 +145,7 @@ fn each_piece<E>(
 
 pub fn Share.each_piece<E>(
   self,
-  file: io.File?,
+  file: read io.File?,
   may_have_mark: Bool,
   visit: fn([u8], Size) fails E | io.Error,
 ) -> Bool {

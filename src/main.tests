@@ -270,7 +270,46 @@ test "a copy whose pages are from later than its catalog is reported as damaged"
 }
 
 test "whatever fails, a load adds all of its rows or none" with scenarios {
-  with_database(sample, () => check_all_or_nothing("load db more", reads: ["find db"]))
+  command = each("load db more", "load db")
+  with_database(sample, () => check_all_or_nothing(command, other_sample, reads: ["find db"]))
+}
+
+fn names_in_database() -> List<Text> { main_host().run_function(() => io.list_names("db")) }
+
+test "whatever fails in a load from a pipe, the next leaves no extra file" with scenarios {
+  with_database(sample, () => {
+    _ = simulate(() => run_command("load db", other_sample))
+    _ = output("load db", other_sample)
+    expect names_in_database() == ["catalog", "pages", "queue"]
+  })
+}
+
+test "a load that's killed while it waits for input leaves nothing behind" with scenarios {
+  with_database(sample, () => {
+    pages = read_file_bytes("db/pages")
+    load = start_command("load db")
+    load.type_text(other_sample)
+    _ = tasks.sleep(1s)
+    load.signal(:kill)
+    expect load.wait_for_exit(5s) is not none
+    expect names_in_database() == ["catalog", "pages", "queue"]
+    expect read_file_bytes("db/pages") == pages and output("find db") == sample
+  })
+}
+
+test "a bad line is refused before the input ends, however it trickles in" with scenarios {
+  text = "\u{feff}1\ta\r\n2\tb\nbig\tc\n"
+  with_database(sample, () => {
+    _ = output("create new size:int path:text")
+    load = start_command("load new")
+    for chunk in text.bytes.chunks(each(1, 2, 7, 100)) {
+      load.type_bytes(chunk)
+      _ = tasks.sleep(1s)
+    }
+
+    expect load.exit_code() == 1
+    expect load.stderr() == "purge: nothing was loaded: line 3: size isn't a 64-bit whole number\n"
+  })
 }
 
 test "a delete can run while the same pipe feeds a load" with scenarios {
@@ -325,13 +364,23 @@ test "wherever a load waits for input, other commands act as if it hadn't begun"
 
 table Concurrent | arguments: Str {
   load           | "load db more"
+  piped_load     | "load db"
   find           | "find db"
 }
 
 test "two commands at once act as if one ran after the other" with scenarios {
   first = each(Concurrent.all)
   second = each(Concurrent.all)
-  with_database(sample, () => check_concurrent(first.arguments, second.arguments, ["find db"]))
+  with_database(
+    sample,
+    () => check_concurrent(
+      first.arguments,
+      second.arguments,
+      ["find db"],
+      first_input: sample,
+      second_input: other_sample,
+    ),
+  )
 }
 
 // With its long paths this is over 100 pages, so a delete at 64 pages a step takes many steps.

@@ -13,6 +13,7 @@ import ./conversion
 import ./database { Database }
 import ./deletion { BulkDelete }
 import ./inventory { Inventory }
+import ./layout { Layout }
 import ./old_format { OldCatalog }
 import ./page_file { PageFile, Pager }
 import ./space { Space }
@@ -118,6 +119,11 @@ pub fn create(path: Path, take inventory: Inventory) {
   commit(folder, edit database)
 }
 
+// This never changes, so it takes no turn and no lock.
+pub fn layout_of(folder: io.Folder) -> Layout {
+  read_database(folder, folder.open("pages")).inventory.layout
+}
+
 // Runs a query on the latest committed state.
 pub fn view<T: Owned, E>(path: Path, query: fn(Database) -> T fails E) -> T {
   require_database(path)
@@ -138,7 +144,7 @@ fn syncing_meanwhile<T: Owned, E>(folder: io.Folder, work: fn() -> T fails E | i
       outcome
     },
 
-    // The pauses grow, so that a load from a slow pipe doesn't keep the disk busy.
+    // The pauses grow, so that a long load doesn't keep the disk busy.
     () => while tasks.sleep(50us + (Clock.monotonic() - start) / 50) is :woke {
       tasks.uncanceled(forever, () => pages.sync())
     },

@@ -51,3 +51,25 @@ deep_paths 3800 8500 | "$PROGRAM" load deep
 grep -q 'index path (individual)' steps
 [ "$("$PROGRAM" count deep)" = 8499 ]
 "$PROGRAM" check deep
+
+# A load that's waiting for input holds up no other command, even one that its input waits for.
+"$PROGRAM" create piped path:text size:int --index path
+"$PROGRAM" load piped rows
+{
+  "$PROGRAM" find piped size=10
+  timeout 30 "$PROGRAM" delete piped size=10 >&2 || echo "the delete failed"
+} | "$PROGRAM" load piped
+[ "$("$PROGRAM" count piped size=10)" = 1 ]
+
+# The same goes for a named pipe, and a load that's killed there leaves no rows and no file.
+mkfifo fifo
+"$PROGRAM" load piped fifo &
+loader=$!
+exec 3> fifo
+deep_paths 0 5000 >&3
+timeout 30 "$PROGRAM" delete piped size=10
+kill -9 $loader
+wait $loader 2> /dev/null || [ $? = 137 ]
+exec 3>&-
+[ "$("$PROGRAM" count piped)" = 1 ]
+[ "$(ls -A piped | tr '\n' ' ')" = "catalog pages queue " ]
