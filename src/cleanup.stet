@@ -40,7 +40,14 @@ pub fn Cleanup.pages_left(self, estimate: Size, spent: Size) -> Int {
   (estimate - spent).clamp(least, (estimate * @segments_left).ceil_div(@segment_count))
 }
 
-pub spec fn has_made_headway() -> Bool { pass.has_made_headway() or removal.has_made_headway() }
+// A pass that drops the leaves that it comes to gets on without changing its position.
+pub spec fn Cleanup.has_made_headway(self, from: Position) -> Bool {
+  if @method is :individual and @run != table_run {
+    removal.has_made_headway(from, @position)
+  } else {
+    pass.has_made_headway()
+  }
+}
 
 // Works while the pager has room, and returns true once the cleanup is complete.
 pub fn Cleanup.advance(
@@ -56,7 +63,7 @@ pub fn Cleanup.advance(
   }
 
   claim if succeeds and has_whole_step(old pager, old inventory.segments) {
-    result or has_made_headway()
+    result or @has_made_headway(old @position)
   }
 
   // The table's doomed rows are in its own order, so removing them one at a time is a sweep.

@@ -2,7 +2,7 @@
 import bytes { Bytes }
 import ./bitmap { Bitmap }
 import ./census { Census }
-import ./cleanup { Cleanup, has_made_headway }
+import ./cleanup { Cleanup }
 import ./filter { Filter }
 import ./inventory { Inventory }
 import ./leaf { are_in_order }
@@ -156,7 +156,7 @@ pub fn BulkDelete.step(edit self, edit inventory: Inventory, edit pager: Pager) 
     @schedule.phase != old @schedule.phase
       or @marked.is_past(old @marked)
       or Schedule.finish_task called
-      or has_made_headway()
+      or has_made_headway(old @cleanup, @cleanup)
   }
 
   claim if fails TooFewPages {
@@ -186,6 +186,11 @@ pub fn BulkDelete.step(edit self, edit inventory: Inventory, edit pager: Pager) 
   @pages_spent += pager.meter.spent
 }
 
+// Whether the cleanup that's saved is further on than the last one that was, or than a new one.
+spec fn has_made_headway(before: Cleanup?, saved: Cleanup?) -> Bool {
+  saved is some(it) and it.has_made_headway(before?.position else Position {})
+}
+
 fn BulkDelete.clean(edit self, edit inventory: Inventory, edit pager: Pager) {
   // A cleanup goes on from where the last step left it, or else starts at the first segment, by the
   // method that was planned.
@@ -210,12 +215,15 @@ fn BulkDelete.clean(edit self, edit inventory: Inventory, edit pager: Pager) {
   claim if succeeds
       and old @schedule.phase is :cleaning
       and has_whole_step(old pager, old inventory.segments) {
-    Schedule.finish_task called or has_made_headway()
+    Schedule.finish_task called or has_made_headway(old @cleanup, @cleanup)
   }
 
   while @schedule.phase is :cleaning {
     invariant Schedule.finish_task called
-      or (identical(pager, old pager) and inventory == old inventory and @schedule == old @schedule)
+      or (identical(pager, old pager)
+        and inventory == old inventory
+        and @schedule == old @schedule
+        and @cleanup == old @cleanup)
     invariant @cleanup is none or (@cleanup == old @cleanup and Cleanup.advance never called)
 
     var cleanup = @cleanup.take() else @next_cleanup(inventory)

@@ -22,20 +22,23 @@ pub fn advance(
   claim have_same_rows(old segments, segments)
   claim if succeeds { has_cleaned(segments, old position, position, run, result) }
 
-  // This holds because it's checked on every call.
-  claim if succeeds and has_whole_step(old pager, old segments) { result or has_made_headway() }
+  // It's checked on every call that a step searches a leaf, and proved that that moves it on.
+  claim if succeeds and has_whole_step(old pager, old segments) {
+    result or has_made_headway(old position, position)
+  }
 
   while position.find_work(segments) {
     invariant if has_whole_step(old pager, old segments) {
-      has_whole_step(pager, segments) or has_made_headway()
+      (has_whole_step(pager, segments) and position == old position)
+        or has_made_headway(old position, position)
     }
 
     segment = segments[position.segment]
     if not pager.has_room(cost_to_begin(segment) + cost_to_end(segment, 0)) { return false }
-    (is_first_of_step, start) = (pager.meter.spent == 0, position)
+    is_first_of_step = pager.meter.spent == 0
     var removal = Removal.new(Visit.begin(segments, position.segment, run, edit pager))
     is_complete = removal.remove_rows(segment, layout, edit position, edit pager)
-    if is_first_of_step and not is_complete and position == start {
+    if is_first_of_step and not is_complete and removal.read.is_empty() {
       panic("a step has room to search at least one leaf")
     }
 
@@ -47,9 +50,12 @@ pub fn advance(
   true
 }
 
-// Whether it has finished with a segment, or searched at least one more leaf for an entry.
-pub spec fn has_made_headway() -> Bool {
-  Visit.end(is_complete: true) returned _ or Removal.remove_from returned _
+// Whether it's at a later segment or row, or else at a later leaf in the search for a row's entry.
+pub spec fn has_made_headway(from: Position, to: Position) -> Bool {
+  to.is_past(from)
+    or (to.segment == from.segment
+      and to.next == from.next
+      and to.searched_leaves > from.searched_leaves)
 }
 
 type OpenLeaf { page: List<u8>, slots: Bitmap, is_changed: Bool = false }
@@ -69,7 +75,10 @@ fn Removal.remove_rows(
 ) -> Bool {
   claim @visit.segment == old @visit.segment and @visit.run == old @visit.run
   claim position.segment == old position.segment
-  claim position == old position or Removal.remove_from returned _
+  claim if succeeds {
+    has_made_headway(old position, position)
+      or (position == old position and @read.size == old @read.size)
+  }
 
   if segment.doomed_count == segment.row_count {
     for dropped in @visit.leaves.take() { pager.space.release(dropped.page) }
@@ -104,7 +113,11 @@ fn Removal.remove(
   edit pager: Pager,
 ) -> Bool {
   claim @visit == old @visit and position.segment == old position.segment
-  claim position == old position or Removal.remove_from returned _
+  claim if succeeds and result { position.next > entry.slot }
+  claim if succeeds and not result {
+    has_made_headway(old position, position)
+      or (position == old position and @read.size == old @read.size)
+  }
 
   (first, end) = leaf.leaves_for(entry.key, @visit.leaves)
 

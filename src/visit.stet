@@ -114,11 +114,19 @@ pub fn Visit.doomed_entries(
   layout: Layout,
   edit pager: Pager,
 ) -> List<Entry> {
+  claim if succeeds {
+    every it in result { @doomed.contains(it.slot) }
+  }
+
   pager.meter.spend(table_leaves.size)
   var reader = Reader.new(layout.columns), entries = List<Entry>()
   each_cell(pager.file, table_leaves, cell => {
+    invariant every it in entries { @doomed.contains(it.slot) }
+
     wanted = @doomed.bits_from(block.first_slot(cell))
     reader.each_value(cell, wanted, layout.column_of(@run), (slot, value) => {
+      invariant every it in entries { @doomed.contains(it.slot) }
+
       entries.push(Entry { key: bucket.key_of(value, layout.page_size), slot })
     })
   })

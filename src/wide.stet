@@ -37,6 +37,8 @@ pub inline fn word(bytes: [u8], start: Int, end: Int) -> u64 {
 pub inline fn each_bit<E>(mask: u64, visit: fn(Int) fails E) {
   var left = mask
   while left != 0 {
+    invariant (left & ~mask) == 0
+
     visit(left.trailing_zeros())
     left &= left - 1
   }
