@@ -70,7 +70,7 @@ proof fn codes_keep_order(a: [u8], b: [u8], low: [u8], high: [u8], page_size: Si
   // Both keys begin with all that the bounds share, so what comes after that decides their order.
   depth = low.common_prefix(high).size
   shares_start(a, low, high, depth)
-  shares_start(b, low, high, depth)
+  shares_start(b, low, high, depth)  // The same goes for the second key.
   less_past(b, a, depth)
   windows_keep_order(a, b, depth)
   mask_keeps_order(window(a, depth), window(b, depth), page_size / 16 - depth)
