@@ -4,6 +4,8 @@
 - **How should a value that begins with `=` or `>` follow `<`, `>` or `!=`?** Rule 7 gives way to the
   symbols there, as built. `path<=a` is `<=` and `a`, never `<` and `=a`, and the same goes for `>=`.
   `<>` and `!==` are refused, since as `<` or `!=` and a value they would match nearly every row.
+- **Should there be an escape for a zero byte?** A row can have one, but a command line can't, so such
+  a value can't be written in a condition.
 
 ## Rules that must always hold
 1. A query sees all of a delete's rows or none of them, even after a kill or a power cut. Once they
@@ -31,6 +33,7 @@
   even the last. An input that's empty, or only the mark, loads no rows.
 - A load's rows arrive together, after its input ends. It has no allowance, so from then on steps wait
   until it's over. Its memory doesn't grow with its input, and killed loads don't pile up disk space.
+- A bad line in a pipe is refused as soon as it arrives, without waiting for the input to end.
 - A delete never takes rows that arrive after it began, even if they match.
 - A delete needs at least one condition, and one runs at a time.
 - Until marking is complete, the doomed rows are still visible, even if the delete is paused, and

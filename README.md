@@ -20,9 +20,19 @@ Build it with `stet build`, which writes tmp/main, and put that on your PATH as 
     purge check files
 
 Rows are lines of tab-separated values, in which `\\`, `\t`, `\n` and `\r` are escapes. A condition
-is a column, one of `=` `!=` `<` `<=` `>` `>=` `^=` (starts with), and a value. A row has to meet
-all of them. The exit code is 1 for a request that's refused, 2 for a wrong command line, and 3 if a
-file can't be used or is damaged.
+is a column, one of `=` `!=` `<` `<=` `>` `>=` `^=` (starts with), and a value with the same escapes,
+so a name can be copied from `find`. A row has to meet all of them. The exit code is 1 for a request
+that's refused, 2 for a wrong command line, and 3 if a file can't be used or is damaged.
+
+Some slips are caught before they cost any rows:
+- `purge cancel files` ends a delete, as long as it's still marking and its rows haven't disappeared.
+- `delete` refuses an empty value, as from an unset shell variable, unless it's given `--allow-empty`.
+- `load` adds nothing if its last line has no line feed, since that line may have been cut off.
+
+**Careful:**
+- Everything after the comparison is the value. `path==/a` looks for `=/a`, and `path=>/a` for `>/a`.
+- Deleted values aren't erased. They can still be read in the file, and in copies of it.
+- A pipe whose writer dies just after a line feed looks complete, so the lines so far are loaded.
 
 To copy a database that's in use, hold off its changes with `flock files cp -r files backup`. A copy
 whose two files are from different moments is reported as damaged wherever they disagree.
@@ -37,8 +47,12 @@ only to unused pages, and commits by replacing a small catalog that points to th
 The price is that looking up one value reads a few pages of every segment. That's 2 ms on five
 million rows, and grows in step with the table.
 
+A load from a pipe keeps its lines in a file with no name, in the database's folder, until the pipe
+ends. So it holds up no other command while it waits, but needs disk space for its whole input.
+
 A database from before segments still opens. Queries read its whole table until the first `load`,
-`delete` or `resume` converts it, which takes a second for five million rows and can't be undone.
+`delete`, `resume` or `cancel` converts it, which takes a second for five million rows and can't be
+undone.
 
 ## How a delete works
 
@@ -88,7 +102,8 @@ These are its results on four cores and a fast disk, beside those of the earlier
 | Four loads of a million more rows | 18.9 s, 135 MB | 0.12 s, 17 MB |
 | The file, after the first load | 1,517 MB | 188 MB |
 
-A load takes about 4.5 MB for each core, and twice that from a pipe.
+A load takes about 4.5 MB for each core, plus its longest line. From a pipe that's never idle, it
+takes four to six times as long as from a file.
 
 ## What's proved, and what isn't
 
@@ -123,7 +138,9 @@ The proofs all stop at the same places:
 - *Proved:* A condition is read as a column, a comparison and the value that was written. It
   compares text byte by byte, and numbers as numbers. Which symbol is taken where two fit, such as
   `<` and `<=`, is tested.
-- *Proved:* A delete marks only the segments that were there when it began, and until it's finished
+- *Proved:* No delete begins with an empty value unless that's allowed. That only `--allow-empty`
+  allows it is tested.
+- *Proved:* A delete marks only the segments that were there when it began, and until it's over
   a load changes none of those.
 - *Proved:* When a sweep or a rebuild copies a leaf, it picks every slot that isn't doomed. It
   decides to drop a leaf unread only if that leaf, or its segment, has as many doomed slots as it's
@@ -159,6 +176,8 @@ The proofs all stop at the same places:
 **5. A step stays within its allowance, and gets some work done**
 - *Checked as it runs:* A step whose count of pages would go over its allowance stops without
   committing. A step of individual removals has to search at least one leaf, or finish a segment.
+- *Proved:* Given that, a step of individual removals ends its cleanup, or else moves the saved
+  position forward, to a later segment, a later row, or a later leaf in the search for a row's entry.
 - *Proved:* Any other step that succeeds marks further,† takes on another leaf, or finishes a
   segment, a cleanup or a phase.
 - *Proved:* A step is refused for its allowance only if that's under 64 pages, or if some segment's
@@ -172,6 +191,26 @@ The proofs all stop at the same places:
   find picks them all out to be read, whichever indexes are used.†
 - *Tested:* The segments' counts are added up, and a find prints just the rows that match. After
   every step of random deletes, queries agree with a plain list, and the indexes with the table.
+
+**7. A value that `find` prints means the same in a condition**
+- *Proved:* Escaping any text and reading it back gives that text. A condition's text value is read
+  in that way, and is never accepted with any other backslash.
+- *Tested:* `find` escapes what it prints, and a condition accepts that and finds the row, for
+  generated names. A delete that an earlier version began keeps its meaning.
+
+**8. A canceled delete takes no row**
+- *Proved:* A delete can be canceled while it's marking, and at no other time. That empties every
+  segment's set of doomed slots, so none is left for a later delete, and changes nothing else in any
+  segment. From then on the delete hides no row, and a step of it would change no segment.
+- *Tested:* Later deletes take only their own rows, wherever earlier ones were canceled. After a
+  simulated kill, power cut or disk failure, the delete is canceled or as it was. A command that was
+  running it stops and says so, whatever has begun since.
+
+**9 and 10. A load adds all of its rows or none, and holds up no other command while it waits**
+- *Tested:* It's all or none from a file or a pipe, after simulated kills, power cuts and disk
+  failures, and the next load from a pipe leaves no extra file. An input that's cut partway through a
+  line adds nothing. Beside a waiting load, other commands act as if it hadn't begun. Its memory was
+  measured by hand, at 22 MB for 60 million rows from a pipe.
 
 Each page, and the catalog, is also checked against its checksum as it's read. Whatever points to a
 page keeps that checksum too, unless an earlier version wrote the page.

@@ -37,7 +37,9 @@ All five have since been fixed.
    should load no rows. With one text column it added a blank row, and with more it refused "line 1".
 
 ### For the owner to decide
-Each of these was tried, and works as it was built to.
+Each of these was tried, and worked as it was built to. The owner has since settled them all. A delete
+can now be canceled and refuses an empty value, conditions take escapes, and a load waits for its
+input first and needs its last line feed. The rest stay as built.
 - **Should a delete be cancelable while it's marking?** After a mistyped `delete --steps 0`, no other
   delete can run until that one has been carried out, though none of its rows has disappeared yet.
 - **Should an empty or doubled value be refused?** `path^=` and `path!=`, as from an unset shell
