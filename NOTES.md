@@ -1,11 +1,7 @@
 # Notes
 
 ## Open questions about the spec
-- **How should a value that begins with `=` or `>` follow `<`, `>` or `!=`?** Rule 7 gives way to the
-  symbols there, as built. `path<=a` is `<=` and `a`, never `<` and `=a`, and the same goes for `>=`.
-  `<>` and `!==` are refused, since as `<` or `!=` and a value they would match nearly every row.
-- **Should there be an escape for a zero byte?** A row can have one, but a command line can't, so such
-  a value can't be written in a condition.
+None.
 
 ## Rules that must always hold
 1. A query sees all of a delete's rows or none of them, even after a kill or a power cut. Once they
@@ -15,10 +11,14 @@
 4. A row's slot is never reused while any index still points to it.
 5. A step never uses more pages than its allowance, and each step gets some work done.
 6. A query gives the same rows whichever index answers it, at every point of a cleanup.
-7. A value that `find` prints means that same value in a condition.
+7. A value that `find` prints means that same value in a list, and in a condition, within the two
+   limits that README.md gives.
 8. A canceled delete takes no row, then or during any later delete.
 9. A load adds all of its rows or none, even if it's killed.
-10. A load that's waiting for input holds up no other command.
+10. A load that's waiting for input, or a delete for its lists, holds up no other command.
+11. A delete takes exactly the rows that `find` would have printed for the same conditions when it
+    began, whatever happens to the lists' files, and however often it's killed.
+12. A list that's cut partway through a line, or damaged in the database, never costs a row.
 
 ## Other rules
 - Columns and indexes are fixed when a database is created, and each index is on one column.
@@ -27,7 +27,18 @@
 - Text compares byte by byte, and needn't be UTF-8.
 - A backslash in a condition has to begin one of the four escapes, and `status` shows conditions with
   them. A delete that an earlier version began keeps its meaning.
-- `delete` refuses an empty text value, with any comparison, unless it's given `--allow-empty`.
+- `delete` refuses an empty text value, with any comparison, unless it's given `--allow-empty`. The
+  same goes for a list that has a blank line, or no lines.
+- Every condition is checked before any list is read. Lists are then read one after another, in the
+  order that they're written, and a bad line is refused as soon as it arrives.
+- A list's lines end as a load's do, and it may begin with a byte-order mark. A blank line in a list of
+  numbers is a bad number. A value may be longer than any row.
+- `status` counts a prefix that's inside another as a distinct value, and `7` and `007` as one.
+- A delete finds out whether another is under way only once its lists have ended. A query begins
+  before it reads its lists.
+- If a delete's saved lists are damaged, `check` and `resume` exit with 3. `cancel` still works.
+- A delete's lists take pages until it's finished or canceled. Only a command that takes its steps, or
+  `check`, reads them.
 - `find` promises no order.
 - A load drops a byte-order mark at the start of its input. Every line has to end with LF or CR LF,
   even the last. An input that's empty, or only the mark, loads no rows.
@@ -40,7 +51,8 @@
   `cancel` can end it. A `delete` or `resume` that was running it then exits with 1 and says so,
   however many deletes have begun since. A `cancel` that's killed leaves it canceled or as it was.
 - `cancel` exits with 1 once the rows have disappeared, or if no delete is under way.
-- The allowance counts each page that a step reads from the file or writes to it, but not the catalog.
+- The allowance counts each page that a step reads from the file or writes to it, but not the catalog,
+  or the saving and reading back of lists.
 - An allowance has to be at least 64 pages. It has to be more if a segment's list of its pages takes
   over 12 itself, which needs around a thousand indexes, or very long values in them.
 - `resume --pages` changes it from then on, but not the methods that are already planned.
