@@ -1,4 +1,4 @@
-import random
+import random { Rng }
 import system { FakeDisk }
 import ./audit
 import ./fixtures { lines_where, restart, small_pager }
@@ -11,7 +11,7 @@ fn expect_same_answers(database: Database, model: [List<u8>], filter: Filter) {
   expect found.sorted() == model.filter(row => filter.matches(row)).sorted()
 }
 
-fn compare_with_plain_version(seed: u16) {
+fn compare_with_plain_version(seed: u16, any_filter: fn(edit Rng, [List<u8>]) -> Filter) {
   var rng = random.new(seed), model = List<List<u8>>()
   names: List<Text> = ["path", "size", "owner"]
   indexed = names.filter(_ => rng.below(4) > 0)
@@ -24,7 +24,7 @@ fn compare_with_plain_version(seed: u16) {
     _ = database.load(input.of_text(plain.print(added)))
     model.extend(added)
 
-    doomed = plain.any_filter(edit rng, model)
+    doomed = any_filter(edit rng, model)
     database.begin_delete(doomed, deletion.least_allowance(database.inventory))
     while database.is_deleting() {
       database.step()
@@ -33,7 +33,7 @@ fn compare_with_plain_version(seed: u16) {
         model.retain(row => not doomed.matches(row))
       }
 
-      expect_same_answers(database, model, plain.any_filter(edit rng, added))
+      expect_same_answers(database, model, any_filter(edit rng, added))
     }
 
     expect_same_answers(database, model, Filter { conditions: [] })
@@ -42,9 +42,9 @@ fn compare_with_plain_version(seed: u16) {
 }
 
 test "loads, deletes and queries of awkward rows agree with the plain version" (seed: u16) {
-  compare_with_plain_version(seed)
+  compare_with_plain_version(seed, plain.any_filter)
 }
 
 test "the least allowance still does when a head grows during the delete" {
-  compare_with_plain_version(276)
+  compare_with_plain_version(276, plain.any_basic_filter)
 }

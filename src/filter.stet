@@ -15,7 +15,11 @@ pub table Comparison | symbol: Str {
   equal              | "="
   less               | "<"
   greater            | ">"
+  not_starts_with    | "!^="
 }
+
+// The values that meet one of these aren't a range.
+pub fn Comparison.is_negative(self) -> Bool { self is :not_equal | :not_starts_with }
 
 pub data Condition { column: Size, comparison: Comparison, value: List<u8> }
 
@@ -34,6 +38,7 @@ pub spec fn Condition.is_met_by(self, found: [u8]) -> Bool {
     :greater => @value.less(found)
     :at_least => @value.less(found) or found == @value
     :starts_with => @value.size <= found.size and found[..@value.size] == @value
+    :not_starts_with => found.size < @value.size or found[..@value.size] != @value
   }
 }
 
@@ -56,6 +61,7 @@ pub fn Condition.holds_for(self, found: [u8]) -> Bool {
     :greater => @value.less(found)
     :at_least => not found.less(@value)
     :starts_with => found.starts_with(@value)
+    :not_starts_with => not found.starts_with(@value)
   }
 }
 
@@ -66,7 +72,7 @@ pub fn Filter.matches(self, row: [u8]) -> Bool {
 // Whether a value meets those of a column's conditions that an index can help with.
 pub spec fn Filter.allows(self, column: Size, found: [u8]) -> Bool {
   every it in @conditions {
-    it.column != column or it.comparison is :not_equal or it.is_met_by(found)
+    it.column != column or it.comparison.is_negative() or it.is_met_by(found)
   }
 }
 
@@ -84,7 +90,7 @@ pub fn Range.ends_after(self, value: [u8]) -> Bool {
 
 // Returns exactly the values that meet the condition, if they're a range.
 fn Condition.range(self) -> Range? {
-  claim (result is none) == (@comparison is :not_equal)
+  claim (result is none) == @comparison.is_negative()
   claim if result is some(range) {
     every found: List<u8> { range.has(found) == @is_met_by(found) }
   }
@@ -95,7 +101,7 @@ fn Condition.range(self) -> Range? {
 
   next = @value + [0]
   match @comparison {
-    :not_equal => none
+    :not_equal | :not_starts_with => none
     :equal => Range { low: @value, high: next }
     :less => Range { high: @value }
     :at_most => Range { high: next }
@@ -140,7 +146,7 @@ pub fn Filter.apart_from_range(self, column: Size) -> Filter {
   }
 
   Filter {
-    conditions: @conditions.filter(it => it.column != column or it.comparison is :not_equal),
+    conditions: @conditions.filter(it => it.column != column or it.comparison.is_negative()),
   }
 }
 
@@ -164,7 +170,7 @@ pub fn Filter.text(self, columns: [Column]) -> Text {
 }
 
 pub table Mistake  | message: Str {
-  malformed        | "expected a column, one of = != < <= > >= ^=, and a value"
+  malformed        | "expected a column, one of = != < <= > >= ^= !^=, and a value"
   unknown_column   | "there's no such column"
   not_a_number     | "the value isn't a 64-bit whole number"
   bad_escape       | "the value has a backslash that isn't followed by \\, t, n or r"
@@ -207,7 +213,7 @@ fn parse_condition(columns: [Column], text: [u8]) -> Condition {
     return Condition { column, comparison, value: tsv.unescape(value) else fail Mistake.bad_escape }
   }
 
-  if comparison is :starts_with { fail Mistake.prefix_of_number }
+  if comparison is :starts_with | :not_starts_with { fail Mistake.prefix_of_number }
   number = value.to_int() else fail Mistake.not_a_number
   Condition { column, comparison, value: rows.int_value(number).list() }
 }

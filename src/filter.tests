@@ -25,6 +25,13 @@ test "text compares byte by byte" {
   expect chooses("path=", "\t1") and chooses("path=a=b", "a=b\t1")
 }
 
+test "!^= chooses just what ^= doesn't" {
+  expect chooses("path!^=/tmp/", each("/tmp\t1", "/tmp2/a\t1", "\t1", "/a/tmp/\t1"))
+  expect not chooses(each("path!^=/tmp/", "path!^="), each("/tmp/\t1", "/tmp/a\t1"))
+  expect not chooses(`path!^==\t`, "=\\ta\t1")
+  expect parse_condition(columns, "size!^=1") fails :prefix_of_number
+}
+
 test "a bad condition says what's wrong" {
   expect parse_condition(columns, "size") fails :malformed
   expect parse_condition(columns, "size = 1") fails :malformed

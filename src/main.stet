@@ -26,7 +26,7 @@ claim never uses schedule.Schedule.finish_marking except [deletion.BulkDelete.ma
 claim never uses schedule.Schedule.finish_task except [deletion.BulkDelete.clean]
 
 // Keeps an indexed table in a folder, and deletes huge numbers of its rows in small steps.
-// A condition is a column, one of = != < <= > >= or ^= (starts with), and a value: 'size>=100'.
+// A condition is a column, one of = != < <= > >= ^= (starts with) or !^=, and a value: 'size>=100'.
 // Text takes the same escapes there as in rows: \\, \t, \n and \r.
 type Command =
   | create(database: cli.File, columns: Declarations, Create)  // columns are NAME:text or NAME:int

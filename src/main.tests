@@ -53,6 +53,16 @@ test "a query's rows meet all of its conditions" with scenarios {
   })
 }
 
+test "a delete can spare a folder" with scenarios {
+  with_database(sample, () => {
+    message = "path!^=: the value is empty, so pass --allow-empty if that's what you mean"
+    expect_failure("delete db 'path!^='", 1, message)
+    _ = output("delete db owner=ann 'path!^=/a/'")
+    expect output("find db") == "/a/one\tann\t10\n/a/two\tbo\t-2\n"
+    expect output("status db").contains("delete: owner=ann path!^=/a/, at")
+  })
+}
+
 test "a name that's copied from find spares its row" with scenarios {
   name = `C:\\new\\a`
   with_database(sample + "{name}\tcy\t1\n", () => {

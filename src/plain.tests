@@ -99,11 +99,12 @@ pub fn any_rows(edit rng: Rng, count: Size) -> List<List<u8>> {
 }
 
 // Returns one or two conditions, whose values are in the rows or are the starts of ones that are.
-pub fn any_filter(edit rng: Rng, all_rows: [List<u8>]) -> Filter {
+// It keeps to the first seven comparisons, since a test relies on what one seed gives.
+pub fn any_basic_filter(edit rng: Rng, all_rows: [List<u8>]) -> Filter {
   conditions = List.filled_by(1 + rng.below(2), _ => {
     column = rng.below(columns.size)
     var value = copy rows.value(all_rows[rng.below(all_rows.size)], column)
-    var comparison = Comparison.all[rng.below(Comparison.all.size)]
+    var comparison = Comparison.all[rng.below(7)]
     if columns[column].kind is :int {
       if comparison is :starts_with { comparison = :equal }
     } else if rng.below(3) == 0 {
@@ -114,4 +115,15 @@ pub fn any_filter(edit rng: Rng, all_rows: [List<u8>]) -> Filter {
   })
 
   Filter { conditions }
+}
+
+pub fn any_filter(edit rng: Rng, all_rows: [List<u8>]) -> Filter {
+  var wanted = any_basic_filter(edit rng, all_rows)
+  for edit condition in wanted.conditions {
+    if columns[condition.column].kind is :text and rng.below(8) == 0 {
+      condition.comparison = :not_starts_with
+    }
+  }
+
+  wanted
 }
