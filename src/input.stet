@@ -113,7 +113,7 @@ fn Stream.next_share(edit self) -> Share? {
   if @unshared.is_empty() { none } else { :in_memory(@unshared.take()) }
 }
 
-const byte_order_mark: [u8; 3] = [0xef, 0xbb, 0xbf]
+pub const byte_order_mark: [u8; 3] = [0xef, 0xbb, 0xbf]
 
 // Visits the bytes from `start` up to `end` a few lines at a time. Each text comes with its size,
 // ends with a line feed and is followed by slack. Returns false if the last line has no line feed,

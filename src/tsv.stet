@@ -122,7 +122,7 @@ pub fn escape(text: [u8], edit output: List<u8>) {
   output.extend(rest)
 }
 
-fn parse_value(column: Column, field: [u8]) -> List<u8> {
+pub fn parse_value(column: Column, field: [u8]) -> List<u8> {
   match column.kind {
     :text => unescape(field) else fail BadLine.bad_escape(column.name)
     :int => {

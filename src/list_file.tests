@@ -1,0 +1,70 @@
+import ./batch { BadInput, Batch }
+import ./input
+
+const path = Column { name: "path", kind: :text }
+const size = Column { name: "size", kind: :int }
+
+fn parse(column: Column, text: [u8], chunk_size: Size = 100) -> List<List<u8>> {
+  var parser = Parser { name: "gone", column }
+  for chunk in text.chunks(chunk_size) { parser.add(chunk) }
+  parser.finish()
+}
+
+test "each line is a value" {
+  expect parse(path, "\u{feff}=a\r\n\n>\0\\t\\\\\n\u{feff}b\r\r\n", each(1, 2, 100))
+    == ["=a", "", ">\0\t\\", "\u{feff}b\r"].map(it => copy it.bytes)
+  expect parse(size, "007\n-1\r\n") == [7, -1].map(it => rows.int_value(it).list())
+  expect parse(each(path, size), each("", "\u{feff}")) == []
+}
+
+test "a bad line is refused by its number" {
+  expect parse(path, "a\nb\\q\n") fails BadList { line_number: 2, problem: :bad_escape(_), .. }
+  expect parse(path, "a\tb\n") fails BadList { line_number: 1, problem: :wrong_count(1, 2), .. }
+  expect parse(size, "1\n\n") fails BadList { line_number: 2, problem: :not_a_number(_), .. }
+  expect parse(path, each("a\nb", "a\n\r")) fails BadList { line_number: 2, problem: :cut_off, .. }
+}
+
+// What's read, or else the first bad line's number and its problem.
+type Outcome = values(List<List<u8>>) | refused(Int, BadLine)
+
+fn as_load_reads(column: Column, text: [u8]) -> Outcome {
+  var batch = Batch.new([column], 8000, 1000)
+  is_whole = input.Share.in_memory(text).each_piece(none, true, (piece, end) => {
+    _ = batch.add_lines(piece, end)
+  }) catch BadInput(bad) {
+    return :refused(bad.line_number, bad.problem)
+  }
+
+  if not is_whole { return :refused(batch.size + 1, :cut_off) }
+  :values(List.filled_by(batch.size, row => {
+    var value = List<u8>()
+    batch.values[0].append_value(row, edit value)
+    value
+  }))
+}
+
+table Part | text: Str {
+  digit    | "7"
+  minus    | "-"
+  letter   | "n"
+  escape   | `\`
+  tab      | "\t"
+  carriage | "\r"
+  line     | "1\n"
+  blank    | "\n"
+  mark     | "\u{feff}"
+}
+
+type Parts = List<Part> where it.size <= 12
+
+test "wherever a list is cut, it's read or refused just as a load would be" (parts: Parts) {
+  text = parts.map(it => it.text).join("")
+  (column, chunk_size) = (each(path, size), each(1, 100))
+  for end in 0..=text.size {
+    outcome = Outcome.values(parse(column, text.bytes[..end], chunk_size)) catch bad {
+      Outcome.refused(bad.line_number, bad.problem)
+    }
+
+    expect outcome == as_load_reads(column, text.bytes[..end])
+  }
+}
