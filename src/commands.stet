@@ -8,6 +8,7 @@ import ./input { Input }
 import ./inventory { Inventory }
 import ./page_file { PageSize }
 import ./report
+import ./saved_filter { FilterCache }
 import ./spool
 import ./store
 
@@ -28,10 +29,8 @@ pub fn load(path: Path, file: Path?) {
 }
 
 fn parse_filter(database: Database, conditions: [Text]) -> Filter {
-  filter.parse(
-    database.inventory.layout.columns,
-    conditions.map(text => system.raw_name_bytes(text)),
-  )
+  texts = conditions.map(text => system.raw_name_bytes(text))
+  Filter.new(filter.parse(database.inventory.layout.columns, texts))
 }
 
 pub fn find(path: Path, conditions: [Text]) {
@@ -108,7 +107,7 @@ fn run_steps(folder: io.Folder, delete_number: Size, max_steps: Size?) {
   // It never takes a step of a later delete, which someone else may have paused.
   claim before Database.step(database) { database.deletes_begun == delete_number }
 
-  var steps = 0
+  var steps = 0, cache = FilterCache.new()
   while steps != max_steps {
     (text, has_more) = store.change(folder, (edit database) => {
       if database.canceled_deletes.has(delete_number) { fail DeleteCanceled {} }
@@ -118,7 +117,7 @@ fn run_steps(folder: io.Folder, delete_number: Size, max_steps: Size?) {
         return ("another command finished the delete\n", false)
       }
 
-      (take_step(edit database), database.is_deleting())
+      (take_step(edit database, edit cache), database.is_deleting())
     })
 
     io.write_stdout(text)
@@ -130,9 +129,9 @@ fn run_steps(folder: io.Folder, delete_number: Size, max_steps: Size?) {
 }
 
 // Returns the step's report, which shows the plan once it's complete.
-fn take_step(edit database: Database) -> Text {
+fn take_step(edit database: Database, edit cache: FilterCache) -> Text {
   was_planning = database.deletion?.schedule.phase == :planning
-  database.step()
+  database.step(edit cache)
   deletion = database.deletion else panic("a delete is under way")
   has_new_plan = was_planning and deletion.schedule.phase is :cleaning
   plan = if has_new_plan { report.plan(deletion, database.inventory) } else { "" }

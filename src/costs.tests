@@ -14,7 +14,7 @@ fn mark(conditions: Str) -> Database { mark_in(sample_database(3000), conditions
 
 fn mark_in(take database: Database, conditions: Str) -> Database {
   database.begin_delete(filter_of(database, conditions), allowance)
-  while not database.hides_doomed() { database.step() }
+  while not database.hides_doomed() { fixtures.step(edit database) }
   database
 }
 

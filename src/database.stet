@@ -8,6 +8,7 @@ import ./loading
 import ./old_format { OldCatalog }
 import ./page_file { Pager }
 import ./query { Query }
+import ./saved_filter { FilterCache, SavedFilter }
 import ./slots
 
 pub data Database {
@@ -90,17 +91,19 @@ pub fn Database.print(self, filter: Filter, write: concurrent fn([u8]) fails io.
   @query(filter).print(write)
 }
 
-pub fn Database.begin_delete(edit self, take filter: Filter, allowance: Size) {
+pub fn Database.begin_delete(edit self, filter: Filter, allowance: Size) {
   // Its limit is the end of the segments that there are now, and it never replaces a running
   // delete.
   claim if succeeds {
-    @deletion is some(it) and it.filter == filter and it.end_segment == @inventory.segments.size
+    @deletion is some(it)
+      and filter.is_written_as(it.filter.conditions)
+      and it.end_segment == @inventory.segments.size
   }
 
   claim if (old self).is_deleting() { fails DeleteUnderWay and identical(@deletion, old @deletion) }
 
   if @is_deleting() { fail DeleteUnderWay {} }
-  @deletion = BulkDelete.new(@inventory, filter, allowance)
+  @deletion = BulkDelete.new(@inventory, SavedFilter.write(filter), allowance)
   @deletes_begun += 1
 }
 
@@ -133,8 +136,8 @@ pub fn Database.set_allowance(edit self, allowance: Size) {
 }
 
 // Does nothing unless a delete is under way.
-pub fn Database.step(edit self) {
+pub fn Database.step(edit self, edit cache: FilterCache) {
   if edit @deletion is some(deletion) and not deletion.is_over() {
-    deletion.step(edit @inventory, edit @pager)
+    deletion.step(edit cache, edit @inventory, edit @pager)
   }
 }

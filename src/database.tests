@@ -27,7 +27,7 @@ fn compare_with_plain_version(seed: u16, any_filter: fn(edit Rng, [List<u8>]) ->
     doomed = any_filter(edit rng, model)
     database.begin_delete(doomed, deletion.least_allowance(database.inventory))
     while database.is_deleting() {
-      database.step()
+      fixtures.step(edit database)
       restart(edit database.pager)
       if database.deletion?.schedule.hides_rows() == true {
         model.retain(row => not doomed.matches(row))

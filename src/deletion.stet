@@ -9,6 +9,7 @@ import ./leaf { are_in_order }
 import ./old_format { OldDeletion }
 import ./page_file { Blob, Pager }
 import ./rows { Place }
+import ./saved_filter { FilterCache, SavedFilter }
 import ./schedule { Schedule }
 import ./search { Matches, is_stored }
 import ./segment { Segment, have_same_rows, table_run }
@@ -19,7 +20,7 @@ import ./visit { Position, cost_to_begin, cost_to_end, has_whole_step, pages_for
 part marking
 
 pub type BulkDelete {
-  pub readonly filter: Filter,
+  pub readonly filter: SavedFilter,
   pub readonly allowance: Size,
 
   // Segments from here on were loaded after the delete began, and their rows aren't its to take.
@@ -41,7 +42,11 @@ pub BulkDelete is Bytes
 
 pub data TooFewPages { needed: Int }
 
-pub fn BulkDelete.new(inventory: Inventory, take filter: Filter, allowance: Size) -> BulkDelete {
+pub fn BulkDelete.new(
+  inventory: Inventory,
+  take filter: SavedFilter,
+  allowance: Size,
+) -> BulkDelete {
   claim if succeeds {
     result.filter == filter
       and result.end_segment == inventory.segments.size
@@ -129,8 +134,17 @@ pub fn BulkDelete.set_allowance(edit self, inventory: Inventory, allowance: Size
 
 // Does as much of the current phase as the allowance permits. A step never goes on to the next
 // phase, so the rows' disappearance is committed before planning, and the plan before cleaning.
-pub fn BulkDelete.step(edit self, edit inventory: Inventory, edit pager: Pager) {
+pub fn BulkDelete.step(
+  edit self,
+  edit cache: FilterCache,
+  edit inventory: Inventory,
+  edit pager: Pager,
+) {
   claim if succeeds { pager.meter.spent <= old @allowance }
+
+  // It goes by the conditions that it began with, whatever the cache held.
+  claim before BulkDelete.mark(_, wanted) { wanted.is_written_as(old @filter.conditions) }
+  claim before BulkDelete.clean(_, wanted) { wanted.is_written_as(old @filter.conditions) }
 
   // The rows disappear only when marking is complete, and none is doomed after that.
   claim if succeeds and old @schedule.phase is :marking {
@@ -168,13 +182,14 @@ pub fn BulkDelete.step(edit self, edit inventory: Inventory, edit pager: Pager) 
   needed = pages_for_a_step(dearest_visit(inventory))
   if @allowance < needed { fail TooFewPages { needed } }
 
+  if @schedule.phase is :marking | :cleaning { cache.refresh(@filter) }
   pager.limit_to(@allowance)
   match @schedule.phase {
-    :marking => @mark(edit inventory, edit pager)
+    :marking => @mark(cache.filter, edit inventory, edit pager)
     :planning => while @schedule.phase is :planning {
       @schedule.plan(@census.costs(@schedule.tasks.size, @allowance))
     }
-    :cleaning => @clean(edit inventory, edit pager)
+    :cleaning => @clean(cache.filter, edit inventory, edit pager)
     :releasing => {
       slots.release(edit inventory.segments, @schedule, edit pager.space)
       @schedule.finish_releasing()
@@ -191,7 +206,7 @@ spec fn has_made_headway(before: Cleanup?, saved: Cleanup?) -> Bool {
   saved is some(it) and it.has_made_headway(before?.position else Position {})
 }
 
-fn BulkDelete.clean(edit self, edit inventory: Inventory, edit pager: Pager) {
+fn BulkDelete.clean(edit self, filter: Filter, edit inventory: Inventory, edit pager: Pager) {
   // A cleanup goes on from where the last step left it, or else starts at the first segment, by the
   // method that was planned.
   claim before Cleanup.advance(it) {
@@ -228,7 +243,7 @@ fn BulkDelete.clean(edit self, edit inventory: Inventory, edit pager: Pager) {
 
     var cleanup = @cleanup.take() else @next_cleanup(inventory)
     spent_before = pager.meter.spent
-    is_complete = cleanup.advance(edit inventory, @filter, edit pager)
+    is_complete = cleanup.advance(edit inventory, filter, edit pager)
     @schedule.charge_task(cleanup.run, pager.meter.spent - spent_before)
     if not is_complete {
       @cleanup = cleanup

@@ -75,7 +75,7 @@ fn take_step(edit database: Database) {
   restart(edit database.pager)
   before = progress(database)
   bytes_before = bytes_moved()
-  database.step()
+  fixtures.step(edit database)
   charged = database.pager.meter.spent
   restart(edit database.pager)
   expect bytes_moved() - bytes_before == database.pager.file.page_size * charged

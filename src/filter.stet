@@ -21,12 +21,35 @@ pub table Comparison | symbol: Str {
 // The values that meet one of these aren't a range.
 pub fn Comparison.is_negative(self) -> Bool { self is :not_equal | :not_starts_with }
 
+// A condition as it's written, and as a delete saves it.
+pub data Clause { column: Size, comparison: Comparison, value: List<u8> }
+
+pub Clause is Bytes
+
 pub data Condition { column: Size, comparison: Comparison, value: List<u8> }
+
+pub fn Condition.clause(self) -> Clause {
+  Clause { column: @column, comparison: @comparison, value: @value }
+}
 
 // A row has to meet all of the conditions.
 pub data Filter { conditions: List<Condition> }
 
-pub Filter is Bytes
+pub spec fn Filter.is_written_as(self, clauses: [Clause]) -> Bool {
+  @conditions.size == clauses.size and every at, it in @conditions { it.clause() == clauses[at] }
+}
+
+pub fn Filter.new(clauses: [Clause]) -> Filter {
+  claim result.is_written_as(clauses)
+
+  Filter {
+    conditions: clauses.map(it => Condition {
+      column: it.column,
+      comparison: it.comparison,
+      value: it.value,
+    }),
+  }
+}
 
 // What a condition means. Values are ordered byte by byte, as in a dictionary.
 pub spec fn Condition.is_met_by(self, found: [u8]) -> Bool {

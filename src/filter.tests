@@ -1,3 +1,5 @@
+import ./fixtures
+
 const columns: List<Column> = [
   Column { name: "path", kind: :text },
   Column { name: "size", kind: :int },
@@ -5,7 +7,7 @@ const columns: List<Column> = [
 
 fn chooses(condition: Str, line: Str) -> Bool {
   row = tsv.parse_row(columns, line, 1000)
-  parse(columns, [copy condition.bytes]).matches(row)
+  Filter.new(parse(columns, [copy condition.bytes])).matches(row)
 }
 
 test "numbers compare as numbers" (found: Int, other: Int, is_tie: Bool) {
@@ -67,7 +69,7 @@ test "a condition's range has exactly the values that meet it" {
 }
 
 test "conditions on one column narrow its range together" {
-  wanted = parse(columns, ["size>=-5", "size>=-1", "size<=9", "size<=2"].map(it => copy it.bytes))
+  wanted = fixtures.parse_filter(columns, "size>=-5 size>=-1 size<=9 size<=2")
   range = try wanted.range_of(1)
   for number in -8..12 {
     expect is_in(range, rows.int_value(number)) == (-1 <= number <= 2)

@@ -2,7 +2,7 @@
 part of filter
 
 // The condition as it would be written, and safe to show on a terminal.
-fn Condition.text(self, columns: [Column]) -> Text {
+pub fn Clause.text(self, columns: [Column]) -> Text {
   column = columns[@column]
   value = match column.kind {
     :text => {
@@ -14,10 +14,6 @@ fn Condition.text(self, columns: [Column]) -> Text {
   }
 
   "{column.name}{@comparison.symbol}{value}"
-}
-
-pub fn Filter.text(self, columns: [Column]) -> Text {
-  @conditions.map(it => it.text(columns)).join(" ")
 }
 
 pub table Mistake  | message: Str {
@@ -34,7 +30,7 @@ pub data BadCondition { condition: Text, mistake: Mistake }
 pub fn BadCondition.message(self) -> Text { "{@condition}: {@mistake.message}" }
 
 // The text is the column's name, the comparison's symbol, and then the value as a row has it.
-spec fn is_spelled(condition: Condition, columns: [Column], text: [u8]) -> Bool {
+spec fn is_spelled(condition: Clause, columns: [Column], text: [u8]) -> Bool {
   column = columns.get(condition.column) else return false
   start = column.name.bytes + condition.comparison.symbol.bytes
   if not start.is_prefix_of(text) { return false }
@@ -46,7 +42,7 @@ spec fn is_spelled(condition: Condition, columns: [Column], text: [u8]) -> Bool 
 }
 
 // Reads a condition such as "size>=100". Everything after the symbol is the value.
-fn parse_condition(columns: [Column], text: [u8]) -> Condition {
+fn parse_condition(columns: [Column], text: [u8]) -> Clause {
   claim if succeeds { is_spelled(result, columns, text) }
 
   name = text[..rows.name_size(text)]
@@ -61,21 +57,20 @@ fn parse_condition(columns: [Column], text: [u8]) -> Condition {
     columns.find_where(candidate => candidate.name.bytes == name) else fail Mistake.unknown_column
   value = rest[comparison.symbol.size..]
   if columns[column].kind is :text {
-    return Condition { column, comparison, value: tsv.unescape(value) else fail Mistake.bad_escape }
+    return Clause { column, comparison, value: tsv.unescape(value) else fail Mistake.bad_escape }
   }
 
   if comparison is :starts_with | :not_starts_with { fail Mistake.prefix_of_number }
   number = value.to_int() else fail Mistake.not_a_number
-  Condition { column, comparison, value: rows.int_value(number).list() }
+  Clause { column, comparison, value: rows.int_value(number).list() }
 }
 
-pub fn parse(columns: [Column], texts: [List<u8>]) -> Filter {
+pub fn parse(columns: [Column], texts: [List<u8>]) -> List<Clause> {
   claim if succeeds {
-    result.conditions.size == texts.size
-      and every at, text in texts { is_spelled(result.conditions[at], columns, text) }
+    result.size == texts.size and every at, text in texts { is_spelled(result[at], columns, text) }
   }
 
-  var conditions = List<Condition>()
+  var conditions = List<Clause>()
   for text in texts {
     condition = parse_condition(columns, text) catch mistake {
       fail BadCondition { condition: text.utf8_lossy(), mistake }
@@ -84,7 +79,7 @@ pub fn parse(columns: [Column], texts: [List<u8>]) -> Filter {
     conditions.push(condition)
   }
 
-  Filter { conditions }
+  conditions
 }
 
 // A number is never empty, as it's stored.
@@ -92,6 +87,6 @@ pub fn Filter.refuse_empty_values(self, columns: [Column]) {
   claim succeeds == every it in @conditions { it.value.size > 0 }
 
   if @conditions.first_where(it => it.value.is_empty()) is some(empty) {
-    fail BadCondition { condition: empty.text(columns), mistake: :empty_value }
+    fail BadCondition { condition: empty.clause().text(columns), mistake: :empty_value }
   }
 }

@@ -6,6 +6,8 @@ import ./input
 import ./inventory { Inventory }
 import ./meter { Meter }
 import ./page_file { PageFile, Pager }
+import ./rows { Column }
+import ./saved_filter { FilterCache }
 import ./space { Space }
 
 // Its pages are tiny, so that a few hundred rows fill many leaves, and a thousand a segment.
@@ -42,7 +44,17 @@ pub fn sample_database(count: Size) -> Database {
 }
 
 pub fn filter_of(database: Database, conditions: Str) -> Filter {
-  filter.parse(database.inventory.layout.columns, conditions.words().map(word => copy word.bytes))
+  parse_filter(database.inventory.layout.columns, conditions)
+}
+
+pub fn parse_filter(columns: [Column], conditions: Str) -> Filter {
+  Filter.new(filter.parse(columns, conditions.words().map(word => copy word.bytes)))
+}
+
+// Takes a step as a new command would, with nothing in memory.
+pub fn step(edit database: Database) {
+  var cache = FilterCache.new()
+  database.step(edit cache)
 }
 
 // Returns the lines that a query prints, and checks that it counts as many.

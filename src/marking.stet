@@ -1,7 +1,7 @@
 // The first phase of a delete, which saves the set of doomed rows a segment at a time.
 part of deletion
 
-fn BulkDelete.mark(edit self, edit inventory: Inventory, edit pager: Pager) {
+fn BulkDelete.mark(edit self, filter: Filter, edit inventory: Inventory, edit pager: Pager) {
   proved require @schedule.phase is :marking
 
   // Only a row that was there when the delete began is ever doomed.
@@ -12,6 +12,7 @@ fn BulkDelete.mark(edit self, edit inventory: Inventory, edit pager: Pager) {
 
   // It goes on from where the last step stopped, and begins each later segment at its first slot.
   claim before BulkDelete.mark_segment(it) { it.marked == old @marked or it.marked.next == 0 }
+  claim before BulkDelete.mark_segment(_, wanted) { wanted == filter }
   claim @marked.segment >= old @marked.segment
   claim if succeeds {
     every number in old @marked.segment..@marked.segment { is_fully_marked(number) }
@@ -31,7 +32,7 @@ fn BulkDelete.mark(edit self, edit inventory: Inventory, edit pager: Pager) {
       or (@marked == old @marked and identical(pager, old pager) and inventory == old inventory)
 
     number = @marked.segment
-    if not @mark_segment(edit inventory, edit pager) { return }
+    if not @mark_segment(filter, edit inventory, edit pager) { return }
     @examined_rows += inventory.segments[number].row_count
     @marked = Position { segment: number + 1 }
   }
@@ -50,7 +51,12 @@ spec fn is_fully_marked(number: Int) -> Bool {
 }
 
 // Works while the pager has room, and returns true once the whole of the current segment is marked.
-fn BulkDelete.mark_segment(edit self, edit inventory: Inventory, edit pager: Pager) -> Bool {
+fn BulkDelete.mark_segment(
+  edit self,
+  filter: Filter,
+  edit inventory: Inventory,
+  edit pager: Pager,
+) -> Bool {
   spec number = old @marked.segment
   claim @marked.segment == number and @schedule == old @schedule
   claim inventory.segments.size == old inventory.segments.size
@@ -66,7 +72,7 @@ fn BulkDelete.mark_segment(edit self, edit inventory: Inventory, edit pager: Pag
         if was.contains(place.slot) {
           saved.contains(place.slot)
         } else if saved.contains(place.slot) and is_stored(place, head, old inventory.layout) {
-          (old @filter).chooses(place)
+          filter.chooses(place)
         } else {
           true
         }
@@ -79,7 +85,7 @@ fn BulkDelete.mark_segment(edit self, edit inventory: Inventory, edit pager: Pag
       is_passed = old @marked.next <= place.slot < (old inventory).segments[number].slot_count
         and (result or place.slot < @marked.next)
       not is_passed
-        or not @filter.chooses(place)
+        or not filter.chooses(place)
         or (last Segment.read_head returned head
           and (is_saved(place.slot) or not is_stored(place, head, inventory.layout)))
     }
@@ -107,7 +113,7 @@ fn BulkDelete.mark_segment(edit self, edit inventory: Inventory, edit pager: Pag
 
   // The page that this leaves is for the set of doomed rows.
   Matches { slots: matched, next } =
-    search.matches(@filter, unmarked, head, layout, pager.file, edit pager.meter)
+    search.matches(filter, unmarked, head, layout, pager.file, edit pager.meter)
   var doomed = copy saved
   doomed.add_all(matched)
   if doomed != saved { segment.write_doomed(doomed, edit pager) }
@@ -116,7 +122,7 @@ fn BulkDelete.mark_segment(edit self, edit inventory: Inventory, edit pager: Pag
     return false
   }
 
-  @census.add_segment(segment, head, doomed, @filter, layout, edit pager)
+  @census.add_segment(segment, head, doomed, filter, layout, edit pager)
   true
 }
 

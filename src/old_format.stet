@@ -7,6 +7,7 @@ import io
 import ./filter { Filter }
 import ./page_file { Link, PageFile, PageSize }
 import ./rows { Column }
+import ./saved_filter { SavedFilter }
 import ./schedule { Schedule }
 import ./space { Space }
 import ./tsv
@@ -29,7 +30,7 @@ pub data OldInventory {
 }
 
 pub data OldDeletion {
-  filter: Filter,
+  filter: SavedFilter,
   allowance: Size,
   end_slot: Size,  // Rows from here on were loaded after the delete began.
   scan: OldScan,

@@ -1,6 +1,6 @@
 import random
 import system { FakeDisk }
-import ./filter
+import ./fixtures
 import ./input
 import ./loading
 import ./plain { small_layout }
@@ -36,7 +36,7 @@ fn left_by(conditions: Str) -> (List<Size>, Int) {
     List.filled_by(1000, at => "/{at.zero_pad(3)}\t{at * 7919 % 1000}\tuser{at % 7}\n").join("")
   var meter = Meter.unlimited()
   head = segments_of(text, small_layout)[0].read_head(open(), edit meter)
-  wanted = filter.parse(plain.columns, conditions.words().map(word => copy word.bytes))
+  wanted = fixtures.parse_filter(plain.columns, conditions)
   (candidates, leaves) =
     search.narrow(wanted, Bitmap.starting_at(0, 1000), head, small_layout, open(), edit meter)
   (candidates.untested.conditions.map(it => it.column), leaves.size)

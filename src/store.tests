@@ -20,7 +20,7 @@ fn replace_rows(first_id: Int) {
   })
 
   while view("db", database => database.is_deleting()) {
-    change(folder, (edit database) => database.step())
+    change(folder, (edit database) => fixtures.step(edit database))
   }
 
   change(
@@ -73,7 +73,7 @@ test "rows that a query has seen disappear stay gone, even if their step was kil
   })
 
   before = io.read("db/catalog")
-  change(folder, (edit database) => database.step())
+  change(folder, (edit database) => fixtures.step(edit database))
 
   // Play the end of that step again, as far as the rename, but without syncing the folder.
   io.rename("db/catalog", "db/next")
@@ -116,7 +116,7 @@ fn random_history(edit rng: random.Rng) -> List<Snapshot> {
     })
 
     while view("db", database => database.is_deleting()) {
-      change(folder, (edit database) => database.step())
+      change(folder, (edit database) => fixtures.step(edit database))
       history.push(snapshot())
     }
   }
