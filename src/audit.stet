@@ -17,6 +17,10 @@ pub fn check(database: Database) {
     old.count(database.pager.file, _ => true)
   } else {
     check_pages(database)
+    if database.deletion is some(it) and not it.is_over() {
+      _ = it.filter.read(database.pager.file)
+    }
+
     cores.map(database.inventory.segments, it => check_segment(database, it)).sum()
   }
 
@@ -29,13 +33,16 @@ pub fn check(database: Database) {
 fn check_pages(database: Database) {
   var reached = BitSet.new(), meter = Meter.unlimited()
   space = database.pager.space
+  var pages = database.deletion?.filter.pages() else []
   for segment in database.inventory.segments {
     if segment.row_count == 0 { continue }
     head = segment.read_head(database.pager.file, edit meter)
-    for page in head.leaf_pages() + segment.head.pages + segment.doomed.pages {
-      if not space.is_used(page) or not reached.add(page) {
-        fail Inconsistent { problem: "page {page} is in two places" }
-      }
+    pages.append(head.leaf_pages() + segment.head.pages + segment.doomed.pages)
+  }
+
+  for page in pages {
+    if not space.is_used(page) or not reached.add(page) {
+      fail Inconsistent { problem: "page {page} is in two places" }
     }
   }
 

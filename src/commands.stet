@@ -30,7 +30,7 @@ pub fn load(path: Path, file: Path?) {
 
 fn parse_filter(database: Database, conditions: [Text]) -> Filter {
   texts = conditions.map(text => system.raw_name_bytes(text))
-  Filter.new(filter.parse(database.inventory.layout.columns, texts))
+  Filter.new(filter.parse(database.inventory.layout.columns, texts), (_, _) => [])
 }
 
 pub fn find(path: Path, conditions: [Text]) {

@@ -8,7 +8,7 @@ import ./loading
 import ./old_format { OldCatalog }
 import ./page_file { Pager }
 import ./query { Query }
-import ./saved_filter { FilterCache, SavedFilter }
+import ./saved_filter { FilterCache }
 import ./slots
 
 pub data Database {
@@ -103,7 +103,7 @@ pub fn Database.begin_delete(edit self, filter: Filter, allowance: Size) {
   claim if (old self).is_deleting() { fails DeleteUnderWay and identical(@deletion, old @deletion) }
 
   if @is_deleting() { fail DeleteUnderWay {} }
-  @deletion = BulkDelete.new(@inventory, SavedFilter.write(filter), allowance)
+  @deletion = BulkDelete.new(@inventory, filter, allowance, edit @pager)
   @deletes_begun += 1
 }
 

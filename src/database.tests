@@ -8,7 +8,7 @@ with Fs, Disk, FileInfo, FileControl = FakeDisk.new()
 
 fn expect_same_answers(database: Database, model: [List<u8>], filter: Filter) {
   found = plain.parse(lines_where(database, filter))
-  expect found.sorted() == model.filter(row => filter.matches(row)).sorted()
+  expect found.sorted() == model.filter(row => plain.matches(filter, row)).sorted()
 }
 
 fn compare_with_plain_version(seed: u16, any_filter: fn(edit Rng, [List<u8>]) -> Filter) {
@@ -30,7 +30,7 @@ fn compare_with_plain_version(seed: u16, any_filter: fn(edit Rng, [List<u8>]) ->
       fixtures.step(edit database)
       restart(edit database.pager)
       if database.deletion?.schedule.hides_rows() == true {
-        model.retain(row => not doomed.matches(row))
+        model.retain(row => not plain.matches(doomed, row))
       }
 
       expect_same_answers(database, model, any_filter(edit rng, added))

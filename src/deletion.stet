@@ -34,8 +34,11 @@ pub type BulkDelete {
   pub readonly steps: Size = 0,
   pub readonly pages_spent: Size = 0,
 }
-  // Its conditions never change, and only a conversion moves its limit.
-  claim every method { @filter == old @filter }
+  // Its conditions never change, and it keeps their lists until it's over.
+  claim every method { @filter.conditions == old @filter.conditions }
+  claim every method { @filter == old @filter or @is_over() }
+
+  // Only a conversion moves its limit.
   claim every method except [adopt_segments] { @end_segment == old @end_segment }
 
 pub BulkDelete is Bytes
@@ -44,27 +47,26 @@ pub data TooFewPages { needed: Int }
 
 pub fn BulkDelete.new(
   inventory: Inventory,
-  take filter: SavedFilter,
+  filter: Filter,
   allowance: Size,
+  edit pager: Pager,
 ) -> BulkDelete {
   claim if succeeds {
-    result.filter == filter
+    filter.is_written_as(result.filter.conditions)
       and result.end_segment == inventory.segments.size
       and result.marked == Position {}
       and not result.schedule.hides_rows()
   }
 
-  var deletion = BulkDelete {
-    filter,
+  check_allowance(inventory, allowance)
+  BulkDelete {
+    filter: SavedFilter.write(filter, edit pager),
     allowance,
     end_segment: inventory.segments.size,
     expected_rows: inventory.row_count,
     census: Census.new(inventory.layout.indexed.size),
     schedule: Schedule.new(inventory.layout.indexed.size),
   }
-
-  deletion.set_allowance(inventory, allowance)
-  deletion
 }
 
 // A delete that was still marking starts that again. Otherwise its rows are left behind when the
@@ -125,10 +127,14 @@ pub fn least_allowance(inventory: Inventory) -> Int {
   pages_for_a_step(2 * (5 * largest_head).ceil_div(4) + 1)
 }
 
-// Tasks that have been planned keep their methods.
-pub fn BulkDelete.set_allowance(edit self, inventory: Inventory, allowance: Size) {
+fn check_allowance(inventory: Inventory, allowance: Size) {
   needed = least_allowance(inventory)
   if allowance < needed { fail TooFewPages { needed } }
+}
+
+// Tasks that have been planned keep their methods.
+pub fn BulkDelete.set_allowance(edit self, inventory: Inventory, allowance: Size) {
+  check_allowance(inventory, allowance)
   @allowance = allowance
 }
 
@@ -182,7 +188,7 @@ pub fn BulkDelete.step(
   needed = pages_for_a_step(dearest_visit(inventory))
   if @allowance < needed { fail TooFewPages { needed } }
 
-  if @schedule.phase is :marking | :cleaning { cache.refresh(@filter) }
+  if @schedule.phase is :marking | :cleaning { cache.refresh(@filter, pager.file) }
   pager.limit_to(@allowance)
   match @schedule.phase {
     :marking => @mark(cache.filter, edit inventory, edit pager)
@@ -197,6 +203,7 @@ pub fn BulkDelete.step(
     :finished | :canceled => {}
   }
 
+  if @is_over() { @filter.release(edit pager.space) }
   @steps += 1
   @pages_spent += pager.meter.spent
 }

@@ -3,6 +3,7 @@ import bytes { Bytes }
 import printf
 import ./rows { Column, Place, Row }
 import ./tsv
+import ./value_list { ValueList }
 
 part filter_parsing, proofs/filter
 
@@ -18,19 +19,50 @@ pub table Comparison | symbol: Str {
   not_starts_with    | "!^="
 }
 
-// The values that meet one of these aren't a range.
 pub fn Comparison.is_negative(self) -> Bool { self is :not_equal | :not_starts_with }
 
-// A condition as it's written, and as a delete saves it.
-pub data Clause { column: Size, comparison: Comparison, value: List<u8> }
+fn Comparison.is_for_prefixes(self) -> Bool { self is :starts_with | :not_starts_with }
+
+// A condition as it's written, and as a delete saves it. For a list, `value` is the file's name.
+pub data Clause { column: Size, comparison: Comparison, value: List<u8>, is_list: Bool = false }
 
 pub Clause is Bytes
 
-pub data Condition { column: Size, comparison: Comparison, value: List<u8> }
+// A clause that can be tested, since any list that it names has been read.
+pub data Condition {
+  column: Size,
+  comparison: Comparison,
+  value: List<u8>,
+  list: Frozen<ValueList>? = none,
+}
+
+pub fn Condition.new(clause: Clause, take values: List<List<u8>>) -> Condition {
+  claim result.clause() == clause
+  claim if clause.is_list {
+    every found: List<u8> {
+      equals_one = any it in old values { it == found }
+      starts_with_one = any it in old values { it.is_prefix_of(found) }
+      match clause.comparison {
+        :equal => result.is_met_by(found) == equals_one
+        :not_equal => result.is_met_by(found) != equals_one
+        :starts_with => result.is_met_by(found) == starts_with_one
+        :not_starts_with => result.is_met_by(found) != starts_with_one
+        else => true
+      }
+    }
+  }
+
+  Clause { column, comparison, value, is_list } = clause
+  if not is_list { return Condition { column, comparison, value } }
+  list = ValueList.new(comparison.is_for_prefixes(), values)
+  Condition { column, comparison, value, list: Frozen.of(list) }
+}
 
 pub fn Condition.clause(self) -> Clause {
-  Clause { column: @column, comparison: @comparison, value: @value }
+  Clause { column: @column, comparison: @comparison, value: @value, is_list: @list is not none }
 }
+
+fn Condition.is_range(self) -> Bool { @list is none and not @comparison.is_negative() }
 
 // A row has to meet all of the conditions.
 pub data Filter { conditions: List<Condition> }
@@ -39,20 +71,24 @@ pub spec fn Filter.is_written_as(self, clauses: [Clause]) -> Bool {
   @conditions.size == clauses.size and every at, it in @conditions { it.clause() == clauses[at] }
 }
 
-pub fn Filter.new(clauses: [Clause]) -> Filter {
-  claim result.is_written_as(clauses)
+// `read_list` gives the values for a clause that names a list, and is told its place.
+pub fn Filter.new<E>(
+  clauses: [Clause],
+  read_list: fn(Size, Clause) -> List<List<u8>> fails E,
+) -> Filter {
+  claim if succeeds { result.is_written_as(clauses) }
 
-  Filter {
-    conditions: clauses.map(it => Condition {
-      column: it.column,
-      comparison: it.comparison,
-      value: it.value,
-    }),
+  var conditions = List<Condition>()
+  for at, it in clauses {
+    conditions.push(Condition.new(it, if it.is_list { read_list(at, it) } else { [] }))
   }
+
+  Filter { conditions }
 }
 
 // What a condition means. Values are ordered byte by byte, as in a dictionary.
 pub spec fn Condition.is_met_by(self, found: [u8]) -> Bool {
+  if @list is some(list) { return list.contains(found) != @comparison.is_negative() }
   match @comparison {
     :equal => found == @value
     :not_equal => found.less(@value) or @value.less(found)
@@ -76,6 +112,7 @@ pub spec fn Filter.chooses(self, place: Place) -> Bool {
 pub fn Condition.holds_for(self, found: [u8]) -> Bool {
   claim result == @is_met_by(found)
 
+  if @list is some(list) { return list.has(found) != @comparison.is_negative() }
   match @comparison {
     :equal => found == @value
     :not_equal => found != @value
@@ -95,7 +132,7 @@ pub fn Filter.matches(self, row: [u8]) -> Bool {
 // Whether a value meets those of a column's conditions that an index can help with.
 pub spec fn Filter.allows(self, column: Size, found: [u8]) -> Bool {
   every it in @conditions {
-    it.column != column or it.comparison.is_negative() or it.is_met_by(found)
+    it.column != column or not it.is_range() or it.is_met_by(found)
   }
 }
 
@@ -113,7 +150,7 @@ pub fn Range.ends_after(self, value: [u8]) -> Bool {
 
 // Returns exactly the values that meet the condition, if they're a range.
 fn Condition.range(self) -> Range? {
-  claim (result is none) == @comparison.is_negative()
+  claim (result is not none) == @is_range()
   claim if result is some(range) {
     every found: List<u8> { range.has(found) == @is_met_by(found) }
   }
@@ -122,6 +159,7 @@ fn Condition.range(self) -> Range? {
     next_value(@value, found)
   }
 
+  if @list is not none { return none }
   next = @value + [0]
   match @comparison {
     :not_equal | :not_starts_with => none
@@ -168,7 +206,5 @@ pub fn Filter.apart_from_range(self, column: Size) -> Filter {
     @is_met_by(row) == (result.is_met_by(row) and @allows(column, row.value(column)))
   }
 
-  Filter {
-    conditions: @conditions.filter(it => it.column != column or it.comparison.is_negative()),
-  }
+  Filter { conditions: @conditions.filter(it => it.column != column or not it.is_range()) }
 }

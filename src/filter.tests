@@ -7,7 +7,7 @@ const columns: List<Column> = [
 
 fn chooses(condition: Str, line: Str) -> Bool {
   row = tsv.parse_row(columns, line, 1000)
-  Filter.new(parse(columns, [copy condition.bytes])).matches(row)
+  Filter.new(parse(columns, [copy condition.bytes]), (_, _) => []).matches(row)
 }
 
 test "numbers compare as numbers" (found: Int, other: Int, is_tie: Bool) {

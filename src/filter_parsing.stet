@@ -4,6 +4,10 @@ part of filter
 // The condition as it would be written, and safe to show on a terminal.
 pub fn Clause.text(self, columns: [Column]) -> Text {
   column = columns[@column]
+  if @is_list {
+    return "{column.name}@{@comparison.symbol}{printf.replace_control_chars(@value.utf8_lossy())}"
+  }
+
   value = match column.kind {
     :text => {
       var escaped = List<u8>()
@@ -60,7 +64,7 @@ fn parse_condition(columns: [Column], text: [u8]) -> Clause {
     return Clause { column, comparison, value: tsv.unescape(value) else fail Mistake.bad_escape }
   }
 
-  if comparison is :starts_with | :not_starts_with { fail Mistake.prefix_of_number }
+  if comparison.is_for_prefixes() { fail Mistake.prefix_of_number }
   number = value.to_int() else fail Mistake.not_a_number
   Clause { column, comparison, value: rows.int_value(number).list() }
 }

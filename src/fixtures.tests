@@ -48,7 +48,7 @@ pub fn filter_of(database: Database, conditions: Str) -> Filter {
 }
 
 pub fn parse_filter(columns: [Column], conditions: Str) -> Filter {
-  Filter.new(filter.parse(columns, conditions.words().map(word => copy word.bytes)))
+  Filter.new(filter.parse(columns, conditions.words().map(word => copy word.bytes)), (_, _) => [])
 }
 
 // Takes a step as a new command would, with nothing in memory.

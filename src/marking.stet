@@ -142,6 +142,7 @@ pub fn BulkDelete.cancel(edit self, edit segments: [Segment], edit space: Space)
   claim @schedule.phase is :canceled and are_unmarked(old segments, segments)
 
   @schedule.cancel()
+  @filter.release(edit space)
   for edit segment in segments { segment.forget_doomed(edit space) }
 }
 

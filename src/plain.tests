@@ -2,7 +2,7 @@
 import io
 import random { Rng }
 import ./batch { Batch, max_rows }
-import ./filter { Comparison, Condition, Filter }
+import ./filter { Clause, Comparison, Condition, Filter }
 import ./layout { Layout }
 import ./leaf { Packer }
 import ./query { Query }
@@ -120,10 +120,47 @@ pub fn any_basic_filter(edit rng: Rng, all_rows: [List<u8>]) -> Filter {
 pub fn any_filter(edit rng: Rng, all_rows: [List<u8>]) -> Filter {
   var wanted = any_basic_filter(edit rng, all_rows)
   for edit condition in wanted.conditions {
-    if columns[condition.column].kind is :text and rng.below(8) == 0 {
+    if rng.below(3) == 0 {
+      condition = any_list(edit rng, condition.column, all_rows)
+    } else if columns[condition.column].kind is :text and rng.below(8) == 0 {
       condition.comparison = :not_starts_with
     }
   }
 
   wanted
+}
+
+// Its values may be repeated, the starts of others, or in no row.
+fn any_list(edit rng: Rng, column: Size, all_rows: [List<u8>]) -> Condition {
+  is_text = columns[column].kind is :text
+  most = [4, 4, 30, 400][rng.below(4)]
+  count = rng.below(most)
+  values = List.filled_by(count, _ => {
+    var value = copy rows.value(all_rows[rng.below(all_rows.size)], column)
+    match rng.below(4) {
+      0 if is_text => value.truncate(max(value.size - rng.below(8), 0))
+      1 if value.size > 0 => value[value.size - 1] ^= 1
+      else => {}
+    }
+
+    value
+  })
+
+  comparisons = [Comparison.equal, :not_equal, :starts_with, :not_starts_with]
+  comparison = comparisons[rng.below(if is_text { 4 } else { 2 })]
+  Condition.new(Clause { column, comparison, value: copy "list".bytes, is_list: true }, values)
+}
+
+// This is what the conditions mean. It tries each of a list's items in turn.
+pub fn matches(filter: Filter, row: [u8]) -> Bool {
+  filter.conditions.all(condition => {
+    value = rows.value(row, condition.column)
+    list = condition.list else return condition.holds_for(value)
+    match condition.comparison {
+      :equal => list.items.any(it => value == it)
+      :not_equal => list.items.all(it => value != it)
+      :starts_with => list.items.any(it => value.starts_with(it))
+      else => list.items.all(it => not value.starts_with(it))
+    }
+  })
 }

@@ -25,7 +25,7 @@ test "a query finds and counts the rows that match, whichever indexes there are"
   for _ in 0..10 {
     wanted = plain.any_filter(edit rng, all_rows)
     query = Query { filter: wanted, layout, segments, hides_doomed: false, file }
-    expected = all_rows.filter(row => wanted.matches(row))
+    expected = all_rows.filter(row => plain.matches(wanted, row))
     expect query.count() == expected.size and plain.output_of(query) == plain.print(expected)
   }
 }

@@ -4,6 +4,7 @@ import ./database { Database }
 import ./deletion { BulkDelete }
 import ./inventory { Inventory }
 import ./layout { Layout }
+import ./saved_filter { SavedFilter }
 import ./segment { table_run }
 
 pub fn counted(count: Int, noun: Str) -> Text {
@@ -65,6 +66,16 @@ pub fn plan(deletion: BulkDelete, inventory: Inventory) -> Text {
   unicode.format_table(lines, [:left, :right, :right, :right, :left, :right, :right])
 }
 
+fn filter_text(filter: SavedFilter, layout: Layout) -> Text {
+  texts = List.filled_by(filter.conditions.size, at => {
+    text = filter.conditions[at].text(layout.columns)
+    list = filter.lists.get(at) else return text
+    "{text} ({counted(list.distinct_count, "value")})"
+  })
+
+  texts.join(" ")
+}
+
 pub fn status(database: Database) -> Text {
   inventory = database.inventory
   space = database.pager.space
@@ -76,7 +87,7 @@ pub fn status(database: Database) -> Text {
   text += "free slots: {database.free_slots().with_commas()}\n"
   text += "pages: {space.size.with_commas()}, of which {space.unused_count().with_commas()} unused\n"
   if database.deletion is some(deletion) {
-    conditions = deletion.filter.text(inventory.layout.columns)
+    conditions = filter_text(deletion.filter, inventory.layout)
     text += "delete: {conditions}, at {counted(deletion.allowance, "page")} a step\n"
     text += "{progress(deletion, inventory)}\n{plan(deletion, inventory)}"
   }
