@@ -2,5 +2,7 @@ stet 55 sha384:26ddffcae810c9e652173bd82c143449b901fbec22662ef3d37be99e9c436ea6b
 
 // All that this program may access. If its code needs more, stet check says what to add.
 limits src/main.stet
-  may read $2
+  // A list's name is only part of an argument, which no narrower line can allow.
+  may read anything
   may edit $1
+  only src/list_file may use system.any_path

@@ -6,6 +6,8 @@ import ./database { Database }
 import ./filter { Filter }
 import ./input { Input }
 import ./inventory { Inventory }
+import ./layout { Layout }
+import ./list_file
 import ./page_file { PageSize }
 import ./report
 import ./saved_filter { FilterCache }
@@ -28,22 +30,24 @@ pub fn load(path: Path, file: Path?) {
   Console.print("loaded {report.counted(loaded, "row")}")
 }
 
-fn parse_filter(database: Database, conditions: [Text]) -> Filter {
-  texts = conditions.map(text => system.raw_name_bytes(text))
-  Filter.new(filter.parse(database.inventory.layout.columns, texts), (_, _) => [])
+// This waits for any lists to end.
+fn read_filter(layout: Layout, conditions: [Text]) -> Filter {
+  clauses = filter.parse(layout.columns, conditions.map(text => system.raw_name_bytes(text)))
+  Filter.new(clauses, (_, it) => list_file.read(it.value, layout.columns[it.column]))
 }
 
 pub fn find(path: Path, conditions: [Text]) {
   store.view(path, database => {
     database.print(
-      parse_filter(database, conditions),
+      read_filter(database.inventory.layout, conditions),
       lines => io.with_stdout(print => print(lines)),
     )
   })
 }
 
 pub fn count(path: Path, conditions: [Text]) {
-  matches = store.view(path, database => database.count(parse_filter(database, conditions)))
+  matches =
+    store.view(path, database => database.count(read_filter(database.inventory.layout, conditions)))
   Console.print("{matches}")
 }
 
@@ -61,21 +65,22 @@ pub fn delete(
   allowance: Size,
   max_steps: Size?,
 ) {
-  // An empty value may be an unset shell variable, so no delete begins with one unless it's meant.
+  // An empty value may be an unset shell variable, and an empty list a command that failed, so no
+  // delete begins with either unless it's meant.
   claim before Database.begin_delete(_, chosen) {
-    allows_empty or every it in chosen.conditions { it.value.size > 0 }
+    allows_empty or every it in chosen.conditions { not it.has_an_empty() }
   }
 
   folder = store.folder_to_change(path)
-  number = store.change(folder, (edit database) => {
-    wanted = parse_filter(database, conditions)
-    if not allows_empty {
-      wanted.refuse_empty_values(database.inventory.layout.columns)
-    }
-
-    database.begin_delete(wanted, allowance)
-    database.deletes_begun
-  })
+  number = {
+    layout = store.layout_of(folder)
+    wanted = read_filter(layout, conditions)
+    if not allows_empty { wanted.refuse_empty_values(layout.columns) }
+    store.change(folder, (edit database) => {
+      database.begin_delete(wanted, allowance)
+      database.deletes_begun
+    })
+  }
 
   run_steps(folder, number, max_steps)
 }

@@ -7,7 +7,7 @@ const columns: List<Column> = [
 
 fn chooses(condition: Str, line: Str) -> Bool {
   row = tsv.parse_row(columns, line, 1000)
-  Filter.new(parse(columns, [copy condition.bytes]), (_, _) => []).matches(row)
+  fixtures.parse_filter(columns, condition).matches(row)
 }
 
 test "numbers compare as numbers" (found: Int, other: Int, is_tie: Bool) {
@@ -32,6 +32,25 @@ test "!^= chooses just what ^= doesn't" {
   expect not chooses(each("path!^=/tmp/", "path!^="), each("/tmp/\t1", "/tmp/a\t1"))
   expect not chooses(`path!^==\t`, "=\\ta\t1")
   expect parse_condition(columns, "size!^=1") fails :prefix_of_number
+}
+
+test "a list's name is taken as written" {
+  (comparison, name) =
+    (each(Comparison.equal, :not_equal, :starts_with, :not_starts_with), each(`C:\dir`, "=a", ">a"))
+  text = "path@{comparison.symbol}{name}"
+  clause = parse_condition(columns, text)
+  expect clause == Clause { column: 0, comparison, value: copy name.bytes, is_list: true }
+  expect clause.text(columns) == text
+}
+
+test "a list takes only four comparisons, and a number only two of those" {
+  expect parse_condition(
+    columns,
+    each("path@", "path@a", "path@<a", "path@>=a", "path@@=a"),
+  ) fails :malformed
+  expect parse_condition(columns, each("size@^=a", "size@!^=a")) fails :prefix_of_number
+  expect chooses("size@=1,007", "a\t7") and not chooses("size@!=1,007", "a\t7")
+  expect chooses("path=@a", "@a\t1")
 }
 
 test "a bad condition says what's wrong" {

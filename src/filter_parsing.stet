@@ -21,21 +21,30 @@ pub fn Clause.text(self, columns: [Column]) -> Text {
 }
 
 pub table Mistake  | message: Str {
-  malformed        | "expected a column, one of = != < <= > >= ^= !^=, and a value"
+  malformed        | "expected a column, one of = != < <= > >= ^= !^=, and a value, or one of @= @!= @^= @!^= and a file"
   unknown_column   | "there's no such column"
   not_a_number     | "the value isn't a 64-bit whole number"
   bad_escape       | "the value has a backslash that isn't followed by \\, t, n or r"
   prefix_of_number | "^= is only for text"
   empty_value      | "the value is empty, so pass --allow-empty if that's what you mean"
+  blank_line       | "the list has a blank line, so pass --allow-empty if you mean the empty value"
+  empty_list       | "the list has no lines, so pass --allow-empty if that's what you mean"
+  input_used_twice | "standard input can be only one of the lists"
 }
 
 pub data BadCondition { condition: Text, mistake: Mistake }
 
 pub fn BadCondition.message(self) -> Text { "{@condition}: {@mistake.message}" }
 
-// The text is the column's name, the comparison's symbol, and then the value as a row has it.
+// The text is the column's name, the comparison's symbol, and then the value as a row has it. For
+// a list, there's an @ before the symbol, and the file's name is taken as written.
 spec fn is_spelled(condition: Clause, columns: [Column], text: [u8]) -> Bool {
   column = columns.get(condition.column) else return false
+  if condition.is_list {
+    return condition.comparison is :equal | :not_equal | :starts_with | :not_starts_with
+      and text == column.name.bytes + ['@'] + condition.comparison.symbol.bytes + condition.value
+  }
+
   start = column.name.bytes + condition.comparison.symbol.bytes
   if not start.is_prefix_of(text) { return false }
   value = text[start.size..]
@@ -45,29 +54,36 @@ spec fn is_spelled(condition: Clause, columns: [Column], text: [u8]) -> Bool {
   }
 }
 
-// Reads a condition such as "size>=100". Everything after the symbol is the value.
+// Reads a condition such as "size>=100" or "owner@=gone". Everything after the symbol is the value.
 fn parse_condition(columns: [Column], text: [u8]) -> Clause {
   claim if succeeds { is_spelled(result, columns, text) }
 
   name = text[..rows.name_size(text)]
-  rest = text[name.size..]
+  is_list = text.get(name.size) == '@'
+  rest = text[name.size + Int(is_list)..]
   comparison = Comparison.all.first_where(candidate => rest.starts_with(candidate.symbol))
     else fail Mistake.malformed
 
+  if is_list and comparison is :less | :at_most | :greater | :at_least { fail Mistake.malformed }
+
   // Read as "<" or "!=" and a value, another language's "not equal" could doom every row.
-  if rest.starts_with("<>") or rest.starts_with("!==") { fail Mistake.malformed }
+  if not is_list and (rest.starts_with("<>") or rest.starts_with("!==")) { fail Mistake.malformed }
 
   column =
     columns.find_where(candidate => candidate.name.bytes == name) else fail Mistake.unknown_column
   value = rest[comparison.symbol.size..]
-  if columns[column].kind is :text {
+  is_text = columns[column].kind is :text
+  if comparison.is_for_prefixes() and not is_text { fail Mistake.prefix_of_number }
+  if is_list { return Clause { column, comparison, value, is_list } }
+  if is_text {
     return Clause { column, comparison, value: tsv.unescape(value) else fail Mistake.bad_escape }
   }
 
-  if comparison.is_for_prefixes() { fail Mistake.prefix_of_number }
   number = value.to_int() else fail Mistake.not_a_number
   Clause { column, comparison, value: rows.int_value(number).list() }
 }
+
+fn Clause.reads_input(self) -> Bool { @is_list and @value == list_file.standard_input.bytes }
 
 pub fn parse(columns: [Column], texts: [List<u8>]) -> List<Clause> {
   claim if succeeds {
@@ -80,6 +96,10 @@ pub fn parse(columns: [Column], texts: [List<u8>]) -> List<Clause> {
       fail BadCondition { condition: text.utf8_lossy(), mistake }
     }
 
+    if condition.reads_input() and conditions.any(it => it.reads_input()) {
+      fail BadCondition { condition: text.utf8_lossy(), mistake: :input_used_twice }
+    }
+
     conditions.push(condition)
   }
 
@@ -87,10 +107,25 @@ pub fn parse(columns: [Column], texts: [List<u8>]) -> List<Clause> {
 }
 
 // A number is never empty, as it's stored.
-pub fn Filter.refuse_empty_values(self, columns: [Column]) {
-  claim succeeds == every it in @conditions { it.value.size > 0 }
+pub spec fn Condition.has_an_empty(self) -> Bool {
+  list = @list else return @value.size == 0
+  list.items.size == 0 or any it in list.items { it.size == 0 }
+}
 
-  if @conditions.first_where(it => it.value.is_empty()) is some(empty) {
-    fail BadCondition { condition: empty.clause().text(columns), mistake: :empty_value }
+fn Condition.emptiness(self) -> Mistake? {
+  claim (result is not none) == @has_an_empty()
+
+  list = @list else return if @value.is_empty() { :empty_value } else { none }
+  if list.items.is_empty() { return :empty_list }
+  if list.items.any(it => it.is_empty()) { :blank_line } else { none }
+}
+
+pub fn Filter.refuse_empty_values(self, columns: [Column]) {
+  claim succeeds == every it in @conditions { not it.has_an_empty() }
+
+  for it in @conditions {
+    if it.emptiness() is some(mistake) {
+      fail BadCondition { condition: it.clause().text(columns), mistake }
+    }
   }
 }

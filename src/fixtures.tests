@@ -9,6 +9,7 @@ import ./page_file { PageFile, Pager }
 import ./rows { Column }
 import ./saved_filter { FilterCache }
 import ./space { Space }
+import ./tsv
 
 // Its pages are tiny, so that a few hundred rows fill many leaves, and a thousand a segment.
 pub fn small_pager() -> Pager {
@@ -47,8 +48,13 @@ pub fn filter_of(database: Database, conditions: Str) -> Filter {
   parse_filter(database.inventory.layout.columns, conditions)
 }
 
+// In place of a list's name, write its values with commas between them.
 pub fn parse_filter(columns: [Column], conditions: Str) -> Filter {
-  Filter.new(filter.parse(columns, conditions.words().map(word => copy word.bytes)), (_, _) => [])
+  clauses = filter.parse(columns, conditions.words().map(word => copy word.bytes))
+  Filter.new(
+    clauses,
+    (_, it) => it.value.split(',').map(line => tsv.parse_value(columns[it.column], line)),
+  )
 }
 
 // Takes a step as a new command would, with nothing in memory.

@@ -9,6 +9,7 @@ import ./database { CancelError, DeleteUnderWay }
 import ./deletion { TooFewPages }
 import ./filter { BadCondition }
 import ./inventory { BadColumn }
+import ./list_file { BadList }
 import ./page_file { DamagedPage }
 import ./schedule
 import ./segment
@@ -28,6 +29,7 @@ claim never uses schedule.Schedule.finish_task except [deletion.BulkDelete.clean
 // Keeps an indexed table in a folder, and deletes huge numbers of its rows in small steps.
 // A condition is a column, one of = != < <= > >= ^= (starts with) or !^=, and a value: 'size>=100'.
 // Text takes the same escapes there as in rows: \\, \t, \n and \r.
+// With @= @!= @^= or @!^= it names a file that has a value on each line, or - for standard input.
 type Command =
   | create(database: cli.File, columns: Declarations, Create)  // columns are NAME:text or NAME:int
   | load(database: cli.File, file: cli.File?)  // add tab-separated rows
@@ -50,7 +52,7 @@ data Create {
 data Delete {
   pages: Size = 1000,  // how many pages a step may read and write
   steps: Size?,        // pause after this many steps
-  allow_empty: Bool,   // accept a condition whose value is empty
+  allow_empty: Bool,   // accept a condition whose value or list is empty, or has a blank line
 }
 
 data Resume {
@@ -101,6 +103,7 @@ fn main() -> u8 {
     return match failure {
       BadInput(e) => report(refused, e.message())
       BadCondition(e) => report(refused, e.message())
+      BadList(e) => report(refused, e.message())
       BadColumn(e) => report(refused, e.message())
       DeleteUnderWay(_) =>
         report(refused, "a delete is under way, and resume has to finish it first")

@@ -6,7 +6,7 @@ import system
 import tasks
 import server/scenarios {
   CommandResult, check_all_or_nothing, check_concurrent, host, main_host, power_loss,
-  read_file_bytes, run_command, start_command, write_file,
+  read_file_bytes, remove_file, run_command, start_command, write_file,
 }
 import ./tsv
 
@@ -621,5 +621,102 @@ test "a command keeps to one database, whenever another is moved into its place"
     (first, second) = (output("find first"), output("find db"))
     expect ((printed, first) == undisturbed(command, sample) and second == other_sample)
       or ((printed, second) == undisturbed(command, other_sample) and first == sample)
+  })
+}
+
+const six_files = "/a/1\tann\t10\n/a/b/2\tbob\t20\n/ab/3\tcy\t30\n/hold/4\tann\t40\nC:\\\\new\\tx\tbob\t50\n/z\tdee\t7\n"
+
+// Runs a scene with those rows, and the lists `gone` and `keep`.
+fn with_lists(scene: fn()) {
+  with_database(six_files, () => {
+    write_file("gone", "ann\r\nbob\nann\nzed\n")
+    write_file("keep", "/hold/\n/a/b/\n/a/b/c/\n")
+    scene()
+  })
+}
+
+test "queries take lists, in any mix with other conditions" with scenarios {
+  with_lists(() => {
+    write_file("sizes", "007\n")
+    write_file("folders", "/a/1x\n/a\n/a/\n")
+    expect output("count db owner@=gone path@!^=keep") == "2\n"
+    expect output("count db path@^=folders") == "3\n"
+    expect output("find db path@=- size@!=sizes path!^=/hold/", "/z\nC:\\\\new\\tx\n/a\n/hold/4\n")
+      == "C:\\\\new\\tx\tbob\t50\n"
+  })
+}
+
+test "a list's values may begin with a symbol, hold a zero byte or be longer than a row"
+    with scenarios {
+  odd = "=a\tcy\t1\n>a\tcy\t2\na\0b\tcy\t3\n"
+  with_database(sample + odd, () => {
+    expect output("find db path@=-", "=a\n>a\na\0b\n{"x".repeat(70_000)}\n") == odd
+  })
+}
+
+test "a delete keeps its lists, whatever happens to their files" with scenarios {
+  with_lists(() => {
+    expect output("delete db owner@=gone path@!^=keep --steps 0") == "paused: run resume to go on\n"
+    write_file("gone", "cy\n")
+    remove_file("keep")
+    conditions = "delete: owner@=gone (3 values) path@!^=keep (3 values), at 1,000 pages a step\n"
+    expect output("status db").contains(conditions) and output("check db") == "ok\n"
+    expect output("resume db").contains("finished: deleted 2 rows")
+    expect output("find db") == "/a/b/2\tbob\t20\n/ab/3\tcy\t30\n/hold/4\tann\t40\n/z\tdee\t7\n"
+    expect output("status db").contains(conditions) and output("check db") == "ok\n"
+  })
+}
+
+test "a list that's bad or unreadable is refused, and no delete begins" with scenarios {
+  command = each("find", "count", "delete")
+  with_lists(() => {
+    status = output("status db")
+    write_file("cut", "/hold/\n/a")
+    cut_off = "line 2: it has no line feed, so it may have been cut off"
+    expect_failure("{command} db path@^=cut", 1, "cut: {cut_off}")
+    expect_failure("{command} db owner@=gone path@^=-", 1, "-: {cut_off}", input: "/hold/\n/a")
+    expect_failure("{command} db size@=gone", 1, "gone: line 1: size isn't a 64-bit whole number")
+    expect_failure("{command} db path@=more", 1, "more: line 1: expected 1 value, not 3")
+    expect_failure("{command} db path@!=lost", 3, `"lost": no such file or folder`)
+    twice = "owner@!=-: standard input can be only one of the lists"
+    expect_failure("{command} db path@=- owner@!=-", 1, twice, input: "/z\n")
+    expect output("status db") == status
+  })
+}
+
+test "a list with a blank line or no lines needs --allow-empty, but only in a delete"
+    with scenarios {
+  (symbol, text, matches) = each(
+    ("=", "", 0),
+    ("!=", "", 6),
+    ("^=", "\u{feff}", 0),
+    ("!^=", "", 6),
+    ("=", "/z\n\n", 1),
+    ("!=", "/z\n\r\n", 5),
+    ("^=", "/z\n\n", 6),
+    ("!^=", "\u{feff}\n", 0),
+  )
+  problem = if text.contains("\n") {
+    "has a blank line, so pass --allow-empty if you mean the empty value"
+  } else {
+    "has no lines, so pass --allow-empty if that's what you mean"
+  }
+
+  conditions = "'size>0' path@{symbol}list"
+  with_lists(() => {
+    write_file("list", text)
+    status = output("status db")
+    expect_failure("delete db {conditions}", 1, "path@{symbol}list: the list {problem}")
+    expect output("status db") == status and output("count db {conditions}") == "{matches}\n"
+    _ = output("delete db {conditions} --allow-empty")
+    expect output("count db") == "{6 - matches}\n"
+  })
+}
+
+test "an old database takes lists" with scenarios {
+  with_old_database("finished", () => {
+    expect output("count db size@=-", "5\n10\n11\n") == "2\n"
+    _ = output("delete db size@!=-", "5\n10\n11\n")
+    expect visible_ids() == [10, 11]
   })
 }
