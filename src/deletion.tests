@@ -6,6 +6,7 @@ import ./bucket { Bucket }
 import ./cleanup { Method }
 import ./costs { Costs }
 import ./database { CancelError, Database, DeleteUnderWay }
+import ./filter { Clause }
 import ./fixtures { File, file, filter_of, ids_where, load, restart, sample_database }
 import ./input
 import ./meter { Meter }
@@ -23,6 +24,8 @@ table Choice | conditions: Str {
   one_owner  | "owner=user3"
   not_large  | "size<900"
   everything | "id>=0"
+  listed     | "size@=919,838,0,5,1000"
+  spared     | "owner@^=user,a owner@!=user3,user5"
 }
 
 fn is_chosen(choice: Choice, it: File) -> Bool {
@@ -34,6 +37,8 @@ fn is_chosen(choice: Choice, it: File) -> Bool {
     :one_owner => it.owner == "user3"
     :not_large => it.size < 900
     :everything => true
+    :listed => it.size is 919 | 838 | 0 | 5
+    :spared => it.owner is not "user3" | "user5"
   }
 }
 
@@ -74,8 +79,12 @@ fn progress(database: Database) -> List<Int> {
 fn take_step(edit database: Database) {
   restart(edit database.pager)
   before = progress(database)
+
+  // Reading the lists back is outside the allowance.
+  var cache = FilterCache.new()
+  cache.refresh(current(database).filter, database.pager.file)
   bytes_before = bytes_moved()
-  fixtures.step(edit database)
+  database.step(edit cache)
   charged = database.pager.meter.spent
   restart(edit database.pager)
   expect bytes_moved() - bytes_before == database.pager.file.page_size * charged
@@ -303,4 +312,16 @@ test "wherever deletes are canceled, only those whose rows had disappeared take 
     audit.check(database)
     expect ids_where(database, "") == files.map(it => it.id)
   }
+}
+
+test "a step never goes by the list of another delete, even one that has the same conditions" {
+  var database = sample_database(20), cache = FilterCache.new()
+  clauses = [Clause { column: 0, comparison: :equal, value: copy "ids".bytes, is_list: true }]
+  for id in [3, 4] {
+    database.begin_delete(Filter.new(clauses, (_, _) => [rows.int_value(id).list()]), 64)
+    while database.is_deleting() { database.step(edit cache) }
+    restart(edit database.pager)
+  }
+
+  expect ids_where(database, "id>=2 id<=5") == [2, 5]
 }

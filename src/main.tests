@@ -28,11 +28,16 @@ fn expect_failure(arguments: Str, exit_code: Int, message: Str, input: Str = "")
 
 // Runs a scene in which the folder db has these rows.
 fn with_database(rows: Str, scene: fn()) {
-  scenarios.run(main, autostart: false, files: [("more", "/c/three\tcy\t3\n")], () => {
-    _ = output("create db path:text owner:text size:int {options}")
-    _ = output("load db", rows)
-    scene()
-  })
+  scenarios.run(
+    main,
+    autostart: false,
+    files: [("more", "/c/three\tcy\t3\n"), ("spared", "user1\nzed\n")],
+    () => {
+      _ = output("create db path:text owner:text size:int {options}")
+      _ = output("load db", rows)
+      scene()
+    },
+  )
 }
 
 test "loaded rows are found" with scenarios {
@@ -400,10 +405,11 @@ fn large_sample(ids: [Int]) -> Text {
 
 fn ids_below(count: Size) -> List<Int> { List.filled_by(count, id => id) }
 
-table Purge | conditions: Str | method: Str  | survivors: List<Int> {
-  few       | "'size>=698'"   | "individual" | ids_below(698)
-  many      | "path^=/1"      | "sweep"      | ids_below(700).filter(id => not "{id * 37 % 700}".starts_with("1"))
-  most      | "owner!=user0"  | "rebuild"    | ids_below(700).filter(id => id % 5 == 0)
+table Purge | conditions: Str  | method: Str  | survivors: List<Int> {
+  few       | "'size>=698'"    | "individual" | ids_below(698)
+  many      | "path^=/1"       | "sweep"      | ids_below(700).filter(id => not "{id * 37 % 700}".starts_with("1"))
+  most      | "owner!=user0"   | "rebuild"    | ids_below(700).filter(id => id % 5 == 0)
+  listed    | "owner@!=spared" | "rebuild"    | ids_below(700).filter(id => id % 5 == 1)
 }
 
 // Returns the sizes, which are the rows' ids, in order.
@@ -718,5 +724,91 @@ test "an old database takes lists" with scenarios {
     expect output("count db size@=-", "5\n10\n11\n") == "2\n"
     _ = output("delete db size@!=-", "5\n10\n11\n")
     expect visible_ids() == [10, 11]
+  })
+}
+
+test "wherever a delete waits for its list, other commands act as if it hadn't begun"
+    with scenarios {
+  text = "ann\nbob\n"
+  arrived = each(0, 2, 4, text.size)
+  with_lists(() => {
+    waiting = start_command("delete db path@!^=keep owner@=-")
+    waiting.type_text(text[..arrived])
+    _ = tasks.sleep(1s)
+    expect not output("status db").contains("delete:")
+    for command in ["delete db owner=dee", "load db", "check db"] {
+      other = start_command(command)
+      other.type_text("/late\tann\t1\n")
+      other.close_input()
+      expect other.wait_for_exit(5s) == 0
+    }
+
+    // It takes the row that was loaded while it waited.
+    waiting.type_text(text[arrived..])
+    waiting.close_input()
+    expect waiting.wait_for_exit(5s) == 0
+    expect output("find db").lines().sorted()
+      == ["/a/b/2\tbob\t20", "/ab/3\tcy\t30", "/hold/4\tann\t40"]
+  })
+}
+
+test "a list's bad line is refused before the list ends" with scenarios {
+  with_lists(() => {
+    waiting = start_command("delete db size@=-")
+    waiting.type_text("10\nbig\n")
+    expect waiting.wait_for_exit(5s) == 1
+  })
+}
+
+// It takes some 25 pages. Only the last path is in the table.
+fn long_list() -> Text {
+  ids_below(1000).map(id => "/{id}/{"x".repeat(96)}\n").join("") + "/z\n"
+}
+
+test "a list that's damaged in the database costs no row, and its delete can be canceled"
+    with scenarios {
+  with_lists(() => {
+    start = read_file_bytes("db/pages")?.size else panic("the file was just made")
+    _ = output("delete db path@!=- --steps 0", long_list())
+    end = read_file_bytes("db/pages")?.size else panic("the file was just made")
+    at = each(start, start + 4, (start + end) / 2, end - 1)
+    flip_a_bit("db/pages", at)
+    expect_failure("resume db", 3, "page {at / 4096} is damaged")
+    expect_failure("check db", 3, "page {at / 4096} is damaged")
+
+    // Queries and loads don't read the list.
+    expect output("find db") == six_files and output("load db more") == "loaded 1 row\n"
+    expect output("cancel db") == canceled and output("check db") == "ok\n"
+    expect output("count db") == "7\n"
+  })
+}
+
+test "a list's space is reused however its delete ends" with scenarios {
+  ending = each("cancel db", "resume db")
+  with_lists(() => {
+    var sizes = List<Int>()
+    for _ in 0..4 {
+      _ = output("delete db path@=- --pages 64 --steps 0", long_list())
+      sizes.push(read_file_bytes("db/pages")?.size else panic("the file was just made"))
+      _ = output(ending)
+      expect output("check db") == "ok\n"
+    }
+
+    expect sizes[3] < sizes[0] + long_list().size / 2
+  })
+}
+
+test "whatever fails as a delete saves its lists, it has all of them or hasn't begun"
+    with scenarios {
+  with_lists(() => {
+    write_file("long", long_list())
+    _ = simulate(() => run_command("delete db owner@!=gone path@!=long --steps 0"))
+    power_loss()
+    remove_file("long")
+    has_begun = output("status db").contains("delete:")
+    _ = output("resume db")
+    expect output("find db")
+      == if has_begun { six_files.replace("/ab/3\tcy\t30\n", "") } else { six_files }
+    expect output("check db") == "ok\n"
   })
 }
