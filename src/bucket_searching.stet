@@ -1,7 +1,7 @@
 // Finds a bucket's slots whose values are in a range, without reading their rows.
 part of bucket
 
-inline fn Bucket.count(self) -> Int {
+pub inline fn Bucket.count(self) -> Int {
   claim result >= 0
   claim if @masks.is_empty() { result == @slots.size / 2 }
   claim every at in 0..@mask_count() {

@@ -1,13 +1,14 @@
 // Estimates how many pages each method would read and write, a segment at a time as it's marked.
 import ./bitmap { Bitmap }
 import ./costs { Costs }
-import ./filter { Filter, Range }
+import ./filter { Filter }
 import ./layout { Layout }
 import ./leaf { Leaf }
 import ./lookup { is_in_reach }
 import ./page_file { Pager }
 import ./pass { distinct_pages, is_worth_sorting }
 import ./sample { Sample }
+import ./scope { Scope }
 import ./segment { Head, Segment, table_run }
 import ./visit { cost_to_begin, cost_to_end }
 
@@ -54,16 +55,16 @@ pub fn Census.add_segment(
   var sample: Sample? = none
   for run in 1..@tallies.size {
     column = layout.column_of(run)
-    range = filter.range_of(column) else Range {}
+    scope = Scope.of(filter, column) else Scope {}
     leaves = head.leaves(run)
-    in_reach = leaves.count(it => is_in_reach(it, range, layout.page_size))
+    in_reach = leaves.count(it => is_in_reach(it, scope, layout.page_size))
     var changed = distinct_pages(F64(segment.doomed_count), F64(in_reach))
     if is_worth_sampling(changed, table_leaves.size) {
       if sample is none { sample = Sample.take(table_leaves, doomed, edit pager) }
       if sample is some(it) { changed = it.leaves_hit(run, leaves, in_reach, layout) }
     }
 
-    written = max(changed - F64(emptied_leaves(leaves, range, filter, column)), 0.0)
+    written = max(changed - F64(emptied_leaves(leaves, scope, filter, column)), 0.0)
     spread = Spread { table_leaves: table_leaves.size, in_reach, changed, written }
     @tallies[run].add_index(leaves, spread, segment, layout.page_size)
   }
@@ -75,10 +76,10 @@ fn is_worth_sampling(scattered_leaves: F64, table_leaves: Int) -> Bool {
   2.0 * (scattered_leaves - 1.0) > F64(table_leaves)
 }
 
-// If the range is all that the filter asks for, nothing survives in a leaf that's inside it.
-fn emptied_leaves(leaves: [Leaf], range: Range, filter: Filter, column: Size) -> Int {
-  if not filter.apart_from_range(column).conditions.is_empty() { return 0 }
-  leaves.count(it => not it.low.less(range.low) and range.ends_after(it.high))
+// If the scope is all that the filter asks for, nothing survives in a leaf that's inside it.
+fn emptied_leaves(leaves: [Leaf], scope: Scope, filter: Filter, column: Size) -> Int {
+  if not filter.apart_from_scope(column).conditions.is_empty() { return 0 }
+  leaves.count(it => scope.surrounds(it.low, it.high))
 }
 
 // How many leaves one segment's doomed rows are in. All but the first are an index's.

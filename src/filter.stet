@@ -4,7 +4,7 @@ import printf
 import ./list_file
 import ./rows { Column, Place, Row }
 import ./tsv
-import ./value_list { ValueList }
+import ./value_list { ValueList, stands_for }
 
 part filter_parsing, proofs/filter
 
@@ -63,7 +63,7 @@ pub fn Condition.clause(self) -> Clause {
   Clause { column: @column, comparison: @comparison, value: @value, is_list: @list is not none }
 }
 
-fn Condition.is_range(self) -> Bool { @list is none and not @comparison.is_negative() }
+pub fn Condition.is_range(self) -> Bool { @list is none and not @comparison.is_negative() }
 
 // A row has to meet all of the conditions.
 pub data Filter { conditions: List<Condition> }
@@ -130,11 +130,14 @@ pub fn Filter.matches(self, row: [u8]) -> Bool {
   @conditions.all(condition => condition.holds_for(rows.value(row, condition.column)))
 }
 
+// Whether an index on the column can help with it.
+pub fn Condition.narrows(self, column: Size) -> Bool {
+  @column == column and not @comparison.is_negative()
+}
+
 // Whether a value meets those of a column's conditions that an index can help with.
 pub spec fn Filter.allows(self, column: Size, found: [u8]) -> Bool {
-  every it in @conditions {
-    it.column != column or not it.is_range() or it.is_met_by(found)
-  }
+  every it in @conditions { not it.narrows(column) or it.is_met_by(found) }
 }
 
 // The values from `low` up to, but not including, `high`.
@@ -190,22 +193,43 @@ fn Condition.range(self) -> Range? {
   }
 }
 
-// The range that the conditions leave a column, or none if an index on it would be no help.
+pub fn Range.of_item(is_prefix: Bool, item: [u8]) -> Range {
+  claim every value: List<u8> { result.has(value) == stands_for(is_prefix, item, value) }
+
+  comparison = if is_prefix { Comparison.starts_with } else { Comparison.equal }
+  Condition { column: 0, comparison, value: item }.range() else panic("these two are ranges")
+}
+
+// Returns none if no value is in both.
+pub fn Range.overlap(self, other: Range) -> Range? {
+  claim every value: List<u8> {
+    (result is some(both) and both.has(value)) == (@has(value) and other.has(value))
+  }
+
+  low = if @low.less(other.low) { other.low } else { @low }
+  high = if other.high is some(it) and @ends_after(it) { other.high } else { @high }
+  both = Range { low, high }
+  if both.ends_after(low) { both } else { none }
+}
+
+// The range that a column is left by its conditions that are ranges, or none if it has none.
 pub fn Filter.range_of(self, column: Size) -> Range? {
-  claim if result is some(range) {
-    every found: List<u8> { range.has(found) == @allows(column, found) }
+  claim every found: List<u8> {
+    (if result is some(range) { range.has(found) } else { true }) == every it in @conditions {
+      it.column != column or not it.is_range() or it.is_met_by(found)
+    }
   }
 
   ranges = @conditions.filter_map(it => if it.column == column { it.range() } else { none })
   Range { low: try ranges.map(it => it.low).max(), high: ranges.filter_map(it => it.high).min() }
 }
 
-// The conditions that are left to test, for a row that's in the column's range.
-pub fn Filter.apart_from_range(self, column: Size) -> Filter {
+// The conditions that are left to test, for a row that's in the column's scope.
+pub fn Filter.apart_from_scope(self, column: Size) -> Filter {
   claim every it in result.conditions { @conditions.has(it) }
   claim every row: Row {
     @is_met_by(row) == (result.is_met_by(row) and @allows(column, row.value(column)))
   }
 
-  Filter { conditions: @conditions.filter(it => it.column != column or not it.is_range()) }
+  Filter { conditions: @conditions.filter(it => not it.narrows(column)) }
 }

@@ -1,31 +1,32 @@
-// Asks one of a segment's indexes which slots have a value in some range.
+// Asks one of a segment's indexes which slots have a value in some scope.
 import ./bitmap { Bitmap }
 import ./bucket { Bucket, is_between, key_for }
-import ./filter { Filter, Range }
+import ./filter { Filter }
 import ./layout { Layout }
 import ./leaf { Leaf, cell_starts }
 import ./page_file { PageFile }
 import ./rows { Place }
+import ./scope { Scope }
 import ./segment { Head, index_run, read_ahead }
 
 // `leaves` are those of the index that may have such a value.
-pub data Lookup { index: Size, column: Size, range: Range, page_size: Size, leaves: List<Leaf> }
+pub data Lookup { index: Size, column: Size, scope: Scope, page_size: Size, leaves: List<Leaf> }
 
 pub spec fn Lookup.is_for(self, filter: Filter) -> Bool {
-  every value: List<u8> { @range.has(value) == filter.allows(@column, value) }
+  every value: List<u8> { @scope.has(value) == filter.allows(@column, value) }
 }
 
 pub spec fn is_home(leaf: Leaf, value: [u8], page_size: Size) -> Bool {
   is_between(key_for(value, page_size), leaf.low, leaf.high)
 }
 
-// It leaves out no leaf of its index that could have a value in its range.
+// It leaves out no leaf of its index that could have a value in its scope.
 pub spec fn Lookup.reaches_all_in(self, head: Head, layout: Layout) -> Bool {
   @page_size == layout.page_size
     and layout.indexed.get(@index) == @column
     and every home in head.run(@index + 1) {
       every value: List<u8> {
-        not @range.has(value) or not is_home(home, value, @page_size) or @leaves.has(home)
+        not @scope.has(value) or not is_home(home, value, @page_size) or @leaves.has(home)
       }
     }
 }
@@ -37,21 +38,21 @@ pub fn for_filter(filter: Filter, head: Head, layout: Layout) -> List<Lookup> {
 
   var found = List<Lookup>()
   for index, column in layout.indexed {
-    range = filter.range_of(column) else continue
+    scope = Scope.of(filter, column) else continue
     leaves =
-      head.leaves(index_run(index)).into_filtered(it => is_in_reach(it, range, layout.page_size))
-    found.push(Lookup { index, column, range, page_size: layout.page_size, leaves })
+      head.leaves(index_run(index)).into_filtered(it => is_in_reach(it, scope, layout.page_size))
+    found.push(Lookup { index, column, scope, page_size: layout.page_size, leaves })
   }
 
   found.sorted_by(lookup => lookup.leaves.size)
 }
 
-pub fn is_in_reach(leaf: Leaf, range: Range, page_size: Size) -> Bool {
-  bucket.may_overlap(leaf.low, leaf.high, range, page_size)
+pub fn is_in_reach(leaf: Leaf, scope: Scope, page_size: Size) -> Bool {
+  scope.may_overlap(leaf.low, leaf.high, page_size)
 }
 
 pub spec fn Lookup.wants(self, place: Place) -> Bool {
-  place.row is some(row) and @range.has(row.value(@column))
+  place.row is some(row) and @scope.has(row.value(@column))
 }
 
 // Each entry that has been read for the place's slot was filed under its row's value.
@@ -77,7 +78,7 @@ pub spec fn has_entry(home: Leaf, slot: Int) -> Bool {
   }
 }
 
-// The slots whose values are in the range, and those whose values may be.
+// The slots whose values are in the scope, and those whose values may be.
 pub data Answer { certain: Bitmap, possible: Bitmap }
 
 pub spec fn Answer.has(self, slot: Int) -> Bool {
@@ -144,5 +145,40 @@ fn Lookup.search_leaf(self, _summary: Leaf, page: [u8], edit answer: Answer) {
 
 // Every bucket has to be searched through here, for `entries_agree` to see it.
 inline fn Lookup.search_bucket(self, bucket: Bucket, edit answer: Answer) {
-  bucket.search(@range, @page_size, edit answer.certain, edit answer.possible)
+  if @scope.lists.is_empty() {
+    bucket.search(@scope.range, @page_size, edit answer.certain, edit answer.possible)
+  } else {
+    @search_for_items(bucket, edit answer)
+  }
+}
+
+// If the lists have more items here than the bucket has entries, it's quicker to test the rows.
+fn Lookup.search_for_items(self, bucket: Bucket, edit answer: Answer) {
+  claim every slot: Size {
+    (answer.certain.contains(slot) or not (old answer).certain.contains(slot))
+      and (answer.has(slot) or not (old answer).has(slot))
+  }
+
+  claim every slot: Size {
+    if answer.certain.contains(slot) and not (old answer).certain.contains(slot) {
+      bucket.has(slot) and every value: List<u8> {
+        @scope.has(value) or not bucket.agrees(slot, value, @page_size)
+      }
+    }
+  }
+
+  claim every slot: Size {
+    every value: List<u8> {
+      if bucket.has(slot) and bucket.agrees(slot, value, @page_size) and @scope.has(value) {
+        answer.has(slot)
+      }
+    }
+  }
+
+  if not @scope.may_overlap(bucket.low, bucket.high, @page_size) { return }
+  ranges = @scope.ranges_between(bucket.low, bucket.high, @page_size, bucket.count())
+    else return bucket.add_slots(edit answer.possible)
+  for range in ranges {
+    bucket.search(range, @page_size, edit answer.certain, edit answer.possible)
+  }
 }

@@ -6,12 +6,13 @@ import cores
 import ./bitmap { Bitmap }
 import ./block
 import ./bucket { is_between }
-import ./filter { Filter, Range }
+import ./filter { Filter }
 import ./layout { Layout }
 import ./leaf { Leaf, Packer }
 import ./lookup { is_home, is_in_reach }
 import ./page_file { PageFile, Pager }
 import ./rows { Row }
+import ./scope { Scope }
 import ./search { leaves_with }
 import ./segment { Segment, each_page, have_same_rows, table_run }
 import ./space { SharedSpace }

@@ -36,7 +36,7 @@ fn Pass.fates(self, segment: Segment, visit: Visit, spare: Int, edit pager: Page
   }
 
   if @is_rebuild { return visit.leaves.map(_ => Fate.prune) }
-  in_reach = @fates_by_range(visit.leaves)
+  in_reach = @fates_by_scope(visit.leaves)
   table_leaves = leaves_with(visit.head.leaves(table_run), visit.doomed)
   is_worth_it =
     is_worth_sorting(segment.doomed_count, table_leaves.size, in_reach.count(it => it is :prune))
@@ -63,14 +63,14 @@ spec fn have_rising_keys(leaves: [Leaf]) -> Bool {
   every at in 1..leaves.size { not leaves[at].low.less(leaves[at - 1].low) }
 }
 
-fn Pass.fates_by_range(self, leaves: [Leaf]) -> List<Fate> {
+fn Pass.fates_by_scope(self, leaves: [Leaf]) -> List<Fate> {
   claim result.size == leaves.size
   claim every at, fate in result {
     fate is :prune or (fate is :keep and @cannot_reach(leaves[at]))
   }
 
-  range = @filter.range_of(@layout.column_of(@run)) else Range {}
-  leaves.map(it => prune_if(is_in_reach(it, range, @layout.page_size)))
+  scope = Scope.of(@filter, @layout.column_of(@run)) else Scope {}
+  leaves.map(it => prune_if(is_in_reach(it, scope, @layout.page_size)))
 }
 
 fn fates_by_keys(leaves: [Leaf], keys: [List<u8>]) -> List<Fate> {

@@ -49,6 +49,14 @@ test "the narrowest index is used, unless reading the table is cheaper" {
   expect left_by("size!=3").0 == [1]
 }
 
+test "a short list uses its index, however far apart its values are" {
+  expect left_by("path@=/001,/998,/none") == ([], 2)
+  expect left_by("path@^=/00,/99 path>=/5") == ([], left_by("path^=/99").1)
+  expect left_by("owner@=user1,user5 owner@^=user5,user6").0 == []
+  expect left_by("size@=3,990").1 <= 2
+  expect left_by("size@!=3").0 == [1]
+}
+
 test "a find prints more segments than a round has, in order" {
   var segments = List<Segment>(), space = Space.new(), text = List<u8>()
   file = open()

@@ -104,7 +104,7 @@ pub fn narrow(
     slots.retain_all(possible)
     certain.retain_all(if is_first { slots } else { in_range })
     in_range = certain
-    untested = untested.apart_from_range(lookup.column)
+    untested = untested.apart_from_scope(lookup.column)
     table_leaves = leaves_with(table_leaves, slots)
     is_first = false
   }
