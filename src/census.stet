@@ -1,5 +1,6 @@
 // Estimates how many pages each method would read and write, a segment at a time as it's marked.
 import ./bitmap { Bitmap }
+import ./bucket { Bucket }
 import ./costs { Costs }
 import ./filter { Filter }
 import ./layout { Layout }
@@ -9,7 +10,7 @@ import ./page_file { Pager }
 import ./pass { distinct_pages, is_worth_sorting }
 import ./sample { Sample }
 import ./scope { Scope }
-import ./segment { Head, Segment, table_run }
+import ./segment { Head, Segment, each_page, table_run }
 import ./visit { cost_to_begin, cost_to_end }
 
 // The sums for the table, or for one index.
@@ -57,17 +58,38 @@ pub fn Census.add_segment(
     column = layout.column_of(run)
     scope = Scope.of(filter, column) else Scope {}
     leaves = head.leaves(run)
-    in_reach = leaves.count(it => is_in_reach(it, scope, layout.page_size))
-    var changed = distinct_pages(F64(segment.doomed_count), F64(in_reach))
+    in_reach = leaves.filter(it => is_in_reach(it, scope, layout.page_size))
+    var changed = distinct_pages(F64(segment.doomed_count), F64(in_reach.size))
+    is_worth_it =
+      may_be_patchy(filter, column) and is_worth_reading(changed, in_reach.size, table_leaves.size)
+    if is_worth_it and pager.has_room(in_reach.size) {
+      spread = Spread.read(table_leaves.size, in_reach, doomed, edit pager)
+      @tallies[run].add_index(leaves, spread, segment, layout.page_size)
+      continue
+    }
+
     if is_worth_sampling(changed, table_leaves.size) {
       if sample is none { sample = Sample.take(table_leaves, doomed, edit pager) }
-      if sample is some(it) { changed = it.leaves_hit(run, leaves, in_reach, layout) }
+      if sample is some(it) { changed = it.leaves_hit(run, leaves, in_reach.size, layout) }
     }
 
     written = max(changed - F64(emptied_leaves(leaves, scope, filter, column)), 0.0)
-    spread = Spread { table_leaves: table_leaves.size, in_reach, changed, written }
+    spread = Spread { table_leaves: table_leaves.size, in_reach: in_reach.size, changed, written }
     @tallies[run].add_index(leaves, spread, segment, layout.page_size)
   }
+}
+
+// Once a list or a spared folder is involved, a leaf's bounds say little about whether a condition
+// on its column dooms all of its entries, some or none.
+fn may_be_patchy(filter: Filter, column: Size) -> Bool {
+  filter.conditions.any(it => it.column == column)
+    and filter.conditions.any(it => it.list is not none or it.comparison is :not_starts_with)
+}
+
+// A guess about two leaves can't be far out, and the reading has to cost less than the table's
+// part.
+fn is_worth_reading(scattered_leaves: F64, in_reach: Int, table_leaves: Int) -> Bool {
+  scattered_leaves > 2.0 and in_reach <= table_leaves
 }
 
 // Keys that are scattered over the range that the conditions allow would change this many leaves.
@@ -88,6 +110,22 @@ data Spread {
   in_reach: Int,  // that the conditions allow
   changed: F64,   // that are likely to have a doomed entry
   written: F64,   // that have a survivor too
+}
+
+// Reads the leaves that the conditions allow, which leaves nothing to guess.
+fn Spread.read(table_leaves: Int, in_reach: [Leaf], doomed: Bitmap, edit pager: Pager) -> Spread {
+  var spread = Spread { table_leaves, in_reach: in_reach.size, changed: 0.0, written: 0.0 }
+  pager.meter.spend(in_reach.size)
+  each_page(pager.file, in_reach, (summary, page) => {
+    var slots = doomed.emptied()
+    leaf.each_cell(page, cell => Bucket.new(cell).add_slots(edit slots))
+    slots.retain_all(doomed)
+    count = slots.count()
+    if count > 0 { spread.changed += 1.0 }
+    if 0 < count < summary.entries { spread.written += 1.0 }
+  })
+
+  spread
 }
 
 // A rebuild doesn't split cells, which leaves its pages about this full.

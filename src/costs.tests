@@ -12,8 +12,8 @@ const allowance = 200
 
 fn mark(conditions: Str) -> Database { mark_in(sample_database(3000), conditions) }
 
-fn mark_in(take database: Database, conditions: Str) -> Database {
-  database.begin_delete(filter_of(database, conditions), allowance)
+fn mark_in(take database: Database, conditions: Str, pages: Size = allowance) -> Database {
+  database.begin_delete(filter_of(database, conditions), pages)
   while not database.hides_doomed() { fixtures.step(edit database) }
   database
 }
@@ -77,6 +77,36 @@ test "estimates are as close when the doomed keys come in clumps" (seed: u16) {
   actual = measure(edit database, conditions, run, method)
   trace((conditions, method, run, estimate, actual, census_of(database).overhead))
   expect estimate <= 2 * actual and actual <= 2 * estimate
+}
+
+fn numbers(first: Int, end: Int, step: Int = 1) -> Text {
+  List.filled_by((end - first) / step, at => "{first + step * at}").join(",")
+}
+
+test "with lists, each estimate is within a factor of two too" {
+  conditions = each(
+    "id@=7,2900",
+    "size@={numbers(0, 1000, 50)}",
+    "size@={numbers(0, 900)}",
+    "size@!={numbers(20, 1000)}",
+    "id@={numbers(0, 3000, 3)}",
+    "owner@^=user3,user5,none",
+    "size<900 owner@!^=user3",
+    "owner!^=user3",
+  )
+  (run, method) = (each(0..4), each(Method.all))
+  var database = mark(conditions)
+  estimate = census_of(database).costs(run, allowance).of(method)
+  actual = measure(edit database, conditions, run, method)
+  expect estimate <= 2 * actual and actual <= 2 * estimate
+}
+
+test "a list that empties leaves, or leaves them alone, is known to if the step has room to look" {
+  conditions = each("size@={numbers(0, 600)}", "size@!={numbers(200, 1000)}")
+  var database = mark_in(sample_database(3000), conditions, 1000)
+  estimate = census_of(database).costs(index_run(2), allowance).sweep
+  actual = measure(edit database, conditions, index_run(2), :sweep)
+  expect 10 * (estimate - actual).abs() <= actual
 }
 
 fn choice(conditions: Str, run: Size) -> Method {
