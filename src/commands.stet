@@ -71,6 +71,13 @@ pub fn delete(
     allows_empty or every it in chosen.conditions { not it.has_an_empty() }
   }
 
+  // It begins with the filter that a query would read, and takes no turn until it has that.
+  claim before Database.begin_delete(_, chosen) {
+    last read_filter returned wanted and chosen == wanted
+  }
+
+  claim before store.change(_) { read_filter returned _ }
+
   folder = store.folder_to_change(path)
   number = {
     layout = store.layout_of(folder)

@@ -6,7 +6,7 @@ import ./layout { Layout }
 import ./leaf { Leaf, cell_starts }
 import ./page_file { PageFile }
 import ./rows { Place }
-import ./scope { Scope }
+import ./scope { Scope, is_in_any }
 import ./segment { Head, index_run, read_ahead }
 
 // `leaves` are those of the index that may have such a value.
@@ -175,10 +175,21 @@ fn Lookup.search_for_items(self, bucket: Bucket, edit answer: Answer) {
     }
   }
 
+  proof bucket.bounds_its_keys(@page_size)
   if not @scope.may_overlap(bucket.low, bucket.high, @page_size) { return }
   ranges = @scope.ranges_between(bucket.low, bucket.high, @page_size, bucket.count())
     else return bucket.add_slots(edit answer.possible)
-  for range in ranges {
+  for done, range in ranges {
+    invariant every slot: Size {
+      every value: List<u8> {
+        if bucket.has(slot)
+            and bucket.agrees(slot, value, @page_size)
+            and is_in_any(ranges[..done], value) {
+          answer.has(slot)
+        }
+      }
+    }
+
     bucket.search(range, @page_size, edit answer.certain, edit answer.possible)
   }
 }

@@ -34,10 +34,26 @@ fn items_between(list: ValueList, low: [u8], high: [u8], page_size: Size) -> (Si
     }
   }
 
-  (
-    list.first_from(low),
-    list.items.partition_point(it => not high.less(bucket.key_of(it, page_size))),
-  )
+  first = list.first_from(low)
+  end = list.items.partition_point(it => not high.less(bucket.key_of(it, page_size)))
+  prove every at in end..list.items.size {
+    every value: List<u8> {
+      if stands_for(list.are_prefixes, list.items[at], value) {
+        high.less(key_for(value, page_size))
+      }
+    }
+  } by {
+    if stands_for(list.are_prefixes, list.items[at], value) {
+      value_list.stands_for_a_run(list.are_prefixes, list.items[at], value, value)
+      bucket.keys_keep_order(list.items[end], value, page_size)
+    }
+  }
+
+  prove every value: List<u8> { not value.less(key_for(value, page_size)) } by {
+    bucket.keys_keep_order(value, value, page_size)
+  }
+
+  (first, end)
 }
 
 // Whether the keys from `low` through `high` could belong to a value that it has.
@@ -62,7 +78,7 @@ pub fn Scope.ranges_between(
 ) -> List<Range>? {
   claim if result is some(ranges) {
     every value: List<u8> {
-      if any it in ranges { it.has(value) } {
+      if is_in_any(ranges, value) {
         @has(value)
       } else {
         not @has(value) or not is_between(key_for(value, page_size), low, high)
@@ -71,21 +87,60 @@ pub fn Scope.ranges_between(
   }
 
   var ranges: List<Range> = [@range]
-  for list in @lists {
-    (first, end) = items_between(list, low, high, page_size)
-    if ranges.size * (end - first) > most { return none }
-    var narrower = List<Range>()
-    for at in first..end {
-      own = Range.of_item(list.are_prefixes, list.items[at])
-      for range in ranges {
-        if range.overlap(own) is some(both) { narrower.push(both) }
+  for done, list in @lists {
+    invariant every value: List<u8> {
+      is_in_all = @range.has(value) and every it in @lists[..done] { it.contains(value) }
+      if is_in_any(ranges, value) {
+        is_in_all
+      } else {
+        not is_in_all or not is_between(key_for(value, page_size), low, high)
       }
     }
 
-    ranges = narrower
+    (first, end) = items_between(list, low, high, page_size)
+    if ranges.size * (end - first) > most { return none }
+    ranges = overlaps(ranges, list, first, end)
   }
 
   ranges
+}
+
+pub spec fn is_in_any(ranges: [Range], value: [u8]) -> Bool {
+  any it in ranges { it.has(value) }
+}
+
+// Returns the parts of the ranges that the list's items from `first` up to `end` stand for.
+fn overlaps(ranges: [Range], list: ValueList, first: Size, end: Size) -> List<Range> {
+  require end <= list.items.size
+  claim every value: List<u8> {
+    is_in_any(result, value)
+      == (is_in_any(ranges, value)
+        and any at in first..end { stands_for(list.are_prefixes, list.items[at], value) })
+  }
+
+  var parts = List<Range>()
+  for next in first..end {
+    invariant every value: List<u8> {
+      is_in_any(parts, value)
+        == (is_in_any(ranges, value)
+          and any at in first..next { stands_for(list.are_prefixes, list.items[at], value) })
+    }
+
+    add_overlaps(ranges, Range.of_item(list.are_prefixes, list.items[next]), edit parts)
+  }
+
+  parts
+}
+
+fn add_overlaps(ranges: [Range], other: Range, edit parts: List<Range>) {
+  claim every value: List<u8> {
+    is_in_any(parts, value)
+      == (is_in_any(old parts, value) or (is_in_any(ranges, value) and other.has(value)))
+  }
+
+  for range in ranges {
+    if range.overlap(other) is some(both) { parts.push(both) }
+  }
 }
 
 // Whether it has every key from `low` through `high`, without a gap.

@@ -1,4 +1,5 @@
 // A list of whole values or of prefixes, which is kept in order so that it can be searched.
+part proofs/value_list
 
 pub type ValueList {
   pub readonly are_prefixes: Bool,
@@ -45,9 +46,29 @@ pub fn ValueList.new(are_prefixes: Bool, take values: List<List<u8>>) -> ValueLi
   values.sort()
   values.dedup()
   distinct_count = values.size
+  spec sorted = values
+  prove every value: List<u8> {
+    is_listed(are_prefixes, sorted, value) == is_listed(are_prefixes, old values, value)
+  }
+
   var items = List<List<u8>>()
-  for value in take values {
+  for done, value in take values {
+    invariant are_apart(are_prefixes, items)
+    invariant every item in items {
+      every later in done..sorted.size { item.less(sorted[later]) }
+    }
+
+    invariant every found: List<u8> {
+      is_listed(are_prefixes, items, found) == is_listed(are_prefixes, sorted[..done], found)
+    }
+
     if items.last() is some(last) and covers(are_prefixes, last, value) { continue }
+    prove every item in items { not stands_for(are_prefixes, item, value) } by {
+      if stands_for(are_prefixes, item, value) {
+        stands_for_a_run(are_prefixes, item, items[items.size - 1], value)
+      }
+    }
+
     items.push(value)
   }
 

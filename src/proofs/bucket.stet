@@ -12,7 +12,7 @@ proof fn starts_keep_order(a: [u8], b: [u8], size: Int) {
   }
 }
 
-proof fn keys_keep_order(a: [u8], b: [u8], page_size: Size) {
+pub proof fn keys_keep_order(a: [u8], b: [u8], page_size: Size) {
   claim b.less(a) or not key_for(b, page_size).less(key_for(a, page_size))
   claim not b.less(key_for(b, page_size))
 
@@ -81,4 +81,14 @@ proof fn codes_keep_order(a: [u8], b: [u8], low: [u8], high: [u8], page_size: Si
     Int(window(b, depth) & scale.key_mask) - scale.least,
     scale.shift,
   )
+}
+
+pub proof fn Bucket.bounds_its_keys(self, page_size: Size) {
+  claim every slot: Size {
+    every value: List<u8> {
+      if @has(slot) and @agrees(slot, value, page_size) {
+        is_between(key_for(value, page_size), @low, @high)
+      }
+    }
+  }
 }
