@@ -110,7 +110,8 @@ pub spec fn Filter.chooses(self, place: Place) -> Bool {
   place.row is some(row) and @is_met_by(row)
 }
 
-pub fn Condition.holds_for(self, found: [u8]) -> Bool {
+// Unless it's inline, a scan of the table takes a tenth longer.
+pub inline fn Condition.holds_for(self, found: [u8]) -> Bool {
   claim result == @is_met_by(found)
 
   if @list is some(list) { return list.has(found) != @comparison.is_negative() }
