@@ -47,5 +47,19 @@ expect_close_estimates 'size<100'
 expect_close_estimates 'path^=/srv/12'
 expect_close_estimates 'inode<1000000'
 expect_close_estimates kind=kind4
+cp -R db for_lists
 expect_close_estimates 'modified<250000000'
+"$PROGRAM" check db
+
+# These lists are scattered over an index, spare most of its leaves, and empty some.
+rm -r db
+mv for_lists db
+seq 10 12 480 | sed 's/^/user/' > owners
+seq 1 29 | sed 's/^/kind/' > kinds
+seq 0 299999 > sizes
+printf '/srv/5\n/srv/77\n' > held
+expect_close_estimates owner@=owners
+expect_close_estimates kind@!=kinds
+expect_close_estimates size@=sizes
+expect_close_estimates 'modified<250000000' 'path@!^=held'
 "$PROGRAM" check db

@@ -73,3 +73,22 @@ wait $loader 2> /dev/null || [ $? = 137 ]
 exec 3>&-
 [ "$("$PROGRAM" count piped)" = 1 ]
 [ "$(ls -A piped | tr '\n' ' ')" = "catalog pages queue " ]
+
+# A list's name is taken as written, and may be a link, a descriptor or outside the working folder.
+"$PROGRAM" create listed path:text size:int --index path
+"$PROGRAM" load listed rows
+name=$(printf '=a\\n\377')
+cut -f 1 rows > "$name"
+ln -s "$name" link
+[ "$("$PROGRAM" count listed "path@=$name" path@=link path@=/dev/fd/4 4< link)" = 2 ]
+(mkdir below && cd below && [ "$("$PROGRAM" count ../listed path@^=../link)" = 2 ])
+
+# A delete that's waiting for a named pipe holds up no other, and can be fed by its own database.
+"$PROGRAM" delete listed path@=fifo &
+deleter=$!
+exec 3> fifo
+timeout 30 "$PROGRAM" delete listed size=10
+"$PROGRAM" find listed | cut -f 1 >&3
+exec 3>&-
+wait $deleter
+[ "$("$PROGRAM" count listed)" = 0 ]
