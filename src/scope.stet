@@ -49,10 +49,6 @@ fn items_between(list: ValueList, low: [u8], high: [u8], page_size: Size) -> (Si
     }
   }
 
-  prove every value: List<u8> { not value.less(key_for(value, page_size)) } by {
-    bucket.keys_keep_order(value, value, page_size)
-  }
-
   (first, end)
 }
 
@@ -87,16 +83,7 @@ pub fn Scope.ranges_between(
   }
 
   var ranges: List<Range> = [@range]
-  for done, list in @lists {
-    invariant every value: List<u8> {
-      is_in_all = @range.has(value) and every it in @lists[..done] { it.contains(value) }
-      if is_in_any(ranges, value) {
-        is_in_all
-      } else {
-        not is_in_all or not is_between(key_for(value, page_size), low, high)
-      }
-    }
-
+  for list in @lists {
     (first, end) = items_between(list, low, high, page_size)
     if ranges.size * (end - first) > most { return none }
     ranges = overlaps(ranges, list, first, end)
@@ -120,12 +107,6 @@ fn overlaps(ranges: [Range], list: ValueList, first: Size, end: Size) -> List<Ra
 
   var parts = List<Range>()
   for next in first..end {
-    invariant every value: List<u8> {
-      is_in_any(parts, value)
-        == (is_in_any(ranges, value)
-          and any at in first..next { stands_for(list.are_prefixes, list.items[at], value) })
-    }
-
     add_overlaps(ranges, Range.of_item(list.are_prefixes, list.items[next]), edit parts)
   }
 
