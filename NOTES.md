@@ -11,8 +11,8 @@ None.
 4. A row's slot is never reused while any index still points to it.
 5. A step never uses more pages than its allowance, and each step gets some work done.
 6. A query gives the same rows whichever index answers it, at every point of a cleanup.
-7. A value that `find` prints means that same value in a list, and in a condition, within the two
-   limits that README.md gives.
+7. A value that `find` prints means that same value in a condition, within the two limits that
+   README.md gives.
 8. A canceled delete takes no row, then or during any later delete.
 9. A load adds all of its rows or none, even if it's killed.
 10. A load that's waiting for input, or a delete for its lists, holds up no other command.
@@ -31,12 +31,13 @@ None.
   same goes for a list that has a blank line, or no lines.
 - Every condition is checked before any list is read. Lists are then read one after another, in the
   order that they're written, and a bad line is refused as soon as it arrives.
-- A list's lines end as a load's do, and it may begin with a byte-order mark. A blank line in a list of
-  numbers is a bad number. A value may be longer than any row.
+- A list's lines end as a load's do, and a byte-order mark at its start is dropped. A blank line in a
+  list of numbers is a bad number. A value may be longer than any row.
 - `status` counts a prefix that's inside another as a distinct value, and `7` and `007` as one.
 - A delete finds out whether another is under way only once its lists have ended. A query begins
   before it reads its lists.
-- If a delete's saved lists are damaged, `check` and `resume` exit with 3. `cancel` still works.
+- If a delete's saved lists are damaged, `check` exits with 3, and so does a step that marks or cleans.
+  `cancel` still works until the rows have disappeared.
 - A delete's lists take pages until it's finished or canceled. Only a command that takes its steps, or
   `check`, reads them.
 - `find` promises no order.

@@ -20,19 +20,41 @@ Build it with `stet build`, which writes tmp/main, and put that on your PATH as 
     purge check files
 
 Rows are lines of tab-separated values, in which `\\`, `\t`, `\n` and `\r` are escapes. A condition
-is a column, one of `=` `!=` `<` `<=` `>` `>=` `^=` (starts with), and a value with the same escapes,
-so a name can be copied from `find`. A row has to meet all of them. The exit code is 1 for a request
-that's refused, 2 for a wrong command line, and 3 if a file can't be used or is damaged.
+is a column, one of `=` `!=` `<` `<=` `>` `>=` `^=` (starts with) `!^=` (doesn't), and a value with
+the same escapes, so a name can be copied from `find`. A row has to meet all of them. The exit code is
+1 for a request that's refused, 2 for a wrong command line, and 3 if a file can't be used or is damaged.
+
+A condition can also name a list, which is a file with a value on each line, written as in a row. Its
+name is taken as written, and one list may be `-` for standard input. Prefixes are only for text.
+
+| Condition | The row's value |
+|-|-|
+| `COLUMN@=FILE` | equals one in the list |
+| `COLUMN@!=FILE` | equals none |
+| `COLUMN@^=FILE` | starts with at least one |
+| `COLUMN@!^=FILE` | starts with none |
+
+    printf 'user3\nuser17\n' > gone
+    echo /srv/7/ | purge delete files owner@=gone 'path@!^=-'   # spare one folder
+
+A delete begins once its lists have ended, and keeps them in the database, so it no longer needs
+their files.
 
 Some slips are caught before they cost any rows:
 - `purge cancel files` ends a delete, as long as it's still marking and its rows haven't disappeared.
 - `delete` refuses an empty value, as from an unset shell variable, unless it's given `--allow-empty`.
-- `load` adds nothing if its last line has no line feed, since that line may have been cut off.
+  The same goes for a list that has a blank line, or no lines.
+- A load or a list is refused if its last line has no line feed, since that may have been cut off.
 
 **Careful:**
 - Everything after the comparison is the value. `path==/a` looks for `=/a`, and `path=>/a` for `>/a`.
-- Deleted values aren't erased. They can still be read in the file, and in copies of it.
-- A pipe whose writer dies just after a line feed looks complete, so the lines so far are loaded.
+- A value that begins with `=` or `>` can merge with the comparison. `path<=a` is never `<` and `=a`,
+  nor `path>=a` `>` and `=a`, and `!==` and `<>` are refused.
+- A value with a zero byte can't be written in a condition. A list has neither of these limits.
+- Deleted values aren't erased, nor are lists. They can still be read in the file, and in copies of it.
+- A pipe whose writer dies just after a line feed looks complete, so the lines so far are loaded, or
+  taken as the whole list. With `@!=` or `@!^=`, a delete then spares too little. Save such a list to
+  a file first, or pause with `--steps 0` and see how many values `status` shows.
 
 To copy a database that's in use, hold off its changes with `flock files cp -r files backup`. A copy
 whose two files are from different moments is reported as damaged wherever they disagree.
@@ -49,6 +71,9 @@ million rows, and grows in step with the table.
 
 A load from a pipe keeps its lines in a file with no name, in the database's folder, until the pipe
 ends. So it holds up no other command while it waits, but needs disk space for its whole input.
+
+A delete's lists are in pages of their own, which are freed when it ends. A command that takes its
+steps reads them once, outside the allowance. If they're damaged it stops, as at any damaged page.
 
 A database from before segments still opens. Queries read its whole table until the first `load`,
 `delete`, `resume` or `cancel` converts it, which takes a second for five million rows and can't be
@@ -84,7 +109,8 @@ delete took 24 steps, 0.07 seconds and 10 MB of memory.
 
 Individual removals win when only a few rows are doomed, or when their keys are in a few clumps, as
 the ages of one folder's files are. To tell clumps from scattered keys, marking reads up to three of
-a segment's pages that have doomed rows, wherever that could change an estimate by much.
+a segment's pages that have doomed rows, wherever that could change an estimate by much. With a list or
+`!^=`, it may instead read the leaves that the conditions reach in their columns' indexes.
 
 To read the code, start with src/segment.stet, src/deletion.stet, src/search.stet, src/cleanup.stet
 and src/store.stet.
@@ -104,6 +130,10 @@ These are its results on four cores and a fast disk, beside those of the earlier
 
 A load takes about 4.5 MB for each core, plus its longest line. From a pipe that's never idle, it
 takes four to six times as long as from a file.
+
+With a list of a million paths, a count of those rows takes 1 s and 100 MB, and a delete at
+`--pages 64` takes 2 to 3 s and 170 MB. If the rows were loaded in no order, it's 2 s and 6 to 8 s.
+`@=` and `@^=` use their column's index. Their opposites and `!^=` don't, just as `!=` doesn't.
 
 ## What's proved, and what isn't
 
@@ -138,8 +168,10 @@ The proofs all stop at the same places:
 - *Proved:* A condition is read as a column, a comparison and the value that was written. It
   compares text byte by byte, and numbers as numbers. Which symbol is taken where two fit, such as
   `<` and `<=`, is tested.
-- *Proved:* No delete begins with an empty value unless that's allowed. That only `--allow-empty`
-  allows it is tested.
+- *Proved:* Given a list's values, each of the four conditions on a list means what "Running it" says,
+  whatever their order, repeats or overlaps. That those values are the file's lines is only tested.
+- *Proved:* No delete begins with an empty value, or with a list that has one or has no values, unless
+  that's allowed. That only `--allow-empty` allows it is tested.
 - *Proved:* A delete marks only the segments that were there when it began, and until it's over
   a load changes none of those.
 - *Proved:* When a sweep or a rebuild copies a leaf, it picks every slot that isn't doomed. It
@@ -156,8 +188,8 @@ The proofs all stop at the same places:
   with its planned method. Nothing is proved about the estimates themselves.
 - *Tested:* Every method's estimate is within a factor of two of its real cost, on a few thousand
   rows that are scattered or in generated folders. On five million rows in folders, the chosen
-  methods' estimates are within a quarter, for eight deletes. Other data can be further off, such as
-  thousands of paths that share their first kilobyte.
+  methods' estimates are within a quarter, for twelve deletes, four of them with lists. Other data
+  can be further off, such as thousands of paths that share their first kilobyte.
 
 **4. A slot isn't reused while an index points to it**
 - *Proved:* Slots are released only after the table and every index have been cleaned, in every
@@ -182,9 +214,9 @@ The proofs all stop at the same places:
   segment, a cleanup or a phase.
 - *Proved:* A step is refused for its allowance only if that's under 64 pages, or if some segment's
   bookkeeping would leave it under 31.
-- *Tested:* A step's count is what the disk really reads and writes. What's saved is further on
-  after every step, with each method and the least allowance, even where many leaves have the same
-  key.
+- *Tested:* A step's count is what the disk really reads and writes, apart from lists. What's saved is
+  further on after every step, with each method and the least allowance, even where many leaves have
+  the same key.
 
 **6. A query gives the same rows whichever index answers it**
 - *Proved:* In each segment that it searches, a count counts just the visible rows that match, and a
@@ -206,11 +238,22 @@ The proofs all stop at the same places:
   simulated kill, power cut or disk failure, the delete is canceled or as it was. A command that was
   running it stops and says so, whatever has begun since.
 
-**9 and 10. A load adds all of its rows or none, and holds up no other command while it waits**
-- *Tested:* It's all or none from a file or a pipe, after simulated kills, power cuts and disk
+**9 and 10. A load adds all of its rows or none, and waiting for input holds up no other command**
+- *Tested:* A load is all or none from a file or a pipe, after simulated kills, power cuts and disk
   failures, and the next load from a pipe leaves no extra file. An input that's cut partway through a
   line adds nothing. Beside a waiting load, other commands act as if it hadn't begun. Its memory was
   measured by hand, at 22 MB for 60 million rows from a pipe.
+- *Proved:* A delete takes no turn until it has read its lists.
+- *Tested:* Other commands go on beside a delete that's waiting for a list.
+
+**11 and 12. A delete takes the rows that `find` would have, and a cut or damaged list costs none**
+- *Proved:* A delete begins with the conditions and lists that it read. It saves those conditions,
+  never changes them, keeps its lists' pages until it's over, and marks and cleans by those
+  conditions. That the lists' values are saved and read back unchanged is only tested.
+- *Tested:* A delete takes the right rows after its files are changed or removed, in a copy of the
+  database, after simulated kills, power cuts and disk failures, and after real kills with a million
+  paths. A list that's cut anywhere is read or refused just as a load would be. A delete whose saved
+  list is damaged before it's marked stops with no row lost, and can be canceled.
 
 Each page, and the catalog, is also checked against its checksum as it's read. Whatever points to a
 page keeps that checksum too, unless an earlier version wrote the page.
