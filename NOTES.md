@@ -19,6 +19,7 @@ None.
 11. A delete takes exactly the rows that `find` would have printed for the same conditions when it
     began, whatever happens to the lists' files, and however often it's killed.
 12. A list that's cut partway through a line, or damaged in the database, never costs a row.
+13. A row that's loaded into a reused slot is found at once, by any of its columns.
 
 ## Other rules
 - Columns and indexes are fixed when a database is created, and each index is on one column.
@@ -46,7 +47,7 @@ None.
 - A load's rows arrive together, after its input ends. It has no allowance, so from then on steps wait
   until it's over. Its memory doesn't grow with its input, and killed loads don't pile up disk space.
 - A bad line in a pipe is refused as soon as it arrives, without waiting for the input to end.
-- A delete never takes rows that arrive after it began, even if they match.
+- A delete never takes rows that arrive after it began, even if they match and are in reused slots.
 - A delete needs at least one condition, and one runs at a time.
 - Until marking is complete, the doomed rows are still visible, even if the delete is paused, and
   `cancel` can end it. A `delete` or `resume` that was running it then exits with 1 and says so,
@@ -62,8 +63,12 @@ None.
   surviving entries, and not from the table.
 - If estimates tie, a sweep comes first, and then individual removals. A sweep that sorts any keys has
   one page added to its estimate, though it sorts them in memory.
-- While a delete is under way, new rows take new slots, and no free one is reused. At other times,
-  a load reuses a segment's free slots only if the segment is less than a quarter full.
+- A load reuses a segment's free slots only if the segment is less than a quarter full, whether or not
+  a delete is under way. Doomed rows count toward that quarter, and a segment that has some is left
+  alone if it has no free slot.
+- A delete's own slots become free only when it finishes, even in a segment that a load has refilled.
+- A load takes no step of a delete, and changes none of its estimates. If it refills the segment that's
+  partly marked, marking begins that segment again, but only the first time.
 - A query sees the database as it was when the query began. Pages that are replaced meanwhile are
   reused only once a change begins with no query running, so until then the file grows.
 - A command keeps to the folder that it began with, even if that's moved or a link to it is changed.
