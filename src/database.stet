@@ -43,25 +43,22 @@ pub fn Database.load(edit self, take source: Input) -> Size {
     it.doomed_count == 0 or @inventory.segments[number] == it
   }
 
-  // Rows that are loaded during a delete land past its limit, so they aren't its to take.
-  claim identical(@deletion, old @deletion)
-  claim if @deletion is some(running) and running.schedule.phase is not :finished | :canceled {
-    every number, it in old @inventory.segments {
-      number >= running.end_segment or @inventory.segments[number] == it
-    }
+  // A delete stays at the same stage, and the rows that are loaded aren't its to take.
+  claim (@deletion is none) == (old @deletion is none)
+  claim if @deletion is some(now) and old @deletion is some(was) {
+    now.is_same_delete(was)
+      and now.spares_new_rows(was, old @inventory.segments, @inventory.segments)
   }
 
-  // A delete tells the rows that were loaded after it began by their segments, so those have to be
-  // new.
-  first_refillable = if @deletion is some(it) and not it.is_over() { it.end_segment } else { 0 }
+  before = @inventory.segments
   count = loading.load(
     source,
     @inventory.layout,
     edit @inventory.segments,
-    first_refillable,
     @pager.file,
     edit @pager.space,
   )
+  if edit @deletion is some(deletion) { deletion.follow_load(before, @inventory.segments) }
   @inventory.row_count += count
   count
 }

@@ -17,7 +17,7 @@ import ./slots
 import ./space { Space }
 import ./visit { Position, cost_to_begin, cost_to_end, has_whole_step, pages_for_leaves }
 
-part marking
+part marking, deletion_refills
 
 pub type BulkDelete {
   pub readonly filter: SavedFilter,
@@ -25,6 +25,9 @@ pub type BulkDelete {
 
   // Segments from here on were loaded after the delete began, and their rows aren't its to take.
   pub readonly end_segment: Size,
+
+  // Nor are the rows from these slots on, in each segment that was refilled before it was marked.
+  end_slots: Map<Size, Size> = Map(),
   marked: Position = Position {},
   pub readonly expected_rows: Size,
   pub readonly examined_rows: Size = 0,

@@ -238,7 +238,7 @@ test "a slot is free only when no index points to it, and is then reused" {
 }
 
 test "a row that's loaded during a delete is spared, even if there are free slots" {
-  count = each(300, 100)  // With the second, a load would otherwise refill the segment.
+  count = each(300, 100)  // With the second, the load refills the segment.
   var database = sample_database(count)
   begin(edit database, "id>={count - 10}", 64)
   finish(edit database)
@@ -246,6 +246,60 @@ test "a row that's loaded during a delete is spared, even if there are free slot
   load(edit database, [file(1000)])
   finish(edit database)
   expect ids_where(database, "id>={count - 15}") == [1000]
+}
+
+// Returns a database of three sparse segments, whose rows have gaps between them, and those rows.
+fn sparse_database() -> (Database, List<File>) {
+  var database = sample_database(3000)
+  begin(edit database, "size>=200", 1000)
+  while database.is_deleting() {
+    // A sweep leaves the table with many leaves, so that marking can stop partway through them.
+    current(edit database).force_plan(() => :sweep)
+    fixtures.step(edit database)
+  }
+
+  (database, List.filled_by(3000, file).filter(it => it.size < 200))
+}
+
+test "marking misses no row and takes no new one, when a load moves the rows that it's among" {
+  var (database, files) = sparse_database()
+  free_slots = database.free_slots()
+
+  // This reads every row, and its first step stops before it comes to any that match.
+  spared = List.filled_by(2030, id => "{id}").join(",")
+  begin(edit database, "id@!={spared}", least_allowance(database.inventory))
+  take_step(edit database)
+  expect current(database).marked.segment == 1 and current(database).marked.next > 256
+  expect database.inventory.segments[1].doomed_count == 0
+
+  // The first load leaves the first segment too full for the others.
+  added = List.filled_by(102, at => file(3000 + at))
+  for part in [added[..100], added[100..101], added[101..]] { load(edit database, part) }
+  expect database.free_slots() == free_slots - added.size
+  finish(edit database)
+  audit.check(database)
+  expect current(database).examined_rows == files.size
+  expect ids_where(database, "") == (files.filter(it => it.id < 2030) + added).map(it => it.id)
+}
+
+test "a later delete can take the rows that an earlier one had to spare" {
+  var database = sample_database(20)
+  begin(edit database, "id>=10", 64)
+  load(edit database, [file(20), file(21)])
+  if each(true, false) { database.cancel_delete() } else { finish(edit database) }
+  begin(edit database, "id=20", 64)
+  finish(edit database)
+  expect ids_where(database, "id>=20") == [21]
+}
+
+test "an empty segment that's refilled during marking loses no row" {
+  var database = sample_database(20)
+  begin(edit database, "id>=0", 64)
+  finish(edit database)
+  begin(edit database, "id>=0", 64)
+  load(edit database, [file(20)])
+  finish(edit database)
+  expect database.free_slots() == 19 and ids_where(database, "") == [20]
 }
 
 test "the work that's reported as left only goes down, and ends at zero" {

@@ -12,18 +12,19 @@ import ./segment { Builder, Segment, each_cell, table_run }
 import ./space { SharedSpace, Space }
 
 // A load uses a segment's free slots by making it again, with its rows and some new ones. That's
-// only worth the work if it's less than a quarter full.
+// only worth the work if it's less than a quarter full. Its own rows keep their order and take the
+// first slots, which is how a delete tells them from the new ones.
 fn is_sparse(segment: Segment, layout: Layout) -> Bool {
   4 * segment.row_count < layout.segment_slots()
     and 4 * segment.row_count * segment.line_size < layout.segment_text_size()
 }
 
 // Returns the numbers of the segments to refill. The first job takes the first, and so on.
-fn to_refill(segments: [Segment], first_refillable: Size, layout: Layout) -> List<Size> {
-  claim every number in result { may_refill(segments, first_refillable, number) }
+fn to_refill(segments: [Segment], layout: Layout) -> List<Size> {
+  claim every number in result { may_refill(segments, number) }
 
   var numbers = List<Size>()
-  for number in first_refillable..segments.size {
+  for number in 0..segments.size {
     if segments[number].doomed_count == 0 and is_sparse(segments[number], layout) {
       numbers.push(number)
     }
@@ -32,8 +33,8 @@ fn to_refill(segments: [Segment], first_refillable: Size, layout: Layout) -> Lis
   numbers
 }
 
-spec fn may_refill(segments: [Segment], first_refillable: Size, number: Int) -> Bool {
-  first_refillable <= number < segments.size and segments[number].doomed_count == 0
+spec fn may_refill(segments: [Segment], number: Int) -> Bool {
+  0 <= number < segments.size and segments[number].doomed_count == 0
 }
 
 // A segment whose rows a job may give new slots.
@@ -98,17 +99,16 @@ pub fn load(
   take source: Input,
   layout: Layout,
   edit segments: List<Segment>,
-  first_refillable: Size,
   file: PageFile,
   edit space: Space,
 ) -> Size {
-  // It leaves alone each segment before `first_refillable`, and each that has unreleased slots.
+  // It leaves alone each segment that has unreleased slots.
   claim segments.size >= old segments.size
   claim every number, it in old segments {
-    segments[number] == it or may_refill(old segments, first_refillable, number)
+    segments[number] == it or may_refill(old segments, number)
   }
 
-  sparse = to_refill(segments, first_refillable, layout)
+  sparse = to_refill(segments, layout)
   refills = sparse.reversed().map(number => Refill { segment: segments[number] })
   Input { file: input_file, shares, may_have_byte_order_mark } = take source
   jobs = Jobs { shares, refills, may_have_mark: may_have_byte_order_mark }

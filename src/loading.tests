@@ -18,7 +18,7 @@ fn Table.load(edit self, text: [u8], is_stream: Bool, share_size: Size = 5000) -
     input.of_file(io.open("lines"), share_size)
   }
 
-  load(source, small_layout, edit @segments, 0, @file, edit @space)
+  load(source, small_layout, edit @segments, @file, edit @space)
 }
 
 // It also checks that no page has been lost.
@@ -131,8 +131,9 @@ test "each job refills its own sparse segment, and none that has unreleased slot
   var loaded = Table.new(), all_text = ""
   for number in 0..5 {
     line = "old\t{number}\tb\n"
-    source = input.of_text(line.bytes)
-    _ = load(source, small_layout, edit loaded.segments, number, loaded.file, edit loaded.space)
+    var made = List<Segment>()
+    _ = load(input.of_text(line.bytes), small_layout, edit made, loaded.file, edit loaded.space)
+    loaded.segments.append(made)
     all_text += line
   }
 

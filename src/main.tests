@@ -812,3 +812,32 @@ test "whatever fails as a delete saves its lists, it has all of them or hasn't b
     expect output("check db") == "ok\n"
   })
 }
+
+fn expect_free_slots(count: Int) {
+  expect output("status db").contains("free slots: {count.with_commas()}\n")
+}
+
+test "a load reuses free slots while a delete's cleanup is paused" with scenarios {
+  scenarios.run(main, autostart: false, () => {
+    _ = output("create db kind:text --index kind --page-size 4096")
+    expect output("load db", "doc\n" + "o\n".repeat(4095)) == "loaded 4,096 rows\n"
+    expect output("load db", "tmp\npdf\ntmp\n") == "loaded 3 rows\n"
+    expect output("delete db kind=o").ends_with("deleted 4,095 rows in 4 steps and 14 pages\n")
+    expect output("delete db kind=tmp --steps 1")
+      == "step 1 (4 pages): 2 rows gone, with 2 cleanups to plan\npaused: run resume to go on\n"
+    expect_free_slots(4095)
+    expect output("load db", "jpg\nzip\n") == "loaded 2 rows\n"
+    expect_free_slots(4093)
+    expect output("resume db") == """
+      pages       individual  sweep  rebuild  method  spent  left
+      table                5      5        5  sweep       0     5
+      index kind           6      5        5  sweep       0     5
+      step 2 (0 pages): cleaning index kind (sweep), about 10 pages to go
+      step 3 (10 pages): releasing slots, about 1 page to go
+      step 4 (0 pages): finished: deleted 2 rows in 4 steps and 14 pages
+
+      """
+    expect_free_slots(4095)
+    expect output("count db 'kind>a'") == "4\n"
+  })
+}

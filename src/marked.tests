@@ -38,7 +38,6 @@ pub fn Marked.new(pattern: Pattern) -> Marked {
     input.of_text(text.bytes),
     small_layout,
     edit segments,
-    0,
     pager.file,
     edit pager.space,
   )

@@ -33,7 +33,7 @@ fn BulkDelete.mark(edit self, filter: Filter, edit inventory: Inventory, edit pa
 
     number = @marked.segment
     if not @mark_segment(filter, edit inventory, edit pager) { return }
-    @examined_rows += inventory.segments[number].row_count
+    @examined_rows += @end_slots.get(number) else inventory.segments[number].row_count
     @marked = Position { segment: number + 1 }
   }
 
@@ -79,10 +79,19 @@ fn BulkDelete.mark_segment(
       }
   }
 
-  // Every row that meets them is doomed, in the slots that it has got past.
+  // No row that a load has added to the segment is doomed.
+  spec end_slot = (old @end_slots).get(number) else (old inventory).segments[number].slot_count
+  claim before Segment.write_doomed(_, saved) {
+    last Segment.read_doomed returned was and every slot: Size {
+      slot < end_slot or saved.contains(slot) == was.contains(slot)
+    }
+  }
+
+  // Every other row that meets the conditions is doomed, in the slots that it has got past.
   claim if succeeds and (old inventory).segments[number].row_count > 0 {
     every place: Place {
       is_passed = old @marked.next <= place.slot < (old inventory).segments[number].slot_count
+        and place.slot < end_slot
         and (result or place.slot < @marked.next)
       not is_passed
         or not filter.chooses(place)
@@ -109,7 +118,10 @@ fn BulkDelete.mark_segment(
   if not pager.has_room(cost_to_begin(segment) + search.spare_pages) { return false }
   head = segment.read_head(pager.file, edit pager.meter)
   saved = segment.read_doomed(pager.file, edit pager.meter)
-  unmarked = Bitmap.starting_at(@marked.next, segment.slot_count)
+  var unmarked = Bitmap.starting_at(@marked.next, segment.slot_count)
+  if @end_slots.get(@marked.segment) is some(first_new) {
+    unmarked.remove_all(Bitmap.starting_at(first_new, segment.slot_count))
+  }
 
   // The page that this leaves is for the set of doomed rows.
   Matches { slots: matched, next } =

@@ -12,7 +12,7 @@ fn open() -> PageFile { PageFile { file: io.open_to_write("pages"), page_size: 2
 
 fn segments_of(text: [u8], layout: Layout) -> List<Segment> {
   var segments = List<Segment>(), space = Space.new()
-  _ = loading.load(input.of_text(text), layout, edit segments, 0, open(), edit space)
+  _ = loading.load(input.of_text(text), layout, edit segments, open(), edit space)
   segments
 }
 
@@ -62,7 +62,9 @@ test "a find prints more segments than a round has, in order" {
   file = open()
   for number in 0..=segments_per_round {
     line = concat(["a\t{number}\tb\n"])
-    _ = loading.load(input.of_text(line), small_layout, edit segments, number, file, edit space)
+    var made = List<Segment>()
+    _ = loading.load(input.of_text(line), small_layout, edit made, file, edit space)
+    segments.append(made)
     text.extend(line)
   }
 
