@@ -37,7 +37,7 @@ pub spec fn has_slot(block: [u8], slot: Int) -> Bool {
 }
 
 // How many of a block's rows come before the one with this bit.
-inline fn rank(all: u64, bit: Int) -> Int { (all & wide.low_bits(bit)).count_ones() }
+pub inline fn rank(all: u64, bit: Int) -> Int { (all & wide.low_bits(bit)).count_ones() }
 
 // The next four types say where things are in a block.
 data Span { start: Int, size: Int }

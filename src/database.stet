@@ -38,10 +38,7 @@ pub fn Database.free_slots(self) -> Int {
 // Returns how many rows it added.
 pub fn Database.load(edit self, take source: Input) -> Size {
   // No slot is reused before it's released.
-  claim @inventory.segments.size >= old @inventory.segments.size
-  claim every number, it in old @inventory.segments {
-    it.doomed_count == 0 or @inventory.segments[number] == it
-  }
+  claim loading.keeps_doomed(old @inventory.segments, @inventory.segments)
 
   // A delete stays at the same stage, and the rows that are loaded aren't its to take.
   claim (@deletion is none) == (old @deletion is none)
@@ -50,11 +47,12 @@ pub fn Database.load(edit self, take source: Input) -> Size {
       and now.spares_new_rows(was, old @inventory.segments, @inventory.segments)
   }
 
-  before = @inventory.segments
+  (before, hides_doomed) = (@inventory.segments, @hides_doomed())
   count = loading.load(
     source,
     @inventory.layout,
     edit @inventory.segments,
+    hides_doomed,
     @pager.file,
     edit @pager.space,
   )

@@ -282,6 +282,32 @@ test "marking misses no row and takes no new one, when a load moves the rows tha
   expect ids_where(database, "") == (files.filter(it => it.id < 2030) + added).map(it => it.id)
 }
 
+test "rows that are marked stay visible and doomed, when a load moves them" {
+  var (database, files) = sparse_database()
+  (choice, free_slots) = (each(Choice.one_owner, :spared, :everything), database.free_slots())
+  mark_slowly(edit database, choice, 1)
+  expect not database.hides_doomed() and database.inventory.segments[0].doomed_count > 0
+
+  // These go to a segment that's marked, to the next twice, and to the last.
+  added = List.filled_by(301, at => file(3000 + at))
+  for part in [added[..100], added[100..101], added[101..201], added[201..]] {
+    load(edit database, part)
+    audit.check(database)
+  }
+
+  expect database.free_slots() == free_slots - added.size
+  expect ids_where(database, "") == (files + added).map(it => it.id)
+  if each(true, false) {
+    database.cancel_delete()
+  } else {
+    finish(edit database)
+    files.retain(it => not is_chosen(choice, it))
+  }
+
+  audit.check(database)
+  expect ids_where(database, "") == (files + added).map(it => it.id)
+}
+
 test "a later delete can take the rows that an earlier one had to spare" {
   var database = sample_database(20)
   begin(edit database, "id>=10", 64)

@@ -2,6 +2,7 @@
 import cores
 import io
 import ./batch { BadInput, Batch }
+import ./bitmap { Bitmap }
 import ./block { Lines, Reader }
 import ./input { Input, Share, Shares }
 import ./layout { Layout }
@@ -10,6 +11,7 @@ import ./meter { Meter }
 import ./page_file { PageFile }
 import ./segment { Builder, Segment, each_cell, table_run }
 import ./space { SharedSpace, Space }
+import ./wide
 
 // A load uses a segment's free slots by making it again, with its rows and some new ones. That's
 // only worth the work if it's less than a quarter full. Its own rows keep their order and take the
@@ -19,33 +21,36 @@ fn is_sparse(segment: Segment, layout: Layout) -> Bool {
     and 4 * segment.row_count * segment.line_size < layout.segment_text_size()
 }
 
-// Returns the numbers of the segments to refill. The first job takes the first, and so on.
-fn to_refill(segments: [Segment], layout: Layout) -> List<Size> {
-  claim every number in result { may_refill(segments, number) }
+// Refilling a segment that has doomed rows upsets their delete's estimates, so there has to be a
+// free slot to gain by it.
+fn should_refill(segment: Segment, hides_doomed: Bool, layout: Layout) -> Bool {
+  is_sparse(segment, layout)
+    and (segment.doomed_count == 0 or (not hides_doomed and segment.free_slots() > 0))
+}
 
+// Returns the numbers of the segments to refill. The first job takes the first, and so on.
+fn to_refill(segments: [Segment], hides_doomed: Bool, layout: Layout) -> List<Size> {
   var numbers = List<Size>()
-  for number in 0..segments.size {
-    if segments[number].doomed_count == 0 and is_sparse(segments[number], layout) {
-      numbers.push(number)
-    }
+  for number, segment in segments {
+    if should_refill(segment, hides_doomed, layout) { numbers.push(number) }
   }
 
   numbers
 }
 
-spec fn may_refill(segments: [Segment], number: Int) -> Bool {
-  0 <= number < segments.size and segments[number].doomed_count == 0
+// What takes the place of a sparse segment, given the first one that its job made.
+fn refilled(sparse: Segment, made: Segment) -> Segment {
+  Segment {
+    ..made,
+    slot_count: max(made.slot_count, sparse.slot_count),
+    doomed_count: sparse.doomed_count,
+  }
 }
 
-// A segment whose rows a job may give new slots.
-type Refill { segment: Segment }
-  // An index may still point to a slot that hasn't been released.
-  claim @segment.doomed_count == 0
-
-data Job { share: Share, may_have_mark: Bool, refill: Refill? }
+data Job { share: Share, may_have_mark: Bool, refill: Segment? }
 
 // The next job's refill is the last.
-type Jobs { shares: Shares, refills: List<Refill>, may_have_mark: Bool }
+type Jobs { shares: Shares, refills: List<Segment>, may_have_mark: Bool }
 
 fn Jobs.next(edit self) -> Job? {
   share = try @shares.next()
@@ -69,16 +74,12 @@ fn Loaded.add(edit self, take made: Made) {
 }
 
 // A job's first segment replaces the one that it refilled, and the rest go at the end.
-fn place(by_job: [List<Segment>], refilled: [Size], edit segments: List<Segment>) {
-  claim keeps_all_but(refilled, old segments, segments)
+fn place(by_job: [List<Segment>], sparse: [Size], edit segments: List<Segment>) {
+  claim keeps_doomed(old segments, segments)
 
   for job, made in by_job {
-    if refilled.get(job) is some(number) and made.first() is some(first) {
-      segments[number] = Segment {
-        ..first,
-        slot_count: max(first.slot_count, segments[number].slot_count),
-      }
-
+    if sparse.get(job) is some(number) and made.first() is some(first) {
+      segments[number] = refilled(segments[number], first)
       segments.extend(made[1..])
     } else {
       segments.extend(made)
@@ -86,9 +87,10 @@ fn place(by_job: [List<Segment>], refilled: [Size], edit segments: List<Segment>
   }
 }
 
-spec fn keeps_all_but(refilled: [Size], before: [Segment], now: [Segment]) -> Bool {
+// Whether each segment has as many doomed rows as it had.
+pub spec fn keeps_doomed(before: [Segment], now: [Segment]) -> Bool {
   now.size >= before.size
-    and every number, it in before { refilled.has(number) or now[number] == it }
+    and every number, it in before { now[number].doomed_count == it.doomed_count }
 }
 
 // What all the cores read.
@@ -99,17 +101,14 @@ pub fn load(
   take source: Input,
   layout: Layout,
   edit segments: List<Segment>,
+  hides_doomed: Bool,
   file: PageFile,
   edit space: Space,
 ) -> Size {
-  // It leaves alone each segment that has unreleased slots.
-  claim segments.size >= old segments.size
-  claim every number, it in old segments {
-    segments[number] == it or may_refill(old segments, number)
-  }
+  claim keeps_doomed(old segments, segments)
 
-  sparse = to_refill(segments, layout)
-  refills = sparse.reversed().map(number => Refill { segment: segments[number] })
+  sparse = to_refill(segments, hides_doomed, layout)
+  refills = sparse.reversed().map(number => segments[number])
   Input { file: input_file, shares, may_have_byte_order_mark } = take source
   jobs = Jobs { shares, refills, may_have_mark: may_have_byte_order_mark }
   with SharedSpace = copy space {
@@ -187,7 +186,7 @@ fn Worker.new(layout: Layout) -> Worker {
 
 // After a bad line, the worker mustn't be used again.
 fn Worker.run(edit self, job: Job, work: Load) -> Made {
-  if job.refill is some(refill) { @add_segment(refill.segment, work) }
+  marked: List<Size> = if job.refill is some(sparse) { @add_segment(sparse, work) } else { [] }
   old_rows = @batch.size
   @add_share(job, work) catch BadInput(bad) {
     line_number = @segments.sum(it => it.row_count) + bad.line_number - old_rows
@@ -195,6 +194,7 @@ fn Worker.run(edit self, job: Job, work: Load) -> Made {
   }
 
   if @batch.size > 0 { @build(work) }
+  if job.refill is some(sparse) and not @segments.is_empty() { @mark_again(marked, sparse, work) }
   line_count = @segments.sum(it => it.row_count) - old_rows
   Made { segments: @segments.take(), line_count }
 }
@@ -228,18 +228,33 @@ fn Worker.build(edit self, work: Load) {
   @text_size = 0
 }
 
-// Adds a sparse segment's rows, and releases its pages.
-fn Worker.add_segment(edit self, segment: Segment, work: Load) {
-  proved require segment.doomed_count == 0
-
-  if segment.row_count == 0 { return }
+// Adds a sparse segment's rows, and releases its pages. Returns the doomed rows' new slots.
+fn Worker.add_segment(edit self, segment: Segment, work: Load) -> List<Size> {
+  if segment.row_count == 0 { return [] }
   var meter = Meter.unlimited(), reader = Reader.new(work.layout.columns), lines = Lines {}
+  var marked = List<Size>()
   head = segment.read_head(work.file, edit meter)
+  doomed = segment.read_doomed(work.file, edit meter)
   each_cell(work.file, head.leaves(table_run), cell => {
+    marks = doomed.bits_from(block.first_slot(cell))
+    kept = block.present(cell)
+    wide.each_bit(kept & marks, bit => marked.push(@batch.size + block.rank(kept, bit)))
     lines.size = 0
-    reader.print(cell, u64.max_value(), edit lines)
+    reader.print(cell, kept, edit lines)
     @add_lines(lines.bytes, lines.size, work)
   })
 
-  SharedSpace.release_all(head.leaf_pages() + segment.head.pages)
+  SharedSpace.release_all(head.leaf_pages() + segment.head.pages + segment.doomed.pages)
+  marked
+}
+
+// Saves the doomed rows' new slots with the job's first segment, which is where they all are.
+fn Worker.mark_again(edit self, marked: [Size], sparse: Segment, work: Load) {
+  first = refilled(sparse, @segments[0])
+  if marked.size != first.doomed_count { panic("a refill keeps each row that's marked") }
+  if marked.is_empty() { return }
+  var doomed = Bitmap.empty(first.slot_count), meter = Meter.unlimited()
+  for slot in marked { doomed.add(slot) }
+  @segments[0].doomed =
+    work.file.write_blob(edit meter, doomed.bytes(), count => SharedSpace.allocate(count))
 }

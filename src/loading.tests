@@ -18,7 +18,7 @@ fn Table.load(edit self, text: [u8], is_stream: Bool, share_size: Size = 5000) -
     input.of_file(io.open("lines"), share_size)
   }
 
-  load(source, small_layout, edit @segments, @file, edit @space)
+  load(source, small_layout, edit @segments, false, @file, edit @space)
 }
 
 // It also checks that no page has been lost.
@@ -127,12 +127,19 @@ test "workers that load at the same time never share a page" {
   expect loaded.text() == text.bytes
 }
 
-test "each job refills its own sparse segment, and none that has unreleased slots" {
+test "each job refills its own sparse segment, and none that has doomed rows but no free slot" {
   var loaded = Table.new(), all_text = ""
   for number in 0..5 {
     line = "old\t{number}\tb\n"
     var made = List<Segment>()
-    _ = load(input.of_text(line.bytes), small_layout, edit made, loaded.file, edit loaded.space)
+    _ = load(
+      input.of_text(line.bytes),
+      small_layout,
+      edit made,
+      false,
+      loaded.file,
+      edit loaded.space,
+    )
     loaded.segments.append(made)
     all_text += line
   }

@@ -38,6 +38,7 @@ pub fn Marked.new(pattern: Pattern) -> Marked {
     input.of_text(text.bytes),
     small_layout,
     edit segments,
+    false,
     pager.file,
     edit pager.space,
   )

@@ -12,7 +12,7 @@ fn open() -> PageFile { PageFile { file: io.open_to_write("pages"), page_size: 2
 
 fn segments_of(text: [u8], layout: Layout) -> List<Segment> {
   var segments = List<Segment>(), space = Space.new()
-  _ = loading.load(input.of_text(text), layout, edit segments, open(), edit space)
+  _ = loading.load(input.of_text(text), layout, edit segments, false, open(), edit space)
   segments
 }
 
@@ -63,7 +63,7 @@ test "a find prints more segments than a round has, in order" {
   for number in 0..=segments_per_round {
     line = concat(["a\t{number}\tb\n"])
     var made = List<Segment>()
-    _ = loading.load(input.of_text(line), small_layout, edit made, file, edit space)
+    _ = loading.load(input.of_text(line), small_layout, edit made, false, file, edit space)
     segments.append(made)
     text.extend(line)
   }

@@ -23,6 +23,8 @@ pub data Segment {
   doomed_count: Size = 0,
 }
 
+pub fn Segment.free_slots(self) -> Int { @slot_count - @row_count }
+
 // Whether nothing has changed but where the segments' leaves are.
 pub spec fn have_same_rows(before: [Segment], now: [Segment]) -> Bool {
   now.size == before.size

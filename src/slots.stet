@@ -3,7 +3,7 @@ import ./schedule { Schedule }
 import ./segment { Segment }
 import ./space { Space }
 
-pub fn free_count(segments: [Segment]) -> Int { segments.sum(it => it.slot_count - it.row_count) }
+pub fn free_count(segments: [Segment]) -> Int { segments.sum(it => it.free_slots()) }
 
 // This is the only way for a slot to become free. It costs no pages.
 pub fn release(edit segments: [Segment], schedule: Schedule, edit space: Space) {
