@@ -59,6 +59,12 @@ pub fn Batch.clear(edit self) {
   }
 }
 
+pub fn Batch.set_capacity(edit self, capacity: Size) {
+  require @size < capacity <= max_rows
+
+  @capacity = capacity
+}
+
 pub fn Batch.is_full(self) -> Bool { @size == @capacity }
 
 // Adds as many as fit of the lines in text[..end], and returns where it stopped. Each has to end

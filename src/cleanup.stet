@@ -33,6 +33,24 @@ pub fn Cleanup.new(run: Size, method: Method, inventory: Inventory) -> Cleanup {
   Cleanup { run, method, segment_count: count, segments_left: count }
 }
 
+// A refill leaves a segment nothing to clean, and a place in that one would be wrong for the next.
+pub fn Cleanup.follow_load(edit self, segments: [Segment]) {
+  claim @goes_on_from(old self, segments)
+
+  if segments[@position.segment].doomed_count == 0 {
+    @position = Position { segment: @position.segment }
+  }
+}
+
+// Whether it's where it was, or at the start of that segment if it's no longer one to clean.
+pub spec fn Cleanup.goes_on_from(self, was: Cleanup, segments: [Segment]) -> Bool {
+  if segments.get(was.position.segment)?.doomed_count == 0 {
+    self == Cleanup { ..was, position: Position { segment: was.position.segment } }
+  } else {
+    self == was
+  }
+}
+
 // Returns the part of the cleanup's estimated cost that's still to come. That's the share of the
 // segments that are left, and within the current one it goes by what has been spent.
 pub fn Cleanup.pages_left(self, estimate: Size, spent: Size) -> Int {

@@ -37,8 +37,12 @@ pub fn Database.free_slots(self) -> Int {
 
 // Returns how many rows it added.
 pub fn Database.load(edit self, take source: Input) -> Size {
-  // No slot is reused before it's released.
-  claim loading.keeps_doomed(old @inventory.segments, @inventory.segments)
+  // It releases no slot, and puts no row in a segment that has hidden slots.
+  claim loading.keeps_doomed(
+    old @inventory.segments,
+    @inventory.segments,
+    (old self).hides_doomed(),
+  )
 
   // A delete stays at the same stage, and the rows that are loaded aren't its to take.
   claim (@deletion is none) == (old @deletion is none)

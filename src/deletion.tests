@@ -308,6 +308,76 @@ test "rows that are marked stay visible and doomed, when a load moves them" {
   expect ids_where(database, "") == (files + added).map(it => it.id)
 }
 
+// Loads rows that no delete has seen, and sees that they take free slots and are found at once.
+fn refill(edit database: Database, added: [File]) {
+  (before, free_slots) = (current(database), database.free_slots())
+  load(edit database, added)
+  audit.check(database)
+  expect database.free_slots() == free_slots - added.size
+  expect current(database).steps == before.steps and current(database).schedule == before.schedule
+  it = added[0]
+  for condition in ["id={it.id}", "owner={it.owner}", "size={it.size}"] {
+    expect ids_where(database, condition).has(it.id)
+  }
+}
+
+test "after any step, a load reuses the free slots of segments that have doomed rows" {
+  set_time_limit(120s)
+  var (database, files) = sparse_database()
+  (choice, method) = (each(Choice.one_owner, :everything), each(Method.all))
+  (pause, added) = (each(0..24), List.filled_by(200, at => file(3000 + at)))
+  mark_slowly(edit database, choice, 0)
+  files.retain(it => not is_chosen(choice, it))
+  while database.is_deleting() {
+    if current(database).steps == pause {
+      for part in added.chunks(100) { refill(edit database, part) }
+      files.extend(added)
+    }
+
+    current(edit database).force_plan(() => method)
+    take_step(edit database)
+  }
+
+  expect current(database).steps <= 24  // So no pause was left out.
+  audit.check(database)
+  expect ids_where(database, "") == files.map(it => it.id)
+  expect database.free_slots() == 3000 - files.size
+}
+
+// Returns a database of one segment, with 10 free slots and 10 rows that have all disappeared.
+fn all_hidden() -> Database {
+  var database = sample_database(20)
+  begin(edit database, "id<10", 64)
+  finish(edit database)
+  begin(edit database, "id>=0", 64)
+  take_step(edit database)
+  database
+}
+
+test "a refill that fills its segment leaves room for the slots that are yet to be released" {
+  var database = all_hidden()
+  for part in List.filled_by(2100, file).chunks(each(100, 2100)) { load(edit database, part) }
+  expect database.free_slots() == 0
+  expect database.inventory.segments.all(it => it.slot_count <= 1024)
+  database.set_allowance(1000)
+  finish(edit database)
+  audit.check(database)
+  expect database.free_slots() == 10 and database.inventory.row_count == 2100
+}
+
+test "a load of no rows can refill a segment that has no survivors" {
+  var database = all_hidden()
+  expect database.load(input.Input {
+    ..input.of_text("\u{feff}".bytes),
+    may_have_byte_order_mark: true,
+  }) == 0
+
+  audit.check(database)
+  expect database.free_slots() == 10
+  finish(edit database)
+  expect database.free_slots() == 20 and fixtures.used_pages(database.pager) == 0
+}
+
 test "a later delete can take the rows that an earlier one had to spare" {
   var database = sample_database(20)
   begin(edit database, "id>=10", 64)

@@ -6,7 +6,13 @@ pub fn BulkDelete.follow_load(edit self, before: [Segment], now: [Segment]) {
   require before.size <= now.size
 
   claim @is_same_delete(old self) and @spares_new_rows(old self, before, now)
+  claim if old @cleanup is some(was) {
+    @cleanup is some(it) and it.goes_on_from(was, now)
+  } else {
+    @cleanup is none
+  }
 
+  if edit @cleanup is some(cleanup) { cleanup.follow_load(now) }
   if @schedule.phase is not :marking { return }
   for number in @marked.segment..@end_segment {
     // The first refill closes up the gaps between a segment's rows, so later ones move none.
@@ -16,9 +22,9 @@ pub fn BulkDelete.follow_load(edit self, before: [Segment], now: [Segment]) {
   }
 }
 
-// Whether nothing has changed but what it knows about slots.
+// Whether nothing has changed but its places within segments.
 pub spec fn BulkDelete.is_same_delete(self, was: BulkDelete) -> Bool {
-  identical(self, BulkDelete { ..was, end_slots: @end_slots, marked: @marked })
+  identical(self, BulkDelete { ..was, end_slots: @end_slots, marked: @marked, cleanup: @cleanup })
     and @marked.segment == was.marked.segment
 }
 

@@ -23,28 +23,34 @@ fn is_sparse(segment: Segment, layout: Layout) -> Bool {
 
 // Refilling a segment that has doomed rows upsets their delete's estimates, so there has to be a
 // free slot to gain by it.
-fn should_refill(segment: Segment, hides_doomed: Bool, layout: Layout) -> Bool {
-  is_sparse(segment, layout)
-    and (segment.doomed_count == 0 or (not hides_doomed and segment.free_slots() > 0))
+fn should_refill(segment: Segment, layout: Layout) -> Bool {
+  is_sparse(segment, layout) and (segment.doomed_count == 0 or segment.free_slots() > 0)
 }
 
 // Returns the numbers of the segments to refill. The first job takes the first, and so on.
-fn to_refill(segments: [Segment], hides_doomed: Bool, layout: Layout) -> List<Size> {
+fn to_refill(segments: [Segment], layout: Layout) -> List<Size> {
   var numbers = List<Size>()
   for number, segment in segments {
-    if should_refill(segment, hides_doomed, layout) { numbers.push(number) }
+    if should_refill(segment, layout) { numbers.push(number) }
   }
 
   numbers
 }
 
 // What takes the place of a sparse segment, given the first one that its job made.
-fn refilled(sparse: Segment, made: Segment) -> Segment {
+fn refilled(sparse: Segment, made: Segment, hides_doomed: Bool) -> Segment {
+  held_slots = slots_to_hold(sparse, hides_doomed)
   Segment {
     ..made,
-    slot_count: max(made.slot_count, sparse.slot_count),
-    doomed_count: sparse.doomed_count,
+    slot_count: max(made.slot_count + held_slots, sparse.slot_count),
+    doomed_count: if hides_doomed { 0 } else { sparse.doomed_count },
+    held_slots,
   }
+}
+
+// A refill leaves out hidden rows, but only their delete can release their slots.
+fn slots_to_hold(sparse: Segment, hides_doomed: Bool) -> Size {
+  sparse.held_slots + if hides_doomed { sparse.doomed_count } else { 0 }
 }
 
 data Job { share: Share, may_have_mark: Bool, refill: Segment? }
@@ -74,12 +80,17 @@ fn Loaded.add(edit self, take made: Made) {
 }
 
 // A job's first segment replaces the one that it refilled, and the rest go at the end.
-fn place(by_job: [List<Segment>], sparse: [Size], edit segments: List<Segment>) {
-  claim keeps_doomed(old segments, segments)
+fn place(
+  by_job: [List<Segment>],
+  sparse: [Size],
+  hides_doomed: Bool,
+  edit segments: List<Segment>,
+) {
+  claim keeps_doomed(old segments, segments, hides_doomed)
 
   for job, made in by_job {
     if sparse.get(job) is some(number) and made.first() is some(first) {
-      segments[number] = refilled(segments[number], first)
+      segments[number] = refilled(segments[number], first, hides_doomed)
       segments.extend(made[1..])
     } else {
       segments.extend(made)
@@ -87,14 +98,18 @@ fn place(by_job: [List<Segment>], sparse: [Size], edit segments: List<Segment>) 
   }
 }
 
-// Whether each segment has as many doomed rows as it had.
-pub spec fn keeps_doomed(before: [Segment], now: [Segment]) -> Bool {
-  now.size >= before.size
-    and every number, it in before { now[number].doomed_count == it.doomed_count }
+// Each segment has as many unreleased slots as it had. If it's been refilled, it has as many doomed
+// rows too, unless those have disappeared. Then it has none, so none of its new rows is hidden.
+pub spec fn keeps_doomed(before: [Segment], now: [Segment], hides_doomed: Bool) -> Bool {
+  now.size >= before.size and every number, it in before {
+    now[number].doomed_count + now[number].held_slots == it.doomed_count + it.held_slots
+      and (now[number] == it
+        or now[number].doomed_count == if hides_doomed { 0 } else { it.doomed_count })
+  }
 }
 
 // What all the cores read.
-data Load { layout: read Layout, file: read PageFile, input_file: io.File? }
+data Load { layout: read Layout, file: read PageFile, input_file: io.File?, hides_doomed: Bool }
 
 // Returns how many rows it added.
 pub fn load(
@@ -105,14 +120,14 @@ pub fn load(
   file: PageFile,
   edit space: Space,
 ) -> Size {
-  claim keeps_doomed(old segments, segments)
+  claim keeps_doomed(old segments, segments, hides_doomed)
 
-  sparse = to_refill(segments, hides_doomed, layout)
+  sparse = to_refill(segments, layout)
   refills = sparse.reversed().map(number => segments[number])
   Input { file: input_file, shares, may_have_byte_order_mark } = take source
   jobs = Jobs { shares, refills, may_have_mark: may_have_byte_order_mark }
   with SharedSpace = copy space {
-    work = Load { layout, file, input_file }
+    work = Load { layout, file, input_file, hides_doomed }
     loaded = if jobs.shares is :streamed(_) {
       work.run_streamed(jobs)
     } else {
@@ -120,7 +135,7 @@ pub fn load(
     }
 
     space = SharedSpace.current()
-    place(loaded.by_job, sparse, edit segments)
+    place(loaded.by_job, sparse, hides_doomed, edit segments)
     loaded.line_count
   }
 }
@@ -194,7 +209,12 @@ fn Worker.run(edit self, job: Job, work: Load) -> Made {
   }
 
   if @batch.size > 0 { @build(work) }
-  if job.refill is some(sparse) and not @segments.is_empty() { @mark_again(marked, sparse, work) }
+  if job.refill is some(sparse) {
+    // Its pages have been released, so it has to be replaced even if there are no rows to do that.
+    if @segments.is_empty() { @segments.push(Segment {}) }
+    @mark_again(marked, sparse, work)
+  }
+
   line_count = @segments.sum(it => it.row_count) - old_rows
   Made { segments: @segments.take(), line_count }
 }
@@ -225,11 +245,13 @@ fn Worker.build(edit self, work: Load) {
     @builder.build(@batch, @text_size, work.layout, work.file, count => SharedSpace.allocate(count))
   @segments.push(built)
   @batch.clear()
+  @batch.set_capacity(work.layout.segment_slots())
   @text_size = 0
 }
 
-// Adds a sparse segment's rows, and releases its pages. Returns the doomed rows' new slots.
+// Adds a sparse segment's visible rows, and releases its pages. Returns the marked ones' new slots.
 fn Worker.add_segment(edit self, segment: Segment, work: Load) -> List<Size> {
+  @batch.set_capacity(work.layout.segment_slots() - slots_to_hold(segment, work.hides_doomed))
   if segment.row_count == 0 { return [] }
   var meter = Meter.unlimited(), reader = Reader.new(work.layout.columns), lines = Lines {}
   var marked = List<Size>()
@@ -237,7 +259,7 @@ fn Worker.add_segment(edit self, segment: Segment, work: Load) -> List<Size> {
   doomed = segment.read_doomed(work.file, edit meter)
   each_cell(work.file, head.leaves(table_run), cell => {
     marks = doomed.bits_from(block.first_slot(cell))
-    kept = block.present(cell)
+    kept = if work.hides_doomed { block.present(cell) & ~marks } else { block.present(cell) }
     wide.each_bit(kept & marks, bit => marked.push(@batch.size + block.rank(kept, bit)))
     lines.size = 0
     reader.print(cell, kept, edit lines)
@@ -250,7 +272,7 @@ fn Worker.add_segment(edit self, segment: Segment, work: Load) -> List<Size> {
 
 // Saves the doomed rows' new slots with the job's first segment, which is where they all are.
 fn Worker.mark_again(edit self, marked: [Size], sparse: Segment, work: Load) {
-  first = refilled(sparse, @segments[0])
+  first = refilled(sparse, @segments[0], work.hides_doomed)
   if marked.size != first.doomed_count { panic("a refill keeps each row that's marked") }
   if marked.is_empty() { return }
   var doomed = Bitmap.empty(first.slot_count), meter = Meter.unlimited()

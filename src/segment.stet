@@ -21,9 +21,10 @@ pub data Segment {
   head: Blob = Blob {},
   doomed: Blob = Blob {},  // the slots that the current delete has marked
   doomed_count: Size = 0,
+  held_slots: Size = 0,  // A refill has dropped these doomed rows, but they're yet to be released.
 }
 
-pub fn Segment.free_slots(self) -> Int { @slot_count - @row_count }
+pub fn Segment.free_slots(self) -> Int { @slot_count - @row_count - @held_slots }
 
 // Whether nothing has changed but where the segments' leaves are.
 pub spec fn have_same_rows(before: [Segment], now: [Segment]) -> Bool {

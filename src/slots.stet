@@ -15,11 +15,13 @@ pub fn release(edit segments: [Segment], schedule: Schedule, edit space: Space) 
   claim segments.size == old segments.size
   claim every number, it in old segments {
     segments[number].doomed_count == 0
+      and segments[number].held_slots == 0
       and segments[number].row_count == it.row_count - it.doomed_count
   }
 
   for edit segment in segments {
     segment.row_count -= segment.doomed_count
+    segment.held_slots = 0
     segment.forget_doomed(edit space)
     if segment.row_count == 0 { segment.head.release(edit space) }
   }
