@@ -841,3 +841,65 @@ test "a load reuses free slots while a delete's cleanup is paused" with scenario
     expect output("count db 'kind>a'") == "4\n"
   })
 }
+
+test "a load reuses free slots during a delete that an earlier version began" with scenarios {
+  with_old_database("segments", () => {
+    _ = output("load db more")
+    expect_free_slots(9)
+    expect visible_ids() == OldSample.segments.after + [900]
+    expect output("resume db").contains("finished: deleted 80 rows")
+    expect_free_slots(89)
+    expect visible_ids() == OldSample.segments.after + [900]
+  })
+}
+
+test "a delete that an earlier version was marking spares the rows of a refill" with scenarios {
+  (name, survivors) = each(("marking", OldSample.marking.after), ("backslash", [2].list()))
+  with_old_database(name, () => {
+    _ = output("load db", "C:\\\\new\t900\n")
+    _ = output("resume db")
+    expect visible_ids() == survivors + [900]
+  })
+}
+
+// Runs a scene with a sparse segment that has 200 free slots, and a delete paused at a stage.
+fn with_paused_delete(stage: Str, scene: fn()) {
+  with_database(large_sample(ids_below(700)), () => {
+    _ = output("delete db 'size<200'")
+    var report = output("delete db owner!=user0 --pages 64 --steps 1")
+    while not report.contains(stage) { report = output("resume db --steps 1") }
+    write_file("more", large_sample([700, 701]))
+    scene()
+  })
+}
+
+const stages: List<Text> = ["marking", "to plan", "cleaning table", "releasing"]
+const kept_ids: List<Int> = ids_between(200, 700).filter(id => id % 5 == 0)
+
+test "whatever fails as a load refills a segment, its delete takes the same rows" with scenarios {
+  set_time_limit(120s)
+  stage = each(stages)
+  with_paused_delete(stage, () => {
+    before = visible_ids()
+    outcome = simulate(() => run_command("load db more"))
+    power_loss()
+    added = visible_ids().filter(id => id >= 700)
+    expect added == [700, 701] or (added.is_empty() and outcome.exit_code != 0)
+    expect visible_ids() == before + added and output("status db").contains(stage)
+    expect_free_slots(200 - added.size)
+    expect output("resume db").contains("finished: deleted 400 rows")
+    expect visible_ids() == kept_ids + added
+  })
+}
+
+test "loads from a file and a pipe reuse free slots beside queries and two runners" with scenarios {
+  set_time_limit(120s)
+  with_paused_delete(each(stages), () => {
+    commands = ["resume db", "load db more", "find db", "load db", "resume db", "check db"]
+    outputs = simulate(only: [], () => tasks.map(commands, it => output(it, large_sample([702]))))
+    old_ids = ids_in(outputs[2]).filter(id => id < 700)
+    expect old_ids == kept_ids or old_ids == ids_between(200, 700)
+    expect visible_ids() == kept_ids + [700, 701, 702]
+    expect_free_slots(700 - kept_ids.size - 3)
+  })
+}
