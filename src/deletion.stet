@@ -44,6 +44,9 @@ pub type BulkDelete {
   // Only a conversion moves its limit.
   claim every method except [adopt_segments] { @end_segment == old @end_segment }
 
+  // No step forgets which rows a load has added, or spares any others.
+  claim every method except [follow_load] { identical(@end_slots, old @end_slots) }
+
 pub BulkDelete is Bytes
 
 pub data TooFewPages { needed: Int }
@@ -57,6 +60,7 @@ pub fn BulkDelete.new(
   claim if succeeds {
     filter.is_written_as(result.filter.conditions)
       and result.end_segment == inventory.segments.size
+      and result.end_slots.is_empty()
       and result.marked == Position {}
       and not result.schedule.hides_rows()
   }
