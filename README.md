@@ -69,6 +69,9 @@ only to unused pages, and commits by replacing a small catalog that points to th
 The price is that looking up one value reads a few pages of every segment. That's 2 ms on five
 million rows, and grows in step with the table.
 
+A load reuses free slots by *refilling* segments that are less than a quarter full. It makes each
+again, indexes and all, with its own rows first and then some new ones.
+
 A load from a pipe keeps its lines in a file with no name, in the database's folder, until the pipe
 ends. So it holds up no other command while it waits, but needs disk space for its whole input.
 
@@ -94,6 +97,12 @@ Each step reads and writes at most `--pages` pages (1,000 by default), commits, 
 3. **Clean.** Removals go first, then the table, and then the indexes that are rebuilt. Segments
    with no doomed rows are left alone, and those with no survivors are dropped unread.
 4. **Release.** Only now do the slots become free for new rows.
+
+A load can refill segments at any of those stages. If a segment is yet to be marked, the delete notes
+where its own rows end, and marks none after them. Marks that are already saved move with their rows.
+Once the rows have disappeared, a refill leaves them out, so there's nothing left to clean in that
+segment, though their slots still wait to be released. A segment that has doomed rows and no free slot
+is left alone. The estimates go by each segment as it was when it was marked.
 
 This is the plan for the oldest 60% of five million rows, as `status` shows it at the end. That
 delete took 24 steps, 0.07 seconds and 10 MB of memory.
@@ -131,6 +140,9 @@ These are its results on four cores and a fast disk, beside those of the earlier
 A load takes about 4.5 MB for each core, plus its longest line. From a pipe that's never idle, it
 takes four to six times as long as from a file.
 
+After a year of nightly purges and loads (`test/nightly.sh 365`), the file is 27 MB with 192,000 free
+slots if each load came during its purge, and 30 MB with 307,200 if it came after.
+
 With a list of a million paths, a count of those rows takes 1 s and 100 MB, and a delete at
 `--pages 64` takes 2 to 3 s and 170 MB. If the rows were loaded in no order, it's 2 s and 6 to 8 s.
 `@=` and `@^=` use their column's index. Their opposites and `!^=` don't, just as `!=` doesn't.
@@ -151,8 +163,8 @@ The proofs all stop at the same places:
 
 **1. A query sees all of a delete's rows or none**
 - *Proved:* The rows disappear once every segment that was there when the delete began has been
-  marked, and no sooner. By then each row that meets the conditions is in its segment's saved set of
-  doomed slots.†
+  marked, and no sooner. Marking puts each row that meets the conditions in its segment's saved set
+  of doomed slots, unless it's past the limit that a refill has set (see rule 2).†
 - *Proved:* From then on no more rows are marked, and planning and cleaning leave those sets alone.
 - *Proved:* From then on a count or a find skips every slot in those sets, whatever the table and
   the indexes still hold. A count with no conditions subtracts the sets' recorded sizes.
@@ -172,8 +184,13 @@ The proofs all stop at the same places:
   whatever their order, repeats or overlaps. That those values are the file's lines is only tested.
 - *Proved:* No delete begins with an empty value, or with a list that has one or has no values, unless
   that's allowed. That only `--allow-empty` allows it is tested.
-- *Proved:* A delete marks only the segments that were there when it began, and until it's over
-  a load changes none of those.
+- *Proved:* A delete marks only the segments that were there when it began. If a load changes one
+  that's yet to be marked, the delete is limited to as many of its slots as it had rows before the
+  first such load, and goes through those from the start. Until the rows disappear, a load leaves each
+  segment's count of doomed rows the same.
+- *Tested:* A refill puts a segment's own rows in just those slots, and its marks stay with the same
+  rows. So a delete takes the same rows, whichever step a load comes after, even if the load is killed
+  or an earlier version began the delete.
 - *Proved:* When a sweep or a rebuild copies a leaf, it picks every slot that isn't doomed. It
   decides to drop a leaf unread only if that leaf, or its segment, has as many doomed slots as it's
   recorded to have rows.
@@ -189,7 +206,8 @@ The proofs all stop at the same places:
 - *Tested:* Every method's estimate is within a factor of two of its real cost, on a few thousand
   rows that are scattered or in generated folders. On five million rows in folders, the chosen
   methods' estimates are within a quarter, for twelve deletes, four of them with lists. Other data
-  can be further off, such as thousands of paths that share their first kilobyte.
+  can be further off, such as thousands of paths that share their first kilobyte. So can a delete
+  whose segments are refilled after they're marked.
 
 **4. A slot isn't reused while an index points to it**
 - *Proved:* Slots are released only after the table and every index have been cleaned, in every
@@ -198,7 +216,8 @@ The proofs all stop at the same places:
 - *Proved:* When a sweep or a rebuild copies a leaf, it picks no doomed slot. It decides to skip a
   leaf only if that covers no doomed slot, or if its lowest and highest keys rule out every row that
   meets the conditions, or every doomed key that was read.†
-- *Proved:* A load leaves alone each segment that has unreleased slots.
+- *Proved:* A load leaves each segment's count of unreleased slots the same. That a refill leaves no
+  old entry in any of the segment's indexes is only tested.
 - *Checked as it runs:* Once a segment's table or index is cleaned, it has exactly as many entries
   as the segment has survivors.
 - *Tested:* Those decisions are carried out, and individual removals find every entry, so no doomed
@@ -254,6 +273,13 @@ The proofs all stop at the same places:
   database, after simulated kills, power cuts and disk failures, and after real kills with a million
   paths. A list that's cut anywhere is read or refused just as a load would be. A delete whose saved
   list is damaged before it's marked stops with no row lost, and can be canceled.
+
+**13. A row that's loaded into a reused slot is found at once**
+- *Proved:* Once a delete's rows have disappeared, a segment that a load refills has no doomed slots,
+  so that delete hides none of its rows.
+- *Tested:* After any step, with each method, the new rows take free slots and are found by each
+  column. Over 60 nights, loads during purges leave the same rows as loads after them, and at most a
+  quarter more file and free slots, apart from the slots that the last purge frees.
 
 Each page, and the catalog, is also checked against its checksum as it's read. Whatever points to a
 page keeps that checksum too, unless an earlier version wrote the page.
