@@ -57,3 +57,56 @@ input first and needs its last line feed. The rest stay as built.
   first sixteenth of a page, removing one entry was estimated at 14 pages and took 48.
 - **Should `check` read an old database's indexes?** It reads only the table. No query uses them, and
   conversion makes new ones, so this seems harmless.
+
+## 2027-01-08: second review, after lists and refills during a delete
+
+### What was tried
+- 151 random histories of 45 commands, against a list in Python: awkward text and numbers, all four
+  kinds of list, five page sizes, cancels, and loads from files and pipes between steps. About a
+  quarter began with the previous build. None gave a wrong answer, and `check` always passed.
+- 524 deletes and 1,795 loads with real signals at random moments, beside two readers and a second
+  `resume`. Each was all or none, and no stray file was left.
+- The ticket's cases, and years of nightly use at several sizes, which found the bug.
+- Values of 16,000 bytes that nest or repeat, 1,630 indexed columns, and standard input that's closed,
+  partly read or named twice. `stet test --for 3m` found nothing.
+- Refills after marking. One index's cleanup took 360 pages where 142 were estimated, which README.md
+  allows for, and which does no harm.
+
+### Bugs, worst first
+1. **A large load leaves most free slots unused, so they pile up for good.** After
+   `purge create db n:int --index n`, repeat `seq 500000 | purge load db`, `purge status db` and
+   `purge delete db 'n>0'`. Each later load finds 500,000 free slots, all in empty segments, so it
+   should leave about none. README.md says that a load refills segments that are less than a quarter
+   full, and the ticket is about slots that pile up. `status` showed 434,464 after the second load,
+   868,928 after the third and 1,303,392 after the fourth. It's the same from a file, during a paused
+   delete, and in the previous build. No row was lost or wrong.
+
+   Nightly use runs into it too. These are 365 nights of test/nightly.sh's rows, each loaded after its
+   purge. The first line is the one that README.md reports.
+
+   | Rows a night | What's different | Rows at the end | Free slots | File |
+   |-|-|-|-|-|
+   | 20,000 | | 445,600 | 307,200 | 30 MB |
+   | 20,000 | `--page-size 4096` | 445,600 | 2,241,213 | 42 MB |
+   | 90,000 | | 2,005,200 | 12,118,652 | 151 MB |
+   | 90,000 | no kind of file is spared | 720,000 | 8,897,936 | 31 MB |
+
+### For the owner to decide
+Each of these was tried, and works as README.md or NOTES.md says. The first three can cost rows.
+- **Should a delete spare rows that are loaded while it waits for its list?** With
+  `(sleep 1; echo /a) | purge delete db 'path@!=-'`, a row that was loaded during that second was
+  deleted. If the list is a long scan of the files that still exist, a nightly load of newer files
+  would be purged.
+- **Should a list of what to spare be taken from a pipe at all?** A writer that was killed after
+  `/a/`, and before `/b/`, made `delete 'path@!^=-'` take all of /b/ with no warning. README.md warns
+  of this, but only `--steps 0` gives time to cancel.
+- **Should a byte-order mark in the middle of a list be refused?** After `cat k1 k2 > keep`, where each
+  file begins with one, k2's first folder matched nothing, so `delete 'path@!^=keep'` took its rows.
+- **Should a delete be able to finish without its lists?** With one byte of a saved list changed after
+  the rows had disappeared, `resume` exits with 3, and `cancel` and every later `delete` are refused.
+  Queries and loads still work, but the only way to delete again is to copy the rows to a new database.
+- **Should a query that's waiting for its list keep pages from being reused?** Beside an idle
+  `purge count db path@=-`, 500 loads of one row took the file from 147 KB to 74 MB. It shrank again
+  after the query had ended.
+- **Should an upgrade warn that there's no way back?** After one load by this build, the previous one
+  says "the catalog is damaged" of a sound database. Only NOTES.md mentions it.
