@@ -150,21 +150,27 @@ With a list of a million paths, a count of those rows takes 1 s and 100 MB, and 
 ## What's proved, and what isn't
 
 The rules are numbered as in NOTES.md. A row's *slot* is its place in its segment, which is what an
-index's entry points to. A *leaf* is a page of the table or of an index.
+index's entry points to. A *leaf* is a page of the table or of an index. A *refill* is when a load
+rewrites a mostly empty segment, to add new rows to it.
 
 The proofs all stop at the same places:
 - A proof can't see what's in the file. So a statement with a dagger (†) assumes that a segment's
   pages are in order and agree with each other: each row is in the table, and has an entry under its
   value in each index. `purge check` tests that. That loads and cleanups write such pages, and that
   pages and values read back as they were written, is only tested.
-- Each proof is about one step or one query. It's only tested that the next begins with the state
+- Each proof is about one step, load or query. It's only tested that the next begins with the state
   that was committed.
+- No proof says which rows a refill writes. It's only tested that it keeps every visible row, puts
+  those before the new ones, keeps the same rows doomed, leaves out the rows that have disappeared,
+  and leaves no old index entry. Rules 1, 2, 4, 8, 11 and 13 all depend on that.
+- The proofs about copying a leaf cover one part of it at a time, given a set of doomed slots. It's
+  only tested that a cleanup goes through every part, and with that segment's own set.
 - None covers a database from before segments, or its conversion.
 
 **1. A query sees all of a delete's rows or none**
 - *Proved:* The rows disappear once every segment that was there when the delete began has been
   marked, and no sooner. Marking puts each row that meets the conditions in its segment's saved set
-  of doomed slots, unless it's past the limit that a refill has set (see rule 2).†
+  of doomed slots, apart from the slots that a refill has left for new rows (see rule 2).†
 - *Proved:* From then on no more rows are marked, and planning and cleaning leave those sets alone.
 - *Proved:* From then on a count or a find skips every slot in those sets, whatever the table and
   the indexes still hold. A count with no conditions subtracts the sets' recorded sizes.
@@ -172,11 +178,11 @@ The proofs all stop at the same places:
   folder before using it. That those syncs are enough is tested.
 - *Tested:* Queries see all or none after simulated kills, power cuts and disk failures, beside
   other commands, and after real kills on two million rows. A power cut doesn't undo what a query
-  has seen.
+  has seen, and a load doesn't bring back a row that has disappeared.
 
 **2. A delete takes only what it was asked to, and no row is lost**
-- *Proved:* A row is doomed only if it meets the conditions, even when the indexes settle that and
-  the row isn't read.†
+- *Proved:* Marking dooms a row only if it meets the conditions, even when the indexes settle that
+  and the row isn't read.†
 - *Proved:* A condition is read as a column, a comparison and the value that was written. It
   compares text byte by byte, and numbers as numbers. Which symbol is taken where two fit, such as
   `<` and `<=`, is tested.
@@ -184,13 +190,12 @@ The proofs all stop at the same places:
   whatever their order, repeats or overlaps. That those values are the file's lines is only tested.
 - *Proved:* No delete begins with an empty value, or with a list that has one or has no values, unless
   that's allowed. That only `--allow-empty` allows it is tested.
-- *Proved:* A delete marks only the segments that were there when it began. If a load changes one
-  that's yet to be marked, the delete is limited to as many of its slots as it had rows before the
-  first such load, and goes through those from the start. Until the rows disappear, a load leaves each
-  segment's count of doomed rows the same.
-- *Tested:* A refill puts a segment's own rows in just those slots, and its marks stay with the same
-  rows. So a delete takes the same rows, whichever step a load comes after, even if the load is killed
-  or an earlier version began the delete.
+- *Proved:* A delete marks only the segments that were there when it began. If one that's yet to be
+  marked had, say, 100 rows before its first refill, marking takes in just its first 100 slots, and
+  skips none of them.
+- *Proved:* Until the rows disappear, a load doesn't change how many are doomed in any segment.
+- *Tested:* A delete takes the same rows, and no new one, whichever step a load comes after. That
+  holds even if the load is killed, or an earlier version began the delete.
 - *Proved:* When a sweep or a rebuild copies a leaf, it picks every slot that isn't doomed. It
   decides to drop a leaf unread only if that leaf, or its segment, has as many doomed slots as it's
   recorded to have rows.
@@ -216,8 +221,7 @@ The proofs all stop at the same places:
 - *Proved:* When a sweep or a rebuild copies a leaf, it picks no doomed slot. It decides to skip a
   leaf only if that covers no doomed slot, or if its lowest and highest keys rule out every row that
   meets the conditions, or every doomed key that was read.†
-- *Proved:* A load leaves each segment's count of unreleased slots the same. That a refill leaves no
-  old entry in any of the segment's indexes is only tested.
+- *Proved:* A load doesn't change how many of a segment's slots are waiting to be released.
 - *Checked as it runs:* Once a segment's table or index is cleaned, it has exactly as many entries
   as the segment has survivors.
 - *Tested:* Those decisions are carried out, and individual removals find every entry, so no doomed
@@ -232,7 +236,7 @@ The proofs all stop at the same places:
 - *Proved:* Any other step that succeeds marks further,† takes on another leaf, or finishes a
   segment, a cleanup or a phase.
 - *Proved:* A step is refused for its allowance only if that's under 64 pages, or if some segment's
-  bookkeeping would leave it under 31.
+  bookkeeping would leave it under 31. The check on `--pages` is a little stricter, and isn't proved.
 - *Tested:* A step's count is what the disk really reads and writes, apart from lists. What's saved is
   further on after every step, with each method and the least allowance, even where many leaves have
   the same key.
@@ -262,7 +266,7 @@ The proofs all stop at the same places:
   failures, and the next load from a pipe leaves no extra file. An input that's cut partway through a
   line adds nothing. Beside a waiting load, other commands act as if it hadn't begun. Its memory was
   measured by hand, at 22 MB for 60 million rows from a pipe.
-- *Proved:* A delete takes no turn until it has read its lists.
+- *Proved:* A delete reads its lists before it makes any other change wait.
 - *Tested:* Other commands go on beside a delete that's waiting for a list.
 
 **11 and 12. A delete takes the rows that `find` would have, and a cut or damaged list costs none**
@@ -278,8 +282,9 @@ The proofs all stop at the same places:
 - *Proved:* Once a delete's rows have disappeared, a segment that a load refills has no doomed slots,
   so that delete hides none of its rows.
 - *Tested:* After any step, with each method, the new rows take free slots and are found by each
-  column. Over 60 nights, loads during purges leave the same rows as loads after them, and at most a
-  quarter more file and free slots, apart from the slots that the last purge frees.
+  column. Over 60 nights of 20,000 rows, loads during purges leave the same rows as loads after them,
+  and at most a quarter more file and free slots, apart from the slots that the last purge frees.
+- Nothing is proved about how many free slots a load reuses.
 
 Each page, and the catalog, is also checked against its checksum as it's read. Whatever points to a
 page keeps that checksum too, unless an earlier version wrote the page.
