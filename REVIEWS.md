@@ -110,3 +110,53 @@ Each of these was tried, and works as README.md or NOTES.md says. The first thre
   after the query had ended.
 - **Should an upgrade warn that there's no way back?** After one load by this build, the previous one
   says "the catalog is damaged" of a sound database. Only NOTES.md mentions it.
+
+## 2027-01-08: third review, where the second didn't look
+
+### What was tried
+- 216 random histories of 40 actions, against a list in Python, on crawls whose subfolders interrupt
+  their files, with loads of up to 120,000 rows and at a segment's exact size. They ran on one, three
+  and four cores, and five ran under valgrind. No answer was wrong, nor any bad line's number.
+- 1,737 runs with an error injected into a real system call, and a limit on the file's size. Each load
+  and delete was all or none, and `check` and `resume` then worked.
+- 130 million rows in a 5 GB file, and a list of 48 million paths. The counts were right. A step of 64
+  pages takes 5 ms at that size, or 11 ms with `--page-size 4096`.
+- 84 deletes on crawled, shuffled and already purged tables. Each cleanup had its lowest estimate and
+  cost within 40% of it, and the work remaining never rose.
+- Six `resume`s at once, 300 loads at once, racing `create`s, and 25 backups by `flock` during a delete.
+- Input from a terminal that hangs up, a socket that's reset and a pipe that doesn't block. Every
+  Unicode character that needs no escape in a condition, odd folder names, and a database inside another.
+- A load's file that's changed while the load waits for its turn, which found bug 1.
+
+### Bugs, worst first
+Both are small. The second review's bug is still open too.
+
+1. **A load whose file is rewritten while it waits can load just the start of the new one.** After
+   `purge create db n:int --index n` and `seq 1000 1999 > in`, hold off changes as a backup would, with
+   `flock db sh -c 'sleep 0.4; seq 2000 9999 > in' &`, and meanwhile run `purge load db in`. By rule 9
+   of NOTES.md it should load the old 1,000 rows, the new 8,000, or none. It printed `loaded 1,000 rows`
+   and exited with 0, as if it had loaded the old file, but the rows were 2000 to 2999. This needs one
+   of the new lines to end just where the old file did. Other rewrites were refused, and replacing the
+   file by `mv` did no harm.
+2. **An empty value is refused only after the lists have been read.** With text columns `path` and
+   `owner`, run `(sleep 5; echo ann) | purge delete db 'path^=' owner@=-`. NOTES.md says that every
+   condition is checked before any list is read, so it should be refused at once, as `path^=\q` is. It
+   was refused after the five seconds, so an unset variable would waste a piped scan that took hours.
+   With `owner@=missing` it exited with 3, and didn't mention the empty value. No row was lost.
+
+### For the owner to decide
+Each of these was tried. The first two can cost rows.
+- **Should a delete ask before it goes on with a condition that spares nothing?** `path!^=D:\reports`
+  holds the escape `\r`, so it took every row, even those under that folder. So did `path!^=@keep` and
+  `path!^=keep`, meant as `path@!^=keep`, and `path!^==/hold/`, though `!==` is refused.
+- **Should a change be refused if `pages` has a second hard link?** After `cp -al db trial`, a delete
+  and a load of one row in `trial` damaged `db` for good. `find db` printed 36,951 of its 100,000 rows,
+  and then "page 4 is damaged". NOTES.md says that the files can't be links, but nothing refuses these.
+- **Should there be a way past a damaged page?** With one byte of an index changed, a delete hid its
+  rows, and then it and every `resume` exited with 3. `cancel` and all later deletes were refused,
+  though the table was whole. A damaged page in the segment that's next to be refilled stops loads too.
+- **Should a load that fails say whether its rows are in?** It exits with 3 if the folder's last sync
+  fails, and with 101 if its output goes to a full disk. Both times all the rows had been loaded, so a
+  script that tries again would load them twice. README.md doesn't list 101.
+- **Should a refused load give its disk space back at once?** Five million rows and then a bad line left
+  an empty database at 154 MB, while `status` showed 0 pages. It stays so until the next change.
