@@ -1,4 +1,5 @@
 // These tests run the real main on a simulated machine.
+import file_details
 import io
 import shlex
 import sim
@@ -901,5 +902,24 @@ test "loads from a file and a pipe reuse free slots beside queries and two runne
     expect old_ids == kept_ids or old_ids == ids_between(200, 700)
     expect visible_ids() == kept_ids + [700, 701, 702]
     expect_free_slots(700 - kept_ids.size - 3)
+  })
+}
+
+// Does what `cp -al db trial` would.
+fn link_copy() {
+  main_host().run_function(() => {
+    io.make_folders("trial")
+    for name in ["catalog", "pages"] { file_details.make_hard_link("db/{name}", "trial/{name}") }
+  })
+}
+
+const linked = "the file `pages` has another hard link, so a change could damage a copy of this database: remove that link, or give this folder its own copy of the file, and then try again or resume"
+
+test "a delete and a load in a hard-linked copy leave the original whole" with scenarios {
+  with_database(sample, () => {
+    link_copy()
+    outcomes = [run_command("delete trial owner=ann"), run_command("load trial more")]
+    expect output("find db") == sample
+    expect outcomes.all(it => it == CommandResult { exit_code: 3, stderr: "purge: {linked}\n" })
   })
 }
