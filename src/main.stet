@@ -1,5 +1,6 @@
 // The command line, and the message and exit code for each way that a command can fail.
 import cli
+import file_details
 import io
 import system
 import ./audit { Inconsistent }
@@ -25,6 +26,14 @@ claim never uses segment.Segment.write_doomed except [deletion.BulkDelete.mark_s
 claim never uses segment.Segment.forget_doomed except [deletion.BulkDelete.cancel, slots.release]
 claim never uses schedule.Schedule.finish_marking except [deletion.BulkDelete.mark]
 claim never uses schedule.Schedule.finish_task except [deletion.BulkDelete.clean]
+
+// Changing one database never changes another, so no change writes pages that have a second name.
+claim before page_file.PageFile.write(_) inside store.change { has_seen_one_link() }
+claim before io.File.resize(_) inside store.change { has_seen_one_link() }
+
+spec fn has_seen_one_link() -> Bool {
+  last file_details.metadata_of returned found and found.links <= 1
+}
 
 // Keeps an indexed table in a folder, and deletes huge numbers of its rows in small steps.
 // A condition is a column, one of = != < <= > >= ^= (starts with) or !^=, and a value: 'size>=100'.

@@ -923,3 +923,82 @@ test "a delete and a load in a hard-linked copy leave the original whole" with s
     expect outcomes.all(it => it == CommandResult { exit_code: 3, stderr: "purge: {linked}\n" })
   })
 }
+
+// The simulator's own reads know a file by only one of its names.
+fn files_in(folder: Str) -> List<List<u8>> {
+  main_host().run_function(() => ["catalog", "pages"].map(name => io.read("./{folder}/{name}")))
+}
+
+// Tries every command on the folder db, and on a hard-linked copy of it.
+fn expect_read_only_while_linked() {
+  queries = ["find DB", "count DB", "status DB", "check DB"]
+  changes = [
+    "load DB more",
+    "load DB",
+    "delete DB size=10",
+    "resume DB",
+    "resume DB --pages 99",
+    "cancel DB",
+  ]
+  (files, answers) = (files_in("db"), queries.map(it => output(it.replace("DB", "db"))))
+  link_copy()
+  for folder in ["trial", "db"] {
+    for change in changes { expect_failure(change.replace("DB", folder), 3, linked) }
+    expect queries.map(it => output(it.replace("DB", folder))) == answers
+    expect files_in("db") == files and files_in("trial") == files
+  }
+
+  main_host().run_function(() => io.remove("trial/pages"))
+  _ = output("load db more")
+}
+
+test "while its pages have another link, a database answers queries and takes no change"
+    with scenarios {
+  stage = each(stages + ["finished"])
+  with_paused_delete(stage, expect_read_only_while_linked)
+}
+
+test "an old database isn't converted while its pages have another link" with scenarios {
+  with_old_database(each(OldSample.all).name, expect_read_only_while_linked)
+}
+
+test "whenever a link is made, a delete stops before its next step, and can be resumed"
+    with scenarios {
+  operation = each(1..=250)
+  with_database(sample, () => {
+    (outcome, copied) = sim.pause_at_file_operation(
+      operation,
+      1m,
+      () => run_command("delete db owner=ann"),
+      _ => link_copy(),
+    )
+
+    if operation == 250 { expect copied is none }  // So no operation was left out.
+    if copied is none { return }
+    expect outcome.stderr
+      == if outcome.stdout.contains("finished") { "" } else { "purge: {linked}\n" }
+    expect outcome.exit_code == if outcome.stdout.contains("finished") { 0 } else { 3 }
+
+    // Once each has its own pages, the copy is at most the step that was under way behind.
+    main_host().run_function(() => io.save("trial/pages", io.read("db/pages")))
+    expect output("check trial") == "ok\n"
+    steps_left = ["db", "trial"].map(it => output("resume {it}").count("step "))
+    expect steps_left[1] <= steps_left[0] + 1
+    has_begun = output("status db").contains("delete:")
+    expect output("find db") == if has_begun { "/a/two\tbo\t-2\n" } else { sample }
+  })
+}
+
+test "a link stops a command before it waits for input, or else once that has ended"
+    with scenarios {
+  (command, text) = each(("load db", other_sample), ("delete db owner@=-", "ann\n"))
+  with_database(sample, () => {
+    (files, earlier) = (files_in("db"), start_command(command))
+    earlier.type_text(text)
+    _ = tasks.sleep(1s)
+    link_copy()
+    expect start_command(command).wait_for_exit(5s) == 3
+    earlier.close_input()
+    expect earlier.wait_for_exit(5s) == 3 and files_in("db") == files
+  })
+}
