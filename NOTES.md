@@ -20,6 +20,7 @@ None.
     began, whatever happens to the lists' files, and however often it's killed.
 12. A list that's cut partway through a line, or damaged in the database, never costs a row.
 13. A row that's loaded into a reused slot is found at once, by any of its columns.
+14. Changing one database never changes another.
 
 ## Other rules
 - Columns and indexes are fixed when a database is created, and each index is on one column.
@@ -72,7 +73,10 @@ None.
 - A query sees the database as it was when the query began. Pages that are replaced meanwhile are
   reused only once a change begins with no query running, so until then the file grows.
 - A command keeps to the folder that it began with, even if that's moved or a link to it is changed.
-  The folder can be reached through a link, but the files in it can't be links.
+  The folder can be reached through a link, but the files in it can't be symbolic links.
+- While `pages` has a second hard link, `load`, `delete`, `resume` and `cancel` exit with 3, before they
+  read any input and even if they'd have had nothing to do. A step or a load that already has its turn
+  when the link is made still finishes, since it writes to no page that the copy needs.
 - Freed pages are reused, but the file shrinks only when its end is unused. They aren't erased.
 - An index keeps the start of some values as bounds, which may outlast the rows that they came from.
 - A cleanup needs disk space for the pages of about one step.

@@ -119,7 +119,7 @@ fn main() -> u8 {
       DeleteCanceled(_) => report(refused, "the delete was canceled, and took no rows")
       CancelError(e) => report(refused, e.message)
       TooFewPages(e) => report(refused, "a step needs at least --pages {e.needed}")
-      StoreError(:damaged_catalog) => report(storage_failed, StoreError.damaged_catalog.message)
+      StoreError(e) if e is :damaged_catalog | :linked_pages => report(storage_failed, e.message)
       StoreError(e) => report(refused, e.message)
       DamagedPage(e) => report(storage_failed, "page {e.page} is damaged")
       Inconsistent(e) => report(storage_failed, e.problem)

@@ -7,6 +7,7 @@
 // A command opens the folder once, and keeps to it even if something else then takes its name.
 import bytes { Bytes }
 import crc
+import file_details
 import io
 import tasks
 import ./conversion
@@ -22,6 +23,7 @@ pub table StoreError | message: Str {
   no_database        | "there's no database in that folder"
   already_exists     | "there's already a database in that folder"
   damaged_catalog    | "the catalog is damaged"
+  linked_pages       | "the file `pages` has another hard link, so a change could damage a copy of this database: remove that link, or give this folder its own copy of the file, and then try again or resume"
 }
 
 data CatalogV2 {
@@ -64,11 +66,20 @@ fn read_database(folder: io.Folder, take pages: io.File) -> Database {
 // Opens a database's folder, for any number of changes.
 pub fn folder_to_change(path: Path) -> io.Folder {
   require_database(path)
-  io.Folder.open_to_edit(path)
+  folder = io.Folder.open_to_edit(path)
+
+  // Each change asks again, but by then a command may have used up a pipe.
+  require_one_link(folder.open("pages"))
+  folder
 }
 
 fn require_database(path: Path) {
   if not io.exists("{path}/catalog") { fail StoreError.no_database }
+}
+
+// A copy made by `cp -al` shares the pages, and its catalog may need those that this one has freed.
+fn require_one_link(pages: io.File) {
+  if file_details.metadata_of(pages).links > 1 { fail StoreError.linked_pages }
 }
 
 fn open(take pages: io.File, take catalog: CatalogV2) -> Database {
@@ -158,6 +169,7 @@ pub fn change<T: Owned, E>(folder: io.Folder, apply: fn(edit Database) -> T fail
   _turn = wait_for_turn(folder)
   var database = read_database(folder, folder.open_to_write("pages", create: false))
   pages = database.pager.file.file
+  require_one_link(pages)
   committed_size = database.pager.space.size * database.pager.file.page_size
   if pages.size() > committed_size { pages.resize(committed_size) }
   if not is_being_read(pages) { database.pager.space.recycle() }
