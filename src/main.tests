@@ -1002,3 +1002,17 @@ test "a link stops a command before it waits for input, or else once that has en
     expect earlier.wait_for_exit(5s) == 3 and files_in("db") == files
   })
 }
+
+test "a list that was joined from two with byte-order marks is refused" with scenarios {
+  command = each("delete", "find", "count")
+  problem = "the value begins with a byte-order mark, as happens when lists are joined"
+  with_database("/a/1\tann\t1\n/b/1\tbob\t2\n/c/\u{feff}1\tcy\t3\n", () => {
+    write_file("keep", "\u{feff}/a/\r\n\u{feff}/b/\r\n")
+    expect_failure("{command} db path@!^=keep", 1, "keep: line 2: {problem}")
+    expect_failure("{command} db path@^=-", 1, "-: line 1: {problem}", "\u{feff}\u{feff}/a/\n")
+    expect output("count db") == "3\n"
+
+    write_file("names", "\u{feff}/a/1\r\n/c/\u{feff}1\r\n")
+    expect output("count db path@=names") == "2\n"
+  })
+}
