@@ -68,3 +68,28 @@ test "wherever a list is cut, it's read or refused just as a load would be" (par
     expect outcome == as_load_reads(column, text.bytes[..end])
   }
 }
+
+// A list as an editor would save it.
+data Saved { has_mark: Bool, lines: Lines }
+
+type Lines = List<Parts> where it.size <= 3
+type SavedLists = List<Saved> where it.size <= 4
+
+fn Saved.text(self) -> Text {
+  lines = @lines.map(
+    parts => parts.filter(it => it is not :tab | :escape).map(it => it.text).join("") + "\n"
+  )
+  "{if @has_mark { Part.mark.text } else { "" }}{lines.join("")}"
+}
+
+test "lists that are joined name just what they did apart, or else are refused" (
+  lists: SavedLists,
+) {
+  texts = lists.map(it => it.text())
+  joined = parse(path, texts.join(""), each(1, 100)) catch _ {
+    expect texts.join("").trim_prefix(Part.mark.text).contains(Part.mark.text)
+    return
+  }
+
+  expect joined == texts.flat_map(text => parse(path, text))
+}
