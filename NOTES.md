@@ -11,7 +11,7 @@ None.
 4. A row's slot is never reused while any index still points to it.
 5. A step never uses more pages than its allowance, and each step gets some work done.
 6. A query gives the same rows whichever index answers it, at every point of a cleanup.
-7. A value that `find` prints means that same value in a condition, within the two limits that
+7. A value that `find` prints means that same value in a condition, within the three limits that
    README.md gives.
 8. A canceled delete takes no row, then or during any later delete.
 9. A load adds all of its rows or none, even if it's killed.
@@ -33,7 +33,8 @@ None.
   same goes for a list that has a blank line, or no lines.
 - Every condition is checked before any list is read. Lists are then read one after another, in the
   order that they're written, and a bad line is refused as soon as it arrives.
-- A list's lines end as a load's do, and a byte-order mark at its start is dropped. A blank line in a
+- A list's lines end as a load's do, and a byte-order mark at its start is dropped. After that, a
+  value that begins with one is a bad line, unless a delete has already saved it. A blank line in a
   list of numbers is a bad number. A value may be longer than any row.
 - `status` counts a prefix that's inside another as a distinct value, and `7` and `007` as one.
 - A delete finds out whether another is under way only once its lists have ended. A query begins

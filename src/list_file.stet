@@ -54,6 +54,7 @@ fn Parser.refusal(self, problem: BadLine) -> BadList {
 }
 
 fn parse_line(column: Column, line: [u8]) -> List<u8> {
+  if line.starts_with(byte_order_mark) { fail BadLine.stray_mark }
   if line.has('\t') { fail BadLine.wrong_count(1, line.split('\t').count()) }
   tsv.parse_value(column, line.strip_suffix("\r") else line)
 }

@@ -11,8 +11,8 @@ fn parse(column: Column, text: [u8], chunk_size: Size = 100) -> List<List<u8>> {
 }
 
 test "each line is a value" {
-  expect parse(path, "\u{feff}=a\r\n\n>\0\\t\\\\\n\u{feff}b\r\r\n", each(1, 2, 100))
-    == ["=a", "", ">\0\t\\", "\u{feff}b\r"].map(it => copy it.bytes)
+  expect parse(path, "\u{feff}=a\r\n\n>\0\\t\\\\\nb\u{feff}\r\r\n", each(1, 2, 100))
+    == ["=a", "", ">\0\t\\", "b\u{feff}\r"].map(it => copy it.bytes)
   expect parse(size, "007\n-1\r\n") == [7, -1].map(it => rows.int_value(it).list())
   expect parse(each(path, size), each("", "\u{feff}")) == []
 }
@@ -43,6 +43,15 @@ fn as_load_reads(column: Column, text: [u8]) -> Outcome {
   }))
 }
 
+// A list differs from a load only in refusing a value that begins with a byte-order mark.
+fn as_list_should_read(column: Column, text: [u8]) -> Outcome {
+  loaded = as_load_reads(column, text)
+  lines = (text.strip_prefix(Part.mark.text) else text).split('\n').list()
+  at = lines[..lines.size - 1].find_where(it => it.starts_with(Part.mark.text)) else return loaded
+  if loaded is :refused(line_number, _) and line_number <= at { return loaded }
+  :refused(at + 1, :stray_mark)
+}
+
 table Part | text: Str {
   digit    | "7"
   minus    | "-"
@@ -57,7 +66,9 @@ table Part | text: Str {
 
 type Parts = List<Part> where it.size <= 12
 
-test "wherever a list is cut, it's read or refused just as a load would be" (parts: Parts) {
+test "wherever a list is cut, it's read or refused as a load would be, apart from marks" (
+  parts: Parts,
+) {
   text = parts.map(it => it.text).join("")
   (column, chunk_size) = (each(path, size), each(1, 100))
   for end in 0..=text.size {
@@ -65,7 +76,7 @@ test "wherever a list is cut, it's read or refused just as a load would be" (par
       Outcome.refused(bad.line_number, bad.problem)
     }
 
-    expect outcome == as_load_reads(column, text.bytes[..end])
+    expect outcome == as_list_should_read(column, text.bytes[..end])
   }
 }
 

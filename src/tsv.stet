@@ -10,6 +10,7 @@ pub type BadLine =
   | bad_escape(column: Text)
   | too_large(limit: Int)
   | cut_off
+  | stray_mark
 
 pub fn BadLine.message(self) -> Text {
   match self {
@@ -18,6 +19,7 @@ pub fn BadLine.message(self) -> Text {
     :bad_escape(column) => "{column} has a backslash that isn't followed by \\, t, n or r"
     :too_large(limit) => "the row takes more than {limit} bytes, which is half a page"
     :cut_off => "it has no line feed, so it may have been cut off"
+    :stray_mark => "the value begins with a byte-order mark, as happens when lists are joined"
   }
 }
 
