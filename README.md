@@ -51,6 +51,9 @@ Some slips are caught before they cost any rows:
 - A value that begins with `=` or `>` can merge with the comparison. `path<=a` is never `<` and `=a`,
   nor `path>=a` `>` and `=a`, and `!==` and `<>` are refused.
 - A value with a zero byte can't be written in a condition. A list has neither of these limits.
+- A value that begins with a byte-order mark (U+FEFF) can't be written in a list. One mark at the
+  list's start is dropped, and after that such a value is refused, since it's likely to come from
+  joining lists with `cat`. A mark later in a value is ordinary text.
 - Deleted values aren't erased, nor are lists. They can still be read in the file, and in copies of it.
 - A pipe whose writer dies just after a line feed looks complete, so the lines so far are loaded, or
   taken as the whole list. With `@!=` or `@!^=`, a delete then spares too little. Save such a list to
@@ -58,6 +61,12 @@ Some slips are caught before they cost any rows:
 
 To copy a database that's in use, hold off its changes with `flock files cp -r files backup`. A copy
 whose two files are from different moments is reported as damaged wherever they disagree.
+
+A copy made of hard links, as by `cp -al`, shares the original's pages. While it does, both answer
+queries, but `load`, `delete`, `resume` and `cancel` exit with 3, and a running delete stops before its
+next step. To go on, remove one of them, or give either its own pages, and then resume any delete:
+
+    flock files sh -c 'cp -p files/pages files/own && sync files/own && mv files/own files/pages'
 
 ## How it's stored
 
