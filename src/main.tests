@@ -1016,3 +1016,21 @@ test "a list that was joined from two with byte-order marks is refused" with sce
     expect output("count db path@=names") == "2\n"
   })
 }
+
+const has_changed = "purge: in: it changed after it was opened, so none of it was used\n"
+
+test "a load whose file is rewritten while it waits for its turn loads nothing" with scenarios {
+  with_database(sample, () => {
+    write_file("in", other_sample)
+    load = main_host().run_function(() => {
+      _backup = io.lock("db/")
+      waiting = start_command("load db in")
+      _ = tasks.sleep(1s)
+      io.open_to_write("in").write_at(0, other_sample.replace("/z/", "/y/").repeat(8))
+      waiting
+    })
+
+    expect load.wait_for_exit(5s) == 3 and load.stderr() == has_changed
+    expect output("find db") == sample
+  })
+}
