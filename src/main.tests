@@ -1034,3 +1034,62 @@ test "a load whose file is rewritten while it waits for its turn loads nothing" 
     expect output("find db") == sample
   })
 }
+
+table Edit  | text: Str                            | is_in_place: Bool {
+  longer    | "/y/one\tann\t3\n/y/two\tdi\t4\n/y/six\tdi\t6\n" | true
+  same_size | "/y/one\tann\t3\n/y/two\tdi\t4\n"    | true
+  shorter   | "/y/one\tann\t3\n"                   | true
+  shifted   | "/y/three\tann\t3\n/y/four\tdi\t4\n" | true
+  emptied   | ""                                   | true
+  replaced  | "/y/three\tann\t3\n/y/four\tdi\t4\n" | false
+}
+
+fn edit_file(name: Str, text: Str, is_in_place: Bool) {
+  _ = tasks.sleep(1s)
+  main_host().run_function(() => {
+    if not is_in_place { return io.save("./{name}", text) }
+    file = io.open_to_write("./{name}")
+    file.resize(0)
+    file.add(text)
+  })
+}
+
+test "whenever its file changes, a load adds all of one version or says that it changed"
+    with scenarios {
+  (change, operation) = (each(Edit.all), each(1..=70))
+  with_database(sample, () => {
+    write_file("in", other_sample)
+    (outcome, edited) = sim.pause_at_file_operation(
+      operation,
+      1m,
+      () => run_command("load db in"),
+      _ => edit_file("in", change.text, change.is_in_place),
+    )
+
+    if operation == 70 { expect edited is none }  // So no operation was left out.
+    rows = output("find db")
+    if outcome.exit_code == 0 {
+      expect rows == sample + other_sample or rows == sample + change.text
+    } else {
+      expect outcome == CommandResult { exit_code: 3, stderr: has_changed }
+      expect change.is_in_place and rows == sample
+    }
+  })
+}
+
+test "whenever its file changes, a list is all of one version or is refused" with scenarios {
+  operation = each(1..=60)
+  with_lists(() => {
+    write_file("in", "/a/1\n{long_list()}")
+    (outcome, edited) = sim.pause_at_file_operation(
+      operation,
+      1m,
+      () => run_command("count db path@=in"),
+      _ => edit_file("in", "/a/9\n{long_list().replace("/z", "/y")}", true),
+    )
+
+    if operation == 60 { expect edited is none }  // So no operation was left out.
+    expect outcome.stdout is "2\n" | "0\n"
+      or outcome == CommandResult { exit_code: 3, stderr: has_changed }
+  })
+}
