@@ -48,6 +48,9 @@ None.
   even the last. An input that's empty, or only the mark, loads no rows.
 - A load's rows arrive together, after its input ends. It has no allowance, so from then on steps wait
   until it's over. Its memory doesn't grow with its input, and killed loads don't pile up disk space.
+- A load exits with 3 and adds nothing if its file's size or modification time changes between its
+  opening it and having read it in its turn. That's reported in place of any bad line. A list's file is
+  refused in the same way if it changes while it's being read.
 - A bad line in a pipe is refused as soon as it arrives, without waiting for the input to end.
 - A delete never takes rows that arrive after it began, even if they match and are in reused slots.
 - A delete needs at least one condition, and one runs at a time.

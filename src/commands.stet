@@ -4,13 +4,13 @@ import system
 import ./audit
 import ./database { Database }
 import ./filter { Filter }
-import ./input { Input }
 import ./inventory { Inventory }
 import ./layout { Layout }
 import ./list_file
 import ./page_file { PageSize }
 import ./report
 import ./saved_filter { FilterCache }
+import ./source { Source }
 import ./spool
 import ./store
 
@@ -21,12 +21,11 @@ pub fn create(path: Path, columns: [Text], indexed: [Text], page_size: PageSize)
 pub fn load(path: Path, file: Path?) {
   folder = store.folder_to_change(path)
   layout = store.layout_of(folder)
-  var source: Input? =
-    spool.wait_for_end(input.open(file, layout.segment_text_size()), folder, layout)
-  loaded = store.change(
-    folder,
-    (edit database) => database.load(source.take() else panic("a change is applied once")),
-  )
+  opened = Source.open(file)
+  loaded = spool.after_end(opened, folder, layout, lines => {
+    store.change(folder, (edit database) => opened.unless_changed(() => database.load(lines)))
+  })
+
   Console.print("loaded {report.counted(loaded, "row")}")
 }
 

@@ -36,7 +36,7 @@ pub fn Database.free_slots(self) -> Int {
 }
 
 // Returns how many rows it added.
-pub fn Database.load(edit self, take source: Input) -> Size {
+pub fn Database.load(edit self, source: Input) -> Size {
   // It releases no slot, and puts no row in a segment that has hidden slots.
   claim loading.keeps_doomed(
     old @inventory.segments,

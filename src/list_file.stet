@@ -1,8 +1,8 @@
 // Reads the file that a condition names, which has a value on each line.
-import io
 import system
 import ./input { byte_order_mark }
 import ./rows { Column }
+import ./source { Source }
 import ./tsv { BadLine }
 
 pub const standard_input = "-"
@@ -14,15 +14,15 @@ pub fn BadList.message(self) -> Text { "{@name}: line {@line_number}: {@problem.
 // Returns the values as rows store them. It waits for the file's end, unless a line is bad.
 pub fn read(name: [u8], column: Column) -> List<List<u8>> {
   // The name is part of an argument, so it's the operator's choice.
-  var reader = if name == standard_input.bytes {
-    io.stdin()
-  } else {
-    io.reader(system.any_path(system.decode_file_name(name)))
-  }
+  opened = Source.open(
+    if name == standard_input.bytes { none } else { system.any_path(system.decode_file_name(name)) }
+  )
 
-  var parser = Parser { name: name.utf8_lossy(), column }
-  while reader.next() is some(chunk) { parser.add(chunk) }
-  parser.finish()
+  opened.unless_changed(() => {
+    var reader = opened.reader(), parser = Parser { name: name.utf8_lossy(), column }
+    while reader.next() is some(chunk) { parser.add(chunk) }
+    parser.finish()
+  })
 }
 
 type Parser { name: Text, column: Column, values: List<List<u8>> = [], line: List<u8> = [] }

@@ -29,7 +29,8 @@ type Outcome = values(List<List<u8>>) | refused(Int, BadLine)
 
 fn as_load_reads(column: Column, text: [u8]) -> Outcome {
   var batch = Batch.new([column], 8000, 1000)
-  is_whole = input.Share.in_memory(text).each_piece(none, true, (piece, end) => {
+  lines = input.Input { ..input.of_text(text), may_have_byte_order_mark: true }
+  is_whole = lines.each_piece(input.Share { start: 0, end: text.size }, (piece, end) => {
     _ = batch.add_lines(piece, end)
   }) catch BadInput(bad) {
     return :refused(bad.line_number, bad.problem)

@@ -1,10 +1,9 @@
 // Loads lines into segments. Each core parses, sorts and writes whole segments.
 import cores
-import io
 import ./batch { BadInput, Batch }
 import ./bitmap { Bitmap }
 import ./block { Lines, Reader }
-import ./input { Input, Share, Shares }
+import ./input { Input, Share }
 import ./layout { Layout }
 import ./leaf { Packer }
 import ./meter { Meter }
@@ -53,15 +52,7 @@ fn slots_to_hold(sparse: Segment, hides_doomed: Bool) -> Size {
   sparse.held_slots + if hides_doomed { sparse.doomed_count } else { 0 }
 }
 
-data Job { share: Share, may_have_mark: Bool, refill: Segment? }
-
-// The next job's refill is the last.
-type Jobs { shares: Shares, refills: List<Segment>, may_have_mark: Bool }
-
-fn Jobs.next(edit self) -> Job? {
-  share = try @shares.next()
-  Job { share, may_have_mark: replace(edit @may_have_mark, false), refill: @refills.pop() }
-}
+data Job { share: Share, refill: Segment? }
 
 // What a job has made. Its lines are counted from the start of its share.
 data Made { segments: List<Segment> = [], line_count: Size = 0, bad_line: BadInput? = none }
@@ -109,11 +100,11 @@ pub spec fn keeps_doomed(before: [Segment], now: [Segment], hides_doomed: Bool) 
 }
 
 // What all the cores read.
-data Load { layout: read Layout, file: read PageFile, input_file: io.File?, hides_doomed: Bool }
+data Load { layout: read Layout, file: read PageFile, source: read Input, hides_doomed: Bool }
 
 // Returns how many rows it added.
 pub fn load(
-  take source: Input,
+  source: Input,
   layout: Layout,
   edit segments: List<Segment>,
   hides_doomed: Bool,
@@ -123,30 +114,17 @@ pub fn load(
   claim keeps_doomed(old segments, segments, hides_doomed)
 
   sparse = to_refill(segments, layout)
-  refills = sparse.reversed().map(number => segments[number])
-  Input { file: input_file, shares, may_have_byte_order_mark } = take source
-  jobs = Jobs { shares, refills, may_have_mark: may_have_byte_order_mark }
-  with SharedSpace = copy space {
-    work = Load { layout, file, input_file, hides_doomed }
-    loaded = if jobs.shares is :streamed(_) {
-      work.run_streamed(jobs)
-    } else {
-      work.run_listed(jobs)
-    }
+  shares = source.shares()
+  jobs = List.filled_by(shares.size, at => {
+    Job { share: shares[at], refill: sparse.get(at).map(number => segments[number]) }
+  })
 
+  with SharedSpace = copy space {
+    loaded = Load { layout, file, source, hides_doomed }.run(jobs)
     space = SharedSpace.current()
     place(loaded.by_job, sparse, hides_doomed, edit segments)
     loaded.line_count
   }
-}
-
-fn Load.run_streamed(self, take jobs: Jobs) -> Loaded {
-  (loaded, _) = cores.fold_stream(jobs, Jobs.next, :in_order, Loaded {}, job => {
-    var worker = Worker.new(@layout)
-    worker.run(job, self)
-  }, Loaded.add)
-
-  loaded
 }
 
 // Hands out the jobs' numbers.
@@ -162,16 +140,14 @@ fn Tickets.take_next(edit self) -> Size? {
 
 fn Tickets.close(edit self) { @end = 0 }
 
-// When the jobs are all known, each core can keep one worker, and so its memory, for all of its
-// own.
-fn Load.run_listed(self, take jobs: Jobs) -> Loaded {
-  var listed = List<Job>(), loaded = Loaded {}
-  while jobs.next() is some(job) { listed.push(job) }
-  results = with TicketOffice = Tickets { end: listed.size } {
-    cores.map(listed.first_items(cores.count()), _ => {
+// Each core keeps one worker, and so its memory, for all of its jobs.
+fn Load.run(self, jobs: [Job]) -> Loaded {
+  var loaded = Loaded {}
+  results = with TicketOffice = Tickets { end: jobs.size } {
+    cores.map(jobs.first_items(cores.count()), _ => {
       var worker = Worker.new(@layout), numbered = List<(Size, Made)>()
       while TicketOffice.take_next() is some(number) {
-        made = worker.run(listed[number], self)
+        made = worker.run(jobs[number], self)
         if made.bad_line is not none { TicketOffice.close() }
         numbered.push((number, made))
       }
@@ -221,10 +197,7 @@ fn Worker.run(edit self, job: Job, work: Load) -> Made {
 
 // A bad line is numbered within the batch.
 fn Worker.add_share(edit self, job: Job, work: Load) {
-  is_whole = job.share.each_piece(work.input_file, job.may_have_mark, (text, size) => {
-    @add_lines(text, size, work)
-  })
-
+  is_whole = work.source.each_piece(job.share, (text, size) => @add_lines(text, size, work))
   if not is_whole {
     fail BadInput { line_number: @batch.size + 1, problem: :cut_off }
   }

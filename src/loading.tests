@@ -1,3 +1,4 @@
+import io
 import random
 import system { FakeDisk }
 import ./plain { small_layout }
@@ -10,15 +11,10 @@ fn Table.new() -> Table {
   Table { file: PageFile { file: io.open_to_write("pages"), page_size: 256 } }
 }
 
-fn Table.load(edit self, text: [u8], is_stream: Bool, share_size: Size = 5000) -> Size {
+fn Table.load(edit self, text: [u8], share_size: Size = 5000) -> Size {
   Fs.files["lines"] = text
-  source = if is_stream {
-    input.of_reader(io.reader("lines"), share_size)
-  } else {
-    input.of_file(io.open("lines"), share_size)
-  }
-
-  load(source, small_layout, edit @segments, false, @file, edit @space)
+  lines = io.open("lines")
+  load(input.of_file(lines, share_size), small_layout, edit @segments, false, @file, edit @space)
 }
 
 // It also checks that no page has been lost.
@@ -38,12 +34,12 @@ fn Table.text(self) -> List<u8> {
   lines.text()
 }
 
-test "every line is loaded, however the input is shared out" (seed: u16, is_stream: Bool) {
+test "every line is loaded, however the input is shared out" (seed: u16) {
   var rng = random.new(seed), loaded = Table.new(), all_text = List<u8>()
   for most in [50, 1500] {
     count = rng.below(most)
     text = plain.print(plain.any_rows(edit rng, count))
-    expect loaded.load(text, is_stream, [30, 5000, 100_000][rng.below(3)]) == count
+    expect loaded.load(text, [30, 5000, 100_000][rng.below(3)]) == count
     all_text.extend(text)
     expect plain.parse(loaded.text()).sorted() == plain.parse(all_text).sorted()
   }
@@ -51,32 +47,31 @@ test "every line is loaded, however the input is shared out" (seed: u16, is_stre
 
 test "a byte-order mark and line endings are dropped" {
   var loaded = Table.new()
-  expect loaded.load("\u{feff}a\t1\tb\r\n\u{feff}c\t2\td\r\r\n", each(true, false), 5) == 2
+  expect loaded.load("\u{feff}a\t1\tb\r\n\u{feff}c\t2\td\r\r\n", 5) == 2
   expect loaded.text() == "a\t1\tb\n\u{feff}c\t2\td\\r\n".bytes
 }
 
 test "a byte-order mark alone is an empty input" {
   var loaded = Table.new()
-  expect loaded.load("\u{feff}", each(true, false)) == 0 and loaded.segments.is_empty()
+  expect loaded.load("\u{feff}") == 0 and loaded.segments.is_empty()
 }
 
 // Returns how many rows a load adds to a table that has one, and all its rows, or else the refusal.
-fn outcome_of(text: Str, is_stream: Bool) -> Text {
+fn outcome_of(text: Str) -> Text {
   var loaded = Table.new()
-  _ = loaded.load("old\t1\tb\n", true)
-  count = loaded.load(text, is_stream, 5) catch BadInput(bad) { return bad.message() }
+  _ = loaded.load("old\t1\tb\n")
+  count = loaded.load(text, 5) catch BadInput(bad) { return bad.message() }
   "{count} {loaded.text().utf8_lossy()}"
 }
 
 test "wherever the input ends, a byte-order mark before it makes no difference" {
   text = each("a\t1\tb\r\n\t2\t\n", "\n", "\r\n")
-  (start, is_stream) = (text[..each(0..=text.size)], each(true, false))
-  expect outcome_of("\u{feff}{start}", is_stream) == outcome_of(start, is_stream)
+  start = text[..each(0..=text.size)]
+  expect outcome_of("\u{feff}{start}") == outcome_of(start)
 }
 
 test "wherever an input is cut, a load takes whole lines, or else numbers the one that's cut" (
   seed: u16,
-  is_stream: Bool,
 ) {
   var rng = random.new(seed), loaded = Table.new()
   count = 1 + rng.below([3, 1500][seed % 2])
@@ -86,28 +81,25 @@ test "wherever an input is cut, a load takes whole lines, or else numbers the on
   most_lost = min([4, 4, text.size][rng.below(3)], text.size)
   (kept, share_size) = (text[..text.size - rng.below(most_lost)], [30, 5000][rng.below(2)])
   whole_lines = kept.count(byte => byte == '\n')
-  _ = loaded.load("old\t1\tb\n", true)
+  _ = loaded.load("old\t1\tb\n")
   if kept.ends_with("\n") {
-    expect loaded.load(kept, is_stream, share_size) == whole_lines
+    expect loaded.load(kept, share_size) == whole_lines
   } else {
-    expect loaded.load(kept, is_stream, share_size) fails BadInput {
-      line_number: whole_lines + 1,
-      ..,
-    }
+    expect loaded.load(kept, share_size) fails BadInput { line_number: whole_lines + 1, .. }
   }
 }
 
 test "a line may be longer than a piece" {
   var loaded = Table.new()
-  expect loaded.load("a\t{"0".repeat(150_000)}1\tb\nc\t2\td\n", each(true, false)) == 2
+  expect loaded.load("a\t{"0".repeat(150_000)}1\tb\nc\t2\td\n") == 2
   expect loaded.text() == "a\t1\tb\nc\t2\td\n".bytes
 }
 
 test "the first bad line is numbered from the start of the input" {
   var loaded = Table.new()
-  _ = loaded.load("old\t1\tb\n", true)
+  _ = loaded.load("old\t1\tb\n")
   text = "a\t1\tb\n".repeat(2500) + "bad\n" + "a\t1\tb\n".repeat(2500) + "a\tbad\tb\n"
-  expect loaded.load(text, each(true, false), each(5000, 100_000)) fails BadInput {
+  expect loaded.load(text, each(5000, 100_000)) fails BadInput {
     line_number: 2501,
     problem: :wrong_count(3, 1),
   }
@@ -115,15 +107,14 @@ test "the first bad line is numbered from the start of the input" {
 
 test "small loads share a segment until it's a quarter full" {
   var loaded = Table.new()
-  for _ in 0..4 { _ = loaded.load("a\t1\tb\n".repeat(100), true) }
+  for _ in 0..4 { _ = loaded.load("a\t1\tb\n".repeat(100)) }
   expect loaded.segments.map(it => it.row_count) == [300, 100]
 }
 
 test "workers that load at the same time never share a page" {
   var loaded = Table.new()
   text = List.filled_by(200, at => "/{at}\t{at}\tuser{at % 3}\n").join("")
-  is_stream = each(true, false)
-  expect simulate(only: [], () => loaded.load(text, is_stream, 400)) == 200
+  expect simulate(only: [], () => loaded.load(text, 400)) == 200
   expect loaded.text() == text.bytes
 }
 
@@ -147,9 +138,9 @@ test "each job refills its own sparse segment, and none that has doomed rows but
   loaded.segments[1].doomed_count = 1
   unreleased = loaded.segments[1]
 
-  // A stream's share is never less than what one read brings, so these lines are long.
+  // Each of these lines is all the text that a segment takes.
   text = List.filled_by(each(3, 9), at => "new\t{at.zero_pad(100_000)}\tb\n").join("")
-  _ = loaded.load(text, each(true, false), 50)
+  _ = loaded.load(text, 50)
   expect loaded.segments[1] == unreleased and loaded.segments[2].row_count > 1
   expect plain.parse(loaded.text()).sorted() == plain.parse(all_text + text).sorted()
 }

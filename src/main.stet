@@ -15,6 +15,7 @@ import ./page_file { DamagedPage }
 import ./schedule
 import ./segment
 import ./slots
+import ./source { SourceChanged }
 import ./store { StoreError }
 
 // A delete begins only by the command that checks its conditions.
@@ -123,6 +124,7 @@ fn main() -> u8 {
       StoreError(e) => report(refused, e.message)
       DamagedPage(e) => report(storage_failed, "page {e.page} is damaged")
       Inconsistent(e) => report(storage_failed, e.problem)
+      SourceChanged(e) => report(storage_failed, e.message())
       io.Error(e) => report(storage_failed, "{e}")
     }
   }

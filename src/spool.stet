@@ -3,17 +3,20 @@ import io
 import ./batch { BadInput, Batch }
 import ./input { Input, Share }
 import ./layout { Layout }
+import ./source { Source }
 
-// Returns the same lines, in a form that can be read without waiting for their writer.
-pub fn wait_for_end(take source: Input, folder: io.Folder, layout: Layout) -> Input {
-  // A reader that knows its size has a regular file.
-  if edit source.shares is :streamed(stream) and (stream.reader.size() else 0) == 0 {
-    file = unnamed_file(folder)
-    fill(file, edit stream.reader, layout)
-    return input.of_file(file, layout.segment_text_size())
-  }
-
-  source
+// Passes `use` the source's lines, once they can be read without waiting for their writer.
+pub fn after_end<T: Owned, E>(
+  from: Source,
+  folder: io.Folder,
+  layout: Layout,
+  use: fn(Input) -> T fails E,
+) -> T {
+  share_size = layout.segment_text_size()
+  if from.sized_file() is some(file) { return use(input.of_file(file, share_size)) }
+  file = unnamed_file(folder)
+  from.unless_changed(() => fill(file, from.reader(), layout))
+  use(input.of_file(file, share_size))
 }
 
 const name = ".purge-input"
@@ -34,15 +37,16 @@ fn unnamed_file(folder: io.Folder) -> io.File {
 }
 
 // It fails as soon as a bad line arrives, which may be hours before the input would have ended.
-fn fill(file: io.File, edit reader: io.Reader, layout: Layout) {
+fn fill(file: io.File, take reader: io.Reader, layout: Layout) {
   var checker = Checker { batch: Batch.new(layout.columns, layout.max_row_size(), batch.max_rows) }
   var checked: Size = 0, size: Size = 0
+  lines = input.of_file(file, layout.segment_text_size())
   while reader.fill(1) > 0 {
     chunk = reader.buffered()
     file.write_at(size, chunk)
     if chunk.find_last('\n') is some(last) {
-      lines = Share.in_file(checked, size + last + 1)
-      _ = lines.each_piece(file, checked == 0, (text, end) => checker.check(text, end))
+      arrived = Share { start: checked, end: size + last + 1 }
+      _ = lines.each_piece(arrived, (text, end) => checker.check(text, end))
       checked = size + last + 1
     }
 
