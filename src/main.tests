@@ -1093,3 +1093,15 @@ test "whenever its file changes, a list is all of one version or is refused" wit
       or outcome == CommandResult { exit_code: 3, stderr: has_changed }
   })
 }
+
+test "a load of several segments reuses the slots that the last one left" with scenarios {
+  lines = "1\n".repeat(50_000)
+  scenarios.run(main, autostart: false, files: [("in", lines)], () => {
+    _ = output("create db n:int --index n --page-size 4096")
+    for command in ["load db", "load db", "load db in"] {
+      _ = output(command, lines)
+      expect_free_slots(0)
+      _ = output("delete db 'n>0'")
+    }
+  })
+}
