@@ -1,6 +1,9 @@
 import io
 import random
 import system { FakeDisk }
+import ./audit
+import ./database { Database }
+import ./fixtures { File, filter_of, ids_where, sample_database }
 import ./plain { small_layout }
 
 with Fs, Disk, FileInfo, FileControl = FakeDisk.new()
@@ -143,4 +146,76 @@ test "each job refills its own sparse segment, and none that has doomed rows but
   _ = loaded.load(text, 50)
   expect loaded.segments[1] == unreleased and loaded.segments[2].row_count > 1
   expect plain.parse(loaded.text()).sorted() == plain.parse(all_text + text).sorted()
+}
+
+// Loads from a file, as the command does. Padding makes a line longer, and its row no larger.
+fn load_padded(edit database: Database, files: [File], padding: fn(File) -> Size) {
+  Fs.files["lines"] = files.map(it => "0".repeat(padding(it)) + it.line()).join("").into_bytes()
+  lines = io.open("lines")
+  expect database.load(input.of_file(lines, small_layout.segment_text_size())) == files.size
+}
+
+fn delete(edit database: Database, conditions: Str, steps: Size = 1000) {
+  doomed = filter_of(database, conditions)
+  database.begin_delete(doomed, 300)
+  take_steps(edit database, steps)
+}
+
+fn take_steps(edit database: Database, steps: Size = 1000) {
+  for _ in 0..steps { fixtures.step(edit database) }
+}
+
+test "a load adds a segment only when none is left to refill, at any stage of a delete" (
+  seed: u16,
+) {
+  var rng = random.new(seed), database = sample_database(0), files = List<File>()
+  for round in 0..4 {
+    (limit, steps) = ([0, 30, 200, 600][rng.below(4)], [0, 1, 2, 3, 5, 1000][rng.below(6)])
+    delete(edit database, "size>={limit}", steps)
+    files.retain(it => it.size < limit)
+
+    (before, count) = (database.inventory.segments, rng.below(5000))
+    added = List.filled_by(count, at => fixtures.file(5000 * round + at))
+    paddings = List.filled_by(5, _ => Size([0, 0, 60, 200][rng.below(4)]))
+    load_padded(edit database, added, it => paddings[it.id / 1000 % 5])
+    files.extend(added)
+    if database.inventory.segments.size > before.size {
+      expect to_refill(database.inventory.segments[..before.size], small_layout) == []
+    }
+
+    take_steps(edit database)
+  }
+
+  audit.check(database)
+  expect ids_where(database, "") == files.map(it => it.id)
+}
+
+test "rows that take the place of deleted ones use all their slots before any others" (seed: u16) {
+  var rng = random.new(seed), database = sample_database(0), most = 0
+  padding = Size([0, 20, 60][rng.below(3)])
+  for _ in 0..3 {
+    count = [most, most + 1, 1 + rng.below(8000)][if most == 0 { 2 } else { rng.below(3) }]
+    load_padded(edit database, List.filled_by(count, fixtures.file), _ => padding)
+    most = max(most, count)
+    expect database.free_slots() == most - count
+    delete(edit database, "id>=0")
+  }
+}
+
+test "long lines that are loaded again fill the same slots, though no segment has all it could" {
+  var database = sample_database(0)
+  files = List.filled_by(each(300, 1300, 1600), fixtures.file)
+  for _ in 0..2 {
+    load_padded(edit database, files, _ => 200)
+    expect database.free_slots() == 0
+    delete(edit database, "id>=0")
+  }
+}
+
+test "the first bad line is numbered from the start of the input, however many refills come first" {
+  var database = sample_database(5000)
+  delete(edit database, each("size>=0", "size>=100"))
+  (line, good_lines) = ("1\ta\t1\n", each(0, 1023, 1024, 3000, 7000))
+  text = line.repeat(good_lines) + each("bad\n{line.repeat(1500)}bad\n", "1\ta\t1")
+  expect database.load(input.of_text(text.bytes)) fails BadInput { line_number: good_lines + 1, .. }
 }

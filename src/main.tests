@@ -1105,3 +1105,15 @@ test "a load of several segments reuses the slots that the last one left" with s
     }
   })
 }
+
+test "whatever fails as a load refills several segments, it adds all of its rows or none"
+    with scenarios {
+  set_time_limit(120s)
+  lines = ("1\n".repeat(999) + "2\n").repeat(35)
+  scenarios.run(main, autostart: false, files: [("in", lines)], () => {
+    _ = output("create db n:int --page-size 4096")
+    _ = output("load db in")
+    _ = output("delete db n=1")
+    check_all_or_nothing("load db in", reads: ["count db n=1", "count db n=2", "check db"])
+  })
+}
