@@ -1,8 +1,9 @@
 // Cuts a load's input into *shares* of whole lines, for the cores to work on.
 import io
+import masks
 import ./wide
 
-pub data Input { text: Contents, share_size: Size, may_have_byte_order_mark: Bool }
+pub data Input { text: Contents, size: Size, share_size: Size, may_have_byte_order_mark: Bool }
 
 // A file is only read as it's parsed, so it's never all in memory.
 pub type Contents = in_file(read io.File) | in_memory(List<u8>)
@@ -10,18 +11,12 @@ pub type Contents = in_file(read io.File) | in_memory(List<u8>)
 pub data Share { start: Size, end: Size }
 
 pub fn of_text(take text: List<u8>) -> Input {
-  Input { share_size: text.size + 1, text: :in_memory(text), may_have_byte_order_mark: false }
+  size = text.size
+  Input { text: :in_memory(text), size, share_size: size + 1, may_have_byte_order_mark: false }
 }
 
 pub fn of_file(file: io.File, share_size: Size) -> Input {
-  Input { text: :in_file(file), share_size, may_have_byte_order_mark: true }
-}
-
-fn Input.size(self) -> Size {
-  match @text {
-    :in_file(file) => file.size()
-    :in_memory(text) => text.size
-  }
+  Input { text: :in_file(file), size: file.size(), share_size, may_have_byte_order_mark: true }
 }
 
 fn Input.read(self, at: Size, edit buffer: [u8]) {
@@ -35,18 +30,54 @@ fn Input.read(self, at: Size, edit buffer: [u8]) {
 const piece_size = 1 << 16
 
 // The shares are about the same size, and come in fours, so that the cores finish together.
-pub fn Input.shares(self) -> List<Share> {
-  size = @size()
+pub fn Input.shares_from(self, first: Size) -> List<Share> {
+  size = @size - first
   least_count = size.ceil_div(@share_size)
   count = if least_count < 4 { least_count } else { least_count.round_up(4) }
-  var shares = List<Share>(), start = 0
+  var shares = List<Share>(), start = first
   for number in 1..=count {
-    end = @line_end(max(size.ceil_div(count) * number, start), size) else size
+    end = @line_end(max(first + size.ceil_div(count) * number, start), @size) else @size
     if end > start { shares.push(Share { start, end }) }
     start = end
   }
 
   shares
+}
+
+// Returns a share of up to `most_lines` lines and about `max_size` bytes, and how many lines it
+// has.
+pub fn Input.lines_from(self, start: Size, most_lines: Size, max_size: Size) -> (Share, Size) {
+  end = @line_end(start + max_size, @size) else @size
+  var buffer = List<u8>(), line_count: Size = 0
+  for at in start..end by piece_size {
+    size = min(piece_size, end - at)
+    wide.make_room(edit buffer, size)
+    @read(at, edit buffer[..size])
+    if count_lines(buffer, size, most_lines, edit line_count) is some(stop) {
+      return (Share { start, end: at + stop }, line_count)
+    }
+  }
+
+  (Share { start, end }, line_count)
+}
+
+// Adds the lines that end in text[..end] to `count`. If that gets to `most`, it returns where.
+simd fn count_lines(text: [u8], end: Size, most: Size, edit count: Size) -> Size? {
+  require end + wide.slack <= text.size and count < most
+
+  for at in 0..end by 64 {
+    bytes = text[at..at + 64]
+    var line_feeds = masks.bitmask_x64(k => bytes[k] == '\n') & wide.low_bits(end - at)
+    if count + line_feeds.count_ones() >= most {
+      for _ in count + 1..most { line_feeds = masks.clear_first_set_bit(line_feeds) }
+      count = most
+      return at + line_feeds.trailing_zeros() + 1
+    }
+
+    count += line_feeds.count_ones()
+  }
+
+  none
 }
 
 // Returns the place after the first line feed from `from` up to `end`, if there is one.

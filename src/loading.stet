@@ -12,6 +12,8 @@ import ./segment { Builder, Segment, each_cell, table_run }
 import ./space { SharedSpace, Space }
 import ./wide
 
+part loading_jobs
+
 // A load uses a segment's free slots by making it again, with its rows and some new ones. That's
 // only worth the work if it's less than a quarter full. Its own rows keep their order and take the
 // first slots, which is how a delete tells them from the new ones.
@@ -26,7 +28,7 @@ fn should_refill(segment: Segment, layout: Layout) -> Bool {
   is_sparse(segment, layout) and (segment.doomed_count == 0 or segment.free_slots() > 0)
 }
 
-// Returns the numbers of the segments to refill. The first job takes the first, and so on.
+// Returns the numbers of the segments that may be refilled.
 fn to_refill(segments: [Segment], layout: Layout) -> List<Size> {
   var numbers = List<Size>()
   for number, segment in segments {
@@ -51,8 +53,6 @@ fn refilled(sparse: Segment, made: Segment, hides_doomed: Bool) -> Segment {
 fn slots_to_hold(sparse: Segment, hides_doomed: Bool) -> Size {
   sparse.held_slots + if hides_doomed { sparse.doomed_count } else { 0 }
 }
-
-data Job { share: Share, refill: Segment? }
 
 // What a job has made. Its lines are counted from the start of its share.
 data Made { segments: List<Segment> = [], line_count: Size = 0, bad_line: BadInput? = none }
@@ -100,7 +100,13 @@ pub spec fn keeps_doomed(before: [Segment], now: [Segment], hides_doomed: Bool) 
 }
 
 // What all the cores read.
-data Load { layout: read Layout, file: read PageFile, source: read Input, hides_doomed: Bool }
+data Load {
+  layout: read Layout,
+  file: read PageFile,
+  source: read Input,
+  segments: [Segment],
+  hides_doomed: Bool,
+}
 
 // Returns how many rows it added.
 pub fn load(
@@ -113,16 +119,11 @@ pub fn load(
 ) -> Size {
   claim keeps_doomed(old segments, segments, hides_doomed)
 
-  sparse = to_refill(segments, layout)
-  shares = source.shares()
-  jobs = List.filled_by(shares.size, at => {
-    Job { share: shares[at], refill: sparse.get(at).map(number => segments[number]) }
-  })
-
+  jobs = plan_jobs(source, segments, layout)
   with SharedSpace = copy space {
-    loaded = Load { layout, file, source, hides_doomed }.run(jobs)
+    loaded = Load { layout, file, source, segments, hides_doomed }.run(jobs)
     space = SharedSpace.current()
-    place(loaded.by_job, sparse, hides_doomed, edit segments)
+    place(loaded.by_job, jobs.filter_map(it => it.refill), hides_doomed, edit segments)
     loaded.line_count
   }
 }
@@ -177,7 +178,8 @@ fn Worker.new(layout: Layout) -> Worker {
 
 // After a bad line, the worker mustn't be used again.
 fn Worker.run(edit self, job: Job, work: Load) -> Made {
-  marked: List<Size> = if job.refill is some(sparse) { @add_segment(sparse, work) } else { [] }
+  refill = job.refill.map(number => work.segments[number])
+  marked: List<Size> = if refill is some(sparse) { @add_segment(sparse, work) } else { [] }
   old_rows = @batch.size
   @add_share(job, work) catch BadInput(bad) {
     line_number = @segments.sum(it => it.row_count) + bad.line_number - old_rows
@@ -185,7 +187,7 @@ fn Worker.run(edit self, job: Job, work: Load) -> Made {
   }
 
   if @batch.size > 0 { @build(work) }
-  if job.refill is some(sparse) {
+  if refill is some(sparse) {
     // Its pages have been released, so it has to be replaced even if there are no rows to do that.
     if @segments.is_empty() { @segments.push(Segment {}) }
     @mark_again(marked, sparse, work)

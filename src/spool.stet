@@ -40,11 +40,11 @@ fn unnamed_file(folder: io.Folder) -> io.File {
 fn fill(file: io.File, take reader: io.Reader, layout: Layout) {
   var checker = Checker { batch: Batch.new(layout.columns, layout.max_row_size(), batch.max_rows) }
   var checked: Size = 0, size: Size = 0
-  lines = input.of_file(file, layout.segment_text_size())
   while reader.fill(1) > 0 {
     chunk = reader.buffered()
     file.write_at(size, chunk)
     if chunk.find_last('\n') is some(last) {
+      lines = input.of_file(file, layout.segment_text_size())
       arrived = Share { start: checked, end: size + last + 1 }
       _ = lines.each_piece(arrived, (text, end) => checker.check(text, end))
       checked = size + last + 1
