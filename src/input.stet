@@ -1,7 +1,10 @@
 // Cuts a load's input into *shares* of whole lines, for the cores to work on.
+import cores
 import io
 import masks
 import ./wide
+
+part input_cutting
 
 pub data Input { text: Contents, size: Size, share_size: Size, may_have_byte_order_mark: Bool }
 
@@ -42,42 +45,6 @@ pub fn Input.shares_from(self, first: Size) -> List<Share> {
   }
 
   shares
-}
-
-// Returns a share of up to `most_lines` lines and about `max_size` bytes, and how many lines it
-// has.
-pub fn Input.lines_from(self, start: Size, most_lines: Size, max_size: Size) -> (Share, Size) {
-  end = @line_end(start + max_size, @size) else @size
-  var buffer = List<u8>(), line_count: Size = 0
-  for at in start..end by piece_size {
-    size = min(piece_size, end - at)
-    wide.make_room(edit buffer, size)
-    @read(at, edit buffer[..size])
-    if count_lines(buffer, size, most_lines, edit line_count) is some(stop) {
-      return (Share { start, end: at + stop }, line_count)
-    }
-  }
-
-  (Share { start, end }, line_count)
-}
-
-// Adds the lines that end in text[..end] to `count`. If that gets to `most`, it returns where.
-simd fn count_lines(text: [u8], end: Size, most: Size, edit count: Size) -> Size? {
-  require end + wide.slack <= text.size and count < most
-
-  for at in 0..end by 64 {
-    bytes = text[at..at + 64]
-    var line_feeds = masks.bitmask_x64(k => bytes[k] == '\n') & wide.low_bits(end - at)
-    if count + line_feeds.count_ones() >= most {
-      for _ in count + 1..most { line_feeds = masks.clear_first_set_bit(line_feeds) }
-      count = most
-      return at + line_feeds.trailing_zeros() + 1
-    }
-
-    count += line_feeds.count_ones()
-  }
-
-  none
 }
 
 // Returns the place after the first line feed from `from` up to `end`, if there is one.

@@ -3,7 +3,7 @@ import cores
 import ./batch { BadInput, Batch }
 import ./bitmap { Bitmap }
 import ./block { Lines, Reader }
-import ./input { Input, Share }
+import ./input { Cutter, Input, Share }
 import ./layout { Layout }
 import ./leaf { Packer }
 import ./meter { Meter }

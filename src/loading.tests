@@ -219,3 +219,15 @@ test "the first bad line is numbered from the start of the input, however many r
   text = line.repeat(good_lines) + each("bad\n{line.repeat(1500)}bad\n", "1\ta\t1")
   expect database.load(input.of_text(text.bytes)) fails BadInput { line_number: good_lines + 1, .. }
 }
+
+test "a small load rewrites one segment, though several have a few free slots each" {
+  var database = sample_database(0)
+  Fs.files["lines"] = List.filled_by(1000, id => fixtures.file(id).line()).join("").into_bytes()
+  lines = io.open("lines")
+  _ = database.load(input.of_file(lines, 2000))
+  delete(edit database, "size<20")
+  before = database.inventory.segments
+  fixtures.load(edit database, List.filled_by(20, fixtures.file))
+  expect to_refill(before, small_layout).size == 8
+    and database.inventory.segments[1..] == before[1..]
+}
