@@ -1117,3 +1117,13 @@ test "whatever fails as a load refills several segments, it adds all of its rows
     check_all_or_nothing("load db in", reads: ["count db n=1", "count db n=2", "check db"])
   })
 }
+
+test "an empty value is refused before a list that's missing" with scenarios {
+  with_database(sample, () => {
+    message = "path^=: the value is empty, so pass --allow-empty if that's what you mean"
+    expect_failure("delete db owner@=missing path^=", 1, message)
+    missing = `"missing": no such file or folder`
+    expect_failure("delete db owner@=missing path^= --allow-empty", 3, missing)
+    expect output("count db") == "3\n"
+  })
+}
