@@ -77,6 +77,9 @@ pub fn delete(
 
   claim before store.change(_) { read_filter returned _ }
 
+  // It opens no list, which may be a long scan, once it has met anything empty that isn't meant.
+  claim before list_file.read(_) { allows_empty or has_met_nothing_empty() }
+
   folder = store.folder_to_change(path)
   number = {
     layout = store.layout_of(folder)
@@ -89,6 +92,13 @@ pub fn delete(
   }
 
   run_steps(folder, number, max_steps)
+}
+
+spec fn has_met_nothing_empty() -> Bool {
+  (last filter.parse returned clauses and every it in clauses { it.is_list or it.value.size > 0 })
+    and every list_file.read(_) returned values {
+      values.size > 0 and every it in values { it.size > 0 }
+    }
 }
 
 pub fn resume(path: Path, new_allowance: Size?, max_steps: Size?) {

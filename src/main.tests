@@ -1127,3 +1127,20 @@ test "an empty value is refused before a list that's missing" with scenarios {
     expect output("count db") == "3\n"
   })
 }
+
+test "a delete that's bound to be refused doesn't wait for a list" with scenarios {
+  mistake = each("path^=", "owner!=", "size=", "age=3", `'path=\q'`, "'--pages=63'")
+  conditions = each(
+    "{mistake} owner@=-",
+    "owner@=- {mistake}",
+    "path@=none owner@=-",
+    "path@!^=blank owner@=-",
+  )
+  with_database(sample, () => {
+    write_file("none", "")
+    write_file("blank", "/a/\n\n")
+    waiting = start_command("delete db {conditions}")
+    expect waiting.wait_for_exit(5s) == 1
+    expect waiting.stderr() == run_command("delete db {conditions.replace("@=-", "=ann")}").stderr
+  })
+}
