@@ -31,8 +31,9 @@ None.
   them. A delete that an earlier version began keeps its meaning.
 - `delete` refuses an empty text value, with any comparison, unless it's given `--allow-empty`. The
   same goes for a list that has a blank line, or no lines.
-- Every condition is checked before any list is read. Lists are then read one after another, in the
-  order that they're written, and a bad line is refused as soon as it arrives.
+- Every condition is checked before any list is opened, and so are a delete's empty values and its
+  allowance. Lists are then read one after another, in the order that they're written. A bad line is
+  refused as soon as it arrives, and a list that needs `--allow-empty` before the next is opened.
 - A list's lines end as a load's do, and a byte-order mark at its start is dropped. After that, a
   value that begins with one is a bad line, unless a delete has already saved it. A blank line in a
   list of numbers is a bad number. A value may be longer than any row.

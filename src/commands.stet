@@ -3,7 +3,8 @@ import io
 import system
 import ./audit
 import ./database { Database }
-import ./filter { Filter }
+import ./deletion { check_allowance }
+import ./filter { Condition, Filter }
 import ./inventory { Inventory }
 import ./layout { Layout }
 import ./list_file
@@ -20,7 +21,7 @@ pub fn create(path: Path, columns: [Text], indexed: [Text], page_size: PageSize)
 
 pub fn load(path: Path, file: Path?) {
   folder = store.folder_to_change(path)
-  layout = store.layout_of(folder)
+  layout = store.inventory_of(folder).layout
   opened = Source.open(file)
   loaded = spool.after_end(opened, folder, layout, lines => {
     store.change(folder, (edit database) => opened.unless_changed(() => database.load(lines)))
@@ -30,9 +31,22 @@ pub fn load(path: Path, file: Path?) {
 }
 
 // This waits for any lists to end.
-fn read_filter(layout: Layout, conditions: [Text]) -> Filter {
-  clauses = filter.parse(layout.columns, conditions.map(text => system.raw_name_bytes(text)))
-  Filter.new(clauses, (_, it) => list_file.read(it.value, layout.columns[it.column]))
+fn read_filter(layout: Layout, texts: [Text], allows_empty: Bool = true) -> Filter {
+  columns = layout.columns
+  clauses = filter.parse(columns, texts.map(text => system.raw_name_bytes(text)))
+  for it in clauses {
+    if not allows_empty and not it.is_list { Condition.new(it, []).refuse_if_empty(columns) }
+  }
+
+  var conditions = List<Condition>()
+  for it in clauses {
+    values = if it.is_list { list_file.read(it.value, columns[it.column]) } else { [] }
+    condition = Condition.new(it, values)
+    if not allows_empty { condition.refuse_if_empty(columns) }
+    conditions.push(condition)
+  }
+
+  Filter { conditions }
 }
 
 pub fn find(path: Path, conditions: [Text]) {
@@ -82,9 +96,9 @@ pub fn delete(
 
   folder = store.folder_to_change(path)
   number = {
-    layout = store.layout_of(folder)
-    wanted = read_filter(layout, conditions)
-    if not allows_empty { wanted.refuse_empty_values(layout.columns) }
+    inventory = store.inventory_of(folder)
+    check_allowance(inventory, allowance)
+    wanted = read_filter(inventory.layout, conditions, allows_empty)
     store.change(folder, (edit database) => {
       database.begin_delete(wanted, allowance)
       database.deletes_begun

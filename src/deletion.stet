@@ -134,7 +134,7 @@ pub fn least_allowance(inventory: Inventory) -> Int {
   pages_for_a_step(2 * (5 * largest_head).ceil_div(4) + 1)
 }
 
-fn check_allowance(inventory: Inventory, allowance: Size) {
+pub fn check_allowance(inventory: Inventory, allowance: Size) {
   needed = least_allowance(inventory)
   if allowance < needed { fail TooFewPages { needed } }
 }

@@ -39,6 +39,10 @@ pub data Condition {
 
 pub fn Condition.new(clause: Clause, take values: List<List<u8>>) -> Condition {
   claim result.clause() == clause
+  claim if clause.is_list and not result.has_an_empty() {
+    (old values).size > 0 and every it in old values { it.size > 0 }
+  }
+
   claim if clause.is_list {
     every found: List<u8> {
       equals_one = any it in old values { it == found }
@@ -56,6 +60,8 @@ pub fn Condition.new(clause: Clause, take values: List<List<u8>>) -> Condition {
   Clause { column, comparison, value, is_list } = clause
   if not is_list { return Condition { column, comparison, value } }
   list = ValueList.new(comparison.is_for_prefixes(), values)
+  prove list.items.size == 0 or list.contains(list.items[0])
+  prove list.contains([]) == any it in old values { it.size == 0 }
   Condition { column, comparison, value, list: Frozen.of(list) }
 }
 

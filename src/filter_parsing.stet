@@ -120,12 +120,10 @@ fn Condition.emptiness(self) -> Mistake? {
   if list.items.any(it => it.is_empty()) { :blank_line } else { none }
 }
 
-pub fn Filter.refuse_empty_values(self, columns: [Column]) {
-  claim succeeds == every it in @conditions { not it.has_an_empty() }
+pub fn Condition.refuse_if_empty(self, columns: [Column]) {
+  claim fails == @has_an_empty()
 
-  for it in @conditions {
-    if it.emptiness() is some(mistake) {
-      fail BadCondition { condition: it.clause().text(columns), mistake }
-    }
+  if @emptiness() is some(mistake) {
+    fail BadCondition { condition: @clause().text(columns), mistake }
   }
 }

@@ -130,9 +130,9 @@ pub fn create(path: Path, take inventory: Inventory) {
   commit(folder, edit database)
 }
 
-// This never changes, so it takes no turn and no lock.
-pub fn layout_of(folder: io.Folder) -> Layout {
-  read_database(folder, folder.open("pages")).inventory.layout
+// It takes no turn and no lock, so anything but the layout may soon be out of date.
+pub fn inventory_of(folder: io.Folder) -> Inventory {
+  read_database(folder, folder.open("pages")).inventory
 }
 
 // Runs a query on the latest committed state.
