@@ -14,7 +14,7 @@ None.
 7. A value that `find` prints means that same value in a condition, within the three limits that
    README.md gives.
 8. A canceled delete takes no row, then or during any later delete.
-9. A load adds all of its rows or none, even if it's killed.
+9. A load adds all of its rows or none, even if it's killed, and however many segments it refills.
 10. A load that's waiting for input, or a delete for its lists, holds up no other command.
 11. A delete takes exactly the rows that `find` would have printed for the same conditions when it
     began, whatever happens to the lists' files, and however often it's killed.
@@ -89,7 +89,6 @@ None.
 - Freed pages are reused, but the file shrinks only when its end is unused. They aren't erased.
 - An index keeps the start of some values as bounds, which may outlast the rows that they came from.
 - A cleanup needs disk space for the pages of about one step.
-- Once this version has changed a database, an earlier one may refuse it as damaged.
 - Converting an old database needs space for the new pages beside the old, and doesn't shrink its file.
   A delete that was marking starts that again, and one that had hidden its rows has nothing left to
   clean. Until then `check` reads only its table, and `status` counts a begun cleanup as all to do.

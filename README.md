@@ -22,7 +22,8 @@ Build it with `stet build`, which writes tmp/main, and put that on your PATH as 
 Rows are lines of tab-separated values, in which `\\`, `\t`, `\n` and `\r` are escapes. A condition
 is a column, one of `=` `!=` `<` `<=` `>` `>=` `^=` (starts with) `!^=` (doesn't), and a value with
 the same escapes, so a name can be copied from `find`. A row has to meet all of them. The exit code is
-1 for a request that's refused, 2 for a wrong command line, and 3 if a file can't be used or is damaged.
+1 for a request that's refused, 2 for a wrong command line, 3 if a file can't be used or is damaged, and
+101 if output was lost or the program met a bug.
 
 A condition can also name a list, which is a file with a value on each line, written as in a row. Its
 name is taken as written, and one list may be `-` for standard input. Prefixes are only for text.
@@ -43,10 +44,25 @@ their files.
 Some slips are caught before they cost any rows:
 - `purge cancel files` ends a delete, as long as it's still marking and its rows haven't disappeared.
 - `delete` refuses an empty value, as from an unset shell variable, unless it's given `--allow-empty`.
-  The same goes for a list that has a blank line, or no lines.
+  It does that before it opens any list. A list that has a blank line, or no lines, needs that option too.
 - A load or a list is refused if its last line has no line feed, since that may have been cut off.
+- A load exits with 3, and adds nothing, if its file's size or modification time changes between its
+  opening it and finishing reading it. That includes a file on standard input, and a list is refused in
+  the same way. Moving or removing the file, or replacing it by `mv`, does no harm.
 
 **Careful:**
+- A delete takes rows that were loaded while its list was being made. If `path@!=` is given a long scan
+  of the files that still exist, newer rows aren't in it, and are deleted. Hold off loads from the start
+  of the scan until the delete has begun, or add a condition that spares new rows.
+- A load that fails, even with exit 101, may have added all its rows, as when only its last sync or its
+  output fails. Look for them before you try again, or they may be loaded twice.
+- Upgrading is one-way. Once this version has changed a database, an earlier one may refuse it as
+  damaged, so keep a copy if you might go back.
+- A change to an input file can't be noticed if it leaves both the size and the modification time as they
+  were. That can happen when the time is put back (`touch -r`, `cp -p`, `rsync --inplace -t`), within one
+  tick of the disk's clock, with a write through a memory mapping, or on a network disk that caches those
+  details. Nor can a file that's half written be told from a whole one, if its writer has paused at the
+  end of a line, or a change to a file that another program pipes in.
 - Everything after the comparison is the value. `path==/a` looks for `=/a`, and `path=>/a` for `>/a`.
 - A value that begins with `=` or `>` can merge with the comparison. `path<=a` is never `<` and `=a`,
   nor `path>=a` `>` and `=a`, and `!==` and `<>` are refused.
@@ -79,7 +95,8 @@ The price is that looking up one value reads a few pages of every segment. That'
 million rows, and grows in step with the table.
 
 A load reuses free slots by *refilling* segments that are less than a quarter full. It makes each
-again, indexes and all, with its own rows first and then some new ones.
+again, indexes and all, with its own rows first and then some new ones. It fills all of those before it
+adds a segment. Free slots in fuller segments stay unused.
 
 A load from a pipe keeps its lines in a file with no name, in the database's folder, until the pipe
 ends. So it holds up no other command while it waits, but needs disk space for its whole input.
@@ -149,8 +166,17 @@ These are its results on four cores and a fast disk, beside those of the earlier
 A load takes about 4.5 MB for each core, plus its longest line. From a pipe that's never idle, it
 takes four to six times as long as from a file.
 
-After a year of nightly purges and loads (`test/nightly.sh 365`), the file is 27 MB with 192,000 free
-slots if each load came during its purge, and 30 MB with 307,200 if it came after.
+A load that refills segments counts its lines first, which adds about a quarter to its time.
+
+This is what's left after a year of nightly purges and loads. The first line is `test/nightly.sh 365`,
+and the others vary it.
+
+| Rows a night | Rows at the end | Free slots and file, loading after each purge | Loading during it |
+|-|-|-|-|
+| 20,000 | 445,600 | 307,200 and 30 MB | 192,000 and 27 MB |
+| 20,000, with `--page-size 4096` | 445,600 | 694,628 and 26 MB | 702,461 and 27 MB |
+| 90,000 | 2,005,200 | 3,071,360 and 99 MB | 3,113,784 and 102 MB |
+| 90,000, sparing no kind | 720,000 | 0 and 31 MB | 90,000 and 35 MB |
 
 With a list of a million paths, a count of those rows takes 1 s and 100 MB, and a delete at
 `--pages 64` takes 2 to 3 s and 170 MB. If the rows were loaded in no order, it's 2 s and 6 to 8 s.
@@ -275,7 +301,10 @@ The proofs all stop at the same places:
   failures, and the next load from a pipe leaves no extra file. An input that's cut partway through a
   line adds nothing. Beside a waiting load, other commands act as if it hadn't begun. Its memory was
   measured by hand, at 22 MB for 60 million rows from a pipe.
-- *Proved:* A delete reads its lists before it makes any other change wait.
+- *Tested:* That holds for a load that refills several segments. Whenever its file is rewritten, a load
+  adds all of one version or says that it changed, however the file was passed.
+- *Proved:* A delete reads its lists before it makes any other change wait. Unless empty values are
+  allowed, it opens no list if a condition has one, or after a list that has one or has no values.
 - *Tested:* Other commands go on beside a delete that's waiting for a list.
 
 **11 and 12. A delete takes the rows that `find` would have, and a cut or damaged list costs none**
@@ -284,8 +313,10 @@ The proofs all stop at the same places:
   conditions. That the lists' values are saved and read back unchanged is only tested.
 - *Tested:* A delete takes the right rows after its files are changed or removed, in a copy of the
   database, after simulated kills, power cuts and disk failures, and after real kills with a million
-  paths. A list that's cut anywhere is read or refused just as a load would be. A delete whose saved
-  list is damaged before it's marked stops with no row lost, and can be canceled.
+  paths. A list that's cut anywhere is read or refused as a load would be, apart from byte-order marks.
+  Lists that are joined name what they did apart, or are refused. One that's rewritten as it's read is
+  all of one version, or is refused. A delete whose saved list is damaged before it's marked stops with
+  no row lost, and can be canceled.
 
 **13. A row that's loaded into a reused slot is found at once**
 - *Proved:* Once a delete's rows have disappeared, a segment that a load refills has no doomed slots,
@@ -293,7 +324,17 @@ The proofs all stop at the same places:
 - *Tested:* After any step, with each method, the new rows take free slots and are found by each
   column. Over 60 nights of 20,000 rows, loads during purges leave the same rows as loads after them,
   and at most a quarter more file and free slots, apart from the slots that the last purge frees.
+- *Tested:* A load adds a segment only when none is left to refill, with short or long lines and at any
+  stage of a delete. Rows that are deleted and loaded again leave no free slot.
 - Nothing is proved about how many free slots a load reuses.
+
+**14. Changing one database never changes another**
+- *Proved:* A change writes a page, or shortens the file, only after it has asked how many hard links a
+  file has, and found no second one. That it asks about the database's pages, and only once it has its
+  turn, is tested.
+- *Tested:* While there's a second link, no command changes either copy's files, at any stage of a delete
+  or in an old database. Whenever the link is made, a running delete stops after at most the step that
+  it's in, both copies are sound, and it can be resumed.
 
 Each page, and the catalog, is also checked against its checksum as it's read. Whatever points to a
 page keeps that checksum too, unless an earlier version wrote the page.

@@ -73,6 +73,8 @@ input first and needs its last line feed. The rest stay as built.
   allows for, and which does no harm.
 
 ### Bugs, worst first
+This has since been fixed.
+
 1. **A large load leaves most free slots unused, so they pile up for good.** After
    `purge create db n:int --index n`, repeat `seq 500000 | purge load db`, `purge status db` and
    `purge delete db 'n>0'`. Each later load finds 500,000 free slots, all in empty segments, so it
@@ -92,7 +94,8 @@ input first and needs its last line feed. The rest stay as built.
    | 90,000 | no kind of file is spared | 720,000 | 8,897,936 | 31 MB |
 
 ### For the owner to decide
-Each of these was tried, and works as README.md or NOTES.md says. The first three can cost rows.
+Each of these was tried, and worked as README.md or NOTES.md said. The first three can cost rows. The
+owner has since settled them all. A mark in the middle of a list is now refused, and the rest stay as built.
 - **Should a delete spare rows that are loaded while it waits for its list?** With
   `(sleep 1; echo /a) | purge delete db 'path@!=-'`, a row that was loaded during that second was
   deleted. If the list is a long scan of the files that still exist, a nightly load of newer files
@@ -129,7 +132,7 @@ Each of these was tried, and works as README.md or NOTES.md says. The first thre
 - A load's file that's changed while the load waits for its turn, which found bug 1.
 
 ### Bugs, worst first
-Both are small. The second review's bug is still open too.
+Both are small, and have since been fixed.
 
 1. **A load whose file is rewritten while it waits can load just the start of the new one.** After
    `purge create db n:int --index n` and `seq 1000 1999 > in`, hold off changes as a backup would, with
@@ -145,7 +148,8 @@ Both are small. The second review's bug is still open too.
    With `owner@=missing` it exited with 3, and didn't mention the empty value. No row was lost.
 
 ### For the owner to decide
-Each of these was tried. The first two can cost rows.
+Each of these was tried. The first two can cost rows. The owner has since settled them all. A second
+hard link now stops changes, and the rest stay as built.
 - **Should a delete ask before it goes on with a condition that spares nothing?** `path!^=D:\reports`
   holds the escape `\r`, so it took every row, even those under that folder. So did `path!^=@keep` and
   `path!^=keep`, meant as `path@!^=keep`, and `path!^==/hold/`, though `!==` is refused.
