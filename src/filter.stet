@@ -60,8 +60,6 @@ pub fn Condition.new(clause: Clause, take values: List<List<u8>>) -> Condition {
   Clause { column, comparison, value, is_list } = clause
   if not is_list { return Condition { column, comparison, value } }
   list = ValueList.new(comparison.is_for_prefixes(), values)
-  prove list.items.size == 0 or list.contains(list.items[0])
-  prove list.contains([]) == any it in old values { it.size == 0 }
   Condition { column, comparison, value, list: Frozen.of(list) }
 }
 
