@@ -1003,6 +1003,22 @@ test "a link stops a command before it waits for input, or else once that has en
   })
 }
 
+test "a link stops a change that's already waiting for its turn" with scenarios {
+  command = each("load db more", "delete db owner=ann", "resume db", "cancel db")
+  with_database(sample, () => {
+    files = files_in("db")
+    change = main_host().run_function(() => {
+      _backup = io.lock("db/")
+      waiting = start_command(command)
+      _ = tasks.sleep(1s)
+      link_copy()
+      waiting
+    })
+
+    expect change.wait_for_exit(5s) == 3 and files_in("db") == files
+  })
+}
+
 test "a list that was joined from two with byte-order marks is refused" with scenarios {
   command = each("delete", "find", "count")
   problem = "the value begins with a byte-order mark, as happens when lists are joined"
