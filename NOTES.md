@@ -74,8 +74,9 @@ None.
   alone if it has no free slot.
 - A load adds a segment only once it has filled all those that it may refill. A segment is full when it
   has as many rows as it can, or has taken 320 pages' worth of lines, so long lines can leave slots free.
-- If a load fits in those segments, it uses their free slots before it gives any of them more. But it keeps
-  no lines back for a segment that has more rows than free slots.
+- If a load fits in those segments, it uses their free slots before it gives any of them more, unless its
+  lines are too long to be shared out that way. It keeps no lines back for a segment that has more rows
+  than free slots.
 - A delete's own slots become free only when it finishes, even in a segment that a load has refilled.
 - A load takes no step of a delete, and changes none of its estimates. If it refills the segment that's
   partly marked, marking begins that segment again, but only the first time.

@@ -325,7 +325,7 @@ The proofs all stop at the same places:
   column. Over 60 nights of 20,000 rows, loads during purges leave the same rows as loads after them,
   and at most a quarter more file and free slots, apart from the slots that the last purge frees.
 - *Tested:* A load adds a segment only when none is left to refill, with short or long lines and at any
-  stage of a delete. Rows that are deleted and loaded again leave no free slot.
+  stage of a delete. A table that's emptied and loaded again is left with no free slot.
 - Nothing is proved about how many free slots a load reuses.
 
 **14. Changing one database never changes another**
