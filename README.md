@@ -182,159 +182,65 @@ With a list of a million paths, a count of those rows takes 1 s and 100 MB, and 
 `--pages 64` takes 2 to 3 s and 170 MB. If the rows were loaded in no order, it's 2 s and 6 to 8 s.
 `@=` and `@^=` use their column's index. Their opposites and `!^=` don't, just as `!=` doesn't.
 
-## What's proved, and what isn't
+## What's proved, and what's only tested
 
-The rules are numbered as in NOTES.md. A row's *slot* is its place in its segment, which is what an
-index's entry points to. A *leaf* is a page of the table or of an index. A *refill* is when a load
-rewrites a mostly empty segment, to add new rows to it.
-
-The proofs all stop at the same places:
-- A proof can't see what's in the file. So a statement with a dagger (†) assumes that a segment's
-  pages are in order and agree with each other: each row is in the table, and has an entry under its
-  value in each index. `purge check` tests that. That loads and cleanups write such pages, and that
-  pages and values read back as they were written, is only tested.
+The proofs cover the engine's decisions, and they all stop at the same places:
+- A proof can't see what's in the file. A statement with a dagger (†) assumes that a segment's pages
+  are in order, and that each row is in the table and has an entry under its value in each index.
+  `purge check` tests that. It's only tested that loads and cleanups write such pages, and that pages,
+  values and saved lists read back as they were written.
 - Each proof is about one step, load or query. It's only tested that the next begins with the state
   that was committed.
-- No proof says which rows a refill writes. It's only tested that it keeps every visible row, puts
-  those before the new ones, keeps the same rows doomed, leaves out the rows that have disappeared,
-  and leaves no old index entry. Rules 1, 2, 4, 8, 11 and 13 all depend on that.
+- No proof says which rows a refill writes, though rules 1, 2, 4 and 6 depend on that. It's only tested
+  that it puts every visible row before the new ones, keeps the same rows doomed, and leaves out the
+  rows that have disappeared and the old index entries.
 - The proofs about copying a leaf cover one part of it at a time, given a set of doomed slots. It's
-  only tested that a cleanup goes through every part, and with that segment's own set.
-- None covers a database from before segments, or its conversion.
+  only tested that a cleanup goes through every part, and with the right set.
+- No proof covers a database from before segments, or its conversion.
 
-**1. A query sees all of a delete's rows or none**
-- *Proved:* The rows disappear once every segment that was there when the delete began has been
-  marked, and no sooner. Marking puts each row that meets the conditions in its segment's saved set
-  of doomed slots, apart from the slots that a refill has left for new rows (see rule 2).†
-- *Proved:* From then on no more rows are marked, and planning and cleaning leave those sets alone.
-- *Proved:* From then on a count or a find skips every slot in those sets, whatever the table and
-  the indexes still hold. A count with no conditions subtracts the sets' recorded sizes.
-- *Proved:* A commit syncs before it saves the catalog, and whoever reads the catalog syncs its
-  folder before using it. That those syncs are enough is tested.
-- *Tested:* Queries see all or none after simulated kills, power cuts and disk failures, beside
-  other commands, and after real kills on two million rows. A power cut doesn't undo what a query
-  has seen, and a load doesn't bring back a row that has disappeared.
+The tests compare the engine with a plain list of rows, run commands side by side, and simulate kills,
+power cuts and disk failures. Scripts try the built program on millions of rows, with real kills. The
+rules below are numbered as in NOTES.md, and each of them is tested as a whole.
 
-**2. A delete takes only what it was asked to, and no row is lost**
-- *Proved:* Marking dooms a row only if it meets the conditions, even when the indexes settle that
-  and the row isn't read.†
-- *Proved:* A condition is read as a column, a comparison and the value that was written. It
-  compares text byte by byte, and numbers as numbers. Which symbol is taken where two fit, such as
-  `<` and `<=`, is tested.
-- *Proved:* Given a list's values, each of the four conditions on a list means what "Running it" says,
-  whatever their order, repeats or overlaps. That those values are the file's lines is only tested.
-- *Proved:* No delete begins with an empty value, or with a list that has one or has no values, unless
-  that's allowed. That only `--allow-empty` allows it is tested.
-- *Proved:* A delete marks only the segments that were there when it began. If one that's yet to be
-  marked had, say, 100 rows before its first refill, marking takes in just its first 100 slots, and
-  skips none of them.
-- *Proved:* Until the rows disappear, a load doesn't change how many are doomed in any segment.
-- *Tested:* A delete takes the same rows, and no new one, whichever step a load comes after. That
-  holds even if the load is killed, or an earlier version began the delete.
-- *Proved:* When a sweep or a rebuild copies a leaf, it picks every slot that isn't doomed. It
-  decides to drop a leaf unread only if that leaf, or its segment, has as many doomed slots as it's
-  recorded to have rows.
-- *Tested:* The copies keep the survivors' values, and individual removals take only doomed entries.
-  Loads keep every line, and the rows of a segment that they refill. Parsing, sorting and printing
-  agree with plain versions on generated, awkward rows. Old databases open and convert, even partway
-  through a delete, or if the conversion is killed. A command leaves alone a database that's moved
-  into the place of its own.
-
-**3. Each cleanup gets the method with the lowest estimate**
-- *Proved:* The method in each plan has the lowest of its three estimates, and each cleanup is begun
-  with its planned method. Nothing is proved about the estimates themselves.
-- *Tested:* Every method's estimate is within a factor of two of its real cost, on a few thousand
-  rows that are scattered or in generated folders. On five million rows in folders, the chosen
-  methods' estimates are within a quarter, for twelve deletes, four of them with lists. Other data
-  can be further off, such as thousands of paths that share their first kilobyte. So can a delete
-  whose segments are refilled after they're marked.
-
-**4. A slot isn't reused while an index points to it**
-- *Proved:* Slots are released only after the table and every index have been cleaned, in every
-  segment that has doomed rows. The table isn't picked for cleaning while an index still needs the
-  doomed rows' keys.
-- *Proved:* When a sweep or a rebuild copies a leaf, it picks no doomed slot. It decides to skip a
-  leaf only if that covers no doomed slot, or if its lowest and highest keys rule out every row that
-  meets the conditions, or every doomed key that was read.†
-- *Proved:* A load doesn't change how many of a segment's slots are waiting to be released.
-- *Checked as it runs:* Once a segment's table or index is cleaned, it has exactly as many entries
-  as the segment has survivors.
-- *Tested:* Those decisions are carried out, and individual removals find every entry, so no doomed
-  entry is left. After every step of random deletes, with each method and with loads in between,
-  nothing points to a free slot and no page is lost.
-
-**5. A step stays within its allowance, and gets some work done**
-- *Checked as it runs:* A step whose count of pages would go over its allowance stops without
-  committing. A step of individual removals has to search at least one leaf, or finish a segment.
-- *Proved:* Given that, a step of individual removals ends its cleanup, or else moves the saved
-  position forward, to a later segment, a later row, or a later leaf in the search for a row's entry.
-- *Proved:* Any other step that succeeds marks further,† takes on another leaf, or finishes a
-  segment, a cleanup or a phase.
-- *Proved:* A step is refused for its allowance only if that's under 64 pages, or if some segment's
-  bookkeeping would leave it under 31. The check on `--pages` is a little stricter, and isn't proved.
-- *Tested:* A step's count is what the disk really reads and writes, apart from lists. What's saved is
-  further on after every step, with each method and the least allowance, even where many leaves have
-  the same key.
-
-**6. A query gives the same rows whichever index answers it**
-- *Proved:* In each segment that it searches, a count counts just the visible rows that match, and a
-  find picks them all out to be read, whichever indexes are used.†
-- *Tested:* The segments' counts are added up, and a find prints just the rows that match. After
-  every step of random deletes, queries agree with a plain list, and the indexes with the table.
-
-**7. A value that `find` prints means the same in a condition**
-- *Proved:* Escaping any text and reading it back gives that text. A condition's text value is read
-  in that way, and is never accepted with any other backslash.
-- *Tested:* `find` escapes what it prints, and a condition accepts that and finds the row, for
-  generated names. A delete that an earlier version began keeps its meaning.
-
-**8. A canceled delete takes no row**
-- *Proved:* A delete can be canceled while it's marking, and at no other time. That empties every
-  segment's set of doomed slots, so none is left for a later delete, and changes nothing else in any
-  segment. From then on the delete hides no row, and a step of it would change no segment.
-- *Tested:* Later deletes take only their own rows, wherever earlier ones were canceled. After a
-  simulated kill, power cut or disk failure, the delete is canceled or as it was. A command that was
-  running it stops and says so, whatever has begun since.
-
-**9 and 10. A load adds all of its rows or none, and waiting for input holds up no other command**
-- *Tested:* A load is all or none from a file or a pipe, after simulated kills, power cuts and disk
-  failures, and the next load from a pipe leaves no extra file. An input that's cut partway through a
-  line adds nothing. Beside a waiting load, other commands act as if it hadn't begun. Its memory was
-  measured by hand, at 22 MB for 60 million rows from a pipe.
-- *Tested:* That holds for a load that refills several segments. Whenever its file is rewritten, a load
-  adds all of one version or says that it changed, however the file was passed.
-- *Proved:* A delete reads its lists before it makes any other change wait. Unless empty values are
-  allowed, it opens no list if a condition has one, or after a list that has one or has no values.
-- *Tested:* Other commands go on beside a delete that's waiting for a list.
-
-**11 and 12. A delete takes the rows that `find` would have, and a cut or damaged list costs none**
-- *Proved:* A delete begins with the conditions and lists that it read. It saves those conditions,
-  never changes them, keeps its lists' pages until it's over, and marks and cleans by those
-  conditions. That the lists' values are saved and read back unchanged is only tested.
-- *Tested:* A delete takes the right rows after its files are changed or removed, in a copy of the
-  database, after simulated kills, power cuts and disk failures, and after real kills with a million
-  paths. A list that's cut anywhere is read or refused as a load would be, apart from byte-order marks.
-  Lists that are joined name what they did apart, or are refused. One that's rewritten as it's read is
-  all of one version, or is refused. A delete whose saved list is damaged before it's marked stops with
-  no row lost, and can be canceled.
-
-**13. A row that's loaded into a reused slot is found at once**
-- *Proved:* Once a delete's rows have disappeared, a segment that a load refills has no doomed slots,
-  so that delete hides none of its rows.
-- *Tested:* After any step, with each method, the new rows take free slots and are found by each
-  column. Over 60 nights of 20,000 rows, loads during purges leave the same rows as loads after them,
-  and at most a quarter more file and free slots, apart from the slots that the last purge frees.
-- *Tested:* A load adds a segment only when none is left to refill, with short or long lines and at any
-  stage of a delete. A table that's emptied and loaded again is left with no free slot.
-- Nothing is proved about how many free slots a load reuses.
-
-**14. Changing one database never changes another**
-- *Proved:* A change writes a page, or shortens the file, only after it has asked how many hard links a
-  file has, and found no second one. That it asks about the database's pages, and only once it has its
-  turn, is tested.
-- *Tested:* While there's a second link, no command changes either copy's files, at any stage of a delete
-  or in an old database. Whenever the link is made, a running delete stops after at most the step that
-  it's in, both copies are sound, and it can be resumed.
-
-Each page, and the catalog, is also checked against its checksum as it's read. Whatever points to a
-page keeps that checksum too, unless an earlier version wrote the page.
+1. **A query sees all of a delete's rows or none.** It's proved that the rows disappear when marking is
+   complete and no sooner, that planning and cleaning leave the same slots doomed, and that queries
+   then skip those slots. A count with no conditions subtracts their recorded number. It's proved that
+   a commit and a reader of the catalog each sync first, but only tested that this is enough.
+2. **A delete takes exactly the rows that it was asked to.** It's proved that conditions and lists mean
+   what this page says, and that a delete keeps to those that it began with, none of them empty unless
+   that's allowed. It's proved that marking dooms just the rows that meet them,† apart from those in
+   segments or slots that a later load added, and that a cancel works just while it's marking and leaves
+   no slot doomed. A sweep or a rebuild is proved to pick every surviving slot, and to drop a leaf unread
+   only if the recorded counts show no survivor. It's only tested which symbol is taken where two fit,
+   as `<` and `<=` do, that a list's values are its file's lines, that only `--allow-empty` allows an
+   empty one, that a cut or damaged list costs no row, that the survivors keep their values, and that
+   individual removals take only doomed entries.
+3. **Each cleanup gets the method with the lowest estimate.** That's proved, but the estimates
+   themselves are only tested. They're within a factor of two of the real cost on a few thousand rows,
+   and the chosen ones are within a quarter for twelve deletes of five million. They can be further off
+   for other data, such as paths that share their first kilobyte, or if marked segments are refilled.
+4. **A slot isn't reused while an index points to it.** It's proved that slots are released only after
+   the table and every index have been cleaned in every segment that has doomed rows, and that a load
+   doesn't change how many are waiting. A sweep or a rebuild is proved to pick no doomed slot, and to skip
+   only leaves whose bounds rule out every doomed slot, matching row, or doomed key that was read.† It's
+   only tested that those decisions are carried out, and that individual removals find every entry. Each
+   cleanup also checks, as it runs, that it leaves as many entries as there are survivors.
+5. **A step stays within its allowance, and gets some work done.** The allowance is checked as each step
+   runs, and one that would go over stops without committing. It's only tested that its count is what
+   the disk really does. A step that succeeds is proved to get further,† though for individual removals
+   that rests on a check, as they run, that they search a leaf. It's proved that a step is refused for
+   its allowance only if that's under 64 pages, or a segment's bookkeeping would leave under 31. The
+   check on `--pages` is a little stricter, and is only tested.
+6. **A query gives the same rows whichever index answers it.** It's proved that in each segment that it
+   searches, a query picks out the visible rows that match,† and that a delete whose rows have
+   disappeared hides none in a segment that's then refilled. Adding up the counts, printing just those
+   rows, and how many free slots a load reuses are only tested.
+7. **A value that `find` prints means the same in a condition.** It's proved that escaping any text and
+   reading it back gives that text, and that a condition is read in that way. It's only tested that
+   `find` escapes what it prints, and that a condition accepts it.
+8. **A load adds all of its rows or none.** This is only tested.
+9. **Waiting for input holds up no other command.** It's proved that a delete reads its lists before it
+   makes any other change wait. For a load, this is only tested.
+10. **Changing one database never changes another.** It's proved that a change writes a page, or shortens
+    the file, only after finding that a file has no second hard link. It's only tested that it asks
+    about the right file, and once it has its turn.
