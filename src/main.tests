@@ -15,6 +15,8 @@ const sample = "/a/one\tann\t10\n/a/two\tbo\t-2\n/b/new\\nline\tann\t30\n"
 
 const options = "--index path --index owner --index size --page-size 4096"
 
+const under_way = "a delete is under way, and resume has to finish it first"
+
 // Returns what a command prints, which has to succeed.
 fn output(arguments: Str, input: Str = "") -> Text {
   outcome = run_command(arguments, input: input)
@@ -152,6 +154,30 @@ test "a delete reports each step, and can be paused and resumed" with scenarios 
   })
 }
 
+test "a delete of extreme numbers stays as it was paused, whatever is then refused" with scenarios {
+  rows = "\u{feff}/min\t-9223372036854775808\r\n/max\t9223372036854775807\r\n/seven\t007\n"
+  scenarios.run(main, autostart: false, () => {
+    expect output("create db path:text size:int --index size") == ""
+    expect output("load db", rows) == "loaded 3 rows\n"
+    expect output("delete db 'size<=7' path^=/ --steps 1")
+      == "step 1 (3 pages): 2 rows gone, with 2 cleanups to plan\npaused: run resume to go on\n"
+    expect_failure("cancel db", 1, too_late)
+    expect_failure("delete db path=/max", 1, under_way)
+    expect_failure("resume db --pages 63", 1, "a step needs at least --pages 64")
+    expect output("status db") == """
+      columns: path:text size:int
+      indexes: size
+      rows: 1
+      free slots: 0
+      pages: 4, of which 0 unused
+      delete: size<=7 path^=/, at 1,000 pages a step
+      2 rows gone, with 2 cleanups to plan
+
+      """
+    expect output("check db") == "ok\n"
+  })
+}
+
 test "a delete that can't be done changes nothing" with scenarios {
   with_database(sample, () => {
     expect run_command("delete db").exit_code == 2
@@ -160,11 +186,7 @@ test "a delete that can't be done changes nothing" with scenarios {
     expect output("delete db owner=zoe").contains("finished: deleted 0 rows in 1 step")
 
     _ = output("delete db owner=ann --steps 0")
-    expect_failure(
-      "delete db owner=bo",
-      1,
-      "a delete is under way, and resume has to finish it first",
-    )
+    expect_failure("delete db owner=bo", 1, under_way)
     expect_failure("resume db --pages 0", 1, "a step needs at least --pages 64")
     expect output("find db") == sample
   })
