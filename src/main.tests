@@ -29,6 +29,28 @@ fn expect_failure(arguments: Str, exit_code: Int, message: Str, input: Str = "")
     == CommandResult { exit_code, stderr: "purge: {message}\n" }
 }
 
+// The test runs again for each of the command's file operations, with `interrupt` just before that
+// one. This also returns whether the command was interrupted, since in the last runs it ends first.
+fn run_interrupted(
+  arguments: Str,
+  operation_limit: Int,
+  interrupt: concurrent fn(),
+  input: Str = "",
+) -> (CommandResult, Bool) {
+  operation = each(1..=operation_limit)
+  (outcome, interruption) = sim.pause_at_file_operation(
+    operation,
+    1m,
+    () => run_command(arguments, input: input),
+    _ => interrupt(),
+  )
+
+  if operation == operation_limit { expect interruption is none }  // So none was left out.
+  (outcome, interruption is not none)
+}
+
+fn contents_of(path: Str) -> List<u8> { read_file_bytes(path) else panic("the file was just made") }
+
 // Runs a scene in which the folder db has these rows.
 fn with_database(rows: Str, scene: fn()) {
   scenarios.run(
@@ -280,7 +302,7 @@ test "mistakes in creating or naming a database are refused" with scenarios {
 }
 
 fn flip_a_bit(path: Str, at: Int) {
-  var contents = read_file_bytes(path) else panic("the file was just made")
+  var contents = contents_of(path)
   contents[at] ^= 1
   write_file(path, contents)
 }
@@ -298,7 +320,7 @@ test "damage is reported" with scenarios {
 
 test "a copy whose pages are from later than its catalog is reported as damaged" with scenarios {
   with_database(sample, () => {
-    catalog = read_file_bytes("db/catalog") else panic("the file was just made")
+    catalog = contents_of("db/catalog")
     _ = output("delete db 'path^=/'")
     _ = output("load db", "/x\tdi\t1\n/y\tdi\t2\n/z\tdi\t3\n")
     write_file("db/catalog", catalog)
@@ -627,27 +649,22 @@ fn undisturbed(command: Str, rows: Str) -> (Text, Text) {
   (spare.run_command(command, sample).stdout, spare.run_command("find db").stdout)
 }
 
+fn move_other_into_place() {
+  main_host().run_function(() => {
+    io.rename("db", "first")
+    io.rename("other", "db")
+  })
+}
+
 test "a command keeps to one database, whenever another is moved into its place" with scenarios {
   command = each("load db", "delete db owner=ann --steps 1", "find db")
-  operation = each(1..=150)
   with_database(sample, () => {
     _ = output("create other path:text owner:text size:int {options}")
     _ = output("load other", other_sample)
-    (printed, moved) = sim.pause_at_file_operation(
-      operation,
-      1m,
-      () => output(command, sample),
-      _ => {
-        main_host().run_function(() => {
-          io.rename("db", "first")
-          io.rename("other", "db")
-        })
-      },
-    )
-
-    if operation == 150 { expect moved is none }  // So no operation was left out.
-    if moved is none { return }
-    (first, second) = (output("find first"), output("find db"))
+    (outcome, was_moved) = run_interrupted(command, 150, move_other_into_place, input: sample)
+    expect outcome.exit_code == 0 and outcome.stderr == ""
+    if not was_moved { return }
+    (printed, first, second) = (outcome.stdout, output("find first"), output("find db"))
     expect ((printed, first) == undisturbed(command, sample) and second == other_sample)
       or ((printed, second) == undisturbed(command, other_sample) and first == sample)
   })
@@ -791,9 +808,9 @@ fn long_list() -> Text {
 test "a list that's damaged in the database costs no row, and its delete can be canceled"
     with scenarios {
   with_lists(() => {
-    start = read_file_bytes("db/pages")?.size else panic("the file was just made")
+    start = contents_of("db/pages").size
     _ = output("delete db path@!=- --steps 0", long_list())
-    end = read_file_bytes("db/pages")?.size else panic("the file was just made")
+    end = contents_of("db/pages").size
     at = each(start, start + 4, (start + end) / 2, end - 1)
     flip_a_bit("db/pages", at)
     expect_failure("resume db", 3, "page {at / 4096} is damaged")
@@ -812,7 +829,7 @@ test "a list's space is reused however its delete ends" with scenarios {
     var sizes = List<Int>()
     for _ in 0..4 {
       _ = output("delete db path@=- --pages 64 --steps 0", long_list())
-      sizes.push(read_file_bytes("db/pages")?.size else panic("the file was just made"))
+      sizes.push(contents_of("db/pages").size)
       _ = output(ending)
       expect output("check db") == "ok\n"
     }
@@ -986,17 +1003,9 @@ test "an old database isn't converted while its pages have another link" with sc
 
 test "whenever a link is made, a delete stops before its next step, and can be resumed"
     with scenarios {
-  operation = each(1..=250)
   with_database(sample, () => {
-    (outcome, copied) = sim.pause_at_file_operation(
-      operation,
-      1m,
-      () => run_command("delete db owner=ann"),
-      _ => link_copy(),
-    )
-
-    if operation == 250 { expect copied is none }  // So no operation was left out.
-    if copied is none { return }
+    (outcome, was_linked) = run_interrupted("delete db owner=ann", 250, link_copy)
+    if not was_linked { return }
     expect outcome.stderr
       == if outcome.stdout.contains("finished") { "" } else { "purge: {linked}\n" }
     expect outcome.exit_code == if outcome.stdout.contains("finished") { 0 } else { 3 }
@@ -1094,17 +1103,11 @@ fn edit_file(name: Str, text: Str, is_in_place: Bool) {
 
 test "whenever its file changes, a load adds all of one version or says that it changed"
     with scenarios {
-  (change, operation) = (each(Edit.all), each(1..=70))
+  change = each(Edit.all)
   with_database(sample, () => {
     write_file("in", other_sample)
-    (outcome, edited) = sim.pause_at_file_operation(
-      operation,
-      1m,
-      () => run_command("load db in"),
-      _ => edit_file("in", change.text, change.is_in_place),
-    )
-
-    if operation == 70 { expect edited is none }  // So no operation was left out.
+    (outcome, _) =
+      run_interrupted("load db in", 70, () => edit_file("in", change.text, change.is_in_place))
     rows = output("find db")
     if outcome.exit_code == 0 {
       expect rows == sample + other_sample or rows == sample + change.text
@@ -1116,17 +1119,10 @@ test "whenever its file changes, a load adds all of one version or says that it 
 }
 
 test "whenever its file changes, a list is all of one version or is refused" with scenarios {
-  operation = each(1..=60)
   with_lists(() => {
     write_file("in", "/a/1\n{long_list()}")
-    (outcome, edited) = sim.pause_at_file_operation(
-      operation,
-      1m,
-      () => run_command("count db path@=in"),
-      _ => edit_file("in", "/a/9\n{long_list().replace("/z", "/y")}", true),
-    )
-
-    if operation == 60 { expect edited is none }  // So no operation was left out.
+    rewritten = "/a/9\n{long_list().replace("/z", "/y")}"
+    (outcome, _) = run_interrupted("count db path@=in", 60, () => edit_file("in", rewritten, true))
     expect outcome.stdout is "2\n" | "0\n"
       or outcome == CommandResult { exit_code: 3, stderr: has_changed }
   })
