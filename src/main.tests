@@ -11,11 +11,72 @@ import server/scenarios {
 }
 import ./tsv
 
-const sample = "/a/one\tann\t10\n/a/two\tbo\t-2\n/b/new\\nline\tann\t30\n"
-
 const options = "--index path --index owner --index size --page-size 4096"
+const sample = "/a/one\tann\t10\n/a/two\tbo\t-2\n/b/new\\nline\tann\t30\n"
+const other_sample = "/z/one\tann\t1\n/z/two\tdi\t2\n"
+const six_files = "/a/1\tann\t10\n/a/b/2\tbob\t20\n/ab/3\tcy\t30\n/hold/4\tann\t40\nC:\\\\new\\tx\tbob\t50\n/z\tdee\t7\n"
 
-const under_way = "a delete is under way, and resume has to finish it first"
+const canceled = "canceled: no rows were deleted\n"
+
+const too_late =
+  "it's too late to cancel: the rows have disappeared, and resume finishes the cleanup"
+
+fn ids_below(count: Size) -> List<Int> { List.filled_by(count, id => id) }
+
+fn ids_between(first: Int, end: Int) -> List<Int> { List.filled_by(end - first, at => first + at) }
+
+// With its long paths this is over 100 pages, so a delete at 64 pages a step takes many steps.
+fn large_sample(ids: [Int]) -> Text {
+  ids.map(id => "/{id * 37 % 700}/{"x".repeat(600)}\tuser{id % 5}\t{id}\n").join("")
+}
+
+// It takes some 25 pages. Only the last path is in the table.
+fn long_list() -> Text {
+  ids_below(1000).map(id => "/{id}/{"x".repeat(96)}\n").join("") + "/z\n"
+}
+
+table Purge | conditions: Str  | method: Str  | survivors: List<Int> {
+  few       | "'size>=698'"    | "individual" | ids_below(698)
+  many      | "path^=/1"       | "sweep"      | ids_below(700).filter(id => not "{id * 37 % 700}".starts_with("1"))
+  most      | "owner!=user0"   | "rebuild"    | ids_below(700).filter(id => id % 5 == 0)
+  listed    | "owner@!=spared" | "rebuild"    | ids_below(700).filter(id => id % 5 == 1)
+}
+
+const stages: List<Text> = ["marking", "to plan", "cleaning table", "releasing"]
+
+// Runs a scene on a machine that has these files, each given by its name and its text.
+fn with_files(files: [(Str, Str)], scene: fn()) {
+  scenarios.run(main, autostart: false, files: files.map(x => (x.0, x.1.bytes)), scene)
+}
+
+// Runs a scene in which the folder db has these rows.
+fn with_database(rows: Str, scene: fn()) {
+  with_files([("more", "/c/three\tcy\t3\n"), ("spared", "user1\nzed\n")], () => {
+    _ = output("create db path:text owner:text size:int {options}")
+    _ = output("load db", rows)
+    scene()
+  })
+}
+
+// Runs a scene with those rows, and the lists `gone` and `keep`.
+fn with_lists(scene: fn()) {
+  with_database(six_files, () => {
+    write_file("gone", "ann\r\nbob\nann\nzed\n")
+    write_file("keep", "/hold/\n/a/b/\n/a/b/c/\n")
+    scene()
+  })
+}
+
+// Runs a scene with a sparse segment that has 200 free slots, and a delete paused at a stage.
+fn with_paused_delete(stage: Str, scene: fn()) {
+  with_database(large_sample(ids_below(700)), () => {
+    _ = output("delete db 'size<200'")
+    var report = output("delete db owner!=user0 --pages 64 --steps 1")
+    while not report.contains(stage) { report = output("resume db --steps 1") }
+    write_file("more", large_sample([700, 701]))
+    scene()
+  })
+}
 
 // Returns what a command prints, which has to succeed.
 fn output(arguments: Str, input: Str = "") -> Text {
@@ -49,21 +110,32 @@ fn run_interrupted(
   (outcome, interruption is not none)
 }
 
+// Returns the sizes, which are the rows' ids, in order.
+fn ids_in(listing: Str) -> List<Int> {
+  listing.lines().filter_map(line => line.split('\t').last()?.to_int()).sorted()
+}
+
+// Asks the table and an index, which have to agree.
+fn visible_ids() -> List<Int> {
+  ids = ids_in(output("find db"))
+  expect ids_in(output("find db size=699")) == ids.filter(id => id == 699)
+  expect output("check db") == "ok\n"
+  ids
+}
+
+fn expect_free_slots(count: Int) {
+  expect output("status db").contains("free slots: {count.with_commas()}\n")
+}
+
 fn contents_of(path: Str) -> List<u8> { read_file_bytes(path) else panic("the file was just made") }
 
-// Runs a scene in which the folder db has these rows.
-fn with_database(rows: Str, scene: fn()) {
-  scenarios.run(
-    main,
-    autostart: false,
-    files: [("more", "/c/three\tcy\t3\n"), ("spared", "user1\nzed\n")],
-    () => {
-      _ = output("create db path:text owner:text size:int {options}")
-      _ = output("load db", rows)
-      scene()
-    },
-  )
+fn flip_a_bit(path: Str, at: Int) {
+  var contents = contents_of(path)
+  contents[at] ^= 1
+  write_file(path, contents)
 }
+
+const under_way = "a delete is under way, and resume has to finish it first"
 
 test "loaded rows are found" with scenarios {
   with_database(sample, () => {
@@ -178,7 +250,7 @@ test "a delete reports each step, and can be paused and resumed" with scenarios 
 
 test "a delete of extreme numbers stays as it was paused, whatever is then refused" with scenarios {
   rows = "\u{feff}/min\t-9223372036854775808\r\n/max\t9223372036854775807\r\n/seven\t007\n"
-  scenarios.run(main, autostart: false, () => {
+  with_files([], () => {
     expect output("create db path:text size:int --index size") == ""
     expect output("load db", rows) == "loaded 3 rows\n"
     expect output("delete db 'size<=7' path^=/ --steps 1")
@@ -240,8 +312,6 @@ test "with any comparison, an empty value needs --allow-empty, but only in a del
   })
 }
 
-const canceled = "canceled: no rows were deleted\n"
-
 test "a delete that's marking can be canceled, and another begun at once" with scenarios {
   with_database(sample, () => {
     expect_failure("cancel db", 1, "no delete is under way")
@@ -257,9 +327,6 @@ test "a delete that's marking can be canceled, and another begun at once" with s
     expect_failure("cancel db", 1, "no delete is under way")
   })
 }
-
-const too_late =
-  "it's too late to cancel: the rows have disappeared, and resume finishes the cleanup"
 
 test "once the rows have disappeared it's too late to cancel, and the cleanup goes on"
     with scenarios {
@@ -299,12 +366,6 @@ test "mistakes in creating or naming a database are refused" with scenarios {
     expect_failure("load new", 1, "there's no database in that folder")
     expect run_command("create new a:int --page-size 5000").exit_code == 2
   })
-}
-
-fn flip_a_bit(path: Str, at: Int) {
-  var contents = contents_of(path)
-  contents[at] ^= 1
-  write_file(path, contents)
 }
 
 test "damage is reported" with scenarios {
@@ -443,33 +504,6 @@ test "two commands at once act as if one ran after the other" with scenarios {
   )
 }
 
-// With its long paths this is over 100 pages, so a delete at 64 pages a step takes many steps.
-fn large_sample(ids: [Int]) -> Text {
-  ids.map(id => "/{id * 37 % 700}/{"x".repeat(600)}\tuser{id % 5}\t{id}\n").join("")
-}
-
-fn ids_below(count: Size) -> List<Int> { List.filled_by(count, id => id) }
-
-table Purge | conditions: Str  | method: Str  | survivors: List<Int> {
-  few       | "'size>=698'"    | "individual" | ids_below(698)
-  many      | "path^=/1"       | "sweep"      | ids_below(700).filter(id => not "{id * 37 % 700}".starts_with("1"))
-  most      | "owner!=user0"   | "rebuild"    | ids_below(700).filter(id => id % 5 == 0)
-  listed    | "owner@!=spared" | "rebuild"    | ids_below(700).filter(id => id % 5 == 1)
-}
-
-// Returns the sizes, which are the rows' ids, in order.
-fn ids_in(listing: Str) -> List<Int> {
-  listing.lines().filter_map(line => line.split('\t').last()?.to_int()).sorted()
-}
-
-// Asks the table and an index, which have to agree.
-fn visible_ids() -> List<Int> {
-  ids = ids_in(output("find db"))
-  expect ids_in(output("find db size=699")) == ids.filter(id => id == 699)
-  expect output("check db") == "ok\n"
-  ids
-}
-
 test "whatever fails during a delete, queries see all of its rows or none" (purge: Purge)
     with scenarios {
   set_time_limit(120s)
@@ -586,7 +620,7 @@ const old_samples = embed "old_samples/"
 
 // Runs a scene in which the folder db has a database that an earlier version wrote.
 fn with_old_database(name: Str, scene: fn()) {
-  scenarios.run(main, autostart: false, files: [("more", "/new\t900\n")], () => {
+  with_files([("more", "/new\t900\n")], () => {
     for (path, contents) in old_samples {
       if path.strip_prefix("{name}/") is some(file) { write_file("db/{file}", contents) }
     }
@@ -594,8 +628,6 @@ fn with_old_database(name: Str, scene: fn()) {
     scene()
   })
 }
-
-fn ids_between(first: Int, end: Int) -> List<Int> { List.filled_by(end - first, at => first + at) }
 
 table OldSample | progress: Str               | before: List<Int>            | after: List<Int> {
   finished      | "finished: deleted 10 rows" | ids_between(10, 130)         | ids_between(10, 130)
@@ -639,8 +671,6 @@ test "whatever fails while an old database is converted, it keeps its rows" with
   with_old_database("cleaning", () => check_all_or_nothing("load db more", reads: ["find db"]))
 }
 
-const other_sample = "/z/one\tann\t1\n/z/two\tdi\t2\n"
-
 // Returns what the command prints, and what's then in the database, if nothing gets in its way.
 fn undisturbed(command: Str, rows: Str) -> (Text, Text) {
   spare = host(if rows == sample { "first" } else { "other" })
@@ -667,17 +697,6 @@ test "a command keeps to one database, whenever another is moved into its place"
     (printed, first, second) = (outcome.stdout, output("find first"), output("find db"))
     expect ((printed, first) == undisturbed(command, sample) and second == other_sample)
       or ((printed, second) == undisturbed(command, other_sample) and first == sample)
-  })
-}
-
-const six_files = "/a/1\tann\t10\n/a/b/2\tbob\t20\n/ab/3\tcy\t30\n/hold/4\tann\t40\nC:\\\\new\\tx\tbob\t50\n/z\tdee\t7\n"
-
-// Runs a scene with those rows, and the lists `gone` and `keep`.
-fn with_lists(scene: fn()) {
-  with_database(six_files, () => {
-    write_file("gone", "ann\r\nbob\nann\nzed\n")
-    write_file("keep", "/hold/\n/a/b/\n/a/b/c/\n")
-    scene()
   })
 }
 
@@ -800,11 +819,6 @@ test "a list's bad line is refused before the list ends" with scenarios {
   })
 }
 
-// It takes some 25 pages. Only the last path is in the table.
-fn long_list() -> Text {
-  ids_below(1000).map(id => "/{id}/{"x".repeat(96)}\n").join("") + "/z\n"
-}
-
 test "a list that's damaged in the database costs no row, and its delete can be canceled"
     with scenarios {
   with_lists(() => {
@@ -853,12 +867,8 @@ test "whatever fails as a delete saves its lists, it has all of them or hasn't b
   })
 }
 
-fn expect_free_slots(count: Int) {
-  expect output("status db").contains("free slots: {count.with_commas()}\n")
-}
-
 test "a load reuses free slots while a delete's cleanup is paused" with scenarios {
-  scenarios.run(main, autostart: false, () => {
+  with_files([], () => {
     _ = output("create db kind:text --index kind --page-size 4096")
     expect output("load db", "doc\n" + "o\n".repeat(4095)) == "loaded 4,096 rows\n"
     expect output("load db", "tmp\npdf\ntmp\n") == "loaded 3 rows\n"
@@ -902,18 +912,6 @@ test "a delete that an earlier version was marking spares the rows of a refill" 
   })
 }
 
-// Runs a scene with a sparse segment that has 200 free slots, and a delete paused at a stage.
-fn with_paused_delete(stage: Str, scene: fn()) {
-  with_database(large_sample(ids_below(700)), () => {
-    _ = output("delete db 'size<200'")
-    var report = output("delete db owner!=user0 --pages 64 --steps 1")
-    while not report.contains(stage) { report = output("resume db --steps 1") }
-    write_file("more", large_sample([700, 701]))
-    scene()
-  })
-}
-
-const stages: List<Text> = ["marking", "to plan", "cleaning table", "releasing"]
 const kept_ids: List<Int> = ids_between(200, 700).filter(id => id % 5 == 0)
 
 test "whatever fails as a load refills a segment, its delete takes the same rows" with scenarios {
@@ -1130,7 +1128,7 @@ test "whenever its file changes, a list is all of one version or is refused" wit
 
 test "a load of several segments reuses the slots that the last one left" with scenarios {
   lines = "1\n".repeat(50_000)
-  scenarios.run(main, autostart: false, files: [("in", lines)], () => {
+  with_files([("in", lines)], () => {
     _ = output("create db n:int --index n --page-size 4096")
     for command in ["load db", "load db", "load db in"] {
       _ = output(command, lines)
@@ -1144,7 +1142,7 @@ test "whatever fails as a load refills several segments, it adds all of its rows
     with scenarios {
   set_time_limit(120s)
   lines = ("1\n".repeat(999) + "2\n").repeat(35)
-  scenarios.run(main, autostart: false, files: [("in", lines)], () => {
+  with_files([("in", lines)], () => {
     _ = output("create db n:int --page-size 4096")
     _ = output("load db in")
     _ = output("delete db n=1")
