@@ -1,32 +1,29 @@
-// These tests run the real main on a simulated machine.
+// What the tests in scenes/ share. Those run the real main on a simulated machine.
 import file_details
 import io
-import shlex
 import sim
-import system
 import tasks
 import server/scenarios {
   CommandResult, check_all_or_nothing, check_concurrent, host, main_host, power_loss,
   read_file_bytes, remove_file, run_command, start_command, write_file,
 }
-import ./tsv
 
 const options = "--index path --index owner --index size --page-size 4096"
-const sample = "/a/one\tann\t10\n/a/two\tbo\t-2\n/b/new\\nline\tann\t30\n"
+pub const sample = "/a/one\tann\t10\n/a/two\tbo\t-2\n/b/new\\nline\tann\t30\n"
 const other_sample = "/z/one\tann\t1\n/z/two\tdi\t2\n"
 const six_files = "/a/1\tann\t10\n/a/b/2\tbob\t20\n/ab/3\tcy\t30\n/hold/4\tann\t40\nC:\\\\new\\tx\tbob\t50\n/z\tdee\t7\n"
 
-const canceled = "canceled: no rows were deleted\n"
+pub const canceled = "canceled: no rows were deleted\n"
 
-const too_late =
+pub const too_late =
   "it's too late to cancel: the rows have disappeared, and resume finishes the cleanup"
 
-fn ids_below(count: Size) -> List<Int> { List.filled_by(count, id => id) }
+pub fn ids_below(count: Size) -> List<Int> { List.filled_by(count, id => id) }
 
 fn ids_between(first: Int, end: Int) -> List<Int> { List.filled_by(end - first, at => first + at) }
 
 // With its long paths this is over 100 pages, so a delete at 64 pages a step takes many steps.
-fn large_sample(ids: [Int]) -> Text {
+pub fn large_sample(ids: [Int]) -> Text {
   ids.map(id => "/{id * 37 % 700}/{"x".repeat(600)}\tuser{id % 5}\t{id}\n").join("")
 }
 
@@ -35,22 +32,22 @@ fn long_list() -> Text {
   ids_below(1000).map(id => "/{id}/{"x".repeat(96)}\n").join("") + "/z\n"
 }
 
-table Purge | conditions: Str  | method: Str  | survivors: List<Int> {
-  few       | "'size>=698'"    | "individual" | ids_below(698)
-  many      | "path^=/1"       | "sweep"      | ids_below(700).filter(id => not "{id * 37 % 700}".starts_with("1"))
-  most      | "owner!=user0"   | "rebuild"    | ids_below(700).filter(id => id % 5 == 0)
-  listed    | "owner@!=spared" | "rebuild"    | ids_below(700).filter(id => id % 5 == 1)
+pub table Purge | conditions: Str  | method: Str  | survivors: List<Int> {
+  few           | "'size>=698'"    | "individual" | ids_below(698)
+  many          | "path^=/1"       | "sweep"      | ids_below(700).filter(id => not "{id * 37 % 700}".starts_with("1"))
+  most          | "owner!=user0"   | "rebuild"    | ids_below(700).filter(id => id % 5 == 0)
+  listed        | "owner@!=spared" | "rebuild"    | ids_below(700).filter(id => id % 5 == 1)
 }
 
 const stages: List<Text> = ["marking", "to plan", "cleaning table", "releasing"]
 
 // Runs a scene on a machine that has these files, each given by its name and its text.
-fn with_files(files: [(Str, Str)], scene: fn()) {
+pub fn with_files(files: [(Str, Str)], scene: fn()) {
   scenarios.run(main, autostart: false, files: files.map(x => (x.0, x.1.bytes)), scene)
 }
 
 // Runs a scene in which the folder db has these rows.
-fn with_database(rows: Str, scene: fn()) {
+pub fn with_database(rows: Str, scene: fn()) {
   with_files([("more", "/c/three\tcy\t3\n"), ("spared", "user1\nzed\n")], () => {
     _ = output("create db path:text owner:text size:int {options}")
     _ = output("load db", rows)
@@ -79,13 +76,13 @@ fn with_paused_delete(stage: Str, scene: fn()) {
 }
 
 // Returns what a command prints, which has to succeed.
-fn output(arguments: Str, input: Str = "") -> Text {
+pub fn output(arguments: Str, input: Str = "") -> Text {
   outcome = run_command(arguments, input: input)
   expect outcome.exit_code == 0 and outcome.stderr == ""
   outcome.stdout
 }
 
-fn expect_failure(arguments: Str, exit_code: Int, message: Str, input: Str = "") {
+pub fn expect_failure(arguments: Str, exit_code: Int, message: Str, input: Str = "") {
   expect run_command(arguments, input: input)
     == CommandResult { exit_code, stderr: "purge: {message}\n" }
 }
@@ -111,12 +108,12 @@ fn run_interrupted(
 }
 
 // Returns the sizes, which are the rows' ids, in order.
-fn ids_in(listing: Str) -> List<Int> {
+pub fn ids_in(listing: Str) -> List<Int> {
   listing.lines().filter_map(line => line.split('\t').last()?.to_int()).sorted()
 }
 
 // Asks the table and an index, which have to agree.
-fn visible_ids() -> List<Int> {
+pub fn visible_ids() -> List<Int> {
   ids = ids_in(output("find db"))
   expect ids_in(output("find db size=699")) == ids.filter(id => id == 699)
   expect output("check db") == "ok\n"
@@ -133,157 +130,6 @@ fn flip_a_bit(path: Str, at: Int) {
   var contents = contents_of(path)
   contents[at] ^= 1
   write_file(path, contents)
-}
-
-const under_way = "a delete is under way, and resume has to finish it first"
-
-test "loaded rows are found" with scenarios {
-  with_database(sample, () => {
-    expect output("load db more") == "loaded 1 row\n"
-    expect output("find db") == sample + "/c/three\tcy\t3\n"
-  })
-}
-
-test "a query's rows meet all of its conditions" with scenarios {
-  with_database(sample, () => {
-    expect output("find db owner=ann 'size<30'") == "/a/one\tann\t10\n"
-    expect output("count db path^=/a/") == "2\n"
-    expect output("count db") == "3\n"
-    expect_failure("count db age=3", 1, "age=3: there's no such column")
-    message = `path=C:\a: the value has a backslash that isn't followed by \, t, n or r`
-    expect_failure("{each("find", "count", "delete")} db 'path=C:\\a'", 1, message)
-  })
-}
-
-test "a delete can spare a folder" with scenarios {
-  with_database(sample, () => {
-    message = "path!^=: the value is empty, so pass --allow-empty if that's what you mean"
-    expect_failure("delete db 'path!^='", 1, message)
-    _ = output("delete db owner=ann 'path!^=/a/'")
-    expect output("find db") == "/a/one\tann\t10\n/a/two\tbo\t-2\n"
-    expect output("status db").contains("delete: owner=ann path!^=/a/, at")
-  })
-}
-
-test "a name that's copied from find spares its row" with scenarios {
-  name = `C:\\new\\a`
-  with_database(sample + "{name}\tcy\t1\n", () => {
-    expect output("find db owner=cy") == "{name}\tcy\t1\n"
-    _ = output("delete db 'path!={name}'")
-    expect output("find db") == "{name}\tcy\t1\n"
-    expect output("status db").contains("delete: path!={name}, at")
-  })
-}
-
-type NamePart = backslash | tab | line_feed | carriage_return | letter_n | byte(u8) | char(Char)
-type Name = List<NamePart> where it.size <= 8
-
-// No command line can hold a zero byte, so there's none in the result.
-fn bytes_of(name: Name) -> List<u8> {
-  parts = name.map(it => match it {
-    :backslash => concat([`\`])
-    :tab => concat(["\t"])
-    :line_feed => concat(["\n"])
-    :carriage_return => concat(["\r"])
-    :letter_n => concat(["n"])
-    :byte(byte) => [byte].list()
-    :char(char) => concat(["{char}"])
-  })
-
-  parts.flatten().filter(byte => byte != 0)
-}
-
-test "whatever find prints for a value, a condition reads as that value" (name: Name)
-    with scenarios {
-  var line = List<u8>()
-  tsv.escape(bytes_of(name), edit line)
-  line.extend("\tcy\t1\n")
-  with_database(sample, () => {
-    expect run_command("load db", line).exit_code == 0
-    find = start_command("find db owner=cy")
-    expect find.wait_for_exit(1m) == 0
-    printed = system.decode_file_name(find.stdout_bytes().cut('\t').0)
-    expect output(shlex.join(["count", "db", "owner=cy", "path={printed}"])) == "1\n"
-    expect output(shlex.join(["count", "db", "owner=cy", "path^={printed}"])) == "1\n"
-  })
-}
-
-test "a delete reports each step, and can be paused and resumed" with scenarios {
-  with_database(sample, () => {
-    expect output("delete db owner=ann --steps 0") == "paused: run resume to go on\n"
-    expect output("status db")
-      .ends_with("marking, with 0 of about 3 rows examined and 0 rows doomed so far\n")
-    expect output("find db") == sample
-
-    expect output("resume db --steps 1")
-      == "step 1 (3 pages): 2 rows gone, with 4 cleanups to plan\npaused: run resume to go on\n"
-    expect output("find db") == "/a/two\tbo\t-2\n"
-    expect output("resume db --pages 64") == """
-      pages        individual  sweep  rebuild  method  spent  left
-      table                 5      5        5  sweep       0     5
-      index path            6      5        5  sweep       0     5
-      index owner           6      5        5  sweep       0     5
-      index size            6      5        5  sweep       0     5
-      step 2 (0 pages): cleaning index path (sweep), about 20 pages to go
-      step 3 (20 pages): releasing slots, about 1 page to go
-      step 4 (0 pages): finished: deleted 2 rows in 4 steps and 23 pages
-
-      """
-    expect output("status db") == """
-      columns: path:text owner:text size:int
-      indexes: path owner size
-      rows: 1
-      free slots: 2
-      pages: 11, of which 6 unused
-      delete: owner=ann, at 64 pages a step
-      finished: deleted 2 rows in 4 steps and 23 pages
-      pages        individual  sweep  rebuild  method  spent  left
-      table                 5      5        5  sweep       5  done
-      index path            6      5        5  sweep       5  done
-      index owner           6      5        5  sweep       5  done
-      index size            6      5        5  sweep       5  done
-
-      """
-    expect output("resume db") == "no delete is under way\n"
-  })
-}
-
-test "a delete of extreme numbers stays as it was paused, whatever is then refused" with scenarios {
-  rows = "\u{feff}/min\t-9223372036854775808\r\n/max\t9223372036854775807\r\n/seven\t007\n"
-  with_files([], () => {
-    expect output("create db path:text size:int --index size") == ""
-    expect output("load db", rows) == "loaded 3 rows\n"
-    expect output("delete db 'size<=7' path^=/ --steps 1")
-      == "step 1 (3 pages): 2 rows gone, with 2 cleanups to plan\npaused: run resume to go on\n"
-    expect_failure("cancel db", 1, too_late)
-    expect_failure("delete db path=/max", 1, under_way)
-    expect_failure("resume db --pages 63", 1, "a step needs at least --pages 64")
-    expect output("status db") == """
-      columns: path:text size:int
-      indexes: size
-      rows: 1
-      free slots: 0
-      pages: 4, of which 0 unused
-      delete: size<=7 path^=/, at 1,000 pages a step
-      2 rows gone, with 2 cleanups to plan
-
-      """
-    expect output("check db") == "ok\n"
-  })
-}
-
-test "a delete that can't be done changes nothing" with scenarios {
-  with_database(sample, () => {
-    expect run_command("delete db").exit_code == 2
-    expect_failure("delete db onwer=ann", 1, "onwer=ann: there's no such column")
-    expect_failure("delete db owner=ann --pages 9", 1, "a step needs at least --pages 64")
-    expect output("delete db owner=zoe").contains("finished: deleted 0 rows in 1 step")
-
-    _ = output("delete db owner=ann --steps 0")
-    expect_failure("delete db owner=bo", 1, under_way)
-    expect_failure("resume db --pages 0", 1, "a step needs at least --pages 64")
-    expect output("find db") == sample
-  })
 }
 
 test "an unset shell variable doesn't empty the table" with scenarios {
@@ -309,32 +155,6 @@ test "with any comparison, an empty value needs --allow-empty, but only in a del
     _ = output("delete db {conditions} --allow-empty --steps 0")
     _ = output("resume db")
     expect output("count db") == "{3 - matches}\n"
-  })
-}
-
-test "a delete that's marking can be canceled, and another begun at once" with scenarios {
-  with_database(sample, () => {
-    expect_failure("cancel db", 1, "no delete is under way")
-    expect output("delete db path^= --allow-empty --steps 0") == "paused: run resume to go on\n"
-    expect output("cancel db") == canceled
-    expect output("status db").ends_with("delete: path^=, at 1,000 pages a step\n{canceled}")
-    expect output("resume db") == "no delete is under way\n"
-    expect_failure("cancel db", 1, "no delete is under way")
-    expect output("find db") == sample
-
-    _ = output("delete db owner=ann")
-    expect output("find db") == "/a/two\tbo\t-2\n"
-    expect_failure("cancel db", 1, "no delete is under way")
-  })
-}
-
-test "once the rows have disappeared it's too late to cancel, and the cleanup goes on"
-    with scenarios {
-  with_database(sample, () => {
-    _ = output("delete db owner=ann --steps {each(1..=3)}")
-    expect_failure("cancel db", 1, too_late)
-    expect output("resume db").contains("finished: deleted 2 rows")
-    expect output("find db") == "/a/two\tbo\t-2\n"
   })
 }
 
@@ -504,23 +324,6 @@ test "two commands at once act as if one ran after the other" with scenarios {
   )
 }
 
-test "whatever fails during a delete, queries see all of its rows or none" (purge: Purge)
-    with scenarios {
-  set_time_limit(120s)
-  with_database(large_sample(ids_below(700)), () => {
-    delete = "delete db {purge.conditions} --pages 64"
-    outcome = simulate(() => run_command(delete))
-    ids = visible_ids()
-    expect ids == purge.survivors or ids == ids_below(700)
-    if outcome.stdout.contains("gone") { expect ids == purge.survivors }
-
-    if not output("status db").contains("delete:") { _ = output(delete) }
-    _ = output("resume db")
-    power_loss()
-    expect visible_ids() == purge.survivors
-  })
-}
-
 test "whatever fails in a change, a power cut doesn't undo what a query has seen" with scenarios {
   command = each("load db more", "resume db --steps 1")
   with_database(sample, () => {
@@ -529,90 +332,6 @@ test "whatever fails in a change, a power cut doesn't undo what a query has seen
     seen = output("find db")
     power_loss()
     expect output("find db") == seen
-  })
-}
-
-test "queries, loads and two runners can all go on during a delete" (purge: Purge) with scenarios {
-  set_time_limit(120s)
-  with_database(large_sample(ids_below(700)), () => {
-    _ = output("delete db {purge.conditions} --pages 64 --steps 0")
-    write_file("more", large_sample([700, 701]))
-    commands = ["resume db", "find db", "load db more", "resume db", "check db", "find db"]
-    outputs = simulate(only: [], () => tasks.map(commands, command => output(command)))
-    for listing in [outputs[1], outputs[5]] {
-      ids = ids_in(listing)
-      old_ids = ids.filter(id => id < 700)
-      expect old_ids == purge.survivors or old_ids == ids_below(700)
-      expect ids == old_ids or ids == old_ids + [700, 701]
-    }
-
-    expect visible_ids() == purge.survivors + [700, 701]
-  })
-}
-
-const was_canceled = "purge: the delete was canceled, and took no rows\n"
-
-test "a running delete stops when it's canceled" with scenarios {
-  with_database(large_sample(ids_below(2000)), () => {
-    runner = start_command("delete db owner!=user0 --pages 64")
-    while runner.stdout().is_empty() { _ = tasks.sleep(1ms) }
-    expect output("cancel db") == canceled
-    expect runner.wait_for_exit(1m) == 1 and runner.stderr() == was_canceled
-    expect visible_ids() == ids_below(2000)
-  })
-}
-
-test "when a cancel races the step that hides the rows, just one of them succeeds" with scenarios {
-  head_start = Duration.from_ms(5 * each(0..12))
-  with_database(sample, () => {
-    (runner, cancel) = simulate(
-      only: [],
-      () => tasks.all(
-        () => run_command("delete db owner=ann"),
-        () => {
-          _ = tasks.sleep(head_start)
-          run_command("cancel db")
-        },
-      ),
-    )
-
-    if cancel.exit_code == 0 {
-      expect runner == CommandResult { exit_code: 1, stderr: was_canceled }
-      expect output("find db") == sample
-    } else {
-      expect cancel.exit_code == 1 and runner.exit_code == 0
-      expect output("find db") == "/a/two\tbo\t-2\n"
-    }
-  })
-}
-
-test "whatever fails during a cancel, the delete is canceled or as it was" with scenarios {
-  set_time_limit(120s)
-  with_database(large_sample(ids_below(700)), () => {
-    unmarked = read_file_bytes("db/pages")
-    _ = output("delete db owner!=user0 --pages 64 --steps 1")
-    before = output("status db")
-    expect before.contains("marking") and read_file_bytes("db/pages") != unmarked
-    outcome = simulate(() => run_command("cancel db"))
-    power_loss()
-    status = output("status db")
-    _ = output("resume db")
-    _ = output("delete db size=699")
-    if status.ends_with(canceled) {
-      expect visible_ids() == ids_below(699)
-    } else {
-      expect status == before and outcome.exit_code != 0
-      expect visible_ids() == Purge.most.survivors
-    }
-  })
-}
-
-test "the samples use every method" with scenarios {
-  purge = each(Purge.all)
-  with_database(large_sample(ids_below(700)), () => {
-    report = output("delete db {purge.conditions} --pages 64")
-    expect report.lines()
-      .any(line => line.starts_with("index path") and line.contains(purge.method))
   })
 }
 
