@@ -4,13 +4,13 @@ import io
 import sim
 import tasks
 import server/scenarios {
-  CommandResult, check_all_or_nothing, check_concurrent, host, main_host, power_loss,
-  read_file_bytes, remove_file, run_command, start_command, write_file,
+  CommandResult, check_all_or_nothing, host, main_host, power_loss, read_file_bytes, remove_file,
+  run_command, start_command, write_file,
 }
 
-const options = "--index path --index owner --index size --page-size 4096"
+pub const options = "--index path --index owner --index size --page-size 4096"
 pub const sample = "/a/one\tann\t10\n/a/two\tbo\t-2\n/b/new\\nline\tann\t30\n"
-const other_sample = "/z/one\tann\t1\n/z/two\tdi\t2\n"
+pub const other_sample = "/z/one\tann\t1\n/z/two\tdi\t2\n"
 const six_files = "/a/1\tann\t10\n/a/b/2\tbob\t20\n/ab/3\tcy\t30\n/hold/4\tann\t40\nC:\\\\new\\tx\tbob\t50\n/z\tdee\t7\n"
 
 pub const canceled = "canceled: no rows were deleted\n"
@@ -20,7 +20,9 @@ pub const too_late =
 
 pub fn ids_below(count: Size) -> List<Int> { List.filled_by(count, id => id) }
 
-fn ids_between(first: Int, end: Int) -> List<Int> { List.filled_by(end - first, at => first + at) }
+pub fn ids_between(first: Int, end: Int) -> List<Int> {
+  List.filled_by(end - first, at => first + at)
+}
 
 // With its long paths this is over 100 pages, so a delete at 64 pages a step takes many steps.
 pub fn large_sample(ids: [Int]) -> Text {
@@ -28,7 +30,7 @@ pub fn large_sample(ids: [Int]) -> Text {
 }
 
 // It takes some 25 pages. Only the last path is in the table.
-fn long_list() -> Text {
+pub fn long_list() -> Text {
   ids_below(1000).map(id => "/{id}/{"x".repeat(96)}\n").join("") + "/z\n"
 }
 
@@ -39,7 +41,7 @@ pub table Purge | conditions: Str  | method: Str  | survivors: List<Int> {
   listed        | "owner@!=spared" | "rebuild"    | ids_below(700).filter(id => id % 5 == 1)
 }
 
-const stages: List<Text> = ["marking", "to plan", "cleaning table", "releasing"]
+pub const stages: List<Text> = ["marking", "to plan", "cleaning table", "releasing"]
 
 // Runs a scene on a machine that has these files, each given by its name and its text.
 pub fn with_files(files: [(Str, Str)], scene: fn()) {
@@ -56,7 +58,7 @@ pub fn with_database(rows: Str, scene: fn()) {
 }
 
 // Runs a scene with those rows, and the lists `gone` and `keep`.
-fn with_lists(scene: fn()) {
+pub fn with_lists(scene: fn()) {
   with_database(six_files, () => {
     write_file("gone", "ann\r\nbob\nann\nzed\n")
     write_file("keep", "/hold/\n/a/b/\n/a/b/c/\n")
@@ -65,7 +67,7 @@ fn with_lists(scene: fn()) {
 }
 
 // Runs a scene with a sparse segment that has 200 free slots, and a delete paused at a stage.
-fn with_paused_delete(stage: Str, scene: fn()) {
+pub fn with_paused_delete(stage: Str, scene: fn()) {
   with_database(large_sample(ids_below(700)), () => {
     _ = output("delete db 'size<200'")
     var report = output("delete db owner!=user0 --pages 64 --steps 1")
@@ -89,7 +91,7 @@ pub fn expect_failure(arguments: Str, exit_code: Int, message: Str, input: Str =
 
 // The test runs again for each of the command's file operations, with `interrupt` just before that
 // one. This also returns whether the command was interrupted, since in the last runs it ends first.
-fn run_interrupted(
+pub fn run_interrupted(
   arguments: Str,
   operation_limit: Int,
   interrupt: concurrent fn(),
@@ -120,7 +122,7 @@ pub fn visible_ids() -> List<Int> {
   ids
 }
 
-fn expect_free_slots(count: Int) {
+pub fn expect_free_slots(count: Int) {
   expect output("status db").contains("free slots: {count.with_commas()}\n")
 }
 
@@ -158,24 +160,6 @@ test "with any comparison, an empty value needs --allow-empty, but only in a del
   })
 }
 
-test "a bad line stops the whole load" with scenarios {
-  with_database(sample, () => {
-    message = "nothing was loaded: line 2: size isn't a 64-bit whole number"
-    expect_failure("load db", 1, message, input: "/d\tdi\t1\n/e\ted\tbig\n")
-    expect output("find db") == sample
-  })
-}
-
-test "a line that's cut off stops the whole load, from a file or a pipe" with scenarios {
-  text = "/a\tdi\t1700000000\n/b\tdi\t17"
-  with_database(sample, () => {
-    write_file("cut", text)
-    message = "nothing was loaded: line 2: it has no line feed, so it may have been cut off"
-    expect_failure(each("load db", "load db cut"), 1, message, input: text)
-    expect output("find db") == sample
-  })
-}
-
 test "mistakes in creating or naming a database are refused" with scenarios {
   with_database(sample, () => {
     expect_failure("create db a:int", 1, "there's already a database in that folder")
@@ -208,120 +192,6 @@ test "a copy whose pages are from later than its catalog is reported as damaged"
     expect_failure("find db", 3, "page 4 is damaged")
     expect_failure("check db", 3, "page 4 is damaged")
   })
-}
-
-test "whatever fails, a load adds all of its rows or none" with scenarios {
-  command = each("load db more", "load db")
-  with_database(sample, () => check_all_or_nothing(command, other_sample, reads: ["find db"]))
-}
-
-fn names_in_database() -> List<Text> { main_host().run_function(() => io.list_names("db")) }
-
-test "whatever fails in a load from a pipe, the next leaves no extra file" with scenarios {
-  with_database(sample, () => {
-    _ = simulate(() => run_command("load db", other_sample))
-    _ = output("load db", other_sample)
-    expect names_in_database() == ["catalog", "pages", "queue"]
-  })
-}
-
-test "a load that's killed while it waits for input leaves nothing behind" with scenarios {
-  with_database(sample, () => {
-    pages = read_file_bytes("db/pages")
-    load = start_command("load db")
-    load.type_text(other_sample)
-    _ = tasks.sleep(1s)
-    load.signal(:kill)
-    expect load.wait_for_exit(5s) is not none
-    expect names_in_database() == ["catalog", "pages", "queue"]
-    expect read_file_bytes("db/pages") == pages and output("find db") == sample
-  })
-}
-
-test "a bad line is refused before the input ends, however it trickles in" with scenarios {
-  text = "\u{feff}1\ta\r\n2\tb\nbig\tc\n"
-  with_database(sample, () => {
-    _ = output("create new size:int path:text")
-    load = start_command("load new")
-    for chunk in text.bytes.chunks(each(1, 2, 7, 100)) {
-      load.type_bytes(chunk)
-      _ = tasks.sleep(1s)
-    }
-
-    expect load.exit_code() == 1
-    expect load.stderr() == "purge: nothing was loaded: line 3: size isn't a 64-bit whole number\n"
-  })
-}
-
-test "a delete can run while the same pipe feeds a load" with scenarios {
-  with_database(sample, () => {
-    load = start_command("load db")
-    load.type_text(output("find db owner=ann"))
-    expect start_command("delete db owner=ann").wait_for_exit(5s) == 0
-    load.close_input()
-    expect load.wait_for_exit(5s) == 0 and output("count db owner=ann") == "2\n"
-  })
-}
-
-test "wherever a load waits for input, other commands act as if it hadn't begun" with scenarios {
-  text = "/d\tann\t4\n/e\tbo\t5\n"
-  arrived = each(0, 4, 9, text.size)
-  with_database(sample, () => {
-    _ = output("create twin path:text owner:text size:int {options}")
-    _ = output("load twin", sample)
-    load = start_command("load db")
-    load.type_text(text[..arrived])
-    _ = tasks.sleep(1s)
-
-    // The status would also show any pages that the load had kept from being reused.
-    commands = [
-      "delete DB owner=ann --steps 0",
-      "cancel DB",
-      "delete DB owner=bo",
-      "load DB more",
-      "load DB",
-      "find DB",
-      "count DB",
-      "check DB",
-      "delete DB owner=ann --steps 0",
-      "resume DB --steps 0",
-      "status DB",
-    ]
-    for command in commands {
-      other = start_command(command.replace("DB", "db"))
-      other.type_text(sample)
-      other.close_input()
-      expect other.wait_for_exit(5s) == 0
-      expect other.stdout() == output(command.replace("DB", "twin"), sample)
-    }
-
-    load.type_text(text[arrived..])
-    load.close_input()
-    expect load.wait_for_exit(5s) == 0 and load.stdout() == "loaded 2 rows\n"
-    _ = output("resume db")
-    expect output("find db owner=ann") == "/d\tann\t4\n"
-  })
-}
-
-table Concurrent | arguments: Str {
-  load           | "load db more"
-  piped_load     | "load db"
-  find           | "find db"
-}
-
-test "two commands at once act as if one ran after the other" with scenarios {
-  first = each(Concurrent.all)
-  second = each(Concurrent.all)
-  with_database(
-    sample,
-    () => check_concurrent(
-      first.arguments,
-      second.arguments,
-      ["find db"],
-      first_input: sample,
-      second_input: other_sample,
-    ),
-  )
 }
 
 test "whatever fails in a change, a power cut doesn't undo what a query has seen" with scenarios {
@@ -586,31 +456,6 @@ test "whatever fails as a delete saves its lists, it has all of them or hasn't b
   })
 }
 
-test "a load reuses free slots while a delete's cleanup is paused" with scenarios {
-  with_files([], () => {
-    _ = output("create db kind:text --index kind --page-size 4096")
-    expect output("load db", "doc\n" + "o\n".repeat(4095)) == "loaded 4,096 rows\n"
-    expect output("load db", "tmp\npdf\ntmp\n") == "loaded 3 rows\n"
-    expect output("delete db kind=o").ends_with("deleted 4,095 rows in 4 steps and 14 pages\n")
-    expect output("delete db kind=tmp --steps 1")
-      == "step 1 (4 pages): 2 rows gone, with 2 cleanups to plan\npaused: run resume to go on\n"
-    expect_free_slots(4095)
-    expect output("load db", "jpg\nzip\n") == "loaded 2 rows\n"
-    expect_free_slots(4093)
-    expect output("resume db") == """
-      pages       individual  sweep  rebuild  method  spent  left
-      table                5      5        5  sweep       0     5
-      index kind           6      5        5  sweep       0     5
-      step 2 (0 pages): cleaning index kind (sweep), about 10 pages to go
-      step 3 (10 pages): releasing slots, about 1 page to go
-      step 4 (0 pages): finished: deleted 2 rows in 4 steps and 14 pages
-
-      """
-    expect_free_slots(4095)
-    expect output("count db 'kind>a'") == "4\n"
-  })
-}
-
 test "a load reuses free slots during a delete that an earlier version began" with scenarios {
   with_old_database("segments", () => {
     _ = output("load db more")
@@ -628,36 +473,6 @@ test "a delete that an earlier version was marking spares the rows of a refill" 
     _ = output("load db", "C:\\\\new\t900\n")
     _ = output("resume db")
     expect visible_ids() == survivors + [900]
-  })
-}
-
-const kept_ids: List<Int> = ids_between(200, 700).filter(id => id % 5 == 0)
-
-test "whatever fails as a load refills a segment, its delete takes the same rows" with scenarios {
-  set_time_limit(120s)
-  stage = each(stages)
-  with_paused_delete(stage, () => {
-    before = visible_ids()
-    outcome = simulate(() => run_command("load db more"))
-    power_loss()
-    added = visible_ids().filter(id => id >= 700)
-    expect added == [700, 701] or (added.is_empty() and outcome.exit_code != 0)
-    expect visible_ids() == before + added and output("status db").contains(stage)
-    expect_free_slots(200 - added.size)
-    expect output("resume db").contains("finished: deleted 400 rows")
-    expect visible_ids() == kept_ids + added
-  })
-}
-
-test "loads from a file and a pipe reuse free slots beside queries and two runners" with scenarios {
-  set_time_limit(120s)
-  with_paused_delete(each(stages), () => {
-    commands = ["resume db", "load db more", "find db", "load db", "resume db", "check db"]
-    outputs = simulate(only: [], () => tasks.map(commands, it => output(it, large_sample([702]))))
-    old_ids = ids_in(outputs[2]).filter(id => id < 700)
-    expect old_ids == kept_ids or old_ids == ids_between(200, 700)
-    expect visible_ids() == kept_ids + [700, 701, 702]
-    expect_free_slots(700 - kept_ids.size - 3)
   })
 }
 
@@ -778,94 +593,6 @@ test "a list that was joined from two with byte-order marks is refused" with sce
 
     write_file("names", "\u{feff}/a/1\r\n/c/\u{feff}1\r\n")
     expect output("count db path@=names") == "2\n"
-  })
-}
-
-const has_changed = "purge: in: it changed after it was opened, so none of it was used\n"
-
-test "a load whose file is rewritten while it waits for its turn loads nothing" with scenarios {
-  with_database(sample, () => {
-    write_file("in", other_sample)
-    load = main_host().run_function(() => {
-      _backup = io.lock("db/")
-      waiting = start_command("load db in")
-      _ = tasks.sleep(1s)
-      io.open_to_write("in").write_at(0, other_sample.replace("/z/", "/y/").repeat(8))
-      waiting
-    })
-
-    expect load.wait_for_exit(5s) == 3 and load.stderr() == has_changed
-    expect output("find db") == sample
-  })
-}
-
-table Edit  | text: Str                            | is_in_place: Bool {
-  longer    | "/y/one\tann\t3\n/y/two\tdi\t4\n/y/six\tdi\t6\n" | true
-  same_size | "/y/one\tann\t3\n/y/two\tdi\t4\n"    | true
-  shorter   | "/y/one\tann\t3\n"                   | true
-  shifted   | "/y/three\tann\t3\n/y/four\tdi\t4\n" | true
-  emptied   | ""                                   | true
-  replaced  | "/y/three\tann\t3\n/y/four\tdi\t4\n" | false
-}
-
-fn edit_file(name: Str, text: Str, is_in_place: Bool) {
-  _ = tasks.sleep(1s)
-  main_host().run_function(() => {
-    if not is_in_place { return io.save("./{name}", text) }
-    file = io.open_to_write("./{name}")
-    file.resize(0)
-    file.add(text)
-  })
-}
-
-test "whenever its file changes, a load adds all of one version or says that it changed"
-    with scenarios {
-  change = each(Edit.all)
-  with_database(sample, () => {
-    write_file("in", other_sample)
-    (outcome, _) =
-      run_interrupted("load db in", 70, () => edit_file("in", change.text, change.is_in_place))
-    rows = output("find db")
-    if outcome.exit_code == 0 {
-      expect rows == sample + other_sample or rows == sample + change.text
-    } else {
-      expect outcome == CommandResult { exit_code: 3, stderr: has_changed }
-      expect change.is_in_place and rows == sample
-    }
-  })
-}
-
-test "whenever its file changes, a list is all of one version or is refused" with scenarios {
-  with_lists(() => {
-    write_file("in", "/a/1\n{long_list()}")
-    rewritten = "/a/9\n{long_list().replace("/z", "/y")}"
-    (outcome, _) = run_interrupted("count db path@=in", 60, () => edit_file("in", rewritten, true))
-    expect outcome.stdout is "2\n" | "0\n"
-      or outcome == CommandResult { exit_code: 3, stderr: has_changed }
-  })
-}
-
-test "a load of several segments reuses the slots that the last one left" with scenarios {
-  lines = "1\n".repeat(50_000)
-  with_files([("in", lines)], () => {
-    _ = output("create db n:int --index n --page-size 4096")
-    for command in ["load db", "load db", "load db in"] {
-      _ = output(command, lines)
-      expect_free_slots(0)
-      _ = output("delete db 'n>0'")
-    }
-  })
-}
-
-test "whatever fails as a load refills several segments, it adds all of its rows or none"
-    with scenarios {
-  set_time_limit(120s)
-  lines = ("1\n".repeat(999) + "2\n").repeat(35)
-  with_files([("in", lines)], () => {
-    _ = output("create db n:int --page-size 4096")
-    _ = output("load db in")
-    _ = output("delete db n=1")
-    check_all_or_nothing("load db in", reads: ["count db n=1", "count db n=2", "check db"])
   })
 }
 
