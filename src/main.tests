@@ -37,9 +37,9 @@ pub table Purge | conditions: Str  | method: Str  | survivors: List<Int> {
 
 pub const stages: List<Text> = ["marking", "to plan", "cleaning table", "releasing"]
 
-// Runs a scene on a machine that has these files, each given by its name and its text.
-pub fn with_files(files: [(Str, Str)], scene: fn()) {
-  scenarios.run(main, autostart: false, files: files.map(x => (x.0, x.1.bytes)), scene)
+// Runs a scene on a machine that has these files, each given by its name and its contents.
+pub fn with_files(files: [(Str, [u8])], scene: fn()) {
+  scenarios.run(main, autostart: false, files: files, scene)
 }
 
 // Runs a scene in which the folder db has these rows.
@@ -51,7 +51,7 @@ pub fn with_database(rows: Str, scene: fn()) {
   })
 }
 
-// Runs a scene with those rows, and the lists `gone` and `keep`.
+// Runs a scene with the rows in `six_files`, and the lists `gone` and `keep`.
 pub fn with_lists(scene: fn()) {
   with_database(six_files, () => {
     write_file("gone", "ann\r\nbob\nann\nzed\n")
