@@ -1,7 +1,7 @@
 import random { Rng }
 import system { FakeDisk }
 import ./audit
-import ./fixtures { lines_where, restart, small_pager }
+import ./fixtures { empty_database, lines_where, restart }
 import ./plain
 
 with Fs, Disk, FileInfo, FileControl = FakeDisk.new()
@@ -15,8 +15,7 @@ fn compare_with_plain_version(seed: u16, any_filter: fn(edit Rng, [List<u8>]) ->
   var rng = random.new(seed), model = List<List<u8>>()
   names: List<Text> = ["path", "size", "owner"]
   indexed = names.filter(_ => rng.below(4) > 0)
-  inventory = Inventory.new(["path:text", "size:int", "owner:text"], indexed, 256)
-  var database = Database { pager: small_pager(), inventory }
+  var database = empty_database(["path:text", "size:int", "owner:text"], indexed)
   for _ in 0..3 {
     most = [30, 300, 1500][rng.below(3)]
     count = 1 + rng.below(most)

@@ -1,4 +1,3 @@
-import io
 import random
 import system { FakeDisk }
 import ./audit
@@ -7,12 +6,12 @@ import ./cleanup { Method }
 import ./costs { Costs }
 import ./database { CancelError, Database, DeleteUnderWay }
 import ./filter { Clause }
-import ./fixtures { File, file, filter_of, ids_where, load, restart, sample_database }
+import ./fixtures {
+  File, empty_database, file, filter_of, ids_where, load, restart, sample_database,
+}
 import ./input
 import ./meter { Meter }
-import ./page_file { PageFile }
 import ./segment { each_cell }
-import ./space { Space }
 
 with Fs, Disk, FileInfo, FileControl = FakeDisk.new()
 
@@ -185,12 +184,7 @@ fn rows_in_folders(count: Size, shared_size: Size, folder_size: Size) -> Text {
 
 test "the least allowance is enough, however many leaves have the same key" {
   (shared_size, folder_size, method) = (each(0, 128), each(1, 21, 300), each(Method.all))
-  file = PageFile { file: io.open_to_write("pages"), page_size: 2048 }
-  var database = Database {
-    pager: Pager { file, space: Space.new() },
-    inventory: Inventory.new(["id:int", "path:text"], ["path"], 2048),
-  }
-
+  var database = empty_database(["id:int", "path:text"], ["path"], 2048)
   _ = database.load(input.of_text(rows_in_folders(8000, shared_size, folder_size).bytes))
 
   // Between them, these empty the first leaf, and have entries in the last and in the middle.

@@ -5,15 +5,24 @@ import ./filter { Filter }
 import ./input
 import ./inventory { Inventory }
 import ./meter { Meter }
-import ./page_file { PageFile, Pager }
+import ./page_file { PageFile, PageSize, Pager }
 import ./rows { Column }
 import ./saved_filter { FilterCache }
 import ./space { Space }
 import ./tsv
 
-// Its pages are tiny, so that a few hundred rows fill many leaves, and a thousand a segment.
-pub fn small_pager() -> Pager {
-  Pager { file: PageFile { file: io.open_to_write("pages"), page_size: 256 }, space: Space.new() }
+// By default its pages are tiny, so that a few hundred rows fill many leaves, and a thousand a
+// segment.
+pub fn open_pages(page_size: PageSize = 256) -> PageFile {
+  PageFile { file: io.open_to_write("pages"), page_size }
+}
+
+pub fn new_pager(page_size: PageSize = 256) -> Pager {
+  Pager { file: open_pages(page_size), space: Space.new() }
+}
+
+pub fn empty_database(columns: [Text], indexed: [Text], page_size: PageSize = 256) -> Database {
+  Database { pager: new_pager(page_size), inventory: Inventory.new(columns, indexed, page_size) }
 }
 
 // Frees the pages that have been replaced, as happens between steps.
@@ -38,8 +47,7 @@ pub fn load(edit database: Database, files: [File]) {
 
 // Returns a database with an index on each column, and the files with ids below `count`.
 pub fn sample_database(count: Size) -> Database {
-  inventory = Inventory.new(["id:int", "owner:text", "size:int"], ["id", "owner", "size"], 256)
-  var database = Database { pager: small_pager(), inventory }
+  var database = empty_database(["id:int", "owner:text", "size:int"], ["id", "owner", "size"])
   load(edit database, List.filled_by(count, file))
   database
 }

@@ -3,16 +3,14 @@ import random
 import system { FakeDisk }
 import ./audit
 import ./database { Database }
-import ./fixtures { File, filter_of, ids_where, sample_database }
+import ./fixtures { File, filter_of, ids_where, open_pages, sample_database }
 import ./plain { small_layout }
 
 with Fs, Disk, FileInfo, FileControl = FakeDisk.new()
 
 type Table { file: PageFile, space: Space = Space.new(), segments: List<Segment> = [] }
 
-fn Table.new() -> Table {
-  Table { file: PageFile { file: io.open_to_write("pages"), page_size: 256 } }
-}
+fn Table.new() -> Table { Table { file: open_pages() } }
 
 fn Table.load(edit self, text: [u8], share_size: Size = 5000) -> Size {
   Fs.files["lines"] = text

@@ -2,7 +2,7 @@
 import ./bitmap { Bitmap }
 import ./block
 import ./bucket { Bucket }
-import ./fixtures { restart, small_pager, used_pages }
+import ./fixtures { new_pager, restart, used_pages }
 import ./input
 import ./loading
 import ./meter { Meter }
@@ -32,7 +32,7 @@ fn is_doomed(pattern: Pattern, row: Int) -> Bool {
 pub data Marked { pager: Pager, segments: List<Segment> = [], position: Position = Position {} }
 
 pub fn Marked.new(pattern: Pattern) -> Marked {
-  var pager = small_pager(), segments = List<Segment>()
+  var pager = new_pager(), segments = List<Segment>()
   text = List.filled_by(row_count, at => "/{at}\t{at * 7919 % 1000}\tuser{at % 2}\n").join("")
   _ = loading.load(
     input.of_text(text.bytes),

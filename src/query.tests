@@ -1,6 +1,6 @@
 import random
 import system { FakeDisk }
-import ./fixtures
+import ./fixtures { open_pages }
 import ./input
 import ./loading
 import ./plain { small_layout }
@@ -8,11 +8,9 @@ import ./space { Space }
 
 with Fs, Disk, FileInfo, FileControl = FakeDisk.new()
 
-fn open() -> PageFile { PageFile { file: io.open_to_write("pages"), page_size: 256 } }
-
 fn segments_of(text: [u8], layout: Layout) -> List<Segment> {
   var segments = List<Segment>(), space = Space.new()
-  _ = loading.load(input.of_text(text), layout, edit segments, false, open(), edit space)
+  _ = loading.load(input.of_text(text), layout, edit segments, false, open_pages(), edit space)
   segments
 }
 
@@ -21,7 +19,7 @@ test "a query finds and counts the rows that match, whichever indexes there are"
   layout = Layout { ..small_layout, indexed: small_layout.indexed.filter(_ => rng.below(3) > 0) }
   all_rows = plain.any_rows(edit rng, 1100)
   segments = segments_of(plain.print(all_rows), layout)
-  file = open()
+  file = open_pages()
   for _ in 0..10 {
     wanted = plain.any_filter(edit rng, all_rows)
     query = Query { filter: wanted, layout, segments, hides_doomed: false, file }
@@ -35,10 +33,10 @@ fn left_by(conditions: Str) -> (List<Size>, Int) {
   text =
     List.filled_by(1000, at => "/{at.zero_pad(3)}\t{at * 7919 % 1000}\tuser{at % 7}\n").join("")
   var meter = Meter.unlimited()
-  head = segments_of(text, small_layout)[0].read_head(open(), edit meter)
+  head = segments_of(text, small_layout)[0].read_head(open_pages(), edit meter)
   wanted = fixtures.parse_filter(plain.columns, conditions)
   (candidates, leaves) =
-    search.narrow(wanted, Bitmap.starting_at(0, 1000), head, small_layout, open(), edit meter)
+    search.narrow(wanted, Bitmap.starting_at(0, 1000), head, small_layout, open_pages(), edit meter)
   (candidates.untested.conditions.map(it => it.column), leaves.size)
 }
 
@@ -59,7 +57,7 @@ test "a short list uses its index, however far apart its values are" {
 
 test "a find prints more segments than a round has, in order" {
   var segments = List<Segment>(), space = Space.new(), text = List<u8>()
-  file = open()
+  file = open_pages()
   for number in 0..=segments_per_round {
     line = concat(["a\t{number}\tb\n"])
     var made = List<Segment>()

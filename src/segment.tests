@@ -1,6 +1,6 @@
-import io
 import random
 import system { FakeDisk }
+import ./fixtures { open_pages }
 import ./plain
 import ./space { Space }
 
@@ -8,7 +8,7 @@ with Fs, Disk, FileInfo, FileControl = FakeDisk.new()
 
 test "a segment's head leads to its rows, and to an entry for each in every index" (seed: u8) {
   var rng = random.new(seed), space = Space.new(), meter = Meter.unlimited()
-  file = PageFile { file: io.open_to_write("pages"), page_size: 256 }
+  file = open_pages()
   text = plain.print(plain.any_rows(edit rng, 300))
   var builder = Builder { packer: Packer { page_size: 256 } }
   segment = builder.build(
