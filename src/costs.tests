@@ -3,7 +3,7 @@ import system { FakeDisk }
 import ./census { Census }
 import ./cleanup { Cleanup }
 import ./database { Database }
-import ./fixtures { File, file, filter_of, load, restart, sample_database }
+import ./fixtures { File, begin, file, filter_of, load, restart, sample_database }
 import ./segment { index_run, table_run }
 
 with Fs, Disk, FileInfo, FileControl = FakeDisk.new()
@@ -13,7 +13,7 @@ const allowance = 200
 fn mark(conditions: Str) -> Database { mark_in(sample_database(3000), conditions) }
 
 fn mark_in(take database: Database, conditions: Str, pages: Size = allowance) -> Database {
-  database.begin_delete(filter_of(database, conditions), pages)
+  begin(edit database, conditions, pages)
   while not database.hides_doomed() { fixtures.step(edit database) }
   database
 }

@@ -6,9 +6,7 @@ import ./cleanup { Method }
 import ./costs { Costs }
 import ./database { CancelError, Database, DeleteUnderWay }
 import ./filter { Clause }
-import ./fixtures {
-  File, empty_database, file, filter_of, ids_where, load, restart, sample_database,
-}
+import ./fixtures { File, begin, empty_database, file, ids_where, load, restart, sample_database }
 import ./input
 import ./meter { Meter }
 import ./segment { each_cell }
@@ -39,11 +37,6 @@ fn is_chosen(choice: Choice, it: File) -> Bool {
     :listed => it.size is 919 | 838 | 0 | 5
     :spared => it.owner is not "user3" | "user5"
   }
-}
-
-fn begin(edit database: Database, conditions: Str, allowance: Size) {
-  wanted = filter_of(database, conditions)
-  database.begin_delete(wanted, allowance)
 }
 
 fn current(database: Database) -> edit BulkDelete {

@@ -11,6 +11,8 @@ import ./saved_filter { FilterCache }
 import ./space { Space }
 import ./tsv
 
+pub const enough_steps = 1000
+
 // By default its pages are tiny, so that a few hundred rows fill many leaves, and a thousand a
 // segment.
 pub fn open_pages(page_size: PageSize = 256) -> PageFile {
@@ -65,10 +67,24 @@ pub fn parse_filter(columns: [Column], conditions: Str) -> Filter {
   )
 }
 
-// Takes a step as a new command would, with nothing in memory.
-pub fn step(edit database: Database) {
-  var cache = FilterCache.new()
-  database.step(edit cache)
+pub fn begin(edit database: Database, conditions: Str, allowance: Size) {
+  wanted = filter_of(database, conditions)
+  database.begin_delete(wanted, allowance)
+}
+
+// Takes each step as a new command would, with nothing in memory. Any that come after the delete's
+// end do nothing.
+pub fn step(edit database: Database, count: Size = 1) {
+  for _ in 0..count {
+    var cache = FilterCache.new()
+    database.step(edit cache)
+  }
+}
+
+// Begins a delete, and takes some of its steps, or by default enough to finish it.
+pub fn delete(edit database: Database, conditions: Str, steps: Size = enough_steps) {
+  begin(edit database, conditions, 300)
+  step(edit database, steps)
 }
 
 // Returns the lines that a query prints, and checks that it counts as many.

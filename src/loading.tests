@@ -3,7 +3,7 @@ import random
 import system { FakeDisk }
 import ./audit
 import ./database { Database }
-import ./fixtures { File, filter_of, ids_where, open_pages, sample_database }
+import ./fixtures { File, delete, enough_steps, ids_where, open_pages, sample_database }
 import ./plain { small_layout }
 
 with Fs, Disk, FileInfo, FileControl = FakeDisk.new()
@@ -153,22 +153,12 @@ fn load_padded(edit database: Database, files: [File], padding: fn(File) -> Size
   expect database.load(input.of_file(lines, small_layout.segment_text_size())) == files.size
 }
 
-fn delete(edit database: Database, conditions: Str, steps: Size = 1000) {
-  doomed = filter_of(database, conditions)
-  database.begin_delete(doomed, 300)
-  take_steps(edit database, steps)
-}
-
-fn take_steps(edit database: Database, steps: Size = 1000) {
-  for _ in 0..steps { fixtures.step(edit database) }
-}
-
 test "a load adds a segment only when none is left to refill, at any stage of a delete" (
   seed: u16,
 ) {
   var rng = random.new(seed), database = sample_database(0), files = List<File>()
   for round in 0..4 {
-    (limit, steps) = ([0, 30, 200, 600][rng.below(4)], [0, 1, 2, 3, 5, 1000][rng.below(6)])
+    (limit, steps) = ([0, 30, 200, 600][rng.below(4)], [0, 1, 2, 3, 5, enough_steps][rng.below(6)])
     delete(edit database, "size>={limit}", steps)
     files.retain(it => it.size < limit)
 
@@ -181,7 +171,7 @@ test "a load adds a segment only when none is left to refill, at any stage of a 
       expect to_refill(database.inventory.segments[..before.size], small_layout) == []
     }
 
-    take_steps(edit database)
+    fixtures.step(edit database, enough_steps)
   }
 
   audit.check(database)

@@ -1,7 +1,7 @@
 import random
 import system { FakeDisk }
 import ./audit
-import ./fixtures { file, filter_of, ids_where, load }
+import ./fixtures { File, begin, file, ids_where, load, step }
 import ./page_file { DamagedPage }
 
 with Fs, Disk, FileInfo, FileControl = FakeDisk.new()
@@ -11,22 +11,25 @@ fn create_sample() {
   create("db", inventory)
 }
 
+fn commit_load(files: [File]) {
+  change(folder_to_change("db"), (edit database) => load(edit database, files))
+}
+
+fn commit_begin(conditions: Str, allowance: Size) {
+  change(folder_to_change("db"), (edit database) => begin(edit database, conditions, allowance))
+}
+
+fn commit_step() {
+  change(folder_to_change("db"), (edit database) => step(edit database))
+}
+
+fn is_deleting() -> Bool { view("db", database => database.is_deleting()) }
+
 // Deletes every row, and loads 100 others.
 fn replace_rows(first_id: Int) {
-  folder = folder_to_change("db")
-  change(folder, (edit database) => {
-    everything = filter_of(database, "id>=0")
-    database.begin_delete(everything, 64)
-  })
-
-  while view("db", database => database.is_deleting()) {
-    change(folder, (edit database) => fixtures.step(edit database))
-  }
-
-  change(
-    folder,
-    (edit database) => load(edit database, List.filled_by(100, at => file(first_id + at))),
-  )
+  commit_begin("id>=0", 64)
+  while is_deleting() { commit_step() }
+  commit_load(List.filled_by(100, at => file(first_id + at)))
 }
 
 test "a slow query keeps its rows, and doesn't hold up a delete or a load" {
@@ -66,14 +69,9 @@ test "a copy that left out the empty queue folder still works" {
 test "rows that a query has seen disappear stay gone, even if their step was killed as it committed" {
   create_sample()
   replace_rows(0)
-  folder = folder_to_change("db")
-  change(folder, (edit database) => {
-    doomed = filter_of(database, "id>0")
-    database.begin_delete(doomed, 1000)
-  })
-
+  commit_begin("id>0", 1000)
   before = io.read("db/catalog")
-  change(folder, (edit database) => fixtures.step(edit database))
+  commit_step()
 
   // Play the end of that step again, as far as the rename, but without syncing the folder.
   io.rename("db/catalog", "db/next")
@@ -103,20 +101,15 @@ fn snapshot() -> Snapshot {
 // Returns one from after each change, in two rounds of a load and a delete.
 fn random_history(edit rng: random.Rng) -> List<Snapshot> {
   create_sample()
-  folder = folder_to_change("db")
   var history = List<Snapshot>()
   for round in 0..2 {
     added = List.filled_by([5, 300][rng.below(2)], at => file(1000 * round + at))
     conditions = "size<{[10, 500, 1000][rng.below(3)]}"
-    change(folder, (edit database) => load(edit database, added))
+    commit_load(added)
     history.push(snapshot())
-    change(folder, (edit database) => {
-      doomed = filter_of(database, conditions)
-      database.begin_delete(doomed, 64)
-    })
-
-    while view("db", database => database.is_deleting()) {
-      change(folder, (edit database) => fixtures.step(edit database))
+    commit_begin(conditions, 64)
+    while is_deleting() {
+      commit_step()
       history.push(snapshot())
     }
   }
