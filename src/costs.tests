@@ -33,14 +33,26 @@ fn measure(edit database: Database, conditions: Str, run: Size, method: Method) 
   }
 }
 
+data Trial { estimate: Int, actual: Int }
+
+// Sets a cleanup's estimate beside its real cost. The conditions are those that marked the
+// database.
+fn try_cleanup(take database: Database, conditions: Str, run: Size, method: Method) -> Trial {
+  estimate = census_of(database).costs(run, allowance).of(method)
+  Trial { estimate, actual: measure(edit database, conditions, run, method) }
+}
+
+fn Trial.expect_within_factor_of_two(self) {
+  expect @estimate <= 2 * @actual and @actual <= 2 * @estimate
+}
+
+fn Trial.expect_within_a_tenth(self) { expect 10 * (@estimate - @actual).abs() <= @actual }
+
 test "each estimate is within a factor of two of the real cost" {
   conditions = each("id=7", "size<20", "owner=user3", "id<1000", "size<900")
   run = each(table_run, index_run(0), index_run(2))
   method = each(Method.all)
-  var database = mark(conditions)
-  estimate = census_of(database).costs(run, allowance).of(method)
-  actual = measure(edit database, conditions, run, method)
-  expect estimate <= 2 * actual and actual <= 2 * estimate
+  try_cleanup(mark(conditions), conditions, run, method).expect_within_factor_of_two()
 }
 
 // The files come in folders, which each have one owner, and sizes that are close together.
@@ -72,11 +84,8 @@ test "estimates are as close when the doomed keys come in clumps" (seed: u16) {
   ][rng.below(7)]
   method = Method.all[rng.below(3)]
   run = rng.below(4)
-  var database = mark_in(foldered_database(edit rng), conditions)
-  estimate = census_of(database).costs(run, allowance).of(method)
-  actual = measure(edit database, conditions, run, method)
-  trace((conditions, method, run, estimate, actual, census_of(database).overhead))
-  expect estimate <= 2 * actual and actual <= 2 * estimate
+  database = mark_in(foldered_database(edit rng), conditions)
+  try_cleanup(database, conditions, run, method).expect_within_factor_of_two()
 }
 
 fn numbers(first: Int, end: Int, step: Int = 1) -> Text {
@@ -95,18 +104,13 @@ test "with lists, each estimate is within a factor of two too" {
     "owner!^=user3",
   )
   (run, method) = (each(0..4), each(Method.all))
-  var database = mark(conditions)
-  estimate = census_of(database).costs(run, allowance).of(method)
-  actual = measure(edit database, conditions, run, method)
-  expect estimate <= 2 * actual and actual <= 2 * estimate
+  try_cleanup(mark(conditions), conditions, run, method).expect_within_factor_of_two()
 }
 
 test "a list that empties leaves, or leaves them alone, is known to if the step has room to look" {
   conditions = each("size@={numbers(0, 600)}", "size@!={numbers(200, 1000)}")
-  var database = mark_in(sample_database(3000), conditions, 1000)
-  estimate = census_of(database).costs(index_run(2), allowance).sweep
-  actual = measure(edit database, conditions, index_run(2), :sweep)
-  expect 10 * (estimate - actual).abs() <= actual
+  database = mark_in(sample_database(3000), conditions, 1000)
+  try_cleanup(database, conditions, index_run(2), :sweep).expect_within_a_tenth()
 }
 
 fn choice(conditions: Str, run: Size) -> Method {
@@ -157,8 +161,5 @@ test "one folder's files are known to be in one leaf of an index" {
 }
 
 test "a sample of a few scattered rows allows for the ones that it didn't read" {
-  var database = mark("size<10")
-  estimate = census_of(database).costs(index_run(0), allowance).individual
-  actual = measure(edit database, "size<10", index_run(0), :individual)
-  expect 10 * (estimate - actual).abs() <= actual
+  try_cleanup(mark("size<10"), "size<10", index_run(0), :individual).expect_within_a_tenth()
 }

@@ -67,8 +67,21 @@ fn progress(database: Database) -> List<Int> {
   numbers + [position.segment, position.next - leaves.size]
 }
 
+// Plans every cleanup with a method of the test's choosing, by making that one the cheapest.
+fn BulkDelete.force_plan(edit self, choose: fn() -> Method) {
+  while @schedule.phase is :planning {
+    @schedule.plan(match choose() {
+      :individual => Costs { individual: 1, sweep: 2, rebuild: 2 }
+      :sweep => Costs { individual: 2, sweep: 1, rebuild: 2 }
+      :rebuild => Costs { individual: 2, sweep: 2, rebuild: 1 }
+    })
+  }
+}
+
 // Takes a step, compares what it asks of the disk with its allowance, and sees that it got further.
-fn take_step(edit database: Database) {
+// Given a method, it uses that for every cleanup.
+fn take_step(edit database: Database, method: Method? = none) {
+  if method is some(forced) { current(edit database).force_plan(() => forced) }
   restart(edit database.pager)
   before = progress(database)
 
@@ -84,23 +97,12 @@ fn take_step(edit database: Database) {
   expect progress(database) > before
 }
 
-fn finish(edit database: Database) {
+fn finish(edit database: Database, method: Method? = none) {
   for _ in 0..500 {
-    if database.is_deleting() { take_step(edit database) }
+    if database.is_deleting() { take_step(edit database, method) }
   }
 
   expect not database.is_deleting()
-}
-
-// Plans every cleanup with a method of the test's choosing, by making that one the cheapest.
-fn BulkDelete.force_plan(edit self, choose: fn() -> Method) {
-  while @schedule.phase is :planning {
-    @schedule.plan(match choose() {
-      :individual => Costs { individual: 1, sweep: 2, rebuild: 2 }
-      :sweep => Costs { individual: 2, sweep: 1, rebuild: 2 }
-      :rebuild => Costs { individual: 2, sweep: 2, rebuild: 1 }
-    })
-  }
 }
 
 type Deletes = List<Choice> where 1 <= it.size <= 3
@@ -154,11 +156,7 @@ test "even the least allowance gets work done in each step, partway through a se
   var database = sample_database(1500)
   (choice, method) = (each(Choice.one_owner, :oldest, :not_large), each(Method.all))
   begin(edit database, "{choice.conditions} id!=-1", least_allowance(database.inventory))
-  while database.is_deleting() {
-    current(edit database).force_plan(() => method)
-    take_step(edit database)
-  }
-
+  finish(edit database, method)
   audit.check(database)
   survivors = List.filled_by(1500, file).filter(it => not is_chosen(choice, it))
   expect ids_where(database, "") == survivors.map(it => it.id)
@@ -183,11 +181,7 @@ test "the least allowance is enough, however many leaves have the same key" {
   // Between them, these empty the first leaf, and have entries in the last and in the middle.
   for (conditions, count) in [("id<300", 7700), ("id>=7990", 7690), ("id=4000", 7689)] {
     begin(edit database, conditions, least_allowance(database.inventory))
-    while database.is_deleting() {
-      current(edit database).force_plan(() => method)
-      take_step(edit database)
-    }
-
+    finish(edit database, method)
     audit.check(database)
     expect database.inventory.row_count == count
   }
@@ -212,8 +206,7 @@ test "a slot is free only when no index points to it, and is then reused" {
   method = each(Method.all)
   begin(edit database, "size<500", 64)
   while database.is_deleting() {
-    current(edit database).force_plan(() => method)
-    take_step(edit database)
+    take_step(edit database, method)
     if database.free_slots() > 0 {
       expect indexed_slots(database).all(slot => file(slot).size >= 500)
     }
@@ -239,12 +232,9 @@ test "a row that's loaded during a delete is spared, even if there are free slot
 fn sparse_database() -> (Database, List<File>) {
   var database = sample_database(3000)
   begin(edit database, "size>=200", 1000)
-  while database.is_deleting() {
-    // A sweep leaves the table with many leaves, so that marking can stop partway through them.
-    current(edit database).force_plan(() => :sweep)
-    fixtures.step(edit database)
-  }
 
+  // A sweep leaves the table with many leaves, so that marking can stop partway through them.
+  finish(edit database, :sweep)
   (database, List.filled_by(3000, file).filter(it => it.size < 200))
 }
 
@@ -321,8 +311,7 @@ test "after any step, a load reuses the free slots of segments that have doomed 
       files.extend(added)
     }
 
-    current(edit database).force_plan(() => method)
-    take_step(edit database)
+    take_step(edit database, method)
   }
 
   expect current(database).steps <= 24  // So no pause was left out.
