@@ -11,7 +11,7 @@ import ./pass { distinct_pages, is_worth_sorting }
 import ./sample { Sample }
 import ./scope { Scope }
 import ./segment { Head, Segment, each_page, table_run }
-import ./visit { cost_to_begin, cost_to_end }
+import ./visit { cost_to_visit }
 
 // The sums for the table, or for one index.
 pub data Tally {
@@ -47,7 +47,7 @@ pub fn Census.add_segment(
 
   if segment.doomed_count == 0 { return }
   @doomed += segment.doomed_count
-  @overhead += cost_to_begin(segment) + cost_to_end(segment, 0)
+  @overhead += cost_to_visit(segment)
 
   // Its leaves will be dropped without being read.
   if segment.doomed_count == segment.row_count { return }

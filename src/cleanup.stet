@@ -6,13 +6,14 @@
 // | sweep      | removes their entries in sorted order, coming to each leaf just once      |
 // | rebuild    | packs the survivors' entries into new leaves, and drops all the old ones  |
 import bytes { Bytes }
+import ./allowance { has_whole_step }
 import ./filter { Filter }
 import ./inventory { Inventory }
 import ./page_file { Pager }
 import ./pass { Pass }
 import ./removal
 import ./segment { Segment, have_same_rows, table_run }
-import ./visit { Position, has_cleaned, has_whole_step }
+import ./visit { Position, has_cleaned }
 
 pub type Method = individual | sweep | rebuild
 

@@ -1,9 +1,9 @@
 // What each command does.
 import io
 import system
+import ./allowance { check_allowance }
 import ./audit
 import ./database { Database }
-import ./deletion { check_allowance }
 import ./filter { Condition, Filter }
 import ./inventory { Inventory }
 import ./layout { Layout }

@@ -1,5 +1,6 @@
 import random { Rng }
 import system { FakeDisk }
+import ./allowance { least_allowance }
 import ./audit
 import ./fixtures { empty_database, lines_where, restart }
 import ./plain
@@ -24,7 +25,7 @@ fn compare_with_plain_version(seed: u16, any_filter: fn(edit Rng, [List<u8>]) ->
     model.extend(added)
 
     doomed = any_filter(edit rng, model)
-    database.begin_delete(doomed, deletion.least_allowance(database.inventory))
+    database.begin_delete(doomed, least_allowance(database.inventory))
     while database.is_deleting() {
       fixtures.step(edit database)
       restart(edit database.pager)

@@ -1,5 +1,6 @@
 // A bulk delete, which runs as a series of steps. All of its state is saved after each one.
 import bytes { Bytes }
+import ./allowance { TooFewPages, check_allowance, has_whole_step, pages_needed_now }
 import ./bitmap { Bitmap }
 import ./census { Census }
 import ./cleanup { Cleanup }
@@ -15,7 +16,7 @@ import ./search { Matches, is_stored }
 import ./segment { Segment, have_same_rows, table_run }
 import ./slots
 import ./space { Space }
-import ./visit { Position, cost_to_begin, cost_to_end, has_whole_step, pages_for_leaves }
+import ./visit { Position, cost_to_begin }
 
 part marking, deletion_refills
 
@@ -48,8 +49,6 @@ pub type BulkDelete {
   claim every method except [follow_load] { identical(@end_slots, old @end_slots) }
 
 pub BulkDelete is Bytes
-
-pub data TooFewPages { needed: Int }
 
 pub fn BulkDelete.new(
   inventory: Inventory,
@@ -120,25 +119,6 @@ pub fn BulkDelete.pages_left(self) -> Int {
   max(pages, Int(not @is_over()))
 }
 
-// A step has to read and write a segment's head, and have some pages left for its leaves.
-fn pages_for_a_step(visit_pages: Int) -> Int { max(visit_pages + pages_for_leaves, 64) }
-
-fn dearest_visit(inventory: Inventory) -> Int {
-  inventory.segments.map(it => cost_to_begin(it) + cost_to_end(it, 0)).max() else 0
-}
-
-// A head can grow as it's cleaned, with longer page numbers and keys, so this allows for that, and
-// for the page of doomed slots.
-pub fn least_allowance(inventory: Inventory) -> Int {
-  largest_head = inventory.segments.map(it => it.head.pages.size).max() else 0
-  pages_for_a_step(2 * (5 * largest_head).ceil_div(4) + 1)
-}
-
-pub fn check_allowance(inventory: Inventory, allowance: Size) {
-  needed = least_allowance(inventory)
-  if allowance < needed { fail TooFewPages { needed } }
-}
-
 // Tasks that have been planned keep their methods.
 pub fn BulkDelete.set_allowance(edit self, inventory: Inventory, allowance: Size) {
   check_allowance(inventory, allowance)
@@ -192,7 +172,7 @@ pub fn BulkDelete.step(
     }
   }
 
-  needed = pages_for_a_step(dearest_visit(inventory))
+  needed = pages_needed_now(inventory)
   if @allowance < needed { fail TooFewPages { needed } }
 
   if @schedule.phase is :marking | :cleaning { cache.refresh(@filter, pager.file) }

@@ -1,5 +1,6 @@
 import random
 import system { FakeDisk }
+import ./allowance { least_allowance }
 import ./audit
 import ./bucket { Bucket }
 import ./cleanup { Method }

@@ -3,11 +3,12 @@ import cli
 import file_details
 import io
 import system
+import ./allowance { TooFewPages }
 import ./audit { Inconsistent }
 import ./batch { BadInput }
 import ./commands { DeleteCanceled }
 import ./database { CancelError, DeleteUnderWay }
-import ./deletion { TooFewPages }
+import ./deletion
 import ./filter { BadCondition }
 import ./inventory { BadColumn }
 import ./list_file { BadList }

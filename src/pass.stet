@@ -3,6 +3,7 @@
 // It works in rounds. Each decides what's to become of as many leaves as the allowance covers at
 // worst, and then the cores prune them side by side.
 import cores
+import ./allowance { has_whole_step }
 import ./bitmap { Bitmap }
 import ./block
 import ./bucket { is_between }
@@ -16,9 +17,7 @@ import ./scope { Scope }
 import ./search { leaves_with }
 import ./segment { Segment, each_page, have_same_rows, table_run }
 import ./space { SharedSpace }
-import ./visit {
-  Position, Visit, cost_to_begin, cost_to_end, has_cleaned, has_whole_step, is_cleaned,
-}
+import ./visit { Position, Visit, cost_to_begin, cost_to_end, has_cleaned, is_cleaned }
 
 part pass_fates
 

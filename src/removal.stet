@@ -1,5 +1,6 @@
 // Cleans an index by individual removals: it looks up each doomed row's entry as it comes to the
 // row.
+import ./allowance { has_whole_step }
 import ./bitmap { Bitmap }
 import ./bucket { Bucket }
 import ./layout { Layout }
@@ -7,9 +8,7 @@ import ./leaf { Leaf, Packer }
 import ./page_file { Pager }
 import ./search { leaves_with }
 import ./segment { Segment, have_same_rows, table_run }
-import ./visit {
-  Entry, Position, Visit, cost_to_begin, cost_to_end, has_cleaned, has_whole_step, is_cleaned,
-}
+import ./visit { Entry, Position, Visit, cost_to_end, cost_to_visit, has_cleaned, is_cleaned }
 
 // Works while the pager has room, and returns true once the index is clean.
 pub fn advance(
@@ -34,7 +33,7 @@ pub fn advance(
     }
 
     segment = segments[position.segment]
-    if not pager.has_room(cost_to_begin(segment) + cost_to_end(segment, 0)) { return false }
+    if not pager.has_room(cost_to_visit(segment)) { return false }
     is_first_of_step = pager.meter.spent == 0
     var removal = Removal.new(Visit.begin(segments, position.segment, run, edit pager))
     is_complete = removal.remove_rows(segment, layout, edit position, edit pager)

@@ -64,15 +64,8 @@ pub fn cost_to_end(segment: Segment, changed_leaves: Int) -> Int {
   segment.head.pages.size + changed_leaves.ceil_div(4)
 }
 
-// What the least step leaves for leaves, once a visit has been paid for.
-pub const pages_for_leaves = 31
-
-// Whether nothing has been spent yet, and the allowance covers some work in any of the segments.
-pub spec fn has_whole_step(pager: Pager, segments: [Segment]) -> Bool {
-  pager.meter.spent == 0 and every it in segments {
-    2 * it.head.pages.size + it.doomed.pages.size + pages_for_leaves <= pager.meter.allowance
-  }
-}
+// What a visit costs before it has read or changed any leaf.
+pub fn cost_to_visit(segment: Segment) -> Int { cost_to_begin(segment) + cost_to_end(segment, 0) }
 
 pub fn Visit.begin(segments: [Segment], number: Size, run: Size, edit pager: Pager) -> Visit {
   claim if succeeds { result.segment == number and result.run == run }
