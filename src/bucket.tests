@@ -29,8 +29,8 @@ fn search_all(index: Packer, range: Range) -> (Bitmap, Bitmap) {
 test "a search misses no match, and is certain of nothing else, even after pruning" (seed: u16) {
   var rng = random.new(seed), doomed = Bitmap.empty(1000)
   all_rows = plain.any_rows(edit rng, 400)
-  filter = Filter { conditions: plain.any_basic_filter(edit rng, all_rows).conditions[..1] }
-  column = filter.conditions[0].column
+  column = rng.below(plain.columns.size)
+  filter = Filter { conditions: [plain.any_comparison(edit rng, column, all_rows)] }
   range = filter.range_of(column) else return
   var index = index_of(plain.print(all_rows), column, [256, 16384][rng.below(2)])
   for _ in 0..3 {

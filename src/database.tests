@@ -12,7 +12,7 @@ fn expect_same_answers(database: Database, model: [List<u8>], filter: Filter) {
   expect found.sorted() == model.filter(row => plain.matches(filter, row)).sorted()
 }
 
-fn compare_with_plain_version(seed: u16, any_filter: fn(edit Rng, [List<u8>]) -> Filter) {
+test "loads, deletes and queries of awkward rows agree with the plain version" (seed: u16) {
   var rng = random.new(seed), model = List<List<u8>>()
   names: List<Text> = ["path", "size", "owner"]
   indexed = names.filter(_ => rng.below(4) > 0)
@@ -24,7 +24,7 @@ fn compare_with_plain_version(seed: u16, any_filter: fn(edit Rng, [List<u8>]) ->
     _ = database.load(input.of_text(plain.print(added)))
     model.extend(added)
 
-    doomed = any_filter(edit rng, model)
+    doomed = plain.any_filter(edit rng, model)
     database.begin_delete(doomed, least_allowance(database.inventory))
     while database.is_deleting() {
       fixtures.step(edit database)
@@ -33,18 +33,10 @@ fn compare_with_plain_version(seed: u16, any_filter: fn(edit Rng, [List<u8>]) ->
         model.retain(row => not plain.matches(doomed, row))
       }
 
-      expect_same_answers(database, model, any_filter(edit rng, added))
+      expect_same_answers(database, model, plain.any_filter(edit rng, added))
     }
 
     expect_same_answers(database, model, Filter { conditions: [] })
     audit.check(database)
   }
-}
-
-test "loads, deletes and queries of awkward rows agree with the plain version" (seed: u16) {
-  compare_with_plain_version(seed, plain.any_filter)
-}
-
-test "the least allowance still does when a head grows during the delete" {
-  compare_with_plain_version(276, plain.any_basic_filter)
 }

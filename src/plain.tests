@@ -98,36 +98,30 @@ pub fn any_rows(edit rng: Rng, count: Size) -> List<List<u8>> {
   })
 }
 
-// Returns one or two conditions, whose values are in the rows or are the starts of ones that are.
-// It keeps to the first seven comparisons, since a test relies on what one seed gives.
-pub fn any_basic_filter(edit rng: Rng, all_rows: [List<u8>]) -> Filter {
+pub fn any_filter(edit rng: Rng, all_rows: [List<u8>]) -> Filter {
   conditions = List.filled_by(1 + rng.below(2), _ => {
     column = rng.below(columns.size)
-    var value = copy rows.value(all_rows[rng.below(all_rows.size)], column)
-    var comparison = Comparison.all[rng.below(7)]
-    if columns[column].kind is :int {
-      if comparison is :starts_with { comparison = :equal }
-    } else if rng.below(3) == 0 {
-      value.truncate(rng.below(20))
+    if rng.below(3) == 0 {
+      any_list(edit rng, column, all_rows)
+    } else {
+      any_comparison(edit rng, column, all_rows)
     }
-
-    Condition { column, comparison, value }
   })
 
   Filter { conditions }
 }
 
-pub fn any_filter(edit rng: Rng, all_rows: [List<u8>]) -> Filter {
-  var wanted = any_basic_filter(edit rng, all_rows)
-  for edit condition in wanted.conditions {
-    if rng.below(3) == 0 {
-      condition = any_list(edit rng, condition.column, all_rows)
-    } else if columns[condition.column].kind is :text and rng.below(8) == 0 {
-      condition.comparison = :not_starts_with
-    }
+// Its value is in one of the rows, or is the start of one that is.
+pub fn any_comparison(edit rng: Rng, column: Size, all_rows: [List<u8>]) -> Condition {
+  var value = copy rows.value(all_rows[rng.below(all_rows.size)], column)
+  var comparison = Comparison.all[rng.below(Comparison.all.size)]
+  if columns[column].kind is :int {
+    if comparison is :starts_with | :not_starts_with { comparison = :equal }
+  } else if rng.below(3) == 0 {
+    value.truncate(rng.below(20))
   }
 
-  wanted
+  Condition { column, comparison, value }
 }
 
 // Its values may be repeated, the starts of others, or in no row.
