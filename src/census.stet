@@ -2,12 +2,12 @@
 import ./bitmap { Bitmap }
 import ./bucket { Bucket }
 import ./costs { Costs }
+import ./estimates { distinct_pages, is_worth_sorting }
 import ./filter { Filter }
 import ./layout { Layout }
 import ./leaf { Leaf }
 import ./lookup { is_in_reach }
 import ./page_file { Pager }
-import ./pass { distinct_pages, is_worth_sorting }
 import ./sample { Sample }
 import ./scope { Scope }
 import ./segment { Head, Segment, each_page, table_run }

@@ -7,6 +7,7 @@ import ./allowance { has_whole_step }
 import ./bitmap { Bitmap }
 import ./block
 import ./bucket { is_between }
+import ./estimates { is_worth_sorting }
 import ./filter { Filter }
 import ./layout { Layout }
 import ./leaf { Leaf, Packer }

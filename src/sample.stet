@@ -5,10 +5,10 @@
 import ./bitmap { Bitmap }
 import ./block { Reader }
 import ./bucket
+import ./estimates { distinct_pages }
 import ./layout { Layout }
 import ./leaf { Leaf, leaves_for }
 import ./page_file { Pager }
-import ./pass { distinct_pages }
 
 const max_leaves = 3
 const rows_per_leaf = 32
