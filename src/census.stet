@@ -1,16 +1,13 @@
 // Estimates how many pages each method would read and write, a segment at a time as it's marked.
 import ./bitmap { Bitmap }
-import ./bucket { Bucket }
 import ./costs { Costs }
-import ./estimates { distinct_pages, is_worth_sorting }
+import ./estimates { is_worth_sorting }
 import ./filter { Filter }
 import ./layout { Layout }
 import ./leaf { Leaf }
-import ./lookup { is_in_reach }
 import ./page_file { Pager }
-import ./sample { Sample }
-import ./scope { Scope }
-import ./segment { Head, Segment, each_page, table_run }
+import ./segment { Head, Segment, table_run }
+import ./spread { DoomedRows, Spread }
 import ./visit { cost_to_visit }
 
 // The sums for the table, or for one index.
@@ -53,79 +50,12 @@ pub fn Census.add_segment(
   if segment.doomed_count == segment.row_count { return }
 
   table_leaves = @tallies[table_run].add_table(head.leaves(table_run), doomed, layout.page_size)
-  var sample: Sample? = none
+  var rows = DoomedRows { slots: doomed, count: segment.doomed_count, table_leaves, filter, layout }
   for run in 1..@tallies.size {
-    column = layout.column_of(run)
-    scope = Scope.of(filter, column) else Scope {}
     leaves = head.leaves(run)
-    in_reach = leaves.filter(it => is_in_reach(it, scope, layout.page_size))
-    var changed = distinct_pages(F64(segment.doomed_count), F64(in_reach.size))
-    is_worth_it =
-      may_be_patchy(filter, column) and is_worth_reading(changed, in_reach.size, table_leaves.size)
-    if is_worth_it and pager.has_room(in_reach.size) {
-      spread = Spread.read(table_leaves.size, in_reach, doomed, edit pager)
-      @tallies[run].add_index(leaves, spread, segment, layout.page_size)
-      continue
-    }
-
-    if is_worth_sampling(changed, table_leaves.size) {
-      if sample is none { sample = Sample.take(table_leaves, doomed, edit pager) }
-      if sample is some(it) { changed = it.leaves_hit(run, leaves, in_reach.size, layout) }
-    }
-
-    written = max(changed - F64(emptied_leaves(leaves, scope, filter, column)), 0.0)
-    spread = Spread { table_leaves: table_leaves.size, in_reach: in_reach.size, changed, written }
+    spread = rows.spread_over(run, leaves, edit pager)
     @tallies[run].add_index(leaves, spread, segment, layout.page_size)
   }
-}
-
-// Once a list or a spared folder is involved, a leaf's bounds say little about whether a condition
-// on its column dooms all of its entries, some or none.
-fn may_be_patchy(filter: Filter, column: Size) -> Bool {
-  filter.conditions.any(it => it.column == column)
-    and filter.conditions.any(it => it.list is not none or it.comparison is :not_starts_with)
-}
-
-// A guess about two leaves can't be far out, and the reading has to cost less than the table's
-// part.
-fn is_worth_reading(scattered_leaves: F64, in_reach: Int, table_leaves: Int) -> Bool {
-  scattered_leaves > 2.0 and in_reach <= table_leaves
-}
-
-// Keys that are scattered over the range that the conditions allow would change this many leaves.
-// If they're all in one, that overstates the cost, which matters unless the table's part is larger.
-fn is_worth_sampling(scattered_leaves: F64, table_leaves: Int) -> Bool {
-  2.0 * (scattered_leaves - 1.0) > F64(table_leaves)
-}
-
-// If the scope is all that the filter asks for, nothing survives in a leaf that's inside it.
-fn emptied_leaves(leaves: [Leaf], scope: Scope, filter: Filter, column: Size) -> Int {
-  if not filter.apart_from_scope(column).conditions.is_empty() { return 0 }
-  leaves.count(it => scope.surrounds(it.low, it.high))
-}
-
-// How many leaves one segment's doomed rows are in. All but the first are an index's.
-data Spread {
-  table_leaves: Int,
-  in_reach: Int,  // that the conditions allow
-  changed: F64,   // that are likely to have a doomed entry
-  written: F64,   // that have a survivor too
-}
-
-// Reads the leaves that the conditions allow, which leaves nothing to guess.
-fn Spread.read(table_leaves: Int, in_reach: [Leaf], doomed: Bitmap, edit pager: Pager) -> Spread {
-  var spread = Spread { table_leaves, in_reach: in_reach.size, changed: 0.0, written: 0.0 }
-  pager.meter.spend(in_reach.size)
-  each_page(pager.file, in_reach, (summary, page) => {
-    var slots = doomed.emptied()
-    leaf.each_cell(page, cell => Bucket.new(cell).add_slots(edit slots))
-    slots.retain_all(doomed)
-    count = slots.count()
-    if count > 0 { spread.changed += 1.0 }
-    if 0 < count < summary.entries { spread.written += 1.0 }
-  })
-
-  spread
 }
 
 // A rebuild doesn't split cells, which leaves its pages about this full.
