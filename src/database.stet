@@ -36,7 +36,7 @@ pub fn Database.free_slots(self) -> Int {
 }
 
 // Returns how many rows it added.
-pub fn Database.load(edit self, source: Input) -> Size {
+pub fn Database.load(edit self, input: Input) -> Size {
   // It releases no slot, and puts no row in a segment that has hidden slots.
   claim loading.keeps_doomed(
     old @inventory.segments,
@@ -53,7 +53,7 @@ pub fn Database.load(edit self, source: Input) -> Size {
 
   (before, hides_doomed) = (@inventory.segments, @hides_doomed())
   count = loading.load(
-    source,
+    input,
     @inventory.layout,
     edit @inventory.segments,
     hides_doomed,

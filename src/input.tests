@@ -11,11 +11,11 @@ test "a cut takes whole lines until it has enough of them or of bytes, whatever 
     ends.push(text.size)
   }
 
-  source = Input { ..of_text(text), share_size: piece_size }
-  cutter = Cutter.new(source, rng.below(6))
+  input = Input { ..of_text(text), share_size: piece_size }
+  cutter = Cutter.new(input, rng.below(6))
   var start: Size = 0, first = 0
   while first < ends.size {
-    (most_lines, max_size) = (1 + rng.below(ends.size), rng.below(source.size))
+    (most_lines, max_size) = (1 + rng.below(ends.size), rng.below(input.size))
     count = min(most_lines, ends.size - first)
     within_size = ends[first..].count(end => end <= start + max_size)
     taken = min(count, within_size + 1)

@@ -3,36 +3,36 @@ part of input
 
 // Each cut depends on the one before, so the cores first count the lines in each piece. A cut then
 // reads only the pieces at its ends, and any that weren't counted.
-pub type Cutter { pub readonly source: read Input, lines_by_piece: List<Size> }
+pub type Cutter { pub readonly input: read Input, lines_by_piece: List<Size> }
 
 // It's quick for about the first `share_count` shares.
-pub fn Cutter.new(source: Input, share_count: Size) -> Cutter {
-  piece_count = min(source.size, share_count * source.share_size) / piece_size
+pub fn Cutter.new(input: Input, share_count: Size) -> Cutter {
+  piece_count = min(input.size, share_count * input.share_size) / piece_size
   starts = List.filled_by(piece_count, piece => piece * piece_size)
   counts = cores.map(starts.chunks(pieces_per_buffer).list(), some_starts => {
     var buffer = List<u8>()
     some_starts.map(start => {
       var count: Size = 0
-      _ = source.count_lines(start, piece_size, piece_size, edit count, edit buffer)
+      _ = input.count_lines(start, piece_size, piece_size, edit count, edit buffer)
       count
     })
   })
 
-  Cutter { source, lines_by_piece: counts.flatten() }
+  Cutter { input, lines_by_piece: counts.flatten() }
 }
 
 const pieces_per_buffer = 32
 
 // Returns a share of up to `most_lines` lines and about `max_size` bytes, and its number of lines.
 pub fn Cutter.cut(self, start: Size, most_lines: Size, max_size: Size) -> (Share, Size) {
-  end = @source.line_end(start + max_size, @source.size) else @source.size
+  end = @input.line_end(start + max_size, @input.size) else @input.size
   var buffer = List<u8>(), count: Size = 0, at = start
   while at < end {
     size = min(piece_size - at % piece_size, end - at)
     known = if size == piece_size { @lines_by_piece.get(at / piece_size) } else { none }
     if known is some(lines) and count + lines < most_lines {
       count += lines
-    } else if @source.count_lines(at, size, most_lines, edit count, edit buffer) is some(stop) {
+    } else if @input.count_lines(at, size, most_lines, edit count, edit buffer) is some(stop) {
       return (Share { start, end: stop }, count)
     }
 

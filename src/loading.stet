@@ -103,14 +103,14 @@ pub spec fn keeps_doomed(before: [Segment], now: [Segment], hides_doomed: Bool) 
 data Load {
   layout: read Layout,
   file: read PageFile,
-  source: read Input,
+  input: read Input,
   segments: [Segment],
   hides_doomed: Bool,
 }
 
 // Returns how many rows it added.
 pub fn load(
-  source: Input,
+  input: Input,
   layout: Layout,
   edit segments: List<Segment>,
   hides_doomed: Bool,
@@ -119,9 +119,9 @@ pub fn load(
 ) -> Size {
   claim keeps_doomed(old segments, segments, hides_doomed)
 
-  jobs = plan_jobs(source, segments, layout)
+  jobs = plan_jobs(input, segments, layout)
   with SharedSpace = copy space {
-    loaded = Load { layout, file, source, segments, hides_doomed }.run(jobs)
+    loaded = Load { layout, file, input, segments, hides_doomed }.run(jobs)
     space = SharedSpace.current()
     place(loaded.by_job, jobs.filter_map(it => it.refill), hides_doomed, edit segments)
     loaded.line_count
@@ -199,7 +199,7 @@ fn Worker.run(edit self, job: Job, work: Load) -> Made {
 
 // A bad line is numbered within the batch.
 fn Worker.add_share(edit self, job: Job, work: Load) {
-  is_whole = work.source.each_piece(job.share, (text, size) => @add_lines(text, size, work))
+  is_whole = work.input.each_piece(job.share, (text, size) => @add_lines(text, size, work))
   if not is_whole {
     fail BadInput { line_number: @batch.size + 1, problem: :cut_off }
   }

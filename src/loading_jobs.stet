@@ -5,14 +5,14 @@ part of loading
 data Job { share: Share, refill: Size? = none }
 
 // The jobs are in the input's order, and those that refill a segment come first.
-fn plan_jobs(source: Input, segments: [Segment], layout: Layout) -> List<Job> {
+fn plan_jobs(input: Input, segments: [Segment], layout: Layout) -> List<Job> {
   sparse = to_refill(segments, layout)
-  cutter = Cutter.new(source, sparse.size)
+  cutter = Cutter.new(input, sparse.size)
 
   // This finds out whether the lines all fit.
   packed = cut_refills(cutter, segments, layout, (it, _) => room_in(it, layout))
-  if packed.end < source.size {
-    return packed.jobs + source.shares_from(packed.end).map(share => Job { share })
+  if packed.end < input.size {
+    return packed.jobs + input.shares_from(packed.end).map(share => Job { share })
   }
 
   // They do, so a segment gets new slots only for lines that the later ones have no free slots for.
@@ -24,7 +24,7 @@ fn plan_jobs(source: Input, segments: [Segment], layout: Layout) -> List<Job> {
   })
 
   // Long lines can fill a segment before they've used its free slots.
-  if spread.end == source.size { spread.jobs } else { packed.jobs }
+  if spread.end == input.size { spread.jobs } else { packed.jobs }
 }
 
 fn room_in(segment: Segment, layout: Layout) -> Size {
@@ -50,7 +50,7 @@ fn cut_refills(
 ) -> Refills {
   var cut = Refills {}
   for number in to_refill(segments, layout) {
-    if cut.end == cutter.source.size { break }
+    if cut.end == cutter.input.size { break }
     most_lines = quota(segments[number], cut.line_count)
     if most_lines == 0 { continue }
     (share, line_count) = cutter.cut(cut.end, most_lines, layout.segment_text_size())

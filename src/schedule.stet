@@ -70,8 +70,9 @@ pub fn Schedule.plan(edit self, costs: Costs) {
   if @tasks.size > @index_count { @phase = :cleaning }
 }
 
-// Removals come first, since they take their keys from the doomed rows. Rebuilds come last, since a
-// table that has been cleaned is cheaper to read.
+// Individual removals and sweeps of indexes come before the table, since they may read their keys
+// from its doomed rows. An index's rebuild reads only that index, so it can wait until after the
+// table.
 pub fn Schedule.next_task(self) -> Size? {
   require @phase is :cleaning
 

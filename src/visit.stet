@@ -7,7 +7,8 @@ import ./leaf { Leaf }
 import ./page_file { PageFile, Pager }
 import ./segment { Head, Segment, each_cell, have_same_rows }
 
-// Where a cleanup has got to. `next` is a slot for individual removals, and otherwise a leaf.
+// Where marking or a cleanup has got to. `next` is a slot for marking and for an index's individual
+// removals, and a leaf for a pass.
 pub data Position {
   segment: Size = 0,
   next: Size = 0,
