@@ -27,10 +27,6 @@ fn plan_jobs(input: Input, segments: [Segment], layout: Layout) -> List<Job> {
   if spread.end == input.size { spread.jobs } else { packed.jobs }
 }
 
-fn room_in(segment: Segment, layout: Layout) -> Size {
-  layout.segment_slots() - segment.row_count - segment.held_slots
-}
-
 // A refill rewrites a segment's own rows. Where those outnumber its free slots, no lines are kept
 // back for it, or else a small load could rewrite a great many segments.
 fn slots_worth_refilling(segment: Segment) -> Size {
