@@ -33,14 +33,14 @@ pub fn load(path: Path, file: Path?) {
 // This waits for any lists to end.
 fn read_filter(layout: Layout, texts: [Text], allows_empty: Bool = true) -> Filter {
   columns = layout.columns
-  clauses = filter.parse(columns, texts.map(text => system.raw_name_bytes(text)))
+  clauses = filter.parse_clauses(columns, texts.map(text => system.raw_name_bytes(text)))
   for it in clauses {
     if not allows_empty and not it.is_list { Condition.new(it, []).refuse_if_empty(columns) }
   }
 
   var conditions = List<Condition>()
   for it in clauses {
-    values = if it.is_list { list_file.read(it.value, columns[it.column]) } else { [] }
+    values = if it.is_list { list_file.read(it, columns) } else { [] }
     condition = Condition.new(it, values)
     if not allows_empty { condition.refuse_if_empty(columns) }
     conditions.push(condition)
@@ -109,7 +109,8 @@ pub fn delete(
 }
 
 spec fn has_met_nothing_empty() -> Bool {
-  (last filter.parse returned clauses and every it in clauses { it.is_list or it.value.size > 0 })
+  (last filter.parse_clauses returned clauses
+      and every it in clauses { it.is_list or it.value.size > 0 })
     and every list_file.read(_) returned values {
       values.size > 0 and every it in values { it.size > 0 }
     }

@@ -1,7 +1,6 @@
 // The conditions that choose rows for a query or a delete.
 import bytes { Bytes }
 import printf
-import ./list_file
 import ./rows { Column, Place, Row }
 import ./tsv
 import ./value_list { ValueList, stands_for }

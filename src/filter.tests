@@ -31,36 +31,36 @@ test "!^= chooses just what ^= doesn't" {
   expect chooses("path!^=/tmp/", each("/tmp\t1", "/tmp2/a\t1", "\t1", "/a/tmp/\t1"))
   expect not chooses(each("path!^=/tmp/", "path!^="), each("/tmp/\t1", "/tmp/a\t1"))
   expect not chooses(`path!^==\t`, "=\\ta\t1")
-  expect parse_condition(columns, "size!^=1") fails :prefix_of_number
+  expect parse_clause(columns, "size!^=1") fails :prefix_of_number
 }
 
 test "a list's name is taken as written" {
   (comparison, name) =
     (each(Comparison.equal, :not_equal, :starts_with, :not_starts_with), each(`C:\dir`, "=a", ">a"))
   text = "path@{comparison.symbol}{name}"
-  clause = parse_condition(columns, text)
+  clause = parse_clause(columns, text)
   expect clause == Clause { column: 0, comparison, value: copy name.bytes, is_list: true }
   expect clause.text(columns) == text
 }
 
 test "a list takes only four comparisons, and a number only two of those" {
-  expect parse_condition(
+  expect parse_clause(
     columns,
     each("path@", "path@a", "path@<a", "path@>=a", "path@@=a"),
   ) fails :malformed
-  expect parse_condition(columns, each("size@^=a", "size@!^=a")) fails :prefix_of_number
+  expect parse_clause(columns, each("size@^=a", "size@!^=a")) fails :prefix_of_number
   expect chooses("size@=1,007", "a\t7") and not chooses("size@!=1,007", "a\t7")
   expect chooses("path=@a", "@a\t1")
 }
 
 test "a bad condition says what's wrong" {
-  expect parse_condition(columns, "size") fails :malformed
-  expect parse_condition(columns, "size = 1") fails :malformed
-  expect parse_condition(columns, each("path<>/keep", "path!==/keep")) fails :malformed
-  expect parse_condition(columns, "age=1") fails :unknown_column
-  expect parse_condition(columns, "size=") fails :not_a_number
-  expect parse_condition(columns, each(`path=C:\dir`, `path!=a\`, `path^=\\\`)) fails :bad_escape
-  expect parse_condition(columns, "size^=1") fails :prefix_of_number
+  expect parse_clause(columns, "size") fails :malformed
+  expect parse_clause(columns, "size = 1") fails :malformed
+  expect parse_clause(columns, each("path<>/keep", "path!==/keep")) fails :malformed
+  expect parse_clause(columns, "age=1") fails :unknown_column
+  expect parse_clause(columns, "size=") fails :not_a_number
+  expect parse_clause(columns, each(`path=C:\dir`, `path!=a\`, `path^=\\\`)) fails :bad_escape
+  expect parse_clause(columns, "size^=1") fails :prefix_of_number
 }
 
 // Every text of up to three bytes from each end of the order and its middle.

@@ -1,7 +1,7 @@
-// Reads conditions, and words them again.
+// Reads clauses, and words them again.
 part of filter
 
-// The condition as it would be written, and safe to show on a terminal.
+// The clause as it would be written, and safe to show on a terminal.
 pub fn Clause.text(self, columns: [Column]) -> Text {
   column = columns[@column]
   if @is_list {
@@ -38,24 +38,24 @@ pub fn BadCondition.message(self) -> Text { "{@condition}: {@mistake.message}" }
 
 // The text is the column's name, the comparison's symbol, and then the value as a row has it. For
 // a list, there's an @ before the symbol, and the file's name is taken as written.
-spec fn is_spelled(condition: Clause, columns: [Column], text: [u8]) -> Bool {
-  column = columns.get(condition.column) else return false
-  if condition.is_list {
-    return condition.comparison is :equal | :not_equal | :starts_with | :not_starts_with
-      and text == column.name.bytes + ['@'] + condition.comparison.symbol.bytes + condition.value
+spec fn is_spelled(clause: Clause, columns: [Column], text: [u8]) -> Bool {
+  column = columns.get(clause.column) else return false
+  if clause.is_list {
+    return clause.comparison is :equal | :not_equal | :starts_with | :not_starts_with
+      and text == column.name.bytes + ['@'] + clause.comparison.symbol.bytes + clause.value
   }
 
-  start = column.name.bytes + condition.comparison.symbol.bytes
+  start = column.name.bytes + clause.comparison.symbol.bytes
   if not start.is_prefix_of(text) { return false }
   value = text[start.size..]
   match column.kind {
-    :text => tsv.is_well_escaped(value) and condition.value == tsv.meaning(value)
-    :int => parsed_int(value) is some(number) and rows.is_stored_as(number, condition.value)
+    :text => tsv.is_well_escaped(value) and clause.value == tsv.meaning(value)
+    :int => parsed_int(value) is some(number) and rows.is_stored_as(number, clause.value)
   }
 }
 
-// Reads a condition such as "size>=100" or "owner@=gone". Everything after the symbol is the value.
-fn parse_condition(columns: [Column], text: [u8]) -> Clause {
+// Reads a clause such as "size>=100" or "owner@=gone". Everything after the symbol is the value.
+fn parse_clause(columns: [Column], text: [u8]) -> Clause {
   claim if succeeds { is_spelled(result, columns, text) }
 
   name = text[..rows.name_size(text)]
@@ -83,27 +83,28 @@ fn parse_condition(columns: [Column], text: [u8]) -> Clause {
   Clause { column, comparison, value: rows.int_value(number).list() }
 }
 
-fn Clause.reads_input(self) -> Bool { @is_list and @value == list_file.standard_input.bytes }
+// Whether its list is on standard input.
+pub fn Clause.reads_input(self) -> Bool { @is_list and @value == "-".bytes }
 
-pub fn parse(columns: [Column], texts: [List<u8>]) -> List<Clause> {
+pub fn parse_clauses(columns: [Column], texts: [List<u8>]) -> List<Clause> {
   claim if succeeds {
     result.size == texts.size and every at, text in texts { is_spelled(result[at], columns, text) }
   }
 
-  var conditions = List<Clause>()
+  var clauses = List<Clause>()
   for text in texts {
-    condition = parse_condition(columns, text) catch mistake {
+    clause = parse_clause(columns, text) catch mistake {
       fail BadCondition { condition: text.utf8_lossy(), mistake }
     }
 
-    if condition.reads_input() and conditions.any(it => it.reads_input()) {
+    if clause.reads_input() and clauses.any(it => it.reads_input()) {
       fail BadCondition { condition: text.utf8_lossy(), mistake: :input_used_twice }
     }
 
-    conditions.push(condition)
+    clauses.push(clause)
   }
 
-  conditions
+  clauses
 }
 
 // A number is never empty, as it's stored.

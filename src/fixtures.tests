@@ -60,7 +60,7 @@ pub fn filter_of(database: Database, conditions: Str) -> Filter {
 
 // In place of a list's name, write its values with commas between them.
 pub fn parse_filter(columns: [Column], conditions: Str) -> Filter {
-  clauses = filter.parse(columns, conditions.words().map(word => copy word.bytes))
+  clauses = filter.parse_clauses(columns, conditions.words().map(word => copy word.bytes))
   Filter.new(
     clauses,
     (_, it) => it.value.split(',').map(line => tsv.parse_value(columns[it.column], line)),

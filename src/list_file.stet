@@ -1,21 +1,22 @@
-// Reads the file that a condition names, which has a value on each line.
+// Reads the file that a clause names, which has a value on each line.
 import system
+import ./filter { Clause }
 import ./input { byte_order_mark }
 import ./rows { Column }
 import ./source { Source }
 import ./tsv { BadLine }
-
-pub const standard_input = "-"
 
 pub data BadList { name: Text, line_number: Int, problem: BadLine }
 
 pub fn BadList.message(self) -> Text { "{@name}: line {@line_number}: {@problem.message()}" }
 
 // Returns the values as rows store them. It waits for the file's end, unless a line is bad.
-pub fn read(name: [u8], column: Column) -> List<List<u8>> {
+pub fn read(clause: Clause, columns: [Column]) -> List<List<u8>> {
+  (name, column) = (clause.value, columns[clause.column])
+
   // The name is part of an argument, so it's the operator's choice.
   opened = Source.open(
-    if name == standard_input.bytes { none } else { system.any_path(system.decode_file_name(name)) }
+    if clause.reads_input() { none } else { system.any_path(system.decode_file_name(name)) }
   )
 
   opened.unless_changed(() => {

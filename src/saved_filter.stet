@@ -7,8 +7,10 @@ import ./page_file { Blob, PageFile, Pager }
 import ./space { Space }
 
 pub data SavedFilter {
+  // These are only the clauses, which `read` makes into conditions by reading their lists back. The
+  // field keeps the name that existing catalogs have it under.
   conditions: List<Clause>,
-  lists: Map<Size, SavedList> = Map(),  // by their conditions' places
+  lists: Map<Size, SavedList> = Map(),  // by their clauses' places
 }
 
 pub data SavedList { distinct_count: Size, items: Blob }
@@ -36,7 +38,7 @@ pub fn SavedFilter.read(self, file: PageFile) -> Filter {
   claim if succeeds { result.is_written_as(@conditions) }
 
   Filter.new(@conditions, (at, _) => {
-    list = @lists.get(at) else panic("each list is saved with its condition")
+    list = @lists.get(at) else panic("each list is saved with its clause")
     list.read(file)
   })
 }
