@@ -4,7 +4,7 @@ import system
 import ./allowance { check_allowance }
 import ./audit
 import ./database { Database }
-import ./filter { Condition, Filter }
+import ./filter { Empties, Filter }
 import ./inventory { Inventory }
 import ./layout { Layout }
 import ./list_file
@@ -30,37 +30,32 @@ pub fn load(path: Path, file: Path?) {
   Console.print("loaded {report.counted(loaded, "row")}")
 }
 
-// This waits for any lists to end.
-fn read_filter(layout: Layout, texts: [Text], allows_empty: Bool = true) -> Filter {
+// This waits for any lists to end, so it refuses what it can before it opens each one.
+fn read_filter(layout: Layout, texts: [Text], empties: Empties) -> Filter {
   columns = layout.columns
   clauses = filter.parse_clauses(columns, texts.map(text => system.raw_name_bytes(text)))
-  for it in clauses {
-    if not allows_empty and not it.is_list { Condition.new(it, []).refuse_if_empty(columns) }
-  }
-
-  var conditions = List<Condition>()
-  for it in clauses {
-    values = if it.is_list { list_file.read(it, columns) } else { [] }
-    condition = Condition.new(it, values)
-    if not allows_empty { condition.refuse_if_empty(columns) }
-    conditions.push(condition)
-  }
-
-  Filter { conditions }
+  empties.check_values(clauses, columns)
+  Filter.new(clauses, (_, clause) => {
+    values = list_file.read(clause, columns)
+    empties.check_list(clause, values, columns)
+    values
+  })
 }
 
 pub fn find(path: Path, conditions: [Text]) {
   store.view(path, database => {
     database.print(
-      read_filter(database.inventory.layout, conditions),
+      read_filter(database.inventory.layout, conditions, :allowed),
       lines => io.with_stdout(print => print(lines)),
     )
   })
 }
 
 pub fn count(path: Path, conditions: [Text]) {
-  matches =
-    store.view(path, database => database.count(read_filter(database.inventory.layout, conditions)))
+  matches = store.view(
+    path,
+    database => database.count(read_filter(database.inventory.layout, conditions, :allowed)),
+  )
   Console.print("{matches}")
 }
 
@@ -98,7 +93,8 @@ pub fn delete(
   number = {
     inventory = store.inventory_of(folder)
     check_allowance(inventory, allowance)
-    wanted = read_filter(inventory.layout, conditions, allows_empty)
+    empties: Empties = if allows_empty { :allowed } else { :refused }
+    wanted = read_filter(inventory.layout, conditions, empties)
     store.change(folder, (edit database) => {
       database.begin_delete(wanted, allowance)
       database.deletes_begun

@@ -38,8 +38,8 @@ pub data Condition {
 
 pub fn Condition.new(clause: Clause, take values: List<List<u8>>) -> Condition {
   claim result.clause() == clause
-  claim if clause.is_list and not result.has_an_empty() {
-    (old values).size > 0 and every it in old values { it.size > 0 }
+  claim if clause.is_list {
+    result.has_an_empty() == ((old values).size == 0 or any it in old values { it.size == 0 })
   }
 
   claim if clause.is_list {

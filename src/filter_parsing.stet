@@ -113,18 +113,27 @@ pub spec fn Condition.has_an_empty(self) -> Bool {
   list.items.size == 0 or any it in list.items { it.size == 0 }
 }
 
-fn Condition.emptiness(self) -> Mistake? {
-  claim (result is not none) == @has_an_empty()
+// What a command makes of an empty value, and of a list that has one or has no values.
+pub type Empties = allowed | refused
 
-  list = @list else return if @value.is_empty() { :empty_value } else { none }
-  if list.items.is_empty() { return :empty_list }
-  if list.items.any(it => it.is_empty()) { :blank_line } else { none }
+// Checks the clauses that don't name a list.
+pub fn Empties.check_values(self, clauses: [Clause], columns: [Column]) {
+  claim fails == (self is :refused and any it in clauses { not it.is_list and it.value.size == 0 })
+
+  if self is :allowed { return }
+  for it in clauses {
+    if not it.is_list and it.value.is_empty() { fail it.refusal(:empty_value, columns) }
+  }
 }
 
-pub fn Condition.refuse_if_empty(self, columns: [Column]) {
-  claim fails == @has_an_empty()
+pub fn Empties.check_list(self, clause: Clause, values: [List<u8>], columns: [Column]) {
+  claim fails == (self is :refused and (values.size == 0 or any it in values { it.size == 0 }))
 
-  if @emptiness() is some(mistake) {
-    fail BadCondition { condition: @clause().text(columns), mistake }
-  }
+  if self is :allowed { return }
+  if values.is_empty() { fail clause.refusal(:empty_list, columns) }
+  if values.any(it => it.is_empty()) { fail clause.refusal(:blank_line, columns) }
+}
+
+fn Clause.refusal(self, mistake: Mistake, columns: [Column]) -> BadCondition {
+  BadCondition { condition: @text(columns), mistake }
 }
