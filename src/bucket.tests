@@ -30,8 +30,10 @@ test "a search misses no match, and is certain of nothing else, even after pruni
   var rng = random.new(seed), doomed = Bitmap.empty(1000)
   all_rows = plain.any_rows(edit rng, 400)
   column = rng.below(plain.columns.size)
-  filter = Filter { conditions: [plain.any_comparison(edit rng, column, all_rows)] }
-  range = filter.range_of(column) else return
+  var condition = plain.any_comparison(edit rng, column, all_rows)
+  while not condition.is_range() { condition = plain.any_comparison(edit rng, column, all_rows) }
+  filter = Filter { conditions: [condition] }
+  range = try filter.range_of(column)
   var index = index_of(plain.print(all_rows), column, [256, 16384][rng.below(2)])
   for _ in 0..3 {
     (certain, doubtful) = search_all(index, range)
